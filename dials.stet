@@ -3,6 +3,7 @@
 pub module
 
 import ./src/design
+import ./src/dial
 import ./src/frames
 import ./src/plain
 
@@ -33,6 +34,7 @@ pub type Sixtieth = design.Sixtieth
 pub type Millisecond = design.Millisecond
 
 // Drawing it.
+pub type Dial = dial.Dial
 pub type Time = design.Time
 pub type Frame = frames.Frame
 

@@ -32,6 +32,16 @@ pub data Point { x: Offset, y: Offset }
 
 pub type Form = hand(Hand) | ring(Ring) | arc(Arc) | ticks(Ticks)
 
+// The width of the widest disc that fits inside the form.
+pub fn Form.thickness(self) -> F64 {
+  match self {
+    :hand(hand) => max(hand.width, hand.tip_width)
+    :ring(ring) => if ring.is_disc() { ring.diameter() } else { ring.width }
+    :arc(arc) => arc.width
+    :ticks(ticks) => min(ticks.width, ticks.outer - ticks.inner)
+  }
+}
+
 // A hand runs from `tail` behind its shape's center to `length` in front of it, and has a round
 // cap beyond each end. It tapers from `width` at the tail to `tip_width`.
 pub data Hand { unit: Unit, length: Length, width: Length, tip_width: Length, tail: Length = 0.0 }
@@ -40,6 +50,9 @@ pub type Unit = hour | minute | second
 
 // The radius is to the middle of the band. A radius of 0 makes a disc that's `width` across.
 pub data Ring { radius: Length, width: Length }
+
+pub fn Ring.is_disc(self) -> Bool { @radius <= @width / 2.0 }
+pub fn Ring.diameter(self) -> F64 { 2.0 * @radius + @width }
 
 // Part of a ring, with a round cap beyond each end.
 pub data Arc { radius: Length, width: Length, start: Angle, sweep: Sweep }

@@ -1,0 +1,38 @@
+import dials { Arc, Color, Dial, Face, Form, Hand, Ring, Shape, Time }
+import random
+import ./random_faces { worst_difference }
+
+const noon = Time { hour: 12, minute: 0 }
+
+fn difference_from_plain(face: Face, time: Time) -> Int {
+  worst_difference(Dial(face).frame(time), dials.plain_frame(face, time))
+}
+
+fn solid(form: Form) -> Shape {
+  Shape { name: "shape", importance: 1, form, fill: Color.hex(0xffffff) }
+}
+
+test "any face is within one level of the plain renderer's" (seed: u64) {
+  var rng = random.new(seed)
+  expect difference_from_plain(random_faces.face(edit rng, 80, 6), random_faces.time(edit rng)) <= 1
+}
+
+test "arcs that are nearly empty or nearly whole match, on pixels along their axis" {
+  sweep = each(0.0, 1.0e-300, 1.0e-6, 180.0, 359.999999, 360.0)
+  start = each(0.0, 90.0, -180.0, 1.0e300)
+  shapes: List<Shape> = [solid(:arc(Arc { radius: 7.0, width: 3.0, start, sweep }))]
+  expect difference_from_plain(Face { width: 21, height: 21, shapes }, noon) <= 1
+}
+
+test "stubby hands match, on both sides of where one cap swallows the other" {
+  length = each(0.0, 1.0e-300, 3.999, 4.0, 4.000000000000001, 4.001)
+  (width, tip_width) = each((10.0, 2.0), (2.0, 10.0), (3.0, 3.0), (1.0e-300, 0.0))
+  shapes: List<Shape> = [solid(:hand(Hand { unit: :hour, length, width, tip_width }))]
+  expect difference_from_plain(Face { width: 21, height: 21, shapes }, noon) <= 1
+}
+
+test "a ring whose hole has just closed has no dark spot in the middle" {
+  shapes: List<Shape> = [solid(:ring(Ring { radius: 2.0, width: 4.0 }))]
+  frame = Dial(Face { width: 9, height: 9, shapes }).frame(noon)
+  expect frame.color_at(4, 4) == Color.hex(0xffffff)
+}
