@@ -1,43 +1,188 @@
-// The fast renderer.
+// The fast renderer. It cuts the screen into blocks of 8 by 8 tiles, and each tile into 8 by 8
+// pixels. A piece's distance from the middle of a block or a tile says whether it can show there,
+// so most tiles paint few pieces or none. What doesn't move is painted just once, and each frame
+// repaints only the tiles that a hand reaches.
+import masks
 import ./design { Face, Side, Time, Unit }
-import ./formulas { Piece, grid_side, grid_size }
+import ./formulas { Heading, Piece, grid_side, grid_size }
 import ./frames { Frame }
 import ./tiles { Paint, Tile }
 
-// A face that's been made ready to draw.
-pub type Dial { width: Side, height: Side, layers: List<Layer> }
+const block_side = grid_side * grid_side
 
-// A hand's layer says which unit it turns with.
-data Layer { paint: Paint, pieces: List<Piece>, unit: Unit? }
+// A face that's been made ready to draw. `still` is its picture without the hands.
+pub type Dial { scene: Scene, still: Frame }
 
-pub fn Dial.new(face: Face) -> Dial {
-  layers = face.shapes.map(shape => {
-    unit: Unit? = if shape.form is :hand(hand) { hand.unit } else { none }
-    Layer { paint: Paint(shape), pieces: formulas.pieces(shape), unit }
-  })
+type Scene { paints: List<Paint>, marks: List<Mark>, blocks: List<Block> }
 
-  Dial { width: face.width, height: face.height, layers }
+// One piece of the shape that's painted with `paints[layer]`.
+data Mark {
+  piece: Piece,
+  layer: Int,
+  unit: Unit?,  // What it turns with, if it's a hand.
+
+  // The mark changes only the pixels whose distance from it is between these two.
+  nearest: F64,
+  farthest: F64,
 }
 
-pub simd fn Dial.frame(self, time: Time) -> Frame {
-  var frame = Frame.black(@width, @height)
-  for top in 0..@height by grid_side {
-    for left in 0..@width by grid_side {
-      (x, y) = (F64(left) + 0.5 - F64(@width) / 2.0, F64(top) + 0.5 - F64(@height) / 2.0)
-      var tile = Tile.black()
-      for layer in @layers {
-        var distances = [F32.infinity(); grid_size]
-        for piece in layer.pieces {
-          heading = layer.unit.map(unit => formulas.hand_heading(unit, time)) else piece.heading
-          Piece { ..piece, heading }.measure(x, y, F32(1.0), edit distances)
-        }
+// A set of tiles is a u64, with a bit for each tile of a block, row by row.
+data Block {
+  left: Int,
+  top: Int,
+  x: F64,  // Where the middle of its top left pixel is, from the middle of the screen.
+  y: F64,
+  on_screen: u64,
+  covers: List<Cover> = [],  // These are in painting order.
+}
 
-        tile.paint(layer.paint, distances)
-      }
+// The tiles of a block that a mark reaches. Every block lists each hand, with no tiles.
+data Cover { mark: Int, tiles: u64 }
 
-      tile.store(left, top, edit frame)
+// A cover, with its piece turned to where it is in this frame.
+data Stroke { piece: Piece, layer: Int, tiles: u64 }
+
+pub fn Dial.new(face: Face) -> Dial {
+  marks = face_marks(face)
+  var blocks = List<Block>()
+  for top in 0..face.height by block_side {
+    for left in 0..face.width by block_side {
+      blocks.push(Block(left, top, face.width, face.height, marks))
     }
   }
 
+  scene = Scene { paints: face.shapes.map(shape => Paint(shape)), marks, blocks }
+  var still = Frame.black(face.width, face.height)
+  scene.paint_still(edit still)
+  Dial { scene, still }
+}
+
+pub fn Dial.frame(self, time: Time) -> Frame {
+  var frame = copy @still
+  @scene.paint_hands(time, edit frame)
   frame
+}
+
+fn face_marks(face: Face) -> List<Mark> {
+  var marks = List<Mark>()
+  for layer, shape in face.shapes {
+    pieces = formulas.pieces(shape)
+    unit: Unit? = if shape.form is :hand(hand) { hand.unit } else { none }
+    farthest = max(0.5, shape.glow?.radius else 0.0)
+
+    // Deep inside a hollow piece there's nothing to paint, unless it hides another piece's edge.
+    is_empty_inside = shape.fill is none and pieces.size == 1
+    depth = if is_empty_inside {
+      (shape.outline?.width else 0.0) + farthest
+    } else {
+      F64.infinity()
+    }
+
+    for piece in pieces {
+      marks.push(Mark { piece, layer, unit, nearest: -depth, farthest })
+    }
+  }
+
+  marks
+}
+
+fn Block.new(left: Int, top: Int, width: Side, height: Side, marks: [Mark]) -> Block {
+  on_screen = masks.bitmask_x64(tile => {
+    left + tile % grid_side * grid_side < width and top + tile / grid_side * grid_side < height
+  })
+
+  (x, y) = (F64(left) + 0.5 - F64(width) / 2.0, F64(top) + 0.5 - F64(height) / 2.0)
+  var block = Block { left, top, x, y, on_screen }
+  for at, mark in marks {
+    tiles = if mark.unit is none { block.tiles_reached(mark, mark.piece) } else { 0 }
+    if tiles != 0 or mark.unit is not none { block.covers.push(Cover { mark: at, tiles }) }
+  }
+
+  block
+}
+
+// A distance changes no faster than its point moves. So across a square of pixels it stays this
+// close to the distance at the middle, with a little to spare for rounding.
+fn spread(side: Int) -> F64 { F64(side - 1) * 0.7072 + 0.05 }
+
+simd fn Block.tiles_reached(self, mark: Mark, piece: Piece) -> u64 {
+  to_middle = F64(block_side - 1) / 2.0
+  from_block = piece.distance(@x + to_middle, @y + to_middle)
+  if from_block > mark.farthest + spread(block_side) { return 0 }
+
+  to_first_tile = F64(grid_side - 1) / 2.0
+  var distances = [F32.infinity(); grid_size]
+  piece.measure(@x + to_first_tile, @y + to_first_tile, F32(grid_side), edit distances)
+  (low, high) = (F32(mark.nearest - spread(grid_side)), F32(mark.farthest + spread(grid_side)))
+  @on_screen & masks.bitmask_x64(tile => (low <= distances[tile]) & (distances[tile] <= high))
+}
+
+fn Scene.paint_still(self, edit frame: Frame) {
+  var strokes = List<Stroke>()
+  for block in @blocks {
+    var reached: u64 = 0
+    strokes.clear()
+    for Cover { mark, tiles } in block.covers {
+      strokes.push(Stroke { piece: @marks[mark].piece, layer: @marks[mark].layer, tiles })
+      reached |= tiles
+    }
+
+    block.paint(reached, strokes, @paints, edit frame)
+  }
+}
+
+fn Scene.paint_hands(self, time: Time, edit frame: Frame) {
+  headings = Unit.all.map(unit => formulas.hand_heading(unit, time))
+  var strokes = List<Stroke>()
+  for block in @blocks {
+    var reached: u64 = 0
+    strokes.clear()
+    for cover in block.covers {
+      mark = @marks[cover.mark]
+      var stroke = Stroke { piece: mark.piece, layer: mark.layer, tiles: cover.tiles }
+      if mark.unit is some(unit) {
+        stroke.piece.heading = headings[Int(unit)]
+        stroke.tiles = block.tiles_reached(mark, stroke.piece)
+        reached |= stroke.tiles
+      }
+
+      if stroke.tiles != 0 { strokes.push(stroke) }
+    }
+
+    if reached != 0 { block.paint(reached, strokes, @paints, edit frame) }
+  }
+}
+
+// Paints each of `tiles` afresh, with all the strokes that reach it.
+simd fn Block.paint(self, tiles: u64, strokes: [Stroke], paints: [Paint], edit frame: Frame) {
+  var remaining = tiles
+  while remaining != 0 {
+    position = masks.first_set_bit(remaining)
+    remaining = masks.clear_first_set_bit(remaining)
+    (right, down) = (position % grid_side * grid_side, position / grid_side * grid_side)
+    bit = u64(1) << position
+
+    var tile = Tile.black(), at = 0
+    while at < strokes.size {
+      if (strokes[at].tiles & bit) == 0 {
+        at += 1
+        continue
+      }
+
+      // A shape's pieces are measured together, so that it's painted once where they overlap.
+      layer = strokes[at].layer
+      var distances = [F32.infinity(); grid_size]
+      while at < strokes.size and strokes[at].layer == layer {
+        if (strokes[at].tiles & bit) != 0 {
+          strokes[at].piece.measure(@x + F64(right), @y + F64(down), F32(1.0), edit distances)
+        }
+
+        at += 1
+      }
+
+      tile.paint(paints[layer], distances)
+    }
+
+    tile.store(@left + right, @top + down, edit frame)
+  }
 }

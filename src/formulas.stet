@@ -73,6 +73,16 @@ inline fn Bar.distance<T: Float + Ordered>(self, along: T, aside: T) -> T {
   outside + smaller(larger(past_end, past_side), T(0.0)) - T(@corner)
 }
 
+pub inline fn Piece.distance(self, x: F64, y: F64) -> F64 {
+  (along, aside) = @local(x, y)
+  match @formula {
+    :taper(taper) => taper.distance(along, aside.abs())
+    :band(band) => band.distance(along, aside.abs())
+    :bow(bow) => bow.distance(along, aside.abs())
+    :bar(bar) => bar.distance(along, aside.abs())
+  }
+}
+
 // Lowers each of `distances` to the piece's distance from that point of a grid. The grid's top
 // left point is (x, y), and its points are `step` apart.
 pub inline fn Piece.measure<T: Float + Ordered>(

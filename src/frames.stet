@@ -11,7 +11,8 @@ pub fn Frame.black(width: Side, height: Side) -> Frame {
 pub fn Frame.color_at(self, x: Int, y: Int) -> Color {
   require 0 <= x < @width, 0 <= y < @height
 
-  Color.hex(@pixels[y * @width + x])
+  [_, red, green, blue] = @pixels[y * @width + x].be_bytes()
+  Color { red, green, blue }
 }
 
 // Counts the pixels that aren't pure black.

@@ -17,6 +17,19 @@ test "any face is within one level of the plain renderer's" (seed: u64) {
   expect difference_from_plain(random_faces.face(edit rng, 80, 6), random_faces.time(edit rng)) <= 1
 }
 
+test "a face of many blocks is within one level too" (seed: u64) {
+  var rng = random.new(seed)
+  face = Face { ..random_faces.face(edit rng, 200, 3), height: 140 }
+  expect difference_from_plain(face, random_faces.time(edit rng)) <= 1
+}
+
+test "overlapping hollow ticks hide each other's edges, even deep inside" {
+  form: Form = :ticks(dials.Ticks { count: 3, inner: 0.0, outer: 60.0, width: 60.0 })
+  outline = dials.Outline { color: Color.hex(0xffffff), width: 1.0 }
+  shapes: List<Shape> = [Shape { name: "ticks", importance: 1, form, outline }]
+  expect difference_from_plain(Face { width: 90, height: 90, shapes }, noon) <= 1
+}
+
 test "arcs that are nearly empty or nearly whole match, on pixels along their axis" {
   sweep = each(0.0, 1.0e-300, 1.0e-6, 180.0, 359.999999, 360.0)
   start = each(0.0, 90.0, -180.0, 1.0e300)
