@@ -10,10 +10,23 @@ import ./tiles { Paint, Tile }
 
 const block_side = grid_side * grid_side
 
+// A 32-bit distance is off by up to about four parts in 2^24 of the largest length in its formula.
+// A shape's color changes by at most 6 * 255 levels for each pixel of distance, and the errors of
+// shapes add up. So they stay under one level while those lengths total no more than this. Past
+// it, which an ordinary watch face isn't, a block is painted in 64-bit floats.
+const max_total_extent = 2500.0
+
 // A face that's been made ready to draw. `still` is its picture without the hands.
 pub type Dial { scene: Scene, still: Frame }
 
-type Scene { paints: List<Paint>, marks: List<Mark>, blocks: List<Block> }
+type Scene {
+  marks: List<Mark>,
+  blocks: List<Block>,
+
+  // Each shape's paint, in both sizes of float.
+  paints: List<Paint<F32>>,
+  precise_paints: List<Paint<F64>>,
+}
 
 // One piece of the shape that's painted with `paints[layer]`.
 data Mark {
@@ -34,6 +47,7 @@ data Block {
   y: F64,
   on_screen: u64,
   covers: List<Cover> = [],  // These are in painting order.
+  total_extent: F64 = 0.0,
 }
 
 // The tiles of a block that a mark reaches. Every block lists each hand, with no tiles.
@@ -51,7 +65,9 @@ pub fn Dial.new(face: Face) -> Dial {
     }
   }
 
-  scene = Scene { paints: face.shapes.map(shape => Paint(shape)), marks, blocks }
+  paints = face.shapes.map(shape => Paint<F32>(shape))
+  precise_paints = face.shapes.map(shape => Paint<F64>(shape))
+  scene = Scene { marks, blocks, paints, precise_paints }
   var still = Frame.black(face.width, face.height)
   scene.paint_still(edit still)
   Dial { scene, still }
@@ -95,7 +111,10 @@ fn Block.new(left: Int, top: Int, width: Side, height: Side, marks: [Mark]) -> B
   var block = Block { left, top, x, y, on_screen }
   for at, mark in marks {
     tiles = if mark.unit is none { block.tiles_reached(mark, mark.piece) } else { 0 }
-    if tiles != 0 or mark.unit is not none { block.covers.push(Cover { mark: at, tiles }) }
+    if tiles == 0 and mark.unit is none { continue }
+
+    block.covers.push(Cover { mark: at, tiles })
+    block.total_extent += mark.piece.formula.extent() + mark.farthest + 2.0 * F64(grid_side)
   }
 
   block
@@ -127,7 +146,7 @@ fn Scene.paint_still(self, edit frame: Frame) {
       reached |= tiles
     }
 
-    block.paint(reached, strokes, @paints, edit frame)
+    @paint_block(block, reached, strokes, edit frame)
   }
 }
 
@@ -149,12 +168,26 @@ fn Scene.paint_hands(self, time: Time, edit frame: Frame) {
       if stroke.tiles != 0 { strokes.push(stroke) }
     }
 
-    if reached != 0 { block.paint(reached, strokes, @paints, edit frame) }
+    if reached != 0 { @paint_block(block, reached, strokes, edit frame) }
+  }
+}
+
+fn Scene.paint_block(self, block: Block, tiles: u64, strokes: [Stroke], edit frame: Frame) {
+  if block.total_extent <= max_total_extent {
+    block.paint(tiles, strokes, @paints, edit frame)
+  } else {
+    block.paint(tiles, strokes, @precise_paints, edit frame)
   }
 }
 
 // Paints each of `tiles` afresh, with all the strokes that reach it.
-simd fn Block.paint(self, tiles: u64, strokes: [Stroke], paints: [Paint], edit frame: Frame) {
+simd fn Block.paint<T: Float + Ordered>(
+  self,
+  tiles: u64,
+  strokes: [Stroke],
+  paints: [Paint<T>],
+  edit frame: Frame,
+) {
   var remaining = tiles
   while remaining != 0 {
     position = masks.first_set_bit(remaining)
@@ -162,7 +195,7 @@ simd fn Block.paint(self, tiles: u64, strokes: [Stroke], paints: [Paint], edit f
     (right, down) = (position % grid_side * grid_side, position / grid_side * grid_side)
     bit = u64(1) << position
 
-    var tile = Tile.black(), at = 0
+    var tile = Tile<T>.black(), at = 0
     while at < strokes.size {
       if (strokes[at].tiles & bit) == 0 {
         at += 1
@@ -171,10 +204,10 @@ simd fn Block.paint(self, tiles: u64, strokes: [Stroke], paints: [Paint], edit f
 
       // A shape's pieces are measured together, so that it's painted once where they overlap.
       layer = strokes[at].layer
-      var distances = [F32.infinity(); grid_size]
+      var distances = [T.infinity(); grid_size]
       while at < strokes.size and strokes[at].layer == layer {
         if (strokes[at].tiles & bit) != 0 {
-          strokes[at].piece.measure(@x + F64(right), @y + F64(down), F32(1.0), edit distances)
+          strokes[at].piece.measure(@x + F64(right), @y + F64(down), T(1.0), edit distances)
         }
 
         at += 1

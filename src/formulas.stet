@@ -5,10 +5,9 @@ import ./design { Arc, Form, Hand, Point, Ring, Shape, Ticks, Time, Unit }
 // The vector loops work on a square of points at a time, stored row by row.
 pub const grid_side = 8
 pub const grid_size = grid_side * grid_side
-pub type Grid = [F32; grid_size]
 
-const columns: Grid = arrays.filled_by(at => F32(at % grid_side))
-const rows: Grid = arrays.filled_by(at => F32(at / grid_side))
+const columns: [F32; grid_size] = arrays.filled_by(at => F32(at % grid_side))
+const rows: [F32; grid_size] = arrays.filled_by(at => F32(at / grid_side))
 
 // A formula, moved to (x, y) and turned. Ticks have one piece each, and other shapes have just one.
 pub data Piece { formula: Formula, x: F64, y: F64, heading: Heading }
@@ -16,6 +15,16 @@ pub data Piece { formula: Formula, x: F64, y: F64, heading: Heading }
 // Each formula is its own mirror image about its heading. So it's given how far a point is along
 // the heading, and how far it is aside, which is never negative.
 pub type Formula = taper(Taper) | band(Band) | bow(Bow) | bar(Bar)
+
+// A bound on how far the formula's edge is from the piece's own (x, y).
+pub fn Formula.extent(self) -> F64 {
+  match self {
+    :taper(taper) => taper.start.abs() + 2.0 * taper.span + taper.radius
+    :band(band) => band.radius + band.half_width
+    :bow(bow) => bow.radius + bow.half_width
+    :bar(bar) => bar.half_length + bar.half_width + bar.corner
+  }
+}
 
 pub data Heading { sine: F64, cosine: F64 }
 
@@ -90,7 +99,7 @@ pub inline fn Piece.measure<T: Float + Ordered>(
   x: F64,
   y: F64,
   step: T,
-  edit distances: Grid,
+  edit distances: [T; grid_size],
 ) {
   match @formula {
     :taper(taper) => @measure_by(x, y, step, edit distances, (a, b) => taper.distance(a, b))
@@ -105,7 +114,7 @@ inline fn Piece.measure_by<T: Float + Ordered>(
   x: F64,
   y: F64,
   step: T,
-  edit distances: Grid,
+  edit distances: [T; grid_size],
   distance: fn(T, T) -> T,
 ) {
   (first_along, first_aside) = @local(x, y)
@@ -113,7 +122,7 @@ inline fn Piece.measure_by<T: Float + Ordered>(
   for at in 0..grid_size {
     along = T(first_along) + (T(columns[at]) * sine - T(rows[at]) * cosine)
     aside = T(first_aside) + (T(columns[at]) * cosine + T(rows[at]) * sine)
-    distances[at] = smaller(distances[at], F32(distance(along, aside.abs())))
+    distances[at] = smaller(distances[at], distance(along, aside.abs()))
   }
 }
 

@@ -49,3 +49,19 @@ test "a ring whose hole has just closed has no dark spot in the middle" {
   frame = Dial(Face { width: 9, height: 9, shapes }).frame(noon)
   expect frame.color_at(4, 4) == Color.hex(0xffffff)
 }
+
+// Each copy gets the same rounding error along the same edge, so the errors add up.
+test "a deep pile of huge shapes is still within one level" {
+  center = dials.Point { x: 5000.3, y: 6000.7 }
+  form = each(
+    Form.ring(Ring { radius: 7810.1, width: 3.3 }),
+    Form.arc(Arc { radius: 7810.1, width: 3.3, start: 300.0, sweep: 40.0 }),
+    Form.hand(Hand { unit: :minute, length: 7810.1, width: 30.0, tip_width: 9.0 }),
+  )
+
+  shapes = List.filled(each(1, 3, 100), Shape { ..solid(form), center })
+  time = Time { hour: 0, minute: 53, second: 22 }
+  face = Face { width: 48, height: 48, shapes }
+  expect Dial(face).frame(time).lit_pixels() > 100
+  expect difference_from_plain(face, time) <= 1
+}
