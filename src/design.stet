@@ -27,6 +27,9 @@ pub data Shape {
   center: Point = Point { x: 0.0, y: 0.0 },
 }
 
+// Says whether the shape is an hour hand or a minute hand.
+pub fn Shape.tells_time(self) -> Bool { @form is :hand(hand) and hand.unit is :hour | :minute }
+
 // How far something is to the right of the middle of the screen, and below it.
 pub data Point { x: Offset, y: Offset }
 

@@ -1,0 +1,192 @@
+// Makes a face dimmer and plainer. One number, the pressure, says how far: a shape takes one more
+// step toward being dropped each time that the pressure grows by the shape's importance.
+import ./design { Arc, Color, Face, Form, Hand, Outline, Ring, Shape, Ticks }
+
+// Every shape has taken all of its steps by then.
+pub const max_pressure = 400
+pub type Pressure = Int where 0 <= it <= max_pressure
+
+// A percentage of the designer's colors.
+pub type Brightness = Int where 1 <= it <= 100
+
+const hollow_width = 1.5
+const hairline = 1.0
+
+// A color whose red, green and blue are all below this is lost on a dim, black screen.
+const min_visible_level = 64
+
+// This shows against both black and a pale dial.
+const gray = Color.hex(0xa0a0a0)
+
+// `index` is the shape's position in the designer's face.
+pub data Simplification { index: Int, name: Text, change: Change }
+
+pub table Change | words: Str {
+  glow_removed   | "glow removed"
+  brightened     | "brightened"
+  hollowed       | "hollowed out"
+  thinned        | "thinned"
+  dropped        | "dropped"
+}
+
+Simplification is Shown {
+  fn text(self) -> Text { "{@name}: {@change.words}" }
+}
+
+// Returns the face as it looks under a pressure.
+pub fn simplified(face: Face, pressure: Pressure, brightness: Brightness) -> Face {
+  var shapes = List<Shape>()
+  for shape in face.shapes {
+    if reduce(shape, pressure) is some(kept) { shapes.push(dimmed(kept.shape, brightness)) }
+  }
+
+  Face { width: face.width, height: face.height, shapes }
+}
+
+// Lists what a pressure changes, in the order of the shapes.
+pub fn simplifications(face: Face, pressure: Pressure) -> List<Simplification> {
+  var listed = List<Simplification>()
+  for index, shape in face.shapes {
+    changes: List<Change> = if reduce(shape, pressure) is some(kept) {
+      kept.changes
+    } else {
+      [:dropped]
+    }
+
+    for change in changes {
+      listed.push(Simplification { index, name: shape.name, change })
+    }
+  }
+
+  listed
+}
+
+// Returns false if the face is sure to look as it did under one less.
+pub fn is_turning_point(face: Face, pressure: Pressure) -> Bool {
+  pressure <= 1 or face.shapes.any(shape => detail(shape, pressure) != detail(shape, pressure - 1))
+}
+
+type Detail = full | flat | hollow | thin | gone
+
+fn detail(shape: Shape, pressure: Pressure) -> Detail {
+  // The display changes once a minute, so a second hand would stand still.
+  if shape.form is :hand(hand) and hand.unit is :second { return :gone }
+
+  match pressure / shape.importance {
+    0 => :full
+    1 => :flat
+    2 => :hollow
+    3 => :thin
+    else => if shape.tells_time() { :thin } else { :gone }
+  }
+}
+
+// What's left of a shape. A step that would make no difference is neither taken nor listed.
+data Reduced { shape: Shape, changes: List<Change> = [] }
+
+fn reduce(shape: Shape, pressure: Pressure) -> Reduced? {
+  level = detail(shape, pressure)
+  if level is :gone { return none }
+
+  var reduced = Reduced { shape }
+  if level is not :full { reduced.remove_glow() }
+  if pressure > 0 { reduced.brighten() }
+  if level is :hollow { reduced.hollow_out() }
+  if level is :thin { reduced.thin() }
+  reduced
+}
+
+fn Reduced.remove_glow(edit self) {
+  glow = @shape.glow.take() else return
+
+  // A shape that was nothing but a glow leaves a line where the glow was brightest.
+  if main_color(@shape) is none {
+    @shape.outline = Outline { color: glow.color, width: hairline }
+  }
+
+  @changes.push(:glow_removed)
+}
+
+// Dark hands and ticks show only against a pale dial, which may be gone, so they get a gray edge.
+fn Reduced.brighten(edit self) {
+  if @shape.form is :ring(_) | :arc(_) or shows_on_black(@shape) { return }
+
+  @shape.outline = Outline { color: gray, width: hollow_width }
+  @changes.push(:brightened)
+}
+
+fn Reduced.hollow_out(edit self) {
+  color = main_color(@shape) else return
+  has_room = @shape.form.thickness() > 2.0 * hollow_width + 1.0  // The hole needs a whole pixel.
+  is_hollow = @shape.fill is none and (@shape.outline?.width else 0.0) <= hollow_width
+  if is_hollow or not has_room { return }
+
+  @shape.fill = none
+  @shape.outline = Outline { color, width: hollow_width }
+  @changes.push(:hollowed)
+}
+
+fn Reduced.thin(edit self) {
+  color = main_color(@shape) else return
+  if @shape.form.thickness() <= hairline { return }
+
+  @shape.form = hairline_form(@shape.form)
+  @shape.fill = color
+  @shape.outline = none
+  @changes.push(:thinned)
+}
+
+// A line along the middle of the form. A disc would shrink to a speck, so it keeps its edge.
+fn hairline_form(form: Form) -> Form {
+  match form {
+    :hand(hand) => :hand(Hand { ..hand, width: hairline, tip_width: hairline })
+    :ring(ring) if ring.is_disc() =>
+      :ring(Ring { radius: (ring.diameter() - hairline) / 2.0, width: hairline })
+    :ring(ring) => :ring(Ring { ..ring, width: hairline })
+    :arc(arc) => :arc(Arc { ..arc, width: hairline })
+    :ticks(ticks) => :ticks(Ticks { ..ticks, width: hairline })
+  }
+}
+
+// The brighter of a shape's fill and its outline.
+fn main_color(shape: Shape) -> Color? {
+  outline = shape.outline else return shape.fill
+  fill = shape.fill else return outline.color
+  if peak_level(fill) > peak_level(outline.color) { fill } else { outline.color }
+}
+
+// Says whether a bright color makes up a pixel of the shape's thickness, or half of it.
+fn shows_on_black(shape: Shape) -> Bool {
+  thickness = shape.form.thickness()
+  enough = min(hairline, thickness / 2.0)
+  outlined = 2.0 * (shape.outline?.width else 0.0)
+  (is_bright(shape.outline?.color) and outlined >= enough)
+    or (is_bright(shape.fill) and thickness - outlined >= enough)
+}
+
+fn is_bright(color: Color?) -> Bool {
+  color is some(shown) and peak_level(shown) >= min_visible_level
+}
+
+fn peak_level(color: Color) -> u8 { max(color.red, max(color.green, color.blue)) }
+
+fn dimmed(take shape: Shape, brightness: Brightness) -> Shape {
+  var dim = shape
+  if edit dim.fill is some(fill) { fill = dimmed_color(fill, brightness) }
+  if edit dim.outline is some(outline) { outline.color = dimmed_color(outline.color, brightness) }
+  if edit dim.glow is some(glow) { glow.color = dimmed_color(glow.color, brightness) }
+  dim
+}
+
+fn dimmed_color(color: Color, brightness: Brightness) -> Color {
+  Color {
+    red: dimmed_level(color.red, brightness),
+    green: dimmed_level(color.green, brightness),
+    blue: dimmed_level(color.blue, brightness),
+  }
+}
+
+// This rounds up, so that dimming never turns a color black.
+fn dimmed_level(level: u8, brightness: Brightness) -> u8 {
+  u8((Int(level) * brightness).ceil_div(100))
+}
