@@ -2,10 +2,12 @@
 
 pub module
 
+import ./src/always_on
 import ./src/design
 import ./src/dial
 import ./src/frames
 import ./src/plain
+import ./src/simplify
 
 // Describing a face.
 pub type Face = design.Face
@@ -40,3 +42,10 @@ pub type Frame = frames.Frame
 
 // Draws a face the slow and obvious way, for checking another renderer against.
 pub fn plain_frame(face: Face, time: Time) -> Frame { plain.frame(face, time) }
+
+// Its always-on version.
+pub type AlwaysOn = always_on.AlwaysOn
+pub type Brightness = simplify.Brightness
+pub type Simplification = simplify.Simplification
+pub type Change = simplify.Change
+pub type ImpossibleBudget = always_on.ImpossibleBudget

@@ -1,0 +1,130 @@
+import dials {
+  AlwaysOn, Change, Color, Dial, Face, Form, Hand, ImpossibleBudget, Ring, Shape, Time, Unit,
+}
+import random { Rng }
+import ./random_faces { worst_difference }
+
+const white = Color.hex(0xffffff)
+const black = Color.hex(0x000000)
+const noon = Time { hour: 12, minute: 0 }
+
+fn hand(unit: Unit, length: F64, fill: Color = white) -> Shape {
+  form: Form = :hand(Hand { unit, length, width: 7.0, tip_width: 5.0 })
+  Shape { name: unit.name, importance: 9, form, fill }
+}
+
+fn ring(name: Str, importance: Int, radius: F64, width: F64, fill: Color = white) -> Shape {
+  Shape { name, importance, form: :ring(Ring { radius, width }), fill }
+}
+
+fn small_face(shapes: [Shape]) -> Face { Face { width: 24, height: 24, shapes: copy shapes } }
+
+fn sample() -> Face {
+  small_face([
+    ring("bezel", 1, 9.0, 5.0),
+    hand(:hour, 6.0),
+    hand(:minute, 10.0),
+    hand(:second, 11.0),
+  ])
+}
+
+fn listed(always_on: AlwaysOn) -> List<Text> { always_on.simplified.map(each => "{each}") }
+
+fn needed(face: Face, brightness: Int = 40) -> Int {
+  _ = AlwaysOn(face, -1, brightness) catch refusal { return refusal.needed }
+  panic("a negative budget was met")
+}
+
+// This counts for itself, over all 24 hours.
+fn most_lit(always_on: AlwaysOn) -> Int {
+  var most = 0
+  for minute in 0..24 * 60 {
+    frame = always_on.frame(Time { hour: minute / 60, minute: minute % 60, second: minute % 59 })
+    most = max(most, frame.pixels.count(pixel => pixel > 0))
+  }
+
+  most
+}
+
+fn random_watch(edit rng: Rng) -> Face {
+  var face = random_faces.face(edit rng, 16, 4)
+  for unit in [Unit.hour, :minute] {
+    shape = random_faces.shape(edit rng, unit.name, random_faces.hand(edit rng, unit, 12.0), 8.0)
+    face.shapes.insert(rng.below(face.shapes.size + 1), shape)
+  }
+
+  face
+}
+
+test "a generous budget only dims the face and drops the second hand" {
+  always_on = AlwaysOn(sample(), Int.max_value())
+  expect listed(always_on) == ["second: dropped"]
+  expect always_on.frame(noon).color_at(12, 9) == Color.hex(0x666666)
+}
+
+test "each pixel less than a version needs brings on the next, down to the bare hands" {
+  set_time_limit(120s)
+  var budget = 24 * 24
+  for expected in [
+    "second: dropped",
+    "bezel: hollowed out, second: dropped",
+    "bezel: thinned, second: dropped",
+    "bezel: dropped, second: dropped",
+    "bezel: dropped, hour: hollowed out, minute: hollowed out, second: dropped",
+    "bezel: dropped, hour: thinned, minute: thinned, second: dropped",
+  ] {
+    always_on = AlwaysOn(sample(), budget)
+    expect listed(always_on).join(", ") == expected
+    expect listed(AlwaysOn(sample(), always_on.peak_lit_pixels)) == listed(always_on)
+    budget = always_on.peak_lit_pixels - 1
+  }
+
+  expect AlwaysOn(sample(), budget) fails ImpossibleBudget { budget, needed: budget + 1 }
+}
+
+test "an impossible budget says what would work" {
+  expect AlwaysOn(sample(), each(Int.min_value(), 0, 5)) fails ImpossibleBudget { .. }
+  refusal = ImpossibleBudget { budget: 5, needed: 40 }
+  expect "{refusal}" == "a budget of 5 lit pixels is impossible, since the bare hands need 40"
+}
+
+test "a face with no hands can meet a budget of 0" {
+  expect listed(AlwaysOn(small_face([ring("bezel", 100, 9.0, 5.0)]), 0)) == ["bezel: dropped"]
+  expect AlwaysOn(small_face([]), 0).frame(noon).lit_pixels() == 0
+}
+
+test "the least important hands still outlast the most important ring" {
+  hands = [
+    Shape { ..hand(:hour, 6.0), importance: 1 },
+    Shape { ..hand(:minute, 10.0), importance: 1 },
+  ]
+  face = small_face([ring("bezel", 100, 9.0, 5.0), hands[0], hands[1]])
+  expect AlwaysOn(face, needed(face)).face.shapes.map(shape => shape.name) == ["hour", "minute"]
+}
+
+test "black hands on a white dial can still be read, however dim and tight" {
+  face =
+    small_face([ring("dial", 1, 0.0, 24.0), hand(:hour, 6.0, black), hand(:minute, 10.0, black)])
+  brightness = each(1, 40)
+  always_on = AlwaysOn(face, each(needed(face, brightness), 300), brightness)
+  frame = always_on.frame(Time { hour: 21, minute: 0 })
+  expect any off in 0..3 { frame.color_at(7, 11 - off) != black }
+  expect any off in 0..3 { frame.color_at(11 - off, 5) != black }
+  expect frame.color_at(17, 11) == black and frame.color_at(11, 17) == black
+}
+
+test "any face meets any budget that has room for its hands, all day" (seed: u64) {
+  set_time_limit(120s)
+  var rng = random.new(seed)
+  face = random_watch(edit rng)
+  brightness = 1 + rng.below(100)
+  budget = needed(face, brightness) + rng.below(1 + rng.below(face.width * face.height))
+  always_on = AlwaysOn(face, budget, brightness)
+  expect most_lit(always_on) == always_on.peak_lit_pixels and always_on.peak_lit_pixels <= budget
+
+  time = random_faces.time(edit rng)
+  plain = dials.plain_frame(always_on.face, Time { hour: time.hour, minute: time.minute })
+  expect worst_difference(always_on.frame(time), plain) <= 1
+  expect always_on.face.shapes.any(shape => shape.name == "hour")
+  expect always_on.face.shapes.any(shape => shape.name == "minute")
+}
