@@ -16,6 +16,8 @@ pub type AlwaysOn {
   pub readonly peak_lit_pixels: Int,  // The most that any of its frames lights.
   dial: Dial,
 }
+  claim identical(@dial, Dial(@face))
+  claim every minute in 0..minutes_per_turn { lit_at(@dial, minute) <= @peak_lit_pixels }
 
 // `needed` is what the bare hour and minute hands light in their busiest minute.
 pub data ImpossibleBudget { budget: Int, needed: Int }
@@ -32,6 +34,13 @@ pub fn AlwaysOn.new(
   budget: Int,
   brightness: Brightness = default_brightness,
 ) -> AlwaysOn fails ImpossibleBudget {
+  claim if succeeds { result.peak_lit_pixels <= budget }
+  claim if succeeds { simplify.keeps_hands(face, result.face) }
+
+  // A budget is refused only if it's less than the bare hands need, and the failure says how much.
+  claim if fails refusal { refusal.budget == budget and budget < refusal.needed }
+  claim if fails refusal { refusal.needed == bare_budget(face, brightness) }
+
   // More pressure doesn't always mean fewer pixels, since a black shape may have been hiding
   // others. So this can't be a binary search.
   var suspect: Minute = 0
@@ -52,11 +61,18 @@ pub fn AlwaysOn.new(
 
 // Returns the frame for a time of day. It changes once a minute.
 pub fn AlwaysOn.frame(self, time: Time) -> Frame {
+  claim result.lit_pixels() <= @peak_lit_pixels
+  claim identical(result, Dial(@face).frame(Time { hour: time.hour % 12, minute: time.minute }))
+
   frame_at(@dial, time.hour % 12 * 60 + time.minute)
 }
 
 // Returns what a face's bare hour and minute hands light in their busiest minute.
 fn bare_budget(face: Face, brightness: Brightness) -> Int {
+  claim every minute in 0..minutes_per_turn {
+    lit_at(Dial(simplify.simplified(face, max_pressure, brightness)), minute) <= result
+  }
+
   dial = Dial(simplify.simplified(face, max_pressure, brightness))
   var peak = 0
   for minute in 0..minutes_per_turn { peak = max(peak, lit_at(dial, minute)) }
@@ -74,6 +90,11 @@ fn attempt(
   budget: Int,
   suspect: Minute,
 ) -> Attempt {
+  claim match result {
+    :fits(found) => found.peak_lit_pixels <= budget and simplify.keeps_hands(face, found.face)
+    :over(minute) => lit_at(Dial(simplify.simplified(face, pressure, brightness)), minute) > budget
+  }
+
   plainer = simplify.simplified(face, pressure, brightness)
   dial = Dial(plainer)
   var peak = lit_at(dial, suspect)

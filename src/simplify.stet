@@ -33,8 +33,29 @@ Simplification is Shown {
   fn text(self) -> Text { "{@name}: {@change.words}" }
 }
 
+// Says that each hour and minute hand of a face is still there, on a screen of the same size.
+pub spec fn keeps_hands(face: Face, plainer: Face) -> Bool {
+  plainer.width == face.width and plainer.height == face.height and every shape in face.shapes {
+    if shape.form is :hand(hand) and hand.unit is not :second {
+      any kept in plainer.shapes { is_same_hand(shape, kept) }
+    }
+  }
+}
+
+// Says that two hands turn together about the same point, and are as long as each other.
+spec fn is_same_hand(a: Shape, b: Shape) -> Bool {
+  a.form is :hand(first)
+    and b.form is :hand(second)
+    and first.unit == second.unit
+    and identical(a.center, b.center)
+    and identical(first.length, second.length)
+    and identical(first.tail, second.tail)
+}
+
 // Returns the face as it looks under a pressure.
 pub fn simplified(face: Face, pressure: Pressure, brightness: Brightness) -> Face {
+  claim keeps_hands(face, result)
+
   var shapes = List<Shape>()
   for shape in face.shapes {
     if reduce(shape, pressure) is some(kept) { shapes.push(dimmed(kept.shape, brightness)) }
@@ -67,6 +88,15 @@ pub fn is_turning_point(face: Face, pressure: Pressure) -> Bool {
 }
 
 type Detail = full | flat | hollow | thin | gone
+
+// No shape is taken further than a less important one, apart from the hands that can't be dropped
+// and those that always are.
+pub proof fn lesser_shapes_go_first(lesser: Shape, greater: Shape, pressure: Pressure) {
+  require lesser.importance <= greater.importance
+  require not (greater.form is :hand(hand) and hand.unit is :second)
+  claim Int(detail(lesser, pressure)) >= Int(detail(greater, pressure))
+    or (lesser.tells_time() and detail(lesser, pressure) is :thin)
+}
 
 fn detail(shape: Shape, pressure: Pressure) -> Detail {
   // The display changes once a minute, so a second hand would stand still.
