@@ -158,7 +158,9 @@ fn Reduced.hollow_out(edit self) {
 
 fn Reduced.thin(edit self) {
   color = main_color(@shape) else return
-  if @shape.form.thickness() <= hairline { return }
+  is_disc = @shape.form is :ring(ring) and ring.is_disc()
+  thinnest = if is_disc { 2.0 * hairline } else { hairline }  // A disc keeps a line on each side.
+  if @shape.form.thickness() <= thinnest { return }
 
   @shape.form = hairline_form(@shape.form)
   @shape.fill = color

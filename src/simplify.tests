@@ -51,6 +51,10 @@ test "a thinned disc keeps its edge" {
   expect looks(disc, 9) == ring(1.0)
 }
 
+test "a disc that's all edge isn't listed as thinned" {
+  expect changes(Shape { ..ring(1.0), form: :ring(Ring { radius: 0.5, width: 1.0 }) }, 9) == []
+}
+
 test "a black outline doesn't become the shape's only color" {
   shape = Shape { ..hand(:hour), outline: Outline { color: black, width: 1.0 } }
   expect looks(shape, 6).outline?.color == white and looks(shape, 9).fill == white

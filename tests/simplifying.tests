@@ -1,0 +1,81 @@
+// Holds the list of simplifications, and the choice of what to simplify, to plain models.
+import dials { AlwaysOn, Change, Dial, Face, Shape, Time }
+import random
+import ../src/simplify
+import ./random_faces
+
+fn is_second_hand(shape: Shape) -> Bool { shape.form is :hand(hand) and hand.unit is :second }
+
+test "the list has every change to a shape, and no others" (seed: u64) {
+  var rng = random.new(seed)
+  face = random_faces.face(edit rng, 60, 8)
+  pressure = rng.below(26)
+  plainer = simplify.simplified(face, pressure, 100)
+  listed = simplify.simplifications(face, pressure)
+  for index, before in face.shapes {
+    expect listed.all(each => (each.index == index) == (each.name == before.name))
+    changes = listed.filter(each => each.index == index).map(each => each.change)
+    after = plainer.shapes.first_where(shape => shape.name == before.name) else {
+      expect changes == [:dropped]
+      continue
+    }
+
+    expect not changes.has(:dropped)
+    expect changes.is_empty() == (after == before)
+    expect changes.has(:glow_removed) == (after.glow != before.glow)
+    expect changes.has(:thinned) == (after.form != before.form)
+    expect if changes.has(:hollowed) { after.fill is none and after.outline is not none }
+    expect if before.fill is not none and after.fill is none { changes.has(:hollowed) }
+  }
+}
+
+// Whatever a designer paints them with, hands that are a pixel wide stay in sight.
+test "a hand shows at its tip under any pressure, however dim" (seed: u64) {
+  var rng = random.new(seed)
+  width = 1.0 + 8.0 * rng.float().powi(3)
+  form: dials.Form = :hand(dials.Hand { unit: :minute, length: 12.0, width, tip_width: width })
+  shape = random_faces.shape(edit rng, "hand", form, 0.0)
+  face = Face { width: 41, height: 41, shapes: [shape] }
+  plainer = simplify.simplified(face, 1 + rng.below(40), 1 + rng.below(100))
+  minute = rng.below(60)
+  frame = Dial(plainer).frame(Time { hour: 0, minute })
+  angle = F64(6 * minute).to_radians()
+  expect any at in 0..frame.pixels.size {
+    frame.pixels[at] != 0
+      and (F64(at % 41 - 20) - 12.0 * angle.sin()).hypot(F64(at / 41 - 20) + 12.0 * angle.cos())
+        < width + 2.0
+  }
+}
+
+fn fits_all_day(face: Face, budget: Int) -> Bool {
+  dial = Dial(face)
+  for minute in 0..24 * 60 {
+    if dial.frame(Time { hour: minute / 60, minute: minute % 60 }).lit_pixels() > budget {
+      return false
+    }
+  }
+
+  true
+}
+
+test "the face is the first that fits, of those under every pressure" (seed: u64) {
+  set_time_limit(120s)
+  var rng = random.new(seed)
+  face = random_faces.face(edit rng, 14, 5)
+  budget = rng.below(1 + rng.below(1 + face.width * face.height))
+  var previous: Face? = none
+  for pressure in 0..=simplify.max_pressure {
+    plainer = simplify.simplified(face, pressure, 40)
+    if previous != plainer and fits_all_day(plainer, budget) {
+      always_on = AlwaysOn(face, budget)
+      expect always_on.face == plainer
+      expect always_on.simplified == simplify.simplifications(face, pressure)
+      expect not plainer.shapes.any(is_second_hand)
+      return
+    }
+
+    previous = plainer
+  }
+
+  expect AlwaysOn(face, budget) fails dials.ImpossibleBudget { .. }
+}
