@@ -69,13 +69,14 @@ pub fn AlwaysOn.frame(self, time: Time) -> Frame {
 
 // Returns what a face's bare hour and minute hands light in their busiest minute.
 fn bare_budget(face: Face, brightness: Brightness) -> Int {
-  claim every minute in 0..minutes_per_turn {
-    lit_at(Dial(simplify.simplified(face, max_pressure, brightness)), minute) <= result
-  }
+  spec bare = Dial(simplify.simplified(face, max_pressure, brightness))
+
+  claim every minute in 0..minutes_per_turn { lit_at(bare, minute) <= result }
+  claim any minute in 0..minutes_per_turn { lit_at(bare, minute) == result }
 
   dial = Dial(simplify.simplified(face, max_pressure, brightness))
-  var peak = 0
-  for minute in 0..minutes_per_turn { peak = max(peak, lit_at(dial, minute)) }
+  var peak = lit_at(dial, 0)
+  for minute in 1..minutes_per_turn { peak = max(peak, lit_at(dial, minute)) }
   peak
 }
 

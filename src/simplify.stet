@@ -55,6 +55,7 @@ spec fn is_same_hand(a: Shape, b: Shape) -> Bool {
 // Returns the face as it looks under a pressure.
 pub fn simplified(face: Face, pressure: Pressure, brightness: Brightness) -> Face {
   claim keeps_hands(face, result)
+  claim if pressure == max_pressure { result.shapes.all(shape => shape.tells_time()) }
 
   var shapes = List<Shape>()
   for shape in face.shapes {
