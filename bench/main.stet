@@ -1,5 +1,5 @@
 // Times the package on the sample faces.
-import dials { Dial, Time }
+import dials { AlwaysOn, Dial, Time }
 import extra/timing
 import ../demo/faces
 
@@ -8,11 +8,19 @@ fn main() {
     Time { hour: at * 5 % 24, minute: at * 7 % 60, second: at }
   }))
 
+  budgets = timing.inputs([30_000, 12_000, 4_000])
   for (name, face) in faces.all() {
     dial = Dial(face)
+    always_on = AlwaysOn(face, 12_000)
     report = timing.run((edit bench) => {
       bench.time("{name}: prepare and draw", times, time => Dial(face).frame(time).pixels[0])
       bench.time("{name}: frame", times, time => dial.frame(time).pixels[0])
+      bench.time("{name}: always-on frame", times, time => always_on.frame(time).pixels[0])
+      bench.time(
+        "{name}: derive always-on",
+        budgets,
+        budget => AlwaysOn(face, budget).peak_lit_pixels,
+      )
     })
 
     Console.print(report.text())

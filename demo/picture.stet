@@ -1,6 +1,19 @@
-// Just enough of PNG to show a frame. It doesn't compress.
+// Just enough of PNG to show some frames. It doesn't compress.
 import crc
 import dials { Frame }
+
+pub fn side_by_side(frames: [Frame]) -> Frame {
+  require frames.size > 0, frames.all(frame => frame.height == frames[0].height)
+
+  var pixels = List<u32>()
+  for row in 0..frames[0].height {
+    for frame in frames {
+      pixels.extend(frame.pixels[row * frame.width..(row + 1) * frame.width])
+    }
+  }
+
+  Frame { width: frames.sum(frame => frame.width), height: frames[0].height, pixels }
+}
 
 pub fn png(frame: Frame) -> List<u8> {
   var header = List<u8>()
