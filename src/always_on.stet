@@ -4,7 +4,7 @@ import ./dial { Dial }
 import ./frames { Frame }
 import ./simplify { Brightness, Pressure, Simplification, max_pressure }
 
-const default_brightness = 40
+const default_brightness = 50
 
 // The hands come round twice a day, so there are this many different frames.
 const minutes_per_turn = 12 * 60

@@ -30,7 +30,7 @@ fn sample() -> Face {
 
 fn listed(always_on: AlwaysOn) -> List<Text> { always_on.simplified.map(each => "{each}") }
 
-fn needed(face: Face, brightness: Int = 40) -> Int {
+fn needed(face: Face, brightness: Int = 50) -> Int {
   _ = AlwaysOn(face, -1, brightness) catch refusal { return refusal.needed }
   panic("a negative budget was met")
 }
@@ -59,7 +59,7 @@ fn random_watch(edit rng: Rng) -> Face {
 test "a generous budget only dims the face and drops the second hand" {
   always_on = AlwaysOn(sample(), Int.max_value())
   expect listed(always_on) == ["second: dropped"]
-  expect always_on.frame(noon).color_at(12, 9) == Color.hex(0x666666)
+  expect always_on.frame(noon).color_at(12, 9) == Color.hex(0x808080)
 }
 
 test "each pixel less than a version needs brings on the next, down to the bare hands" {

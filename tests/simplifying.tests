@@ -65,7 +65,7 @@ test "the face is the first that fits, of those under every pressure" (seed: u64
   budget = rng.below(1 + rng.below(1 + face.width * face.height))
   var previous: Face? = none
   for pressure in 0..=simplify.max_pressure {
-    plainer = simplify.simplified(face, pressure, 40)
+    plainer = simplify.simplified(face, pressure, 50)
     if previous != plainer and fits_all_day(plainer, budget) {
       always_on = AlwaysOn(face, budget)
       expect always_on.face == plainer
