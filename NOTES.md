@@ -1,8 +1,11 @@
 # Notes
 
 ## Open questions
-- **What is a lit pixel?** Here it's one with any red, green or blue above zero, however faint.
+- **What is a lit pixel?** Here it's one with any red, green or blue above zero, however faint. So
+  dimming saves little of the budget, and a nearly black fill costs as much as a white one.
 - **Must a face have hour and minute hands?** Here it needn't. If it has several, all are kept.
+- **Should shapes of equal importance give way one at a time?** Here they go together, so that a
+  matching pair keeps matching. That can leave much of a budget unused.
 
 ## Rules that must always hold
 1. My always-on face never lights more pixels than my budget, at any minute of the day.
@@ -11,4 +14,23 @@
    for the bare hands is never refused.
 4. No color of any pixel is more than one level from what the plain renderer draws.
 5. Lesser shapes give way first, and nothing is simplified further than the budget calls for.
-6. The list of what was simplified is true: it has every change to a shape, and no others.
+6. The list of what was simplified is true: it has every change to a shape but its dimming, and no
+   others.
+
+## Other rules
+- A screen's side is at most 4096 pixels, and a length at most 8192.
+- The dial has twelve hours, and hands sweep: the hour hand moves on with each minute, and awake,
+  every hand moves with each millisecond.
+- Colors are blended as their 0 to 255 levels, with no gamma correction.
+- A shape that's thinner than a pixel is drawn fainter, and one with no width isn't drawn.
+- Shapes keep their painting order when always on. A hand that the design hides under another
+  shape, puts off the screen or gives no width may not be seen.
+- A negative budget is impossible.
+- A budget below `needed` can be met, if a black shape hides part of the hands or they're black.
+- Dimming rounds up, so it never turns a color black.
+- A shape that's 4 pixels thick or less isn't hollowed out, and one that's already a hairline isn't
+  thinned. A thinned disc keeps its edge, and a thinned tick its length.
+- A hollowed or thinned shape takes the brighter of its fill and outline colors.
+- A shape that's only a glow leaves a hairline outline when the glow is removed.
+- A hand or a tick is dark if its red, green and blue are all below 64, or if its brighter color is
+  only a sliver.
