@@ -4,7 +4,7 @@ import random
 import ../demo/faces
 import ../tests/random_faces { worst_difference }
 
-type Broken { rule: Text }
+data Broken { rule: Text }
 
 fn main() {
   time = Time { hour: 22, minute: 9, second: 36, millisecond: 250 }
