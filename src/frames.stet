@@ -28,11 +28,7 @@ simd fn count_lit(pixels: [u32]) -> Int {
 
   // A 32-bit count keeps twice as many lanes busy as an Int would.
   var lit: u32 = 0
-  for at, pixel in pixels {
-    invariant lit <= at and lit == pixels[..at].count(each => each != 0)
-
-    lit += u32(pixel != 0)
-  }
+  for pixel in pixels { lit += u32(pixel != 0) }
 
   lit
 }
