@@ -1,13 +1,18 @@
 // The distance from a point to the edge of a shape. It's negative inside the shape.
-import arrays
 import ./design { Arc, Form, Hand, Point, Ring, Shape, Ticks, Time, Unit }
 
 // The vector loops work on a square of points at a time, stored row by row.
 pub const grid_side = 8
 pub const grid_size = grid_side * grid_side
 
-const columns: [F32; grid_size] = arrays.filled_by(at => F32(at % grid_side))
-const rows: [F32; grid_size] = arrays.filled_by(at => F32(at / grid_side))
+const columns: [F32; grid_size] = grid_of(at => at % grid_side)
+const rows: [F32; grid_size] = grid_of(at => at / grid_side)
+
+fn grid_of(value_at: fn(Int) -> Int) -> [F32; grid_size] {
+  var grid = [F32(0); grid_size]
+  for at in 0..grid_size { grid[at] = F32(value_at(at)) }
+  grid
+}
 
 // A formula, moved to (x, y) and turned. Ticks have one piece each, and other shapes have just one.
 pub data Piece { formula: Formula, x: F64, y: F64, heading: Heading }
