@@ -37,6 +37,12 @@ pub fn AlwaysOn.new(
   claim if succeeds { result.peak_lit_pixels <= budget }
   claim if succeeds { simplify.keeps_hands(face, result.face) }
 
+  // Hands and ticks are left in dark colors only in a face that fits with no pressure.
+  claim if succeeds {
+    simplify.is_legible(result.face, brightness)
+      or identical(result.face, simplify.simplified(face, 0, brightness))
+  }
+
   // A budget is refused only if it's less than the bare hands need, and the failure says how much.
   claim if fails refusal { refusal.budget == budget and budget < refusal.needed }
   claim if fails refusal { refusal.needed == bare_budget(face, brightness) }

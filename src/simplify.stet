@@ -52,9 +52,26 @@ spec fn is_same_hand(a: Shape, b: Shape) -> Bool {
     and identical(first.tail, second.tail)
 }
 
+// Says that no hand or tick of a dimmed face is left in dark colors alone.
+pub spec fn is_legible(dim: Face, brightness: Brightness) -> Bool {
+  every shape in dim.shapes {
+    if shape.form is :hand(_) | :ticks(_) {
+      (shape.fill is some(fill) and stands_out(fill, brightness))
+        or (shape.outline is some(outline) and stands_out(outline.color, brightness))
+    }
+  }
+}
+
+// Says that a dimmed color looks at least as bright as the gray 606060 does when it's dimmed.
+spec fn stands_out(dim: Color, brightness: Brightness) -> Bool {
+  (red, green, blue) = (Int(dim.red), Int(dim.green), Int(dim.blue))
+  100 * 100 * (3 * red * red + 6 * green * green + blue * blue) >= 92_160 * brightness * brightness
+}
+
 // Returns the face as it looks under a pressure.
 pub fn simplified(face: Face, pressure: Pressure, brightness: Brightness) -> Face {
   claim keeps_hands(face, result)
+  claim if pressure > 0 { is_legible(result, brightness) }
   claim if pressure == max_pressure { result.shapes.all(shape => shape.tells_time()) }
 
   var shapes = List<Shape>()

@@ -1,5 +1,5 @@
 // Holds the list of simplifications, and the choice of what to simplify, to plain models.
-import dials { AlwaysOn, Change, Dial, Face, Shape, Time }
+import dials { AlwaysOn, Change, Color, Dial, Face, Shape, Time }
 import random
 import ../src/simplify
 import ./random_faces
@@ -44,6 +44,60 @@ test "a hand shows at its tip under any pressure, however dim" (seed: u64) {
     frame.pixels[at] != 0
       and (F64(at % 41 - 20) - 12.0 * angle.sin()).hypot(F64(at / 41 - 20) + 12.0 * angle.cos())
         < width + 2.0
+  }
+}
+
+// The rule as README.md gives it.
+fn is_dark(color: Color) -> Bool {
+  3 * Int(color.red).pow(2) + 6 * Int(color.green).pow(2) + Int(color.blue).pow(2) < 92_160
+}
+
+fn black_or_white(color: Color) -> Color {
+  Color.hex(if is_dark(color) { 0 } else { 0xffffff })
+}
+
+// The same face, with its dark colors made black and the others white.
+fn in_black_and_white(take face: Face) -> Face {
+  var stark = face
+  for edit shape in stark.shapes {
+    if edit shape.fill is some(fill) { fill = black_or_white(fill) }
+    if edit shape.outline is some(outline) { outline.color = black_or_white(outline.color) }
+    if edit shape.glow is some(glow) { glow.color = black_or_white(glow.color) }
+  }
+
+  stark
+}
+
+test "dark colors are listed just as black is, and the others just as white is" (seed: u64) {
+  var rng = random.new(seed)
+  face = random_faces.face(edit rng, 60, 40)
+  pressure = rng.below(26)
+  expect simplify.simplifications(face, pressure)
+    == simplify.simplifications(in_black_and_white(face), pressure)
+}
+
+// A sliver won't do. It has to be a pixel's width, or half the width of a thinner shape.
+test "under any pressure, a hand or a tick is drawn in a color that isn't dark" (seed: u64) {
+  var rng = random.new(seed)
+  for _ in 0..20 {
+    width = 1.0 + 8.0 * rng.float().powi(2)
+    form: dials.Form = if rng.chance(0.5) {
+      :hand(dials.Hand { unit: :minute, length: 18.0, width, tip_width: width })
+    } else {
+      :ticks(dials.Ticks { count: 1, inner: 0.0, outer: 18.0, width })
+    }
+
+    shape = random_faces.shape(edit rng, "shape", form, 0.0)
+    pressure = 1 + rng.below(4 * shape.importance - 1)  // Any more would drop a tick.
+    plainer = simplify.simplified(Face { width: 41, height: 41, shapes: [shape] }, pressure, 100)
+    var stark = in_black_and_white(plainer)
+    stark.shapes[0].glow = none
+
+    // Row 11 crosses the shape halfway along. Up to four of its pixels are rounded.
+    frame = Dial(stark).frame(Time { hour: 0, minute: 0 })
+    var light = 0.0
+    for column in 0..41 { light += F64(frame.color_at(column, 11).green) }
+    expect light >= 255.0 * min(1.0, width / 2.0) - 2.0
   }
 }
 
