@@ -16,6 +16,8 @@
 5. Lesser shapes give way first, and nothing is simplified further than the budget calls for.
 6. The list of what was simplified is true: it has every change to a shape but its dimming, and no
    others.
+7. Once my face is under any pressure, no hour or minute hand is left in dark colors alone.
+   Hollowing or thinning never leaves a hand or a tick in a dark color.
 
 ## Other rules
 - A screen's side is at most 4096 pixels, and a length at most 8192.
@@ -30,7 +32,9 @@
 - Dimming rounds up, so it never turns a color black.
 - A shape that's 4 pixels thick or less isn't hollowed out, and one that's already a hairline isn't
   thinned. A thinned disc keeps its edge, and a thinned tick its length.
-- A hollowed or thinned shape takes the brighter of its fill and outline colors.
+- A hollowed or thinned shape takes whichever of its fill and outline colors has the highest red,
+  green or blue, and its outline's in a tie. But if just one of a hand's or a tick's is dark, it
+  takes the other. A gray edge counts as its outline.
 - A shape that's only a glow leaves a hairline outline when the glow is removed.
-- A hand or a tick is dark if its red, green and blue are all below 64, or if its brighter color is
-  only a sliver.
+- A hand or a tick gets the gray edge if its colors are dark, or if the one that isn't is only a
+  sliver: less than a pixel of its thickness, and less than half of it.

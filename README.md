@@ -52,7 +52,9 @@ Its colors are dimmed to 50%, or to the percentage that you pass as `brightness`
 | three times | is thinned, to a line 1 pixel wide |
 | four times | is dropped, unless it's an hour or a minute hand |
 
-Under any pressure above 0, dark hands and ticks get a gray edge, since the pale dial behind them may be gone. `simplified` lists all these changes, apart from the dimming, and `face` is the result. If even the thinned hands don't fit, the failure's `needed` is a budget that would work.
+Under any pressure above 0, dark hands and ticks get a gray edge, since the pale dial behind them may be gone, and hollowing or thinning never leaves one in a dark color. `simplified` lists all these changes, apart from the dimming, and `face` is the result. If even the thinned hands don't fit, the failure's `needed` is a budget that would work.
+
+A color is *dark* if 3·red² + 6·green² + blue² is less than 92,160, in your own levels before dimming. So gray 5f5f5f and pure blue are dark, and gray 606060 and pure red aren't. One formula can't suit every screen, and this one is fixed. A color that's just above the limit may still be hard to see on yours, especially at a low `brightness`, so look at the face on the real display.
 
 ## Speed
 Vector loops measure and paint 8 by 8 pixels at a time, and skip the shapes that can't reach them. A frame repaints only the tiles that a hand touches. These times are for the demo's faces, at 454 by 454 pixels, on one core of a Xeon server. [bench/main.stet](bench/main.stet) measures them.
@@ -71,10 +73,12 @@ On the largest screen, 4096 by 4096, making an `AlwaysOn` takes about 15 s.
 These hold for every face and budget, in each call that returns.
 - No always-on frame, at any time of day, lights more pixels than the budget. That's because each `AlwaysOn` is checked as it's made, by counting its real frames. The proof shows that the count is right and that the check misses no frame.
 - Each hour and minute hand is in the always-on face, with its pivot, length and tail unchanged, and the frames are drawn from that face at the hour and minute that you ask for. That the hands can be seen, and point the right way, is only tested.
+- Unless the face fits with no pressure, each hand and tick has a fill or an outline that's at least as bright, by the formula above, as gray 606060 at the same `brightness`. That this color is more than a sliver is only tested.
 - A budget is refused only if the face with nothing left but its hour and minute hands exceeds it, and `needed` is exactly what that face lights in its busiest minute.
 - A shape is never given a later step of the table than a less important one, except that hour and minute hands stop at thin and second hands always go. What each step does to a shape is only tested.
 
 ## What's only tested
 - Each pixel's red, green and blue are within one level of the plain renderer's. The tests use random faces, degenerate shapes, deep piles of shapes and the largest screen. The plain renderer is itself tested against areas and pixels that were worked out by hand.
 - The pressure is the lowest that fits, and the list of what was simplified matches what changed.
+- Dark hands and ticks are brightened just when black ones are, and the others just when white ones are.
 - Drawing doesn't panic. Some indexes and ranges are checked at run time.

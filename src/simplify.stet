@@ -12,8 +12,8 @@ pub type Brightness = Int where 1 <= it <= 100
 const hollow_width = 1.5
 const hairline = 1.0
 
-// A color whose red, green and blue are all below this is lost on a dim, black screen.
-const min_visible_level = 64
+// A color with less luminance than the gray 606060 is dark, and is lost on a dim, black screen.
+const min_visible_luminance = 92_160
 
 // This shows against both black and a pale dial.
 const gray = Color.hex(0xa0a0a0)
@@ -133,6 +133,10 @@ fn detail(shape: Shape, pressure: Pressure) -> Detail {
 data Reduced { shape: Shape, changes: List<Change> = [] }
 
 fn reduce(shape: Shape, pressure: Pressure) -> Reduced? {
+  claim if pressure > 0 and result is some(kept) and is_hand_or_ticks(kept.shape) {
+    is_bright(kept.shape.fill) or is_bright(kept.shape.outline?.color)
+  }
+
   level = detail(shape, pressure)
   if level is :gone { return none }
 
@@ -157,7 +161,7 @@ fn Reduced.remove_glow(edit self) {
 
 // Dark hands and ticks show only against a pale dial, which may be gone, so they get a gray edge.
 fn Reduced.brighten(edit self) {
-  if @shape.form is :ring(_) | :arc(_) or shows_on_black(@shape) { return }
+  if not is_hand_or_ticks(@shape) or shows_on_black(@shape) { return }
 
   @shape.outline = Outline { color: gray, width: hollow_width }
   @changes.push(:brightened)
@@ -198,12 +202,19 @@ fn hairline_form(form: Form) -> Form {
   }
 }
 
-// The brighter of a shape's fill and its outline.
+// Whichever of a shape's fill and its outline has the highest level, except that hands and ticks
+// pass over a dark one.
 fn main_color(shape: Shape) -> Color? {
   outline = shape.outline else return shape.fill
   fill = shape.fill else return outline.color
+  if is_hand_or_ticks(shape) and is_bright(fill) != is_bright(outline.color) {
+    return if is_bright(fill) { fill } else { outline.color }
+  }
+
   if peak_level(fill) > peak_level(outline.color) { fill } else { outline.color }
 }
+
+fn is_hand_or_ticks(shape: Shape) -> Bool { shape.form is :hand(_) | :ticks(_) }
 
 // Says whether a bright color makes up a pixel of the shape's thickness, or half of it.
 fn shows_on_black(shape: Shape) -> Bool {
@@ -215,7 +226,13 @@ fn shows_on_black(shape: Shape) -> Bool {
 }
 
 fn is_bright(color: Color?) -> Bool {
-  color is some(shown) and peak_level(shown) >= min_visible_level
+  color is some(shown) and luminance(shown) >= min_visible_luminance
+}
+
+// Roughly how bright a color looks. The eye sees green best, and blue hardly at all.
+fn luminance(color: Color) -> Int {
+  (red, green, blue) = (Int(color.red), Int(color.green), Int(color.blue))
+  3 * red * red + 6 * green * green + blue * blue
 }
 
 fn peak_level(color: Color) -> u8 { max(color.red, max(color.green, color.blue)) }
@@ -229,6 +246,8 @@ fn dimmed(take shape: Shape, brightness: Brightness) -> Shape {
 }
 
 fn dimmed_color(color: Color, brightness: Brightness) -> Color {
+  claim if is_bright(color) { stands_out(result, brightness) }
+
   Color {
     red: dimmed_level(color.red, brightness),
     green: dimmed_level(color.green, brightness),
@@ -238,5 +257,7 @@ fn dimmed_color(color: Color, brightness: Brightness) -> Color {
 
 // This rounds up, so that dimming never turns a color black.
 fn dimmed_level(level: u8, brightness: Brightness) -> u8 {
+  claim 100 * 100 * result * result >= level * level * brightness * brightness
+
   u8((Int(level) * brightness).ceil_div(100))
 }

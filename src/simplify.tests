@@ -60,6 +60,28 @@ test "a black outline doesn't become the shape's only color" {
   expect looks(shape, 6).outline?.color == white and looks(shape, 9).fill == white
 }
 
+test "hands and ticks pass over a dark color, and rings and arcs take the highest level" {
+  (blue, slate) = (Color.hex(0x0000ff), Color.hex(0x606060))
+  (fill, color) = each((blue, slate), (slate, blue))
+  (form, kept) = each(
+    (hand(:hour).form, slate),
+    (Form.ticks(Ticks { count: 4, inner: 10.0, outer: 20.0, width: 8.0 }), slate),
+    (ring(8.0).form, blue),
+    (Form.arc(Arc { radius: 20.0, width: 8.0, start: 0.0, sweep: 90.0 }), blue),
+  )
+
+  shape = Shape { name: "shape", importance: 3, form, fill, outline: Outline { color, width: 2.0 } }
+  expect changes(shape, 6) == [:hollowed] and looks(shape, 6).outline?.color == kept
+  expect changes(shape, 9) == [:thinned] and looks(shape, 9).fill == kept
+}
+
+test "of two colors that aren't dark, a hand takes the highest level, and its outline in a tie" {
+  red = Outline { color: Color.hex(0xf00000), width: 2.0 }
+  (fill, kept) = each((white, white), (Color.hex(0xf0f0f0), red.color), (gray, red.color))
+  shape = Shape { ..hand(:hour), fill, outline: red }
+  expect looks(shape, 6).outline?.color == kept and looks(shape, 9).fill == kept
+}
+
 test "a shape that's only a glow leaves a line" {
   shape = Shape { ..ring(8.0), fill: none, glow }
   expect looks(shape, 3).outline == Outline { color: glow.color, width: 1.0 }
