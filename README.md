@@ -73,7 +73,7 @@ On the largest screen, 4096 by 4096, making an `AlwaysOn` takes about 15 s.
 These hold for every face and budget, in each call that returns.
 - No always-on frame, at any time of day, lights more pixels than the budget. That's because each `AlwaysOn` is checked as it's made, by counting its real frames. The proof shows that the count is right and that the check misses no frame.
 - Each hour and minute hand is in the always-on face, with its pivot, length and tail unchanged, and the frames are drawn from that face at the hour and minute that you ask for. That the hands can be seen, and point the right way, is only tested.
-- Unless the face fits with no pressure, each hand and tick has a fill or an outline that's at least as bright, by the formula above, as gray 606060 at the same `brightness`. That this color is more than a sliver is only tested.
+- Unless the face fits with no pressure, each hand and tick has a fill or an outline whose dimmed color reaches the limit above, once that's scaled down to your `brightness`. That this color is more than a sliver is only tested.
 - A budget is refused only if the face with nothing left but its hour and minute hands exceeds it, and `needed` is exactly what that face lights in its busiest minute.
 - A shape is never given a later step of the table than a less important one, except that hour and minute hands stop at thin and second hands always go. What each step does to a shape is only tested.
 

@@ -62,7 +62,7 @@ pub spec fn is_legible(dim: Face, brightness: Brightness) -> Bool {
   }
 }
 
-// Says that a dimmed color looks at least as bright as the gray 606060 does when it's dimmed.
+// Says that a dimmed color reaches the limit for dark colors, scaled down to the brightness.
 spec fn stands_out(dim: Color, brightness: Brightness) -> Bool {
   (red, green, blue) = (Int(dim.red), Int(dim.green), Int(dim.blue))
   100 * 100 * (3 * red * red + 6 * green * green + blue * blue) >= 92_160 * brightness * brightness
