@@ -1,11 +1,7 @@
 # Notes
 
 ## Open questions
-- **What is a lit pixel?** Here it's one with any red, green or blue above zero, however faint. So
-  dimming saves little of the budget, and a nearly black fill costs as much as a white one.
-- **Must a face have hour and minute hands?** Here it needn't. If it has several, all are kept.
-- **Should shapes of equal importance give way one at a time?** Here they go together, so that a
-  matching pair keeps matching. That can leave much of a budget unused.
+None.
 
 ## Rules that must always hold
 1. My always-on face never lights more pixels than my budget, at any minute of the day.
@@ -20,6 +16,9 @@
    Hollowing or thinning never leaves a hand or a tick in a dark color.
 
 ## Other rules
+- Any pixel that isn't pure black is lit, however faint. So dimming saves little of the budget.
+- A face needn't have hour and minute hands. If it has several, all are kept.
+- Shapes of equal importance give way together, even if that leaves much of a budget unused.
 - A screen's side is at most 4096 pixels, and a length at most 8192.
 - The dial has twelve hours, and hands sweep: the hour hand moves on with each minute, and awake,
   every hand moves with each millisecond.
