@@ -1,0 +1,33 @@
+// The plain way to find an always-on face: try each pressure, and count every minute's real frame.
+import /src/design { Face, Time }
+import /src/simplify { Brightness }
+import ./dial { Dial }
+
+pub type Outcome = fits(Fit) | needs(Int)
+pub data Fit { face: Face, peak_lit_pixels: Int }
+
+pub fn outcome(face: Face, budget: Int, brightness: Brightness) -> Outcome {
+  var previous: Face? = none
+  for pressure in 0..=simplify.max_pressure {
+    plainer = simplify.simplified(face, pressure, brightness)
+    if previous == plainer { continue }
+
+    peak_lit_pixels = peak_up_to(plainer, budget)
+    if peak_lit_pixels <= budget { return :fits(Fit { face: plainer, peak_lit_pixels }) }
+    previous = plainer
+  }
+
+  :needs(peak_up_to(simplify.simplified(face, simplify.max_pressure, brightness), Int.max_value()))
+}
+
+// Stops at the first minute that's over the limit.
+fn peak_up_to(face: Face, limit: Int) -> Int {
+  dial = Dial(face)
+  var peak = 0
+  for minute in 0..12 * 60 {
+    peak = max(peak, dial.frame(Time { hour: minute / 60, minute: minute % 60 }).lit_pixels())
+    if peak > limit { break }
+  }
+
+  peak
+}
