@@ -3,6 +3,7 @@
 // so most tiles paint few pieces or none. What doesn't move is painted just once, and each frame
 // repaints only the tiles that a hand reaches.
 import masks
+import ./backdrop { Backdrop, Packer }
 import ./design { Face, Side, Time, Unit }
 import ./formulas { Heading, Piece, grid_side, grid_size }
 import ./frames { Frame }
@@ -17,7 +18,7 @@ const block_side = grid_side * grid_side
 const max_total_extent = 2500.0
 
 // A face that's been made ready to draw. `still` is its picture without the hands.
-pub type Dial { scene: Scene, still: Frame }
+pub type Dial { scene: Scene, width: Side, height: Side, still: Backdrop }
 
 type Scene {
   marks: List<Mark>,
@@ -70,11 +71,17 @@ pub fn Dial.new(face: Face) -> Dial {
   scene = Scene { marks, blocks, paints, precise_paints }
   var still = Frame.black(face.width, face.height)
   scene.paint_still(edit still)
-  Dial { scene, still }
+  var packer = Packer()
+  packer.add(still.pixels)
+  Dial { scene, width: face.width, height: face.height, still: packer.finish() }
 }
 
-pub fn Dial.frame(self, time: Time) -> Frame {
-  var frame = copy @still
+pub simd fn Dial.frame(self, time: Time) -> Frame {
+  var pixels = List<u32>()
+  pixels.reserve_exact(@still.size())
+  @still.unpack(@still.size(), edit pixels)
+  pixels.truncate(@width * @height)
+  var frame = Frame { width: @width, height: @height, pixels }
   @scene.paint_hands(time, edit frame)
   frame
 }
