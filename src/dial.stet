@@ -1,228 +1,103 @@
-// The fast renderer. It cuts the screen into blocks of 8 by 8 tiles, and each tile into 8 by 8
-// pixels. A piece's distance from the middle of a block or a tile says whether it can show there,
-// so most tiles paint few pieces or none. What doesn't move is painted just once, and each frame
-// repaints only the tiles that a hand reaches.
-import masks
+// The fast renderer. What doesn't move is painted just once, and each frame repaints only the
+// tiles that a hand reaches.
 import ./backdrop { Backdrop, Packer }
-import ./design { Face, Side, Time, Unit }
-import ./formulas { Heading, Piece, grid_side, grid_size }
+import ./design { Face, Side, Time }
 import ./frames { Frame }
-import ./tiles { Paint, Tile }
-
-const block_side = grid_side * grid_side
-
-// A 32-bit distance is off by up to about four parts in 2^24 of the largest length in its formula.
-// A shape's color changes by at most 6 * 255 levels for each pixel of distance, and the errors of
-// shapes add up. So they stay under one level while those lengths total no more than this. Past
-// it, which an ordinary watch face isn't, a block is painted in 64-bit floats.
-const max_total_extent = 2500.0
+import ./grids { Block, Cell, Screen, block_side, each_cell, grid_side }
+import ./painting { Brush, Canvas }
+import ./poses { Pose }
+import ./scene { Scene }
+import ./tiles { Pixels, Tile }
 
 // A face that's been made ready to draw. `still` is its picture without the hands.
-pub type Dial { scene: Scene, width: Side, height: Side, still: Backdrop }
-
-type Scene {
-  marks: List<Mark>,
-  blocks: List<Block>,
-
-  // Each shape's paint, in both sizes of float.
-  paints: List<Paint<F32>>,
-  precise_paints: List<Paint<F64>>,
-}
-
-// One piece of the shape that's painted with `paints[layer]`.
-data Mark {
-  piece: Piece,
-  layer: Int,
-  unit: Unit?,  // What it turns with, if it's a hand.
-
-  // The mark changes only the pixels whose distance from it is between these two.
-  nearest: F64,
-  farthest: F64,
-}
-
-// A set of tiles is a u64, with a bit for each tile of a block, row by row.
-data Block {
-  left: Int,
-  top: Int,
-  x: F64,  // Where the middle of its top left pixel is, from the middle of the screen.
-  y: F64,
-  on_screen: u64,
-  covers: List<Cover> = [],  // These are in painting order.
-  total_extent: F64 = 0.0,
-}
-
-// The tiles of a block that a mark reaches. Every block lists each hand, with no tiles.
-data Cover { mark: Int, tiles: u64 }
-
-// A cover, with its piece turned to where it is in this frame.
-data Stroke { piece: Piece, layer: Int, tiles: u64 }
+pub type Dial { scene: Scene, still: Backdrop }
 
 pub fn Dial.new(face: Face) -> Dial {
-  marks = face_marks(face)
-  var blocks = List<Block>()
-  for top in 0..face.height by block_side {
-    for left in 0..face.width by block_side {
-      blocks.push(Block(left, top, face.width, face.height, marks))
-    }
-  }
-
-  paints = face.shapes.map(shape => Paint<F32>(shape))
-  precise_paints = face.shapes.map(shape => Paint<F64>(shape))
-  scene = Scene { marks, blocks, paints, precise_paints }
-  var still = Frame.black(face.width, face.height)
-  scene.paint_still(edit still)
-  var packer = Packer()
-  packer.add(still.pixels)
-  Dial { scene, width: face.width, height: face.height, still: packer.finish() }
+  var scene = Scene(face)
+  painting.bake(edit scene)
+  Dial { still: paint_still(scene), scene }
 }
 
 pub simd fn Dial.frame(self, time: Time) -> Frame {
-  var pixels = List<u32>()
-  pixels.reserve_exact(@still.size())
-  @still.unpack(@still.size(), edit pixels)
-  pixels.truncate(@width * @height)
-  var frame = Frame { width: @width, height: @height, pixels }
-  @scene.paint_hands(time, edit frame)
-  frame
-}
-
-fn face_marks(face: Face) -> List<Mark> {
-  var marks = List<Mark>()
-  for layer, shape in face.shapes {
-    pieces = formulas.pieces(shape)
-    unit: Unit? = if shape.form is :hand(hand) { hand.unit } else { none }
-    farthest = max(0.5, shape.glow?.radius else 0.0)
-
-    // Deep inside a hollow piece there's nothing to paint, unless it hides another piece's edge.
-    is_empty_inside = shape.fill is none and pieces.size == 1
-    depth = if is_empty_inside {
-      (shape.outline?.width else 0.0) + farthest
-    } else {
-      F64.infinity()
-    }
-
-    for piece in pieces {
-      marks.push(Mark { piece, layer, unit, nearest: -depth, farthest })
-    }
+  Screen { width, height } = @scene.screen
+  var drawing = Drawing { width, height, still: @still, pixels: [] }, brush = Brush()
+  drawing.pixels.reserve_exact(@still.size())
+  pose = Pose.at(@scene, time)
+  for plan in @scene.plans {
+    reached = pose.reached(plan.block)
+    if reached != 0 { _ = brush.paint(@scene, plan, pose, reached, edit drawing) }
   }
 
-  marks
+  @still.unpack(@still.size(), edit drawing.pixels)
+  drawing.pixels.truncate(width * height)
+  Frame { width, height, pixels: take drawing.pixels }
 }
 
-fn Block.new(left: Int, top: Int, width: Side, height: Side, marks: [Mark]) -> Block {
-  on_screen = masks.bitmask_x64(tile => {
-    left + tile % grid_side * grid_side < width and top + tile / grid_side * grid_side < height
-  })
+// A frame that's being drawn. Unpacking waits for memory and painting waits for arithmetic, so the
+// still picture is unpacked a little at a time, between the tiles.
+type Drawing { width: Side, height: Side, still: read Backdrop, pixels: List<u32> }
 
-  (x, y) = (F64(left) + 0.5 - F64(width) / 2.0, F64(top) + 0.5 - F64(height) / 2.0)
-  var block = Block { left, top, x, y, on_screen }
-  for at, mark in marks {
-    tiles = if mark.unit is none { block.tiles_reached(mark, mark.piece) } else { 0 }
-    if tiles == 0 and mark.unit is none { continue }
+const pixels_between_tiles = 5 * backdrop.group_pixels
 
-    block.covers.push(Cover { mark: at, tiles })
-    block.total_extent += mark.piece.formula.extent() + mark.farthest + 2.0 * F64(grid_side)
+Drawing is Canvas {
+  inline fn put(edit self, block: Block, cell: Cell, tile: Tile<F32>) {
+    (pixels, top) = (tile.pixels(), block.top_of(cell))
+    wanted = max((top + grid_side) * @width, @pixels.size + pixels_between_tiles)
+    @still.unpack(min(wanted, @still.size()), edit @pixels)
+    store(pixels, block.left_of(cell), top, @width, @height, edit @pixels)
   }
 
-  block
-}
-
-// A distance changes no faster than its point moves. So across a square of pixels it stays this
-// close to the distance at the middle, with a little to spare for rounding.
-fn spread(side: Int) -> F64 { F64(side - 1) * 0.7072 + 0.05 }
-
-simd fn Block.tiles_reached(self, mark: Mark, piece: Piece) -> u64 {
-  to_middle = F64(block_side - 1) / 2.0
-  from_block = piece.distance(@x + to_middle, @y + to_middle)
-  if from_block > mark.farthest + spread(block_side) { return 0 }
-
-  to_first_tile = F64(grid_side - 1) / 2.0
-  var distances = [F32.infinity(); grid_size]
-  piece.measure(@x + to_first_tile, @y + to_first_tile, F32(grid_side), edit distances)
-  (low, high) = (F32(mark.nearest - spread(grid_side)), F32(mark.farthest + spread(grid_side)))
-  @on_screen & masks.bitmask_x64(tile => (low <= distances[tile]) & (distances[tile] <= high))
-}
-
-fn Scene.paint_still(self, edit frame: Frame) {
-  var strokes = List<Stroke>()
-  for block in @blocks {
-    var reached: u64 = 0
-    strokes.clear()
-    for Cover { mark, tiles } in block.covers {
-      strokes.push(Stroke { piece: @marks[mark].piece, layer: @marks[mark].layer, tiles })
-      reached |= tiles
-    }
-
-    @paint_block(block, reached, strokes, edit frame)
+  inline fn meanwhile(edit self) {
+    @still.unpack(min(@pixels.size + pixels_between_tiles, @still.size()), edit @pixels)
   }
 }
 
-fn Scene.paint_hands(self, time: Time, edit frame: Frame) {
-  headings = Unit.all.map(unit => formulas.hand_heading(unit, time))
-  var strokes = List<Stroke>()
-  for block in @blocks {
-    var reached: u64 = 0
-    strokes.clear()
-    for cover in block.covers {
-      mark = @marks[cover.mark]
-      var stroke = Stroke { piece: mark.piece, layer: mark.layer, tiles: cover.tiles }
-      if mark.unit is some(unit) {
-        stroke.piece.heading = headings[Int(unit)]
-        stroke.tiles = block.tiles_reached(mark, stroke.piece)
-        reached |= stroke.tiles
-      }
+// The pixels of one row of blocks.
+type Band { width: Side, height: Side, pixels: List<u32> }
 
-      if stroke.tiles != 0 { strokes.push(stroke) }
-    }
-
-    if reached != 0 { @paint_block(block, reached, strokes, edit frame) }
+Band is Canvas {
+  inline fn put(edit self, block: Block, cell: Cell, tile: Tile<F32>) {
+    top = block.top_of(cell) - block.top
+    store(tile.pixels(), block.left_of(cell), top, @width, @height, edit @pixels)
   }
+
+  inline fn meanwhile(edit self) {}
 }
 
-fn Scene.paint_block(self, block: Block, tiles: u64, strokes: [Stroke], edit frame: Frame) {
-  if block.total_extent <= max_total_extent {
-    block.paint(tiles, strokes, @paints, edit frame)
+simd fn paint_still(scene: Scene) -> Backdrop {
+  Screen { width, height } = scene.screen
+  var band = Band { width, height, pixels: List.filled(width * min(height, block_side), u32(0)) }
+  var packer = Packer(), brush = Brush()
+  no_hands = Pose(scene)
+  for row in scene.plans.chunks(scene.screen.blocks_across()) {
+    band.height = min(block_side, height - row[0].block.top)
+    for plan in row {
+      bare = brush.paint(scene, plan, no_hands, plan.block.on_screen, edit band)
+      each_cell(bare, cell => band.put(plan.block, cell, scene.ground(plan, cell)))
+    }
+
+    packer.add(band.pixels[..band.height * width])
+  }
+
+  packer.finish()
+}
+
+// Writes a tile with its top left pixel at (left, top), apart from what's outside the picture.
+inline fn store(tile: Pixels, left: Int, top: Int, width: Side, height: Side, edit picture: [u32]) {
+  require 0 <= left < width, 0 <= top < height
+
+  edit rest = picture[top * width + left..]
+  if left + grid_side <= width and top + grid_side <= height {
+    store_rows(tile, grid_side, grid_side, width, edit rest)  // With constant sizes, it's unrolled.
   } else {
-    block.paint(tiles, strokes, @precise_paints, edit frame)
+    store_rows(tile, min(grid_side, width - left), min(grid_side, height - top), width, edit rest)
   }
 }
 
-// Paints each of `tiles` afresh, with all the strokes that reach it.
-simd fn Block.paint<T: Float + Ordered>(
-  self,
-  tiles: u64,
-  strokes: [Stroke],
-  paints: [Paint<T>],
-  edit frame: Frame,
-) {
-  var remaining = tiles
-  while remaining != 0 {
-    position = masks.first_set_bit(remaining)
-    remaining = masks.clear_first_set_bit(remaining)
-    (right, down) = (position % grid_side * grid_side, position / grid_side * grid_side)
-    bit = u64(1) << position
-
-    var tile = Tile<T>.black(), at = 0
-    while at < strokes.size {
-      if (strokes[at].tiles & bit) == 0 {
-        at += 1
-        continue
-      }
-
-      // A shape's pieces are measured together, so that it's painted once where they overlap.
-      layer = strokes[at].layer
-      var distances = [T.infinity(); grid_size]
-      while at < strokes.size and strokes[at].layer == layer {
-        if (strokes[at].tiles & bit) != 0 {
-          strokes[at].piece.measure(@x + F64(right), @y + F64(down), T(1.0), edit distances)
-        }
-
-        at += 1
-      }
-
-      tile.paint(paints[layer], distances)
-    }
-
-    tile.store(@left + right, @top + down, edit frame)
+inline fn store_rows(tile: Pixels, across: Int, down: Int, width: Side, edit picture: [u32]) {
+  edit part = picture[..(down - 1) * width + across]
+  for row in 0..down {
+    (from, to) = (row * grid_side, row * width)
+    part[to..to + across].copy_from(tile[from..from + across])
   }
 }

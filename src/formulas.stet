@@ -1,21 +1,20 @@
 // The distance from a point to the edge of a shape. It's negative inside the shape.
 import ./design { Arc, Form, Hand, Point, Ring, Shape, Ticks, Time, Unit }
+import ./grids { Cell, Grid, each_cell, grid_side, grid_size }
 
-// The vector loops work on a square of points at a time, stored row by row.
-pub const grid_side = 8
-pub const grid_size = grid_side * grid_side
+const columns: Grid<F32> = grid_of<F32>(at => at % grid_side)
+const rows: Grid<F32> = grid_of<F32>(at => at / grid_side)
+const lefts: Grid<F64> = grid_of<F64>(at => at % grid_side * grid_side)
+const tops: Grid<F64> = grid_of<F64>(at => at / grid_side * grid_side)
 
-const columns: [F32; grid_size] = grid_of(at => at % grid_side)
-const rows: [F32; grid_size] = grid_of(at => at / grid_side)
-
-fn grid_of(value_at: fn(Int) -> Int) -> [F32; grid_size] {
-  var grid = [F32(0); grid_size]
-  for at in 0..grid_size { grid[at] = F32(value_at(at)) }
+fn grid_of<T: Float>(value_at: fn(Int) -> Int) -> Grid<T> {
+  var grid = [T(0.0); grid_size]
+  for at in 0..grid_size { grid[at] = T(value_at(at)) }
   grid
 }
 
-// A formula, moved to (x, y) and turned. Ticks have one piece each, and other shapes have just one.
-pub data Piece { formula: Formula, x: F64, y: F64, heading: Heading }
+// A piece is a formula at a place, which moves it to (x, y) and turns it.
+pub data Place { x: F64, y: F64, heading: Heading }
 
 // Each formula is its own mirror image about its heading. So it's given how far a point is along
 // the heading, and how far it is aside, which is never negative.
@@ -87,9 +86,9 @@ inline fn Bar.distance<T: Float + Ordered>(self, along: T, aside: T) -> T {
   outside + smaller(larger(past_end, past_side), T(0.0)) - T(@corner)
 }
 
-pub inline fn Piece.distance(self, x: F64, y: F64) -> F64 {
-  (along, aside) = @local(x, y)
-  match @formula {
+pub inline fn Formula.distance(self, place: Place, x: F64, y: F64) -> F64 {
+  (along, aside) = place.local(x, y)
+  match self {
     :taper(taper) => taper.distance(along, aside.abs())
     :band(band) => band.distance(along, aside.abs())
     :bow(bow) => bow.distance(along, aside.abs())
@@ -97,42 +96,80 @@ pub inline fn Piece.distance(self, x: F64, y: F64) -> F64 {
   }
 }
 
-// Lowers each of `distances` to the piece's distance from that point of a grid. The grid's top
-// left point is (x, y), and its points are `step` apart.
-pub inline fn Piece.measure<T: Float + Ordered>(
+// The piece's distance from each point of a grid. The grid's top left point is (x, y), and its
+// points are `step` apart.
+pub inline fn Formula.measure(self, place: Place, x: F64, y: F64, step: F32) -> Grid<F32> {
+  var distances = [F32(0); grid_size]
+  @measure_each(place, step, 1, x, y, (_, measured) => { distances = measured })
+  distances
+}
+
+// Does that for several grids that lie side by side in a square, whose top left point is (x, y).
+// `grids` has a bit for each that's wanted, row by row, and `done` is given that bit's position.
+pub inline fn Formula.measure_each<T: Float + Ordered>(
   self,
+  place: Place,
+  step: T,
+  grids: u64,
   x: F64,
   y: F64,
-  step: T,
-  edit distances: [T; grid_size],
+  done: fn(Cell, Grid<T>),
 ) {
-  match @formula {
-    :taper(taper) => @measure_by(x, y, step, edit distances, (a, b) => taper.distance(a, b))
-    :band(band) => @measure_by(x, y, step, edit distances, (a, b) => band.distance(a, b))
-    :bow(bow) => @measure_by(x, y, step, edit distances, (a, b) => bow.distance(a, b))
-    :bar(bar) => @measure_by(x, y, step, edit distances, (a, b) => bar.distance(a, b))
+  match self {
+    :taper(taper) => place.measure_by(step, grids, x, y, (a, b) => taper.distance(a, b), done)
+    :band(band) => place.measure_by(step, grids, x, y, (a, b) => band.distance(a, b), done)
+    :bow(bow) => place.measure_by(step, grids, x, y, (a, b) => bow.distance(a, b), done)
+    :bar(bar) => place.measure_by(step, grids, x, y, (a, b) => bar.distance(a, b), done)
   }
 }
 
-inline fn Piece.measure_by<T: Float + Ordered>(
+// The same for a hand, without the code for the other formulas.
+pub inline fn Taper.measure_each<T: Float + Ordered>(
   self,
+  place: Place,
+  step: T,
+  grids: u64,
   x: F64,
   y: F64,
-  step: T,
-  edit distances: [T; grid_size],
-  distance: fn(T, T) -> T,
+  done: fn(Cell, Grid<T>),
 ) {
-  (first_along, first_aside) = @local(x, y)
+  place.measure_by(step, grids, x, y, (a, b) => @distance(a, b), done)
+}
+
+inline fn Place.measure_by<T: Float + Ordered>(
+  self,
+  step: T,
+  grids: u64,
+  x: F64,
+  y: F64,
+  distance: fn(T, T) -> T,
+  done: fn(Cell, Grid<T>),
+) {
   (sine, cosine) = (T(@heading.sine) * step, T(@heading.cosine) * step)
+  var alongs = [T(0.0); grid_size], asides = [T(0.0); grid_size]
   for at in 0..grid_size {
-    along = T(first_along) + (T(columns[at]) * sine - T(rows[at]) * cosine)
-    aside = T(first_aside) + (T(columns[at]) * cosine + T(rows[at]) * sine)
-    distances[at] = smaller(distances[at], distance(along, aside.abs()))
+    alongs[at] = T(columns[at]) * sine - T(rows[at]) * cosine
+    asides[at] = T(columns[at]) * cosine + T(rows[at]) * sine
   }
+
+  each_cell(grids, grid => {
+    (first_along, first_aside) = @local(x + lefts[grid], y + tops[grid])
+    var distances = [T(0.0); grid_size]
+    for at in 0..grid_size {
+      distances[at] = distance(T(first_along) + alongs[at], (T(first_aside) + asides[at]).abs())
+    }
+
+    done(grid, distances)
+  })
+}
+
+// Returns the point that's this far along the heading.
+pub inline fn Place.ahead(self, along: F64) -> (F64, F64) {
+  (@x + along * @heading.sine, @y - along * @heading.cosine)
 }
 
 // Returns how far a point is along the piece's heading, and how far it is to the right of it.
-inline fn Piece.local(self, x: F64, y: F64) -> (F64, F64) {
+inline fn Place.local(self, x: F64, y: F64) -> (F64, F64) {
   (right, down) = (x - @x, y - @y)
   (right * @heading.sine - down * @heading.cosine, right * @heading.cosine + down * @heading.sine)
 }
@@ -152,18 +189,19 @@ pub inline fn limited<T: Float + Ordered>(value: T, low: T, high: T) -> T {
 
 inline fn norm<T: Float + Ordered>(a: T, b: T) -> T { (a * a + b * b).sqrt() }
 
-// Breaks a shape into pieces. A hand's piece points at twelve, until it's given a heading.
-pub fn pieces(shape: Shape) -> List<Piece> {
+// Breaks a shape into pieces, which all have one formula. A hand points at twelve, until it's given
+// a heading.
+pub fn pieces(shape: Shape) -> (Formula, List<Place>) {
   match shape.form {
-    :hand(hand) => [placed(:taper(hand_taper(hand)), shape.center, 0.0)]
-    :ring(ring) => [placed(ring_formula(ring), shape.center, 0.0)]
-    :arc(arc) => [placed(arc_formula(arc), shape.center, middle_angle(arc))]
+    :hand(hand) => (:taper(hand_taper(hand)), [turned(shape.center, 0.0)])
+    :ring(ring) => (ring_formula(ring), [turned(shape.center, 0.0)])
+    :arc(arc) => (arc_formula(arc), [turned(shape.center, middle_angle(arc))])
     :ticks(ticks) => tick_pieces(ticks, shape.center)
   }
 }
 
-fn placed(formula: Formula, center: Point, degrees: F64) -> Piece {
-  Piece { formula, x: center.x, y: center.y, heading: Heading(degrees) }
+fn turned(center: Point, degrees: F64) -> Place {
+  Place { x: center.x, y: center.y, heading: Heading(degrees) }
 }
 
 fn hand_taper(hand: Hand) -> Taper {
@@ -194,20 +232,20 @@ fn arc_formula(arc: Arc) -> Formula {
 
 fn middle_angle(arc: Arc) -> F64 { arc.start.floor_mod(360.0) + arc.sweep / 2.0 }
 
-fn tick_pieces(ticks: Ticks, center: Point) -> List<Piece> {
+fn tick_pieces(ticks: Ticks, center: Point) -> (Formula, List<Place>) {
   corner = ticks.roundness * Form.ticks(ticks).thickness() / 2.0
   half_length = (ticks.outer - ticks.inner) / 2.0
   bar = Bar { half_length: half_length - corner, half_width: ticks.width / 2.0 - corner, corner }
   middle = ticks.inner + half_length
 
-  var marks = List<Piece>()
+  var places = List<Place>()
   for tick in 0..Int(ticks.count) {
     if ticks.omit_every > 0 and tick % ticks.omit_every == 0 { continue }
 
     heading = Heading(360.0 * F64(tick) / F64(ticks.count))
     (x, y) = (center.x + middle * heading.sine, center.y - middle * heading.cosine)
-    marks.push(Piece { formula: :bar(bar), x, y, heading })
+    places.push(Place { x, y, heading })
   }
 
-  marks
+  (:bar(bar), places)
 }

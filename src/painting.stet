@@ -1,0 +1,198 @@
+// Paints a block's tiles one coat at a time. Each coat is measured in one loop and painted in
+// another, since the processor can't overlap the tiles of a loop that's long enough to do both.
+import ./formulas { Place, smaller }
+import ./grids { Block, Cell, Grid, each_cell, grid_size, has, rank }
+import ./layers { Layer }
+import ./poses { Pose }
+import ./scene { Cover, Palette, Plan, Scene }
+import ./tiles { Tile }
+
+// Takes the tiles as they're finished.
+pub trait Canvas {
+  put(edit self, block: Block, cell: Cell, tile: Tile<F32>)
+
+  // This is called each time that a hand has been measured on a tile, for other work to overlap.
+  meanwhile(edit self)
+}
+
+// Room to work in, which is kept from one block to the next.
+pub type Brush { scratch: Scratch<F32>, precise_scratch: Scratch<F64> }
+
+// A coat's distances on each of its tiles, and the tiles that are waiting for another coat.
+data Scratch<T: Float + Ordered> { distances: List<Grid<T>> = [], unfinished: List<Tile<T>> = [] }
+
+pub fn Brush.new() -> Brush {
+  Brush { scratch: Scratch<F32> {}, precise_scratch: Scratch<F64> {} }
+}
+
+// Paints some of a block's tiles. Returns those that no coat reached, which the canvas isn't given.
+pub inline fn Brush.paint<C: Canvas>(
+  edit self,
+  scene: Scene,
+  plan: Plan,
+  pose: Pose,
+  tiles: u64,
+  edit canvas: C,
+) -> u64 {
+  if plan.is_precise() {
+    @precise_scratch.paint(scene.layers, scene.precise_palette, plan, pose, tiles, edit canvas)
+  } else {
+    @scratch.paint(scene.layers, scene.palette, plan, pose, tiles, edit canvas)
+  }
+}
+
+simd fn Scratch.paint<T: Float + Ordered, C: Canvas>(
+  edit self,
+  layers: [Layer],
+  palette: Palette<T>,
+  plan: Plan,
+  pose: Pose,
+  tiles: u64,
+  edit canvas: C,
+) -> u64 {
+  var begun: u64 = 0, next_hand = 0
+  var slots = [u8(0); grid_size], slots_used: u8 = 0  // These are places in `unfinished`.
+  for coat in plan.coats {
+    var wet = coat.tiles & tiles
+    if coat.pieces is :hand(hand) {
+      wet &= pose.tiles_of(hand, plan.block)
+      next_hand = hand + 1
+    }
+
+    if wet == 0 { continue }
+
+    layer = layers[coat.layer]
+    @distances.grow_to(wet.count_ones(), [T(0.0); grid_size])
+    edit distances = @distances[..]
+    match coat.pieces {
+      :hand(hand) =>
+        measure_hand(layer, pose.places[hand], plan.block, wet, edit distances, edit canvas)
+      :still(from, to) =>
+        measure_still(layer, plan.covers[from..to], plan.block, wet, edit distances)
+    }
+
+    above = coat.above | pose.reached(plan.block, from_hand: next_hand)
+    each_cell(wet & above & ~begun, cell => {
+      slots[cell] = slots_used
+      slots_used += 1
+    })
+
+    @unfinished.grow_to(slots_used, palette.grounds[0])
+    edit unfinished = @unfinished[..]
+    paint = palette.paints[coat.layer]
+    each_cell(wet, cell => {
+      var tile = Tile<T>.black()
+      if has(begun, cell) {
+        tile.set(unfinished[slots[cell]])
+      } else {
+        tile.set(palette.grounds[plan.grounds[cell]])
+      }
+
+      tile.paint(paint, distances[rank(wet, cell)])
+      if has(above, cell) {
+        unfinished[slots[cell]].set(tile)
+      } else {
+        canvas.put(plan.block, cell, tile.narrowed())
+      }
+    })
+
+    begun |= wet
+  }
+
+  tiles & ~begun
+}
+
+// Sets a grid of `distances` for each of the wet tiles, in order.
+inline fn measure_hand<T: Float + Ordered, C: Canvas>(
+  layer: Layer,
+  place: Place,
+  block: Block,
+  wet: u64,
+  edit distances: [Grid<T>],
+  edit canvas: C,
+) {
+  var next = 0
+  layer.taper().measure_each(place, T(1.0), wet, block.x, block.y, (_, measured) => {
+    edit kept = distances[next]
+    for at in 0..grid_size { kept[at] = measured[at] }
+    next += 1
+    canvas.meanwhile()
+  })
+}
+
+// A shape's pieces are measured together, so that it's painted once where they overlap.
+simd fn measure_still<T: Float + Ordered>(
+  layer: Layer,
+  covers: [Cover],
+  block: Block,
+  wet: u64,
+  edit distances: [Grid<T>],
+) {
+  for edit least in distances[..wet.count_ones()] {
+    for at in 0..grid_size { least[at] = T.infinity() }
+  }
+
+  for cover in covers {
+    (place, tiles) = (layer.places[cover.piece], cover.tiles & wet)
+    if tiles == 0 { continue }
+
+    layer.formula.measure_each(place, T(1.0), tiles, block.x, block.y, (cell, measured) => {
+      edit least = distances[rank(wet, cell)]
+      for at in 0..grid_size { least[at] = smaller(least[at], measured[at]) }
+    })
+  }
+}
+
+// This is all the tiles of a screen 512 pixels a side. A larger one repaints any that don't fit.
+const max_baked_tiles = 4096
+
+// Paints what lies under the hands into the ground, so that each frame needn't paint it again.
+// It's kept unrounded, so the pixels come out the same.
+pub fn bake(edit scene: Scene) {
+  var brush = Brush(), room = max_baked_tiles
+  for edit plan in scene.plans {
+    if room <= 0 { break }
+
+    baked = if plan.is_precise() {
+      brush.precise_scratch.bake(scene.layers, edit scene.precise_palette, edit plan)
+    } else {
+      brush.scratch.bake(scene.layers, edit scene.palette, edit plan)
+    }
+
+    room -= baked.count_ones()
+  }
+}
+
+// Returns the tiles that were given a ground of their own.
+simd fn Scratch.bake(edit self, layers: [Layer], edit palette: Palette<T>, edit plan: Plan) -> u64 {
+  var under_hands: u64 = 0, baked: u64 = 0
+  for coat in plan.coats {
+    if coat.pieces is :hand(_) { under_hands |= coat.tiles }
+  }
+
+  for edit coat in plan.coats {
+    wet = coat.tiles & under_hands
+    :still(from, to) = coat.pieces else {
+      under_hands &= ~wet
+      continue
+    }
+
+    @distances.grow_to(wet.count_ones(), [T(0.0); grid_size])
+    measure_still(layers[coat.layer], plan.covers[from..to], plan.block, wet, edit @distances)
+    each_cell(wet, cell => {
+      if not has(baked, cell) {
+        palette.grounds.push(palette.grounds[plan.grounds[cell]])
+        plan.grounds[cell] = u32(palette.grounds.size - 1)
+      }
+
+      edit ground = palette.grounds[plan.grounds[cell]]
+      ground.paint(palette.paints[coat.layer], @distances[rank(wet, cell)])
+    })
+
+    coat.tiles &= ~wet
+    baked |= wet
+  }
+
+  plan.link_coats()
+  baked
+}

@@ -1,0 +1,117 @@
+// Works out what there is to paint in each block.
+import ./design { Face }
+import ./grids { Block, Cell, Grid, Screen, each_cell, grid_side, grid_size }
+import ./layers { Layer, Reach }
+import ./tiles { Paint, Tile }
+
+// A 32-bit distance is off by up to about four parts in 2^24 of the largest length in its formula.
+// A shape's color changes by at most 6 * 255 levels for each pixel of distance, and the errors of
+// shapes add up. So they stay under one level while those lengths total no more than this. Past
+// it, which an ordinary watch face isn't, a block is painted in 64-bit floats.
+const max_total_extent = 2500.0
+
+pub data Scene {
+  screen: Screen,
+  layers: List<Layer>,
+  hands: List<Int>,   // The layers that turn.
+  plans: List<Plan>,  // There's one for each block.
+  palette: Palette<F32>,
+  precise_palette: Palette<F64>,
+}
+
+// Each layer's paint, and the tiles that they're painted over, of which the first is black.
+pub data Palette<T: Float + Ordered> { paints: List<Paint<T>>, grounds: List<Tile<T>> }
+
+fn Palette.new(face: Face) -> Palette<T> {
+  paints = face.shapes.map(shape => Paint<T>(shape))
+  Palette { paints, grounds: [Tile<T>.black()] }
+}
+
+// Each tile of a block starts as its ground, and the coats are painted over that in order.
+pub data Plan {
+  block: Block,
+  grounds: Grid<u32> = [0; grid_size],
+  coats: List<Coat> = [],
+  covers: List<Cover> = [],
+  covered: u64 = 0,  // The tiles that some coat reaches.
+  total_extent: F64 = 0.0,
+}
+
+pub fn Plan.is_precise(self) -> Bool { @total_extent > max_total_extent }
+
+// A layer's part in a block. `above` has the tiles of the later coats that don't move.
+pub data Coat { layer: Size, pieces: Pieces, tiles: u64 = 0, above: u64 = 0 }
+
+// A hand's position in `Scene.hands`, or a range of `Plan.covers`.
+pub type Pieces = hand(Size) | still(Size, Size)
+
+// The tiles of a block that a piece is painted on.
+pub data Cover { piece: Size, tiles: u64 }
+
+pub fn Scene.new(face: Face) -> Scene {
+  screen = Screen { width: face.width, height: face.height }
+  layers = face.shapes.map(shape => Layer(shape, screen))
+  var plans = screen.blocks().map(block => Plan { block }), hands = List<Int>()
+  var palette = Palette<F32>(face), precise_palette = Palette<F64>(face)
+  for at, layer in layers {
+    extent = layer.formula.extent() + layer.farthest + 2.0 * F64(grid_side)
+    if layer.unit is not none {
+      for edit plan in plans { plan.total_extent += extent }
+      for reach in layer.reaches { plans[reach.block].add_hand(at, hands.size, reach.tiles) }
+      hands.push(at)
+      continue
+    }
+
+    ground = u32(palette.grounds.size)
+    if face.shapes[at].fill is some(fill) and layer.reaches.any(reach => reach.solid != 0) {
+      palette.grounds.push(Tile<F32>.solid(fill))
+      precise_palette.grounds.push(Tile<F64>.solid(fill))
+    }
+
+    for reach in layer.reaches {
+      edit plan = plans[reach.block]
+      plan.total_extent += extent
+      plan.add_piece(at, reach, ground)
+    }
+  }
+
+  for edit plan in plans { plan.link_coats() }
+  Scene { screen, layers, hands, plans, palette, precise_palette }
+}
+
+pub inline fn Scene.ground(self, plan: Plan, cell: Cell) -> Tile<F32> {
+  at = plan.grounds[cell]
+  if plan.is_precise() { @precise_palette.grounds[at].narrowed() } else { @palette.grounds[at] }
+}
+
+fn Plan.add_hand(edit self, layer: Size, hand: Size, tiles: u64) {
+  @coats.push(Coat { layer, pieces: :hand(hand), tiles })
+  @covered |= tiles
+}
+
+// Where a solid piece has nothing but ground under it, it becomes the ground.
+fn Plan.add_piece(edit self, layer: Size, reach: Reach, ground: u32) {
+  replaced = reach.solid & ~@covered
+  each_cell(replaced, tile => { @grounds[tile] = ground })
+  tiles = reach.tiles & ~replaced
+  if tiles == 0 { return }
+
+  @covered |= tiles
+  @covers.push(Cover { piece: reach.piece, tiles })
+  if edit @coats.last() is some(coat) and coat.layer == layer and coat.pieces is :still(from, _) {
+    coat.pieces = :still(from, @covers.size)
+    coat.tiles |= tiles
+  } else {
+    @coats.push(Coat { layer, pieces: :still(@covers.size - 1, @covers.size), tiles })
+  }
+}
+
+// Drops the coats that have no tiles, and tells the others what's above them.
+pub fn Plan.link_coats(edit self) {
+  @coats.retain(coat => coat.tiles != 0)
+  var above: u64 = 0
+  for at in reverse 0..@coats.size {
+    @coats[at].above = above
+    if @coats[at].pieces is :still(_, _) { above |= @coats[at].tiles }
+  }
+}
