@@ -45,3 +45,12 @@ pub inline fn Pose.reached(self, block: Block, from_hand: Int = 0) -> u64 {
   for hand in from_hand..@places.size { reached |= @tiles_of(hand, block) }
   reached
 }
+
+pub inline fn Pose.reached_by(self, scene: Scene, unit: Unit, block: Block) -> u64 {
+  var reached: u64 = 0
+  for hand, at in scene.hands {
+    if scene.layers[at].unit == unit { reached |= @tiles_of(hand, block) }
+  }
+
+  reached
+}

@@ -1,5 +1,5 @@
 // Works out what there is to paint in each block.
-import ./design { Face }
+import ./design { Color, Face }
 import ./grids { Block, Cell, Grid, Screen, each_cell, grid_side, grid_size }
 import ./layers { Layer, Reach }
 import ./tiles { Paint, Tile }
@@ -19,7 +19,10 @@ pub data Scene {
   precise_palette: Palette<F64>,
 }
 
-// Each layer's paint, and the tiles that they're painted over, of which the first is black.
+const black = Color.hex(0x000000)
+pub const black_ground: u32 = 0
+
+// Each layer's paint, and the tiles that they're painted over.
 pub data Palette<T: Float + Ordered> { paints: List<Paint<T>>, grounds: List<Tile<T>> }
 
 fn Palette.new(face: Face) -> Palette<T> {
@@ -30,7 +33,7 @@ fn Palette.new(face: Face) -> Palette<T> {
 // Each tile of a block starts as its ground, and the coats are painted over that in order.
 pub data Plan {
   block: Block,
-  grounds: Grid<u32> = [0; grid_size],
+  grounds: Grid<u32> = [black_ground; grid_size],
   coats: List<Coat> = [],
   covers: List<Cover> = [],
   covered: u64 = 0,  // The tiles that some coat reaches.
@@ -62,8 +65,10 @@ pub fn Scene.new(face: Face) -> Scene {
       continue
     }
 
-    ground = u32(palette.grounds.size)
-    if face.shapes[at].fill is some(fill) and layer.reaches.any(reach => reach.solid != 0) {
+    var ground = black_ground
+    fill = face.shapes[at].fill else black
+    if fill != black and layer.reaches.any(reach => reach.solid != 0) {
+      ground = u32(palette.grounds.size)
       palette.grounds.push(Tile<F32>.solid(fill))
       precise_palette.grounds.push(Tile<F64>.solid(fill))
     }

@@ -1,4 +1,5 @@
 // Turns distances into coverage, outlines and glows, for one small square of pixels at a time.
+import masks
 import ./design { Color, Shape }
 import ./formulas { larger, limited }
 import ./grids { grid_size }
@@ -141,6 +142,11 @@ pub inline fn Tile.pixels(self) -> Pixels {
   }
 
   pixels
+}
+
+// Which of those pixels wouldn't be black.
+pub inline fn Tile.lit(self) -> u64 {
+  masks.bitmask_x64(at => F32(larger(@red[at], larger(@green[at], @blue[at]))) + 0.5 >= 1.0)
 }
 
 // Each level is a blend of others from 0 to 255, so this is in that range too.
