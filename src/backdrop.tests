@@ -1,5 +1,5 @@
 fn packed(pixels: [u32]) -> Backdrop {
-  var packer = Packer()
+  var packer = Packer(pixels.size)
   for part in pixels.chunks(3 * group_pixels) { packer.add(part) }
   packer.finish()
 }
@@ -17,5 +17,6 @@ test "any pixels come back as they were, however far each call unpacks" (runs: L
 }
 
 test "a chunk that comes again isn't stored again" {
-  expect packed(List.filled_by(100 * group_pixels, at => u32(at % 32))).chunks.size == 2
+  // Beside these two, there's the black one that every backdrop starts with.
+  expect packed(List.filled_by(100 * group_pixels, at => u32(at % 32))).chunks.size == 3
 }

@@ -67,7 +67,7 @@ Band is Canvas {
 simd fn paint_still(scene: Scene) -> Backdrop {
   Screen { width, height } = scene.screen
   var band = Band { width, height, pixels: List.filled(width * min(height, block_side), u32(0)) }
-  var packer = Packer(), brush = Brush()
+  var packer = Packer(width * height), brush = Brush()
   no_hands = Pose(scene)
   for row in scene.plans.chunks(scene.screen.blocks_across()) {
     band.height = min(block_side, height - row[0].block.top)

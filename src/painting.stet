@@ -1,5 +1,6 @@
 // Paints a block's tiles one coat at a time. Each coat is measured in one loop and painted in
 // another, since the processor can't overlap the tiles of a loop that's long enough to do both.
+import masks
 import ./formulas { Place, smaller }
 import ./grids { Block, Cell, Grid, each_cell, grid_size, has, rank }
 import ./layers { Layer }
@@ -149,50 +150,57 @@ const max_baked_tiles = 4096
 // Paints what lies under the hands into the ground, so that each frame needn't paint it again.
 // It's kept unrounded, so the pixels come out the same.
 pub fn bake(edit scene: Scene) {
-  var brush = Brush(), room = max_baked_tiles
-  for edit plan in scene.plans {
-    if room <= 0 { break }
+  var narrow = 0, precise = 0, end = 0
+  while end < scene.plans.size and narrow + precise < max_baked_tiles {
+    var tiles: u64 = 0
+    scene.plans[end].each_under_hands((_, under) => { tiles |= under })
+    if scene.plans[end].is_precise() {
+      precise += tiles.count_ones()
+    } else {
+      narrow += tiles.count_ones()
+    }
 
-    baked = if plan.is_precise() {
+    end += 1
+  }
+
+  scene.palette.grounds.reserve_exact(narrow)
+  scene.precise_palette.grounds.reserve_exact(precise)
+  var brush = Brush()
+  for edit plan in scene.plans[..end] {
+    if plan.is_precise() {
       brush.precise_scratch.bake(scene.layers, edit scene.precise_palette, edit plan)
     } else {
       brush.scratch.bake(scene.layers, edit scene.palette, edit plan)
     }
-
-    room -= baked.count_ones()
   }
 }
 
-// Returns the tiles that were given a ground of their own.
-simd fn Scratch.bake(edit self, layers: [Layer], edit palette: Palette<T>, edit plan: Plan) -> u64 {
-  var under_hands: u64 = 0, baked: u64 = 0
-  for coat in plan.coats {
-    if coat.pieces is :hand(_) { under_hands |= coat.tiles }
-  }
-
-  for edit coat in plan.coats {
-    wet = coat.tiles & under_hands
-    :still(from, to) = coat.pieces else {
-      under_hands &= ~wet
-      continue
-    }
-
+simd fn Scratch.bake(edit self, layers: [Layer], edit palette: Palette<T>, edit plan: Plan) {
+  var baked: u64 = 0, under_hands = List<(Int, u64)>()
+  plan.each_under_hands((at, tiles) => under_hands.push((at, tiles)))
+  for (position, wet) in under_hands {
+    edit coat = plan.coats[position]
+    :still(from, to) = coat.pieces else continue
     @distances.grow_to(wet.count_ones(), [T(0.0); grid_size])
-    measure_still(layers[coat.layer], plan.covers[from..to], plan.block, wet, edit @distances)
+    layer = layers[coat.layer]
+    measure_still(layer, plan.covers[from..to], plan.block, wet, edit @distances)
     each_cell(wet, cell => {
+      // A tile that the shape just misses needs no ground of its own.
+      distances = @distances[rank(wet, cell)]
+      if masks.bitmask_x64(at => distances[at] < T(layer.farthest)) == 0 { return }
+
       if not has(baked, cell) {
+        baked |= u64(1) << cell
         palette.grounds.push(palette.grounds[plan.grounds[cell]])
         plan.grounds[cell] = u32(palette.grounds.size - 1)
       }
 
       edit ground = palette.grounds[plan.grounds[cell]]
-      ground.paint(palette.paints[coat.layer], @distances[rank(wet, cell)])
+      ground.paint(palette.paints[coat.layer], distances)
     })
 
     coat.tiles &= ~wet
-    baked |= wet
   }
 
   plan.link_coats()
-  baked
 }

@@ -120,3 +120,16 @@ pub fn Plan.link_coats(edit self) {
     if @coats[at].pieces is :still(_, _) { above |= @coats[at].tiles }
   }
 }
+
+// Visits each still coat's position, with those of its tiles where a hand can pass over it, and
+// none can pass under it.
+pub fn Plan.each_under_hands(self, visit: fn(Int, u64)) {
+  var open: u64 = 0
+  for coat in @coats {
+    if coat.pieces is :hand(_) { open |= coat.tiles }
+  }
+
+  for at, coat in @coats {
+    if coat.pieces is :hand(_) { open &= ~coat.tiles } else { visit(at, coat.tiles & open) }
+  }
+}
