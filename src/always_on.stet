@@ -3,7 +3,7 @@ import ./counting { Minute, minutes_per_turn }
 import ./design { Face, Time }
 import ./dial { Dial }
 import ./frames { Frame }
-import ./scene { Scene }
+import ./scene { Scene, Series }
 import ./simplify { Brightness, Pressure, Simplification, max_pressure }
 
 const default_brightness = 50
@@ -47,13 +47,16 @@ pub fn AlwaysOn.new(
 
   // More pressure doesn't always mean fewer pixels, since a black shape may have been hiding
   // others. So this can't be a binary search.
-  var suspect: Minute = 0
+  var suspect: Minute = 0, series = Series(), previous: Face? = none
   for pressure in 0..max_pressure {
     if not simplify.is_turning_point(face, pressure) { continue }
 
-    // The minute that stopped the last attempt will probably stop this one, so it goes first.
     plainer = simplify.simplified(face, pressure, brightness)
-    scene = Scene(plainer)
+    if previous == plainer { continue }
+
+    // The minute that stopped the last attempt will probably stop this one, so it goes first.
+    previous = plainer
+    scene = series.next(plainer)
     if counting.exceeds(scene, suspect, budget) { continue }
 
     peak = counting.peak(scene, budget)

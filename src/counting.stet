@@ -1,6 +1,6 @@
 // Counts the pixels that a scene's frames would light, without drawing the frames.
 import ./design { Time, Unit }
-import ./grids { Block, Cell, Grid, Screen, corner, each_cell, grid_size }
+import ./grids { Block, Cell, Grid, Screen, corner, each_cell, grid_side, grid_size }
 import ./painting { Brush, Canvas }
 import ./poses { Pose }
 import ./scene { Plan, Scene, black_ground }
@@ -63,8 +63,11 @@ fn Tally.new(scene: Scene) -> Tally {
 
 Tally is Canvas {
   inline fn put(edit self, block: Block, cell: Cell, tile: Tile<F32>) {
-    on_screen = corner(@screen.width - block.left_of(cell), @screen.height - block.top_of(cell))
-    lit = (tile.lit() & on_screen).count_ones()
+    var pixels = tile.lit()
+    (across, down) = (@screen.width - block.left_of(cell), @screen.height - block.top_of(cell))
+    if across < grid_side or down < grid_side { pixels &= corner(across, down) }
+
+    lit = pixels.count_ones()
     edit counted = @tiles[block.number][cell]
     @total += lit - Int(counted)
     if not @is_trial { counted = u8(lit) }

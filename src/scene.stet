@@ -1,5 +1,5 @@
 // Works out what there is to paint in each block.
-import ./design { Color, Face }
+import ./design { Color, Face, Shape }
 import ./grids { Block, Cell, Grid, Screen, each_cell, grid_side, grid_size }
 import ./layers { Layer, Reach }
 import ./tiles { Paint, Tile }
@@ -52,8 +52,35 @@ pub type Pieces = hand(Size) | still(Size, Size)
 pub data Cover { piece: Size, tiles: u64 }
 
 pub fn Scene.new(face: Face) -> Scene {
-  screen = Screen { width: face.width, height: face.height }
-  layers = face.shapes.map(shape => Layer(shape, screen))
+  Scene.of(face, face.shapes.map(shape => Layer(shape, screen_of(face))))
+}
+
+fn screen_of(face: Face) -> Screen { Screen { width: face.width, height: face.height } }
+
+// Makes the scenes for a series of faces on one screen, each of which is much like the last.
+pub type Series { shapes: List<Shape> = [], layers: List<Layer> = [] }
+
+pub fn Series.new() -> Series { Series {} }
+
+// Only the shapes that have changed are made ready again. They keep their order, so each is
+// looked for after the last that was found.
+pub fn Series.next(edit self, face: Face) -> Scene {
+  var layers = List<Layer>(), from = 0
+  for shape in face.shapes {
+    if @shapes[from..].find(shape) is some(at) {
+      layers.push(@layers[from + at])
+      from += at + 1
+    } else {
+      layers.push(Layer(shape, screen_of(face)))
+    }
+  }
+
+  (@shapes, @layers) = (face.shapes, layers)
+  Scene.of(face, @layers)
+}
+
+fn Scene.of(face: Face, take layers: List<Layer>) -> Scene {
+  screen = screen_of(face)
   var plans = screen.blocks().map(block => Plan { block }), hands = List<Int>()
   var palette = Palette<F32>(face), precise_palette = Palette<F64>(face)
   for at, layer in layers {
