@@ -31,9 +31,9 @@ pub inline fn Backdrop.unpack(self, size: Int, edit pixels: List<u32>) {
 
 // Makes a Backdrop from pixels that come a few rows at a time. `recent` has the position of the
 // last chunk with each hash, so a collision only costs a second copy of a chunk.
-pub type Packer { packed: Backdrop, recent: List<u32> }
+pub type Packer { packed: Backdrop, recent: List<u32>, hash_bits: HashBits }
 
-const hash_bits = 13
+type HashBits = Int where 0 <= it <= 13
 
 // It's told how many pixels there will be. The first chunk is black.
 pub fn Packer.new(size: Size) -> Packer {
@@ -41,8 +41,10 @@ pub fn Packer.new(size: Size) -> Packer {
   packed.groups.reserve_exact(size.ceil_div(group_pixels))
 
   // Growing would leave holes in the heap. The room that's left when this shrinks will fit a frame.
-  packed.chunks.reserve_exact(size.round_up(group_pixels) / chunk_size)
-  Packer { packed, recent: List.filled(1 << hash_bits, u32(0)) }
+  most_chunks = size.round_up(group_pixels) / chunk_size
+  packed.chunks.reserve_exact(most_chunks)
+  hash_bits = min(13, u64(most_chunks).bit_width())
+  Packer { packed, recent: List.filled(1 << hash_bits, u32(0)), hash_bits }
 }
 
 // Only the last call may pass part of a group.
@@ -62,7 +64,7 @@ inline fn Packer.add_group(edit self, pixels: [u32]) {
   var group = [u32(0); group_size]
   for part in 0..group_size {
     chunk = pixels[part * chunk_size..(part + 1) * chunk_size]
-    edit position = @recent[hash(chunk)]
+    edit position = @recent[Int(hash(chunk)) >> (32 - @hash_bits)]
     known = @packed.chunks[position]
     if masks.bitmask_x16(at => known[at] != chunk[at]) != 0 {
       position = u32(@packed.chunks.size)
@@ -83,12 +85,12 @@ const multipliers: Chunk = [
   0x7feb352d, 0x846ca68b, 0x2c1b3c6d, 0x297a2d39, 0xed5ad4bb, 0xac4c1b51, 0x31848bab, 0x9e485565,
 ]
 
-inline fn hash(chunk: [u32]) -> Int {
+inline fn hash(chunk: [u32]) -> u32 {
   require chunk.size == chunk_size
 
   var sum: u32 = 0
   for at in 0..chunk_size { sum = sum +% chunk[at] *% multipliers[at] }
-  Int(sum >> (32 - hash_bits))
+  sum
 }
 
 pub fn Packer.finish(take self) -> Backdrop {

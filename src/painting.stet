@@ -16,11 +16,14 @@ pub trait Canvas {
   meanwhile(edit self)
 }
 
-// Room to work in, which is kept from one block to the next.
+// Room to work in, which is kept from one block of a scene to the next.
 pub type Brush { scratch: Scratch<F32>, precise_scratch: Scratch<F64> }
 
-// A coat's distances on each of its tiles, and the tiles that are waiting for another coat.
-data Scratch<T: Float + Ordered> { distances: List<Grid<T>> = [], unfinished: List<Tile<T>> = [] }
+data Scratch<T: Float + Ordered> {
+  distances: List<Grid<T>> = [],   // A coat's distances, on each of its tiles.
+  unfinished: List<Tile<T>> = [],  // The tiles that are waiting for another coat.
+  hands_from: List<u64> = [],      // The tiles that each hand reaches, or a later one does.
+}
 
 pub fn Brush.new() -> Brush {
   Brush { scratch: Scratch<F32> {}, precise_scratch: Scratch<F64> {} }
@@ -51,6 +54,11 @@ simd fn Scratch.paint<T: Float + Ordered, C: Canvas>(
   tiles: u64,
   edit canvas: C,
 ) -> u64 {
+  @hands_from.grow_to(pose.places.size + 1, 0)
+  for hand in reverse 0..pose.places.size {
+    @hands_from[hand] = @hands_from[hand + 1] | pose.tiles_of(hand, plan.block)
+  }
+
   var begun: u64 = 0, next_hand = 0
   var slots = [u8(0); grid_size], slots_used: u8 = 0  // These are places in `unfinished`.
   for coat in plan.coats {
@@ -72,7 +80,7 @@ simd fn Scratch.paint<T: Float + Ordered, C: Canvas>(
         measure_still(layer, plan.covers[from..to], plan.block, wet, edit distances)
     }
 
-    above = coat.above | pose.reached(plan.block, from_hand: next_hand)
+    above = coat.above | @hands_from[next_hand]
     each_cell(wet & above & ~begun, cell => {
       slots[cell] = slots_used
       slots_used += 1

@@ -39,10 +39,10 @@ pub inline fn Pose.tiles_of(self, hand: Size, block: Block) -> u64 {
   @tiles[block.number * @places.size + hand]
 }
 
-// The tiles of a block that any hand reaches, apart from the hands before `from_hand`.
-pub inline fn Pose.reached(self, block: Block, from_hand: Int = 0) -> u64 {
+// The tiles of a block that any hand reaches.
+pub inline fn Pose.reached(self, block: Block) -> u64 {
   var reached: u64 = 0
-  for hand in from_hand..@places.size { reached |= @tiles_of(hand, block) }
+  for hand in 0..@places.size { reached |= @tiles_of(hand, block) }
   reached
 }
 

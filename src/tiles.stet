@@ -60,9 +60,9 @@ pub inline fn Tile.solid(color: Color) -> Tile<T> {
 
 // A tile that's only ever copied a lane at a time can stay in registers.
 pub inline fn Tile.set(edit self, other: Tile<T>) {
-  for at in 0..grid_size {
-    (@red[at], @green[at], @blue[at]) = (other.red[at], other.green[at], other.blue[at])
-  }
+  for at in 0..grid_size { @red[at] = other.red[at] }
+  for at in 0..grid_size { @green[at] = other.green[at] }
+  for at in 0..grid_size { @blue[at] = other.blue[at] }
 }
 
 pub inline fn Tile.black() -> Tile<T> {

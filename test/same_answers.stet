@@ -1,4 +1,5 @@
 // Checks that the built package gives exactly the untuned code's answers, at a real watch's size.
+import dials { Color, Face, Glow, Ring, Shape }
 import random
 import ../bench/catalog
 import ../demo/faces
@@ -18,6 +19,15 @@ fn main() {
     }
   }
 
+  // The glow is under more tiles than a Dial keeps. The larger one also needs 64-bit floats.
+  for radius in [400.0, 3000.0] {
+    face = under_long_hands(Glow { color: Color.hex(0x2ee6ff), radius })
+    times = List.filled_by(40, _ => random_faces.time(edit rng))
+    if not draws_the_same(face, times) or not derives_the_same(face, 700 * 700) {
+      fail Differs { what: "the face with a glow of {radius}" }
+    }
+  }
+
   for at in 0..1500 {
     face = random_faces.face(edit rng, [40, 200, 700][at % 3], 25)
     times = List.filled_by(4, _ => random_faces.time(edit rng))
@@ -31,4 +41,15 @@ fn main() {
       fail Differs { what: "random face {at} for {budget}" }
     }
   }
+}
+
+fn under_long_hands(glow: Glow) -> Face {
+  form: dials.Form = :ring(Ring { radius: 40.0, width: 3.0 })
+  var shapes: List<Shape> = [Shape { name: "halo", importance: 1, form, glow }]
+  for unit in [dials.Unit.hour, :minute] {
+    hand = dials.Hand { unit, length: 380.0, width: 9.0, tip_width: 3.0 }
+    shapes.push(Shape { name: unit.name, importance: 9, form: :hand(hand), fill: Color.hex(0) })
+  }
+
+  Face { width: 700, height: 700, shapes }
 }
