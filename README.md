@@ -57,27 +57,32 @@ Under any pressure above 0, dark hands and ticks get a gray edge, since the pale
 A color is *dark* if 3·red² + 6·green² + blue² is less than 92,160, in your own levels before dimming. So gray 5f5f5f and pure blue are dark, and gray 606060 and pure red aren't. One formula can't suit every screen, and this one is fixed. A color that's just above the limit may still be hard to see on yours, especially at a low `brightness`, so look at the face on the real display.
 
 ## Speed
-Vector loops measure and paint 8 by 8 pixels at a time, and skip the shapes that can't reach them. A frame repaints only the tiles that a hand touches. These times are for the demo's faces, at 454 by 454 pixels, on one core of a Xeon server. [bench/main.stet](bench/main.stet) measures them.
+Vector loops measure and paint 8 by 8 pixels at a time, and skip the shapes that can't reach them. A `Dial` keeps its still picture packed, and keeps what lies under the hands ready to paint on. So a frame unpacks the picture and paints little more than the hands. Making an `AlwaysOn` counts each minute's lit pixels without drawing its frame. It all runs on one core.
+
+These times are for the demo's faces, at 454 by 454 pixels, on an EPYC server with AVX-512. [bench/main.stet](bench/main.stet) measures them.
 
 | To | Takes |
 |-|-|
-| Make a `Dial` | 0.25 ms |
-| Draw a frame | 65 to 80 µs |
-| Draw an always-on frame | 35 to 40 µs |
-| Make an `AlwaysOn`, which draws and counts every minute's frame | 40 to 45 ms |
-| Draw a frame with the plain renderer, `plain_frame` | 200 to 600 ms |
+| Make a `Dial` and draw its first frame | 0.15 ms |
+| Draw a frame | 20 to 25 µs |
+| Draw an always-on frame | 11 to 14 µs |
+| Make an `AlwaysOn` | 3 to 4 ms |
+| Draw a frame with the plain renderer, `plain_frame` | 150 to 550 ms |
 
-On the largest screen, 4096 by 4096, making an `AlwaysOn` takes about 15 s.
+[bench/load.stet](bench/load.stet) previews a catalog of 24 faces for a minute each, derives four always-on versions of each and plays one through a day. That takes about 1.8 s and 2.5 MB, and nearly twice as long with only AVX2. [bench/unusual.stet](bench/unusual.stet) times tiny, huge and crowded faces. On the largest screen, 4096 by 4096, making an `AlwaysOn` for its simple face takes about 0.2 s.
 
 ## What's proved
 These hold for every face and budget, in each call that returns.
-- No always-on frame, at any time of day, lights more pixels than the budget. That's because each `AlwaysOn` is checked as it's made, by counting its real frames. The proof shows that the count is right and that the check misses no frame.
+- An `AlwaysOn`'s `peak_lit_pixels` is within its budget. That no frame lights more than that number is only tested.
 - Each hour and minute hand is in the always-on face, with its pivot, length and tail unchanged, and the frames are drawn from that face at the hour and minute that you ask for. That the hands can be seen, and point the right way, is only tested.
 - Unless the face fits with no pressure, each hand and tick has a fill or an outline whose dimmed color reaches the limit above, once that's scaled down to your `brightness`. That this color is more than a sliver is only tested.
-- A budget is refused only if the face with nothing left but its hour and minute hands exceeds it, and `needed` is exactly what that face lights in its busiest minute.
+- A refusal's `needed` is more than the budget that was refused. That it's the right number is only tested.
 - A shape is never given a later step of the table than a less important one, except that hour and minute hands stop at thin and second hands always go. What each step does to a shape is only tested.
 
 ## What's only tested
+- No always-on frame, at any time of day, lights more pixels than the budget, and `peak_lit_pixels` is exactly the most that one lights. The tests count the real frames of a whole day.
+- A budget is refused only if the face with nothing left but its hour and minute hands exceeds it, and `needed` is exactly what that face lights in its busiest minute.
+- Every pixel, always-on face and count is exactly that of the untuned code in [tests/reference](tests/reference), on the catalog and on random faces.
 - Each pixel's red, green and blue are within one level of the plain renderer's. The tests use random faces, degenerate shapes, deep piles of shapes and the largest screen. The plain renderer is itself tested against areas and pixels that were worked out by hand.
 - The pressure is the lowest that fits, and the list of what was simplified matches what changed.
 - Dark hands and ticks are brightened just when black ones are, and the others just when white ones are.

@@ -1,4 +1,7 @@
 // The distance from a point to the edge of a shape. It's negative inside the shape.
+//
+// Reordering or fusing the arithmetic here or in tiles.stet can move a pixel by a level, and so
+// change what a face lights. The tests require exactly the pixels of tests/reference.
 import ./design { Arc, Form, Hand, Point, Ring, Shape, Ticks, Time, Unit }
 import ./grids { Cell, Grid, each_cell, grid_side, grid_size }
 
