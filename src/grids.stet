@@ -1,5 +1,7 @@
 // The screen is cut into blocks of 8 by 8 tiles, and each tile into 8 by 8 pixels. The vector
 // loops work on one such grid at a time.
+part proofs/grids
+
 import masks
 import ./design { Side }
 
@@ -11,22 +13,42 @@ pub const block_side = grid_side * grid_side
 pub type Cell = masks.Lane64
 pub type Grid<T> = [T; grid_size]
 
-pub inline fn each_cell(cells: u64, visit: fn(Cell)) {
+// Visits the cells in order. They're passed as Ints so that an invariant can name the next one.
+pub inline fn each_cell(cells: u64, visit: fn(Int)) {
   var remaining = cells
   while remaining != 0 {
+    invariant every cell in 0..grid_size {
+      has_bit(remaining, cell) == (has_bit(cells, cell) and cell >= masks.first_set_bit(remaining))
+    }
+
+    decreases remaining
+
     visit(masks.first_set_bit(remaining))
     remaining = masks.clear_first_set_bit(remaining)
   }
 }
 
-pub inline fn has(cells: u64, cell: Cell) -> Bool { ((cells >> cell) & 1) != 0 }
+pub inline fn has(cells: u64, cell: Cell) -> Bool {
+  claim result == has_bit(cells, cell)
+
+  ((cells >> cell) & 1) != 0
+}
 
 // How many of the cells come before this one.
-pub inline fn rank(cells: u64, cell: Cell) -> Int { (cells & ((u64(1) << cell) - 1)).count_ones() }
+pub inline fn rank(cells: u64, cell: Cell) -> Int {
+  claim result == count_ones(cells, cell)
+
+  earlier = cells & ((u64(1) << cell) - 1)
+  proof ones_of_low_bits(cells, earlier, cell, grid_size)
+  earlier.count_ones()
+}
 
 // The cells that are in the first `across` columns and the first `down` rows.
 pub inline fn corner(across: Int, down: Int) -> u64 {
   require across > 0, down > 0
+  claim every cell in 0..grid_size {
+    has_bit(result, cell) == (cell % grid_side < across and cell / grid_side < down)
+  }
 
   first_column = u64(0x0101_0101_0101_0101) >> (grid_side * (grid_side - min(down, grid_side)))
   first_column *% ((u64(1) << min(across, grid_side)) - 1)
@@ -53,10 +75,35 @@ pub inline fn Block.left_of(self, tile: Cell) -> Int { @left + tile % grid_side 
 pub inline fn Block.top_of(self, tile: Cell) -> Int { @top + tile / grid_side * grid_side }
 
 pub fn Screen.blocks_across(self) -> Int { @width.ceil_div(block_side) }
+pub fn Screen.blocks_down(self) -> Int { @height.ceil_div(block_side) }
+pub fn Screen.block_count(self) -> Int { @blocks_across() * @blocks_down() }
+
+// Says that a block is where its number puts it, and knows which of its tiles are on the screen.
+pub spec fn Screen.has_block(self, block: Block) -> Bool {
+  block.left % block_side == 0
+    and block.left < @width
+    and block.top % block_side == 0
+    and block.top < @height
+    and block.number == block.top / block_side * @blocks_across() + block.left / block_side
+    and block.number < @block_count()
+    and every cell in 0..grid_size {
+      has_bit(block.on_screen, cell)
+        == (block.left_of(cell) < @width and block.top_of(cell) < @height)
+    }
+}
 
 pub fn Screen.blocks(self) -> List<Block> {
+  claim never panics
+  claim result.size == @block_count()
+  claim every number, block in result { block.number == number and @has_block(block) }
+
   var blocks = List<Block>()
-  @each_block((0.0, 0.0), (0.0, 0.0), F64.infinity(), block => blocks.push(block))
+  for row in 0..@blocks_down() {
+    invariant blocks.size == row * @blocks_across()
+
+    for column in 0..@blocks_across() { blocks.push(@block(column, row)) }
+  }
+
   blocks
 }
 
@@ -83,6 +130,10 @@ inline fn blocks_between(low: F64, high: F64, side: Side) -> (Int, Int) {
 }
 
 inline fn Screen.block(self, column: Int, row: Int) -> Block {
+  proved require 0 <= column < @blocks_across(), 0 <= row < @blocks_down()
+  claim never panics
+  claim @has_block(result) and result.number == row * @blocks_across() + column
+
   (left, top) = (column * block_side, row * block_side)
   Block {
     number: row * @blocks_across() + column,
