@@ -22,7 +22,7 @@ pub type Brush { scratch: Scratch<F32>, precise_scratch: Scratch<F64> }
 data Scratch<T: Float + Ordered> {
   distances: List<Grid<T>> = [],   // A coat's distances, on each of its tiles.
   unfinished: List<Tile<T>> = [],  // The tiles that are waiting for another coat.
-  hands_from: List<u64> = [],      // The tiles that each hand reaches, or a later one does.
+  above: List<u64> = [],           // For each coat, the tiles that a later one is painted on.
 }
 
 pub fn Brush.new() -> Brush {
@@ -54,20 +54,11 @@ simd fn Scratch.paint<T: Float + Ordered, C: Canvas>(
   tiles: u64,
   edit canvas: C,
 ) -> u64 {
-  @hands_from.grow_to(pose.places.size + 1, 0)
-  for hand in reverse 0..pose.places.size {
-    @hands_from[hand] = @hands_from[hand + 1] | pose.tiles_of(hand, plan.block)
-  }
-
-  var begun: u64 = 0, next_hand = 0
-  var slots = [u8(0); grid_size], slots_used: u8 = 0  // These are places in `unfinished`.
-  for coat in plan.coats {
-    var wet = coat.tiles & tiles
-    if coat.pieces is :hand(hand) {
-      wet &= pose.tiles_of(hand, plan.block)
-      next_hand = hand + 1
-    }
-
+  repainted = @look_ahead(plan, pose, tiles)
+  @unfinished.grow_to(repainted.count_ones(), palette.grounds[0])
+  var begun: u64 = 0
+  for at, coat in plan.coats {
+    wet = pose.wets(coat, plan.block) & tiles
     if wet == 0 { continue }
 
     layer = layers[coat.layer]
@@ -80,26 +71,19 @@ simd fn Scratch.paint<T: Float + Ordered, C: Canvas>(
         measure_still(layer, plan.covers[from..to], plan.block, wet, edit distances)
     }
 
-    above = coat.above | @hands_from[next_hand]
-    each_cell(wet & above & ~begun, cell => {
-      slots[cell] = slots_used
-      slots_used += 1
-    })
-
-    @unfinished.grow_to(slots_used, palette.grounds[0])
     edit unfinished = @unfinished[..]
-    paint = palette.paints[coat.layer]
+    (paint, above) = (palette.paints[coat.layer], @above[at])
     each_cell(wet, cell => {
       var tile = Tile<T>.black()
       if has(begun, cell) {
-        tile.set(unfinished[slots[cell]])
+        tile.set(unfinished[rank(repainted, cell)])
       } else {
         tile.set(palette.grounds[plan.grounds[cell]])
       }
 
       tile.paint(paint, distances[rank(wet, cell)])
       if has(above, cell) {
-        unfinished[slots[cell]].set(tile)
+        unfinished[rank(repainted, cell)].set(tile)
       } else {
         canvas.put(plan.block, cell, tile.narrowed())
       }
@@ -111,6 +95,20 @@ simd fn Scratch.paint<T: Float + Ordered, C: Canvas>(
   tiles & ~begun
 }
 
+// Fills in `above`, and returns the tiles that will get more than one coat.
+inline fn Scratch.look_ahead(edit self, plan: Plan, pose: Pose, tiles: u64) -> u64 {
+  @above.grow_to(plan.coats.size, 0)
+  var above: u64 = 0, repainted: u64 = 0
+  for at, coat in reverse plan.coats {
+    wet = pose.wets(coat, plan.block) & tiles
+    @above[at] = above
+    repainted |= wet & above
+    above |= wet
+  }
+
+  repainted
+}
+
 // Sets a grid of `distances` for each of the wet tiles, in order.
 inline fn measure_hand<T: Float + Ordered, C: Canvas>(
   layer: Layer,
@@ -120,11 +118,9 @@ inline fn measure_hand<T: Float + Ordered, C: Canvas>(
   edit distances: [Grid<T>],
   edit canvas: C,
 ) {
-  var next = 0
-  layer.taper().measure_each(place, T(1.0), wet, block.x, block.y, (_, measured) => {
-    edit kept = distances[next]
+  layer.taper().measure_each(place, T(1.0), wet, block.x, block.y, (cell, measured) => {
+    edit kept = distances[rank(wet, cell)]
     for at in 0..grid_size { kept[at] = measured[at] }
-    next += 1
     canvas.meanwhile()
   })
 }
@@ -210,5 +206,5 @@ simd fn Scratch.bake(edit self, layers: [Layer], edit palette: Palette<T>, edit 
     coat.tiles &= ~wet
   }
 
-  plan.link_coats()
+  plan.coats.retain(coat => coat.tiles != 0)
 }

@@ -2,7 +2,7 @@
 import ./design { Time, Unit }
 import ./formulas { Place }
 import ./grids { Block }
-import ./scene { Scene }
+import ./scene { Coat, Scene }
 
 // The hands are in the order of `Scene.hands`. Each is out of sight until it's turned.
 pub type Pose {
@@ -37,6 +37,11 @@ pub simd fn Pose.turn(edit self, scene: Scene, unit: Unit, time: Time) {
 
 pub inline fn Pose.tiles_of(self, hand: Size, block: Block) -> u64 {
   @tiles[block.number * @places.size + hand]
+}
+
+// The tiles of its block that a coat is painted on.
+pub inline fn Pose.wets(self, coat: Coat, block: Block) -> u64 {
+  if coat.pieces is :hand(hand) { coat.tiles & @tiles_of(hand, block) } else { coat.tiles }
 }
 
 // The tiles of a block that any hand reaches.

@@ -42,8 +42,8 @@ pub data Plan {
 
 pub fn Plan.is_precise(self) -> Bool { @total_extent > max_total_extent }
 
-// A layer's part in a block. `above` has the tiles of the later coats that don't move.
-pub data Coat { layer: Size, pieces: Pieces, tiles: u64 = 0, above: u64 = 0 }
+// A layer's part in a block.
+pub data Coat { layer: Size, pieces: Pieces, tiles: u64 = 0 }
 
 // A hand's position in `Scene.hands`, or a range of `Plan.covers`.
 pub type Pieces = hand(Size) | still(Size, Size)
@@ -107,7 +107,6 @@ fn Scene.of(face: Face, take layers: List<Layer>) -> Scene {
     }
   }
 
-  for edit plan in plans { plan.link_coats() }
   Scene { screen, layers, hands, plans, palette, precise_palette }
 }
 
@@ -135,16 +134,6 @@ fn Plan.add_piece(edit self, layer: Size, reach: Reach, ground: u32) {
     coat.tiles |= tiles
   } else {
     @coats.push(Coat { layer, pieces: :still(@covers.size - 1, @covers.size), tiles })
-  }
-}
-
-// Drops the coats that have no tiles, and tells the others what's above them.
-pub fn Plan.link_coats(edit self) {
-  @coats.retain(coat => coat.tiles != 0)
-  var above: u64 = 0
-  for at in reverse 0..@coats.size {
-    @coats[at].above = above
-    if @coats[at].pieces is :still(_, _) { above |= @coats[at].tiles }
   }
 }
 
