@@ -47,7 +47,7 @@ pub fn AlwaysOn.new(
 
   // More pressure doesn't always mean fewer pixels, since a black shape may have been hiding
   // others. So this can't be a binary search.
-  var suspect: Minute = 0, series = Series(), previous: Face? = none
+  var suspect: Minute = 0, series = Series(face), previous: Face? = none
   for pressure in 0..max_pressure {
     if not simplify.is_turning_point(face, pressure) { continue }
 

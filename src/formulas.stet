@@ -195,6 +195,10 @@ inline fn norm<T: Float + Ordered>(a: T, b: T) -> T { (a * a + b * b).sqrt() }
 // Breaks a shape into pieces, which all have one formula. A hand points at twelve, until it's given
 // a heading.
 pub fn pieces(shape: Shape) -> (Formula, List<Place>) {
+  claim never panics
+  claim result.1.size <= u16.max_value()
+  claim if shape.form is :hand(_) { result.0 is :taper(_) and result.1.size == 1 }
+
   match shape.form {
     :hand(hand) => (:taper(hand_taper(hand)), [turned(shape.center, 0.0)])
     :ring(ring) => (ring_formula(ring), [turned(shape.center, 0.0)])

@@ -24,7 +24,19 @@ pub data Layer {
 // The tiles of a block that a piece reaches, and those of them that it fills with a solid color.
 pub data Reach { block: u16, piece: u16, tiles: u64, solid: u64 }
 
+// Says that a hand is one taper, and that each reach names one of the pieces and a real block.
+pub spec fn Layer.is_valid(self, screen: Screen) -> Bool {
+  (@unit is none or @is_one_taper()) and every reach in @reaches {
+    reach.block < screen.block_count() and reach.piece < @places.size
+  }
+}
+
+pub spec fn Layer.is_one_taper(self) -> Bool { @formula is :taper(_) and @places.size == 1 }
+
 pub fn Layer.new(shape: Shape, screen: Screen) -> Layer {
+  claim never panics
+  claim result.is_valid(screen)
+
   (formula, places) = formulas.pieces(shape)
   unit: Unit? = if shape.form is :hand(hand) { hand.unit } else { none }
   farthest = max(0.5, shape.glow?.radius else 0.0)
@@ -54,6 +66,12 @@ fn swept_disc(hand: Hand) -> Formula {
 }
 
 simd fn Layer.find_reaches(self, screen: Screen) -> List<Reach> {
+  proved require @places.size <= u16.max_value()
+  claim never panics
+  claim every reach in result {
+    reach.block < screen.block_count() and reach.piece < @places.size
+  }
+
   var found = List<Reach>()
   margin = @formula.extent() + @farthest + spread(grid_side)
   solid_below = F32(@solid_below - spread(grid_side))

@@ -195,8 +195,7 @@ simd fn Scratch.bake(edit self, layers: [Layer], edit palette: Palette<T>, edit 
 
       if not has(baked, cell) {
         baked |= u64(1) << cell
-        palette.grounds.push(palette.grounds[plan.grounds[cell]])
-        plan.grounds[cell] = u32(palette.grounds.size - 1)
+        plan.grounds[cell] = palette.add_ground(palette.grounds[plan.grounds[cell]])
       }
 
       edit ground = palette.grounds[plan.grounds[cell]]

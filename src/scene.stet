@@ -19,16 +19,46 @@ pub data Scene {
   precise_palette: Palette<F64>,
 }
 
+// Says that there's a plan for each block, and that every index in the scene is in range.
+pub spec fn Scene.is_valid(self) -> Bool {
+  @plans.size == @screen.block_count()
+    and (every hand in @hands { @layers.get(hand) is some(layer) and layer.is_one_taper() })
+    and @palette.is_valid(@layers)
+    and @precise_palette.is_valid(@layers)
+    and every number, plan in @plans { plan.block.number == number and @can_paint(plan) }
+}
+
+pub spec fn Scene.can_paint(self, plan: Plan) -> Bool {
+  grounds = if plan.is_precise() { @precise_palette.grounds.size } else { @palette.grounds.size }
+  @screen.has_block(plan.block) and plan.is_valid(@layers, @hands.size, grounds)
+}
+
 const black = Color.hex(0x000000)
 pub const black_ground: u32 = 0
 
 // Each layer's paint, and the tiles that they're painted over.
 pub data Palette<T: Float + Ordered> { paints: List<Paint<T>>, grounds: List<Tile<T>> }
 
+pub spec fn Palette.is_valid(self, layers: [Layer]) -> Bool {
+  @paints.size == layers.size
+    and @grounds.size > 0
+    and identical(@grounds[black_ground], Tile<T>.black())
+}
+
 fn Palette.new(face: Face) -> Palette<T> {
   paints = face.shapes.map(shape => Paint<T>(shape))
   Palette { paints, grounds: [Tile<T>.black()] }
 }
+
+// Returns the new ground's position.
+pub inline fn Palette.add_ground(edit self, take ground: Tile<T>) -> u32 {
+  position = u32.of(@grounds.size) else too_many_grounds()
+  @grounds.push(ground)
+  position
+}
+
+// They would fill three terabytes first.
+pub fn too_many_grounds() -> never { panic("a palette has more grounds than a u32 can number") }
 
 // Each tile of a block starts as its ground, and the coats are painted over that in order.
 pub data Plan {
@@ -40,10 +70,24 @@ pub data Plan {
   total_extent: F64 = 0.0,
 }
 
+pub spec fn Plan.is_valid(self, layers: [Layer], hands: Int, grounds: Int) -> Bool {
+  (every cell in 0..grid_size { @grounds[cell] < grounds })
+    and every coat in @coats { coat.is_valid(layers, hands, @covers) }
+}
+
 pub fn Plan.is_precise(self) -> Bool { @total_extent > max_total_extent }
 
 // A layer's part in a block.
 pub data Coat { layer: Size, pieces: Pieces, tiles: u64 = 0 }
+
+pub spec fn Coat.is_valid(self, layers: [Layer], hands: Int, covers: [Cover]) -> Bool {
+  layer = layers.get(@layer) else return false
+  match @pieces {
+    :hand(hand) => hand < hands and layer.is_one_taper()
+    :still(from, to) => from <= to <= covers.size
+      and every at in from..to { covers[at].piece < layer.places.size }
+  }
+}
 
 // A hand's position in `Scene.hands`, or a range of `Plan.covers`.
 pub type Pieces = hand(Size) | still(Size, Size)
@@ -52,26 +96,38 @@ pub type Pieces = hand(Size) | still(Size, Size)
 pub data Cover { piece: Size, tiles: u64 }
 
 pub fn Scene.new(face: Face) -> Scene {
+  claim never panics except [too_many_grounds]
+  claim result.is_valid()
+
   Scene.of(face, face.shapes.map(shape => Layer(shape, screen_of(face))))
 }
 
 fn screen_of(face: Face) -> Screen { Screen { width: face.width, height: face.height } }
 
 // Makes the scenes for a series of faces on one screen, each of which is much like the last.
-pub type Series { shapes: List<Shape> = [], layers: List<Layer> = [] }
+pub type Series { pub readonly screen: Screen, shapes: List<Shape> = [], layers: List<Layer> = [] }
+  claim @layers.size == @shapes.size
+  claim every layer in @layers { layer.is_valid(@screen) }
 
-pub fn Series.new() -> Series { Series {} }
+pub fn Series.new(face: Face) -> Series { Series { screen: screen_of(face) } }
 
 // Only the shapes that have changed are made ready again. They keep their order, so each is
 // looked for after the last that was found.
 pub fn Series.next(edit self, face: Face) -> Scene {
+  require screen_of(face) == @screen
+  claim never panics except [too_many_grounds]
+  claim result.is_valid() and @screen == old @screen
+
   var layers = List<Layer>(), from = 0
-  for shape in face.shapes {
+  for done, shape in face.shapes {
+    invariant layers.size == done and 0 <= from <= @shapes.size
+    invariant every layer in layers { layer.is_valid(@screen) }
+
     if @shapes[from..].find(shape) is some(at) {
       layers.push(@layers[from + at])
       from += at + 1
     } else {
-      layers.push(Layer(shape, screen_of(face)))
+      layers.push(Layer(shape, @screen))
     }
   }
 
@@ -80,14 +136,34 @@ pub fn Series.next(edit self, face: Face) -> Scene {
 }
 
 fn Scene.of(face: Face, take layers: List<Layer>) -> Scene {
+  proved require layers.size == face.shapes.size
+  proved require every layer in layers { layer.is_valid(screen_of(face)) }
+  claim never panics except [too_many_grounds]
+  claim result.is_valid()
+
   screen = screen_of(face)
   var plans = screen.blocks().map(block => Plan { block }), hands = List<Int>()
   var palette = Palette<F32>(face), precise_palette = Palette<F64>(face)
   for at, layer in layers {
+    invariant palette.is_valid(layers) and precise_palette.is_valid(layers)
+    invariant precise_palette.grounds.size == palette.grounds.size
+    invariant every hand in hands { layers.get(hand) is some(turning) and turning.is_one_taper() }
+    invariant are_drafts(plans, screen, layers, hands.size, palette.grounds.size)
+
     extent = layer.formula.extent() + layer.farthest + 2.0 * F64(grid_side)
     if layer.unit is not none {
-      for edit plan in plans { plan.total_extent += extent }
-      for reach in layer.reaches { plans[reach.block].add_hand(at, hands.size, reach.tiles) }
+      for edit plan in plans {
+        invariant are_drafts(plans, screen, layers, hands.size, palette.grounds.size)
+
+        plan.total_extent += extent
+      }
+
+      for reach in layer.reaches {
+        invariant are_drafts(plans, screen, layers, hands.size + 1, palette.grounds.size)
+
+        plans[reach.block].add_hand(at, hands.size, reach.tiles)
+      }
+
       hands.push(at)
       continue
     }
@@ -95,12 +171,13 @@ fn Scene.of(face: Face, take layers: List<Layer>) -> Scene {
     var ground = black_ground
     fill = face.shapes[at].fill else black
     if fill != black and layer.reaches.any(reach => reach.solid != 0) {
-      ground = u32(palette.grounds.size)
-      palette.grounds.push(Tile<F32>.solid(fill))
-      precise_palette.grounds.push(Tile<F64>.solid(fill))
+      ground = palette.add_ground(Tile<F32>.solid(fill))
+      _ = precise_palette.add_ground(Tile<F64>.solid(fill))
     }
 
     for reach in layer.reaches {
+      invariant are_drafts(plans, screen, layers, hands.size, palette.grounds.size)
+
       edit plan = plans[reach.block]
       plan.total_extent += extent
       plan.add_piece(at, reach, ground)
@@ -108,6 +185,27 @@ fn Scene.of(face: Face, take layers: List<Layer>) -> Scene {
   }
 
   Scene { screen, layers, hands, plans, palette, precise_palette }
+}
+
+// Says that plans are valid so far, and can be added to.
+spec fn are_drafts(
+  plans: [Plan],
+  screen: Screen,
+  layers: [Layer],
+  hands: Int,
+  grounds: Int,
+) -> Bool {
+  plans.size == screen.block_count() and every number, plan in plans {
+    plan.block.number == number
+      and screen.has_block(plan.block)
+      and plan.is_draft(layers, hands, grounds)
+  }
+}
+
+// The last coat can take another piece, since its covers are the last ones.
+spec fn Plan.is_draft(self, layers: [Layer], hands: Int, grounds: Int) -> Bool {
+  @is_valid(layers, hands, grounds)
+    and if @coats.last() is some(coat) and coat.pieces is :still(_, to) { to == @covers.size }
 }
 
 pub inline fn Scene.ground(self, plan: Plan, cell: Cell) -> Tile<F32> {
