@@ -1,5 +1,5 @@
 // Counts the pixels that a scene's frames would light, without drawing the frames.
-import ./design { Time, Unit }
+import ./design { Time }
 import ./grids { Block, Cell, Grid, Screen, corner, each_cell, grid_side, grid_size }
 import ./painting { Brush, Canvas }
 import ./poses { Pose }
@@ -25,8 +25,8 @@ pub fn peak(take unbaked: Scene, limit: Int) -> Peak {
 
   var most = Peak { minute: 0, lit: -1 }
   for past_hour in 0..60 {
-    var fast_hands = copy no_hands, tally = copy still
-    for unit in [Unit.minute, :second] { fast_hands.turn(scene, unit, time_of(past_hour)) }
+    fast_hands = Pose.of_fast_hands(scene, time_of(past_hour))
+    var tally = copy still
     for plan in scene.plans {
       tiles = fast_hands.reached(plan.block)
       if tiles != 0 { _ = brush.paint(scene, plan, fast_hands, tiles, edit tally) }
@@ -92,12 +92,11 @@ simd fn Tally.with_hour_hands(
   minute: Minute,
   edit brush: Brush,
 ) -> Int {
-  var pose = copy others
-  pose.turn(scene, :hour, time_of(minute))
+  pose = others.turned(scene, :hour, time_of(minute))
   before = @total
   @is_trial = true
   for plan in scene.plans {
-    tiles = pose.reached_by(scene, :hour, plan.block)
+    tiles = pose.reached_beyond(others, plan.block)
     if tiles != 0 { _ = brush.paint(scene, plan, pose, tiles, edit self) }
   }
 
