@@ -3,7 +3,7 @@
 // Reordering or fusing the arithmetic here or in tiles.stet can move a pixel by a level, and so
 // change what a face lights. The tests require exactly the pixels of tests/reference.
 import ./design { Arc, Form, Hand, Point, Ring, Shape, Ticks, Time, Unit }
-import ./grids { Cell, Grid, each_cell, grid_side, grid_size }
+import ./grids { Block, Cell, Grid, each_cell, grid_side, grid_size }
 
 const columns: Grid<F32> = grid_of<F32>(at => at % grid_side)
 const rows: Grid<F32> = grid_of<F32>(at => at / grid_side)
@@ -116,38 +116,26 @@ pub inline fn Formula.measure_each<T: Float + Ordered>(
   grids: u64,
   x: F64,
   y: F64,
-  done: fn(Cell, Grid<T>),
+  done: fn(Int, Grid<T>),
 ) {
-  match self {
-    :taper(taper) => place.measure_by(step, grids, x, y, (a, b) => taper.distance(a, b), done)
-    :band(band) => place.measure_by(step, grids, x, y, (a, b) => band.distance(a, b), done)
-    :bow(bow) => place.measure_by(step, grids, x, y, (a, b) => bow.distance(a, b), done)
-    :bar(bar) => place.measure_by(step, grids, x, y, (a, b) => bar.distance(a, b), done)
-  }
+  offsets = place.offsets(step)
+  each_cell(grids, grid => done(grid, @measure_grid(place, offsets, x, y, grid)))
 }
 
-// The same for a hand, without the code for the other formulas.
-pub inline fn Taper.measure_each<T: Float + Ordered>(
+// What that gives for one tile of a block, whichever others it's asked for.
+pub spec fn Formula.on_tile<T: Float + Ordered>(
   self,
   place: Place,
-  step: T,
-  grids: u64,
-  x: F64,
-  y: F64,
-  done: fn(Cell, Grid<T>),
-) {
-  place.measure_by(step, grids, x, y, (a, b) => @distance(a, b), done)
+  block: Block,
+  cell: Cell,
+) -> Grid<T> {
+  @measure_grid(place, place.offsets(T(1.0)), block.x, block.y, cell)
 }
 
-inline fn Place.measure_by<T: Float + Ordered>(
-  self,
-  step: T,
-  grids: u64,
-  x: F64,
-  y: F64,
-  distance: fn(T, T) -> T,
-  done: fn(Cell, Grid<T>),
-) {
+// How far along and aside each point of a grid is from its first.
+data Offsets<T: Float + Ordered> { alongs: Grid<T>, asides: Grid<T> }
+
+inline fn Place.offsets<T: Float + Ordered>(self, step: T) -> Offsets<T> {
   (sine, cosine) = (T(@heading.sine) * step, T(@heading.cosine) * step)
   var alongs = [T(0.0); grid_size], asides = [T(0.0); grid_size]
   for at in 0..grid_size {
@@ -155,15 +143,33 @@ inline fn Place.measure_by<T: Float + Ordered>(
     asides[at] = T(columns[at]) * cosine + T(rows[at]) * sine
   }
 
-  each_cell(grids, grid => {
-    (first_along, first_aside) = @local(x + lefts[grid], y + tops[grid])
-    var distances = [T(0.0); grid_size]
-    for at in 0..grid_size {
-      distances[at] = distance(T(first_along) + alongs[at], (T(first_aside) + asides[at]).abs())
-    }
+  Offsets { alongs, asides }
+}
 
-    done(grid, distances)
-  })
+inline fn Formula.measure_grid<T: Float + Ordered>(
+  self,
+  place: Place,
+  offsets: Offsets<T>,
+  x: F64,
+  y: F64,
+  grid: Cell,
+) -> Grid<T> {
+  (along, aside) = place.local(x + lefts[grid], y + tops[grid])
+  match self {
+    :taper(taper) => offsets.measure(T(along), T(aside), (a, b) => taper.distance(a, b))
+    :band(band) => offsets.measure(T(along), T(aside), (a, b) => band.distance(a, b))
+    :bow(bow) => offsets.measure(T(along), T(aside), (a, b) => bow.distance(a, b))
+    :bar(bar) => offsets.measure(T(along), T(aside), (a, b) => bar.distance(a, b))
+  }
+}
+
+inline fn Offsets.measure(self, along: T, aside: T, distance: fn(T, T) -> T) -> Grid<T> {
+  var distances = [T(0.0); grid_size]
+  for at in 0..grid_size {
+    distances[at] = distance(along + @alongs[at], (aside + @asides[at]).abs())
+  }
+
+  distances
 }
 
 // Returns the point that's this far along the heading.
@@ -180,6 +186,13 @@ inline fn Place.local(self, x: F64, y: F64) -> (F64, F64) {
 // `min`, `max` and `clamp` take care over NaNs, which can't arise here. These are one instruction.
 pub inline fn smaller<T: Float + Ordered>(a: T, b: T) -> T {
   if a < b { a } else { b }
+}
+
+// The smaller of two distances, at each point.
+pub inline fn nearer<T: Float + Ordered>(a: Grid<T>, b: Grid<T>) -> Grid<T> {
+  var least = [T(0.0); grid_size]
+  for at in 0..grid_size { least[at] = smaller(a[at], b[at]) }
+  least
 }
 
 pub inline fn larger<T: Float + Ordered>(a: T, b: T) -> T {

@@ -1,9 +1,10 @@
 // Paints a block's tiles one coat at a time. Each coat is measured in one loop and painted in
 // another, since the processor can't overlap the tiles of a loop that's long enough to do both.
 import masks
-import ./formulas { Place, smaller }
+import ./formulas { Formula, Place, smaller }
 import ./grids { Block, Cell, Grid, each_cell, grid_size, has, rank }
 import ./layers { Layer }
+import ./picture
 import ./poses { Pose }
 import ./scene { Cover, Palette, Plan, Scene }
 import ./tiles { Tile }
@@ -118,7 +119,8 @@ inline fn measure_hand<T: Float + Ordered, C: Canvas>(
   edit distances: [Grid<T>],
   edit canvas: C,
 ) {
-  layer.taper().measure_each(place, T(1.0), wet, block.x, block.y, (cell, measured) => {
+  formula = Formula.taper(layer.taper())  // Naming the case leaves out the other formulas' code.
+  formula.measure_each(place, T(1.0), wet, block.x, block.y, (cell, measured) => {
     edit kept = distances[rank(wet, cell)]
     for at in 0..grid_size { kept[at] = measured[at] }
     canvas.meanwhile()
@@ -133,18 +135,90 @@ simd fn measure_still<T: Float + Ordered>(
   wet: u64,
   edit distances: [Grid<T>],
 ) {
-  for edit least in distances[..wet.count_ones()] {
-    for at in 0..grid_size { least[at] = T.infinity() }
+  proved require wet.count_ones() <= distances.size
+  proved require every cover in covers { cover.piece < layer.places.size }
+  claim never panics
+  claim every cell in 0..grid_size {
+    if has_bit(wet, cell) {
+      identical(
+        distances.get(count_ones(wet, cell)),
+        picture.nearest<T>(layer, covers, block, cell, covers.size),
+      )
+    }
   }
 
-  for cover in covers {
-    (place, tiles) = (layer.places[cover.piece], cover.tiles & wet)
-    if tiles == 0 { continue }
+  proof grids.ranks_are_distinct(wet)
+  for slot in 0..wet.count_ones() {
+    invariant every done in 0..slot { identical(distances[done], picture.far<T>()) }
 
-    layer.formula.measure_each(place, T(1.0), tiles, block.x, block.y, (cell, measured) => {
-      edit least = distances[rank(wet, cell)]
-      for at in 0..grid_size { least[at] = smaller(least[at], measured[at]) }
-    })
+    for at in 0..grid_size { distances[slot][at] = T.infinity() }
+  }
+
+  for done, cover in covers {
+    invariant every cell in 0..grid_size {
+      if has_bit(wet, cell) {
+        identical(
+          distances.get(count_ones(wet, cell)),
+          picture.nearest<T>(layer, covers, block, cell, done),
+        )
+      }
+    }
+
+    (place, tiles) = (layer.places[cover.piece], cover.tiles & wet)
+    if tiles != 0 {
+      measure_piece(layer.formula, place, block, tiles, wet, edit distances)
+    }
+  }
+}
+
+// Lowers the distances on some of the wet tiles to those from a piece.
+inline fn measure_piece<T: Float + Ordered>(
+  formula: Formula,
+  place: Place,
+  block: Block,
+  tiles: u64,
+  wet: u64,
+  edit distances: [Grid<T>],
+) {
+  proved require wet.count_ones() <= distances.size and tiles & ~wet == 0
+  claim never panics
+  claim are_lowered(distances, old distances, formula, place, block, tiles, wet, grid_size)
+
+  proof grids.ranks_are_distinct(wet)
+  formula.measure_each(place, T(1.0), tiles, block.x, block.y, (cell, measured) => {
+    invariant are_lowered(distances, old distances, formula, place, block, tiles, wet, cell)
+
+    prove has_bit(wet, cell)
+    prove identical(measured, formula.on_tile<T>(place, block, cell))
+    edit least = distances[rank(wet, cell)]
+    spec was = least
+    for at in 0..grid_size { least[at] = smaller(least[at], measured[at]) }
+    prove identical(least, formulas.nearer(was, measured))
+  })
+}
+
+spec fn are_lowered<T: Float + Ordered>(
+  after: [Grid<T>],
+  before: [Grid<T>],
+  formula: Formula,
+  place: Place,
+  block: Block,
+  tiles: u64,
+  wet: u64,
+  end: Int,
+) -> Bool {
+  after.size == before.size and wet.count_ones() <= after.size and every cell in 0..grid_size {
+    slot = count_ones(wet, cell)
+    if has_bit(wet, cell) and slot < after.size {
+      identical(
+        after[slot],
+        if cell < end and has_bit(tiles, cell) {
+          formulas.nearer(before[slot], formula.on_tile<T>(place, block, cell))
+        } else {
+          before[slot]
+        },
+      )
+    }
   }
 }
 

@@ -60,6 +60,8 @@ pub inline fn Tile.solid(color: Color) -> Tile<T> {
 
 // A tile that's only ever copied a lane at a time can stay in registers.
 pub inline fn Tile.set(edit self, other: Tile<T>) {
+  claim identical(self, other)
+
   for at in 0..grid_size { @red[at] = other.red[at] }
   for at in 0..grid_size { @green[at] = other.green[at] }
   for at in 0..grid_size { @blue[at] = other.blue[at] }
@@ -107,6 +109,13 @@ pub inline fn Tile.paint(edit self, paint: Paint<T>, distances: [T; grid_size]) 
       @blue[at] = @blue[at] * behind + fill.blue * core + outline.blue * outlined
     }
   }
+}
+
+// The same as a value, for proofs to name.
+pub fn Tile.painted(self, paint: Paint<T>, distances: [T; grid_size]) -> Tile<T> {
+  var tile = self
+  tile.paint(paint, distances)
+  tile
 }
 
 inline fn Tile.paint_glow(edit self, paint: Paint<T>, distances: [T; grid_size]) {

@@ -1,0 +1,95 @@
+// Says what a scene's picture is, a tile at a time. Drawing and counting each take their own short
+// cuts, and each is proved to give this picture. So what's counted is what's drawn.
+import ./formulas
+import ./grids { Block, Cell, Grid, grid_size }
+import ./layers { Layer }
+import ./poses { Pose }
+import ./scene { Coat, Cover, Palette, Plan, Scene }
+import ./tiles { Tile }
+
+// A block's finished tiles.
+pub spec fn tiles_of(scene: Scene, plan: Plan, pose: Pose) -> [Tile<F32>] {
+  if plan.is_precise() {
+    tiles_in(scene.layers, scene.precise_palette, plan, pose)
+  } else {
+    tiles_in(scene.layers, scene.palette, plan, pose)
+  }
+}
+
+pub spec fn tiles_in<T: Float + Ordered>(
+  layers: [Layer],
+  palette: Palette<T>,
+  plan: Plan,
+  pose: Pose,
+) -> [Tile<F32>] {
+  opaque
+
+  claim result.size == grid_size
+  claim every cell in 0..grid_size {
+    identical(result[cell], coated(layers, palette, plan, pose, cell, plan.coats.size).narrowed())
+  }
+
+  range_list(0, grid_size)
+    .map(cell => coated(layers, palette, plan, pose, cell, plan.coats.size).narrowed())
+}
+
+// A tile when the first `coats` of its block's coats have been painted.
+pub spec fn coated<T: Float + Ordered>(
+  layers: [Layer],
+  palette: Palette<T>,
+  plan: Plan,
+  pose: Pose,
+  cell: Cell,
+  coats: Int,
+) -> Tile<T> {
+  decreases max(coats, 0)
+
+  coat = plan.coats.get(coats - 1) else return ground(palette, plan, cell)
+  under = coated(layers, palette, plan, pose, cell, coats - 1)
+  if not has_bit(pose.wet(coat, plan.block.number), cell) { return under }
+
+  paint = palette.paints.get(coat.layer) else return under
+  under.painted(paint, distances<T>(layers, plan, pose, coat, cell))
+}
+
+pub spec fn ground<T: Float + Ordered>(palette: Palette<T>, plan: Plan, cell: Cell) -> Tile<T> {
+  palette.grounds.get(plan.grounds[cell]) else Tile<T>.black()
+}
+
+// How far each pixel of a tile is from a coat's pieces.
+pub spec fn distances<T: Float + Ordered>(
+  layers: [Layer],
+  plan: Plan,
+  pose: Pose,
+  coat: Coat,
+  cell: Cell,
+) -> Grid<T> {
+  layer = layers.get(coat.layer) else return far<T>()
+  match coat.pieces {
+    :hand(hand) if pose.places.get(hand) is some(place) =>
+      layer.formula.on_tile<T>(place, plan.block, cell)
+    :still(from, to) if from <= to <= plan.covers.size =>
+      nearest<T>(layer, plan.covers[from..to], plan.block, cell, to - from)
+    else => far<T>()
+  }
+}
+
+// The distances from the nearest of the first `count` covers.
+pub spec fn nearest<T: Float + Ordered>(
+  layer: Layer,
+  covers: [Cover],
+  block: Block,
+  cell: Cell,
+  count: Int,
+) -> Grid<T> {
+  decreases max(count, 0)
+
+  cover = covers.get(count - 1) else return far<T>()
+  least = nearest<T>(layer, covers, block, cell, count - 1)
+  place = layer.places.get(cover.piece) else return least
+  if not has_bit(cover.tiles, cell) { return least }
+
+  formulas.nearer(least, layer.formula.on_tile<T>(place, block, cell))
+}
+
+pub spec fn far<T: Float + Ordered>() -> Grid<T> { [T.infinity(); grid_size] }
