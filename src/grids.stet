@@ -28,6 +28,11 @@ pub inline fn each_cell(cells: u64, visit: fn(Int)) {
   }
 }
 
+// The cell in a column and a row, which wrap around.
+pub spec fn cell_at(column: Int, row: Int) -> Cell {
+  row.floor_mod(grid_side) * grid_side + column.floor_mod(grid_side)
+}
+
 pub inline fn has(cells: u64, cell: Cell) -> Bool {
   claim result == has_bit(cells, cell)
 

@@ -1,20 +1,61 @@
 // Paints a block's tiles one coat at a time. Each coat is measured in one loop and painted in
 // another, since the processor can't overlap the tiles of a loop that's long enough to do both.
+part proofs/painting
+
 import masks
 import ./formulas { Formula, Place, smaller }
 import ./grids { Block, Cell, Grid, each_cell, grid_size, has, rank }
 import ./layers { Layer }
-import ./picture
+import ./picture { is_dry }
 import ./poses { Pose }
-import ./scene { Cover, Palette, Plan, Scene }
-import ./tiles { Tile }
+import ./scene { Coat, Cover, Palette, Plan, Scene }
+import ./tiles { Paint, Tile }
 
 // Takes the tiles as they're finished.
 pub trait Canvas {
-  put(edit self, block: Block, cell: Cell, tile: Tile<F32>)
+  // Says that the canvas is what it was before, with the tiles that are done put in it.
+  spec shows(self, progress: Progress<Self>) -> Bool
+
+  put(edit self, block: Block, cell: Cell, tile: Tile<F32>, progress: ProofOnly<Progress<Self>>)
+    proved require @shows(progress) and progress.is_waiting_for(block, cell, tile)
+    claim never panics
+    claim @shows(progress.with_tiles(u64(1) << cell))
 
   // This is called each time that a hand has been measured on a tile, for other work to overlap.
-  meanwhile(edit self)
+  meanwhile(edit self, progress: ProofOnly<Progress<Self>>)
+    proved require @shows(progress)
+    claim never panics
+    claim @shows(progress)
+}
+
+// How far a canvas has got with a block. Only proofs keep this.
+pub spec data Progress<C> { before: C, block: Block, tiles: List<Tile<F32>>, done: u64 = 0 }
+
+pub spec fn Progress.is_waiting_for(self, block: Block, cell: Cell, tile: Tile<F32>) -> Bool {
+  identical(@block, block)
+    and has_bit(block.on_screen, cell)
+    and not has_bit(@done, cell)
+    and identical(@tiles.get(cell), tile)
+}
+
+pub spec fn Progress.with_tiles(self, cells: u64) -> Progress<C> {
+  Progress { ..self, done: @done | cells }
+}
+
+// Says that those of `cells` that come before `end` have been done since `earlier`.
+pub spec fn Progress.has_added(self, earlier: Progress<C>, cells: u64, end: Int) -> Bool {
+  identical(self, Progress { ..earlier, done: @done }) and every cell in 0..grid_size {
+    has_bit(@done, cell) == (has_bit(earlier.done, cell) or (cell < end and has_bit(cells, cell)))
+  }
+}
+
+pub fn past<C>(progress: ProofOnly<Progress<C>>, cell: Cell) -> ProofOnly<Progress<C>> {
+  claim identical(result, progress.with_tiles(u64(1) << cell))
+  claim every each in 0..grid_size {
+    has_bit(result.done, each) == (has_bit(progress.done, each) or each == cell)
+  }
+
+  proof_only(progress.with_tiles(u64(1) << cell))
 }
 
 // Room to work in, which is kept from one block of a scene to the next.
@@ -39,10 +80,29 @@ pub inline fn Brush.paint<C: Canvas>(
   tiles: u64,
   edit canvas: C,
 ) -> u64 {
+  spec start = Progress {
+    before: old canvas,
+    block: plan.block,
+    tiles: picture.tiles_of(scene, plan, pose),
+  }
+
+  proved require scene.is_valid() and scene.can_paint(plan) and pose.fits(scene)
+  proved require tiles & ~plan.block.on_screen == 0 and canvas.shows(start)
+  claim never panics
+  claim are_bare(result, plan, pose, tiles)
+  claim canvas.shows(start.with_tiles(tiles & ~result))
+
   if plan.is_precise() {
     @precise_scratch.paint(scene.layers, scene.precise_palette, plan, pose, tiles, edit canvas)
   } else {
     @scratch.paint(scene.layers, scene.palette, plan, pose, tiles, edit canvas)
+  }
+}
+
+// Says that `bare` has just those of the tiles that no coat is painted on.
+pub spec fn are_bare(bare: u64, plan: Plan, pose: Pose, tiles: u64) -> Bool {
+  every cell in 0..grid_size {
+    has_bit(bare, cell) == (has_bit(tiles, cell) and is_dry(plan, pose, cell, 0, plan.coats.size))
   }
 }
 
@@ -55,76 +115,186 @@ simd fn Scratch.paint<T: Float + Ordered, C: Canvas>(
   tiles: u64,
   edit canvas: C,
 ) -> u64 {
-  repainted = @look_ahead(plan, pose, tiles)
-  @unfinished.grow_to(repainted.count_ones(), palette.grounds[0])
-  var begun: u64 = 0
-  for at, coat in plan.coats {
-    wet = pose.wets(coat, plan.block) & tiles
-    if wet == 0 { continue }
-
-    layer = layers[coat.layer]
-    @distances.grow_to(wet.count_ones(), [T(0.0); grid_size])
-    edit distances = @distances[..]
-    match coat.pieces {
-      :hand(hand) =>
-        measure_hand(layer, pose.places[hand], plan.block, wet, edit distances, edit canvas)
-      :still(from, to) =>
-        measure_still(layer, plan.covers[from..to], plan.block, wet, edit distances)
-    }
-
-    edit unfinished = @unfinished[..]
-    (paint, above) = (palette.paints[coat.layer], @above[at])
-    each_cell(wet, cell => {
-      var tile = Tile<T>.black()
-      if has(begun, cell) {
-        tile.set(unfinished[rank(repainted, cell)])
-      } else {
-        tile.set(palette.grounds[plan.grounds[cell]])
-      }
-
-      tile.paint(paint, distances[rank(wet, cell)])
-      if has(above, cell) {
-        unfinished[rank(repainted, cell)].set(tile)
-      } else {
-        canvas.put(plan.block, cell, tile.narrowed())
-      }
-    })
-
-    begun |= wet
+  spec start = Progress {
+    before: old canvas,
+    block: plan.block,
+    tiles: picture.tiles_in(layers, palette, plan, pose),
   }
 
+  proved require palette.is_valid(layers) and pose.has_block(plan.block)
+  proved require plan.is_valid(layers, pose.places.size, palette.grounds.size)
+  proved require tiles & ~plan.block.on_screen == 0 and canvas.shows(start)
+  claim never panics
+  claim are_bare(result, plan, pose, tiles)
+  claim canvas.shows(start.with_tiles(tiles & ~result))
+
+  repainted = look_ahead(plan, pose, tiles, edit @above)
+  @unfinished.grow_to(repainted.count_ones(), palette.grounds[0])
+  var begun: u64 = 0
+  spec var done: u64 = 0
+  for at, coat in plan.coats {
+    invariant canvas.shows(start.with_tiles(done))
+    invariant repainted.count_ones() <= @unfinished.size
+    invariant has_reached(at, plan, pose, tiles, begun, done, repainted)
+    invariant are_kept(@unfinished, at, layers, palette, plan, pose, begun & ~done, repainted)
+
+    wet = pose.wets(coat, plan.block) & tiles
+    stage = Stage { wet, begun, above: @above[at], repainted }
+    proof takes_a_step(at, plan, pose, tiles, done, stage)
+    if wet == 0 { continue }
+
+    spec progress = start.with_tiles(done)
+    @distances.grow_to(wet.count_ones(), [T(0.0); grid_size])
+    measure(layers, plan, pose, coat, wet, edit @distances, edit canvas, proof_only(progress))
+    spec unfinished = @unfinished
+    proof coat_is_painted(
+      at, layers, palette, plan, pose, tiles, done, stage, @distances, unfinished,
+    )
+    paint = palette.paints[coat.layer]
+    stage.paint(
+      palette,
+      plan,
+      paint,
+      @distances,
+      edit @unfinished,
+      edit canvas,
+      proof_only(progress),
+    )
+    proof stage_keeps_tiles(
+      at, layers, palette, plan, pose, tiles, done, stage, @distances, unfinished, @unfinished,
+    )
+    begun |= wet
+    spec done |= wet & ~stage.above
+  }
+
+  prove tiles & ~(tiles & ~begun) == done
   tiles & ~begun
 }
 
-// Fills in `above`, and returns the tiles that will get more than one coat.
-inline fn Scratch.look_ahead(edit self, plan: Plan, pose: Pose, tiles: u64) -> u64 {
-  @above.grow_to(plan.coats.size, 0)
-  var above: u64 = 0, repainted: u64 = 0
+// Sets the tiles that are `above` each coat, and returns those that will get more than one.
+inline fn look_ahead(plan: Plan, pose: Pose, tiles: u64, edit above: List<u64>) -> u64 {
+  proved require pose.has_block(plan.block)
+  proved require every coat in plan.coats {
+    if coat.pieces is :hand(hand) { hand < pose.places.size }
+  }
+
+  claim never panics
+  claim above.size >= plan.coats.size
+  claim every at in 0..plan.coats.size { is_above(above[at], at, plan, pose, tiles, result) }
+
+  above.grow_to(plan.coats.size, 0)
+  var later: u64 = 0, repainted: u64 = 0
   for at, coat in reverse plan.coats {
+    invariant above.size >= plan.coats.size
+    invariant are_wet_from(later, at, plan, pose, tiles)
+    invariant every done in at..plan.coats.size {
+      is_above(above[done], done, plan, pose, tiles, repainted)
+    }
+
     wet = pose.wets(coat, plan.block) & tiles
-    @above[at] = above
-    repainted |= wet & above
-    above |= wet
+    above[at] = later
+    repainted |= wet & later
+    later |= wet
   }
 
   repainted
 }
 
+// The tiles that get a coat, those that have had an earlier one, those that will get a later one,
+// and all that get more than one. Each of the last has a place in `unfinished`, in order.
+data Stage { wet: u64, begun: u64, above: u64, repainted: u64 }
+
+inline fn Stage.paint<T: Float + Ordered, C: Canvas>(
+  self,
+  palette: Palette<T>,
+  plan: Plan,
+  paint: Paint<T>,
+  distances: [Grid<T>],
+  edit unfinished: [Tile<T>],
+  edit canvas: C,
+  progress: ProofOnly<Progress<C>>,
+) {
+  proved require @wet.count_ones() <= distances.size and @repainted.count_ones() <= unfinished.size
+  proved require @wet & (@begun | @above) & ~@repainted == 0
+  proved require every cell in 0..grid_size { plan.grounds[cell] < palette.grounds.size }
+  proved require canvas.shows(progress)
+  proved require every cell in 0..grid_size {
+    if has_bit(@wet, cell) and not has_bit(@above, cell) {
+      progress.is_waiting_for(
+        plan.block,
+        cell,
+        @painted(palette, plan, paint, distances, unfinished, cell).narrowed(),
+      )
+    }
+  }
+
+  claim never panics
+  claim canvas.shows(progress.with_tiles(@wet & ~@above))
+  claim @keeps(unfinished, old unfinished, palette, plan, paint, distances, grid_size)
+
+  proof grids.ranks_are_distinct(@wet)
+  proof grids.ranks_are_distinct(@repainted)
+  var now = progress
+  each_cell(@wet, cell => {
+    invariant canvas.shows(now) and now.has_added(progress, @wet & ~@above, cell)
+    invariant @keeps(unfinished, old unfinished, palette, plan, paint, distances, cell)
+
+    var tile = Tile<T>.black()
+    if has(@begun, cell) {
+      tile.set(unfinished[rank(@repainted, cell)])
+    } else {
+      tile.set(palette.grounds[plan.grounds[cell]])
+    }
+
+    tile.paint(paint, distances[rank(@wet, cell)])
+    prove identical(tile, @painted(palette, plan, paint, distances, old unfinished, cell))
+    if has(@above, cell) {
+      unfinished[rank(@repainted, cell)].set(tile)
+    } else {
+      canvas.put(plan.block, cell, tile.narrowed(), now)
+      now = past(now, cell)
+    }
+  })
+
+  proof grids.same_cells_are_equal(now.done, progress.done | (@wet & ~@above))
+}
+
 // Sets a grid of `distances` for each of the wet tiles, in order.
-inline fn measure_hand<T: Float + Ordered, C: Canvas>(
-  layer: Layer,
-  place: Place,
-  block: Block,
+inline fn measure<T: Float + Ordered, C: Canvas>(
+  layers: [Layer],
+  plan: Plan,
+  pose: Pose,
+  coat: Coat,
   wet: u64,
   edit distances: [Grid<T>],
   edit canvas: C,
+  progress: ProofOnly<Progress<C>>,
 ) {
-  formula = Formula.taper(layer.taper())  // Naming the case leaves out the other formulas' code.
-  formula.measure_each(place, T(1.0), wet, block.x, block.y, (cell, measured) => {
-    edit kept = distances[rank(wet, cell)]
-    for at in 0..grid_size { kept[at] = measured[at] }
-    canvas.meanwhile()
-  })
+  proved require coat.is_valid(layers, pose.places.size, plan.covers)
+  proved require wet.count_ones() <= distances.size and canvas.shows(progress)
+  claim never panics
+  claim canvas.shows(progress)
+  claim are_measured(distances, layers, plan, pose, coat, wet, grid_size)
+
+  layer = layers[coat.layer]
+  match coat.pieces {
+    :hand(hand) => {
+      proof grids.ranks_are_distinct(wet)
+      formula = Formula.taper(layer.taper())  // Naming the case leaves out the others' code.
+      Block { x, y, .. } = plan.block
+      formula.measure_each(pose.places[hand], T(1.0), wet, x, y, (cell, measured) => {
+        invariant canvas.shows(progress)
+        invariant are_measured(distances, layers, plan, pose, coat, wet, cell)
+
+        prove identical(measured, picture.distances<T>(layers, plan, pose, coat, cell))
+        edit kept = distances[rank(wet, cell)]
+        for at in 0..grid_size { kept[at] = measured[at] }
+        prove identical(kept, measured)
+        canvas.meanwhile(progress)
+      })
+    }
+    :still(from, to) => measure_still(layer, plan.covers[from..to], plan.block, wet, edit distances)
+  }
 }
 
 // A shape's pieces are measured together, so that it's painted once where they overlap.
@@ -195,31 +365,6 @@ inline fn measure_piece<T: Float + Ordered>(
     for at in 0..grid_size { least[at] = smaller(least[at], measured[at]) }
     prove identical(least, formulas.nearer(was, measured))
   })
-}
-
-spec fn are_lowered<T: Float + Ordered>(
-  after: [Grid<T>],
-  before: [Grid<T>],
-  formula: Formula,
-  place: Place,
-  block: Block,
-  tiles: u64,
-  wet: u64,
-  end: Int,
-) -> Bool {
-  after.size == before.size and wet.count_ones() <= after.size and every cell in 0..grid_size {
-    slot = count_ones(wet, cell)
-    if has_bit(wet, cell) and slot < after.size {
-      identical(
-        after[slot],
-        if cell < end and has_bit(tiles, cell) {
-          formulas.nearer(before[slot], formula.on_tile<T>(place, block, cell))
-        } else {
-          before[slot]
-        },
-      )
-    }
-  }
 }
 
 // This is all the tiles of a screen 512 pixels a side. A larger one repaints any that don't fit.

@@ -1,7 +1,7 @@
 // Says what a scene's picture is, a tile at a time. Drawing and counting each take their own short
 // cuts, and each is proved to give this picture. So what's counted is what's drawn.
 import ./formulas
-import ./grids { Block, Cell, Grid, grid_size }
+import ./grids { Block, Cell, Grid, Screen, grid_side, grid_size }
 import ./layers { Layer }
 import ./poses { Pose }
 import ./scene { Coat, Cover, Palette, Plan, Scene }
@@ -93,3 +93,59 @@ pub spec fn nearest<T: Float + Ordered>(
 }
 
 pub spec fn far<T: Float + Ordered>() -> Grid<T> { [T.infinity(); grid_size] }
+
+// Says that none of the coats from `from` to `to` is painted on a tile.
+pub spec fn is_dry(plan: Plan, pose: Pose, cell: Int, from: Int, to: Int) -> Bool {
+  every at, coat in plan.coats {
+    if from <= at < to { not has_bit(pose.wet(coat, plan.block.number), cell) }
+  }
+}
+
+pub proof fn dry_coats_change_nothing<T: Float + Ordered>(
+  layers: [Layer],
+  palette: Palette<T>,
+  plan: Plan,
+  pose: Pose,
+  cell: Cell,
+  from: Int,
+  to: Int,
+) {
+  require 0 <= from <= to <= plan.coats.size
+  claim if is_dry(plan, pose, cell, from, to) {
+    identical(
+      coated(layers, palette, plan, pose, cell, to),
+      coated(layers, palette, plan, pose, cell, from),
+    )
+  }
+
+  if from < to {
+    dry_coats_change_nothing(layers, palette, plan, pose, cell, from, to - 1)
+  }
+}
+
+pub proof fn bare_tile_is_ground(scene: Scene, plan: Plan, pose: Pose, cell: Cell) {
+  require scene.is_valid(), scene.can_paint(plan), is_dry(plan, pose, cell, 0, plan.coats.size)
+  claim identical(tiles_of(scene, plan, pose).get(cell), scene.ground(plan, cell))
+
+  dry_coats_change_nothing(scene.layers, scene.palette, plan, pose, cell, 0, plan.coats.size)
+  dry_coats_change_nothing(
+    scene.layers,
+    scene.precise_palette,
+    plan,
+    pose,
+    cell,
+    0,
+    plan.coats.size,
+  )
+}
+
+// How many of a tile's pixels are lit and on the screen.
+pub spec fn lit_in_tile(screen: Screen, block: Block, cell: Cell, tile: Tile<F32>) -> Int {
+  claim 0 <= result <= grid_size
+
+  range_list(0, grid_size).count(at => {
+    block.left_of(cell) + at % grid_side < screen.width
+      and block.top_of(cell) + at / grid_side < screen.height
+      and tile.pixels()[at] != 0
+  })
+}

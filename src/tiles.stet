@@ -2,7 +2,7 @@
 import masks
 import ./design { Color, Shape }
 import ./formulas { larger, limited }
-import ./grids { grid_size }
+import ./grids { Cell, grid_size }
 
 // A shape's colors and widths, in the form that the vector loops use.
 pub type Paint<T: Float + Ordered> {
@@ -144,18 +144,20 @@ inline fn Tile.blend(edit self, at: Int, color: Ink<T>, share: T) {
 
 pub inline fn Tile.pixels(self) -> Pixels {
   var pixels = [u32(0); grid_size]
-  for at in 0..grid_size {
-    // A pixel's 24 bits just fit in a float, so only one conversion is needed.
-    high = level(@red[at]).mul_add(256.0, level(@green[at]))
-    pixels[at] = u32(high.mul_add(256.0, level(@blue[at])).to_int_clamped(0, 0xffffff))
-  }
-
+  for at in 0..grid_size { pixels[at] = u32(@packed(at).to_int_clamped(0, 0xffffff)) }
   pixels
 }
 
 // Which of those pixels wouldn't be black.
 pub inline fn Tile.lit(self) -> u64 {
-  masks.bitmask_x64(at => F32(larger(@red[at], larger(@green[at], @blue[at]))) + 0.5 >= 1.0)
+  claim every at in 0..grid_size { has_bit(result, at) == (@pixels()[at] != 0) }
+
+  masks.bitmask_x64(at => @packed(at) >= 1.0)
+}
+
+// A pixel's 24 bits just fit in a float, so only one conversion is needed.
+inline fn Tile.packed(self, at: Cell) -> F32 {
+  level(@red[at]).mul_add(256.0, level(@green[at])).mul_add(256.0, level(@blue[at]))
 }
 
 // Each level is a blend of others from 0 to 255, so this is in that range too.
