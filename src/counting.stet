@@ -18,8 +18,7 @@ pub data Peak { minute: Minute, lit: Int }
 // Finds the minute that lights the most pixels, or else some minute that lights more than `limit`.
 // The minute hand comes back to the same place each hour, so it's painted only once there.
 pub fn peak(take unbaked: Scene, limit: Int) -> Peak {
-  var scene = unbaked
-  painting.bake(edit scene)
+  scene = painting.baked(unbaked)
   var still = Tally(scene), brush = Brush()
   no_hands = Pose(scene)
   for plan in scene.plans { still.count_block(scene, plan, no_hands, edit brush) }

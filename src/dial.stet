@@ -1,35 +1,53 @@
 // The fast renderer. What doesn't move is painted just once, and each frame repaints only the
 // tiles that a hand reaches.
+part proofs/dial
+
 import ./backdrop { Backdrop, Packer }
 import ./design { Face, Side, Time }
 import ./frames { Frame }
-import ./grids { Block, Cell, Screen, block_side, each_cell, grid_side, grid_size }
+import ./grids { Block, Cell, Position, Screen, block_side, each_cell, grid_side, grid_size }
 import ./painting { Brush, Canvas, Progress }
 import ./picture
 import ./poses { Pose }
-import ./scene { Plan, Scene }
+import ./scene { Plan, Scene, too_many_grounds }
 import ./tiles { Pixels, Tile }
 
 // A face that's been made ready to draw. `still` is its picture without the hands.
-pub type Dial { scene: Scene, still: Backdrop }
+pub type Dial { internal readonly scene: Scene, still: Backdrop }
+  claim @scene.is_valid()
+  claim has_rows(@still, @scene, @scene.screen.height)
 
 pub fn Dial.new(face: Face) -> Dial {
-  var scene = Scene(face)
-  painting.bake(edit scene)
+  claim never panics except [too_many_grounds]
+  claim identical(result.scene, painting.baked(Scene(face)))
+
+  Dial.of(painting.baked(Scene(face)))
+}
+
+internal fn Dial.of(take scene: Scene) -> Dial {
+  proved require scene.is_valid()
+  claim never panics
+  claim identical(result.scene, scene)
+
   Dial { still: paint_still(scene), scene }
 }
 
 pub simd fn Dial.frame(self, time: Time) -> Frame {
+  claim never panics
+  claim picture.is_frame(result, @scene, Pose.at(@scene, time))
+
   Screen { width, height } = @scene.screen
   var drawing = Drawing { width, height, still: @still, pixels: [] }, brush = Brush()
   drawing.pixels.reserve_exact(@still.size())
   pose = Pose.at(@scene, time)
-  for plan in @scene.plans {
-    reached = pose.reached(plan.block)
-    if reached != 0 { _ = brush.paint(@scene, plan, pose, reached, edit drawing) }
+  for number, plan in @scene.plans {
+    invariant drawing.has_blocks(@scene, pose, number)
+
+    drawing.paint_block(@scene, plan, pose, edit brush)
   }
 
-  @still.unpack(@still.size(), edit drawing.pixels)
+  drawing.unpack(@still.size())
+  proof drawing_is_finished(drawing, @scene, pose)
   drawing.pixels.truncate(width * height)
   Frame { width, height, pixels: take drawing.pixels }
 }
@@ -40,27 +58,34 @@ type Drawing { width: Side, height: Side, still: read Backdrop, pixels: List<u32
 
 const pixels_between_tiles = 5 * backdrop.group_pixels
 
-// What a pixel will be when the rest of the still picture has been unpacked.
-spec fn Drawing.color(self, x: Int, y: Int) -> u32 {
-  @pixels.get(y * @width + x) else @still.pixel(y * @width + x)
+inline fn Drawing.paint_block(edit self, scene: Scene, plan: Plan, pose: Pose, edit brush: Brush) {
+  proved require scene.is_valid() and pose.fits(scene) and scene.has_plan(plan)
+  proved require @has_blocks(scene, pose, plan.block.number)
+  claim never panics
+  claim @has_blocks(scene, pose, plan.block.number + 1)
+
+  spec start = Progress {
+    before: self,
+    block: plan.block,
+    tiles: picture.tiles_of(scene, plan, pose),
+  }
+
+  prove @shows(start)
+  reached = pose.reached(plan.block) & plan.block.on_screen
+  bare = if reached != 0 { brush.paint(scene, plan, pose, reached, edit self) } else { 0 }
+  spec done = reached & ~bare
+  prove @shows(start.with_tiles(done))
+  proof picture.other_tiles_are_the_same(scene, plan, pose, Pose.without_hands(), done)
+  proof block_is_drawn(self, start.with_tiles(done), scene, plan, pose)
 }
 
-spec fn Drawing.is_valid(self) -> Bool {
-  @pixels.size % backdrop.group_pixels == 0
-    and @pixels.size <= @still.size()
-    and @still.size() == (@width * @height).round_up(backdrop.group_pixels)
-}
+// Unpacks the still picture until there are `size` pixels, or it has all been unpacked.
+inline fn Drawing.unpack(edit self, size: Int) {
+  proved require @is_valid() and size >= @pixels.size
+  claim never panics
+  claim @is_valid() and @pixels.size >= min(size, @still.size()) and @looks_like(old self)
 
-// What a pixel is, once the tiles that are done have been put over it.
-spec fn overlaid<C>(under: u32, progress: Progress<C>, x: Int, y: Int) -> u32 {
-  (across, down) = (x - progress.block.left, y - progress.block.top)
-  if not (0 <= across < block_side and 0 <= down < block_side) { return under }
-
-  cell = grids.cell_at(across / grid_side, down / grid_side)
-  if not has_bit(progress.done, cell) { return under }
-
-  tile = progress.tiles.get(cell) else return under
-  tile.pixels()[grids.cell_at(across, down)]
+  @still.unpack(min(size, @still.size()), edit @pixels)
 }
 
 Drawing is Canvas {
@@ -87,20 +112,20 @@ Drawing is Canvas {
     _progress: ProofOnly<Progress<Drawing>>,
   ) {
     (pixels, top) = (tile.pixels(), block.top_of(cell))
-    wanted = max((top + grid_side) * @width, @pixels.size + pixels_between_tiles)
-    @still.unpack(min(wanted, @still.size()), edit @pixels)
+    @unpack(max((top + grid_side) * @width, @pixels.size + pixels_between_tiles))
+    spec before = self
+    prove before.shows(_progress)
     store(pixels, block.left_of(cell), top, @width, @height, edit @pixels)
+    proof tile_is_drawn(self, before, _progress, cell, tile)
   }
 
   inline fn meanwhile(edit self, _progress: ProofOnly<Progress<Drawing>>) {
-    @still.unpack(min(@pixels.size + pixels_between_tiles, @still.size()), edit @pixels)
+    @unpack(@pixels.size + pixels_between_tiles)
   }
 }
 
 // The pixels of one row of blocks.
 type Band { width: Side, height: Side, pixels: List<u32> }
-
-spec fn Band.color(self, x: Int, y: Int) -> u32 { @pixels.get(y * @width + x) else 0 }
 
 Band is Canvas {
   spec fn shows(self, progress: Progress<Band>) -> Bool {
@@ -132,23 +157,59 @@ Band is Canvas {
   ) {
     top = block.top_of(cell) - block.top
     store(tile.pixels(), block.left_of(cell), top, @width, @height, edit @pixels)
+    proof tile_is_in_band(self, old self, _progress, cell, tile)
   }
 
   inline fn meanwhile(edit self, _progress: ProofOnly<Progress<Band>>) {}
 }
 
 simd fn paint_still(scene: Scene) -> Backdrop {
+  proved require scene.is_valid()
+  claim never panics
+  claim has_rows(result, scene, scene.screen.height)
+
   Screen { width, height } = scene.screen
   var band = Band { width, height, pixels: List.filled(width * min(height, block_side), u32(0)) }
   var packer = Packer(width * height), brush = Brush()
   no_hands = Pose(scene)
-  for row in scene.plans.chunks(scene.screen.blocks_across()) {
-    band.height = min(block_side, height - row[0].block.top)
-    for plan in row { band.paint_block(scene, plan, no_hands, edit brush) }
+  for row in 0..scene.screen.blocks_down() {
+    invariant band.width == width and band.pixels.size == width * min(height, block_side)
+    invariant has_rows(packer.packed, scene, min(row * block_side, height))
+
+    band.paint_row(scene, row, no_hands, edit brush)
+    spec before = packer.packed
     packer.add(band.pixels[..band.height * width])
+    proof row_is_packed(packer.packed, before, band, scene, row)
   }
 
   packer.finish()
+}
+
+inline fn Band.paint_row(edit self, scene: Scene, row: Int, no_hands: Pose, edit brush: Brush) {
+  proved require scene.is_valid() and no_hands.fits(scene) and no_hands.is_empty(scene)
+  proved require 0 <= row < scene.screen.blocks_down() and @width == scene.screen.width
+  proved require @pixels.size == @width * min(scene.screen.height, block_side)
+  claim never panics
+  claim @pixels.size == old @pixels.size and @has_blocks(scene, row, scene.screen.blocks_across())
+
+  @height = min(block_side, scene.screen.height - row * block_side)
+  across = scene.screen.blocks_across()
+  for column in 0..across {
+    invariant @pixels.size == old @pixels.size and @has_blocks(scene, row, column)
+
+    plan = scene.plans[row * across + column]
+    proof grids.block_is_placed(scene.screen, plan.block, column, row)
+    spec start = Progress {
+      before: self,
+      block: plan.block,
+      tiles: picture.tiles_of(scene, plan, no_hands),
+    }
+
+    prove @shows(start)
+    @paint_block(scene, plan, no_hands, edit brush)
+    proof picture.other_tiles_are_the_same(scene, plan, no_hands, Pose.without_hands(), 0)
+    proof block_is_in_band(self, start.with_tiles(plan.block.on_screen), scene, plan, column, row)
+  }
 }
 
 inline fn Band.paint_block(edit self, scene: Scene, plan: Plan, pose: Pose, edit brush: Brush) {
@@ -179,19 +240,49 @@ inline fn Band.paint_block(edit self, scene: Scene, plan: Plan, pose: Pose, edit
 // Writes a tile with its top left pixel at (left, top), apart from what's outside the picture.
 inline fn store(tile: Pixels, left: Int, top: Int, width: Side, height: Side, edit picture: [u32]) {
   require 0 <= left < width, 0 <= top < height
+  proved require min(top + grid_side, height) * width <= picture.size
+  claim never panics
+  claim is_stored(
+    picture,
+    old picture,
+    tile,
+    left,
+    top,
+    width,
+    min(grid_side, width - left),
+    min(grid_side, height - top),
+  )
 
-  edit rest = picture[top * width + left..]
   if left + grid_side <= width and top + grid_side <= height {
-    store_rows(tile, grid_side, grid_side, width, edit rest)  // With constant sizes, it's unrolled.
+    // With constant sizes, it's unrolled.
+    store_rows(tile, left, top, width, grid_side, grid_side, edit picture)
   } else {
-    store_rows(tile, min(grid_side, width - left), min(grid_side, height - top), width, edit rest)
+    (across, down) = (min(grid_side, width - left), min(grid_side, height - top))
+    store_rows(tile, left, top, width, across, down, edit picture)
   }
 }
 
-inline fn store_rows(tile: Pixels, across: Int, down: Int, width: Side, edit picture: [u32]) {
-  edit part = picture[..(down - 1) * width + across]
+inline fn store_rows(
+  tile: Pixels,
+  left: Position,
+  top: Position,
+  width: Side,
+  across: Int,
+  down: Int,
+  edit picture: [u32],
+) {
+  proved require 0 < across <= grid_side and left + across <= width
+  proved require 0 < down <= grid_side and (top + down) * width <= picture.size
+  claim never panics
+  claim is_stored(picture, old picture, tile, left, top, width, across, down)
+
+  start = top * width + left
   for row in 0..down {
-    (from, to) = (row * grid_side, row * width)
-    part[to..to + across].copy_from(tile[from..from + across])
+    invariant is_stored(picture, old picture, tile, left, top, width, across, row)
+
+    spec before = picture[..]
+    (from, to) = (row * grid_side, start + row * width)
+    picture[to..to + across].copy_from(tile[from..from + across])
+    proof row_is_stored(picture, before, old picture, tile, left, top, width, across, row)
   }
 }

@@ -33,6 +33,9 @@ pub spec fn cell_at(column: Int, row: Int) -> Cell {
   row.floor_mod(grid_side) * grid_side + column.floor_mod(grid_side)
 }
 
+// Which of its block's tiles a pixel is in.
+pub spec fn tile_at(x: Int, y: Int) -> Cell { cell_at(x / grid_side, y / grid_side) }
+
 pub inline fn has(cells: u64, cell: Cell) -> Bool {
   claim result == has_bit(cells, cell)
 
@@ -82,6 +85,11 @@ pub inline fn Block.top_of(self, tile: Cell) -> Int { @top + tile / grid_side * 
 pub fn Screen.blocks_across(self) -> Int { @width.ceil_div(block_side) }
 pub fn Screen.blocks_down(self) -> Int { @height.ceil_div(block_side) }
 pub fn Screen.block_count(self) -> Int { @blocks_across() * @blocks_down() }
+
+// The number of the block that a pixel is in.
+pub spec fn Screen.number_at(self, x: Int, y: Int) -> Int {
+  y / block_side * @blocks_across() + x / block_side
+}
 
 // Says that a block is where its number puts it, and knows which of its tiles are on the screen.
 pub spec fn Screen.has_block(self, block: Block) -> Bool {

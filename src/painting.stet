@@ -8,7 +8,7 @@ import ./grids { Block, Cell, Grid, each_cell, grid_size, has, rank }
 import ./layers { Layer }
 import ./picture { is_dry }
 import ./poses { Pose }
-import ./scene { Coat, Cover, Palette, Plan, Scene }
+import ./scene { Coat, Cover, Palette, Plan, Scene, black_ground, too_many_grounds }
 import ./tiles { Paint, Tile }
 
 // Takes the tiles as they're finished.
@@ -372,7 +372,12 @@ const max_baked_tiles = 4096
 
 // Paints what lies under the hands into the ground, so that each frame needn't paint it again.
 // It's kept unrounded, so the pixels come out the same.
-pub fn bake(edit scene: Scene) {
+pub fn baked(take unbaked: Scene) -> Scene {
+  proved require unbaked.is_valid()
+  claim never panics except [too_many_grounds]
+  claim result.is_valid()
+
+  var scene = unbaked
   var narrow = 0, precise = 0, end = 0
   while end < scene.plans.size and narrow + precise < max_baked_tiles {
     var tiles: u64 = 0
@@ -389,25 +394,52 @@ pub fn bake(edit scene: Scene) {
   scene.palette.grounds.reserve_exact(narrow)
   scene.precise_palette.grounds.reserve_exact(precise)
   var brush = Brush()
-  for edit plan in scene.plans[..end] {
+  hands: ProofOnly<Int> = proof_only(scene.hands.size)
+  for number in 0..end {
+    invariant scene.is_valid() and end <= scene.plans.size
+
+    edit plan = scene.plans[number]
     if plan.is_precise() {
-      brush.precise_scratch.bake(scene.layers, edit scene.precise_palette, edit plan)
+      brush.precise_scratch.bake(scene.layers, hands, edit scene.precise_palette, edit plan)
     } else {
-      brush.scratch.bake(scene.layers, edit scene.palette, edit plan)
+      brush.scratch.bake(scene.layers, hands, edit scene.palette, edit plan)
     }
   }
+
+  scene
 }
 
-simd fn Scratch.bake(edit self, layers: [Layer], edit palette: Palette<T>, edit plan: Plan) {
+simd fn Scratch.bake(
+  edit self,
+  layers: [Layer],
+  hands: ProofOnly<Int>,
+  edit palette: Palette<T>,
+  edit plan: Plan,
+) {
+  proved require palette.is_valid(layers) and plan.is_valid(layers, hands, palette.grounds.size)
+  claim never panics except [too_many_grounds]
+  claim palette.is_valid(layers) and plan.is_valid(layers, hands, palette.grounds.size)
+  claim palette.grounds.size >= old palette.grounds.size
+  claim identical(plan.block, old plan.block)
+    and identical(plan.total_extent, old plan.total_extent)
+
   var baked: u64 = 0, under_hands = List<(Int, u64)>()
   plan.each_under_hands((at, tiles) => under_hands.push((at, tiles)))
   for (position, wet) in under_hands {
-    edit coat = plan.coats[position]
+    invariant every under in under_hands { 0 <= under.0 < plan.coats.size }
+    invariant is_baking(layers, hands, palette, plan, baked)
+      and palette.grounds.size >= old palette.grounds.size
+
+    proof grids.ranks_are_distinct(wet)
+    coat = plan.coats[position]
     :still(from, to) = coat.pieces else continue
     @distances.grow_to(wet.count_ones(), [T(0.0); grid_size])
     layer = layers[coat.layer]
     measure_still(layer, plan.covers[from..to], plan.block, wet, edit @distances)
     each_cell(wet, cell => {
+      invariant is_baking(layers, hands, palette, plan, baked)
+        and palette.grounds.size >= old palette.grounds.size
+
       // A tile that the shape just misses needs no ground of its own.
       distances = @distances[rank(wet, cell)]
       if masks.bitmask_x64(at => distances[at] < T(layer.farthest)) == 0 { return }
@@ -421,7 +453,7 @@ simd fn Scratch.bake(edit self, layers: [Layer], edit palette: Palette<T>, edit 
       ground.paint(palette.paints[coat.layer], distances)
     })
 
-    coat.tiles &= ~wet
+    plan.coats[position].tiles &= ~wet
   }
 
   plan.coats.retain(coat => coat.tiles != 0)

@@ -1,14 +1,30 @@
 // Says what a scene's picture is, a tile at a time. Drawing and counting each take their own short
 // cuts, and each is proved to give this picture. So what's counted is what's drawn.
 import ./formulas
+import ./frames { Frame }
 import ./grids { Block, Cell, Grid, Screen, grid_side, grid_size }
 import ./layers { Layer }
 import ./poses { Pose }
 import ./scene { Coat, Cover, Palette, Plan, Scene }
 import ./tiles { Tile }
 
+// Says that a frame is the picture.
+pub spec fn is_frame(frame: Frame, scene: Scene, pose: Pose) -> Bool {
+  Screen { width, height } = scene.screen
+  frame.width == width and frame.height == height and every y in 0..height {
+    every x in 0..width { frame.pixels.get(y * width + x) == color(scene, pose, x, y) }
+  }
+}
+
+pub spec fn color(scene: Scene, pose: Pose, x: Int, y: Int) -> u32 {
+  plan = scene.plans.get(scene.screen.number_at(x, y)) else return 0
+  tiles_of(scene, plan, pose)[grids.tile_at(x, y)].pixels()[grids.cell_at(x, y)]
+}
+
 // A block's finished tiles.
 pub spec fn tiles_of(scene: Scene, plan: Plan, pose: Pose) -> [Tile<F32>] {
+  claim result.size == grid_size
+
   if plan.is_precise() {
     tiles_in(scene.layers, scene.precise_palette, plan, pose)
   } else {
@@ -148,4 +164,71 @@ pub spec fn lit_in_tile(screen: Screen, block: Block, cell: Cell, tile: Tile<F32
       and block.top_of(cell) + at / grid_side < screen.height
       and tile.pixels()[at] != 0
   })
+}
+
+// Says that two poses give the same tiles, on a block's part of the screen, apart from `cells`.
+pub spec fn differ_only_in(cells: u64, scene: Scene, plan: Plan, a: Pose, b: Pose) -> Bool {
+  every cell in 0..grid_size {
+    if has_bit(plan.block.on_screen, cell) and not has_bit(cells, cell) {
+      identical(tiles_of(scene, plan, a)[cell], tiles_of(scene, plan, b)[cell])
+    }
+  }
+}
+
+// Says that the hands which `pose` has beyond `fewer` don't paint a tile.
+pub spec fn is_passed_by(plan: Plan, pose: Pose, fewer: Pose, cell: Cell) -> Bool {
+  pose.adds_nothing(fewer, plan.block.number, cell) or is_dry(plan, pose, cell, 0, plan.coats.size)
+}
+
+// When hands are added to a picture, only the tiles that they paint have to be done again.
+pub proof fn other_tiles_are_the_same(
+  scene: Scene,
+  plan: Plan,
+  pose: Pose,
+  fewer: Pose,
+  done: u64,
+) {
+  require pose.adds_to(fewer, plan.block.number)
+  require every cell in 0..grid_size {
+    if has_bit(plan.block.on_screen, cell) and not has_bit(done, cell) {
+      is_passed_by(plan, pose, fewer, cell)
+    }
+  }
+
+  claim differ_only_in(done, scene, plan, pose, fewer)
+
+  prove every cell in 0..grid_size {
+    if has_bit(plan.block.on_screen, cell) and not has_bit(done, cell) {
+      identical(tiles_of(scene, plan, pose)[cell], tiles_of(scene, plan, fewer)[cell])
+    }
+  } by {
+    coats_are_the_same(scene.layers, scene.palette, plan, pose, fewer, cell, plan.coats.size)
+    coats_are_the_same(
+      scene.layers, scene.precise_palette, plan, pose, fewer, cell, plan.coats.size,
+    )
+  }
+}
+
+proof fn coats_are_the_same<T: Float + Ordered>(
+  layers: [Layer],
+  palette: Palette<T>,
+  plan: Plan,
+  pose: Pose,
+  fewer: Pose,
+  cell: Cell,
+  coats: Int,
+) {
+  require 0 <= coats <= plan.coats.size
+  require pose.adds_to(fewer, plan.block.number), is_passed_by(plan, pose, fewer, cell)
+  claim identical(
+    coated(layers, palette, plan, pose, cell, coats),
+    coated(layers, palette, plan, fewer, cell, coats),
+  )
+
+  if coats > 0 {
+    coats_are_the_same(layers, palette, plan, pose, fewer, cell, coats - 1)
+    coat = plan.coats[coats - 1]
+    prove has_bit(pose.wet(coat, plan.block.number), cell)
+      == has_bit(fewer.wet(coat, plan.block.number), cell)
+  }
 }

@@ -42,6 +42,12 @@ spec fn turns_with(scene: Scene, hand: Int, unit: Unit) -> Bool {
   scene.hands.get(hand) is some(at) and scene.layers.get(at) is some(layer) and layer.unit == unit
 }
 
+pub spec fn Pose.is_empty(self, scene: Scene) -> Bool {
+  every hand in 0..@places.size {
+    every number in 0..scene.plans.size { @reach(hand, number) == 0 }
+  }
+}
+
 // Says that no hand of a unit is in sight.
 pub spec fn Pose.hides(self, scene: Scene, unit: Unit) -> Bool {
   every hand in 0..scene.hands.size {
@@ -55,9 +61,7 @@ pub fn Pose.new(scene: Scene) -> Pose {
   proved require scene.is_valid()
   claim never panics
   claim result.fits(scene)
-  claim every hand in 0..scene.hands.size {
-    every number in 0..scene.plans.size { result.reach(hand, number) == 0 }
-  }
+  claim result.is_empty(scene)
 
   places = scene.hands.map(hand => scene.layers[hand].places[0])
   Pose { places, tiles: List.filled(scene.plans.size * places.size, u64(0)) }

@@ -28,6 +28,10 @@ pub spec fn Scene.is_valid(self) -> Bool {
     and every number, plan in @plans { plan.block.number == number and @can_paint(plan) }
 }
 
+pub spec fn Scene.has_plan(self, plan: Plan) -> Bool {
+  identical(@plans.get(plan.block.number), plan)
+}
+
 pub spec fn Scene.can_paint(self, plan: Plan) -> Bool {
   grounds = if plan.is_precise() { @precise_palette.grounds.size } else { @palette.grounds.size }
   @screen.has_block(plan.block) and plan.is_valid(@layers, @hands.size, grounds)

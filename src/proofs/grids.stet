@@ -53,3 +53,30 @@ pub proof fn ones_are_counted(cells: u64, end: Int) {
 
   if end > 0 { ones_are_counted(cells, end - 1) }
 }
+
+pub proof fn block_is_placed(screen: Screen, block: Block, column: Int, row: Int) {
+  require screen.has_block(block), 0 <= column < screen.blocks_across(), 0 <= row
+  claim (block.number == row * screen.blocks_across() + column)
+    == (block.left == column * block_side and block.top == row * block_side)
+}
+
+pub proof fn pixel_has_a_block(screen: Screen, x: Int, y: Int) {
+  require 0 <= x < screen.width, 0 <= y < screen.height
+  claim 0 <= screen.number_at(x, y) < screen.block_count()
+}
+
+pub proof fn pixel_is_in_one_block(screen: Screen, block: Block, x: Int, y: Int) {
+  spec (across, down) = (x - block.left, y - block.top)
+
+  require screen.has_block(block), 0 <= x < screen.width, 0 <= y < screen.height
+
+  claim (screen.number_at(x, y) == block.number)
+    == (0 <= across < block_side and 0 <= down < block_side)
+  claim if screen.number_at(x, y) == block.number {
+    tile_at(x, y) == cell_at(across / grid_side, down / grid_side)
+      and cell_at(x, y) == cell_at(across, down)
+      and has_bit(block.on_screen, tile_at(x, y))
+  }
+
+  block_is_placed(screen, block, x / block_side, y / block_side)
+}

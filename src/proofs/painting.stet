@@ -254,3 +254,18 @@ proof fn stage_keeps_tiles<T: Float + Ordered>(
   coat_is_painted(at, layers, palette, plan, pose, tiles, done, stage, distances, before)
   grids.ranks_are_distinct(stage.repainted)
 }
+
+// Baking never paints on the black ground, since a tile that's baked has one of its own.
+spec fn is_baking<T: Float + Ordered>(
+  layers: [Layer],
+  hands: Int,
+  palette: Palette<T>,
+  plan: Plan,
+  baked: u64,
+) -> Bool {
+  palette.is_valid(layers)
+    and plan.is_valid(layers, hands, palette.grounds.size)
+    and every cell in 0..grid_size {
+      if has_bit(baked, cell) { plan.grounds[cell] != black_ground }
+    }
+}
