@@ -3,6 +3,7 @@ import ./counting { Minute, minutes_per_turn }
 import ./design { Face, Time }
 import ./dial { Dial }
 import ./frames { Frame }
+import ./painting
 import ./scene { Scene, Series }
 import ./simplify { Brightness, Pressure, Simplification, max_pressure }
 
@@ -59,13 +60,13 @@ pub fn AlwaysOn.new(
     scene = series.next(plainer)
     if counting.exceeds(scene, suspect, budget) { continue }
 
-    peak = counting.peak(scene, budget)
+    peak = counting.peak(painting.baked(Scene(plainer)), budget)
     if peak.lit <= budget { return finished(face, pressure, plainer, peak.lit) }
     suspect = peak.minute
   }
 
   bare = simplify.simplified(face, max_pressure, brightness)
-  needed = counting.peak(Scene(bare), Int.max_value()).lit
+  needed = counting.peak(painting.baked(Scene(bare)), Int.max_value()).lit
   if needed > budget { fail ImpossibleBudget { budget, needed } }
   finished(face, max_pressure, bare, needed)
 }

@@ -1,4 +1,6 @@
 // Counts the pixels that a scene's frames would light, without drawing the frames.
+part proofs/counting
+
 import ./design { Time }
 import ./grids { Block, Cell, Grid, Screen, corner, each_cell, grid_side, grid_size }
 import ./painting { Brush, Canvas, Progress }
@@ -17,23 +19,49 @@ pub data Peak { minute: Minute, lit: Int }
 
 // Finds the minute that lights the most pixels, or else some minute that lights more than `limit`.
 // The minute hand comes back to the same place each hour, so it's painted only once there.
-pub fn peak(take unbaked: Scene, limit: Int) -> Peak {
-  scene = painting.baked(unbaked)
+pub fn peak(scene: Scene, limit: Int) -> Peak {
+  proved require scene.is_valid()
+  claim never panics
+  claim result.lit == picture.lit(scene, Pose.at(scene, time_of(result.minute)))
+  claim result.lit > limit or every minute in 0..minutes_per_turn {
+    picture.lit(scene, Pose.at(scene, time_of(minute))) <= result.lit
+  }
+
   var still = Tally(scene), brush = Brush()
   no_hands = Pose(scene)
-  for plan in scene.plans { still.count_block(scene, plan, no_hands, edit brush) }
+  for number, plan in scene.plans {
+    invariant still.has_counted(scene, no_hands, number) and not still.is_trial
+
+    still.count_block(scene, plan, no_hands, edit brush)
+  }
 
   var most = Peak { minute: 0, lit: -1 }
   for past_hour in 0..60 {
-    fast_hands = Pose.of_fast_hands(scene, time_of(past_hour))
-    var tally = copy still
-    for plan in scene.plans {
-      tiles = fast_hands.reached(plan.block)
-      if tiles != 0 { _ = brush.paint(scene, plan, fast_hands, tiles, edit tally) }
+    invariant (past_hour == 0 and most.lit < 0)
+      or most.lit == picture.lit(scene, Pose.at(scene, time_of(most.minute)))
+    invariant every minute in 0..minutes_per_turn {
+      if minute % 60 < past_hour {
+        picture.lit(scene, Pose.at(scene, time_of(minute))) <= most.lit
+      }
     }
 
-    for minute in past_hour..minutes_per_turn by 60 {
-      lit = tally.with_hour_hands(scene, fast_hands, minute, edit brush)
+    fast_hands = Pose.of_fast_hands(scene, time_of(past_hour))
+    var tally = copy still
+    tally.add_hands(scene, no_hands, fast_hands, edit brush)
+    for hour in 0..12 {
+      invariant tally.has_counted(scene, fast_hands, scene.plans.size)
+      invariant (past_hour == 0 and hour == 0 and most.lit < 0)
+        or most.lit == picture.lit(scene, Pose.at(scene, time_of(most.minute)))
+      invariant every minute in 0..minutes_per_turn {
+        if minute % 60 < past_hour or (minute % 60 == past_hour and minute / 60 < hour) {
+          picture.lit(scene, Pose.at(scene, time_of(minute))) <= most.lit
+        }
+      }
+
+      minute = hour * 60 + past_hour
+      pose = (copy fast_hands).turned(scene, :hour, time_of(minute))
+      prove identical(pose, Pose.at(scene, time_of(minute)))
+      lit = tally.try_hands(scene, fast_hands, pose, edit brush)
       if lit > limit { return Peak { minute, lit } }
       if lit > most.lit { most = Peak { minute, lit } }
     }
@@ -44,9 +72,14 @@ pub fn peak(take unbaked: Scene, limit: Int) -> Peak {
 
 // Says whether one minute's frame lights more than `limit` pixels, and stops as soon as it knows.
 pub fn exceeds(scene: Scene, minute: Minute, limit: Int) -> Bool {
+  proved require scene.is_valid()
+  claim never panics
+
   var tally = Tally(scene), brush = Brush()
   pose = Pose.at(scene, time_of(minute))
-  for plan in scene.plans {
+  for number, plan in scene.plans {
+    invariant tally.has_counted(scene, pose, number) and not tally.is_trial
+
     tally.count_block(scene, plan, pose, edit brush)
     if tally.total > limit { return true }
   }
@@ -70,21 +103,8 @@ inline fn count_tile(screen: Screen, block: Block, cell: Cell, tile: Tile<F32>) 
   var pixels = tile.lit()
   (across, down) = (screen.width - block.left_of(cell), screen.height - block.top_of(cell))
   if across < grid_side or down < grid_side { pixels &= corner(across, down) }
-  proof grids.ones_are_counted(pixels, grid_size)
+  proof picture.mask_is_counted(pixels, screen, block, cell, tile)
   pixels.count_ones()
-}
-
-// How many more pixels a tile lights than it did before, if it's done.
-spec fn gain(progress: Progress<Tally>, cell: Int) -> Int {
-  if not has_bit(progress.done, cell) { return 0 }
-
-  Progress { before, block, tiles, .. } = progress
-  tile = tiles.get(cell) else return 0
-  picture.lit_in_tile(before.screen, block, cell, tile) - before.counted(block.number, cell)
-}
-
-spec fn Tally.counted(self, number: Int, cell: Cell) -> Int {
-  if @tiles.get(number) is some(counts) { counts[cell] } else { 0 }
 }
 
 Tally is Canvas {
@@ -98,7 +118,7 @@ Tally is Canvas {
       and @screen.has_block(block)
       and block.number < @tiles.size
       and before.total.abs() <= 1 << 40
-      and @total == before.total + range_list(0, grid_size).sum(cell => gain(progress, cell))
+      and @total == before.total + total_gain(progress)
       and every number in 0..@tiles.size {
         every cell in 0..grid_size {
           is_kept = number == block.number and not @is_trial
@@ -115,6 +135,8 @@ Tally is Canvas {
     tile: Tile<F32>,
     _progress: ProofOnly<Progress<Tally>>,
   ) {
+    proof gain_is_added(_progress, cell)
+    proof gain_is_limited(_progress)
     lit = count_tile(@screen, block, cell, tile)
     edit counted = @tiles[block.number][cell]
     @total += lit - Int(counted)
@@ -124,19 +146,20 @@ Tally is Canvas {
   inline fn meanwhile(edit self, _progress: ProofOnly<Progress<Tally>>) {}
 }
 
-// Counts a block that hasn't been counted yet.
+// Counts the first block that hasn't been counted yet.
 simd fn Tally.count_block(edit self, scene: Scene, plan: Plan, pose: Pose, edit brush: Brush) {
+  proved require scene.is_valid() and scene.has_plan(plan) and pose.fits(scene)
+  proved require @has_counted(scene, pose, plan.block.number) and not @is_trial
+  claim never panics
+  claim @has_counted(scene, pose, plan.block.number + 1) and not @is_trial
+
   spec start = Progress {
-    before: old self,
+    before: self,
     block: plan.block,
     tiles: picture.tiles_of(scene, plan, pose),
   }
 
-  proved require scene.is_valid() and scene.can_paint(plan) and pose.fits(scene) and @shows(start)
-  proved require every cell in 0..grid_size { @counted(plan.block.number, cell) == 0 }
-  claim never panics
-  claim @shows(start.with_tiles(plan.block.on_screen))
-
+  proof nothing_is_gained(start)
   bare = brush.paint(scene, plan, pose, plan.block.on_screen, edit self)
   spec painted = start.with_tiles(plan.block.on_screen & ~bare)
   var now: ProofOnly<Progress<Tally>> = proof_only(painted)
@@ -144,30 +167,54 @@ simd fn Tally.count_block(edit self, scene: Scene, plan: Plan, pose: Pose, edit 
     invariant @shows(now) and now.has_added(painted, bare, cell)
 
     proof picture.bare_tile_is_ground(scene, plan, pose, cell)
-    if plan.grounds[cell] != black_ground { @put(plan.block, cell, scene.ground(plan, cell), now) }
+    proof if plan.grounds[cell] == black_ground {
+      picture.black_ground_is_unlit(scene, plan, cell)
+      unchanged_tile_is_shown(self, now, cell)
+    }
 
+    if plan.grounds[cell] != black_ground { @put(plan.block, cell, scene.ground(plan, cell), now) }
     now = painting.past(now, cell)
   })
 
-  proof grids.same_cells_are_equal(now.done, plan.block.on_screen)
+  proof block_is_counted(self, now, scene, plan, pose)
 }
 
-// Returns what the picture, which has the other hands in it, would light with the hour hands too.
-simd fn Tally.with_hour_hands(
-  edit self,
-  scene: Scene,
-  others: Pose,
-  minute: Minute,
-  edit brush: Brush,
-) -> Int {
-  pose = others.turned(scene, :hour, time_of(minute))
+// Returns what the picture would light with more hands in it, and leaves the counts as they were.
+fn Tally.try_hands(edit self, scene: Scene, fewer: Pose, pose: Pose, edit brush: Brush) -> Int {
+  proved require scene.is_valid() and pose.has_more_than(fewer, scene)
+  proved require @has_counted(scene, fewer, scene.plans.size)
+  claim never panics
+  claim result == picture.lit(scene, pose)
+  claim @has_counted(scene, fewer, scene.plans.size)
+
   before = @total
   @is_trial = true
-  for plan in scene.plans {
-    tiles = pose.reached_beyond(others, plan.block)
-    if tiles != 0 { _ = brush.paint(scene, plan, pose, tiles, edit self) }
-  }
-
+  @add_hands(scene, fewer, pose, edit brush)
   @is_trial = false
   replace(edit @total, before)
+}
+
+// Counts again the tiles of the hands that `pose` has, and `fewer` doesn't.
+simd fn Tally.add_hands(edit self, scene: Scene, fewer: Pose, pose: Pose, edit brush: Brush) {
+  proved require scene.is_valid() and pose.has_more_than(fewer, scene)
+  proved require @has_counted(scene, fewer, scene.plans.size)
+  claim never panics
+  claim @is_trial == old @is_trial and @has_recounted(scene, fewer, pose, scene.plans.size)
+
+  for number, plan in scene.plans {
+    invariant @is_trial == old @is_trial and @has_recounted(scene, fewer, pose, number)
+
+    spec start = Progress {
+      before: self,
+      block: plan.block,
+      tiles: picture.tiles_of(scene, plan, pose),
+    }
+
+    proof nothing_is_gained(start)
+    tiles = pose.reached_beyond(fewer, plan.block) & plan.block.on_screen
+    _bare = if tiles != 0 { brush.paint(scene, plan, pose, tiles, edit self) } else { 0 }
+    spec done = tiles & ~_bare
+    proof picture.other_tiles_are_the_same(scene, plan, pose, fewer, done)
+    proof block_is_recounted(self, start.with_tiles(done), scene, plan, fewer, pose)
+  }
 }

@@ -9,14 +9,15 @@ test "the counts are those of the untuned renderer's frames" (seed: u64) {
   face = random_faces.face(edit rng, 20, 8)
   dial = Dial(face)
   lit = List.filled_by(minutes_per_turn, minute => dial.frame(time_of(minute)).lit_pixels())
-  most = peak(Scene(face), Int.max_value())
+  baked = painting.baked(Scene(face))
+  most = peak(baked, Int.max_value())
   expect most.lit == lit.max() and most.lit == lit[most.minute]
-  expect peak(Scene(face), most.lit) == most
+  expect peak(baked, most.lit) == most
 
   minute = rng.below(minutes_per_turn)
   expect exceeds(Scene(face), minute, lit[minute] - 1)
   expect not exceeds(Scene(face), minute, lit[minute])
 
-  over = peak(Scene(face), lit[minute] - 1)
+  over = peak(baked, lit[minute] - 1)
   expect over.lit >= lit[minute] and over.lit == lit[over.minute]
 }

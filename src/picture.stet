@@ -5,7 +5,7 @@ import ./frames { Frame }
 import ./grids { Block, Cell, Grid, Screen, grid_side, grid_size }
 import ./layers { Layer }
 import ./poses { Pose }
-import ./scene { Coat, Cover, Palette, Plan, Scene }
+import ./scene { Coat, Cover, Palette, Plan, Scene, black_ground }
 import ./tiles { Tile }
 
 // Says that a frame is the picture.
@@ -155,9 +155,42 @@ pub proof fn bare_tile_is_ground(scene: Scene, plan: Plan, pose: Pose, cell: Cel
   )
 }
 
+// How many of the picture's pixels are lit.
+pub spec fn lit(scene: Scene, pose: Pose) -> Int { lit_in_blocks(scene, pose, scene.plans.size) }
+
+pub spec fn lit_in_blocks(scene: Scene, pose: Pose, count: Int) -> Int {
+  decreases max(count, 0)
+  claim 0 <= result <= max(count, 0) * grid_size * grid_size
+
+  if count <= 0 {
+    0
+  } else {
+    lit_in_blocks(scene, pose, count - 1) + lit_in_block(scene, pose, count - 1)
+  }
+}
+
+pub spec fn lit_in_block(scene: Scene, pose: Pose, number: Int) -> Int {
+  claim 0 <= result <= grid_size * grid_size
+
+  range_list(0, grid_size).sum(cell => lit_at(scene, pose, number, cell))
+}
+
+pub spec fn lit_at(scene: Scene, pose: Pose, number: Int, cell: Int) -> Int {
+  claim 0 <= result <= grid_size
+
+  plan = scene.plans.get(number) else return 0
+  tile = tiles_of(scene, plan, pose).get(cell) else return 0
+  lit_in_tile(scene.screen, plan.block, cell, tile)
+}
+
 // How many of a tile's pixels are lit and on the screen.
 pub spec fn lit_in_tile(screen: Screen, block: Block, cell: Cell, tile: Tile<F32>) -> Int {
+  opaque
+
   claim 0 <= result <= grid_size
+  claim if block.left_of(cell) >= screen.width or block.top_of(cell) >= screen.height {
+    result == 0
+  }
 
   range_list(0, grid_size).count(at => {
     block.left_of(cell) + at % grid_side < screen.width
@@ -231,4 +264,34 @@ proof fn coats_are_the_same<T: Float + Ordered>(
     prove has_bit(pose.wet(coat, plan.block.number), cell)
       == has_bit(fewer.wet(coat, plan.block.number), cell)
   }
+}
+
+pub proof fn mask_is_counted(
+  pixels: u64,
+  screen: Screen,
+  block: Block,
+  cell: Cell,
+  tile: Tile<F32>,
+) {
+  require every at in 0..grid_size {
+    has_bit(pixels, at)
+      == (block.left_of(cell) + at % grid_side < screen.width
+        and block.top_of(cell) + at / grid_side < screen.height
+        and tile.pixels()[at] != 0)
+  }
+
+  claim pixels.count_ones() == lit_in_tile(screen, block, cell, tile)
+
+  grids.ones_are_counted(pixels, grid_size)
+  unfold lit_in_tile(screen, block, cell, tile)
+}
+
+pub proof fn black_ground_is_unlit(scene: Scene, plan: Plan, cell: Cell) {
+  require scene.is_valid(), plan.grounds[cell] == black_ground
+  claim lit_in_tile(scene.screen, plan.block, cell, scene.ground(plan, cell)) == 0
+
+  prove identical(scene.ground(plan, cell), Tile<F32>.black())
+  prove every at in 0..grid_size { Tile<F32>.black().pixels()[at] == 0 }
+
+  unfold lit_in_tile(scene.screen, plan.block, cell, scene.ground(plan, cell))
 }

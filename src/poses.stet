@@ -38,6 +38,12 @@ pub spec fn Pose.adds_to(self, fewer: Pose, number: Int) -> Bool {
   }
 }
 
+pub spec fn Pose.has_more_than(self, fewer: Pose, scene: Scene) -> Bool {
+  @fits(scene)
+    and fewer.fits(scene)
+    and every number in 0..scene.plans.size { @adds_to(fewer, number) }
+}
+
 spec fn turns_with(scene: Scene, hand: Int, unit: Unit) -> Bool {
   scene.hands.get(hand) is some(at) and scene.layers.get(at) is some(layer) and layer.unit == unit
 }

@@ -143,6 +143,8 @@ inline fn Tile.blend(edit self, at: Int, color: Ink<T>, share: T) {
 }
 
 pub inline fn Tile.pixels(self) -> Pixels {
+  claim every at in 0..grid_size { (result[at] != 0) == (@packed(at) >= 1.0) }
+
   var pixels = [u32(0); grid_size]
   for at in 0..grid_size { pixels[at] = u32(@packed(at).to_int_clamped(0, 0xffffff)) }
   pixels

@@ -1,0 +1,156 @@
+part of counting
+
+// How many more pixels a tile lights than it did before, if it's done.
+spec fn gain(progress: Progress<Tally>, cell: Int) -> Int {
+  if not has_bit(progress.done, cell) { return 0 }
+
+  Progress { before, block, tiles, .. } = progress
+  tile = tiles.get(cell) else return 0
+  picture.lit_in_tile(before.screen, block, cell, tile) - before.counted(block.number, cell)
+}
+
+spec fn Tally.counted(self, number: Int, cell: Cell) -> Int {
+  if @tiles.get(number) is some(counts) { counts[cell] } else { 0 }
+}
+
+spec fn total_gain(progress: Progress<Tally>) -> Int {
+  range_list(0, grid_size).sum(cell => gain(progress, cell))
+}
+
+spec fn Tally.is_for(self, scene: Scene) -> Bool {
+  @screen == scene.screen and @tiles.size == scene.plans.size
+}
+
+// Says that the first blocks of a picture have been counted, and no others.
+spec fn Tally.has_counted(self, scene: Scene, pose: Pose, blocks: Int) -> Bool {
+  @is_for(scene)
+    and @total == picture.lit_in_blocks(scene, pose, blocks)
+    and every number in 0..@tiles.size {
+      every cell in 0..grid_size {
+        @counted(number, cell)
+          == if number < blocks { picture.lit_at(scene, pose, number, cell) } else { 0 }
+      }
+    }
+}
+
+// Says that the first blocks have been counted again, with more hands.
+spec fn Tally.has_recounted(self, scene: Scene, fewer: Pose, pose: Pose, blocks: Int) -> Bool {
+  rest = picture.lit(scene, fewer) - picture.lit_in_blocks(scene, fewer, blocks)
+  @is_for(scene)
+    and @total == picture.lit_in_blocks(scene, pose, blocks) + rest
+    and every number in 0..@tiles.size {
+      every cell in 0..grid_size {
+        @counted(number, cell) == picture.lit_at(
+          scene,
+          if number < blocks and not @is_trial { pose } else { fewer },
+          number,
+          cell,
+        )
+      }
+    }
+}
+
+proof fn nothing_is_gained(progress: Progress<Tally>) {
+  spec tally = progress.before
+
+  require progress.done == 0, tally.total.abs() <= 1 << 40
+  require tally.screen.has_block(progress.block), progress.block.number < tally.tiles.size
+
+  claim tally.shows(progress)
+
+  prove every cell in 0..grid_size { gain(progress, cell) == 0 }
+  prove total_gain(progress) == 0
+}
+
+proof fn gain_is_limited(progress: Progress<Tally>) {
+  claim total_gain(progress).abs() <= 256 * grid_size
+
+  prove every cell in 0..grid_size { gain(progress, cell).abs() <= 256 }
+}
+
+proof fn gain_is_added(progress: Progress<Tally>, cell: Cell) {
+  spec next = progress.with_tiles(u64(1) << cell)
+
+  require not has_bit(progress.done, cell)
+
+  claim total_gain(next) == total_gain(progress) + gain(next, cell)
+  claim has_bit(next.done, cell) and gain(progress, cell) == 0
+  claim every other in 0..grid_size { other == cell or gain(next, other) == gain(progress, other) }
+
+  prove every other in 0..grid_size {
+    has_bit(next.done, other) == (other == cell or has_bit(progress.done, other))
+  }
+
+  sum_differs_at(
+    range_list(0, grid_size),
+    cell,
+    each => gain(next, each),
+    each => gain(progress, each),
+  )
+}
+
+// A tile that lights as many pixels as it did needn't be put.
+proof fn unchanged_tile_is_shown(tally: Tally, progress: Progress<Tally>, cell: Cell) {
+  require tally.shows(progress), not has_bit(progress.done, cell)
+  require progress.tiles.get(cell) is some(tile)
+    and picture.lit_in_tile(tally.screen, progress.block, cell, tile)
+      == progress.before.counted(progress.block.number, cell)
+  claim tally.shows(progress.with_tiles(u64(1) << cell))
+
+  gain_is_added(progress, cell)
+}
+
+proof fn block_is_counted(
+  tally: Tally,
+  progress: Progress<Tally>,
+  scene: Scene,
+  plan: Plan,
+  pose: Pose,
+) {
+  spec number = plan.block.number
+
+  require scene.is_valid(), scene.has_plan(plan), identical(progress.block, plan.block)
+  require identical(progress.tiles, picture.tiles_of(scene, plan, pose))
+  require every cell in 0..grid_size {
+    has_bit(progress.done, cell) == has_bit(plan.block.on_screen, cell)
+  }
+
+  require progress.before.has_counted(scene, pose, number),
+    not progress.before.is_trial,
+    tally.shows(progress)
+
+  claim tally.has_counted(scene, pose, number + 1) and not tally.is_trial
+
+  prove every cell in 0..grid_size {
+    gain(progress, cell) == picture.lit_at(scene, pose, number, cell)
+  }
+
+  prove total_gain(progress) == picture.lit_in_block(scene, pose, number)
+}
+
+proof fn block_is_recounted(
+  tally: Tally,
+  progress: Progress<Tally>,
+  scene: Scene,
+  plan: Plan,
+  fewer: Pose,
+  pose: Pose,
+) {
+  spec number = plan.block.number
+
+  require scene.is_valid(), scene.has_plan(plan), identical(progress.block, plan.block)
+  require identical(progress.tiles, picture.tiles_of(scene, plan, pose))
+  require picture.differ_only_in(progress.done, scene, plan, pose, fewer)
+  require progress.before.has_recounted(scene, fewer, pose, number), tally.shows(progress)
+
+  claim tally.has_recounted(scene, fewer, pose, number + 1)
+    and tally.is_trial == progress.before.is_trial
+
+  prove every cell in 0..grid_size {
+    gain(progress, cell)
+      == picture.lit_at(scene, pose, number, cell) - picture.lit_at(scene, fewer, number, cell)
+  }
+
+  prove total_gain(progress)
+    == picture.lit_in_block(scene, pose, number) - picture.lit_in_block(scene, fewer, number)
+}
