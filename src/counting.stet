@@ -2,7 +2,7 @@
 part proofs/counting
 
 import ./design { Time }
-import ./grids { Block, Cell, Grid, Screen, corner, each_cell, grid_side, grid_size }
+import ./grids { Block, Cell, Cells, Grid, Screen, corner, grid_side, grid_size }
 import ./painting { Brush, Canvas, Progress }
 import ./picture
 import ./poses { Pose }
@@ -135,9 +135,14 @@ Tally is Canvas {
     tile: Tile<F32>,
     _progress: ProofOnly<Progress<Tally>>,
   ) {
+    claim never panics
+    claim @shows(_progress.with_tiles(u64(1) << cell))
+
     proof gain_is_added(_progress, cell)
     proof gain_is_limited(_progress)
+    prove @total.abs() <= 1 << 41
     lit = count_tile(@screen, block, cell, tile)
+    prove lit - Int(@tiles[block.number][cell]) == gain(_progress.with_tiles(u64(1) << cell), cell)
     edit counted = @tiles[block.number][cell]
     @total += lit - Int(counted)
     if not @is_trial { counted = u8(lit) }
@@ -161,22 +166,27 @@ simd fn Tally.count_block(edit self, scene: Scene, plan: Plan, pose: Pose, edit 
 
   proof nothing_is_gained(start)
   bare = brush.paint(scene, plan, pose, plan.block.on_screen, edit self)
-  spec painted = start.with_tiles(plan.block.on_screen & ~bare)
-  var now: ProofOnly<Progress<Tally>> = proof_only(painted)
-  each_cell(bare, cell => {
-    invariant @shows(now) and now.has_added(painted, bare, cell)
+  spec var done = plan.block.on_screen & ~bare
+  for cell in Cells(bare) {
+    invariant _rest.has_seen(done, plan.block.on_screen) and _rest.left & ~bare == 0
+    invariant @shows(start.with_tiles(done))
 
     proof picture.bare_tile_is_ground(scene, plan, pose, cell)
-    proof if plan.grounds[cell] == black_ground {
-      picture.black_ground_is_unlit(scene, plan, cell)
-      unchanged_tile_is_shown(self, now, cell)
+    if plan.grounds[cell] != black_ground {
+      @put(plan.block, cell, scene.ground(plan, cell), proof_only(start.with_tiles(done)))
+    } else {
+      proof picture.black_ground_is_unlit(scene, plan, cell)
+      proof unchanged_tile_is_shown(self, start.with_tiles(done), cell)
     }
 
-    if plan.grounds[cell] != black_ground { @put(plan.block, cell, scene.ground(plan, cell), now) }
-    now = painting.past(now, cell)
-  })
+    prove identical(
+      start.with_tiles(done).with_tiles(u64(1) << cell),
+      start.with_tiles(done | (u64(1) << cell)),
+    )
+    spec done |= u64(1) << cell
+  }
 
-  proof block_is_counted(self, now, scene, plan, pose)
+  proof block_is_counted(self, start.with_tiles(done), scene, plan, pose)
 }
 
 // Returns what the picture would light with more hands in it, and leaves the counts as they were.

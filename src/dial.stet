@@ -5,7 +5,7 @@ part proofs/dial
 import ./backdrop { Backdrop, Packer }
 import ./design { Face, Side, Time }
 import ./frames { Frame }
-import ./grids { Block, Cell, Position, Screen, block_side, each_cell, grid_side, grid_size }
+import ./grids { Block, Cell, Cells, Position, Screen, block_side, grid_side, grid_size }
 import ./painting { Brush, Canvas, Progress }
 import ./picture
 import ./poses { Pose }
@@ -35,6 +35,9 @@ internal fn Dial.of(take scene: Scene) -> Dial {
 pub simd fn Dial.frame(self, time: Time) -> Frame {
   claim never panics
   claim picture.is_frame(result, @scene, Pose.at(@scene, time))
+  claim result.lit_pixels() == picture.lit(@scene, Pose.at(@scene, time)) by {
+    picture.frame_is_counted(result, @scene, Pose.at(@scene, time))
+  }
 
   Screen { width, height } = @scene.screen
   var drawing = Drawing { width, height, still: @still, pixels: [] }, brush = Brush()
@@ -111,6 +114,9 @@ Drawing is Canvas {
     tile: Tile<F32>,
     _progress: ProofOnly<Progress<Drawing>>,
   ) {
+    claim never panics
+
+    prove block.left_of(cell) < @width and block.top_of(cell) < @height
     (pixels, top) = (tile.pixels(), block.top_of(cell))
     @unpack(max((top + grid_side) * @width, @pixels.size + pixels_between_tiles))
     spec before = self
@@ -120,6 +126,8 @@ Drawing is Canvas {
   }
 
   inline fn meanwhile(edit self, _progress: ProofOnly<Progress<Drawing>>) {
+    claim never panics
+
     @unpack(@pixels.size + pixels_between_tiles)
   }
 }
@@ -155,7 +163,11 @@ Band is Canvas {
     tile: Tile<F32>,
     _progress: ProofOnly<Progress<Band>>,
   ) {
+    claim never panics
+    claim @shows(_progress.with_tiles(u64(1) << cell))
+
     top = block.top_of(cell) - block.top
+    prove block.left_of(cell) < @width and top < @height
     store(tile.pixels(), block.left_of(cell), top, @width, @height, edit @pixels)
     proof tile_is_in_band(self, old self, _progress, cell, tile)
   }
@@ -224,17 +236,15 @@ inline fn Band.paint_block(edit self, scene: Scene, plan: Plan, pose: Pose, edit
   claim @shows(start.with_tiles(plan.block.on_screen))
 
   bare = brush.paint(scene, plan, pose, plan.block.on_screen, edit self)
-  spec painted = start.with_tiles(plan.block.on_screen & ~bare)
-  var now: ProofOnly<Progress<Band>> = proof_only(painted)
-  each_cell(bare, cell => {
-    invariant @shows(now) and now.has_added(painted, bare, cell)
+  spec var done = plan.block.on_screen & ~bare
+  for cell in Cells(bare) {
+    invariant _rest.has_seen(done, plan.block.on_screen) and _rest.left & ~bare == 0
+    invariant @shows(start.with_tiles(done))
 
     proof picture.bare_tile_is_ground(scene, plan, pose, cell)
-    @put(plan.block, cell, scene.ground(plan, cell), now)
-    now = painting.past(now, cell)
-  })
-
-  proof grids.same_cells_are_equal(now.done, plan.block.on_screen)
+    @put(plan.block, cell, scene.ground(plan, cell), proof_only(start.with_tiles(done)))
+    spec done |= u64(1) << cell
+  }
 }
 
 // Writes a tile with its top left pixel at (left, top), apart from what's outside the picture.

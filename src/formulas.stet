@@ -3,7 +3,7 @@
 // Reordering or fusing the arithmetic here or in tiles.stet can move a pixel by a level, and so
 // change what a face lights. The tests require exactly the pixels of tests/reference.
 import ./design { Arc, Form, Hand, Point, Ring, Shape, Ticks, Time, Unit }
-import ./grids { Block, Cell, Grid, each_cell, grid_side, grid_size }
+import ./grids { Block, Cell, Grid, grid_side, grid_size }
 
 const columns: Grid<F32> = grid_of<F32>(at => at % grid_side)
 const rows: Grid<F32> = grid_of<F32>(at => at / grid_side)
@@ -102,27 +102,10 @@ pub inline fn Formula.distance(self, place: Place, x: F64, y: F64) -> F64 {
 // The piece's distance from each point of a grid. The grid's top left point is (x, y), and its
 // points are `step` apart.
 pub inline fn Formula.measure(self, place: Place, x: F64, y: F64, step: F32) -> Grid<F32> {
-  var distances = [F32(0); grid_size]
-  @measure_each(place, step, 1, x, y, (_, measured) => { distances = measured })
-  distances
+  @measure_grid(place, place.offsets(step), x, y, 0)
 }
 
-// Does that for several grids that lie side by side in a square, whose top left point is (x, y).
-// `grids` has a bit for each that's wanted, row by row, and `done` is given that bit's position.
-pub inline fn Formula.measure_each<T: Float + Ordered>(
-  self,
-  place: Place,
-  step: T,
-  grids: u64,
-  x: F64,
-  y: F64,
-  done: fn(Int, Grid<T>),
-) {
-  offsets = place.offsets(step)
-  each_cell(grids, grid => done(grid, @measure_grid(place, offsets, x, y, grid)))
-}
-
-// What that gives for one tile of a block, whichever others it's asked for.
+// The piece's distance from each pixel of one of a block's tiles.
 pub spec fn Formula.on_tile<T: Float + Ordered>(
   self,
   place: Place,
@@ -133,9 +116,9 @@ pub spec fn Formula.on_tile<T: Float + Ordered>(
 }
 
 // How far along and aside each point of a grid is from its first.
-data Offsets<T: Float + Ordered> { alongs: Grid<T>, asides: Grid<T> }
+pub data Offsets<T: Float + Ordered> { alongs: Grid<T>, asides: Grid<T> }
 
-inline fn Place.offsets<T: Float + Ordered>(self, step: T) -> Offsets<T> {
+pub inline fn Place.offsets<T: Float + Ordered>(self, step: T) -> Offsets<T> {
   (sine, cosine) = (T(@heading.sine) * step, T(@heading.cosine) * step)
   var alongs = [T(0.0); grid_size], asides = [T(0.0); grid_size]
   for at in 0..grid_size {
@@ -146,7 +129,8 @@ inline fn Place.offsets<T: Float + Ordered>(self, step: T) -> Offsets<T> {
   Offsets { alongs, asides }
 }
 
-inline fn Formula.measure_grid<T: Float + Ordered>(
+// Measures one of 8 by 8 grids that lie side by side in a square, whose top left point is (x, y).
+pub inline fn Formula.measure_grid<T: Float + Ordered>(
   self,
   place: Place,
   offsets: Offsets<T>,

@@ -13,19 +13,28 @@ pub const block_side = grid_side * grid_side
 pub type Cell = masks.Lane64
 pub type Grid<T> = [T; grid_size]
 
-// Visits the cells in order. They're passed as Ints so that an invariant can name the next one.
-pub inline fn each_cell(cells: u64, visit: fn(Int)) {
-  var remaining = cells
-  while remaining != 0 {
-    invariant every cell in 0..grid_size {
-      has_bit(remaining, cell) == (has_bit(cells, cell) and cell >= masks.first_set_bit(remaining))
+// Goes through a set's cells in order.
+pub type Cells { pub readonly left: u64 }
+
+pub inline fn Cells.new(cells: u64) -> Cells { Cells { left: cells } }
+
+pub Cells is Iterator {
+  inline fn next(edit self) -> Cell? {
+    claim match result {
+      some(cell) => has_bit(old @left, cell) and @left == old @left & ~(u64(1) << cell)
+      none => old @left == 0 and @left == 0
     }
 
-    decreases remaining
-
-    visit(masks.first_set_bit(remaining))
-    remaining = masks.clear_first_set_bit(remaining)
+    if @left == 0 { return none }
+    cell = masks.first_set_bit(@left)
+    @left = masks.clear_first_set_bit(@left)
+    cell
   }
+}
+
+// Says that a loop over `cells` has been through those that are `seen`, and no others.
+pub spec fn Cells.has_seen(self, seen: u64, cells: u64) -> Bool {
+  @left & ~cells == 0 and seen == cells & ~@left
 }
 
 // The cell in a column and a row, which wrap around.

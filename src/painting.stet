@@ -4,7 +4,7 @@ part proofs/painting
 
 import masks
 import ./formulas { Formula, Place, smaller }
-import ./grids { Block, Cell, Grid, each_cell, grid_size, has, rank }
+import ./grids { Block, Cell, Cells, Grid, grid_size, has, rank }
 import ./layers { Layer }
 import ./picture { is_dry }
 import ./poses { Pose }
@@ -40,22 +40,6 @@ pub spec fn Progress.is_waiting_for(self, block: Block, cell: Cell, tile: Tile<F
 
 pub spec fn Progress.with_tiles(self, cells: u64) -> Progress<C> {
   Progress { ..self, done: @done | cells }
-}
-
-// Says that those of `cells` that come before `end` have been done since `earlier`.
-pub spec fn Progress.has_added(self, earlier: Progress<C>, cells: u64, end: Int) -> Bool {
-  identical(self, Progress { ..earlier, done: @done }) and every cell in 0..grid_size {
-    has_bit(@done, cell) == (has_bit(earlier.done, cell) or (cell < end and has_bit(cells, cell)))
-  }
-}
-
-pub fn past<C>(progress: ProofOnly<Progress<C>>, cell: Cell) -> ProofOnly<Progress<C>> {
-  claim identical(result, progress.with_tiles(u64(1) << cell))
-  claim every each in 0..grid_size {
-    has_bit(result.done, each) == (has_bit(progress.done, each) or each == cell)
-  }
-
-  proof_only(progress.with_tiles(u64(1) << cell))
 }
 
 // Room to work in, which is kept from one block of a scene to the next.
@@ -230,15 +214,21 @@ inline fn Stage.paint<T: Float + Ordered, C: Canvas>(
 
   claim never panics
   claim canvas.shows(progress.with_tiles(@wet & ~@above))
-  claim @keeps(unfinished, old unfinished, palette, plan, paint, distances, grid_size)
+  claim @keeps(unfinished, old unfinished, palette, plan, paint, distances, @wet)
 
   proof grids.ranks_are_distinct(@wet)
   proof grids.ranks_are_distinct(@repainted)
-  var now = progress
-  each_cell(@wet, cell => {
-    invariant canvas.shows(now) and now.has_added(progress, @wet & ~@above, cell)
-    invariant @keeps(unfinished, old unfinished, palette, plan, paint, distances, cell)
+  spec var seen: u64 = 0
+  for cell in Cells(@wet) {
+    invariant _rest.has_seen(seen, @wet) and canvas.shows(progress.with_tiles(seen & ~@above))
+    invariant @keeps(unfinished, old unfinished, palette, plan, paint, distances, seen)
 
+    prove has_bit(@wet, cell) and count_ones(@wet, cell) < distances.size
+    prove if has_bit(@begun, cell) or has_bit(@above, cell) {
+      has_bit(@repainted, cell) and count_ones(@repainted, cell) < unfinished.size
+    }
+
+    spec so_far = progress.with_tiles(seen & ~@above)
     var tile = Tile<T>.black()
     if has(@begun, cell) {
       tile.set(unfinished[rank(@repainted, cell)])
@@ -251,12 +241,12 @@ inline fn Stage.paint<T: Float + Ordered, C: Canvas>(
     if has(@above, cell) {
       unfinished[rank(@repainted, cell)].set(tile)
     } else {
-      canvas.put(plan.block, cell, tile.narrowed(), now)
-      now = past(now, cell)
+      canvas.put(plan.block, cell, tile.narrowed(), proof_only(so_far))
     }
-  })
 
-  proof grids.same_cells_are_equal(now.done, progress.done | (@wet & ~@above))
+    proof one_more_is_seen(progress, seen, @above, cell)
+    spec seen |= u64(1) << cell
+  }
 }
 
 // Sets a grid of `distances` for each of the wet tiles, in order.
@@ -274,24 +264,28 @@ inline fn measure<T: Float + Ordered, C: Canvas>(
   proved require wet.count_ones() <= distances.size and canvas.shows(progress)
   claim never panics
   claim canvas.shows(progress)
-  claim are_measured(distances, layers, plan, pose, coat, wet, grid_size)
+  claim are_measured(distances, layers, plan, pose, coat, wet, wet)
 
   layer = layers[coat.layer]
   match coat.pieces {
     :hand(hand) => {
       proof grids.ranks_are_distinct(wet)
       formula = Formula.taper(layer.taper())  // Naming the case leaves out the others' code.
-      Block { x, y, .. } = plan.block
-      formula.measure_each(pose.places[hand], T(1.0), wet, x, y, (cell, measured) => {
-        invariant canvas.shows(progress)
-        invariant are_measured(distances, layers, plan, pose, coat, wet, cell)
+      (place, block) = (pose.places[hand], plan.block)
+      offsets = place.offsets(T(1.0))
+      spec var seen: u64 = 0
+      for cell in Cells(wet) {
+        invariant _rest.has_seen(seen, wet) and canvas.shows(progress)
+        invariant are_measured(distances, layers, plan, pose, coat, wet, seen)
 
+        measured = formula.measure_grid(place, offsets, block.x, block.y, cell)
         prove identical(measured, picture.distances<T>(layers, plan, pose, coat, cell))
         edit kept = distances[rank(wet, cell)]
         for at in 0..grid_size { kept[at] = measured[at] }
         prove identical(kept, measured)
         canvas.meanwhile(progress)
-      })
+        spec seen |= u64(1) << cell
+      }
     }
     :still(from, to) => measure_still(layer, plan.covers[from..to], plan.block, wet, edit distances)
   }
@@ -352,19 +346,23 @@ inline fn measure_piece<T: Float + Ordered>(
 ) {
   proved require wet.count_ones() <= distances.size and tiles & ~wet == 0
   claim never panics
-  claim are_lowered(distances, old distances, formula, place, block, tiles, wet, grid_size)
+  claim are_lowered(distances, old distances, formula, place, block, tiles, wet)
 
   proof grids.ranks_are_distinct(wet)
-  formula.measure_each(place, T(1.0), tiles, block.x, block.y, (cell, measured) => {
-    invariant are_lowered(distances, old distances, formula, place, block, tiles, wet, cell)
+  offsets = place.offsets(T(1.0))
+  spec var seen: u64 = 0
+  for cell in Cells(tiles) {
+    invariant _rest.has_seen(seen, tiles)
+    invariant are_lowered(distances, old distances, formula, place, block, seen, wet)
 
     prove has_bit(wet, cell)
-    prove identical(measured, formula.on_tile<T>(place, block, cell))
+    measured = formula.measure_grid(place, offsets, block.x, block.y, cell)
     edit least = distances[rank(wet, cell)]
     spec was = least
     for at in 0..grid_size { least[at] = smaller(least[at], measured[at]) }
     prove identical(least, formulas.nearer(was, measured))
-  })
+    spec seen |= u64(1) << cell
+  }
 }
 
 // This is all the tiles of a screen 512 pixels a side. A larger one repaints any that don't fit.
@@ -436,13 +434,14 @@ simd fn Scratch.bake(
     @distances.grow_to(wet.count_ones(), [T(0.0); grid_size])
     layer = layers[coat.layer]
     measure_still(layer, plan.covers[from..to], plan.block, wet, edit @distances)
-    each_cell(wet, cell => {
+    for cell in Cells(wet) {
+      invariant _rest.left & ~wet == 0
       invariant is_baking(layers, hands, palette, plan, baked)
         and palette.grounds.size >= old palette.grounds.size
 
       // A tile that the shape just misses needs no ground of its own.
       distances = @distances[rank(wet, cell)]
-      if masks.bitmask_x64(at => distances[at] < T(layer.farthest)) == 0 { return }
+      if masks.bitmask_x64(at => distances[at] < T(layer.farthest)) == 0 { continue }
 
       if not has(baked, cell) {
         baked |= u64(1) << cell
@@ -451,7 +450,7 @@ simd fn Scratch.bake(
 
       edit ground = palette.grounds[plan.grounds[cell]]
       ground.paint(palette.paints[coat.layer], distances)
-    })
+    }
 
     plan.coats[position].tiles &= ~wet
   }

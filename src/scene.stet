@@ -1,6 +1,6 @@
 // Works out what there is to paint in each block.
 import ./design { Color, Face, Shape }
-import ./grids { Block, Cell, Grid, Screen, each_cell, grid_side, grid_size }
+import ./grids { Block, Cell, Cells, Grid, Screen, grid_side, grid_size }
 import ./layers { Layer, Reach }
 import ./tiles { Paint, Tile }
 
@@ -225,7 +225,7 @@ fn Plan.add_hand(edit self, layer: Size, hand: Size, tiles: u64) {
 // Where a solid piece has nothing but ground under it, it becomes the ground.
 fn Plan.add_piece(edit self, layer: Size, reach: Reach, ground: u32) {
   replaced = reach.solid & ~@covered
-  each_cell(replaced, tile => { @grounds[tile] = ground })
+  for cell in Cells(replaced) { @grounds[cell] = ground }
   tiles = reach.tiles & ~replaced
   if tiles == 0 { return }
 

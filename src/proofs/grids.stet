@@ -42,11 +42,6 @@ proof fn rank_grows(cells: u64, end: Int) {
   if end > 0 { rank_grows(cells, end - 1) }
 }
 
-pub proof fn same_cells_are_equal(a: u64, b: u64) {
-  require every cell in 0..grid_size { has_bit(a, cell) == has_bit(b, cell) }
-  claim a == b by bits
-}
-
 pub proof fn ones_are_counted(cells: u64, end: Int) {
   require 0 <= end <= grid_size
   claim count_ones(cells, end) == range_list(0, end).count(cell => has_bit(cells, cell))

@@ -53,7 +53,7 @@ spec fn are_kept<T: Float + Ordered>(
   }
 }
 
-// Says that the wet tiles before `end` have their distances from a coat.
+// Says that the wet tiles that are `seen` have their distances from a coat.
 spec fn are_measured<T: Float + Ordered>(
   distances: [Grid<T>],
   layers: [Layer],
@@ -61,10 +61,10 @@ spec fn are_measured<T: Float + Ordered>(
   pose: Pose,
   coat: Coat,
   wet: u64,
-  end: Int,
+  seen: u64,
 ) -> Bool {
   wet.count_ones() <= distances.size and every cell in 0..grid_size {
-    if cell < end and has_bit(wet, cell) {
+    if has_bit(seen, cell) {
       identical(
         distances.get(count_ones(wet, cell)),
         picture.distances<T>(layers, plan, pose, coat, cell),
@@ -93,7 +93,7 @@ spec fn Stage.painted<T: Float + Ordered>(
   under.painted(paint, distances.get(count_ones(@wet, cell)) else picture.far<T>())
 }
 
-// Says that the tiles before `end` that need another coat have been kept with this one on.
+// Says that the tiles that are `seen` and need another coat have been kept with this one on.
 spec fn Stage.keeps<T: Float + Ordered>(
   self,
   after: [Tile<T>],
@@ -102,14 +102,14 @@ spec fn Stage.keeps<T: Float + Ordered>(
   plan: Plan,
   paint: Paint<T>,
   distances: [Grid<T>],
-  end: Int,
+  seen: u64,
 ) -> Bool {
   after.size == before.size and every cell in 0..grid_size {
     slot = count_ones(@repainted, cell)
     if has_bit(@repainted, cell) and slot < after.size {
       identical(
         after[slot],
-        if cell < end and has_bit(@wet, cell) and has_bit(@above, cell) {
+        if has_bit(seen, cell) and has_bit(@above, cell) {
           @painted(palette, plan, paint, distances, before, cell)
         } else {
           before[slot]
@@ -167,7 +167,7 @@ proof fn coat_is_painted<T: Float + Ordered>(
     stage.begun & ~done,
     stage.repainted,
   )
-  require are_measured(distances, layers, plan, pose, plan.coats[at], stage.wet, grid_size)
+  require are_measured(distances, layers, plan, pose, plan.coats[at], stage.wet, stage.wet)
   claim every cell in 0..grid_size {
     tile = stage.painted(
       palette,
@@ -188,6 +188,7 @@ proof fn coat_is_painted<T: Float + Ordered>(
   }
 }
 
+// Says that the distances on `tiles` have been lowered to a piece's, and the others left alone.
 spec fn are_lowered<T: Float + Ordered>(
   after: [Grid<T>],
   before: [Grid<T>],
@@ -196,14 +197,13 @@ spec fn are_lowered<T: Float + Ordered>(
   block: Block,
   tiles: u64,
   wet: u64,
-  end: Int,
 ) -> Bool {
   after.size == before.size and wet.count_ones() <= after.size and every cell in 0..grid_size {
     slot = count_ones(wet, cell)
     if has_bit(wet, cell) and slot < after.size {
       identical(
         after[slot],
-        if cell < end and has_bit(tiles, cell) {
+        if has_bit(tiles, cell) {
           formulas.nearer(before[slot], formula.on_tile<T>(place, block, cell))
         } else {
           before[slot]
@@ -229,7 +229,7 @@ proof fn stage_keeps_tiles<T: Float + Ordered>(
   require 0 <= at < plan.coats.size, plan.coats[at].layer < palette.paints.size
   require stage.is_at(at, plan, pose, tiles, done), stage.repainted.count_ones() <= after.size
   require are_kept(before, at, layers, palette, plan, pose, stage.begun & ~done, stage.repainted)
-  require are_measured(distances, layers, plan, pose, plan.coats[at], stage.wet, grid_size)
+  require are_measured(distances, layers, plan, pose, plan.coats[at], stage.wet, stage.wet)
   require stage.keeps(
     after,
     before,
@@ -237,7 +237,7 @@ proof fn stage_keeps_tiles<T: Float + Ordered>(
     plan,
     palette.paints[plan.coats[at].layer],
     distances,
-    grid_size,
+    stage.wet,
   )
   claim are_kept(
     after,
@@ -268,4 +268,17 @@ spec fn is_baking<T: Float + Ordered>(
     and every cell in 0..grid_size {
       if has_bit(baked, cell) { plan.grounds[cell] != black_ground }
     }
+}
+
+proof fn one_more_is_seen<C>(progress: Progress<C>, seen: u64, above: u64, cell: Cell) {
+  spec before = progress.with_tiles(seen & ~above)
+  spec after = progress.with_tiles((seen | (u64(1) << cell)) & ~above)
+
+  claim identical(
+    after,
+    if has_bit(above, cell) { before } else { before.with_tiles(u64(1) << cell) },
+  )
+
+  prove (seen | (u64(1) << cell)) & ~above
+    == if has_bit(above, cell) { seen & ~above } else { (seen & ~above) | (u64(1) << cell) } by bits
 }
