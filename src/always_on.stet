@@ -1,10 +1,11 @@
 // Finds the richest version of a face that stays within a budget of lit pixels all day.
-import ./counting { Minute, minutes_per_turn }
+import ./counting { Minute, Peak, minutes_per_turn }
 import ./design { Face, Time }
 import ./dial { Dial }
 import ./frames { Frame }
-import ./painting
-import ./scene { Scene, Series }
+import ./picture
+import ./poses { Pose }
+import ./scene { Series, too_many_grounds }
 import ./simplify { Brightness, Pressure, Simplification, max_pressure }
 
 const default_brightness = 50
@@ -16,6 +17,9 @@ pub type AlwaysOn {
   dial: Dial,
 }
   claim identical(@dial, Dial(@face))
+  claim every minute in 0..minutes_per_turn {
+    if lit_at(@dial, minute) returns lit { lit <= @peak_lit_pixels }
+  }
 
 // `needed` is what the bare hour and minute hands light in their busiest minute.
 pub data ImpossibleBudget { budget: Int, needed: Int }
@@ -32,8 +36,22 @@ pub fn AlwaysOn.new(
   budget: Int,
   brightness: Brightness = default_brightness,
 ) -> AlwaysOn fails ImpossibleBudget {
+  spec bare_dial = Dial(simplify.simplified(face, max_pressure, brightness))
+
+  claim never panics except [too_many_grounds]
+
+  // No frame, at any time of day, lights more pixels than the budget.
   claim if succeeds { result.peak_lit_pixels <= budget }
-  tested claim if succeeds { result.peak_lit_pixels == most_lit(result.dial) }
+  claim if succeeds {
+    every time: Time { result.frame(time).lit_pixels() <= budget }
+  }
+
+  claim if succeeds {
+    any minute in 0..minutes_per_turn {
+      if lit_at(result.dial, minute) returns lit { lit == result.peak_lit_pixels }
+    }
+  }
+
   claim if succeeds { simplify.keeps_hands(face, result.face) }
 
   // Hands and ticks are left in dark colors only in a face that fits with no pressure.
@@ -44,7 +62,17 @@ pub fn AlwaysOn.new(
 
   // A budget is refused only if it's less than the bare hands need, and the failure says how much.
   claim if fails refusal { refusal.budget == budget and budget < refusal.needed }
-  tested claim if fails refusal { refusal.needed == bare_budget(face, brightness) }
+  claim if fails refusal {
+    every minute in 0..minutes_per_turn {
+      if lit_at(bare_dial, minute) returns lit { lit <= refusal.needed }
+    }
+  }
+
+  claim if fails refusal {
+    any minute in 0..minutes_per_turn {
+      if lit_at(bare_dial, minute) returns lit { lit == refusal.needed }
+    }
+  }
 
   // More pressure doesn't always mean fewer pixels, since a black shape may have been hiding
   // others. So this can't be a binary search.
@@ -57,45 +85,62 @@ pub fn AlwaysOn.new(
 
     // The minute that stopped the last attempt will probably stop this one, so it goes first.
     previous = plainer
-    scene = series.next(plainer)
-    if counting.exceeds(scene, suspect, budget) { continue }
+    if counting.exceeds(series.next(plainer), suspect, budget) { continue }
 
-    peak = counting.peak(painting.baked(Scene(plainer)), budget)
-    if peak.lit <= budget { return finished(face, pressure, plainer, peak.lit) }
+    dial = Dial(plainer)
+    peak = busiest(dial, budget)
+    if peak.lit <= budget { return finished(face, pressure, plainer, dial, peak.lit) }
     suspect = peak.minute
   }
 
   bare = simplify.simplified(face, max_pressure, brightness)
-  needed = counting.peak(painting.baked(Scene(bare)), Int.max_value()).lit
-  if needed > budget { fail ImpossibleBudget { budget, needed } }
-  finished(face, max_pressure, bare, needed)
+  dial = Dial(bare)
+  peak = busiest(dial, Int.max_value())
+  if peak.lit > budget { fail ImpossibleBudget { budget, needed: peak.lit } }
+  finished(face, max_pressure, bare, dial, peak.lit)
 }
 
-fn finished(face: Face, pressure: Pressure, take plainer: Face, peak_lit_pixels: Int) -> AlwaysOn {
+// Finds the minute whose frame lights the most pixels, or else one that lights more than `limit`.
+fn busiest(dial: Dial, limit: Int) -> Peak {
+  claim never panics
+  claim if lit_at(dial, result.minute) returns lit { lit == result.lit }
+  claim result.lit > limit or every minute in 0..minutes_per_turn {
+    if lit_at(dial, minute) returns lit { lit <= result.lit }
+  }
+
+  counting.peak(dial.scene, limit)
+}
+
+inline fn finished(
+  face: Face,
+  pressure: Pressure,
+  take plainer: Face,
+  take dial: Dial,
+  peak_lit_pixels: Int,
+) -> AlwaysOn {
+  proved require identical(dial, Dial(plainer))
+  proved require every minute in 0..minutes_per_turn {
+    if lit_at(dial, minute) returns lit { lit <= peak_lit_pixels }
+  }
+
   simplified = simplify.simplifications(face, pressure)
-  dial = Dial(plainer)
   AlwaysOn { face: plainer, simplified, peak_lit_pixels, dial }
 }
 
 // Returns the frame for a time of day. It changes once a minute.
 pub fn AlwaysOn.frame(self, time: Time) -> Frame {
-  tested claim result.lit_pixels() <= @peak_lit_pixels
+  claim never panics
+  claim result.lit_pixels() <= @peak_lit_pixels
   claim identical(result, Dial(@face).frame(Time { hour: time.hour % 12, minute: time.minute }))
 
-  @dial.frame(Time { hour: time.hour % 12, minute: time.minute })
+  frame_at(@dial, time.hour % 12 * 60 + time.minute)
 }
 
-// What a face's bare hour and minute hands light in their busiest minute.
-fn bare_budget(face: Face, brightness: Brightness) -> Int {
-  most_lit(Dial(simplify.simplified(face, max_pressure, brightness)))
-}
+fn frame_at(dial: Dial, minute: Minute) -> Frame { dial.frame(counting.time_of(minute)) }
 
-// This counts the very frames that would be shown. Only the claims use it.
-fn most_lit(dial: Dial) -> Int {
-  var most = 0
-  for minute in 0..minutes_per_turn {
-    most = max(most, dial.frame(Time { hour: minute / 60, minute: minute % 60 }).lit_pixels())
-  }
+// This counts the very frame that would be shown. Only the claims use it.
+fn lit_at(dial: Dial, minute: Minute) -> Int {
+  claim result == picture.lit(dial.scene, Pose.at(dial.scene, counting.time_of(minute)))
 
-  most
+  frame_at(dial, minute).lit_pixels()
 }

@@ -5,10 +5,16 @@ fn hand(unit: Unit, length: F64) -> Shape {
   Shape { name: unit.name, importance: 1, form, fill: Color.hex(0xffffff) }
 }
 
-// The claims draw every minute's frame, which takes more steps than a test gives them by default.
-test "the claims about every minute hold, whether a budget is met or refused" {
-  set_max_claim_steps(200_000_000)
+fn most_lit(face: Face) -> Int? {
+  dial = Dial(face)
+  List.filled_by(minutes_per_turn, minute => lit_at(dial, minute)).max()
+}
+
+test "the peak and what's needed are the most that a real frame lights" {
   face = Face { width: 12, height: 12, shapes: [hand(:hour, 3.0), hand(:minute, 5.0)] }
-  expect AlwaysOn(face, 144).peak_lit_pixels > 20
-  expect AlwaysOn(face, 3) fails ImpossibleBudget { .. }
+  always_on = AlwaysOn(face, 144)
+  expect always_on.peak_lit_pixels > 20 and always_on.peak_lit_pixels == most_lit(always_on.face)
+
+  needed = most_lit(simplify.simplified(face, max_pressure, default_brightness)) else 0
+  expect AlwaysOn(face, 3) fails ImpossibleBudget { budget: 3, needed }
 }

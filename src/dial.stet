@@ -19,21 +19,14 @@ pub type Dial { internal readonly scene: Scene, still: Backdrop }
 
 pub fn Dial.new(face: Face) -> Dial {
   claim never panics except [too_many_grounds]
-  claim identical(result.scene, painting.baked(Scene(face)))
 
-  Dial.of(painting.baked(Scene(face)))
-}
-
-internal fn Dial.of(take scene: Scene) -> Dial {
-  proved require scene.is_valid()
-  claim never panics
-  claim identical(result.scene, scene)
-
+  scene = painting.baked(Scene(face))
   Dial { still: paint_still(scene), scene }
 }
 
 pub simd fn Dial.frame(self, time: Time) -> Frame {
   claim never panics
+  claim terminates
   claim picture.is_frame(result, @scene, Pose.at(@scene, time))
   claim result.lit_pixels() == picture.lit(@scene, Pose.at(@scene, time)) by {
     picture.frame_is_counted(result, @scene, Pose.at(@scene, time))

@@ -20,6 +20,7 @@ pub inline fn Cells.new(cells: u64) -> Cells { Cells { left: cells } }
 
 pub Cells is Iterator {
   inline fn next(edit self) -> Cell? {
+    claim result is none or @left < old @left
     claim match result {
       some(cell) => has_bit(old @left, cell) and @left == old @left & ~(u64(1) << cell)
       none => old @left == 0 and @left == 0
