@@ -5,6 +5,7 @@ import ./dial { Dial }
 import ./frames { Frame }
 import ./picture
 import ./poses { Pose }
+import ./promises
 import ./scene { Series, too_many_grounds }
 import ./simplify { Brightness, Pressure, Simplification, max_pressure }
 
@@ -52,11 +53,11 @@ pub fn AlwaysOn.new(
     }
   }
 
-  claim if succeeds { simplify.keeps_hands(face, result.face) }
+  claim if succeeds { promises.keeps_hands(face, result.face) }
 
   // Hands and ticks are left in dark colors only in a face that fits with no pressure.
   claim if succeeds {
-    simplify.is_legible(result.face, brightness)
+    promises.is_legible(face, result.face, brightness)
       or identical(result.face, simplify.simplified(face, 0, brightness))
   }
 

@@ -1,6 +1,7 @@
 // Makes a face dimmer and plainer. One number, the pressure, says how far: a shape takes one more
 // step toward being dropped each time that the pressure grows by the shape's importance.
 import ./design { Arc, Color, Face, Form, Hand, Outline, Ring, Shape, Ticks }
+import ./promises { has_bright_part, is_legible, keeps_hands, stands_out }
 
 // Every shape has taken all of its steps by then.
 pub const max_pressure = 400
@@ -33,45 +34,11 @@ Simplification is Shown {
   fn text(self) -> Text { "{@name}: {@change.words}" }
 }
 
-// Says that each hour and minute hand of a face is still there, on a screen of the same size.
-pub spec fn keeps_hands(face: Face, plainer: Face) -> Bool {
-  plainer.width == face.width and plainer.height == face.height and every shape in face.shapes {
-    if shape.form is :hand(hand) and hand.unit is not :second {
-      any kept in plainer.shapes { is_same_hand(shape, kept) }
-    }
-  }
-}
-
-// Says that two hands turn together about the same point, and are as long as each other.
-spec fn is_same_hand(a: Shape, b: Shape) -> Bool {
-  a.form is :hand(first)
-    and b.form is :hand(second)
-    and first.unit == second.unit
-    and identical(a.center, b.center)
-    and identical(first.length, second.length)
-    and identical(first.tail, second.tail)
-}
-
-// Says that no hand or tick of a dimmed face is left in dark colors alone.
-pub spec fn is_legible(dim: Face, brightness: Brightness) -> Bool {
-  every shape in dim.shapes {
-    if shape.form is :hand(_) | :ticks(_) {
-      (shape.fill is some(fill) and stands_out(fill, brightness))
-        or (shape.outline is some(outline) and stands_out(outline.color, brightness))
-    }
-  }
-}
-
-// Says that a dimmed color reaches the limit for dark colors, scaled down to the brightness.
-spec fn stands_out(dim: Color, brightness: Brightness) -> Bool {
-  (red, green, blue) = (Int(dim.red), Int(dim.green), Int(dim.blue))
-  100 * 100 * (3 * red * red + 6 * green * green + blue * blue) >= 92_160 * brightness * brightness
-}
-
 // Returns the face as it looks under a pressure.
 pub fn simplified(face: Face, pressure: Pressure, brightness: Brightness) -> Face {
+  claim never panics
   claim keeps_hands(face, result)
-  claim if pressure > 0 { is_legible(result, brightness) }
+  claim if pressure > 0 { is_legible(face, result, brightness) }
   claim if pressure == max_pressure { result.shapes.all(shape => shape.tells_time()) }
 
   var shapes = List<Shape>()
@@ -133,8 +100,9 @@ fn detail(shape: Shape, pressure: Pressure) -> Detail {
 data Reduced { shape: Shape, changes: List<Change> = [] }
 
 fn reduce(shape: Shape, pressure: Pressure) -> Reduced? {
+  claim if result is some(kept) { promises.keeps_its_size(shape, kept.shape) }
   claim if pressure > 0 and result is some(kept) and is_hand_or_ticks(kept.shape) {
-    is_bright(kept.shape.fill) or is_bright(kept.shape.outline?.color)
+    has_bright_part(kept.shape, is_bright(kept.shape.fill), is_bright(kept.shape.outline?.color))
   }
 
   level = detail(shape, pressure)

@@ -1,0 +1,77 @@
+// What's promised of a simplified face, for the claims to use. The numbers here are README.md's,
+// and none of it calls the simplifier, so that one slip can't change both.
+import ./design { Color, Face, Form, Shape }
+
+// Says that each hour and minute hand of a face is still there, on a screen of the same size.
+pub spec fn keeps_hands(face: Face, plainer: Face) -> Bool {
+  plainer.width == face.width and plainer.height == face.height and every shape in face.shapes {
+    if shape.form is :hand(hand) and hand.unit is not :second {
+      any kept in plainer.shapes { is_same_hand(shape, kept) }
+    }
+  }
+}
+
+// Says that a hand turns about the same point as it did, and is as long. Each end is still a pixel
+// wide, or as wide as it was.
+spec fn is_same_hand(shape: Shape, kept: Shape) -> Bool {
+  shape.form is :hand(before)
+    and kept.form is :hand(after)
+    and before.unit == after.unit
+    and identical(shape.center, kept.center)
+    and identical(before.length, after.length)
+    and identical(before.tail, after.tail)
+    and after.width >= min(before.width, 1.0)
+    and after.tip_width >= min(before.tip_width, 1.0)
+}
+
+// Says that each hand and tick of a dimmed face is one of the designer's that hasn't lost its
+// width, and that more than a sliver of it isn't dark.
+pub spec fn is_legible(face: Face, dim: Face, brightness: Int) -> Bool {
+  every kept in dim.shapes {
+    if kept.form is :hand(_) | :ticks(_) {
+      is_fill_bright = kept.fill is some(fill) and stands_out(fill, brightness)
+      is_outline_bright = kept.outline is some(outline) and stands_out(outline.color, brightness)
+      has_bright_part(kept, is_fill_bright, is_outline_bright)
+        and any shape in face.shapes { keeps_its_size(shape, kept) }
+    }
+  }
+}
+
+// Says that a shape is where it was, and that a hand or a tick is a pixel thick, or as thick as it
+// was.
+pub spec fn keeps_its_size(shape: Shape, kept: Shape) -> Bool {
+  kept.name == shape.name and identical(kept.center, shape.center) and match shape.form {
+    :hand(_) => is_same_hand(shape, kept)
+    :ticks(before) => kept.form is :ticks(after)
+      and identical(after, design.Ticks { ..before, width: after.width })
+      and after.width >= min(before.width, 1.0)
+    :ring(_) => kept.form is :ring(_)
+    :arc(_) => kept.form is :arc(_)
+  }
+}
+
+// Says that the bright one of a shape's fill and outline is a pixel of its thickness, or half of
+// it.
+pub spec fn has_bright_part(shape: Shape, is_fill_bright: Bool, is_outline_bright: Bool) -> Bool {
+  whole = thickness(shape.form)
+  edges = 2.0 * (shape.outline?.width else 0.0)
+  enough = min(1.0, whole / 2.0)
+  (is_outline_bright and edges >= enough) or (is_fill_bright and whole - edges >= enough)
+}
+
+spec fn thickness(form: Form) -> F64 {
+  match form {
+    :hand(hand) => max(hand.width, hand.tip_width)
+    :ring(ring) => if is_disc(form) { 2.0 * ring.radius + ring.width } else { ring.width }
+    :arc(arc) => arc.width
+    :ticks(ticks) => min(ticks.width, ticks.outer - ticks.inner)
+  }
+}
+
+spec fn is_disc(form: Form) -> Bool { form is :ring(ring) and ring.radius <= ring.width / 2.0 }
+
+// Says that a dimmed color reaches the limit for dark colors, scaled down to the brightness.
+pub spec fn stands_out(dim: Color, brightness: Int) -> Bool {
+  (red, green, blue) = (Int(dim.red), Int(dim.green), Int(dim.blue))
+  100 * 100 * (3 * red * red + 6 * green * green + blue * blue) >= 92_160 * brightness * brightness
+}
