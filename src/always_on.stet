@@ -55,6 +55,16 @@ pub fn AlwaysOn.new(
 
   claim if succeeds { promises.keeps_hands(face, result.face) }
 
+  // Lesser shapes give way first. The face and the list are both those of one pressure.
+  claim if succeeds { promises.drops_lesser_shapes_first(face, result.face) }
+  claim if succeeds {
+    any pressure in 0..=max_pressure {
+      promises.follows_table(face, result.face, pressure)
+        and identical(result.face, simplify.simplified(face, pressure, brightness))
+        and result.simplified == simplify.simplifications(face, pressure)
+    }
+  }
+
   // Hands and ticks are left in dark colors only in a face that fits with no pressure.
   claim if succeeds {
     promises.is_legible(face, result.face, brightness)

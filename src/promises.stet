@@ -59,6 +59,49 @@ pub spec fn has_bright_part(shape: Shape, is_fill_bright: Bool, is_outline_brigh
   (is_outline_bright and edges >= enough) or (is_fill_bright and whole - edges >= enough)
 }
 
+// Says that a face is what README.md's table makes of the designer's, at one pressure.
+pub spec fn follows_table(face: Face, plainer: Face, pressure: Int) -> Bool {
+  left = face.shapes.filter(shape => is_kept(shape, pressure))
+  plainer.shapes.size == left.size
+    and every at, shape in left { has_taken_its_steps(shape, plainer.shapes[at], pressure) }
+}
+
+pub spec fn is_kept(shape: Shape, pressure: Int) -> Bool {
+  if shape.form is :hand(hand) { hand.unit is not :second } else { pressure < 4 * shape.importance }
+}
+
+// Says that a shape has taken each step that the pressure has reached, and none that it hasn't.
+pub spec fn has_taken_its_steps(shape: Shape, kept: Shape, pressure: Int) -> Bool {
+  importance = shape.importance
+  is_painted = shape.fill is not none or shape.outline is not none or shape.glow is not none
+  is_hollow = kept.fill is none and (kept.outline?.width else 0.0) <= 1.5
+  is_unfilled = shape.fill is not none and kept.fill is none
+  kept.name == shape.name
+    and kept.importance == importance
+    and identical(kept.glow?.radius, if pressure < importance { shape.glow?.radius } else { none })
+    and if pressure < 2 * importance {
+      identical(kept.form, shape.form) and not is_unfilled
+    } else if pressure < 3 * importance {
+      identical(kept.form, shape.form)
+        and if thickness(shape.form) > 4.0 { is_hollow } else { not is_unfilled }
+    } else {
+      not is_painted or thickness(kept.form) <= if is_disc(kept.form) { 2.0 } else { 1.0 }
+    }
+}
+
+// Says that no shape has been dropped while one that's no more important is left, apart from hands.
+pub spec fn drops_lesser_shapes_first(face: Face, plainer: Face) -> Bool {
+  every shape in face.shapes {
+    every other in plainer.shapes {
+      if shape.form is not :hand(_)
+          and other.form is not :hand(_)
+          and other.importance <= shape.importance {
+        any kept in plainer.shapes { keeps_its_size(shape, kept) }
+      }
+    }
+  }
+}
+
 spec fn thickness(form: Form) -> F64 {
   match form {
     :hand(hand) => max(hand.width, hand.tip_width)

@@ -38,11 +38,20 @@ Simplification is Shown {
 pub fn simplified(face: Face, pressure: Pressure, brightness: Brightness) -> Face {
   claim never panics
   claim keeps_hands(face, result)
+  claim promises.follows_table(face, result, pressure)
+  claim promises.drops_lesser_shapes_first(face, result)
   claim if pressure > 0 { is_legible(face, result, brightness) }
   claim if pressure == max_pressure { result.shapes.all(shape => shape.tells_time()) }
 
   var shapes = List<Shape>()
-  for shape in face.shapes {
+  for at, shape in face.shapes {
+    invariant every kept in shapes { promises.is_kept(kept, pressure) }
+    invariant every done in face.shapes[..at] {
+      if promises.is_kept(done, pressure) {
+        any kept in shapes { promises.keeps_its_size(done, kept) }
+      }
+    }
+
     if reduce(shape, pressure) is some(kept) { shapes.push(dimmed(kept.shape, brightness)) }
   }
 
@@ -100,6 +109,8 @@ fn detail(shape: Shape, pressure: Pressure) -> Detail {
 data Reduced { shape: Shape, changes: List<Change> = [] }
 
 fn reduce(shape: Shape, pressure: Pressure) -> Reduced? {
+  claim (result is not none) == promises.is_kept(shape, pressure)
+  claim if result is some(kept) { promises.has_taken_its_steps(shape, kept.shape, pressure) }
   claim if result is some(kept) { promises.keeps_its_size(shape, kept.shape) }
   claim if pressure > 0 and result is some(kept) and is_hand_or_ticks(kept.shape) {
     has_bright_part(kept.shape, is_bright(kept.shape.fill), is_bright(kept.shape.outline?.color))
