@@ -2,6 +2,7 @@
 import dials { AlwaysOn, Dial, Face, Time }
 import ./reference/dial as reference
 import ./reference/search { Fit, Outcome }
+import ./reference/table { Simplified }
 
 pub fn draws_the_same(face: Face, times: [Time]) -> Bool {
   (tuned, untuned) = (Dial(face), reference.Dial(face))
@@ -14,5 +15,6 @@ pub fn derives_the_same(face: Face, budget: Int, brightness: Int = 50) -> Bool {
 
 fn outcome(face: Face, budget: Int, brightness: Int) -> Outcome {
   found = AlwaysOn(face, budget, brightness) catch refusal { return :needs(refusal.needed) }
-  :fits(Fit { face: found.face, peak_lit_pixels: found.peak_lit_pixels })
+  simplified = Simplified { face: found.face, list: found.simplified }
+  :fits(Fit { simplified, peak_lit_pixels: found.peak_lit_pixels })
 }

@@ -3,8 +3,29 @@ import dials { AlwaysOn, Change, Color, Dial, Face, Shape, Time }
 import random
 import ../src/simplify
 import ./random_faces
+import ./reference/table { is_dark, last_pressure }
 
 fn is_second_hand(shape: Shape) -> Bool { shape.form is :hand(hand) and hand.unit is :second }
+
+test "each pressure gives the face and the list that README.md's table does" (seed: u64) {
+  var rng = random.new(seed)
+  face = random_faces.face(edit rng, [12, 60][rng.below(2)], 12)
+  brightness = 1 + rng.below(100)
+  for pressure in List.filled_by(26, at => at) + [rng.below(last_pressure), last_pressure] {
+    expected = table.simplified(face, pressure, brightness)
+    expect simplify.simplified(face, pressure, brightness) == expected.face
+    expect simplify.simplifications(face, pressure) == expected.list
+  }
+}
+
+test "the search passes over no pressure that changes a face" (seed: u64) {
+  var rng = random.new(seed)
+  face = random_faces.face(edit rng, 60, 4)
+  for pressure in 1..=last_pressure {
+    expect simplify.is_turning_point(face, pressure)
+      or table.simplified(face, pressure, 50) == table.simplified(face, pressure - 1, 50)
+  }
+}
 
 test "the list has every change to a shape, and no others" (seed: u64) {
   var rng = random.new(seed)
@@ -45,11 +66,6 @@ test "a hand shows at its tip under any pressure, however dim" (seed: u64) {
       and (F64(at % 41 - 20) - 12.0 * angle.sin()).hypot(F64(at / 41 - 20) + 12.0 * angle.cos())
         < width + 2.0
   }
-}
-
-// The rule as README.md gives it.
-fn is_dark(color: Color) -> Bool {
-  3 * Int(color.red).pow(2) + 6 * Int(color.green).pow(2) + Int(color.blue).pow(2) < 92_160
 }
 
 fn black_or_white(color: Color) -> Color {
@@ -118,12 +134,12 @@ test "the face is the first that fits, of those under every pressure" (seed: u64
   face = random_faces.face(edit rng, 14, 5)
   budget = rng.below(1 + rng.below(1 + face.width * face.height))
   var previous: Face? = none
-  for pressure in 0..=simplify.max_pressure {
-    plainer = simplify.simplified(face, pressure, 50)
+  for pressure in 0..=last_pressure {
+    table.Simplified { face: plainer, list } = table.simplified(face, pressure, 50)
     if previous != plainer and fits_all_day(plainer, budget) {
       always_on = AlwaysOn(face, budget)
       expect always_on.face == plainer
-      expect always_on.simplified == simplify.simplifications(face, pressure)
+      expect always_on.simplified == list
       expect not plainer.shapes.any(is_second_hand)
       return
     }

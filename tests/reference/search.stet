@@ -1,23 +1,24 @@
 // The plain way to find an always-on face: try each pressure, and count every minute's real frame.
 import /src/design { Face, Time }
-import /src/simplify { Brightness }
 import ./dial { Dial }
+import ./table { Simplified, last_pressure }
 
 pub type Outcome = fits(Fit) | needs(Int)
-pub data Fit { face: Face, peak_lit_pixels: Int }
+pub data Fit { simplified: Simplified, peak_lit_pixels: Int }
 
-pub fn outcome(face: Face, budget: Int, brightness: Brightness) -> Outcome {
+pub fn outcome(face: Face, budget: Int, brightness: Int) -> Outcome {
   var previous: Face? = none
-  for pressure in 0..=simplify.max_pressure {
-    plainer = simplify.simplified(face, pressure, brightness)
+  for pressure in 0..=last_pressure {
+    simplified = table.simplified(face, pressure, brightness)
+    plainer = simplified.face
     if previous == plainer { continue }
 
     peak_lit_pixels = peak_up_to(plainer, budget)
-    if peak_lit_pixels <= budget { return :fits(Fit { face: plainer, peak_lit_pixels }) }
+    if peak_lit_pixels <= budget { return :fits(Fit { simplified, peak_lit_pixels }) }
     previous = plainer
   }
 
-  :needs(peak_up_to(simplify.simplified(face, simplify.max_pressure, brightness), Int.max_value()))
+  :needs(peak_up_to(table.simplified(face, last_pressure, brightness).face, Int.max_value()))
 }
 
 // Stops at the first minute that's over the limit.
