@@ -50,6 +50,36 @@ test "the list has every change to a shape, and no others" (seed: u64) {
   }
 }
 
+fn colors_of(shape: Shape) -> List<Color> {
+  [shape.fill, shape.outline?.color, shape.glow?.color].filter_map(color => color)
+}
+
+test "a shape is listed as brightened just when it was given a gray edge" (seed: u64) {
+  gray_edge = dials.Outline { color: Color.hex(0xa0a0a0), width: 1.5 }
+  var rng = random.new(seed)
+  for before in random_faces.face(edit rng, 60, 30).shapes {
+    face = Face { width: 60, height: 60, shapes: [before] }
+    pressure = rng.below(4 * before.importance + 1)
+    after = simplify.simplified(face, pressure, 100).shapes.first() else continue
+    changes = simplify.simplifications(face, pressure).map(each => each.change)
+    is_brightened = changes.has(:brightened)
+    if changes.has(:hollowed) or changes.has(:thinned) {
+      // Only one color is left. It's the gray, unless the fill is brighter still.
+      [color] = colors_of(after) else panic("more than one color is left")
+      expect if is_brightened {
+        color == gray_edge.color or (color == before.fill and not is_dark(color))
+      } else {
+        colors_of(before).has(color)
+      }
+    } else {
+      is_glow_line = before.fill is none and before.outline is none and after.glow != before.glow
+      expect after.fill == before.fill
+      expect is_brightened == (after.outline == gray_edge and before.outline != gray_edge)
+      expect is_brightened or is_glow_line or after.outline == before.outline
+    }
+  }
+}
+
 // Whatever a designer paints them with, hands that are a pixel wide stay in sight.
 test "a hand shows at its tip under any pressure, however dim" (seed: u64) {
   var rng = random.new(seed)
