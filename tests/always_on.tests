@@ -108,8 +108,16 @@ test "black hands on a white dial can still be read, however dim and tight" {
   brightness = each(1, 40)
   always_on = AlwaysOn(face, each(needed(face, brightness), 300), brightness)
   frame = always_on.frame(Time { hour: 21, minute: 0 })
-  expect any off in 0..3 { frame.color_at(7, 11 - off) != black }
-  expect any off in 0..3 { frame.color_at(11 - off, 5) != black }
+  shapes = always_on.face.shapes.filter(shape => shape.name == "dial")
+  dial = Dial(small_face(shapes)).frame(noon)
+  expect any y in 9..12 {
+    frame.color_at(7, y) != black and dial.color_at(7, y) == black
+  }
+
+  expect any x in 9..12 {
+    frame.color_at(x, 5) != black and dial.color_at(x, 5) == black
+  }
+
   expect frame.color_at(17, 11) == black and frame.color_at(11, 17) == black
 }
 

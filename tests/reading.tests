@@ -1,0 +1,88 @@
+// Reads the time from whole always-on faces. What a hand shows is the difference between a frame
+// and the same frame without that hand, so the dial's own pixels can't stand in for it.
+import dials { AlwaysOn, Color, Dial, Face, Form, Hand, Outline, Ring, Shape, Ticks, Time, Unit }
+import random { Rng }
+
+const side = 49
+const middle = side / 2
+
+// None of these is the color of the dial or the marks, even when they're dimmed.
+const hand_colors: List<u32> = [0x000000, 0x14286e, 0x0000ff, 0x606060, 0xff0000, 0xffffff]
+const dial_colors: List<u32> = [0xc8c878, 0x006400]
+
+fn pick(edit rng: Rng, colors: [u32]) -> Color { Color.hex(colors[rng.below(colors.size)]) }
+
+fn hand(edit rng: Rng, unit: Unit, length: F64) -> Shape {
+  (width, tip_width) = (1.0 + 6.0 * rng.float(), 1.0 + 5.0 * rng.float().powi(2))
+  form: Form = :hand(Hand { unit, length, width, tip_width })
+  var shape = Shape { name: unit.name, importance: 1 + rng.below(6), form }
+  if rng.chance(0.6) {
+    shape.outline = Outline { color: pick(edit rng, hand_colors), width: 0.5 + 3.0 * rng.float() }
+  }
+
+  if shape.outline is none or rng.chance(0.7) { shape.fill = pick(edit rng, hand_colors) }
+  shape
+}
+
+fn watch(edit rng: Rng) -> Face {
+  disc: Form = :ring(Ring { radius: 0.0, width: 48.0 })
+  marks: Form = :ticks(Ticks { count: 12, inner: 20.0, outer: 23.0, width: 2.0 })
+  shapes: List<Shape> = [
+    Shape {
+      name: "dial",
+      importance: 1 + rng.below(6),
+      form: disc,
+      fill: pick(edit rng, dial_colors),
+    },
+    Shape { name: "marks", importance: 1 + rng.below(6), form: marks, fill: Color.hex(0x00ffc8) },
+    hand(edit rng, :hour, 13.0),
+    hand(edit rng, :minute, 18.0),
+  ]
+
+  Face { width: side, height: side, shapes }
+}
+
+// The pixels that a hand changes, as how far each is along `degrees` and how far it is aside.
+fn shown_by(name: Str, always_on: AlwaysOn, time: Time, degrees: F64) -> List<(F64, F64)> {
+  shapes = always_on.face.shapes.filter(shape => shape.name != name)
+  (frame, without) = (always_on.frame(time), Dial(Face { ..always_on.face, shapes }).frame(time))
+  (sine, cosine) = (degrees.to_radians().sin(), degrees.to_radians().cos())
+  var shown = List<(F64, F64)>()
+  for at, pixel in frame.pixels {
+    if pixel == without.pixels[at] { continue }
+
+    (x, y) = (F64(at % side - middle), F64(at / side - middle))
+    shown.push((x * sine - y * cosine, (x * cosine + y * sine).abs()))
+  }
+
+  shown
+}
+
+// Says that a hand shows all along its outer half, and nowhere that it doesn't point.
+fn points(shown: [(F64, F64)], length: Int) -> Bool {
+  shown.all(((along, aside)) => -4.5 < along < F64(length) + 4.0 and aside < 4.5)
+    and every step in length / 2..length + 1 {
+      shown.any(((along, _)) => (along - F64(step)).abs() <= 1.0)
+    }
+}
+
+test "both hands show against the rest of the face, at each budget down to the least" (seed: u64) {
+  set_time_limit(120s)
+  var rng = random.new(seed)
+  face = watch(edit rng)
+  brightness = 10 + rng.below(91)
+
+  // The hands are at least a quarter of a turn apart, so that neither hides the other.
+  hour = rng.below(24)
+  time = Time { hour, minute: (5 * hour + 20 + rng.below(26)) % 60 }
+  var budget = side * side
+  loop {
+    always_on = AlwaysOn(face, budget, brightness) catch _ { break }
+    hour_angle = 30.0 * F64(hour) + 0.5 * F64(time.minute)
+    expect points(shown_by("hour", always_on, time, hour_angle), 13)
+    expect points(shown_by("minute", always_on, time, 6.0 * F64(time.minute)), 18)
+    budget = always_on.peak_lit_pixels - 1
+  }
+
+  expect budget < 100
+}
