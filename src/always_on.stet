@@ -40,6 +40,7 @@ pub fn AlwaysOn.new(
   spec bare_dial = Dial(simplify.simplified(face, max_pressure, brightness))
 
   claim never panics except [too_many_grounds]
+  claim terminates
 
   // No frame, at any time of day, lights more pixels than the budget.
   claim if succeeds { result.peak_lit_pixels <= budget }
@@ -141,6 +142,7 @@ inline fn finished(
 // Returns the frame for a time of day. It changes once a minute.
 pub fn AlwaysOn.frame(self, time: Time) -> Frame {
   claim never panics
+  claim terminates
   claim result.lit_pixels() <= @peak_lit_pixels
   claim identical(result, Dial(@face).frame(Time { hour: time.hour % 12, minute: time.minute }))
 
@@ -151,6 +153,8 @@ fn frame_at(dial: Dial, minute: Minute) -> Frame { dial.frame(counting.time_of(m
 
 // This counts the very frame that would be shown. Only the claims use it.
 fn lit_at(dial: Dial, minute: Minute) -> Int {
+  claim never panics
+  claim terminates
   claim result == picture.lit(dial.scene, Pose.at(dial.scene, counting.time_of(minute)))
 
   frame_at(dial, minute).lit_pixels()

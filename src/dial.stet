@@ -19,6 +19,7 @@ pub type Dial { internal readonly scene: Scene, still: Backdrop }
 
 pub fn Dial.new(face: Face) -> Dial {
   claim never panics except [too_many_grounds]
+  claim terminates
 
   scene = painting.baked(Scene(face))
   Dial { still: paint_still(scene), scene }

@@ -10,6 +10,7 @@ pub fn Frame.black(width: Side, height: Side) -> Frame {
 
 pub fn Frame.color_at(self, x: Int, y: Int) -> Color {
   require 0 <= x < @width, 0 <= y < @height
+  claim never panics
 
   [_, red, green, blue] = @pixels[y * @width + x].be_bytes()
   Color { red, green, blue }
@@ -17,6 +18,7 @@ pub fn Frame.color_at(self, x: Int, y: Int) -> Color {
 
 // Counts the pixels that aren't pure black.
 pub fn Frame.lit_pixels(self) -> Int {
+  claim never panics
   claim result == @pixels.count(pixel => pixel != 0)
 
   count_lit(@pixels)
@@ -35,6 +37,8 @@ simd fn count_lit(pixels: [u32]) -> Int {
 
 // Returns three bytes for each pixel: its red, green and blue.
 pub fn Frame.rgb_bytes(self) -> List<u8> {
+  claim never panics
+
   var bytes = List<u8>()
   bytes.reserve(3 * @pixels.size)
   for pixel in @pixels { bytes.extend(pixel.be_bytes()[1..]) }

@@ -6,8 +6,12 @@ import ./design { Arc, Color, Face, Form, Hand, Ring, Shape, Ticks, Time, Unit }
 import ./frames { Frame }
 
 pub fn frame(face: Face, time: Time) -> Frame {
+  claim never panics
+
   var pixels = List<u32>()
   for row in 0..face.height {
+    invariant pixels.size == row * face.width
+
     for column in 0..face.width {
       x = F64(column) + 0.5 - F64(face.width) / 2.0
       y = F64(row) + 0.5 - F64(face.height) / 2.0
