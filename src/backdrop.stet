@@ -37,10 +37,6 @@ pub inline fn Backdrop.unpack(self, size: Int, edit pixels: List<u32>) {
   }
 
   for group in @groups[pixels.size / group_pixels..size.ceil_div(group_pixels)] {
-    invariant every at in 0..pixels.size {
-      pixels[at] == if at < old pixels.size { (old pixels)[at] } else { @pixel(at) }
-    }
-
     pixels.extend(@unpacked(group))
   }
 }
@@ -128,14 +124,7 @@ inline fn Packer.add_group(edit self, pixels: [u32]) {
 
   var group = [u32(0); group_size]
   for part in 0..group_size {
-    invariant (old @packed.chunks).is_prefix_of(@packed.chunks)
     invariant @packed.chunks.size <= old @packed.chunks.size + part
-    invariant @recent.size == old @recent.size
-    invariant every position in @recent { position < @packed.chunks.size }
-    invariant every done in 0..part { group[done] < @packed.chunks.size }
-    invariant every at in 0..part * chunk_size {
-      @packed.chunks[group[at / chunk_size]][at % chunk_size] == pixels[at]
-    }
 
     chunk = pixels[part * chunk_size..(part + 1) * chunk_size]
     edit position = @recent[Int(hash(chunk)) >> (32 - @hash_bits)]

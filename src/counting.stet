@@ -29,27 +29,14 @@ pub fn peak(scene: Scene, limit: Int) -> Peak {
 
   var still = Tally(scene), brush = Brush()
   no_hands = Pose(scene)
-  for number, plan in scene.plans {
-    invariant still.has_counted(scene, no_hands, number) and not still.is_trial
-
-    still.count_block(scene, plan, no_hands, edit brush)
-  }
+  for plan in scene.plans { still.count_block(scene, plan, no_hands, edit brush) }
 
   var most = Peak { minute: 0, lit: -1 }
   for past_hour in 0..60 {
-    invariant (past_hour == 0 and most.lit < 0)
-      or most.lit == picture.lit(scene, Pose.at(scene, time_of(most.minute)))
-    invariant every minute in 0..minutes_per_turn {
-      if minute % 60 < past_hour {
-        picture.lit(scene, Pose.at(scene, time_of(minute))) <= most.lit
-      }
-    }
-
     fast_hands = Pose.of_fast_hands(scene, time_of(past_hour))
     var tally = copy still
     tally.add_hands(scene, no_hands, fast_hands, edit brush)
     for hour in 0..12 {
-      invariant tally.has_counted(scene, fast_hands, scene.plans.size)
       invariant (past_hour == 0 and hour == 0 and most.lit < 0)
         or most.lit == picture.lit(scene, Pose.at(scene, time_of(most.minute)))
       invariant every minute in 0..minutes_per_turn {
@@ -60,6 +47,8 @@ pub fn peak(scene: Scene, limit: Int) -> Peak {
 
       minute = hour * 60 + past_hour
       pose = (copy fast_hands).turned(scene, :hour, time_of(minute))
+
+      // These are the very hands that the minute's frame would have.
       prove identical(pose, Pose.at(scene, time_of(minute)))
       lit = tally.try_hands(scene, fast_hands, pose, edit brush)
       if lit > limit { return Peak { minute, lit } }
@@ -77,9 +66,7 @@ pub fn exceeds(scene: Scene, minute: Minute, limit: Int) -> Bool {
 
   var tally = Tally(scene), brush = Brush()
   pose = Pose.at(scene, time_of(minute))
-  for number, plan in scene.plans {
-    invariant tally.has_counted(scene, pose, number) and not tally.is_trial
-
+  for plan in scene.plans {
     tally.count_block(scene, plan, pose, edit brush)
     if tally.total > limit { return true }
   }

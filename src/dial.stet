@@ -67,11 +67,9 @@ inline fn Drawing.paint_block(edit self, scene: Scene, plan: Plan, pose: Pose, e
     tiles: picture.tiles_of(scene, plan, pose),
   }
 
-  prove @shows(start)
   reached = pose.reached(plan.block) & plan.block.on_screen
   bare = if reached != 0 { brush.paint(scene, plan, pose, reached, edit self) } else { 0 }
   spec done = reached & ~bare
-  prove @shows(start.with_tiles(done))
   proof picture.other_tiles_are_the_same(scene, plan, pose, Pose.without_hands(), done)
   proof block_is_drawn(self, start.with_tiles(done), scene, plan, pose)
 }
@@ -161,7 +159,6 @@ Band is Canvas {
     claim @shows(_progress.with_tiles(u64(1) << cell))
 
     top = block.top_of(cell) - block.top
-    prove block.left_of(cell) < @width and top < @height
     store(tile.pixels(), block.left_of(cell), top, @width, @height, edit @pixels)
     proof tile_is_in_band(self, old self, _progress, cell, tile)
   }
@@ -179,7 +176,6 @@ simd fn paint_still(scene: Scene) -> Backdrop {
   var packer = Packer(width * height), brush = Brush()
   no_hands = Pose(scene)
   for row in 0..scene.screen.blocks_down() {
-    invariant band.width == width and band.pixels.size == width * min(height, block_side)
     invariant has_rows(packer.packed, scene, min(row * block_side, height))
 
     band.paint_row(scene, row, no_hands, edit brush)
@@ -211,7 +207,6 @@ inline fn Band.paint_row(edit self, scene: Scene, row: Int, no_hands: Pose, edit
       tiles: picture.tiles_of(scene, plan, no_hands),
     }
 
-    prove @shows(start)
     @paint_block(scene, plan, no_hands, edit brush)
     proof picture.other_tiles_are_the_same(scene, plan, no_hands, Pose.without_hands(), 0)
     proof block_is_in_band(self, start.with_tiles(plan.block.on_screen), scene, plan, column, row)
@@ -282,11 +277,7 @@ inline fn store_rows(
 
   start = top * width + left
   for row in 0..down {
-    invariant is_stored(picture, old picture, tile, left, top, width, across, row)
-
-    spec before = picture[..]
     (from, to) = (row * grid_side, start + row * width)
     picture[to..to + across].copy_from(tile[from..from + across])
-    proof row_is_stored(picture, before, old picture, tile, left, top, width, across, row)
   }
 }

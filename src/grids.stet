@@ -122,8 +122,6 @@ pub fn Screen.blocks(self) -> List<Block> {
 
   var blocks = List<Block>()
   for row in 0..@blocks_down() {
-    invariant blocks.size == row * @blocks_across()
-
     for column in 0..@blocks_across() { blocks.push(@block(column, row)) }
   }
 

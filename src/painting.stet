@@ -169,7 +169,6 @@ inline fn look_ahead(plan: Plan, pose: Pose, tiles: u64, edit above: List<u64>) 
   above.grow_to(plan.coats.size, 0)
   var later: u64 = 0, repainted: u64 = 0
   for at, coat in reverse plan.coats {
-    invariant above.size >= plan.coats.size
     invariant are_wet_from(later, at, plan, pose, tiles)
     invariant every done in at..plan.coats.size {
       is_above(above[done], done, plan, pose, tiles, repainted)
@@ -425,10 +424,7 @@ simd fn Scratch.bake(
   plan.each_under_hands((at, tiles) => under_hands.push((at, tiles)))
   for (position, wet) in under_hands {
     invariant every under in under_hands { 0 <= under.0 < plan.coats.size }
-    invariant is_baking(layers, hands, palette, plan, baked)
-      and palette.grounds.size >= old palette.grounds.size
 
-    proof grids.ranks_are_distinct(wet)
     coat = plan.coats[position]
     :still(from, to) = coat.pieces else continue
     @distances.grow_to(wet.count_ones(), [T(0.0); grid_size])

@@ -166,11 +166,7 @@ pub inline fn Pose.reached(self, block: Block) -> u64 {
   }
 
   var reached: u64 = 0
-  for hand in 0..@places.size {
-    invariant every done in 0..hand { @reach(done, block.number) & ~reached == 0 }
-
-    reached |= @tiles_of(hand, block)
-  }
+  for hand in 0..@places.size { reached |= @tiles_of(hand, block) }
 
   reached
 }
@@ -185,10 +181,6 @@ pub inline fn Pose.reached_beyond(self, fewer: Pose, block: Block) -> u64 {
 
   var reached: u64 = 0
   for hand in 0..@places.size {
-    invariant every done in 0..hand {
-      @reach(done, block.number) & ~fewer.reach(done, block.number) & ~reached == 0
-    }
-
     reached |= @tiles_of(hand, block) & ~fewer.tiles_of(hand, block)
   }
 

@@ -123,10 +123,7 @@ pub fn Series.next(edit self, face: Face) -> Scene {
   claim result.is_valid() and @screen == old @screen
 
   var layers = List<Layer>(), from = 0
-  for done, shape in face.shapes {
-    invariant layers.size == done and 0 <= from <= @shapes.size
-    invariant every layer in layers { layer.is_valid(@screen) }
-
+  for shape in face.shapes {
     if @shapes[from..].find(shape) is some(at) {
       layers.push(@layers[from + at])
       from += at + 1
@@ -149,18 +146,12 @@ fn Scene.of(face: Face, take layers: List<Layer>) -> Scene {
   var plans = screen.blocks().map(block => Plan { block }), hands = List<Int>()
   var palette = Palette<F32>(face), precise_palette = Palette<F64>(face)
   for at, layer in layers {
-    invariant palette.is_valid(layers) and precise_palette.is_valid(layers)
     invariant precise_palette.grounds.size == palette.grounds.size
-    invariant every hand in hands { layers.get(hand) is some(turning) and turning.is_one_taper() }
     invariant are_drafts(plans, screen, layers, hands.size, palette.grounds.size)
 
     extent = layer.formula.extent() + layer.farthest + 2.0 * F64(grid_side)
     if layer.unit is not none {
-      for edit plan in plans {
-        invariant are_drafts(plans, screen, layers, hands.size, palette.grounds.size)
-
-        plan.total_extent += extent
-      }
+      for edit plan in plans { plan.total_extent += extent }
 
       for reach in layer.reaches {
         invariant are_drafts(plans, screen, layers, hands.size + 1, palette.grounds.size)

@@ -178,7 +178,6 @@ proof fn row_of_squares_adds_up(
       top,
       top + side,
     )
-    prove counts[first + count - 1] == square(scene, pose, left + (count - 1) * side, top, side)
   } else {
     area_splits_across(scene, pose, left, left, left, top, top + side)
   }
@@ -211,7 +210,6 @@ proof fn pixels_add_up(scene: Scene, pose: Pose, plan: Plan, cell: Cell) {
     grid_side,
     range_list(0, grid_size).map(at => Int(is_lit_in_tile(screen, block, cell, tile, at))),
   )
-  unfold lit_in_tile(screen, block, cell, tile)
 }
 
 proof fn pixel_is_in_tile(scene: Scene, pose: Pose, plan: Plan, cell: Cell, column: Int, row: Int) {
@@ -223,16 +221,7 @@ proof fn pixel_is_in_tile(scene: Scene, pose: Pose, plan: Plan, cell: Cell, colu
   claim Int(is_lit_in_tile(scene.screen, plan.block, cell, tile, row * grid_side + column))
     == square(scene, pose, x, y, 1)
 
-  prove square(scene, pose, x, y, 1) == Int(is_lit(scene, pose, x, y)) by {
-    unfold area(scene, pose, x, x + 1, y, y + 1) 2
-    unfold line(scene, pose, x, x + 1, y) 2
-  }
-
-  unfold is_lit(scene, pose, x, y)
-  if x < scene.screen.width and y < scene.screen.height {
-    grids.pixel_is_in_one_block(scene.screen, plan.block, x, y)
-    prove grids.tile_at(x, y) == cell and grids.cell_at(x, y) == row * grid_side + column
-  }
+  prove square(scene, pose, x, y, 1) == Int(is_lit(scene, pose, x, y))
 }
 
 proof fn tiles_add_up(scene: Scene, pose: Pose, column: Int, row: Int) {
@@ -300,10 +289,6 @@ proof fn row_adds_up(frame: Frame, scene: Scene, pose: Pose, right: Int, y: Int)
   if right > 0 {
     x = right - 1
     row_adds_up(frame, scene, pose, x, y)
-    unfold is_lit(scene, pose, x, y)
-    if x < frame.width {
-      prove frame.pixels.get(y * frame.width + x) == color(scene, pose, x, y)
-    }
   }
 }
 
@@ -313,8 +298,5 @@ proof fn rows_off_screen_are_unlit(scene: Scene, pose: Pose, right: Int, bottom:
   claim area(scene, pose, 0, right, 0, bottom)
     == area(scene, pose, 0, right, 0, scene.screen.height)
 
-  if bottom > scene.screen.height {
-    rows_off_screen_are_unlit(scene, pose, right, bottom - 1)
-    prove line(scene, pose, 0, right, bottom - 1) == 0
-  }
+  if bottom > scene.screen.height { rows_off_screen_are_unlit(scene, pose, right, bottom - 1) }
 }

@@ -57,9 +57,6 @@ proof fn nothing_is_gained(progress: Progress<Tally>) {
   require tally.screen.has_block(progress.block), progress.block.number < tally.tiles.size
 
   claim tally.shows(progress)
-
-  prove every cell in 0..grid_size { gain(progress, cell) == 0 }
-  prove total_gain(progress) == 0
 }
 
 proof fn gain_is_limited(progress: Progress<Tally>) {
@@ -76,10 +73,6 @@ proof fn gain_is_added(progress: Progress<Tally>, cell: Cell) {
   claim total_gain(next) == total_gain(progress) + gain(next, cell)
   claim has_bit(next.done, cell) and gain(progress, cell) == 0
   claim every other in 0..grid_size { other == cell or gain(next, other) == gain(progress, other) }
-
-  prove every other in 0..grid_size {
-    has_bit(next.done, other) == (other == cell or has_bit(progress.done, other))
-  }
 
   sum_differs_at(
     range_list(0, grid_size),

@@ -93,36 +93,6 @@ spec fn is_stored(
   }
 }
 
-proof fn row_is_stored(
-  after: [u32],
-  before: [u32],
-  first: [u32],
-  tile: Pixels,
-  left: Position,
-  top: Position,
-  width: Side,
-  across: Int,
-  row: Int,
-) {
-  spec start = (top + row) * width + left
-
-  require 0 < across <= grid_side, left + across <= width, 0 <= row < grid_side
-  require after.size == before.size, start + across <= after.size
-  require is_stored(before, first, tile, left, top, width, across, row)
-  require every at in 0..after.size {
-    after[at]
-      == if start <= at < start + across { tile[row * grid_side + at - start] } else { before[at] }
-  }
-
-  claim is_stored(after, first, tile, left, top, width, across, row + 1)
-
-  prove every y in 0..4096 {
-    every x in 0..width {
-      (start <= y * width + x < start + across) == (y == top + row and left <= x < left + across)
-    }
-  }
-}
-
 // One more tile that's done changes just that tile's pixels.
 proof fn one_more_is_overlaid<C>(
   under: u32,
@@ -335,18 +305,4 @@ proof fn row_is_packed(after: Backdrop, before: Backdrop, band: Band, scene: Sce
   require after.extends(before, band.pixels[..band.height * width])
 
   claim has_rows(after, scene, top + band.height)
-
-  prove before.size() == top * width
-  prove every y in 0..top + band.height {
-    every x in 0..width {
-      after.pixel(y * width + x) == picture.color(scene, Pose.without_hands(), x, y)
-    }
-  } by {
-    if y < top {
-      prove y * width + x < before.size()
-    } else {
-      prove 0 <= (y - top) * width + x < band.height * width
-      prove after.pixel(y * width + x) == band.color(x, y - top)
-    }
-  }
 }

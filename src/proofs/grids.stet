@@ -6,10 +6,7 @@ proof fn ones_of_low_bits(cells: u64, low: u64, end: Int, size: Int) {
   require low == cells & ((u64(1) << end) - 1)
   claim count_ones(low, size) == count_ones(cells, min(end, size))
 
-  if size > 0 {
-    ones_of_low_bits(cells, low, end, size - 1)
-    prove has_bit(low, size - 1) == (size <= end and has_bit(cells, size - 1)) by bits
-  }
+  if size > 0 { ones_of_low_bits(cells, low, end, size - 1) }
 }
 
 // Each cell of a set has its own rank, which is less than the set's size.
@@ -28,18 +25,7 @@ pub proof fn ranks_are_distinct(cells: u64) {
     every a in 0..b {
       if has_bit(cells, a) { count_ones(cells, a) < count_ones(cells, b) }
     }
-  } by {
-    rank_grows(cells, b)
   }
-}
-
-proof fn rank_grows(cells: u64, end: Int) {
-  require 0 <= end <= grid_size
-  claim every a in 0..end {
-    if has_bit(cells, a) { count_ones(cells, a) < count_ones(cells, end) }
-  }
-
-  if end > 0 { rank_grows(cells, end - 1) }
 }
 
 pub proof fn ones_are_counted(cells: u64, end: Int) {
@@ -72,6 +58,4 @@ pub proof fn pixel_is_in_one_block(screen: Screen, block: Block, x: Int, y: Int)
       and cell_at(x, y) == cell_at(across, down)
       and has_bit(block.on_screen, tile_at(x, y))
   }
-
-  block_is_placed(screen, block, x / block_side, y / block_side)
 }

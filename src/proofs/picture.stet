@@ -110,7 +110,6 @@ pub proof fn mask_is_counted(
     at => has_bit(pixels, at),
     at => is_lit_in_tile(screen, block, cell, tile, at),
   )
-  unfold lit_in_tile(screen, block, cell, tile)
 }
 
 pub proof fn black_ground_is_unlit(scene: Scene, plan: Plan, cell: Cell) {
@@ -119,6 +118,4 @@ pub proof fn black_ground_is_unlit(scene: Scene, plan: Plan, cell: Cell) {
 
   prove identical(scene.ground(plan, cell), Tile<F32>.black())
   prove every at in 0..grid_size { Tile<F32>.black().pixels()[at] == 0 }
-
-  unfold lit_in_tile(scene.screen, plan.block, cell, scene.ground(plan, cell))
 }
