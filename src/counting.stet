@@ -145,12 +145,7 @@ simd fn Tally.count_block(edit self, scene: Scene, plan: Plan, pose: Pose, edit 
   claim never panics
   claim @has_counted(scene, pose, plan.block.number + 1) and not @is_trial
 
-  spec start = Progress {
-    before: self,
-    block: plan.block,
-    tiles: picture.tiles_of(scene, plan, pose),
-  }
-
+  spec start = painting.start_of(self, scene, plan, pose)
   proof nothing_is_gained(start)
   bare = brush.paint(scene, plan, pose, plan.block.on_screen, edit self)
   spec var done = plan.block.on_screen & ~bare
@@ -201,12 +196,7 @@ simd fn Tally.add_hands(edit self, scene: Scene, fewer: Pose, pose: Pose, edit b
   for number, plan in scene.plans {
     invariant @is_trial == old @is_trial and @has_recounted(scene, fewer, pose, number)
 
-    spec start = Progress {
-      before: self,
-      block: plan.block,
-      tiles: picture.tiles_of(scene, plan, pose),
-    }
-
+    spec start = painting.start_of(self, scene, plan, pose)
     proof nothing_is_gained(start)
     tiles = pose.reached_beyond(fewer, plan.block) & plan.block.on_screen
     _bare = if tiles != 0 { brush.paint(scene, plan, pose, tiles, edit self) } else { 0 }

@@ -61,12 +61,7 @@ inline fn Drawing.paint_block(edit self, scene: Scene, plan: Plan, pose: Pose, e
   claim never panics
   claim @has_blocks(scene, pose, plan.block.number + 1)
 
-  spec start = Progress {
-    before: self,
-    block: plan.block,
-    tiles: picture.tiles_of(scene, plan, pose),
-  }
-
+  spec start = painting.start_of(self, scene, plan, pose)
   reached = pose.reached(plan.block) & plan.block.on_screen
   bare = if reached != 0 { brush.paint(scene, plan, pose, reached, edit self) } else { 0 }
   spec done = reached & ~bare
@@ -201,12 +196,7 @@ inline fn Band.paint_row(edit self, scene: Scene, row: Int, no_hands: Pose, edit
 
     plan = scene.plans[row * across + column]
     proof grids.block_is_placed(scene.screen, plan.block, column, row)
-    spec start = Progress {
-      before: self,
-      block: plan.block,
-      tiles: picture.tiles_of(scene, plan, no_hands),
-    }
-
+    spec start = painting.start_of(self, scene, plan, no_hands)
     @paint_block(scene, plan, no_hands, edit brush)
     proof picture.other_tiles_are_the_same(scene, plan, no_hands, Pose.without_hands(), 0)
     proof block_is_in_band(self, start.with_tiles(plan.block.on_screen), scene, plan, column, row)
@@ -214,11 +204,7 @@ inline fn Band.paint_row(edit self, scene: Scene, row: Int, no_hands: Pose, edit
 }
 
 inline fn Band.paint_block(edit self, scene: Scene, plan: Plan, pose: Pose, edit brush: Brush) {
-  spec start = Progress {
-    before: old self,
-    block: plan.block,
-    tiles: picture.tiles_of(scene, plan, pose),
-  }
+  spec start = painting.start_of(old self, scene, plan, pose)
 
   proved require scene.is_valid() and scene.can_paint(plan) and pose.fits(scene) and @shows(start)
   claim never panics

@@ -31,6 +31,10 @@ pub trait Canvas {
 // How far a canvas has got with a block. Only proofs keep this.
 pub spec data Progress<C> { before: C, block: Block, tiles: List<Tile<F32>>, done: u64 = 0 }
 
+pub spec fn start_of<C>(canvas: C, scene: Scene, plan: Plan, pose: Pose) -> Progress<C> {
+  Progress { before: canvas, block: plan.block, tiles: picture.tiles_of(scene, plan, pose) }
+}
+
 pub spec fn Progress.is_waiting_for(self, block: Block, cell: Cell, tile: Tile<F32>) -> Bool {
   identical(@block, block)
     and has_bit(block.on_screen, cell)
@@ -64,11 +68,7 @@ pub inline fn Brush.paint<C: Canvas>(
   tiles: u64,
   edit canvas: C,
 ) -> u64 {
-  spec start = Progress {
-    before: old canvas,
-    block: plan.block,
-    tiles: picture.tiles_of(scene, plan, pose),
-  }
+  spec start = start_of(old canvas, scene, plan, pose)
 
   proved require scene.is_valid() and scene.can_paint(plan) and pose.fits(scene)
   proved require tiles & ~plan.block.on_screen == 0 and canvas.shows(start)
@@ -122,7 +122,7 @@ simd fn Scratch.paint<T: Float + Ordered, C: Canvas>(
     invariant has_reached(at, plan, pose, tiles, begun, done, repainted)
     invariant are_kept(@unfinished, at, layers, palette, plan, pose, begun & ~done, repainted)
 
-    wet = pose.wets(coat, plan.block) & tiles
+    wet = pose.tiles_for(coat, plan.block) & tiles
     stage = Stage { wet, begun, above: @above[at], repainted }
     proof takes_a_step(at, plan, pose, tiles, done, stage)
     if wet == 0 { continue }
@@ -174,7 +174,7 @@ inline fn look_ahead(plan: Plan, pose: Pose, tiles: u64, edit above: List<u64>) 
       is_above(above[done], done, plan, pose, tiles, repainted)
     }
 
-    wet = pose.wets(coat, plan.block) & tiles
+    wet = pose.tiles_for(coat, plan.block) & tiles
     above[at] = later
     repainted |= wet & later
     later |= wet

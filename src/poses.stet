@@ -10,12 +10,10 @@ pub type Pose {
   tiles: List<u64>,  // For each block in turn, the tiles that each hand reaches.
 }
 
-// Says that a pose has room for this many hands and blocks.
-pub spec fn Pose.holds(self, hands: Int, blocks: Int) -> Bool {
-  @places.size == hands and @tiles.size == blocks * hands
+// Says that a pose has room for each of a scene's hands, in each of its blocks.
+pub spec fn Pose.fits(self, scene: Scene) -> Bool {
+  @places.size == scene.hands.size and @tiles.size == scene.plans.size * scene.hands.size
 }
-
-pub spec fn Pose.fits(self, scene: Scene) -> Bool { @holds(scene.hands.size, scene.plans.size) }
 
 pub spec fn Pose.has_block(self, block: Block) -> Bool {
   (block.number + 1) * @places.size <= @tiles.size
@@ -142,7 +140,7 @@ pub spec fn Pose.wet(self, coat: Coat, number: Int) -> u64 {
   if coat.pieces is :hand(hand) { coat.tiles & @reach(hand, number) } else { coat.tiles }
 }
 
-pub inline fn Pose.wets(self, coat: Coat, block: Block) -> u64 {
+pub inline fn Pose.tiles_for(self, coat: Coat, block: Block) -> u64 {
   proved require @has_block(block), if coat.pieces is :hand(hand) { hand < @places.size }
   claim never panics
   claim result == @wet(coat, block.number)
