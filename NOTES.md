@@ -37,3 +37,5 @@ None.
 - A shape that's only a glow leaves a hairline outline when the glow is removed.
 - A hand or a tick gets the gray edge if its colors are dark, or if the one that isn't is only a
   sliver: less than a pixel of its thickness, and less than half of it.
+- A hand or a tick that got the gray edge is listed as brightened, even if it's then hollowed out or
+  thinned to a fill that's brighter than the gray.

@@ -66,24 +66,26 @@ These times are for the demo's faces, at 454 by 454 pixels, on an EPYC server wi
 | Make a `Dial` and draw its first frame | 0.15 ms |
 | Draw a frame | 20 to 25 µs |
 | Draw an always-on frame | 11 to 14 µs |
-| Make an `AlwaysOn` | 3 to 4 ms |
+| Make an `AlwaysOn` | 3.5 to 4.5 ms |
 | Draw a frame with the plain renderer, `plain_frame` | 150 to 550 ms |
 
 [bench/load.stet](bench/load.stet) previews a catalog of 24 faces for a minute each, derives four always-on versions of each and plays one through a day. That takes about 1.8 s and 2.5 MB, and nearly twice as long with only AVX2. [bench/unusual.stet](bench/unusual.stet) times tiny, huge and crowded faces. On the largest screen, 4096 by 4096, making an `AlwaysOn` for its simple face takes about 0.2 s.
 
 ## What's proved
-These hold for every face and budget, in each call that returns.
-- An `AlwaysOn`'s `peak_lit_pixels` is within its budget. That no frame lights more than that number is only tested.
-- Each hour and minute hand is in the always-on face, with its pivot, length and tail unchanged, and the frames are drawn from that face at the hour and minute that you ask for. That the hands can be seen, and point the right way, is only tested.
-- Unless the face fits with no pressure, each hand and tick has a fill or an outline whose dimmed color reaches the limit above, once that's scaled down to your `brightness`. That this color is more than a sliver is only tested.
-- A refusal's `needed` is more than the budget that was refused. That it's the right number is only tested.
-- A shape is never given a later step of the table than a less important one, except that hour and minute hands stop at thin and second hands always go. What each step does to a shape is only tested.
+These hold for every face, budget and brightness.
+- No frame that `AlwaysOn.frame` returns, at any time of day, lights more pixels than the budget. `peak_lit_pixels` is exactly the most that one lights.
+- A budget is refused only if it's less than `needed`, and `needed` is exactly what the frames of the bare, thinned hour and minute hands light in their busiest minute.
+- Each hour and minute hand is in the always-on face, with its pivot, length and tail unchanged. Each end is still a pixel wide, or as wide as you made it. The frames are drawn from that face, at the hour and minute that you ask for. That the hands can be seen in them, and point the right way, is only tested.
+- Unless the face is left as it is with no pressure, each hand and tick has a fill or an outline whose dimmed color reaches the limit above, once that's scaled down to your `brightness`. That color makes up a pixel of its thickness, or half of it, and the shape is still a pixel thick, or as thick as you made it.
+- The face that's returned follows the table above, with one pressure for all of its shapes. Each has taken the steps that the pressure has reached, and keeps its glow, its fill and its form until their turn. So no ring, arc or tick is dropped while one that's no more important is left. That the pressure is the lowest that fits is only tested, and so are the exact colors, outlines and lines that are left.
+- Drawing a frame, with a `Dial`, an `AlwaysOn` or `plain_frame`, never panics. Nor does making a `Dial` or an `AlwaysOn`, apart from one check at run time, that it keeps no more than 2³² tiles. Those would fill terabytes. Running out of memory isn't covered, and a number that's out of range still panics where you build the shape.
+
+The first two rest on [src/picture.stet](src/picture.stet), which says what each tile of a picture is. Drawing and counting are each proved to give that picture, so they agree. That doesn't prove that the picture looks right. The words that the claims about shapes use are in [src/promises.stet](src/promises.stet).
 
 ## What's only tested
-- No always-on frame, at any time of day, lights more pixels than the budget, and `peak_lit_pixels` is exactly the most that one lights. The tests count the real frames of a whole day.
-- A budget is refused only if the face with nothing left but its hour and minute hands exceeds it, and `needed` is exactly what that face lights in its busiest minute.
-- Every pixel, always-on face and count is exactly that of the untuned code in [tests/reference](tests/reference), on the catalog and on random faces.
-- Each pixel's red, green and blue are within one level of the plain renderer's. The tests use random faces, degenerate shapes, deep piles of shapes and the largest screen. The plain renderer is itself tested against areas and pixels that were worked out by hand.
-- The pressure is the lowest that fits, and the list of what was simplified matches what changed.
+- Each pixel's red, green and blue are within one level of the plain renderer's. The tests use random faces, degenerate shapes, deep piles of shapes, the largest screen, and the largest shapes that are still painted in 32-bit floats. The plain renderer is itself tested against areas and pixels that were worked out by hand.
+- Every pixel, always-on face, list and count is exactly that of the untuned code in [tests/reference](tests/reference), on the catalog and on random faces.
+- The pressure is the lowest that fits. The tests try every pressure with their own simplifier, which was written from the rules here and in NOTES.md, and count every minute's real frame.
+- The list of what was simplified matches what changed, including the gray edge. It's only proved to be the list for the same pressure as the face.
+- Both hands show against the rest of a whole face, and point at the time, at each budget down to the least.
 - Dark hands and ticks are brightened just when black ones are, and the others just when white ones are.
-- Drawing doesn't panic. Some indexes and ranges are checked at run time.
