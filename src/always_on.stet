@@ -120,7 +120,18 @@ fn busiest(dial: Dial, limit: Int) -> Peak {
     if lit_at(dial, minute) returns lit { lit <= result.lit }
   }
 
-  counting.peak(dial.scene, limit)
+  peak = counting.peak(dial.scene, limit)
+
+  // Each frame is the picture that was counted.
+  proof if peak.lit <= limit {
+    prove every minute in 0..minutes_per_turn {
+      if lit_at(dial, minute) returns lit { lit <= peak.lit }
+    } by {
+      prove picture.lit(dial.scene, Pose.at(dial.scene, counting.time_of(minute))) <= peak.lit
+    }
+  }
+
+  peak
 }
 
 inline fn finished(
