@@ -1,0 +1,58 @@
+// Hands at their real size that are easy to read awake, but show only by a glow or a dark edge.
+import dials { AlwaysOn, Color, Dial, Face, Form, Hand, Outline, Ring, Shape, Time }
+
+const white = Color.hex(0xffffff)
+const black = Color.hex(0x000000)
+const three_o_clock = Time { hour: 3, minute: 0 }
+const minute_length = 180
+
+fn dial(rgb: u32, importance: Int) -> Shape {
+  form: Form = :ring(Ring { radius: 0.0, width: 420.0 })
+  Shape { name: "dial", importance, form, fill: Color.hex(rgb) }
+}
+
+// The hands have no paint yet.
+fn hands(width: F64, tip_width: F64, tail: F64 = 0.0) -> List<Shape> {
+  hour = Hand { unit: :hour, length: 115.0, width, tip_width, tail }
+  minute = Hand { ..hour, unit: :minute, length: F64(minute_length) }
+  [hour, minute].map(hand => Shape { name: hand.unit.name, importance: 9, form: :hand(hand) })
+}
+
+fn edged_in_black(hand: Shape) -> Shape {
+  Shape { ..hand, fill: white, outline: Outline { color: black, width: 2.0 } }
+}
+
+fn watch(take shapes: List<Shape>) -> Face { Face { width: 454, height: 454, shapes } }
+
+fn listed(always_on: AlwaysOn) -> Text { always_on.simplified.map(each => "{each}").join(", ") }
+
+// How many of the rows from its pivot to its tip the minute hand can be seen in.
+fn seen_length(always_on: AlwaysOn) -> Int {
+  shapes = always_on.face.shapes.filter(shape => not shape.tells_time())
+  (frame, rest) = (always_on.frame(three_o_clock), Dial(watch(shapes)).frame(three_o_clock))
+  var seen = 0
+  for row in 227 - minute_length..227 {
+    var most = 0
+    for column in 217..237 {
+      (shown, behind) = (frame.color_at(column, row), rest.color_at(column, row))
+      most = max(most, (Int(shown.green) - Int(behind.green)).abs())
+    }
+
+    if most >= 24 { seen += 1 }
+  }
+
+  seen
+}
+
+test "a hand whose dark outline closes over its tip gets the gray edge" {
+  tapered = each(hands(5.0, 1.0, tail: 45.0), hands(6.0, 2.0, tail: 20.0))
+  always_on = AlwaysOn(watch([dial(0xf2efe6, 1)] + tapered.map(edged_in_black)), 2_500)
+  expect seen_length(always_on) == minute_length
+  expect listed(always_on) == "dial: dropped, hour: brightened, minute: brightened"
+}
+
+test "a hand whose pale fill reaches its tip keeps its dark outline" {
+  always_on = AlwaysOn(watch([dial(0xf2efe6, 1)] + hands(8.0, 5.0).map(edged_in_black)), 2_500)
+  expect seen_length(always_on) == minute_length
+  expect listed(always_on) == "dial: dropped"
+}
