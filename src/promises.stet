@@ -51,10 +51,21 @@ pub spec fn keeps_its_size(shape: Shape, kept: Shape) -> Bool {
 }
 
 // Says that the bright one of a shape's fill and outline is a pixel of its thickness, or half of
-// it.
+// it. A hand is read by its tip, so there it has to be as much of the tip's width.
 pub spec fn has_bright_part(shape: Shape, is_fill_bright: Bool, is_outline_bright: Bool) -> Bool {
-  whole = thickness(shape.form)
   edges = 2.0 * (shape.outline?.width else 0.0)
+  is_bright_across(thickness(shape.form), edges, is_fill_bright, is_outline_bright)
+    and if shape.form is :hand(hand) {
+      is_bright_across(hand.tip_width, edges, is_fill_bright, is_outline_bright)
+    }
+}
+
+spec fn is_bright_across(
+  whole: F64,
+  edges: F64,
+  is_fill_bright: Bool,
+  is_outline_bright: Bool,
+) -> Bool {
   enough = min(1.0, whole / 2.0)
   (is_outline_bright and edges >= enough) or (is_fill_bright and whole - edges >= enough)
 }

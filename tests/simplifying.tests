@@ -147,6 +147,25 @@ test "under any pressure, a hand or a tick is drawn in a color that isn't dark" 
   }
 }
 
+test "a tapered hand is drawn in a color that isn't dark, all the way to its tip" (seed: u64) {
+  var rng = random.new(seed)
+  for _ in 0..20 {
+    (width, tip_width) = (1.0 + 8.0 * rng.float(), 1.0 + 8.0 * rng.float().powi(2))
+    form: dials.Form = :hand(dials.Hand { unit: :minute, length: 18.0, width, tip_width })
+    shape = random_faces.shape(edit rng, "hand", form, 0.0)
+    face = Face { width: 41, height: 41, shapes: [shape] }
+    var stark =
+      in_black_and_white(simplify.simplified(face, 1 + rng.below(4 * shape.importance), 100))
+    stark.shapes[0].glow = none
+
+    // Row 2 crosses the tip.
+    frame = Dial(stark).frame(Time { hour: 0, minute: 0 })
+    var light = 0.0
+    for column in 0..41 { light += F64(frame.color_at(column, 2).green) }
+    expect light >= 255.0 * min(1.0, tip_width / 2.0) - 2.0
+  }
+}
+
 fn fits_all_day(face: Face, budget: Int) -> Bool {
   dial = Dial(face)
   for minute in 0..24 * 60 {
