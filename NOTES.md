@@ -36,6 +36,7 @@ None.
   takes the other. A gray edge counts as its outline.
 - A shape that's only a glow leaves a hairline outline when the glow is removed.
 - A hand or a tick gets the gray edge if its colors are dark, or if the one that isn't is only a
-  sliver: less than a pixel of its thickness, and less than half of it.
+  sliver: less than a pixel of its thickness, and less than half of it. A hand that isn't hollowed
+  out or thinned is measured at its tip too, so a pointed one with a dark outline gets the edge.
 - A hand or a tick that got the gray edge is listed as brightened, even if it's then hollowed out or
   thinned to a fill that's brighter than the gray.

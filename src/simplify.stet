@@ -121,9 +121,12 @@ fn reduce(shape: Shape, pressure: Pressure) -> Reduced? {
 
   var reduced = Reduced { shape }
   if level is not :full { reduced.remove_glow() }
-  if pressure > 0 { reduced.brighten() }
+  if pressure > 0 and is_hand_or_ticks(shape) { reduced.brighten(reduced.shape.form.thickness()) }
   if level is :hollow { reduced.hollow_out() }
   if level is :thin { reduced.thin() }
+
+  // A dark outline that's still there can close over a hand's tip, and leave only its tail to see.
+  if pressure > 0 and reduced.shape.form is :hand(hand) { reduced.brighten(hand.tip_width) }
   reduced
 }
 
@@ -139,8 +142,9 @@ fn Reduced.remove_glow(edit self) {
 }
 
 // Dark hands and ticks show only against a pale dial, which may be gone, so they get a gray edge.
-fn Reduced.brighten(edit self) {
-  if not is_hand_or_ticks(@shape) or shows_on_black(@shape) { return }
+// The shape is judged where it has this thickness.
+fn Reduced.brighten(edit self, thickness: F64) {
+  if shows_on_black(@shape, thickness) { return }
 
   @shape.outline = Outline { color: gray, width: hollow_width }
   @changes.push(:brightened)
@@ -195,9 +199,8 @@ fn main_color(shape: Shape) -> Color? {
 
 fn is_hand_or_ticks(shape: Shape) -> Bool { shape.form is :hand(_) | :ticks(_) }
 
-// Says whether a bright color makes up a pixel of the shape's thickness, or half of it.
-fn shows_on_black(shape: Shape) -> Bool {
-  thickness = shape.form.thickness()
+// Says whether a bright color makes up a pixel of the shape where it's this thick, or half of it.
+fn shows_on_black(shape: Shape, thickness: F64) -> Bool {
   enough = min(hairline, thickness / 2.0)
   outlined = 2.0 * (shape.outline?.width else 0.0)
   (is_bright(shape.outline?.color) and outlined >= enough)

@@ -41,7 +41,7 @@ fn take_steps(edit shape: Shape, pressure: Int) -> List<Change> {
     changes.push(:glow_removed)
   }
 
-  if pressure > 0 and needs_gray_edge(shape) {
+  if pressure > 0 and needs_gray_edge(shape, pressure) {
     shape.outline = Outline { color: Color.hex(0xa0a0a0), width: 1.5 }
     changes.push(:brightened)
   }
@@ -60,10 +60,17 @@ fn take_steps(edit shape: Shape, pressure: Int) -> List<Change> {
   changes
 }
 
-fn needs_gray_edge(shape: Shape) -> Bool {
+fn needs_gray_edge(shape: Shape, pressure: Int) -> Bool {
   if shape.form is :ring(_) | :arc(_) { return false }
 
   across = thickness(shape.form)
+  is_repainted = (pressure >= 3 * shape.importance and across > 1.0)
+    or (pressure >= 2 * shape.importance and across > 4.0)
+  is_sliver(shape, across)
+    or (not is_repainted and shape.form is :hand(hand) and is_sliver(shape, hand.tip_width))
+}
+
+fn is_sliver(shape: Shape, across: F64) -> Bool {
   parts = [(shape.fill, across - 2.0 * rim(shape)), (shape.outline?.color, 2.0 * rim(shape))]
   parts.all(((paint, width)) => {
     color = paint else return true
