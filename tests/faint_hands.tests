@@ -1,5 +1,5 @@
 // Hands at their real size that are easy to read awake, but show only by a glow or a dark edge.
-import dials { AlwaysOn, Color, Dial, Face, Form, Hand, Outline, Ring, Shape, Time }
+import dials { AlwaysOn, Color, Dial, Face, Form, Glow, Hand, Outline, Ring, Shape, Time }
 
 const white = Color.hex(0xffffff)
 const black = Color.hex(0x000000)
@@ -55,4 +55,24 @@ test "a hand whose pale fill reaches its tip keeps its dark outline" {
   always_on = AlwaysOn(watch([dial(0xf2efe6, 1)] + hands(8.0, 5.0).map(edged_in_black)), 2_500)
   expect seen_length(always_on) == minute_length
   expect listed(always_on) == "dial: dropped"
+}
+
+fn glowing(hand: Shape, rgb: u32) -> Shape {
+  Shape { ..hand, glow: Glow { color: Color.hex(rgb), radius: 8.0 } }
+}
+
+test "a hand that's a glow along a line can still be seen without the glow" {
+  (width, fill): (F64, Color?) = each((0.0, none), (0.0, white), (0.05, none))
+  face = watch(hands(width, width).map(hand => Shape { ..glowing(hand, 0x2ee6ff), fill }))
+  expect seen_length(AlwaysOn(face, 3_000)) == minute_length
+}
+
+test "a budget with no room for such hands is refused" {
+  face = watch(hands(0.0, 0.0).map(hand => glowing(hand, 0x2ee6ff)))
+  expect AlwaysOn(face, 0) fails dials.ImpossibleBudget { .. }
+}
+
+test "a hand that's a dark glow along a line can be seen once the dial is gone" {
+  face = watch([dial(0xf2efe6, 1)] + hands(0.0, 0.0).map(hand => glowing(hand, 0x000080)))
+  expect seen_length(AlwaysOn(face, 12_000)) == minute_length
 }
