@@ -90,6 +90,7 @@ pub spec fn has_taken_its_steps(shape: Shape, kept: Shape, pressure: Int) -> Boo
   kept.name == shape.name
     and kept.importance == importance
     and identical(kept.glow?.radius, if pressure < importance { shape.glow?.radius } else { none })
+    and (if must_do_without_glow(shape, pressure) { has_a_body(kept) })
     and if pressure < 2 * importance {
       identical(kept.form, shape.form) and not is_unfilled
     } else if pressure < 3 * importance {
@@ -98,6 +99,18 @@ pub spec fn has_taken_its_steps(shape: Shape, kept: Shape, pressure: Int) -> Boo
     } else {
       not is_painted or thickness(kept.form) <= if is_disc(kept.form) { 2.0 } else { 1.0 }
     }
+}
+
+// Says that a shape has a glow that can't be relied on to show it. Either the glow is gone, or the
+// shape is a hand or a tick, whose glow may be dark.
+spec fn must_do_without_glow(shape: Shape, pressure: Int) -> Bool {
+  shape.glow is not none
+    and pressure >= if shape.form is :hand(_) | :ticks(_) { 1 } else { shape.importance }
+}
+
+// Says that a shape is at least a pixel thick, and that its fill or its outline paints some of it.
+spec fn has_a_body(shape: Shape) -> Bool {
+  thickness(shape.form) >= 1.0 and (shape.fill is not none or (shape.outline?.width else 0.0) > 0.0)
 }
 
 // Says that no shape has been dropped while one that's no more important is left, apart from hands.

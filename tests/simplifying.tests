@@ -166,6 +166,34 @@ test "a tapered hand is drawn in a color that isn't dark, all the way to its tip
   }
 }
 
+test "a white shape that loses its glow can still be seen, however thin it was" (seed: u64) {
+  white = Color.hex(0xffffff)
+  var rng = random.new(seed)
+  for _ in 0..20 {
+    size = [0.0, 0.01, rng.float(), 10.0][rng.below(4)]
+    width = [0.0, 0.01, rng.float(), 6.0][rng.below(4)]
+    forms: List<dials.Form> = [
+      :hand(dials.Hand { unit: :hour, length: size, width, tip_width: width * rng.float() }),
+      :ring(dials.Ring { radius: size, width }),
+      :arc(dials.Arc { radius: size, width, start: 0.0, sweep: 90.0 }),
+      :ticks(dials.Ticks { count: 4, inner: size * F64(rng.below(2)), outer: size, width }),
+    ]
+
+    glow = dials.Glow { color: white, radius: 4.0 }
+    var shape = Shape { name: "shape", importance: 1, form: forms[rng.below(4)], glow }
+    if rng.chance(0.3) { shape.fill = white }
+    if rng.chance(0.3) {
+      shape.outline = dials.Outline { color: white, width: F64(rng.below(2)) }
+    }
+
+    // A dot that's a pixel across and falls between four pixels gives each a quarter or so.
+    face = Face { width: 41, height: 41, shapes: [shape] }
+    frame =
+      Dial(simplify.simplified(face, 1 + rng.below(3), 100)).frame(Time { hour: 0, minute: 0 })
+    expect frame.pixels.any(pixel => (pixel & 0xff) >= 64)
+  }
+}
+
 fn fits_all_day(face: Face, budget: Int) -> Bool {
   dial = Dial(face)
   for minute in 0..24 * 60 {
