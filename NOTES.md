@@ -23,9 +23,9 @@ None.
 - The dial has twelve hours, and hands sweep: the hour hand moves on with each minute, and awake,
   every hand moves with each millisecond.
 - Colors are blended as their 0 to 255 levels, with no gamma correction.
-- A shape that's thinner than a pixel is drawn fainter, and one with no width isn't drawn.
+- A shape that's thinner than a pixel is drawn fainter, and one with no width shows only its glow.
 - Shapes keep their painting order when always on. A hand that the design hides under another
-  shape, puts off the screen or gives no width may not be seen.
+  shape, puts off the screen, or gives neither width nor glow may not be seen.
 - A negative budget is impossible.
 - A budget below `needed` can be met, if a black shape hides part of the hands or they're black.
 - Dimming rounds up, so it never turns a color black.
@@ -34,7 +34,10 @@ None.
 - A hollowed or thinned shape takes whichever of its fill and outline colors has the highest red,
   green or blue, and its outline's in a tie. But if just one of a hand's or a tick's is dark, it
   takes the other. A gray edge counts as its outline.
-- A shape that's only a glow leaves a hairline outline when the glow is removed.
+- A shape that's only a glow leaves a hairline outline when the glow is removed. An outline with
+  no width doesn't count as more.
+- A tick that's widened and is shorter than a pixel grows to that length too, from one whole
+  radius to the next.
 - A hand or a tick gets the gray edge if its colors are dark, or if the one that isn't is only a
   sliver: less than a pixel of its thickness, and less than half of it. A hand that isn't hollowed
   out or thinned is measured at its tip too, so a pointed one with a dark outline gets the edge.

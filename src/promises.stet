@@ -1,6 +1,6 @@
 // What's promised of a simplified face, for the claims to use. The numbers here are README.md's,
 // and none of it calls the simplifier, so that one slip can't change both.
-import ./design { Color, Face, Form, Shape }
+import ./design { Color, Face, Form, Shape, Ticks }
 
 // Says that each hour and minute hand of a face is still there, on a screen of the same size.
 pub spec fn keeps_hands(face: Face, plainer: Face) -> Bool {
@@ -38,12 +38,19 @@ pub spec fn is_legible(face: Face, dim: Face, brightness: Int) -> Bool {
 }
 
 // Says that a shape is where it was, and that a hand or a tick is a pixel thick, or as thick as it
-// was.
+// was. Only ticks that glow and are shorter than a pixel may change their length.
 pub spec fn keeps_its_size(shape: Shape, kept: Shape) -> Bool {
   kept.name == shape.name and identical(kept.center, shape.center) and match shape.form {
     :hand(_) => is_same_hand(shape, kept)
     :ticks(before) => kept.form is :ticks(after)
-      and identical(after, design.Ticks { ..before, width: after.width })
+      and if shape.glow is not none and before.outer - before.inner < 1.0 {
+        after.count == before.count
+          and after.omit_every == before.omit_every
+          and after.inner <= before.inner <= after.outer
+          and after.outer - after.inner <= 1.0
+      } else {
+        identical(after, Ticks { ..before, width: after.width })
+      }
       and after.width >= min(before.width, 1.0)
     :ring(_) => kept.form is :ring(_)
     :arc(_) => kept.form is :arc(_)
@@ -87,18 +94,23 @@ pub spec fn has_taken_its_steps(shape: Shape, kept: Shape, pressure: Int) -> Boo
   is_painted = shape.fill is not none or shape.outline is not none or shape.glow is not none
   is_hollow = kept.fill is none and (kept.outline?.width else 0.0) <= 1.5
   is_unfilled = shape.fill is not none and kept.fill is none
+  is_too_thin = must_do_without_glow(shape, pressure) and thickness(shape.form) < 1.0
+  keeps_form = if is_too_thin { is_hairline(kept.form) } else { identical(kept.form, shape.form) }
   kept.name == shape.name
     and kept.importance == importance
     and identical(kept.glow?.radius, if pressure < importance { shape.glow?.radius } else { none })
     and (if must_do_without_glow(shape, pressure) { has_a_body(kept) })
     and if pressure < 2 * importance {
-      identical(kept.form, shape.form) and not is_unfilled
+      keeps_form and not is_unfilled
     } else if pressure < 3 * importance {
-      identical(kept.form, shape.form)
-        and if thickness(shape.form) > 4.0 { is_hollow } else { not is_unfilled }
+      keeps_form and if thickness(shape.form) > 4.0 { is_hollow } else { not is_unfilled }
     } else {
-      not is_painted or thickness(kept.form) <= if is_disc(kept.form) { 2.0 } else { 1.0 }
+      not is_painted or is_hairline(kept.form)
     }
+}
+
+pub spec fn is_hairline(form: Form) -> Bool {
+  thickness(form) <= if is_disc(form) { 2.0 } else { 1.0 }
 }
 
 // Says that a shape has a glow that can't be relied on to show it. Either the glow is gone, or the

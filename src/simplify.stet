@@ -28,6 +28,7 @@ pub table Change | words: Str {
   hollowed       | "hollowed out"
   thinned        | "thinned"
   dropped        | "dropped"
+  widened        | "widened"
 }
 
 Simplification is Shown {
@@ -120,13 +121,15 @@ fn reduce(shape: Shape, pressure: Pressure) -> Reduced? {
   if level is :gone { return none }
 
   var reduced = Reduced { shape }
+  must_show = pressure > 0 and is_hand_or_ticks(shape)
   if level is not :full { reduced.remove_glow() }
-  if pressure > 0 and is_hand_or_ticks(shape) { reduced.brighten(reduced.shape.form.thickness()) }
+  if shape.glow is not none and (must_show or level is not :full) { reduced.widen() }
+  if must_show { reduced.brighten(reduced.shape.form.thickness()) }
   if level is :hollow { reduced.hollow_out() }
   if level is :thin { reduced.thin() }
 
   // A dark outline that's still there can close over a hand's tip, and leave only its tail to see.
-  if pressure > 0 and reduced.shape.form is :hand(hand) { reduced.brighten(hand.tip_width) }
+  if must_show and reduced.shape.form is :hand(hand) { reduced.brighten(hand.tip_width) }
   reduced
 }
 
@@ -134,11 +137,42 @@ fn Reduced.remove_glow(edit self) {
   glow = @shape.glow.take() else return
 
   // A shape that was nothing but a glow leaves a line where the glow was brightest.
-  if main_color(@shape) is none {
+  if @shape.fill is none and (@shape.outline?.width else 0.0) == 0.0 {
     @shape.outline = Outline { color: glow.color, width: hairline }
   }
 
   @changes.push(:glow_removed)
+}
+
+// A glow may be all that shows of a shape that's thinner than a pixel, and no outline can help
+// that, since it lies inside the form.
+fn Reduced.widen(edit self) {
+  if @shape.form.thickness() >= hairline { return }
+
+  @shape.form = widened_form(@shape.form)
+  @changes.push(:widened)
+}
+
+fn widened_form(form: Form) -> Form {
+  proved require form.thickness() < hairline
+  claim result.thickness() >= hairline and promises.is_hairline(result)
+
+  match form {
+    :hand(_) | :arc(_) => hairline_form(form)
+    :ring(ring) => :ring(Ring { ..ring, width: hairline })
+    :ticks(ticks) => :ticks(Ticks { ..lengthened(ticks), width: max(ticks.width, hairline) })
+  }
+}
+
+// Ticks that are shorter than a pixel fill the whole pixel of radius that they start in.
+fn lengthened(ticks: Ticks) -> Ticks {
+  claim identical(result, ticks) or result.outer - result.inner == hairline
+  claim result.outer - result.inner >= hairline and result.inner <= ticks.inner <= result.outer
+
+  if ticks.outer - ticks.inner >= hairline { return ticks }
+
+  inner = ticks.inner.to_int_clamped(0, 8191)
+  Ticks { ..ticks, inner: F64(inner), outer: F64(inner + 1) }
 }
 
 // Dark hands and ticks show only against a pale dial, which may be gone, so they get a gray edge.

@@ -87,6 +87,17 @@ test "a shape that's only a glow leaves a line" {
   expect looks(shape, 3).outline == Outline { color: glow.color, width: 1.0 }
 }
 
+test "a glowing shape that's thinner than a pixel is widened, a hand first" {
+  line = Shape { ..ring(each(0.0, 0.9)), glow }
+  expect changes(line, 2) == [] and changes(line, each(3, 11)) == [:glow_removed, :widened]
+  expect looks(line, 3) == ring(1.0)
+
+  form: Form = :hand(Hand { unit: :hour, length: 20.0, width: 0.5, tip_width: 0.0 })
+  expect changes(Shape { ..hand(:hour), form, glow }, 0) == []
+  expect changes(Shape { ..hand(:hour), form, glow }, 1) == [:widened]
+  expect changes(Shape { ..hand(:hour), form }, max_pressure) == []
+}
+
 test "a dark hand gets a gray edge under any pressure, and a dark ring doesn't" {
   dark = each(
     Shape { ..hand(:minute), fill: Color.hex(0x3f3f3f) },

@@ -44,7 +44,10 @@ test "the list has every change to a shape, and no others" (seed: u64) {
     expect not changes.has(:dropped)
     expect changes.is_empty() == (after == before)
     expect changes.has(:glow_removed) == (after.glow != before.glow)
-    expect changes.has(:thinned) == (after.form != before.form)
+    is_reshaped = after.form != before.form
+    is_thicker = after.form.thickness() > before.form.thickness()
+    expect changes.has(:widened) == is_thicker
+    expect changes.has(:thinned) == (is_reshaped and not is_thicker)
     expect if changes.has(:hollowed) { after.fill is none and after.outline is not none }
     expect if before.fill is not none and after.fill is none { changes.has(:hollowed) }
   }
@@ -72,7 +75,8 @@ test "a shape is listed as brightened just when it was given a gray edge" (seed:
         colors_of(before).has(color)
       }
     } else {
-      is_glow_line = before.fill is none and before.outline is none and after.glow != before.glow
+      is_only_glow = before.fill is none and (before.outline?.width else 0.0) == 0.0
+      is_glow_line = is_only_glow and after.glow != before.glow
       expect after.fill == before.fill
       expect is_brightened == (after.outline == gray_edge and before.outline != gray_edge)
       expect is_brightened or is_glow_line or after.outline == before.outline

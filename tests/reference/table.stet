@@ -1,6 +1,6 @@
 // What a pressure does to a face, written from README.md and NOTES.md. It shares only types with
 // src/simplify.stet, so that one slip can't change both.
-import dials { Change, Color, Face, Form, Outline, Ring, Shape, Simplification }
+import dials { Change, Color, Face, Form, Outline, Ring, Shape, Simplification, Ticks }
 
 // Four times the highest importance.
 pub const last_pressure = 400
@@ -32,13 +32,20 @@ fn is_dropped(shape: Shape, pressure: Int) -> Bool {
 
 fn take_steps(edit shape: Shape, pressure: Int) -> List<Change> {
   var changes = List<Change>()
+  widens_at = if shape.form is :hand(_) | :ticks(_) { 1 } else { shape.importance }
+  is_widened = pressure >= widens_at and shape.glow is not none and thickness(shape.form) < 1.0
   if pressure >= shape.importance and shape.glow is some(glow) {
-    if shape.fill is none and shape.outline is none {
+    if shape.fill is none and rim(shape) == 0.0 {
       shape.outline = Outline { color: glow.color, width: 1.0 }
     }
 
     shape.glow = none
     changes.push(:glow_removed)
+  }
+
+  if is_widened {
+    widen(edit shape.form)
+    changes.push(:widened)
   }
 
   if pressure > 0 and needs_gray_edge(shape, pressure) {
@@ -58,6 +65,20 @@ fn take_steps(edit shape: Shape, pressure: Int) -> List<Change> {
   }
 
   changes
+}
+
+fn widen(edit form: Form) {
+  match edit form {
+    :hand(hand) => (hand.width, hand.tip_width) = (1.0, 1.0)
+    :ring(ring) => ring.width = 1.0
+    :arc(arc) => arc.width = 1.0
+    :ticks(ticks) => {
+      if ticks.width < 1.0 { ticks.width = 1.0 }
+      if ticks.outer - ticks.inner < 1.0 {
+        ticks = Ticks { ..ticks, inner: ticks.inner.floor(), outer: ticks.inner.floor() + 1.0 }
+      }
+    }
+  }
 }
 
 fn needs_gray_edge(shape: Shape, pressure: Int) -> Bool {
