@@ -76,3 +76,18 @@ test "a hand that's a dark glow along a line can be seen once the dial is gone" 
   face = watch([dial(0xf2efe6, 1)] + hands(0.0, 0.0).map(hand => glowing(hand, 0x000080)))
   expect seen_length(AlwaysOn(face, 12_000)) == minute_length
 }
+
+// Losing its glow is enough to bring this dial within the budget.
+fn lasting_dial(rgb: u32) -> Shape { glowing(dial(rgb, 20), 0x2ee6ff) }
+
+test "white hands aren't stripped of their black edge while they're on a white dial" {
+  face = watch([lasting_dial(0xffffff)] + hands(12.0, 8.0).map(edged_in_black))
+  expect seen_length(AlwaysOn(face, 145_000)) == minute_length
+}
+
+test "black hands aren't turned gray while they're on a gray dial" {
+  (width, importance) = each((3.0, 90), (12.0, 9))
+  painted = hands(width, width).map(hand => Shape { ..hand, importance, fill: black })
+  face = watch([lasting_dial(each(0xa0a0a0, 0xb0b0b8))] + painted)
+  expect seen_length(AlwaysOn(face, 145_000)) == minute_length
+}
