@@ -1,6 +1,8 @@
 // Reads the time from whole always-on faces. What a hand shows is the difference between a frame
 // and the same frame without that hand, so the dial's own pixels can't stand in for it.
-import dials { AlwaysOn, Color, Dial, Face, Form, Hand, Outline, Ring, Shape, Ticks, Time, Unit }
+import dials {
+  AlwaysOn, Color, Dial, Face, Form, Glow, Hand, Outline, Ring, Shape, Ticks, Time, Unit,
+}
 import random { Rng }
 
 const side = 49
@@ -42,14 +44,25 @@ fn watch(edit rng: Rng) -> Face {
   Face { width: side, height: side, shapes }
 }
 
-// The pixels that a hand changes, as how far each is along `degrees` and how far it is aside.
-fn shown_by(name: Str, always_on: AlwaysOn, time: Time, degrees: F64) -> List<(F64, F64)> {
+fn levels_apart(a: u32, b: u32) -> Int {
+  (ours, theirs) = (a.be_bytes(), b.be_bytes())
+  [1, 2, 3].map(at => (Int(ours[at]) - Int(theirs[at])).abs()).max() else panic("there are three")
+}
+
+// The pixels that a hand changes by `levels`, as how far each is along `degrees` and aside.
+fn shown_by(
+  name: Str,
+  always_on: AlwaysOn,
+  time: Time,
+  degrees: F64,
+  levels: Int = 1,
+) -> List<(F64, F64)> {
   shapes = always_on.face.shapes.filter(shape => shape.name != name)
   (frame, without) = (always_on.frame(time), Dial(Face { ..always_on.face, shapes }).frame(time))
   (sine, cosine) = (degrees.to_radians().sin(), degrees.to_radians().cos())
   var shown = List<(F64, F64)>()
   for at, pixel in frame.pixels {
-    if pixel == without.pixels[at] { continue }
+    if levels_apart(pixel, without.pixels[at]) < levels { continue }
 
     (x, y) = (F64(at % side - middle), F64(at / side - middle))
     shown.push((x * sine - y * cosine, (x * cosine + y * sine).abs()))
@@ -61,9 +74,13 @@ fn shown_by(name: Str, always_on: AlwaysOn, time: Time, degrees: F64) -> List<(F
 // Says that a hand shows all along its outer half, and nowhere that it doesn't point.
 fn points(shown: [(F64, F64)], length: Int) -> Bool {
   shown.all(((along, aside)) => -4.5 < along < F64(length) + 4.0 and aside < 4.5)
-    and every step in length / 2..length + 1 {
-      shown.any(((along, _)) => (along - F64(step)).abs() <= 1.0)
-    }
+    and spans_outer_half(shown, length)
+}
+
+fn spans_outer_half(shown: [(F64, F64)], length: Int) -> Bool {
+  every step in length / 2..length + 1 {
+    shown.any(((along, _)) => (along - F64(step)).abs() <= 1.0)
+  }
 }
 
 test "both hands show against the rest of the face, at each budget down to the least" (seed: u64) {
@@ -85,4 +102,52 @@ test "both hands show against the rest of the face, at each budget down to the l
   }
 
   expect budget < 100
+}
+
+// The hands may have the dial's own color, and the dial may well outlast their looks.
+fn watch_of_like_colors(edit rng: Rng) -> Face {
+  var face = watch(edit rng)
+  dial_color = pick(edit rng, [0xffffff, 0xa0a0a0, 0xa4a8a0, 0x606060, 0xff0000])
+  face.shapes[0] = Shape {
+    name: "dial",
+    importance: 1 + rng.below(20),
+    form: :ring(Ring { radius: 0.0, width: 42.0 }),
+    fill: dial_color,
+    glow: Glow { color: dial_color, radius: 4.0 },
+  }
+
+  for edit shape in face.shapes[2..] {
+    if rng.chance(0.3) { shape.fill = dial_color }
+    if rng.chance(0.2) {
+      shape.glow = Glow { color: pick(edit rng, hand_colors), radius: 2.0 }
+    }
+  }
+
+  face
+}
+
+test "a hand that stands out from its dial still does at each budget, in any colors" (seed: u64) {
+  set_time_limit(120s)
+  var rng = random.new(seed)
+  face = watch_of_like_colors(edit rng)
+  brightness = 20 + rng.below(81)
+  time = Time { hour: 9, minute: 5 + rng.below(21) }
+  hands = [("hour", 270.0 + 0.5 * F64(time.minute), 13), ("minute", 6.0 * F64(time.minute), 18)]
+  var always_on = AlwaysOn(face, side * side, brightness)
+  plain_to_see = hands.filter(
+    ((name, degrees, length)) => spans_outer_half(
+      shown_by(name, always_on, time, degrees, 24 * brightness / 100),
+      length,
+    )
+  )
+
+  loop {
+    always_on = AlwaysOn(face, always_on.peak_lit_pixels - 1, brightness) catch _ { break }
+    for (name, degrees, length) in plain_to_see {
+      shown = shown_by(name, always_on, time, degrees, 12 * brightness / 100)
+      expect spans_outer_half(shown, length)
+    }
+  }
+
+  expect always_on.peak_lit_pixels < 100
 }
