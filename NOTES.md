@@ -9,7 +9,8 @@ None.
 3. If my budget is impossible I'm told so, with a budget that would work. A budget that has room
    for the bare hands is never refused.
 4. No color of any pixel is more than one level from what the plain renderer draws.
-5. Lesser shapes give way first, and nothing is simplified further than the budget calls for.
+5. Lesser shapes give way first, and nothing is simplified further than the budget or rule 2 calls
+   for.
 6. The list of what was simplified is true: it has every change to a shape but its dimming, and no
    others.
 7. Once my face is under any pressure, no hour or minute hand is left in dark colors alone.
@@ -26,6 +27,9 @@ None.
 - A shape that's thinner than a pixel is drawn fainter, and one with no width shows only its glow.
 - Shapes keep their painting order when always on. A hand that the design hides under another
   shape, puts off the screen, or gives neither width nor glow may not be seen.
+- A pressure hides a hand if it makes a third of it faint at some time of day, or its tip for most
+  of the day. Faint is less contrast with the rest of the face than two grays 48 levels apart have
+  before dimming, and less than the hand had as designed.
 - A negative budget is impossible.
 - A budget below `needed` can be met, if a black shape hides part of the hands or they're black.
 - Dimming rounds up, so it never turns a color black.

@@ -54,6 +54,8 @@ Its colors are dimmed to 50%, or to the percentage that you pass as `brightness`
 
 Under any pressure above 0, dark hands and ticks get a gray edge, since the pale dial behind them may be gone, and hollowing or thinning never leaves one in a dark color. A shape that glows and is thinner than a pixel is widened to one when it loses its glow, or under any pressure if it's a hand or a tick. `simplified` lists all these changes, apart from the dimming, and `face` is the result. If even the thinned hands don't fit, the failure's `needed` is a budget that would work.
 
+A hand's new color can be the very color of a dial that's still there, as when a white hand loses its black outline on a white dial. So the package passes over a pressure that would hide a hand, and goes on until the dial gives way too. To keep such a dial, make it no more important than the hands, and don't put thin, dark hands on a mid-gray one.
+
 A color is *dark* if 3·red² + 6·green² + blue² is less than 92,160, in your own levels before dimming. So gray 5f5f5f and pure blue are dark, and gray 606060 and pure red aren't. One formula can't suit every screen, and this one is fixed. A color that's just above the limit may still be hard to see on yours, especially at a low `brightness`, so look at the face on the real display.
 
 ## Speed
@@ -77,7 +79,7 @@ These hold for every face, budget and brightness.
 - A budget is refused only if it's less than `needed`, and `needed` is exactly what the frames of the bare, thinned hour and minute hands light in their busiest minute.
 - Each hour and minute hand is in the always-on face, with its pivot, length and tail unchanged. Each end is still a pixel wide, or as wide as you made it. The frames are drawn from that face, at the hour and minute that you ask for. That the hands can be seen in them, and point the right way, is only tested.
 - Unless the face is left as it is with no pressure, each hand and tick has a fill or an outline whose dimmed color reaches the limit above, once that's scaled down to your `brightness`. That color makes up a pixel of its thickness, or half of it, both where it's thickest and at a hand's tip. The shape is still a pixel thick, or as thick as you made it.
-- The face that's returned follows the table above, with one pressure for all of its shapes. Each has taken the steps that the pressure has reached, and keeps its glow, its fill and its form until their turn, apart from being widened. So no ring, arc or tick is dropped while one that's no more important is left. A shape that loses its glow is left at least a pixel thick, and so is a glowing hand or tick under any pressure. That the pressure is the lowest that fits is only tested, and so are the exact colors, outlines and lines that are left.
+- The face that's returned follows the table above, with one pressure for all of its shapes. Each has taken the steps that the pressure has reached, and keeps its glow, its fill and its form until their turn, apart from being widened. So no ring, arc or tick is dropped while one that's no more important is left. A shape that loses its glow is left at least a pixel thick, and so is a glowing hand or tick under any pressure. That the pressure is the lowest that fits and hides no hand is only tested, and so are the exact colors, outlines and lines that are left.
 - Drawing a frame, with a `Dial`, an `AlwaysOn` or `plain_frame`, never panics. Nor does making a `Dial` or an `AlwaysOn`, apart from one check at run time, that it keeps no more than 2³² tiles. Those would fill terabytes. Running out of memory isn't covered, and a number that's out of range still panics where you build the shape.
 
 The first two rest on [src/picture.stet](src/picture.stet), which says what each tile of a picture is. Drawing and counting are each proved to give that picture, so they agree. That doesn't prove that the picture looks right. The words that the claims about shapes use are in [src/promises.stet](src/promises.stet).
@@ -85,7 +87,7 @@ The first two rest on [src/picture.stet](src/picture.stet), which says what each
 ## What's only tested
 - Each pixel's red, green and blue are within one level of the plain renderer's. The tests use random faces, degenerate shapes, deep piles of shapes, the largest screen, and the largest shapes that are still painted in 32-bit floats. The plain renderer is itself tested against areas and pixels that were worked out by hand.
 - Every pixel, always-on face, list and count is exactly that of the untuned code in [tests/reference](tests/reference), on the catalog and on random faces.
-- The pressure is the lowest that fits. The tests try every pressure with their own simplifier, which was written from the rules here and in NOTES.md, and count every minute's real frame.
+- The pressure is the lowest that fits and hides no hand. The tests try every pressure with their own simplifier, which was written from the rules here and in NOTES.md, and count every minute's real frame. They use the package's own judgment of what's hidden.
 - The list of what was simplified matches what changed, including the gray edge. It's only proved to be the list for the same pressure as the face.
-- Both hands show against the rest of a whole face, and point at the time, at each budget down to the least.
+- Both hands show against the rest of a whole face, and point at the time, at each budget down to the least. A hand that stands out from its dial still does, even if they share a color.
 - Dark hands and ticks are brightened just when black ones are, and the others just when white ones are.

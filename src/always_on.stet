@@ -1,4 +1,5 @@
 // Finds the richest version of a face that stays within a budget of lit pixels all day.
+import ./contrast
 import ./counting { Minute, Peak, minutes_per_turn }
 import ./design { Face, Time }
 import ./dial { Dial }
@@ -98,6 +99,9 @@ pub fn AlwaysOn.new(
     // The minute that stopped the last attempt will probably stop this one, so it goes first.
     previous = plainer
     if counting.exceeds(series.next(plainer), suspect, budget) { continue }
+
+    // Being read matters more than keeping a dial. At the last pressure, the hands are on black.
+    if contrast.hides_a_hand(face, pressure, brightness) { continue }
 
     dial = Dial(plainer)
     peak = busiest(dial, budget)

@@ -53,10 +53,16 @@ pub fn simplified(face: Face, pressure: Pressure, brightness: Brightness) -> Fac
       }
     }
 
-    if reduce(shape, pressure) is some(kept) { shapes.push(dimmed(kept.shape, brightness)) }
+    if simplified_shape(shape, pressure, brightness) is some(kept) { shapes.push(kept) }
   }
 
   Face { width: face.width, height: face.height, shapes }
+}
+
+// Returns none if the shape is dropped.
+pub inline fn simplified_shape(shape: Shape, pressure: Pressure, brightness: Brightness) -> Shape? {
+  kept = try reduce(shape, pressure)
+  dimmed(kept.shape, brightness)
 }
 
 // Lists what a pressure changes, in the order of the shapes.
@@ -246,7 +252,7 @@ fn is_bright(color: Color?) -> Bool {
 }
 
 // Roughly how bright a color looks. The eye sees green best, and blue hardly at all.
-fn luminance(color: Color) -> Int {
+pub fn luminance(color: Color) -> Int {
   (red, green, blue) = (Int(color.red), Int(color.green), Int(color.blue))
   3 * red * red + 6 * green * green + blue * blue
 }

@@ -1,6 +1,7 @@
 // Holds the list of simplifications, and the choice of what to simplify, to plain models.
 import dials { AlwaysOn, Change, Color, Dial, Face, Shape, Time }
 import random
+import ../src/contrast
 import ../src/simplify
 import ./random_faces
 import ./reference/table { is_dark, last_pressure }
@@ -209,7 +210,9 @@ fn fits_all_day(face: Face, budget: Int) -> Bool {
   true
 }
 
-test "the face is the first that fits, of those under every pressure" (seed: u64) {
+test "the face is the first that fits and hides no hand, of those under every pressure" (
+  seed: u64,
+) {
   set_time_limit(120s)
   var rng = random.new(seed)
   face = random_faces.face(edit rng, 14, 5)
@@ -217,7 +220,9 @@ test "the face is the first that fits, of those under every pressure" (seed: u64
   var previous: Face? = none
   for pressure in 0..=last_pressure {
     table.Simplified { face: plainer, list } = table.simplified(face, pressure, 50)
-    if previous != plainer and fits_all_day(plainer, budget) {
+    if previous != plainer
+        and fits_all_day(plainer, budget)
+        and not contrast.hides_a_hand(face, pressure, 50) {
       always_on = AlwaysOn(face, budget)
       expect always_on.face == plainer
       expect always_on.simplified == list

@@ -1,4 +1,6 @@
 // The plain way to find an always-on face: try each pressure, and count every minute's real frame.
+// It shares the judgment of whether a hand is hidden, which has tests of its own.
+import /src/contrast
 import /src/design { Face, Time }
 import ./dial { Dial }
 import ./table { Simplified, last_pressure }
@@ -14,7 +16,10 @@ pub fn outcome(face: Face, budget: Int, brightness: Int) -> Outcome {
     if previous == plainer { continue }
 
     peak_lit_pixels = peak_up_to(plainer, budget)
-    if peak_lit_pixels <= budget { return :fits(Fit { simplified, peak_lit_pixels }) }
+    if peak_lit_pixels <= budget and not contrast.hides_a_hand(face, pressure, brightness) {
+      return :fits(Fit { simplified, peak_lit_pixels })
+    }
+
     previous = plainer
   }
 

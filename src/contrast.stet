@@ -1,0 +1,127 @@
+// Finds hands that have been simplified out of sight. A hand's new color is chosen to show on
+// black, so it may be the very color of a dial that's still there.
+import ./design { Color, Face, Hand, Point, Shape, Time }
+import ./dial { Dial }
+import ./formulas { Heading, Place }
+import ./frames { Frame }
+import ./scene { too_many_grounds }
+import ./simplify { Brightness, Pressure }
+
+// Two grays that are 48 levels apart, before dimming, can just be told apart.
+const min_contrast = 23_040.0
+
+// A hand is looked at in this many directions, and at this many spots along its length.
+const directions = 60
+const spots = 12
+
+// Says whether a pressure makes some hour or minute hand too faint to see against the rest of the
+// face. A hand that's no fainter than it was designed doesn't count.
+pub fn hides_a_hand(face: Face, pressure: Pressure, brightness: Brightness) -> Bool {
+  claim never panics except [too_many_grounds]
+  claim terminates
+
+  hands = face.shapes.filter_map(shape => repainted(shape, pressure, brightness))
+  if hands.is_empty() { return false }
+
+  others = Face { ..face, shapes: face.shapes.filter(shape => not shape.tells_time()) }
+  rest = Dial(simplify.simplified(others, pressure, brightness)).frame(Time { hour: 0, minute: 0 })
+  limit = min_contrast * F64(brightness * brightness) / (100.0 * 100.0)
+  hands.any(hand => hand.is_hidden(rest, limit))
+}
+
+// A hand, with no pressure or under one. It's dimmed either way.
+data Look { shape: Shape, hand: Hand }
+
+data Repainted { before: Look, after: Look }
+
+// Returns none unless the shape is an hour or a minute hand that the pressure changes.
+fn repainted(shape: Shape, pressure: Pressure, brightness: Brightness) -> Repainted? {
+  before = try look(shape, 0, brightness)
+  after = try look(shape, pressure, brightness)
+  if before == after { none } else { Repainted { before, after } }
+}
+
+fn look(shape: Shape, pressure: Pressure, brightness: Brightness) -> Look? {
+  kept = try simplify.simplified_shape(shape, pressure, brightness)
+  :hand(hand) = kept.form else return none
+  Look { shape: kept, hand }
+}
+
+// Says that a third of the hand is lost at some time, or its tip is most of the time. A tip that
+// only passes over an hour mark can still be read.
+fn Repainted.is_hidden(self, rest: Frame, limit: F64) -> Bool {
+  Point { x, y } = @after.shape.center
+  var lost_tips = 0
+  for direction in 0..directions {
+    pivot = Place { x, y, heading: Heading(360.0 * F64(direction) / F64(directions)) }
+    var lost = 0
+    for spot in 0..spots {
+      along = @after.hand.length * (F64(spot) + 0.5) / F64(spots)
+      if not @is_lost(pivot, along, rest, limit) { continue }
+
+      lost += 1
+      if spot == spots - 1 { lost_tips += 1 }
+    }
+
+    if lost >= spots / 3 { return true }
+  }
+
+  lost_tips > directions / 2
+}
+
+// Says that a spot on the hand has been lost against what lies on both sides of it.
+fn Repainted.is_lost(self, pivot: Place, along: F64, rest: Frame, limit: F64) -> Bool {
+  (x, y) = pivot.ahead(along)
+  beside = @after.width_at(along) / 2.0 + 1.5
+  [beside, -beside].all(aside => {
+    behind = color_near(rest, x + aside * pivot.heading.cosine, y + aside * pivot.heading.sine)
+    left = @after.contrast(along, behind)
+    left < limit and left < @before.contrast(along, behind)
+  })
+}
+
+fn Look.width_at(self, along: F64) -> F64 {
+  Hand { length, tail, width, tip_width, .. } = @hand
+  if length == 0.0 { return max(width, tip_width) }
+  width + (tip_width - width) * (tail + along) / (tail + length)
+}
+
+// How far the hand's boldest part stands out from a color. Less than a pixel of it counts for less.
+fn Look.contrast(self, along: F64, behind: Color) -> F64 {
+  Shape { form, fill, outline, glow, .. } = @shape
+
+  // Even a taper's point is drawn half a pixel wide.
+  width = min(max(@width_at(along), 0.5 + @width_at(along) / 2.0), form.thickness())
+  rim = outline?.width else 0.0
+  body = max(
+    difference(fill, width - 2.0 * rim, behind),
+    difference(outline?.color, min(rim, width), behind),
+  )
+
+  // A glow shows best half a pixel out, where the hand no longer covers it.
+  halo = glow else return body
+  fade = max(halo.radius - 0.5, 0.0) / (halo.radius + 0.5)
+  max(body, difference(halo.color, halo.strength * fade * fade, behind))
+}
+
+// How different a color looks from what's behind it, when it covers a share of a pixel.
+fn difference(color: Color?, share: F64, behind: Color) -> F64 {
+  Color { red, green, blue } = color else return 0.0
+  apart = Color {
+    red: levels_apart(red, behind.red),
+    green: levels_apart(green, behind.green),
+    blue: levels_apart(blue, behind.blue),
+  }
+
+  F64(simplify.luminance(apart)) * share.clamp(0.0, 1.0).powi(2)
+}
+
+fn levels_apart(a: u8, b: u8) -> u8 { max(a, b) - min(a, b) }
+
+// The pixel that's nearest to a point, which is measured from the middle of the screen.
+fn color_near(frame: Frame, x: F64, y: F64) -> Color {
+  frame.color_at(
+    (x + F64(frame.width) / 2.0).to_int_clamped(0, frame.width - 1),
+    (y + F64(frame.height) / 2.0).to_int_clamped(0, frame.height - 1),
+  )
+}

@@ -1,0 +1,64 @@
+import ./design { Form, Glow, Outline, Ring, Ticks }
+
+const white = Color.hex(0xffffff)
+const black = Color.hex(0x000000)
+
+// The hand is hollowed out by then, and nothing else has changed.
+const hollowing = 2
+
+fn disc(rgb: u32, radius: F64 = 50.0) -> Shape {
+  form: Form = :ring(Ring { radius: 0.0, width: 2.0 * radius })
+  Shape { name: "disc", importance: 50, form, fill: Color.hex(rgb) }
+}
+
+fn hand(fill: Color, outline: Outline? = none) -> Shape {
+  form: Form = :hand(Hand { unit: :minute, length: 48.0, width: 8.0, tip_width: 8.0 })
+  Shape { name: "hand", importance: 1, form, fill, outline }
+}
+
+fn edged_hand() -> Shape { hand(white, Outline { color: black, width: 2.0 }) }
+
+fn is_hidden(take shapes: List<Shape>, pressure: Pressure = hollowing) -> Bool {
+  hides_a_hand(Face { width: 101, height: 101, shapes }, pressure, each(50, 100))
+}
+
+test "a gray edge is lost on a dial that's less than 48 levels from it" {
+  expect is_hidden([disc(each(0x727272, 0xa0a0a0, 0xcecece)), hand(black)])
+  expect not is_hidden([disc(each(0x707070, 0xd0d0d0, 0xffffff, 0xa0a000)), hand(black)])
+}
+
+test "a hand isn't lost while its fill or its outline still stands out" {
+  expect not is_hidden([disc(0xa0a0a0), hand(black)], 1)
+  expect not is_hidden([disc(0xffffff), edged_hand()], 1)
+}
+
+test "a hand is lost without the shadow or the fine outline that showed it" {
+  shadowed = Shape { ..hand(white), glow: Glow { color: black, radius: 4.0 } }
+  expect is_hidden([disc(0xffffff), shadowed], 1)
+  expect is_hidden([disc(0xffffff), hand(white, Outline { color: black, width: 0.3 })])
+}
+
+test "a hand that was designed in the dial's own color is left to the designer" {
+  expect not is_hidden([disc(0xffffff), hand(white)], each(0..5))
+}
+
+test "a third of a hand has to be lost, at any time of day" {
+  expect not is_hidden([disc(0xffffff, 13.0), edged_hand()])
+  expect is_hidden([disc(0xffffff, 17.0), edged_hand()])
+
+  center = Point { x: each(-30.0, 30.0), y: each(-20.0, 20.0) }
+  expect is_hidden([Shape { ..disc(0xffffff, 12.0), center }, edged_hand()])
+}
+
+test "a tip may be lost on a few marks, but not all the way round" {
+  marks: Form = :ticks(Ticks { count: 12, inner: 42.0, outer: 50.0, width: 12.0 })
+  band: Form = :ring(Ring { radius: 46.0, width: 8.0 })
+  expect not is_hidden([Shape { ..disc(0xffffff), form: marks }, edged_hand()])
+  expect is_hidden([Shape { ..disc(0xffffff), form: band }, edged_hand()])
+}
+
+test "a fine line, or a disc that's been painted over, hides no hand" {
+  cross: Form = :ticks(Ticks { count: 4, inner: 0.0, outer: 50.0, width: 1.0 })
+  expect not is_hidden([Shape { ..disc(0xffffff), form: cross }, edged_hand()], each(0..5))
+  expect not is_hidden([disc(0xffffff), disc(0x000000, 48.0), edged_hand()], each(0..5))
+}
