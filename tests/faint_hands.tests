@@ -51,6 +51,11 @@ test "a hand whose dark outline closes over its tip gets the gray edge" {
   expect listed(always_on) == "dial: dropped, hour: brightened, minute: brightened"
 }
 
+test "so does one whose dark outline closes over its tail end" {
+  always_on = AlwaysOn(watch([dial(0xf2efe6, 1)] + hands(1.0, 5.0).map(edged_in_black)), 2_500)
+  expect seen_length(always_on) == minute_length
+}
+
 test "a hand whose pale fill reaches its tip keeps its dark outline" {
   always_on = AlwaysOn(watch([dial(0xf2efe6, 1)] + hands(8.0, 5.0).map(edged_in_black)), 2_500)
   expect seen_length(always_on) == minute_length
