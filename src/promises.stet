@@ -58,12 +58,12 @@ pub spec fn keeps_its_size(shape: Shape, kept: Shape) -> Bool {
 }
 
 // Says that the bright one of a shape's fill and outline is a pixel of its thickness, or half of
-// it. A hand is read by its tip, so there it has to be as much of the tip's width.
+// it. A hand tapers, so that has to hold at its narrow end too.
 pub spec fn has_bright_part(shape: Shape, is_fill_bright: Bool, is_outline_bright: Bool) -> Bool {
   edges = 2.0 * (shape.outline?.width else 0.0)
   is_bright_across(thickness(shape.form), edges, is_fill_bright, is_outline_bright)
     and if shape.form is :hand(hand) {
-      is_bright_across(hand.tip_width, edges, is_fill_bright, is_outline_bright)
+      is_bright_across(min(hand.width, hand.tip_width), edges, is_fill_bright, is_outline_bright)
     }
 }
 
