@@ -29,7 +29,7 @@ None.
   shape, puts off the screen, or gives neither width nor glow may not be seen.
 - A pressure hides a hand if it makes a third of it faint at some time of day, or its tip for most
   of the day. Faint is less contrast with the rest of the face than two grays 48 levels apart have
-  before dimming, and less than the hand had as designed.
+  before dimming, and less than the hand had as designed or would have on black.
 - A negative budget is impossible.
 - A budget below `needed` can be met, if a black shape hides part of the hands or they're black.
 - Dimming rounds up, so it never turns a color black.
@@ -44,6 +44,6 @@ None.
   radius to the next.
 - A hand or a tick gets the gray edge if its colors are dark, or if the one that isn't is only a
   sliver: less than a pixel of its thickness, and less than half of it. A hand that isn't hollowed
-  out or thinned is measured at its tip too, so a pointed one with a dark outline gets the edge.
+  out or thinned is measured at both ends, so a pointed one with a dark outline gets the edge.
 - A hand or a tick that got the gray edge is listed as brightened, even if it's then hollowed out or
   thinned to a fill that's brighter than the gray.

@@ -10,12 +10,14 @@ import ./simplify { Brightness, Pressure }
 // Two grays that are 48 levels apart, before dimming, can just be told apart.
 const min_contrast = 23_040.0
 
+const black = Color.hex(0x000000)
+
 // A hand is looked at in this many directions, and at this many spots along its length.
 const directions = 60
 const spots = 12
 
 // Says whether a pressure makes some hour or minute hand too faint to see against the rest of the
-// face. A hand that's no fainter than it was designed doesn't count.
+// face. It doesn't count where the hand was designed that faint, or would be that faint on black.
 pub fn hides_a_hand(face: Face, pressure: Pressure, brightness: Brightness) -> Bool {
   claim never panics except [too_many_grounds]
   claim terminates
@@ -76,7 +78,7 @@ fn Repainted.is_lost(self, pivot: Place, along: F64, rest: Frame, limit: F64) ->
   [beside, -beside].all(aside => {
     behind = color_near(rest, x + aside * pivot.heading.cosine, y + aside * pivot.heading.sine)
     left = @after.contrast(along, behind)
-    left < limit and left < @before.contrast(along, behind)
+    left < limit and left < @before.contrast(along, behind) and left < @after.contrast(along, black)
   })
 }
 
@@ -93,10 +95,10 @@ fn Look.contrast(self, along: F64, behind: Color) -> F64 {
   // Even a taper's point is drawn half a pixel wide.
   width = min(max(@width_at(along), 0.5 + @width_at(along) / 2.0), form.thickness())
   rim = outline?.width else 0.0
-  body = max(
-    difference(fill, width - 2.0 * rim, behind),
-    difference(outline?.color, min(rim, width), behind),
-  )
+  filled = difference(fill, width - 2.0 * rim, behind)
+  outlined = difference(outline?.color, min(rim, width), behind)
+  together = min(difference(fill, width, behind), difference(outline?.color, width, behind))
+  body = max(together, max(filled, outlined))
 
   // A glow shows best half a pixel out, where the hand no longer covers it.
   halo = glow else return body

@@ -1,7 +1,6 @@
 import ./design { Form, Glow, Outline, Ring, Ticks }
 
 const white = Color.hex(0xffffff)
-const black = Color.hex(0x000000)
 
 // The hand is hollowed out by then, and nothing else has changed.
 const hollowing = 2

@@ -134,8 +134,11 @@ fn reduce(shape: Shape, pressure: Pressure) -> Reduced? {
   if level is :hollow { reduced.hollow_out() }
   if level is :thin { reduced.thin() }
 
-  // A dark outline that's still there can close over a hand's tip, and leave only its tail to see.
-  if must_show and reduced.shape.form is :hand(hand) { reduced.brighten(hand.tip_width) }
+  // A dark outline that's still there can close over a hand's narrow end, and leave a stump.
+  if must_show and reduced.shape.form is :hand(hand) {
+    reduced.brighten(min(hand.width, hand.tip_width))
+  }
+
   reduced
 }
 
@@ -184,6 +187,8 @@ fn lengthened(ticks: Ticks) -> Ticks {
 // Dark hands and ticks show only against a pale dial, which may be gone, so they get a gray edge.
 // The shape is judged where it has this thickness.
 fn Reduced.brighten(edit self, thickness: F64) {
+  proved require thickness >= 0.0
+
   if shows_on_black(@shape, thickness) { return }
 
   @shape.outline = Outline { color: gray, width: hollow_width }

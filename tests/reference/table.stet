@@ -88,7 +88,9 @@ fn needs_gray_edge(shape: Shape, pressure: Int) -> Bool {
   is_repainted = (pressure >= 3 * shape.importance and across > 1.0)
     or (pressure >= 2 * shape.importance and across > 4.0)
   is_sliver(shape, across)
-    or (not is_repainted and shape.form is :hand(hand) and is_sliver(shape, hand.tip_width))
+    or (not is_repainted
+      and shape.form is :hand(hand)
+      and [hand.width, hand.tip_width].any(end => is_sliver(shape, end)))
 }
 
 fn is_sliver(shape: Shape, across: F64) -> Bool {
