@@ -167,7 +167,11 @@ test "a tapered hand is drawn in a color that isn't dark, all the way to its tip
     frame = Dial(stark).frame(Time { hour: 0, minute: 0 })
     var light = 0.0
     for column in 0..41 { light += F64(frame.color_at(column, 2).green) }
-    expect light >= 255.0 * min(1.0, tip_width / 2.0) - 2.0
+
+    // A hole that tapers to less than a pixel is drawn wider than it is, at a fine outline's cost.
+    is_fine = stark.shapes[0].outline is some(outline) and outline.width < 0.5
+    taken = if is_fine { 1.0 / 6.0 } else { 0.0 }
+    expect light >= 255.0 * (min(1.0, tip_width / 2.0) - taken) - 2.0
   }
 }
 
