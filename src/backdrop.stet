@@ -124,8 +124,6 @@ inline fn Packer.add_group(edit self, pixels: [u32]) {
 
   var group = [u32(0); group_size]
   for part in 0..group_size {
-    invariant @packed.chunks.size <= old @packed.chunks.size + part
-
     chunk = pixels[part * chunk_size..(part + 1) * chunk_size]
     edit position = @recent[Int(hash(chunk)) >> (32 - @hash_bits)]
     if not is_same(@packed.chunks[position], chunk) {

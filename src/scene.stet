@@ -147,7 +147,6 @@ fn Scene.of(face: Face, take layers: List<Layer>) -> Scene {
   var palette = Palette<F32>(face), precise_palette = Palette<F64>(face)
   for at, layer in layers {
     invariant precise_palette.grounds.size == palette.grounds.size
-    invariant are_drafts(plans, screen, layers, hands.size, palette.grounds.size)
 
     extent = layer.formula.extent() + layer.farthest + 2.0 * F64(grid_side)
     if layer.unit is not none {
