@@ -1,7 +1,15 @@
 # Notes
 
 ## Open questions
-None.
+1. When a hand's new color would match a dial that's still there, which should give way? Today the
+   dial does, however important it is, so much of the budget may go unused. The hand could keep its
+   dark parts instead, or get a black border. And is 48 levels the right limit for a match?
+2. Should hands that differ only in width be kept apart? Today both are thinned to one pixel, so if
+   they have the same length and color, the hour can't be told from the minute.
+3. Should paint that can't be seen count? Today an outline with no width can give a hollowed or
+   thinned shape its color, and a shape that's only a glow of strength 0 still leaves a hairline.
+4. Should a budget be refused if it's met only because the hands can't be seen even awake, as under
+   a black disc? Today it's met, and the screen is black.
 
 ## Rules that must always hold
 1. My always-on face never lights more pixels than my budget, at any minute of the day.
@@ -31,7 +39,8 @@ None.
   of the day. Faint is less contrast with the rest of the face than two grays 48 levels apart have
   before dimming, and less than the hand had as designed or would have on black.
 - A negative budget is impossible.
-- A budget below `needed` can be met, if a black shape hides part of the hands or they're black.
+- A budget below `needed` can be met, if a black shape hides part of the hands, they're black, or
+  they taper to less than the pixel that thinning would give them.
 - Dimming rounds up, so it never turns a color black.
 - A shape that's 4 pixels thick or less isn't hollowed out, and one that's already a hairline isn't
   thinned. A thinned disc keeps its edge, and a thinned tick its length.

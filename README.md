@@ -78,8 +78,9 @@ These hold for every face, budget and brightness.
 - No frame that `AlwaysOn.frame` returns, at any time of day, lights more pixels than the budget. `peak_lit_pixels` is exactly the most that one lights.
 - A budget is refused only if it's less than `needed`, and `needed` is exactly what the frames of the bare, thinned hour and minute hands light in their busiest minute.
 - Each hour and minute hand is in the always-on face, with its pivot, length and tail unchanged. Each end is still a pixel wide, or as wide as you made it. The frames are drawn from that face, at the hour and minute that you ask for. That the hands can be seen in them, and point the right way, is only tested.
-- Unless the face is left as it is with no pressure, each hand and tick has a fill or an outline whose dimmed color reaches the limit above, once that's scaled down to your `brightness`. That color makes up a pixel of its thickness, or half of it, and of a hand's width at both ends. The shape is still a pixel thick, or as thick as you made it.
-- The face that's returned follows the table above, with one pressure for all of its shapes. Each has taken the steps that the pressure has reached, and keeps its glow, its fill and its form until their turn, apart from being widened. So no ring, arc or tick is dropped while one that's no more important is left. A shape that loses its glow is left at least a pixel thick, and so is a glowing hand or tick under any pressure. That the pressure is the lowest that fits and hides no hand is only tested, and so are the exact colors, outlines and lines that are left.
+- Under any pressure, each hand and tick has a fill or an outline that isn't dark, with the limit above scaled down to your `brightness`. That color makes up a pixel of its thickness, or half of it, at both ends of a hand. The shape is still a pixel thick, or as thick as you made it. This is about showing on black. Showing against a dial is only tested.
+- The face that's returned follows the table above, with one pressure for all of its shapes. Each has taken the steps that the pressure has reached, and keeps its glow, its fill and its form until their turn, apart from being widened. So no ring, arc or tick is dropped while one that's no more important is left. That the pressure is the lowest that fits and hides no hand is only tested. So are the dimming, and the exact colors, outlines and lines that are left.
+- A shape that loses its glow is left at least a pixel thick, with a fill or an outline. So is a glowing hand or tick under any pressure.
 - Drawing a frame, with a `Dial`, an `AlwaysOn` or `plain_frame`, never panics. Nor does making a `Dial` or an `AlwaysOn`, apart from one check at run time, that it keeps no more than 2³² tiles. Those would fill terabytes. Running out of memory isn't covered, and a number that's out of range still panics where you build the shape.
 
 The first two rest on [src/picture.stet](src/picture.stet), which says what each tile of a picture is. Drawing and counting are each proved to give that picture, so they agree. That doesn't prove that the picture looks right. The words that the claims about shapes use are in [src/promises.stet](src/promises.stet).
