@@ -1,0 +1,51 @@
+// Small clocks on a real screen, whose hands lie wholly on a dial.
+import dials { AlwaysOn, Color, Face, Form, Hand, Ring, Shape, Time, Unit }
+
+const white = Color.hex(0xffffff)
+const three_o_clock = Time { hour: 3, minute: 0 }
+const budget = 25_000
+
+fn ring(name: Str, importance: Int, radius: F64, width: F64, rgb: u32) -> Shape {
+  Shape { name, importance, form: :ring(Ring { radius, width }), fill: Color.hex(rgb) }
+}
+
+fn hand(unit: Unit, importance: Int, length: F64, width: F64, tip_width: F64) -> Shape {
+  form: Form = :hand(Hand { unit, length, width, tip_width })
+  Shape { name: unit.name, importance, form, fill: white }
+}
+
+fn listed(always_on: AlwaysOn) -> Text { always_on.simplified.map(each => "{each}").join(", ") }
+
+// The dial lies on a larger disc, which shows as a rim and is the more important.
+fn cased_clock(case: u32, dial: u32) -> Face {
+  shapes: List<Shape> = [
+    ring("track", 1, 210.0, 16.0, 0x3070c0),
+    ring("case", 8, 0.0, 170.0, case),
+    ring("dial", 2, 0.0, 156.0, dial),
+    hand(:hour, 10, 42.0, 8.0, 5.0),
+    hand(:minute, 10, 66.0, 6.0, 4.0),
+  ]
+
+  Face { width: 454, height: 454, shapes }
+}
+
+test "white hands aren't left on the pale disc beneath their dial" {
+  always_on = AlwaysOn(cased_clock(each(0xf0f0f0, 0xffffff), 0x102040), budget)
+  expect listed(always_on) == "track: dropped, case: hollowed out, dial: dropped"
+
+  frame = always_on.frame(three_o_clock)
+  expect frame.color_at(226, 190) == Color.hex(0x808080)
+  expect frame.color_at(222, 190) == Color.hex(0x000000)
+  expect frame != always_on.frame(Time { hour: 7, minute: 40 })
+}
+
+test "a disc that the hands still show on is kept" {
+  always_on = AlwaysOn(cased_clock(0x404040, 0x102040), budget)
+  expect listed(always_on) == "track: dropped, dial: hollowed out"
+  expect always_on.frame(three_o_clock).color_at(222, 190) == Color.hex(0x202020)
+}
+
+test "so is one beneath a dial that hid the hands already" {
+  always_on = AlwaysOn(cased_clock(0xf0f0f0, 0xffffff), budget)
+  expect listed(always_on) == "track: dropped, dial: hollowed out"
+}
