@@ -6,7 +6,6 @@ import dials {
 import random { Rng }
 
 const side = 49
-const middle = side / 2
 
 // None of these is the color of the dial or the marks, even when they're dimmed.
 const hand_colors: List<u32> = [0x000000, 0x14286e, 0x0000ff, 0x606060, 0xff0000, 0xffffff]
@@ -59,12 +58,15 @@ fn shown_by(
 ) -> List<(F64, F64)> {
   shapes = always_on.face.shapes.filter(shape => shape.name != name)
   (frame, without) = (always_on.frame(time), Dial(Face { ..always_on.face, shapes }).frame(time))
+  pivot =
+    always_on.face.shapes.first_where(shape => shape.name == name)?.center else panic("it's kept")
   (sine, cosine) = (degrees.to_radians().sin(), degrees.to_radians().cos())
   var shown = List<(F64, F64)>()
   for at, pixel in frame.pixels {
     if levels_apart(pixel, without.pixels[at]) < levels { continue }
 
-    (x, y) = (F64(at % side - middle), F64(at / side - middle))
+    x = F64(at % frame.width) - F64(frame.width - 1) / 2.0 - pivot.x
+    y = F64(at / frame.width) - F64(frame.height - 1) / 2.0 - pivot.y
     shown.push((x * sine - y * cosine, (x * cosine + y * sine).abs()))
   }
 
@@ -126,14 +128,12 @@ fn watch_of_like_colors(edit rng: Rng) -> Face {
   face
 }
 
-test "a hand that stands out from its dial still does at each budget, in any colors" (seed: u64) {
-  set_time_limit(120s)
-  var rng = random.new(seed)
-  face = watch_of_like_colors(edit rng)
+// Goes through each always-on version of a face, from the one with no pressure to the bare hands.
+fn expect_hands_to_stay_in_sight(edit rng: Rng, face: Face) {
   brightness = 20 + rng.below(81)
   time = Time { hour: 9, minute: 5 + rng.below(21) }
   hands = [("hour", 270.0 + 0.5 * F64(time.minute), 13), ("minute", 6.0 * F64(time.minute), 18)]
-  var always_on = AlwaysOn(face, side * side, brightness)
+  var always_on = AlwaysOn(face, face.width * face.height, brightness)
   plain_to_see = hands.filter(
     ((name, degrees, length)) => spans_outer_half(
       shown_by(name, always_on, time, degrees, 24 * brightness / 100),
@@ -150,4 +150,41 @@ test "a hand that stands out from its dial still does at each budget, in any col
   }
 
   expect always_on.peak_lit_pixels < 100
+}
+
+test "a hand that stands out from its dial still does at each budget, in any colors" (seed: u64) {
+  set_time_limit(120s)
+  var rng = random.new(seed)
+  face = watch_of_like_colors(edit rng)
+  expect_hands_to_stay_in_sight(edit rng, face)
+}
+
+// The dial lies on one or two larger discs, which may have the color of a hand or of its gray edge.
+// The track around them lets a face light fewer pixels while they're all still whole.
+fn layered_watch(edit rng: Rng) -> Face {
+  hands = [hand(edit rng, :hour, 13.0), hand(edit rng, :minute, 18.0)]
+  var colors: List<Color> = [Color.hex(0xa0a0a0), pick(edit rng, dial_colors)]
+  for shape in hands {
+    colors.append([shape.fill, shape.outline?.color].filter_map(color => color))
+  }
+
+  track: Form = :ring(Ring { radius: 27.0, width: 5.0 })
+  var shapes: List<Shape> = [
+    Shape { name: "track", importance: 1 + rng.below(8), form: track, fill: Color.hex(0x3070c0) },
+  ]
+
+  for layer in rng.below(2)..3 {
+    form: Form = :ring(Ring { radius: 0.0, width: 48.0 - 2.0 * F64(layer) })
+    fill = colors[rng.below(colors.size)]
+    shapes.push(Shape { name: "disc {layer}", importance: 1 + rng.below(12), form, fill })
+  }
+
+  Face { width: 60, height: 60, shapes: shapes + hands }
+}
+
+test "it still does whatever lies beneath the dial" (seed: u64) {
+  set_time_limit(120s)
+  var rng = random.new(seed)
+  face = layered_watch(edit rng)
+  expect_hands_to_stay_in_sight(edit rng, face)
 }
