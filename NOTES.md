@@ -14,6 +14,8 @@
 ## Rules that must always hold
 1. My always-on face never lights more pixels than my budget, at any minute of the day.
 2. I can always read the time: the hour and minute hands are never dropped, and point the right way.
+   A hand that stands out in my design still does, at every budget that's met, wherever its pivot
+   is and whatever lies beneath it.
 3. If my budget is impossible I'm told so, with a budget that would work. A budget that has room
    for the bare hands is never refused.
 4. No color of any pixel is more than one level from what the plain renderer draws.
@@ -37,7 +39,9 @@
   shape, puts off the screen, or gives neither width nor glow may not be seen.
 - A pressure hides a hand if it makes a third of it faint at some time of day, or its tip for most
   of the day. Faint is less contrast with the rest of the face than two grays 48 levels apart have
-  before dimming, and less than the hand had as designed or would have on black.
+  before dimming, and less than the hand had as designed or would have on black. As designed means
+  the hand against the rest of the face, both dimmed, with no pressure. Each spot on a hand is
+  judged on its better side.
 - A negative budget is impossible.
 - A budget below `needed` can be met, if a black shape hides part of the hands, they're black, or
   they taper to less than the pixel that thinning would give them.

@@ -1,5 +1,6 @@
 // Finds hands that have been simplified out of sight. A hand's new color is chosen to show on
-// black, so it may be the very color of a dial that's still there.
+// black, so it may be the very color of a dial that's still there. And a dial that gives way may
+// uncover a disc of the hand's color.
 import ./design { Color, Face, Hand, Point, Shape, Time }
 import ./dial { Dial }
 import ./formulas { Heading, Place }
@@ -22,25 +23,36 @@ pub fn hides_a_hand(face: Face, pressure: Pressure, brightness: Brightness) -> B
   claim never panics except [too_many_grounds]
   claim terminates
 
-  hands = face.shapes.filter_map(shape => repainted(shape, pressure, brightness))
+  var hands = face.shapes.filter_map(shape => repainted(shape, pressure, brightness))
+  if pressure == 0 or hands.is_empty() { return false }
+
+  limit = min_contrast * F64(brightness * brightness) / (100.0 * 100.0)
+  var rest = Rest { after: without_hands(face, pressure, brightness) }
+  hands.retain(hand => hand.is_hidden(rest, limit))
   if hands.is_empty() { return false }
 
-  others = Face { ..face, shapes: face.shapes.filter(shape => not shape.tells_time()) }
-  rest = Dial(simplify.simplified(others, pressure, brightness)).frame(Time { hour: 0, minute: 0 })
-  limit = min_contrast * F64(brightness * brightness) / (100.0 * 100.0)
+  rest.before = without_hands(face, 0, brightness)
   hands.any(hand => hand.is_hidden(rest, limit))
+}
+
+// The rest of the face, with no pressure and under one. Few hands are faint, so the first is drawn
+// only once one is found. Until then, each is taken to have stood out.
+data Rest { before: Frame? = none, after: Frame }
+
+fn without_hands(face: Face, pressure: Pressure, brightness: Brightness) -> Frame {
+  others = Face { ..face, shapes: face.shapes.filter(shape => not shape.tells_time()) }
+  Dial(simplify.simplified(others, pressure, brightness)).frame(Time { hour: 0, minute: 0 })
 }
 
 // A hand, with no pressure or under one. It's dimmed either way.
 data Look { shape: Shape, hand: Hand }
 
+// The two may be the same, since a hand can be hidden by a change to what's around it.
 data Repainted { before: Look, after: Look }
 
-// Returns none unless the shape is an hour or a minute hand that the pressure changes.
+// Returns none unless the shape is an hour or a minute hand.
 fn repainted(shape: Shape, pressure: Pressure, brightness: Brightness) -> Repainted? {
-  before = try look(shape, 0, brightness)
-  after = try look(shape, pressure, brightness)
-  if before == after { none } else { Repainted { before, after } }
+  Repainted { before: try look(shape, 0, brightness), after: try look(shape, pressure, brightness) }
 }
 
 fn look(shape: Shape, pressure: Pressure, brightness: Brightness) -> Look? {
@@ -51,7 +63,7 @@ fn look(shape: Shape, pressure: Pressure, brightness: Brightness) -> Look? {
 
 // Says that a third of the hand is lost at some time, or its tip is most of the time. A tip that
 // only passes over an hour mark can still be read.
-fn Repainted.is_hidden(self, rest: Frame, limit: F64) -> Bool {
+fn Repainted.is_hidden(self, rest: Rest, limit: F64) -> Bool {
   Point { x, y } = @after.shape.center
   var lost_tips = 0
   for direction in 0..directions {
@@ -71,15 +83,24 @@ fn Repainted.is_hidden(self, rest: Frame, limit: F64) -> Bool {
   lost_tips > directions / 2
 }
 
-// Says that a spot on the hand has been lost against what lies on both sides of it.
-fn Repainted.is_lost(self, pivot: Place, along: F64, rest: Frame, limit: F64) -> Bool {
+// Says that a spot on the hand is faint, and that the pressure has made it so.
+fn Repainted.is_lost(self, pivot: Place, along: F64, rest: Rest, limit: F64) -> Bool {
+  left = @after.contrast_on(rest.after, pivot, along)
+  if left >= limit or left >= @after.contrast(along, black) { return false }
+
+  designed = rest.before else return true
+  left < @before.contrast_on(designed, pivot, along)
+}
+
+// How far a spot on the hand stands out from what lies beside it, on its better side.
+fn Look.contrast_on(self, rest: Frame, pivot: Place, along: F64) -> F64 {
   (x, y) = pivot.ahead(along)
-  beside = @after.width_at(along) / 2.0 + 1.5
-  [beside, -beside].all(aside => {
-    behind = color_near(rest, x + aside * pivot.heading.cosine, y + aside * pivot.heading.sine)
-    left = @after.contrast(along, behind)
-    left < limit and left < @before.contrast(along, behind) and left < @after.contrast(along, black)
-  })
+  beside = @width_at(along) / 2.0 + 1.5
+  (right, down) = (beside * pivot.heading.cosine, beside * pivot.heading.sine)
+  max(
+    @contrast(along, color_near(rest, x + right, y + down)),
+    @contrast(along, color_near(rest, x - right, y - down)),
+  )
 }
 
 fn Look.width_at(self, along: F64) -> F64 {

@@ -41,6 +41,26 @@ test "a hand that was designed in the dial's own color is left to the designer" 
   expect not is_hidden([disc(0xffffff), hand(white)], each(0..5))
 }
 
+// This is hollowed out along with the hand.
+fn lesser(shape: Shape) -> Shape { Shape { ..shape, importance: 1 } }
+
+test "a hand is lost on the disc that a dial uncovers, whether or not it has changed itself" {
+  plain_hand = Shape { ..hand(white), importance: each(1, 50) }
+  expect is_hidden([disc(each(0xd2d2d2, 0xffffff)), lesser(disc(0x102040)), plain_hand])
+  expect not is_hidden([disc(0xcdcdcd), lesser(disc(0x102040)), plain_hand])
+}
+
+test "a hand that was designed faint is lost only if it gets fainter" {
+  expect is_hidden([disc(0xf0f0f0), lesser(disc(0xe0e0e0)), hand(white)])
+  expect not is_hidden([disc(each(0xe0e0e0, 0xf0f0f0)), lesser(disc(0xf0f0f0)), hand(white)])
+}
+
+test "a hand is lost when it's thinned onto a bar that it used to be wider than" {
+  bars: Form = :ticks(Ticks { count: 4, inner: 25.0, outer: 50.0, width: 6.0 })
+  shapes = [Shape { ..disc(0xffffff), form: bars }, hand(white)]
+  expect is_hidden(shapes, 3) and not is_hidden(shapes, each(1, hollowing))
+}
+
 test "a third of a hand has to be lost, at any time of day" {
   expect not is_hidden([disc(0xffffff, 13.0), edged_hand()])
   expect is_hidden([disc(0xffffff, 17.0), edged_hand()])
