@@ -90,5 +90,5 @@ The first two rest on [src/picture.stet](src/picture.stet), which says what each
 - Every pixel, always-on face, list and count is exactly that of the untuned code in [tests/reference](tests/reference), on the catalog and on random faces.
 - The pressure is the lowest that fits and hides no hand. The tests try every pressure with their own simplifier, which was written from the rules here and in NOTES.md, and count every minute's real frame. They use the package's own judgment of what's hidden.
 - The list of what was simplified matches what changed, including the gray edge. It's only proved to be the list for the same pressure as the face.
-- Both hands show against the rest of a whole face, and point at the time, at each budget down to the least. A hand that stands out from its dial still does, even if they share a color, and whatever lies beneath the dial.
+- Both hands show against the rest of a whole face, and point at the time, at each budget down to the least. A hand that stands out from its dial still does, even if they share a color, whatever lies beneath the dial, wherever its pivot is, and on a screen of any shape. Those tests read real frames, and don't ask the package what's hidden.
 - Dark hands and ticks are brightened just when black ones are, and the others just when white ones are.

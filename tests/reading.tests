@@ -1,7 +1,7 @@
 // Reads the time from whole always-on faces. What a hand shows is the difference between a frame
 // and the same frame without that hand, so the dial's own pixels can't stand in for it.
 import dials {
-  AlwaysOn, Color, Dial, Face, Form, Glow, Hand, Outline, Ring, Shape, Ticks, Time, Unit,
+  AlwaysOn, Color, Dial, Face, Form, Glow, Hand, Outline, Point, Ring, Shape, Ticks, Time, Unit,
 }
 import random { Rng }
 
@@ -187,4 +187,22 @@ test "it still does whatever lies beneath the dial" (seed: u64) {
   var rng = random.new(seed)
   face = layered_watch(edit rng)
   expect_hands_to_stay_in_sight(edit rng, face)
+}
+
+// Puts a square face anywhere on a screen that's much wider than it's high, or the other way round.
+fn moved(edit rng: Rng, face: Face) -> Face {
+  (long, short) = (80 + rng.below(80), rng.below(30))
+  (across, down) = if rng.chance(0.5) { (long, short) } else { (short, long) }
+  center = Point { x: F64(across) * (rng.float() - 0.5), y: F64(down) * (rng.float() - 0.5) }
+  shapes = face.shapes.map(shape => Shape { ..shape, center })
+  Face { width: face.width + across, height: face.height + down, shapes }
+}
+
+test "it still does wherever its pivot is, on a screen of any shape" (seed: u64) {
+  set_time_limit(120s)
+  var rng = random.new(seed)
+  for face in [watch_of_like_colors(edit rng), layered_watch(edit rng)] {
+    placed = moved(edit rng, face)
+    expect_hands_to_stay_in_sight(edit rng, placed)
+  }
 }

@@ -1,5 +1,5 @@
 // Small clocks on a real screen, whose hands lie wholly on a dial.
-import dials { AlwaysOn, Color, Face, Form, Hand, Ring, Shape, Time, Unit }
+import dials { AlwaysOn, Color, Face, Form, Hand, Outline, Point, Ring, Shape, Time, Unit }
 
 const white = Color.hex(0xffffff)
 const three_o_clock = Time { hour: 3, minute: 0 }
@@ -48,4 +48,36 @@ test "a disc that the hands still show on is kept" {
 test "so is one beneath a dial that hid the hands already" {
   always_on = AlwaysOn(cased_clock(0xf0f0f0, 0xffffff), budget)
   expect listed(always_on) == "track: dropped, dial: hollowed out"
+}
+
+// Only their black edges show the hands, and the dial outlasts those.
+fn white_clock() -> List<Shape> {
+  outline = Outline { color: Color.hex(0x000000), width: 2.0 }
+  [
+    ring("dial", 10, 0.0, 170.0, 0xffffff),
+    ring("rim", 5, 90.0, 6.0, 0x808080),
+    Shape { ..hand(:hour, 2, 42.0, 8.0, 8.0), outline },
+    Shape { ..hand(:minute, 2, 66.0, 8.0, 8.0), outline },
+  ]
+}
+
+// The hands turn about the top left corner of the pixel at (x, y). Once they're thinned, each
+// covers half of the pixels on either side of it.
+fn expect_dial_to_give_way(face: Face, x: Int, y: Int) {
+  always_on = AlwaysOn(face, budget)
+  frame = always_on.frame(three_o_clock)
+  (half_lit, black) = (Color.hex(0x404040), Color.hex(0x000000))
+  expect frame.color_at(x, y - 60) == half_lit and frame.color_at(x + 3, y - 60) == black
+  expect frame.color_at(x + 36, y) == half_lit and frame.color_at(x + 36, y + 3) == black
+  expect listed(always_on) == "dial: hollowed out, rim: dropped, hour: thinned, minute: thinned"
+}
+
+test "hands aren't lost on a dial that's away from the middle of the screen" {
+  shapes = white_clock().map(shape => Shape { ..shape, center: Point { x: 120.0, y: 120.0 } })
+  expect_dial_to_give_way(Face { width: 454, height: 454, shapes }, 347, 347)
+}
+
+test "nor on a screen that isn't square" {
+  (width, height) = each((192, 490), (490, 192))
+  expect_dial_to_give_way(Face { width, height, shapes: white_clock() }, width / 2, height / 2)
 }
