@@ -1,5 +1,5 @@
 // Hands at their real size that are easy to read awake, but show only by a glow or a dark edge.
-import dials { AlwaysOn, Color, Dial, Face, Form, Glow, Hand, Outline, Ring, Shape, Time }
+import dials { AlwaysOn, Color, Dial, Face, Form, Glow, Hand, Outline, Ring, Shape, Ticks, Time }
 
 const white = Color.hex(0xffffff)
 const black = Color.hex(0x000000)
@@ -95,4 +95,11 @@ test "black hands aren't turned gray while they're on a gray dial" {
   painted = hands(width, width).map(hand => Shape { ..hand, importance, fill: black })
   face = watch([lasting_dial(each(0xa0a0a0, 0xb0b0b8))] + painted)
   expect seen_length(AlwaysOn(face, 145_000)) == minute_length
+}
+
+test "hands aren't thinned out of sight under bars that are painted over them" {
+  cross: Form = :ticks(Ticks { count: 4, inner: 0.0, outer: 200.0, width: 4.0 })
+  bars = Shape { name: "bars", importance: 20, form: cross, fill: Color.hex(0x3070c0) }
+  face = watch(hands(12.0, 8.0).map(hand => Shape { ..hand, fill: white }) + [bars])
+  expect seen_length(AlwaysOn(face, 4_000)) == minute_length
 }

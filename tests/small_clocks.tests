@@ -50,6 +50,13 @@ test "so is one beneath a dial that hid the hands already" {
   expect listed(always_on) == "track: dropped, dial: hollowed out"
 }
 
+test "and one beneath a dial that was painted over the hands" {
+  var face = cased_clock(0xf0f0f0, 0x102040)
+  dial = face.shapes.remove(2)
+  face.shapes.push(dial)
+  expect listed(AlwaysOn(face, budget)) == "track: dropped, dial: hollowed out"
+}
+
 // Only their black edges show the hands, and the dial outlasts those.
 fn white_clock() -> List<Shape> {
   outline = Outline { color: Color.hex(0x000000), width: 2.0 }
