@@ -79,10 +79,13 @@ fn points(shown: [(F64, F64)], length: Int) -> Bool {
     and spans_outer_half(shown, length)
 }
 
-fn spans_outer_half(shown: [(F64, F64)], length: Int) -> Bool {
-  every step in length / 2..length + 1 {
-    shown.any(((along, _)) => (along - F64(step)).abs() <= 1.0)
+fn spans_outer_half(shown: [(F64, F64)], length: Int, gaps_allowed: Int = 0) -> Bool {
+  var gaps = 0
+  for step in length / 2..=length {
+    if not shown.any(((along, _)) => (along - F64(step)).abs() <= 1.0) { gaps += 1 }
   }
+
+  gaps <= gaps_allowed
 }
 
 test "both hands show against the rest of the face, at each budget down to the least" (seed: u64) {
@@ -129,7 +132,7 @@ fn watch_of_like_colors(edit rng: Rng) -> Face {
 }
 
 // Goes through each always-on version of a face, from the one with no pressure to the bare hands.
-fn expect_hands_to_stay_in_sight(edit rng: Rng, face: Face) {
+fn expect_hands_to_stay_in_sight(edit rng: Rng, face: Face, gaps_allowed: Int = 0) {
   brightness = 20 + rng.below(81)
   time = Time { hour: 9, minute: 5 + rng.below(21) }
   hands = [("hour", 270.0 + 0.5 * F64(time.minute), 13), ("minute", 6.0 * F64(time.minute), 18)]
@@ -145,7 +148,7 @@ fn expect_hands_to_stay_in_sight(edit rng: Rng, face: Face) {
     always_on = AlwaysOn(face, always_on.peak_lit_pixels - 1, brightness) catch _ { break }
     for (name, degrees, length) in plain_to_see {
       shown = shown_by(name, always_on, time, degrees, 12 * brightness / 100)
-      expect spans_outer_half(shown, length)
+      expect spans_outer_half(shown, length, gaps_allowed)
     }
   }
 
@@ -205,4 +208,34 @@ test "it still does wherever its pivot is, on a screen of any shape" (seed: u64)
     placed = moved(edit rng, face)
     expect_hands_to_stay_in_sight(edit rng, placed)
   }
+}
+
+// Spokes are painted over the hands, which may well show on both sides of them.
+fn barred_watch(edit rng: Rng) -> Face {
+  var face = watch(edit rng)
+  spokes = Ticks { count: 12, inner: 0.0, outer: 23.0, width: 1.0 + 2.0 * rng.float() }
+  face.shapes.push(Shape {
+    name: "spokes",
+    importance: 1 + rng.below(12),
+    form: :ticks(spokes),
+    fill: pick(edit rng, hand_colors),
+  })
+
+  face
+}
+
+// A hand isn't hidden until a third of it is lost, and a few pixels may be where the spokes meet.
+fn expect_hands_to_show_past_spokes(seed: u64) {
+  var rng = random.new(seed)
+  face = barred_watch(edit rng)
+  expect_hands_to_stay_in_sight(edit rng, face, gaps_allowed: 3)
+}
+
+test "it still does when shapes are painted over it" (seed: u64) {
+  set_time_limit(120s)
+  expect_hands_to_show_past_spokes(seed)
+}
+
+test "even if it's just about as wide as they are" {
+  expect_hands_to_show_past_spokes(each(u64.max_value(), 5787561437809562117, 3411252908061662350))
 }
