@@ -41,7 +41,7 @@
   of the day. Faint is less contrast with the rest of the face than two grays 48 levels apart have
   before dimming, and less than the hand had as designed or would have on black. As designed means
   the hand against the rest of the face, both dimmed, with no pressure. Each spot on a hand is
-  judged on its better side.
+  judged on its better side, and a spot that's under a still shape a pixel or more thick is faint.
 - A negative budget is impossible.
 - A budget below `needed` can be met, if a black shape hides part of the hands, they're black, or
   they taper to less than the pixel that thinning would give them.

@@ -54,7 +54,7 @@ Its colors are dimmed to 50%, or to the percentage that you pass as `brightness`
 
 Under any pressure above 0, dark hands and ticks get a gray edge, since the pale dial behind them may be gone, and hollowing or thinning never leaves one in a dark color. A shape that glows and is thinner than a pixel is widened to one when it loses its glow, or under any pressure if it's a hand or a tick. `simplified` lists all these changes, apart from the dimming, and `face` is the result. If even the thinned hands don't fit, the failure's `needed` is a budget that would work.
 
-A hand's new color can be the very color of a dial that's still there, as when a white hand loses its black outline on a white dial. And a dial that gives way can uncover a disc of the hand's color. So the package passes over a pressure that would hide a hand, whether it changed the hand, what's around it or both, and goes on until that dial or disc gives way too. To keep such a dial, make it no more important than the hands, and don't put thin, dark hands on a mid-gray one.
+A hand's new color can be the very color of a dial that's still there, as when a white hand loses its black outline on a white dial. And a dial that gives way can uncover a disc of the hand's color, or a thinned hand can fit under a bar that's painted over it. So the package passes over a pressure that would hide a hand, whether it changed the hand, what's around it or both, and goes on until that shape gives way too. To keep such a dial, make it no more important than the hands, and don't put thin, dark hands on a mid-gray one.
 
 A color is *dark* if 3·red² + 6·green² + blue² is less than 92,160, in your own levels before dimming. So gray 5f5f5f and pure blue are dark, and gray 606060 and pure red aren't. One formula can't suit every screen, and this one is fixed. A color that's just above the limit may still be hard to see on yours, especially at a low `brightness`, so look at the face on the real display.
 
@@ -90,5 +90,5 @@ The first two rest on [src/picture.stet](src/picture.stet), which says what each
 - Every pixel, always-on face, list and count is exactly that of the untuned code in [tests/reference](tests/reference), on the catalog and on random faces.
 - The pressure is the lowest that fits and hides no hand. The tests try every pressure with their own simplifier, which was written from the rules here and in NOTES.md, and count every minute's real frame. They use the package's own judgment of what's hidden.
 - The list of what was simplified matches what changed, including the gray edge. It's only proved to be the list for the same pressure as the face.
-- Both hands show against the rest of a whole face, and point at the time, at each budget down to the least. A hand that stands out from its dial still does, even if they share a color, whatever lies beneath the dial, wherever its pivot is, and on a screen of any shape. Those tests read real frames, and don't ask the package what's hidden.
+- Both hands show against the rest of a whole face, and point at the time, at each budget down to the least. A hand that stands out from its dial still does, even if they share a color, whatever lies beneath the dial, wherever its pivot is, and on a screen of any shape. So does all but a few pixels of one that has spokes painted over it. Those tests read real frames, and don't ask the package what's hidden.
 - Dark hands and ticks are brightened just when black ones are, and the others just when white ones are.

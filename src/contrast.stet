@@ -1,9 +1,9 @@
 // Finds hands that have been simplified out of sight. A hand's new color is chosen to show on
-// black, so it may be the very color of a dial that's still there. And a dial that gives way may
-// uncover a disc of the hand's color.
+// black, so it may be the very color of a dial that's still there. A dial that gives way may
+// uncover a disc of the hand's color, and a thinned hand may fit under a shape that's above it.
 import ./design { Color, Face, Hand, Point, Shape, Time }
 import ./dial { Dial }
-import ./formulas { Heading, Place }
+import ./formulas { Formula, Heading, Place }
 import ./frames { Frame }
 import ./scene { too_many_grounds }
 import ./simplify { Brightness, Pressure }
@@ -23,8 +23,17 @@ pub fn hides_a_hand(face: Face, pressure: Pressure, brightness: Brightness) -> B
   claim never panics except [too_many_grounds]
   claim terminates
 
-  var hands = face.shapes.filter_map(shape => repainted(shape, pressure, brightness))
-  if pressure == 0 or hands.is_empty() { return false }
+  if pressure == 0 { return false }
+
+  var hands = List<Repainted>()
+  for at, shape in face.shapes {
+    above = face.shapes[at + 1..]
+    before = look(shape, above, 0, brightness) else continue
+    after = look(shape, above, pressure, brightness) else continue
+    hands.push(Repainted { before, after })
+  }
+
+  if hands.is_empty() { return false }
 
   limit = min_contrast * F64(brightness * brightness) / (100.0 * 100.0)
   var rest = Rest { after: without_hands(face, pressure, brightness) }
@@ -45,20 +54,44 @@ fn without_hands(face: Face, pressure: Pressure, brightness: Brightness) -> Fram
 }
 
 // A hand, with no pressure or under one. It's dimmed either way.
-data Look { shape: Shape, hand: Hand }
+data Look { shape: Shape, hand: Hand, above: List<Lid> }
 
 // The two may be the same, since a hand can be hidden by a change to what's around it.
 data Repainted { before: Look, after: Look }
 
 // Returns none unless the shape is an hour or a minute hand.
-fn repainted(shape: Shape, pressure: Pressure, brightness: Brightness) -> Repainted? {
-  Repainted { before: try look(shape, 0, brightness), after: try look(shape, pressure, brightness) }
-}
-
-fn look(shape: Shape, pressure: Pressure, brightness: Brightness) -> Look? {
+fn look(shape: Shape, above: [Shape], pressure: Pressure, brightness: Brightness) -> Look? {
   kept = try simplify.simplified_shape(shape, pressure, brightness)
   :hand(hand) = kept.form else return none
-  Look { shape: kept, hand }
+  Look { shape: kept, hand, above: above.filter_map(other => lid(other, pressure, brightness)) }
+}
+
+// A still shape that's painted over a hand. Its paint goes this far in from its edge.
+data Lid { formula: Formula, places: List<Place>, depth: F64 }
+
+// Returns none for a shape that turns, is dropped, or is too thin to fill a pixel.
+fn lid(shape: Shape, pressure: Pressure, brightness: Brightness) -> Lid? {
+  if shape.form is :hand(_) { return none }
+
+  kept = try simplify.simplified_shape(shape, pressure, brightness)
+  depth = if kept.fill is none { kept.outline?.width else 0.0 } else { F64.infinity() }
+  if min(kept.form.thickness(), 2.0 * depth) < 1.0 { return none }
+
+  (formula, places) = formulas.pieces(kept)
+  Lid { formula, places, depth }
+}
+
+// How far a point is from the nearest paint of any lid. It's negative under the paint.
+fn gap(lids: [Lid], point: (F64, F64)) -> F64 {
+  var least = F64.infinity()
+  for lid in lids {
+    for place in lid.places {
+      distance = lid.formula.distance(place, point.0, point.1)
+      least = min(least, max(distance, -lid.depth - distance))
+    }
+  }
+
+  least
 }
 
 // Says that a third of the hand is lost at some time, or its tip is most of the time. A tip that
@@ -94,13 +127,33 @@ fn Repainted.is_lost(self, pivot: Place, along: F64, rest: Rest, limit: F64) -> 
 
 // How far a spot on the hand stands out from what lies beside it, on its better side.
 fn Look.contrast_on(self, rest: Frame, pivot: Place, along: F64) -> F64 {
-  (x, y) = pivot.ahead(along)
   beside = @width_at(along) / 2.0 + 1.5
-  (right, down) = (beside * pivot.heading.cosine, beside * pivot.heading.sine)
-  max(
-    @contrast(along, color_near(rest, x + right, y + down)),
-    @contrast(along, color_near(rest, x - right, y - down)),
+  (right, left) = (point_at(pivot, along, beside), point_at(pivot, along, -beside))
+  boldest = max(
+    @contrast(along, color_near(rest, right.0, right.1)),
+    @contrast(along, color_near(rest, left.0, left.1)),
   )
+
+  boldest * @uncovered_share(pivot, along).powi(2)
+}
+
+// How much of a pixel shows of a spot on the hand, past the shapes that are painted over it.
+fn Look.uncovered_share(self, pivot: Place, along: F64) -> F64 {
+  edge = @width_at(along) / 2.0 + (@shape.glow?.radius else 0.0)
+  var sticks_out = -F64.infinity()
+  for aside in [0.0, edge, -edge] {
+    sticks_out = max(sticks_out, gap(@above, point_at(pivot, along, aside)))
+    if sticks_out >= 1.0 { return 1.0 }
+  }
+
+  // A hand's soft edge shows until it's half a pixel under, but a hairline may fill just one pixel.
+  fringe = if edge > 0.5 { 0.5 } else { 0.0 }
+  (max(sticks_out + fringe, 0.0) / (1.0 + fringe)).powi(2)
+}
+
+fn point_at(pivot: Place, along: F64, aside: F64) -> (F64, F64) {
+  (x, y) = pivot.ahead(along)
+  (x + aside * pivot.heading.cosine, y + aside * pivot.heading.sine)
 }
 
 fn Look.width_at(self, along: F64) -> F64 {

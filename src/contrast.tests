@@ -81,3 +81,20 @@ test "a fine line, or a disc that's been painted over, hides no hand" {
   expect not is_hidden([Shape { ..disc(0xffffff), form: cross }, edged_hand()], each(0..5))
   expect not is_hidden([disc(0xffffff), disc(0x000000, 48.0), edged_hand()], each(0..5))
 }
+
+test "a hand is lost when it's thinned under a bar, unless the bar is finer than a pixel" {
+  (width, is_lost) = each((0.5, false), (1.0, true), (6.0, true))
+  form: Form = :ticks(Ticks { count: 4, inner: 25.0, outer: 50.0, width })
+  shapes = [hand(white), Shape { ..disc(0x000000), form }]
+  expect is_hidden(shapes, 3) == is_lost and not is_hidden(shapes, each(1, hollowing))
+}
+
+test "a hand shows through a hollow shape that's painted over it" {
+  form: Form = :ticks(Ticks { count: 4, inner: 25.0, outer: 50.0, width: 6.0 })
+  outline = Outline { color: black, width: 1.0 }
+  expect not is_hidden([hand(white), Shape { ..disc(0x000000), form, fill: none, outline }], 3)
+}
+
+test "a hand that was under a disc all along is left to the designer" {
+  expect not is_hidden([edged_hand(), disc(each(0x000000, 0xffffff), 60.0)], each(0..5))
+}
