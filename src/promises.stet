@@ -2,6 +2,17 @@
 // and none of it calls the simplifier, so that one slip can't change both.
 import ./design { Color, Face, Form, Shape, Ticks }
 
+// The shape that a designer would have written, who left out the paint that's switched off.
+pub spec fn as_seen(shape: Shape) -> Shape {
+  Shape {
+    ..shape,
+    outline: if (shape.outline?.width else 0.0) > 0.0 { shape.outline } else { none },
+    glow: if glows(shape) { shape.glow } else { none },
+  }
+}
+
+spec fn glows(shape: Shape) -> Bool { (shape.glow?.strength else 0.0) > 0.0 }
+
 // Says that each hour and minute hand of a face is still there, on a screen of the same size.
 pub spec fn keeps_hands(face: Face, plainer: Face) -> Bool {
   plainer.width == face.width and plainer.height == face.height and every shape in face.shapes {

@@ -142,6 +142,11 @@ fn reduce(shape: Shape, pressure: Pressure) -> Reduced? {
   reduced
 }
 
+// Paint that's switched off changes neither what's left of a shape, nor what's listed for it.
+pub proof fn switched_off_paint_counts_for_nothing(shape: Shape, pressure: Pressure) {
+  claim identical(reduce(shape, pressure), reduce(promises.as_seen(shape), pressure))
+}
+
 fn Reduced.remove_glow(edit self) {
   glow = @shape.glow.take() else return
 

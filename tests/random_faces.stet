@@ -96,7 +96,7 @@ fn length(edit rng: Rng, most: F64) -> F64 {
   }
 }
 
-fn color(edit rng: Rng) -> Color {
+pub fn color(edit rng: Rng) -> Color {
   match rng.below(6) {
     0 => Color.hex(0x000000)
     1 => Color.hex(0xffffff)

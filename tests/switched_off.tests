@@ -1,5 +1,7 @@
 // An outline of width 0 and a glow of strength 0 count for nothing.
-import dials { AlwaysOn, Color, Face, Form, Glow, Hand, Outline, Ring, Shape, Time }
+import dials { AlwaysOn, Color, Face, Form, Glow, Hand, Outline, Ring, Shape, Time, Unit }
+import random { Rng }
+import ./random_faces
 
 const white = Color.hex(0xffffff)
 const red = Color.hex(0xff0000)
@@ -39,4 +41,52 @@ test "a ring that's only a glow of no strength leaves no line, and uses none of 
 
   without_halo = AlwaysOn(watch([bezel] + hands(white)), 12_000)
   expect always_on.frame(three_o_clock) == without_halo.frame(three_o_clock)
+}
+
+// Returns a face with no paint that's switched off, and the same face with plenty.
+fn twins(edit rng: Rng) -> (Face, Face) {
+  var plain = random_faces.face(edit rng, 24, 4)
+  for unit in [Unit.hour, :minute] {
+    form = random_faces.hand(edit rng, unit, 12.0)
+    plain.shapes.push(random_faces.shape(edit rng, unit.name, form, 8.0))
+  }
+
+  var painted = plain
+  for at in 0..plain.shapes.size {
+    if (plain.shapes[at].outline?.width else 0.0) == 0.0 {
+      plain.shapes[at].outline = none
+      painted.shapes[at].outline = Outline { color: random_faces.color(edit rng), width: 0.0 }
+    }
+
+    // The largest glow would have the face painted in 64-bit floats.
+    if (plain.shapes[at].glow?.strength else 0.0) == 0.0 {
+      radius = [0.0, 5.0, 8192.0][rng.below(3)]
+      plain.shapes[at].glow = none
+      painted.shapes[at].glow = Glow { color: random_faces.color(edit rng), radius, strength: 0.0 }
+    }
+  }
+
+  (plain, painted)
+}
+
+test "paint that's switched off changes nothing, at each budget down to the least" (seed: u64) {
+  set_time_limit(120s)
+  var rng = random.new(seed)
+  (plain, painted) = twins(edit rng)
+  brightness = 1 + rng.below(100)
+  var budget = plain.width * plain.height
+  loop {
+    expected = AlwaysOn(plain, budget, brightness) catch refusal {
+      needed = refusal.needed
+      expect AlwaysOn(painted, budget, brightness) fails dials.ImpossibleBudget { budget, needed }
+      break
+    }
+
+    found = AlwaysOn(painted, budget, brightness)
+    time = random_faces.time(edit rng)
+    expect found.frame(time) == expected.frame(time)
+    expect found.simplified == expected.simplified
+    expect found.peak_lit_pixels == expected.peak_lit_pixels
+    budget = expected.peak_lit_pixels - 1
+  }
 }
