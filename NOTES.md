@@ -6,9 +6,7 @@
    dark parts instead, or get a black border. And is 48 levels the right limit for a match?
 2. Should hands that differ only in width be kept apart? Today both are thinned to one pixel, so if
    they have the same length and color, the hour can't be told from the minute.
-3. Should paint that can't be seen count? Today an outline with no width can give a hollowed or
-   thinned shape its color, and a shape that's only a glow of strength 0 still leaves a hairline.
-4. Should a budget be refused if it's met only because the hands can't be seen even awake, as under
+3. Should a budget be refused if it's met only because the hands can't be seen even awake, as under
    a black disc? Today it's met, and the screen is black.
 
 ## Rules that must always hold
@@ -21,10 +19,12 @@
 4. No color of any pixel is more than one level from what the plain renderer draws.
 5. Lesser shapes give way first, and nothing is simplified further than the budget or rule 2 calls
    for.
-6. The list of what was simplified is true: it has every change to a shape but its dimming, and no
-   others.
+6. The list of what was simplified is true: it has every change to a shape but its dimming and the
+   loss of paint that's switched off, and no others.
 7. Once my face is under any pressure, no hour or minute hand is left in dark colors alone.
    Hollowing or thinning never leaves a hand or a tick in a dark color.
+8. Paint that's switched off, which is an outline of width 0 or a glow of strength 0, never changes
+   an always-on frame, the list, the peak or the budget that's needed.
 
 ## Other rules
 - Any pixel that isn't pure black is lit, however faint. So dimming saves little of the budget.
@@ -51,8 +51,7 @@
 - A hollowed or thinned shape takes whichever of its fill and outline colors has the highest red,
   green or blue, and its outline's in a tie. But if just one of a hand's or a tick's is dark, it
   takes the other. A gray edge counts as its outline.
-- A shape that's only a glow leaves a hairline outline when the glow is removed. An outline with
-  no width doesn't count as more.
+- A shape that's only a glow leaves a hairline outline when the glow is removed.
 - A tick that's widened and is shorter than a pixel grows to that length too, from one whole
   radius to the next.
 - A hand or a tick gets the gray edge if its colors are dark, or if the one that isn't is only a

@@ -54,6 +54,8 @@ Its colors are dimmed to 50%, or to the percentage that you pass as `brightness`
 
 Under any pressure above 0, dark hands and ticks get a gray edge, since the pale dial behind them may be gone, and hollowing or thinning never leaves one in a dark color. A shape that glows and is thinner than a pixel is widened to one when it loses its glow, or under any pressure if it's a hand or a tick. `simplified` lists all these changes, apart from the dimming, and `face` is the result. If even the thinned hands don't fit, the failure's `needed` is a budget that would work.
 
+An outline of width 0 and a glow of strength 0 count for nothing. They're left out of `face` without being listed, and the frames, the list, the peak and `needed` are those that you'd get without them.
+
 A hand's new color can be the very color of a dial that's still there, as when a white hand loses its black outline on a white dial. And a dial that gives way can uncover a disc of the hand's color, or a thinned hand can fit under a bar that's painted over it. So the package passes over a pressure that would hide a hand, whether it changed the hand, what's around it or both, and goes on until that shape gives way too. To keep such a dial, make it no more important than the hands, and don't put thin, dark hands on a mid-gray one.
 
 A color is *dark* if 3·red² + 6·green² + blue² is less than 92,160, in your own levels before dimming. So gray 5f5f5f and pure blue are dark, and gray 606060 and pure red aren't. One formula can't suit every screen, and this one is fixed. A color that's just above the limit may still be hard to see on yours, especially at a low `brightness`, so look at the face on the real display.
@@ -81,6 +83,7 @@ These hold for every face, budget and brightness.
 - Under any pressure, each hand and tick has a fill or an outline that isn't dark, with the limit above scaled down to your `brightness`. That color makes up a pixel of its thickness, or half of it, at both ends of a hand. The shape is still a pixel thick, or as thick as you made it. This is about showing on black. Showing against a dial is only tested.
 - The face that's returned follows the table above, with one pressure for all of its shapes. Each has taken the steps that the pressure has reached, and keeps its glow, its fill and its form until their turn, apart from being widened. So no ring, arc or tick is dropped while one that's no more important is left. That the pressure is the lowest that fits and hides no hand is only tested. So are the dimming, and the exact colors, outlines and lines that are left.
 - A shape that loses its glow is left at least a pixel thick, with a fill or an outline. So is a glowing hand or tick under any pressure.
+- Under any pressure, what's left of a shape and what's listed for it are the same with switched-off paint as without. That the search then ends at the same pressure is only tested.
 - Drawing a frame, with a `Dial`, an `AlwaysOn` or `plain_frame`, never panics. Nor does making a `Dial` or an `AlwaysOn`, apart from one check at run time, that it keeps no more than 2³² tiles. Those would fill terabytes. Running out of memory isn't covered, and a number that's out of range still panics where you build the shape.
 
 The first two rest on [src/picture.stet](src/picture.stet), which says what each tile of a picture is. Drawing and counting are each proved to give that picture, so they agree. That doesn't prove that the picture looks right. The words that the claims about shapes use are in [src/promises.stet](src/promises.stet).
@@ -91,4 +94,5 @@ The first two rest on [src/picture.stet](src/picture.stet), which says what each
 - The pressure is the lowest that fits and hides no hand. The tests try every pressure with their own simplifier, which was written from the rules here and in NOTES.md, and count every minute's real frame. They use the package's own judgment of what's hidden.
 - The list of what was simplified matches what changed, including the gray edge. It's only proved to be the list for the same pressure as the face.
 - Both hands show against the rest of a whole face, and point at the time, at each budget down to the least. A hand that stands out from its dial still does, even if they share a color, whatever lies beneath the dial, wherever its pivot is, and on a screen of any shape. So does all but a few pixels of one that has spokes painted over it. Those tests read real frames, and don't ask the package what's hidden.
+- Whole faces have the same frames, lists, peaks and refusals with switched-off paint as without, at each budget down to the least.
 - Dark hands and ticks are brightened just when black ones are, and the others just when white ones are.

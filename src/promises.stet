@@ -6,11 +6,12 @@ import ./design { Color, Face, Form, Shape, Ticks }
 pub spec fn as_seen(shape: Shape) -> Shape {
   Shape {
     ..shape,
-    outline: if (shape.outline?.width else 0.0) > 0.0 { shape.outline } else { none },
+    outline: if is_outlined(shape) { shape.outline } else { none },
     glow: if glows(shape) { shape.glow } else { none },
   }
 }
 
+spec fn is_outlined(shape: Shape) -> Bool { (shape.outline?.width else 0.0) > 0.0 }
 spec fn glows(shape: Shape) -> Bool { (shape.glow?.strength else 0.0) > 0.0 }
 
 // Says that each hour and minute hand of a face is still there, on a screen of the same size.
@@ -54,7 +55,7 @@ pub spec fn keeps_its_size(shape: Shape, kept: Shape) -> Bool {
   kept.name == shape.name and identical(kept.center, shape.center) and match shape.form {
     :hand(_) => is_same_hand(shape, kept)
     :ticks(before) => kept.form is :ticks(after)
-      and if shape.glow is not none and before.outer - before.inner < 1.0 {
+      and if glows(shape) and before.outer - before.inner < 1.0 {
         after.count == before.count
           and after.omit_every == before.omit_every
           and after.inner <= before.inner <= after.outer
@@ -102,14 +103,15 @@ pub spec fn is_kept(shape: Shape, pressure: Int) -> Bool {
 // Says that a shape has taken each step that the pressure has reached, and none that it hasn't.
 pub spec fn has_taken_its_steps(shape: Shape, kept: Shape, pressure: Int) -> Bool {
   importance = shape.importance
-  is_painted = shape.fill is not none or shape.outline is not none or shape.glow is not none
+  is_painted = shape.fill is not none or is_outlined(shape) or glows(shape)
   is_hollow = kept.fill is none and (kept.outline?.width else 0.0) <= 1.5
   is_unfilled = shape.fill is not none and kept.fill is none
   is_too_thin = must_do_without_glow(shape, pressure) and thickness(shape.form) < 1.0
   keeps_form = if is_too_thin { is_hairline(kept.form) } else { identical(kept.form, shape.form) }
+  keeps_glow = glows(shape) and pressure < importance
   kept.name == shape.name
     and kept.importance == importance
-    and identical(kept.glow?.radius, if pressure < importance { shape.glow?.radius } else { none })
+    and identical(kept.glow?.radius, if keeps_glow { shape.glow?.radius } else { none })
     and (if must_do_without_glow(shape, pressure) { has_a_body(kept) })
     and if pressure < 2 * importance {
       keeps_form and not is_unfilled
@@ -127,13 +129,12 @@ pub spec fn is_hairline(form: Form) -> Bool {
 // Says that a shape has a glow that can't be relied on to show it. Either the glow is gone, or the
 // shape is a hand or a tick, whose glow may be dark.
 spec fn must_do_without_glow(shape: Shape, pressure: Int) -> Bool {
-  shape.glow is not none
-    and pressure >= if shape.form is :hand(_) | :ticks(_) { 1 } else { shape.importance }
+  glows(shape) and pressure >= if shape.form is :hand(_) | :ticks(_) { 1 } else { shape.importance }
 }
 
 // Says that a shape is at least a pixel thick, and that its fill or its outline paints some of it.
 spec fn has_a_body(shape: Shape) -> Bool {
-  thickness(shape.form) >= 1.0 and (shape.fill is not none or (shape.outline?.width else 0.0) > 0.0)
+  thickness(shape.form) >= 1.0 and (shape.fill is not none or is_outlined(shape))
 }
 
 // Says that no shape has been dropped while one that's no more important is left, apart from hands.

@@ -126,10 +126,11 @@ fn reduce(shape: Shape, pressure: Pressure) -> Reduced? {
   level = detail(shape, pressure)
   if level is :gone { return none }
 
-  var reduced = Reduced { shape }
+  var reduced = Reduced { shape: without_unseen_paint(shape) }
+  glows = reduced.shape.glow is not none
   must_show = pressure > 0 and is_hand_or_ticks(shape)
   if level is not :full { reduced.remove_glow() }
-  if shape.glow is not none and (must_show or level is not :full) { reduced.widen() }
+  if glows and (must_show or level is not :full) { reduced.widen() }
   if must_show { reduced.brighten(reduced.shape.form.thickness()) }
   if level is :hollow { reduced.hollow_out() }
   if level is :thin { reduced.thin() }
@@ -147,11 +148,19 @@ pub proof fn switched_off_paint_counts_for_nothing(shape: Shape, pressure: Press
   claim identical(reduce(shape, pressure), reduce(promises.as_seen(shape), pressure))
 }
 
+// No step may take its color from paint that's switched off, or be listed for removing it.
+fn without_unseen_paint(take shape: Shape) -> Shape {
+  var seen = shape
+  if seen.outline?.width == 0.0 { seen.outline = none }
+  if seen.glow?.strength == 0.0 { seen.glow = none }
+  seen
+}
+
 fn Reduced.remove_glow(edit self) {
   glow = @shape.glow.take() else return
 
   // A shape that was nothing but a glow leaves a line where the glow was brightest.
-  if @shape.fill is none and (@shape.outline?.width else 0.0) == 0.0 {
+  if @shape.fill is none and @shape.outline is none {
     @shape.outline = Outline { color: glow.color, width: hairline }
   }
 

@@ -34,7 +34,7 @@ test "the list has every change to a shape, and no others" (seed: u64) {
   pressure = rng.below(26)
   plainer = simplify.simplified(face, pressure, 100)
   listed = simplify.simplifications(face, pressure)
-  for index, before in face.shapes {
+  for index, before in face.shapes.map(table.as_seen) {
     expect listed.all(each => (each.index == index) == (each.name == before.name))
     changes = listed.filter(each => each.index == index).map(each => each.change)
     after = plainer.shapes.first_where(shape => shape.name == before.name) else {
@@ -61,8 +61,9 @@ fn colors_of(shape: Shape) -> List<Color> {
 test "a shape is listed as brightened just when it was given a gray edge" (seed: u64) {
   gray_edge = dials.Outline { color: Color.hex(0xa0a0a0), width: 1.5 }
   var rng = random.new(seed)
-  for before in random_faces.face(edit rng, 60, 30).shapes {
-    face = Face { width: 60, height: 60, shapes: [before] }
+  for designed in random_faces.face(edit rng, 60, 30).shapes {
+    face = Face { width: 60, height: 60, shapes: [designed] }
+    before = table.as_seen(designed)
     pressure = rng.below(4 * before.importance + 1)
     after = simplify.simplified(face, pressure, 100).shapes.first() else continue
     changes = simplify.simplifications(face, pressure).map(each => each.change)
@@ -76,7 +77,7 @@ test "a shape is listed as brightened just when it was given a gray edge" (seed:
         colors_of(before).has(color)
       }
     } else {
-      is_only_glow = before.fill is none and (before.outline?.width else 0.0) == 0.0
+      is_only_glow = before.fill is none and before.outline is none
       is_glow_line = is_only_glow and after.glow != before.glow
       expect after.fill == before.fill
       expect is_brightened == (after.outline == gray_edge and before.outline != gray_edge)

@@ -12,7 +12,7 @@ pub fn simplified(face: Face, pressure: Int, brightness: Int) -> Simplified {
   for index, designed in face.shapes {
     var changes: List<Change> = [:dropped]
     if not is_dropped(designed, pressure) {
-      var shape = designed
+      var shape = as_seen(designed)
       changes = take_steps(edit shape, pressure)
       dim(edit shape, brightness)
       shapes.push(shape)
@@ -24,6 +24,14 @@ pub fn simplified(face: Face, pressure: Int, brightness: Int) -> Simplified {
   }
 
   Simplified { face: Face { ..face, shapes }, list }
+}
+
+// An outline of width 0 and a glow of strength 0 count for nothing.
+pub fn as_seen(designed: Shape) -> Shape {
+  var shape = designed
+  if shape.outline is some(outline) and outline.width <= 0.0 { shape.outline = none }
+  if shape.glow is some(glow) and glow.strength <= 0.0 { shape.glow = none }
+  shape
 }
 
 fn is_dropped(shape: Shape, pressure: Int) -> Bool {
