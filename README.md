@@ -73,7 +73,7 @@ These times are for the demo's faces, at 454 by 454 pixels, on an EPYC server wi
 | Make an `AlwaysOn` | 3.5 to 4.5 ms |
 | Draw a frame with the plain renderer, `plain_frame` | 150 to 550 ms |
 
-[bench/load.stet](bench/load.stet) previews a catalog of 24 faces for a minute each, derives four always-on versions of each and plays one through a day. That takes about 1.8 s and 2.5 MB, and nearly twice as long with only AVX2. [bench/unusual.stet](bench/unusual.stet) times tiny, huge and crowded faces. On the largest screen, 4096 by 4096, making an `AlwaysOn` for its simple face takes about 0.2 s.
+[bench/load.stet](bench/load.stet) previews a catalog of 24 faces for a minute each, derives four always-on versions of each and plays one through a day. That takes about 1.8 s and 2.5 MB, and nearly twice as long with only AVX2. [bench/unusual.stet](bench/unusual.stet) times tiny, huge and crowded faces, and [bench/large_hands.stet](bench/large_hands.stet) a face 908 pixels a side with broad, shadowed hands. On the largest screen, 4096 by 4096, making an `AlwaysOn` for its simple face takes about 0.2 s.
 
 ## What's proved
 These hold for every face, budget and brightness.

@@ -2,6 +2,7 @@
 import dials { Color, Face, Glow, Ring, Shape }
 import random
 import ../bench/catalog
+import ../bench/large_hands
 import ../demo/faces
 import ../tests/comparing { derives_the_same, draws_the_same }
 import ../tests/random_faces
@@ -40,6 +41,11 @@ fn main() {
     if not derives_the_same(face, budget, 1 + rng.below(100)) {
       fail Differs { what: "random face {at} for {budget}" }
     }
+  }
+
+  moments = List.filled_by(40, _ => random_faces.time(edit rng))
+  if not draws_the_same(large_hands.face(), moments) {
+    fail Differs { what: "the pixels of the face with large hands" }
   }
 }
 
