@@ -217,6 +217,9 @@ inline fn Stage.paint<T: Float + Ordered, C: Canvas>(
 
   proof grids.ranks_are_distinct(@wet)
   proof grids.ranks_are_distinct(@repainted)
+
+  // A tile of 64-bit floats doesn't fit in registers, so one made in the loop is cleared each time.
+  var tile = Tile<T>.black()
   spec var seen: u64 = 0
   for cell in Cells(@wet) {
     invariant _rest.has_seen(seen, @wet) and canvas.shows(progress.with_tiles(seen & ~@above))
@@ -228,7 +231,6 @@ inline fn Stage.paint<T: Float + Ordered, C: Canvas>(
     }
 
     spec so_far = progress.with_tiles(seen & ~@above)
-    var tile = Tile<T>.black()
     if has(@begun, cell) {
       tile.set(unfinished[rank(@repainted, cell)])
     } else {
