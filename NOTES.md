@@ -1,13 +1,7 @@
 # Notes
 
 ## Open questions
-1. When a hand's new color would match a dial that's still there, which should give way? Today the
-   dial does, however important it is, so much of the budget may go unused. The hand could keep its
-   dark parts instead, or get a black border. And is 48 levels the right limit for a match?
-2. Should hands that differ only in width be kept apart? Today both are thinned to one pixel, so if
-   they have the same length and color, the hour can't be told from the minute.
-3. Should a budget be refused if it's met only because the hands can't be seen even awake, as under
-   a black disc? Today it's met, and the screen is black.
+None.
 
 ## Rules that must always hold
 1. My always-on face never lights more pixels than my budget, at any minute of the day.
@@ -38,9 +32,10 @@
 - Shapes keep their painting order when always on. A hand that the design hides under another
   shape, puts off the screen, or gives neither width nor glow may not be seen.
 - A pressure hides a hand if it makes a third of it faint at some time of day, or its tip for most
-  of the day. Faint is less contrast with the rest of the face than two grays 48 levels apart have
-  before dimming, and less than the hand had as designed or would have on black. As designed means
-  the hand against the rest of the face, both dimmed, with no pressure. Each spot on a hand is
+  of the day. That's judged at twelve spots along the hand, in each of 60 directions, and without
+  the other hands. Faint is less contrast with the rest of the face than two grays 48 levels apart
+  have before dimming, and less than the hand had as designed or would have on black. As designed
+  means the hand against the rest of the face, both dimmed, with no pressure. Each spot on a hand is
   judged on its better side, and a spot that's under a still shape a pixel or more thick is faint.
 - A negative budget is impossible.
 - A budget below `needed` can be met, if a black shape hides part of the hands, they're black, or

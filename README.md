@@ -56,7 +56,11 @@ Under any pressure above 0, dark hands and ticks get a gray edge, since the pale
 
 An outline of width 0 and a glow of strength 0 count for nothing. They're left out of `face` without being listed, and the frames, the list, the peak and `needed` are those that you'd get without them.
 
-A hand's new color can be the very color of a dial that's still there, as when a white hand loses its black outline on a white dial. And a dial that gives way can uncover a disc of the hand's color, or a thinned hand can fit under a bar that's painted over it. So the package passes over a pressure that would hide a hand, whether it changed the hand, what's around it or both, and goes on until that shape gives way too. To keep such a dial, make it no more important than the hands, and don't put thin, dark hands on a mid-gray one.
+A hand's new color can be the very color of a dial that's still there, as when a white hand loses its black outline on a white dial. And a dial that gives way can uncover a disc of the hand's color, or a thinned hand can fit under a bar that's painted over it. So the package passes over a pressure that would hide a hand, whether it changed the hand, what's around it or both, and goes on until that shape gives way too. That has its limits:
+- The dial gives way, and not the hand, however important the dial is. So much of the budget may go unused. To keep a dial, make it no more important than the hands, and don't put thin, dark hands on a mid-gray one.
+- A hand is too faint if it has less contrast than two grays that are 48 levels apart before dimming, and less than it had in your design. That limit is fixed.
+- Hands that differ only in width may look alike once they're thinned, so give them different lengths or colors.
+- Hands that your own design hides are left to you, and a budget that they meet isn't refused. Under a black disc, they meet a budget of 0 with a black screen.
 
 A color is *dark* if 3·red² + 6·green² + blue² is less than 92,160, in your own levels before dimming. So gray 5f5f5f and pure blue are dark, and gray 606060 and pure red aren't. One formula can't suit every screen, and this one is fixed. A color that's just above the limit may still be hard to see on yours, especially at a low `brightness`, so look at the face on the real display.
 

@@ -93,6 +93,13 @@ test "a face with no hands can meet a budget of 0" {
   expect AlwaysOn(small_face([]), 0).frame(noon).lit_pixels() == 0
 }
 
+test "so can one whose design hides its hands under a black disc" {
+  lid = ring("lid", 100, 0.0, 40.0, black)
+  bezel = ring("bezel", each(1, 49), 9.0, 5.0)
+  always_on = AlwaysOn(small_face([hand(:hour, 6.0), hand(:minute, 10.0), lid, bezel]), 0)
+  expect always_on.face.shapes.map(shape => shape.name) == ["hour", "minute", "lid"]
+}
+
 test "the least important hands still outlast the most important ring" {
   hands = [
     Shape { ..hand(:hour, 6.0), importance: 1 },
