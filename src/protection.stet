@@ -1,0 +1,80 @@
+// Protects a screen from burn-in, by moving its picture each minute and resting some of its pixels.
+import ./frames { Frame }
+
+pub type Drift = Int where 0 <= it <= 16
+pub type Shift = Int where -16 <= it <= 16
+
+pub data Protection { drift: Drift = 0, resting: Bool = false }
+
+// How one minute's picture is shown. It's moved, and then a corner of each 2 by 2 block is black.
+pub data View { right: Shift = 0, down: Shift = 0, resting: Corner? = none }
+
+pub type Parity = Int where 0 <= it <= 1
+pub data Corner { column: Parity, row: Parity }
+
+// Both patterns come round within twelve hours, so the afternoon's frames are the morning's.
+pub fn Protection.view(self, minute: Size) -> View {
+  (right, down) = direction(minute % 9)
+  View {
+    right: right * @drift,
+    down: down * @drift,
+    resting: if @resting { resting_corner(minute % 4) } else { none },
+  }
+}
+
+table direction(step: Int) -> (Int, Int) {
+  0    => (0, 0)
+  1    => (1, 0)
+  2    => (1, 1)
+  3    => (0, 1)
+  4    => (-1, 1)
+  5    => (-1, 0)
+  6    => (-1, -1)
+  7    => (0, -1)
+  else => (1, -1)
+}
+
+table resting_corner(step: Int) -> Corner {
+  0    => Corner { column: 0, row: 0 }
+  1    => Corner { column: 1, row: 0 }
+  2    => Corner { column: 1, row: 1 }
+  else => Corner { column: 0, row: 1 }
+}
+
+// Turns a picture into the frame that's shown. It's done in place, since two frames don't fit in a
+// core's cache together.
+pub fn View.apply(self, edit frame: Frame) {
+  claim never panics
+
+  if self == (View {}) { return }
+
+  (width, height) = (frame.width, frame.height)
+  slide(edit frame.pixels, @down * width + @right)
+  @black_out(width, height, edit frame.pixels)
+}
+
+// Moves every pixel along by an offset. Some run on into another row, and some are left behind.
+fn slide(edit pixels: [u32], offset: Int) {
+  if offset != 0 and offset.abs() < pixels.size {
+    pixels.copy_items(max(-offset, 0), max(offset, 0), pixels.size - offset.abs())
+  }
+}
+
+// Clears the strips that the picture has left, and the pixels that are resting.
+simd fn View.black_out(self, width: Int, height: Int, edit pixels: [u32]) {
+  for y in 0..height {
+    edit row = pixels[y * width..(y + 1) * width]
+    if not (0 <= y - @down < height) {
+      row.fill(0)
+      continue
+    }
+
+    for x in 0..min(@right, width) { row[x] = 0 }
+    for x in max(width + @right, 0)..width { row[x] = 0 }
+    if @resting is some(corner) and y % 2 == corner.row {
+      for x in 0..width {
+        row[x] = if x % 2 == corner.column { 0 } else { row[x] }
+      }
+    }
+  }
+}
