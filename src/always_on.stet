@@ -4,9 +4,8 @@ import ./counting { Minute, Peak, minutes_per_turn }
 import ./design { Face, Time }
 import ./dial { Dial }
 import ./frames { Frame }
-import ./picture
-import ./poses { Pose }
 import ./promises
+import ./protection { Protection }
 import ./scene { Series, too_many_grounds }
 import ./simplify { Brightness, Pressure, Simplification, max_pressure }
 
@@ -98,7 +97,7 @@ pub fn AlwaysOn.new(
 
     // The minute that stopped the last attempt will probably stop this one, so it goes first.
     previous = plainer
-    if counting.exceeds(series.next(plainer), suspect, budget) { continue }
+    if counting.exceeds(series.next(plainer), Protection {}, suspect, budget) { continue }
 
     // Being read matters more than keeping a dial. At the last pressure, the hands are on black.
     if contrast.hides_a_hand(face, pressure, brightness) { continue }
@@ -124,14 +123,14 @@ fn busiest(dial: Dial, limit: Int) -> Peak {
     if lit_at(dial, minute) returns lit { lit <= result.lit }
   }
 
-  peak = counting.peak(dial.scene, limit)
+  peak = counting.peak(dial.scene, Protection {}, limit)
 
   // Each frame is the picture that was counted.
   proof if peak.lit <= limit {
     prove every minute in 0..minutes_per_turn {
       if lit_at(dial, minute) returns lit { lit <= peak.lit }
     } by {
-      prove picture.lit(dial.scene, Pose.at(dial.scene, counting.time_of(minute))) <= peak.lit
+      prove counting.lit_in_minute(dial.scene, Protection {}, minute) <= peak.lit
     }
   }
 
@@ -170,7 +169,7 @@ fn frame_at(dial: Dial, minute: Minute) -> Frame { dial.frame(counting.time_of(m
 fn lit_at(dial: Dial, minute: Minute) -> Int {
   claim never panics
   claim terminates
-  claim result == picture.lit(dial.scene, Pose.at(dial.scene, counting.time_of(minute)))
+  claim result == counting.lit_in_minute(dial.scene, Protection {}, minute)
 
   frame_at(dial, minute).lit_pixels()
 }

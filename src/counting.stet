@@ -2,10 +2,11 @@
 part proofs/counting
 
 import ./design { Time }
-import ./grids { Block, Cell, Cells, Grid, Screen, corner, grid_side, grid_size }
+import ./grids { Block, Cell, Cells, Grid, Screen, grid_size }
 import ./painting { Brush, Canvas, Progress }
 import ./picture
 import ./poses { Pose }
+import ./protection { Protection, View }
 import ./scene { Plan, Scene, black_ground }
 import ./tiles { Tile }
 
@@ -15,19 +16,24 @@ pub type Minute = Int where 0 <= it < minutes_per_turn
 
 pub fn time_of(minute: Minute) -> Time { Time { hour: minute / 60, minute: minute % 60 } }
 
+// How many pixels a minute's frame lights, once it has drifted and rested.
+pub spec fn lit_in_minute(scene: Scene, protection: Protection, minute: Minute) -> Int {
+  picture.lit(scene, Pose.at(scene, time_of(minute)), protection.view(minute))
+}
+
 pub data Peak { minute: Minute, lit: Int }
 
 // Finds the minute that lights the most pixels, or else some minute that lights more than `limit`.
 // The minute hand comes back to the same place each hour, so it's painted only once there.
-pub fn peak(scene: Scene, limit: Int) -> Peak {
+pub fn peak(scene: Scene, protection: Protection, limit: Int) -> Peak {
   proved require scene.is_valid()
   claim never panics
-  claim result.lit == picture.lit(scene, Pose.at(scene, time_of(result.minute)))
+  claim result.lit == lit_in_minute(scene, protection, result.minute)
   claim result.lit > limit or every minute in 0..minutes_per_turn {
-    picture.lit(scene, Pose.at(scene, time_of(minute))) <= result.lit
+    lit_in_minute(scene, protection, minute) <= result.lit
   }
 
-  var still = Tally(scene), brush = Brush()
+  var still = Tally(scene, View {}), brush = Brush()
   no_hands = Pose(scene)
   for plan in scene.plans { still.count_block(scene, plan, no_hands, edit brush) }
 
@@ -36,16 +42,17 @@ pub fn peak(scene: Scene, limit: Int) -> Peak {
     fast_hands = Pose.of_fast_hands(scene, time_of(past_hour))
     var tally = copy still
     tally.add_hands(scene, no_hands, fast_hands, edit brush)
-    for hour in 0..12 {
-      invariant (past_hour == 0 and hour == 0 and most.lit < 0)
-        or most.lit == picture.lit(scene, Pose.at(scene, time_of(most.minute)))
+    for step in 0..12 {
+      invariant (past_hour == 0 and step == 0 and most.lit < 0)
+        or most.lit == lit_in_minute(scene, protection, most.minute)
       invariant every minute in 0..minutes_per_turn {
-        if minute % 60 < past_hour or (minute % 60 == past_hour and minute / 60 < hour) {
-          picture.lit(scene, Pose.at(scene, time_of(minute))) <= most.lit
+        if minute % 60 < past_hour or (minute % 60 == past_hour and step_of(minute / 60) < step) {
+          lit_in_minute(scene, protection, minute) <= most.lit
         }
       }
 
-      minute = hour * 60 + past_hour
+      minute = hour_of(step) * 60 + past_hour
+      tally.look_through(protection.view(minute), scene, proof_only(fast_hands))
       pose = (copy fast_hands).turned(scene, :hour, time_of(minute))
 
       // These are the very hands that the minute's frame would have.
@@ -59,12 +66,16 @@ pub fn peak(scene: Scene, limit: Int) -> Peak {
   most
 }
 
+// Views come round every three hours, so in this order each is counted once for four frames.
+fn hour_of(step: Int) -> Int { step % 4 * 3 + step / 4 }
+spec fn step_of(hour: Int) -> Int { hour % 3 * 4 + hour / 3 }
+
 // Says whether one minute's frame lights more than `limit` pixels, and stops as soon as it knows.
-pub fn exceeds(scene: Scene, minute: Minute, limit: Int) -> Bool {
+pub fn exceeds(scene: Scene, protection: Protection, minute: Minute, limit: Int) -> Bool {
   proved require scene.is_valid()
   claim never panics
 
-  var tally = Tally(scene), brush = Brush()
+  var tally = Tally(scene, protection.view(minute)), brush = Brush()
   pose = Pose.at(scene, time_of(minute))
   for plan in scene.plans {
     tally.count_block(scene, plan, pose, edit brush)
@@ -74,24 +85,18 @@ pub fn exceeds(scene: Scene, minute: Minute, limit: Int) -> Bool {
   false
 }
 
-// How many pixels each tile of a picture lights. In a trial, only the total is changed.
-type Tally { screen: Screen, tiles: List<Grid<u8>>, total: Int = 0, is_trial: Bool = false }
-
-fn Tally.new(scene: Scene) -> Tally {
-  Tally { screen: scene.screen, tiles: List.filled(scene.plans.size, [u8(0); grid_size]) }
+// Which pixels each tile of a picture lights, and how many of them all a view shows. In a trial,
+// only the total is changed.
+type Tally {
+  screen: Screen,
+  view: View,
+  tiles: List<Grid<u64>>,
+  total: Int = 0,
+  is_trial: Bool = false,
 }
 
-// How many of a tile's pixels are lit and on the screen.
-inline fn count_tile(screen: Screen, block: Block, cell: Cell, tile: Tile<F32>) -> Int {
-  proved require block.left_of(cell) < screen.width and block.top_of(cell) < screen.height
-  claim never panics
-  claim result == picture.lit_in_tile(screen, block, cell, tile)
-
-  var pixels = tile.lit()
-  (across, down) = (screen.width - block.left_of(cell), screen.height - block.top_of(cell))
-  if across < grid_side or down < grid_side { pixels &= corner(across, down) }
-  proof picture.mask_is_counted(pixels, screen, block, cell, tile)
-  pixels.count_ones()
+fn Tally.new(scene: Scene, view: View) -> Tally {
+  Tally { screen: scene.screen, view, tiles: List.filled(scene.plans.size, [u64(0); grid_size]) }
 }
 
 Tally is Canvas {
@@ -100,6 +105,7 @@ Tally is Canvas {
 
     Progress { before, block, .. } = progress
     @screen == before.screen
+      and @view == before.view
       and @is_trial == before.is_trial
       and @tiles.size == before.tiles.size
       and @screen.has_block(block)
@@ -109,8 +115,8 @@ Tally is Canvas {
       and every number in 0..@tiles.size {
         every cell in 0..grid_size {
           is_kept = number == block.number and not @is_trial
-          @counted(number, cell)
-            == before.counted(number, cell) + if is_kept { gain(progress, cell) } else { 0 }
+          @mask(number, cell)
+            == if is_kept { mask_so_far(progress, cell) } else { before.mask(number, cell) }
         }
       }
   }
@@ -128,11 +134,14 @@ Tally is Canvas {
     proof gain_is_added(_progress, cell)
     proof gain_is_limited(_progress)
     prove @total.abs() <= 1 << 41
-    lit = count_tile(@screen, block, cell, tile)
-    prove lit - Int(@tiles[block.number][cell]) == gain(_progress.with_tiles(u64(1) << cell), cell)
-    edit counted = @tiles[block.number][cell]
-    @total += lit - Int(counted)
-    if not @is_trial { counted = u8(lit) }
+    (lit, shown) = (tile.lit(), @view.shown_in(@screen, block, cell))
+    edit was_lit = @tiles[block.number][cell]
+    proof picture.mask_is_counted(lit & shown, lit, @view, @screen, block, cell)
+    proof picture.mask_is_counted(was_lit & shown, was_lit, @view, @screen, block, cell)
+    gained = (lit & shown).count_ones() - (was_lit & shown).count_ones()
+    prove gained == gain(_progress.with_tiles(u64(1) << cell), cell)
+    @total += gained
+    if not @is_trial { was_lit = lit }
   }
 
   inline fn meanwhile(edit self, _progress: ProofOnly<Progress<Tally>>) {}
@@ -143,7 +152,7 @@ simd fn Tally.count_block(edit self, scene: Scene, plan: Plan, pose: Pose, edit 
   proved require scene.is_valid() and scene.has_plan(plan) and pose.fits(scene)
   proved require @has_counted(scene, pose, plan.block.number) and not @is_trial
   claim never panics
-  claim @has_counted(scene, pose, plan.block.number + 1) and not @is_trial
+  claim @has_counted(scene, pose, plan.block.number + 1) and not @is_trial and @view == old @view
 
   spec start = painting.start_of(self, scene, plan, pose)
   proof nothing_is_gained(start)
@@ -171,12 +180,48 @@ simd fn Tally.count_block(edit self, scene: Scene, plan: Plan, pose: Pose, edit 
   proof block_is_counted(self, start.with_tiles(done), scene, plan, pose)
 }
 
+// Changes the view, and adds up the total again. Nothing has to be painted for that.
+simd fn Tally.look_through(edit self, view: View, scene: Scene, _pose: ProofOnly<Pose>) {
+  proved require scene.is_valid() and @has_counted(scene, _pose, scene.plans.size)
+  claim never panics
+  claim @has_counted(scene, _pose, scene.plans.size) and @view == view
+  claim @is_trial == old @is_trial
+
+  if view == @view { return }
+
+  var total = 0
+  for number, plan in scene.plans {
+    invariant total == picture.lit_in_blocks(scene, _pose, view, number)
+
+    total += count_shown(@tiles[number], view, @screen, plan.block)
+  }
+
+  (@view, @total) = (view, total)
+}
+
+inline fn count_shown(masks: Grid<u64>, view: View, screen: Screen, block: Block) -> Int {
+  claim never panics
+  claim result == range_list(0, grid_size)
+    .sum(cell => picture.count_shown(masks[cell], view, screen, block, cell))
+
+  var total = 0
+  for cell in 0..grid_size {
+    if masks[cell] == 0 { continue }
+
+    shown = masks[cell] & view.shown_in(screen, block, cell)
+    proof picture.mask_is_counted(shown, masks[cell], view, screen, block, cell)
+    total += shown.count_ones()
+  }
+
+  total
+}
+
 // Returns what the picture would light with more hands in it, and leaves the counts as they were.
 fn Tally.try_hands(edit self, scene: Scene, fewer: Pose, pose: Pose, edit brush: Brush) -> Int {
   proved require scene.is_valid() and pose.has_more_than(fewer, scene)
   proved require @has_counted(scene, fewer, scene.plans.size)
   claim never panics
-  claim result == picture.lit(scene, pose)
+  claim result == picture.lit(scene, pose, @view) and @view == old @view
   claim @has_counted(scene, fewer, scene.plans.size)
 
   before = @total
@@ -191,9 +236,11 @@ simd fn Tally.add_hands(edit self, scene: Scene, fewer: Pose, pose: Pose, edit b
   proved require scene.is_valid() and pose.has_more_than(fewer, scene)
   proved require @has_counted(scene, fewer, scene.plans.size)
   claim never panics
+  claim @view == old @view
   claim @is_trial == old @is_trial and @has_recounted(scene, fewer, pose, scene.plans.size)
 
   for number, plan in scene.plans {
+    invariant @view == old @view
     invariant @is_trial == old @is_trial and @has_recounted(scene, fewer, pose, number)
 
     spec start = painting.start_of(self, scene, plan, pose)

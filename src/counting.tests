@@ -1,23 +1,37 @@
 import random
 import ../tests/random_faces
+import ../tests/reference/burn_in
 import ../tests/reference/dial { Dial }
 
 // These faces keep their second hands and their full colors, which an always-on face wouldn't.
 test "the counts are those of the untuned renderer's frames" (seed: u64) {
   set_time_limit(120s)
+  expect_real_counts(seed, Protection {})
+}
+
+test "and so they are when the frames drift and rest" (seed: u64, protection: Protection) {
+  set_time_limit(120s)
+  expect_real_counts(seed, protection)
+}
+
+fn expect_real_counts(seed: u64, protection: Protection) {
   var rng = random.new(seed)
   face = random_faces.face(edit rng, 20, 8)
   dial = Dial(face)
-  lit = List.filled_by(minutes_per_turn, minute => dial.frame(time_of(minute)).lit_pixels())
+  lit = List.filled_by(minutes_per_turn, minute => {
+    burn_in.protected(dial.frame(time_of(minute)), minute, protection.drift, protection.resting)
+      .lit_pixels()
+  })
+
   baked = painting.baked(Scene(face))
-  most = peak(baked, Int.max_value())
+  most = peak(baked, protection, Int.max_value())
   expect most.lit == lit.max() and most.lit == lit[most.minute]
-  expect peak(baked, most.lit) == most
+  expect peak(baked, protection, most.lit) == most
 
   minute = rng.below(minutes_per_turn)
-  expect exceeds(Scene(face), minute, lit[minute] - 1)
-  expect not exceeds(Scene(face), minute, lit[minute])
+  expect exceeds(Scene(face), protection, minute, lit[minute] - 1)
+  expect not exceeds(Scene(face), protection, minute, lit[minute])
 
-  over = peak(baked, lit[minute] - 1)
+  over = peak(baked, protection, lit[minute] - 1)
   expect over.lit >= lit[minute] and over.lit == lit[over.minute]
 }

@@ -9,6 +9,7 @@ import ./grids { Block, Cell, Cells, Position, Screen, block_side, grid_side, gr
 import ./painting { Brush, Canvas, Progress }
 import ./picture
 import ./poses { Pose }
+import ./protection { View }
 import ./scene { Plan, Scene, too_many_grounds }
 import ./tiles { Pixels, Tile }
 
@@ -29,8 +30,8 @@ pub simd fn Dial.frame(self, time: Time) -> Frame {
   claim never panics
   claim terminates
   claim picture.is_frame(result, @scene, Pose.at(@scene, time))
-  claim result.lit_pixels() == picture.lit(@scene, Pose.at(@scene, time)) by {
-    picture.frame_is_counted(result, @scene, Pose.at(@scene, time))
+  claim result.lit_pixels() == picture.lit(@scene, Pose.at(@scene, time), View {}) by {
+    picture.frame_is_counted(result, @scene, Pose.at(@scene, time), View {})
   }
 
   Screen { width, height } = @scene.screen

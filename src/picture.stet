@@ -7,6 +7,7 @@ import ./frames { Frame }
 import ./grids { Block, Cell, Grid, Screen, block_side, grid_side, grid_size }
 import ./layers { Layer }
 import ./poses { Pose }
+import ./protection { View }
 import ./scene { Coat, Cover, Palette, Plan, Scene, black_ground }
 import ./tiles { Tile }
 
@@ -16,6 +17,21 @@ pub spec fn is_frame(frame: Frame, scene: Scene, pose: Pose) -> Bool {
   frame.width == width and frame.height == height and every y in 0..height {
     every x in 0..width { frame.pixels.get(y * width + x) == color(scene, pose, x, y) }
   }
+}
+
+// Says that a frame is what a view shows of the picture.
+pub spec fn is_shown_frame(frame: Frame, scene: Scene, pose: Pose, view: View) -> Bool {
+  Screen { width, height } = scene.screen
+  frame.width == width and frame.height == height and every y in 0..height {
+    every x in 0..width {
+      frame.pixels.get(y * width + x)
+        == shown_color(scene, pose, view, x - view.right, y - view.down)
+    }
+  }
+}
+
+spec fn shown_color(scene: Scene, pose: Pose, view: View, x: Int, y: Int) -> u32 {
+  if view.shows(scene.screen, x, y) { color(scene, pose, x, y) } else { 0 }
 }
 
 pub spec fn color(scene: Scene, pose: Pose, x: Int, y: Int) -> u32 {
@@ -119,57 +135,67 @@ pub spec fn is_dry(plan: Plan, pose: Pose, cell: Int, from: Int, to: Int) -> Boo
   }
 }
 
-// How many of the picture's pixels are lit.
-pub spec fn lit(scene: Scene, pose: Pose) -> Int { lit_in_blocks(scene, pose, scene.plans.size) }
+// How many of the picture's pixels are lit, of those that a view shows.
+pub spec fn lit(scene: Scene, pose: Pose, view: View) -> Int {
+  lit_in_blocks(scene, pose, view, scene.plans.size)
+}
 
-pub spec fn lit_in_blocks(scene: Scene, pose: Pose, count: Int) -> Int {
+pub spec fn lit_in_blocks(scene: Scene, pose: Pose, view: View, count: Int) -> Int {
   decreases max(count, 0)
   claim 0 <= result <= max(count, 0) * grid_size * grid_size
 
   if count <= 0 {
     0
   } else {
-    lit_in_blocks(scene, pose, count - 1) + lit_in_block(scene, pose, count - 1)
+    lit_in_blocks(scene, pose, view, count - 1) + lit_in_block(scene, pose, view, count - 1)
   }
 }
 
-pub spec fn lit_in_block(scene: Scene, pose: Pose, number: Int) -> Int {
+pub spec fn lit_in_block(scene: Scene, pose: Pose, view: View, number: Int) -> Int {
   claim 0 <= result <= grid_size * grid_size
 
-  range_list(0, grid_size).sum(cell => lit_at(scene, pose, number, cell))
+  range_list(0, grid_size).sum(cell => lit_at(scene, pose, view, number, cell))
 }
 
-pub spec fn lit_at(scene: Scene, pose: Pose, number: Int, cell: Int) -> Int {
+pub spec fn lit_at(scene: Scene, pose: Pose, view: View, number: Int, cell: Int) -> Int {
   claim 0 <= result <= grid_size
 
   plan = scene.plans.get(number) else return 0
-  tile = tiles_of(scene, plan, pose).get(cell) else return 0
-  lit_in_tile(scene.screen, plan.block, cell, tile)
+  if not (0 <= cell < grid_size) { return 0 }
+  count_shown(mask_at(scene, pose, number, cell), view, scene.screen, plan.block, cell)
 }
 
-// How many of a tile's pixels are lit and on the screen.
-pub spec fn lit_in_tile(screen: Screen, block: Block, cell: Cell, tile: Tile<F32>) -> Int {
+// Which of a tile's pixels aren't black. A tile that's wholly off the screen has none.
+pub spec fn mask_at(scene: Scene, pose: Pose, number: Int, cell: Cell) -> u64 {
+  plan = scene.plans.get(number) else return 0
+  if has_bit(plan.block.on_screen, cell) { tiles_of(scene, plan, pose)[cell].lit() } else { 0 }
+}
+
+// How many of a tile's pixels are in a mask, and are shown.
+pub spec fn count_shown(mask: u64, view: View, screen: Screen, block: Block, cell: Cell) -> Int {
   opaque
 
   claim 0 <= result <= grid_size
-  claim if block.left_of(cell) >= screen.width or block.top_of(cell) >= screen.height {
-    result == 0
-  }
+  claim if mask == 0 { result == 0 }
 
-  range_list(0, grid_size).count(at => is_lit_in_tile(screen, block, cell, tile, at))
+  range_list(0, grid_size).count(at => is_shown(mask, view, screen, block, cell, at))
 }
 
-pub spec fn is_lit_in_tile(
+pub spec fn is_shown(
+  mask: u64,
+  view: View,
   screen: Screen,
   block: Block,
   cell: Cell,
-  tile: Tile<F32>,
   at: Int,
 ) -> Bool {
   0 <= at < grid_size
-    and block.left_of(cell) + at % grid_side < screen.width
-    and block.top_of(cell) + at / grid_side < screen.height
-    and tile.pixels()[at] != 0
+    and has_bit(mask, at)
+    and view.shows(
+      screen,
+      block.left_of(cell) + at % grid_side,
+      block.top_of(cell) + at / grid_side,
+    )
 }
 
 // Says that two poses give the same tiles, on a block's part of the screen, apart from `cells`.

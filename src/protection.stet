@@ -1,5 +1,6 @@
 // Protects a screen from burn-in, by moving its picture each minute and resting some of its pixels.
 import ./frames { Frame }
+import ./grids { Block, Cell, Screen, corner, grid_side, grid_size }
 
 pub type Drift = Int where 0 <= it <= 16
 pub type Shift = Int where -16 <= it <= 16
@@ -41,6 +42,44 @@ table resting_corner(step: Int) -> Corner {
   else => Corner { column: 0, row: 1 }
 }
 
+// Says that a pixel of the picture is shown: it's still on the screen, and isn't resting there.
+pub spec fn View.shows(self, screen: Screen, x: Int, y: Int) -> Bool {
+  (column, row) = (x + @right, y + @down)
+  0 <= x < screen.width
+    and 0 <= y < screen.height
+    and 0 <= column < screen.width
+    and 0 <= row < screen.height
+    and not (@resting is some(resting) and column % 2 == resting.column and row % 2 == resting.row)
+}
+
+// Which of a tile's pixels are shown.
+pub inline fn View.shown_in(self, screen: Screen, block: Block, cell: Cell) -> u64 {
+  claim never panics
+  claim every at in 0..grid_size {
+    has_bit(result, at)
+      == @shows(screen, block.left_of(cell) + at % grid_side, block.top_of(cell) + at / grid_side)
+  }
+
+  (left, top) = (block.left_of(cell), block.top_of(cell))
+  (from_x, to_x) = (max(-@right, 0) - left, screen.width - max(@right, 0) - left)
+  (from_y, to_y) = (max(-@down, 0) - top, screen.height - max(@down, 0) - top)
+  if from_x <= 0 and from_y <= 0 and to_x >= grid_side and to_y >= grid_side { return @awake() }
+  if to_x <= 0 or to_y <= 0 { return 0 }
+
+  var shown = @awake() & corner(to_x, to_y)
+  if from_x > 0 { shown &= ~corner(from_x, grid_side) }
+  if from_y > 0 { shown &= ~corner(grid_side, from_y) }
+  shown
+}
+
+// The pixels of a tile that won't be resting once they've moved. It's the same for every tile.
+inline fn View.awake(self) -> u64 {
+  resting = @resting else return u64.max_value()
+  (column, row) = ((resting.column - @right).floor_mod(2), (resting.row - @down).floor_mod(2))
+  top_left_corners: u64 = 0x0055_0055_0055_0055
+  ~(top_left_corners <<% (row * grid_side + column))
+}
+
 // Turns a picture into the frame that's shown. It's done in place, since two frames don't fit in a
 // core's cache together.
 pub fn View.apply(self, edit frame: Frame) {
@@ -71,9 +110,9 @@ simd fn View.black_out(self, width: Int, height: Int, edit pixels: [u32]) {
 
     for x in 0..min(@right, width) { row[x] = 0 }
     for x in max(width + @right, 0)..width { row[x] = 0 }
-    if @resting is some(corner) and y % 2 == corner.row {
+    if @resting is some(resting) and y % 2 == resting.row {
       for x in 0..width {
-        row[x] = if x % 2 == corner.column { 0 } else { row[x] }
+        row[x] = if x % 2 == resting.column { 0 } else { row[x] }
       }
     }
   }

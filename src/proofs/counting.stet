@@ -1,16 +1,25 @@
 part of counting
 
-// How many more pixels a tile lights than it did before, if it's done.
-spec fn gain(progress: Progress<Tally>, cell: Int) -> Int {
-  if not has_bit(progress.done, cell) { return 0 }
-
-  Progress { before, block, tiles, .. } = progress
-  tile = tiles.get(cell) else return 0
-  picture.lit_in_tile(before.screen, block, cell, tile) - before.counted(block.number, cell)
+// Which pixels a tile lights if it's done, or else which it lit before.
+spec fn mask_so_far(progress: Progress<Tally>, cell: Cell) -> u64 {
+  if has_bit(progress.done, cell) and progress.tiles.get(cell) is some(tile) {
+    tile.lit()
+  } else {
+    progress.before.mask(progress.block.number, cell)
+  }
 }
 
-spec fn Tally.counted(self, number: Int, cell: Cell) -> Int {
-  if @tiles.get(number) is some(counts) { counts[cell] } else { 0 }
+// How many more pixels a tile shows than it did before.
+spec fn gain(progress: Progress<Tally>, cell: Int) -> Int {
+  if not (0 <= cell < grid_size) { return 0 }
+
+  Progress { before, block, .. } = progress
+  picture.count_shown(mask_so_far(progress, cell), before.view, before.screen, block, cell)
+    - picture.count_shown(before.mask(block.number, cell), before.view, before.screen, block, cell)
+}
+
+spec fn Tally.mask(self, number: Int, cell: Cell) -> u64 {
+  if @tiles.get(number) is some(masks) { masks[cell] } else { 0 }
 }
 
 spec fn total_gain(progress: Progress<Tally>) -> Int {
@@ -24,23 +33,23 @@ spec fn Tally.is_for(self, scene: Scene) -> Bool {
 // Says that the first blocks of a picture have been counted, and no others.
 spec fn Tally.has_counted(self, scene: Scene, pose: Pose, blocks: Int) -> Bool {
   @is_for(scene)
-    and @total == picture.lit_in_blocks(scene, pose, blocks)
+    and @total == picture.lit_in_blocks(scene, pose, @view, blocks)
     and every number in 0..@tiles.size {
       every cell in 0..grid_size {
-        @counted(number, cell)
-          == if number < blocks { picture.lit_at(scene, pose, number, cell) } else { 0 }
+        @mask(number, cell)
+          == if number < blocks { picture.mask_at(scene, pose, number, cell) } else { 0 }
       }
     }
 }
 
 // Says that the first blocks have been counted again, with more hands.
 spec fn Tally.has_recounted(self, scene: Scene, fewer: Pose, pose: Pose, blocks: Int) -> Bool {
-  rest = picture.lit(scene, fewer) - picture.lit_in_blocks(scene, fewer, blocks)
+  rest = picture.lit(scene, fewer, @view) - picture.lit_in_blocks(scene, fewer, @view, blocks)
   @is_for(scene)
-    and @total == picture.lit_in_blocks(scene, pose, blocks) + rest
+    and @total == picture.lit_in_blocks(scene, pose, @view, blocks) + rest
     and every number in 0..@tiles.size {
       every cell in 0..grid_size {
-        @counted(number, cell) == picture.lit_at(
+        @mask(number, cell) == picture.mask_at(
           scene,
           if number < blocks and not @is_trial { pose } else { fewer },
           number,
@@ -82,12 +91,11 @@ proof fn gain_is_added(progress: Progress<Tally>, cell: Cell) {
   )
 }
 
-// A tile that lights as many pixels as it did needn't be put.
+// A tile that lights the same pixels as it did needn't be put.
 proof fn unchanged_tile_is_shown(tally: Tally, progress: Progress<Tally>, cell: Cell) {
   require tally.shows(progress), not has_bit(progress.done, cell)
   require progress.tiles.get(cell) is some(tile)
-    and picture.lit_in_tile(tally.screen, progress.block, cell, tile)
-      == progress.before.counted(progress.block.number, cell)
+    and tile.lit() == progress.before.mask(progress.block.number, cell)
   claim tally.shows(progress.with_tiles(u64(1) << cell))
 
   gain_is_added(progress, cell)
@@ -113,12 +121,13 @@ proof fn block_is_counted(
     tally.shows(progress)
 
   claim tally.has_counted(scene, pose, number + 1) and not tally.is_trial
+  claim tally.view == progress.before.view
 
   prove every cell in 0..grid_size {
-    gain(progress, cell) == picture.lit_at(scene, pose, number, cell)
+    gain(progress, cell) == picture.lit_at(scene, pose, tally.view, number, cell)
   }
 
-  prove total_gain(progress) == picture.lit_in_block(scene, pose, number)
+  prove total_gain(progress) == picture.lit_in_block(scene, pose, tally.view, number)
 }
 
 proof fn block_is_recounted(
@@ -138,12 +147,15 @@ proof fn block_is_recounted(
 
   claim tally.has_recounted(scene, fewer, pose, number + 1)
     and tally.is_trial == progress.before.is_trial
+    and tally.view == progress.before.view
 
   prove every cell in 0..grid_size {
     gain(progress, cell)
-      == picture.lit_at(scene, pose, number, cell) - picture.lit_at(scene, fewer, number, cell)
+      == picture.lit_at(scene, pose, tally.view, number, cell)
+        - picture.lit_at(scene, fewer, tally.view, number, cell)
   }
 
   prove total_gain(progress)
-    == picture.lit_in_block(scene, pose, number) - picture.lit_in_block(scene, fewer, number)
+    == picture.lit_in_block(scene, pose, tally.view, number)
+      - picture.lit_in_block(scene, fewer, tally.view, number)
 }

@@ -93,28 +93,29 @@ proof fn coats_are_the_same<T: Float + Ordered>(
 
 pub proof fn mask_is_counted(
   pixels: u64,
+  mask: u64,
+  view: View,
   screen: Screen,
   block: Block,
   cell: Cell,
-  tile: Tile<F32>,
 ) {
   require every at in 0..grid_size {
-    has_bit(pixels, at) == is_lit_in_tile(screen, block, cell, tile, at)
+    has_bit(pixels, at) == is_shown(mask, view, screen, block, cell, at)
   }
 
-  claim pixels.count_ones() == lit_in_tile(screen, block, cell, tile)
+  claim pixels.count_ones() == count_shown(mask, view, screen, block, cell)
 
   grids.ones_are_counted(pixels, grid_size)
   count_same(
     range_list(0, grid_size),
     at => has_bit(pixels, at),
-    at => is_lit_in_tile(screen, block, cell, tile, at),
+    at => is_shown(mask, view, screen, block, cell, at),
   )
 }
 
 pub proof fn black_ground_is_unlit(scene: Scene, plan: Plan, cell: Cell) {
   require scene.is_valid(), plan.grounds[cell] == black_ground
-  claim lit_in_tile(scene.screen, plan.block, cell, scene.ground(plan, cell)) == 0
+  claim scene.ground(plan, cell).lit() == 0
 
   prove identical(scene.ground(plan, cell), Tile<F32>.black())
   prove every at in 0..grid_size { Tile<F32>.black().pixels()[at] == 0 }

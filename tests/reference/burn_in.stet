@@ -1,5 +1,5 @@
-// The plain way to protect a frame, written from README.md's words: a pixel at a time, by the minute
-// of the day.
+// The plain way to protect a frame, written from README.md's words: a pixel at a time, by the
+// minute of the day.
 import /src/frames { Frame }
 
 const steps_right = [0, 1, 1, 0, -1, -1, -1, 0, 1]
