@@ -7,6 +7,7 @@ import ./src/design
 import ./src/dial
 import ./src/frames
 import ./src/plain
+import ./src/protection
 import ./src/simplify
 
 // Describing a face.
@@ -46,6 +47,7 @@ pub fn plain_frame(face: Face, time: Time) -> Frame { plain.frame(face, time) }
 // Its always-on version.
 pub type AlwaysOn = always_on.AlwaysOn
 pub type Brightness = simplify.Brightness
+pub type Drift = protection.Drift
 pub type Simplification = simplify.Simplification
 pub type Change = simplify.Change
 pub type ImpossibleBudget = always_on.ImpossibleBudget

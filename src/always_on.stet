@@ -5,7 +5,7 @@ import ./design { Face, Time }
 import ./dial { Dial }
 import ./frames { Frame }
 import ./promises
-import ./protection { Protection }
+import ./protection { Drift, Protection }
 import ./scene { Series, too_many_grounds }
 import ./simplify { Brightness, Pressure, Simplification, max_pressure }
 
@@ -15,11 +15,15 @@ pub type AlwaysOn {
   pub readonly face: Face,  // What's left of the designer's face, dimmed.
   pub readonly simplified: List<Simplification>,
   pub readonly peak_lit_pixels: Int,  // The most that any of its frames lights.
+  pub readonly drift: Drift,  // It's less than was asked for, if the hands have no room for that.
+  pub readonly resting: Bool,
   dial: Dial,
 }
   claim identical(@dial, Dial(@face))
   claim every minute in 0..minutes_per_turn {
-    if lit_at(@dial, minute) returns lit { lit <= @peak_lit_pixels }
+    if lit_at(@dial, Protection { drift: @drift, resting: @resting }, minute) returns lit {
+      lit <= @peak_lit_pixels
+    }
   }
 
 // `needed` is what the bare hour and minute hands light in their busiest minute.
@@ -31,13 +35,18 @@ ImpossibleBudget is Shown {
   }
 }
 
-// Simplifies a face until none of its frames lights more than `budget` pixels.
+// Simplifies a face until none of its frames lights more than `budget` pixels. Against burn-in,
+// the frames can move by `drift` pixels each minute, and with `resting`, a quarter of their pixels
+// are black in turn.
 pub fn AlwaysOn.new(
   face: Face,
   budget: Int,
   brightness: Brightness = default_brightness,
+  drift: Drift = 0,
+  resting: Bool = false,
 ) -> AlwaysOn fails ImpossibleBudget {
   spec bare_dial = Dial(simplify.simplified(face, max_pressure, brightness))
+  spec used = Protection.of(face, drift, resting)
 
   claim never panics except [too_many_grounds]
   claim terminates
@@ -50,11 +59,12 @@ pub fn AlwaysOn.new(
 
   claim if succeeds {
     any minute in 0..minutes_per_turn {
-      if lit_at(result.dial, minute) returns lit { lit == result.peak_lit_pixels }
+      if lit_at(result.dial, used, minute) returns lit { lit == result.peak_lit_pixels }
     }
   }
 
   claim if succeeds { promises.keeps_hands(face, result.face) }
+  claim if succeeds { result.drift == used.drift and result.resting == resting }
 
   // Lesser shapes give way first. The face and the list are both those of one pressure.
   claim if succeeds { promises.drops_lesser_shapes_first(face, result.face) }
@@ -76,15 +86,17 @@ pub fn AlwaysOn.new(
   claim if fails refusal { refusal.budget == budget and budget < refusal.needed }
   claim if fails refusal {
     every minute in 0..minutes_per_turn {
-      if lit_at(bare_dial, minute) returns lit { lit <= refusal.needed }
+      if lit_at(bare_dial, used, minute) returns lit { lit <= refusal.needed }
     }
   }
 
   claim if fails refusal {
     any minute in 0..minutes_per_turn {
-      if lit_at(bare_dial, minute) returns lit { lit == refusal.needed }
+      if lit_at(bare_dial, used, minute) returns lit { lit == refusal.needed }
     }
   }
+
+  protection = Protection.of(face, drift, resting)
 
   // More pressure doesn't always mean fewer pixels, since a black shape may have been hiding
   // others. So this can't be a binary search.
@@ -97,40 +109,43 @@ pub fn AlwaysOn.new(
 
     // The minute that stopped the last attempt will probably stop this one, so it goes first.
     previous = plainer
-    if counting.exceeds(series.next(plainer), Protection {}, suspect, budget) { continue }
+    if counting.exceeds(series.next(plainer), protection, suspect, budget) { continue }
 
     // Being read matters more than keeping a dial. At the last pressure, the hands are on black.
     if contrast.hides_a_hand(face, pressure, brightness) { continue }
 
     dial = Dial(plainer)
-    peak = busiest(dial, budget)
-    if peak.lit <= budget { return finished(face, pressure, plainer, dial, peak.lit) }
+    peak = busiest(dial, protection, budget)
+    if peak.lit <= budget {
+      return finished(face, pressure, plainer, dial, protection, peak.lit)
+    }
+
     suspect = peak.minute
   }
 
   bare = simplify.simplified(face, max_pressure, brightness)
   dial = Dial(bare)
-  peak = busiest(dial, Int.max_value())
+  peak = busiest(dial, protection, Int.max_value())
   if peak.lit > budget { fail ImpossibleBudget { budget, needed: peak.lit } }
-  finished(face, max_pressure, bare, dial, peak.lit)
+  finished(face, max_pressure, bare, dial, protection, peak.lit)
 }
 
 // Finds the minute whose frame lights the most pixels, or else one that lights more than `limit`.
-fn busiest(dial: Dial, limit: Int) -> Peak {
+fn busiest(dial: Dial, protection: Protection, limit: Int) -> Peak {
   claim never panics
-  claim if lit_at(dial, result.minute) returns lit { lit == result.lit }
+  claim if lit_at(dial, protection, result.minute) returns lit { lit == result.lit }
   claim result.lit > limit or every minute in 0..minutes_per_turn {
-    if lit_at(dial, minute) returns lit { lit <= result.lit }
+    if lit_at(dial, protection, minute) returns lit { lit <= result.lit }
   }
 
-  peak = counting.peak(dial.scene, Protection {}, limit)
+  peak = counting.peak(dial.scene, protection, limit)
 
   // Each frame is the picture that was counted.
   proof if peak.lit <= limit {
     prove every minute in 0..minutes_per_turn {
-      if lit_at(dial, minute) returns lit { lit <= peak.lit }
+      if lit_at(dial, protection, minute) returns lit { lit <= peak.lit }
     } by {
-      prove counting.lit_in_minute(dial.scene, Protection {}, minute) <= peak.lit
+      prove counting.lit_in_minute(dial.scene, protection, minute) <= peak.lit
     }
   }
 
@@ -142,15 +157,17 @@ inline fn finished(
   pressure: Pressure,
   take plainer: Face,
   take dial: Dial,
+  protection: Protection,
   peak_lit_pixels: Int,
 ) -> AlwaysOn {
   proved require identical(dial, Dial(plainer))
   proved require every minute in 0..minutes_per_turn {
-    if lit_at(dial, minute) returns lit { lit <= peak_lit_pixels }
+    if lit_at(dial, protection, minute) returns lit { lit <= peak_lit_pixels }
   }
 
   simplified = simplify.simplifications(face, pressure)
-  AlwaysOn { face: plainer, simplified, peak_lit_pixels, dial }
+  Protection { drift, resting } = protection
+  AlwaysOn { face: plainer, simplified, peak_lit_pixels, drift, resting, dial }
 }
 
 // Returns the frame for a time of day. It changes once a minute.
@@ -158,18 +175,28 @@ pub fn AlwaysOn.frame(self, time: Time) -> Frame {
   claim never panics
   claim terminates
   claim result.lit_pixels() <= @peak_lit_pixels
-  claim identical(result, Dial(@face).frame(Time { hour: time.hour % 12, minute: time.minute }))
+  claim if @drift == 0 and not @resting {
+    identical(result, Dial(@face).frame(Time { hour: time.hour % 12, minute: time.minute }))
+  }
 
-  frame_at(@dial, time.hour % 12 * 60 + time.minute)
+  frame_at(
+    @dial,
+    Protection { drift: @drift, resting: @resting },
+    time.hour % 12 * 60 + time.minute,
+  )
 }
 
-fn frame_at(dial: Dial, minute: Minute) -> Frame { dial.frame(counting.time_of(minute)) }
+fn frame_at(dial: Dial, protection: Protection, minute: Minute) -> Frame {
+  var frame = dial.frame(counting.time_of(minute))
+  protection.view(minute).apply(edit frame)
+  frame
+}
 
 // This counts the very frame that would be shown. Only the claims use it.
-fn lit_at(dial: Dial, minute: Minute) -> Int {
+fn lit_at(dial: Dial, protection: Protection, minute: Minute) -> Int {
   claim never panics
   claim terminates
-  claim result == counting.lit_in_minute(dial.scene, Protection {}, minute)
+  claim result == counting.lit_in_minute(dial.scene, protection, minute)
 
-  frame_at(dial, minute).lit_pixels()
+  frame_at(dial, protection, minute).lit_pixels()
 }

@@ -1,4 +1,5 @@
 // Protects a screen from burn-in, by moving its picture each minute and resting some of its pixels.
+import ./design { Face }
 import ./frames { Frame }
 import ./grids { Block, Cell, Screen, corner, grid_side, grid_size }
 
@@ -6,6 +7,22 @@ pub type Drift = Int where 0 <= it <= 16
 pub type Shift = Int where -16 <= it <= 16
 
 pub data Protection { drift: Drift = 0, resting: Bool = false }
+
+// The drift is cut down until it can't push the tip of an hour or a minute hand off the screen.
+pub fn Protection.of(face: Face, drift: Drift, resting: Bool) -> Protection {
+  claim never panics
+
+  var least = drift
+  for shape in face.shapes {
+    if shape.tells_time() and shape.form is :hand(hand) {
+      across = F64(face.width) / 2.0 - shape.center.x.abs()
+      down = F64(face.height) / 2.0 - shape.center.y.abs()
+      least = (min(across, down) - hand.length).to_int_clamped(0, least)
+    }
+  }
+
+  Protection { drift: least, resting }
+}
 
 // How one minute's picture is shown. It's moved, and then a corner of each 2 by 2 block is black.
 pub data View { right: Shift = 0, down: Shift = 0, resting: Corner? = none }

@@ -1,0 +1,163 @@
+// Drift and resting, on README.md's example and on a screen that's small enough to write out.
+import dials {
+  AlwaysOn, Color, Face, Form, Frame, Glow, Hand, ImpossibleBudget, Point, Ring, Shape, Ticks, Time,
+}
+
+const white = Color.hex(0xffffff)
+const gray = Color.hex(0x808080)
+const black = Color.hex(0x000000)
+
+fn example(minute_length: F64 = 160.0) -> Face {
+  blue = Color.hex(0x2ee6ff)
+  glow = Glow { color: blue, radius: 12.0 }
+  bezel = Ring { radius: 210.0, width: 10.0 }
+  marks = Ticks { count: 12, inner: 170.0, outer: 195.0, width: 8.0 }
+  hour = Hand { unit: :hour, length: 100.0, width: 16.0, tip_width: 10.0 }
+  minute = Hand { unit: :minute, length: minute_length, width: 12.0, tip_width: 6.0 }
+  shapes: List<Shape> = [
+    Shape { name: "bezel", importance: 2, form: :ring(bezel), fill: blue, glow },
+    Shape { name: "marks", importance: 4, form: :ticks(marks), fill: white },
+    Shape { name: "hour hand", importance: 9, form: :hand(hour), fill: white },
+    Shape { name: "minute hand", importance: 9, form: :hand(minute), fill: white },
+  ]
+
+  Face { width: 454, height: 454, shapes }
+}
+
+fn all_white() -> Face {
+  form: Form = :ring(Ring { radius: 0.0, width: 100.0 })
+  Face { width: 5, height: 4, shapes: [Shape { name: "disc", importance: 1, form, fill: white }] }
+}
+
+fn at(hour: Int, minute: Int) -> Time { Time { hour, minute } }
+
+fn listed(always_on: AlwaysOn) -> Text { always_on.simplified.map(each => "{each}").join(", ") }
+
+// The first and last columns that are lit, and the first and last rows.
+fn span(frame: Frame) -> ((Int, Int), (Int, Int)) {
+  var columns = (frame.width, -1), rows = (frame.height, -1)
+  for position, pixel in frame.pixels {
+    if pixel == 0 { continue }
+
+    (x, y) = (position % frame.width, position / frame.width)
+    columns = (min(columns.0, x), max(columns.1, x))
+    rows = (min(rows.0, y), max(rows.1, y))
+  }
+
+  (columns, rows)
+}
+
+fn rows(frame: Frame) -> Text {
+  marks = frame.pixels.map(pixel => match pixel {
+    0 => "."
+    0x808080 => "#"
+    else => "?"
+  })
+
+  marks.chunks(frame.width).map(row => row.join("")).join(" ")
+}
+
+test "a face has no protection unless it's asked for" {
+  always_on = AlwaysOn(example(), 5000)
+  expect listed(always_on) == "bezel: dropped, marks: hollowed out"
+  expect always_on.peak_lit_pixels == 4750 and always_on.drift == 0 and not always_on.resting
+}
+
+test "drift moves the frames, and leaves the face as it was" {
+  (fixed, drifting) = (AlwaysOn(example(), 5000), AlwaysOn(example(), 5000, drift: 4))
+  expect drifting.drift == 4 and drifting.peak_lit_pixels == 4750
+  expect drifting.simplified == fixed.simplified and drifting.face == fixed.face
+  expect drifting.frame(at(3, 0)) == fixed.frame(at(3, 0))
+  expect span(drifting.frame(at(3, 0))) == ((32, 421), (32, 421))
+  expect span(drifting.frame(at(3, 1))) == ((36, 425), (32, 421))
+  expect span(drifting.frame(at(10, 9))) == ((28, 417), (28, 417))
+  expect span(drifting.frame(Time { hour: 22, minute: 9, second: 45 })) == ((28, 417), (28, 417))
+}
+
+test "the pixels of a block rest in turn" {
+  always_on = AlwaysOn(example(), 5000, resting: true)
+  expect listed(always_on) == "bezel: dropped, marks: hollowed out"
+  expect always_on.peak_lit_pixels == 3577
+
+  block = [(226, 226), (227, 226), (227, 227), (226, 227)]
+  for minute in 0..4 {
+    frame = always_on.frame(at(3, minute))
+    for turn, (x, y) in block {
+      expect frame.color_at(x, y) == if turn == minute { black } else { gray }
+    }
+  }
+}
+
+test "resting leaves room for a richer face" {
+  plain = AlwaysOn(example(), 6500)
+  expect listed(plain) == "bezel: dropped, marks: hollowed out" and plain.peak_lit_pixels == 4750
+
+  resting = AlwaysOn(example(), 6500, resting: true)
+  expect listed(resting) == "bezel: glow removed, bezel: thinned"
+  expect resting.peak_lit_pixels == 6340
+}
+
+test "the budget that's needed counts protected frames" {
+  expect AlwaysOn(example(), 500) fails ImpossibleBudget { budget: 500, needed: 536 }
+
+  always_on = AlwaysOn(example(), 500, drift: 4, resting: true)
+  expect listed(always_on)
+    == "bezel: dropped, marks: dropped, hour hand: thinned, minute hand: thinned"
+  expect always_on.peak_lit_pixels == 420
+  expect AlwaysOn(example(), 419, drift: 4, resting: true) fails ImpossibleBudget {
+    budget: 419,
+    needed: 420,
+  }
+}
+
+fn drift_used(face: Face) -> Int { AlwaysOn(face, 5000, drift: 8).drift }
+
+fn with_hands_at(x: F64, y: F64) -> Face {
+  var face = example()
+  for edit shape in face.shapes[2..] { shape.center = Point { x, y } }
+  face
+}
+
+test "the drift is no more than the hands have room for" {
+  expect drift_used(example(222.5)) == 4
+  expect drift_used(with_hands_at(0.0, -65.0)) == 2
+  expect drift_used(Face { ..example(), height: 300 }) == 0
+}
+
+test "that goes for each edge, and for a room that's whole, a fraction or less than none" {
+  expect drift_used(with_hands_at(0.0, 64.0)) == 3
+  expect drift_used(with_hands_at(each(-60.25, 60.25), 0.0)) == 6
+  expect drift_used(with_hands_at(66.5, 0.0)) == 0
+  expect drift_used(with_hands_at(1000.0, 0.0)) == 0
+  expect drift_used(Face { ..example(), width: 331 }) == 5
+}
+
+test "the hour hand may be the one with the least room, and a second hand doesn't count" {
+  (unit, used) = each((dials.Unit.hour, 1), (dials.Unit.second, 8))
+  var face = example()
+  face.shapes[2].form = :hand(Hand { unit, length: 226.0, width: 2.0, tip_width: 2.0 })
+  expect drift_used(face) == used
+}
+
+test "a drift is from 0 to 16" {
+  expect dials.Drift.of(0) == 0 and dials.Drift.of(16) == 16
+  expect dials.Drift.of(-1) is none and dials.Drift.of(17) is none
+}
+
+test "the picture drifts first, and blocks that the edge cuts short rest too" {
+  always_on = AlwaysOn(all_white(), 16, drift: 1, resting: true)
+  expect listed(always_on) == "" and always_on.drift == 1 and always_on.peak_lit_pixels == 16
+  expect rows(always_on.frame(at(0, 0))) == ".#.#. ##### .#.#. #####"
+  expect rows(always_on.frame(at(0, 1))) == "..#.# .#### ..#.# .####"
+  expect rows(always_on.frame(at(0, 2))) == "..... ..#.# .#### ..#.#"
+  expect rows(always_on.frame(at(0, 3))) == "..... .#.#. ##### .#.#."
+  expect rows(always_on.frame(at(23, 59))) == ".#### .#.#. .#### ....."
+}
+
+test "a picture can drift right off the screen" {
+  always_on = AlwaysOn(all_white(), 20, drift: 16)
+  expect always_on.peak_lit_pixels == 20
+  for minute in 0..60 {
+    expect always_on.frame(at(0, minute)).lit_pixels() == if minute % 9 == 0 { 20 } else { 0 }
+  }
+}
