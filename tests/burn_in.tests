@@ -1,7 +1,11 @@
-// Drift and resting, on README.md's example and on a screen that's small enough to write out.
+// Drift and resting: on README.md's example, on a screen that's small enough to write out, and on
+// random faces.
 import dials {
   AlwaysOn, Color, Face, Form, Frame, Glow, Hand, ImpossibleBudget, Point, Ring, Shape, Ticks, Time,
 }
+import random
+import ./random_faces
+import ./reference/burn_in
 
 const white = Color.hex(0xffffff)
 const gray = Color.hex(0x808080)
@@ -159,5 +163,45 @@ test "a picture can drift right off the screen" {
   expect always_on.peak_lit_pixels == 20
   for minute in 0..60 {
     expect always_on.frame(at(0, minute)).lit_pixels() == if minute % 9 == 0 { 20 } else { 0 }
+  }
+}
+
+test "any protected frame is the plain one, drifted and rested, at any time of day" (
+  seed: u64,
+  drift: dials.Drift,
+  resting: Bool,
+) {
+  set_time_limit(120s)
+  var rng = random.new(seed)
+  face = random_faces.roomy_watch(edit rng, 24, 3)
+  always_on = AlwaysOn(face, Int.max_value(), drift: drift, resting: resting)
+  expect always_on.drift == burn_in.drift_used(face, drift)
+
+  dial = dials.Dial(always_on.face)
+  for _ in 0..20 {
+    time = random_faces.time(edit rng)
+    picture = dial.frame(at(time.hour, time.minute))
+    expect always_on.frame(time)
+      == burn_in.protected(picture, 60 * time.hour + time.minute, always_on.drift, resting)
+  }
+}
+
+// The minute hand has a room of 3, so drift takes its tip to the very edge of the screen.
+test "a thinned hand can still be seen at its tip, all through the hour" {
+  var face = Face { ..example(17.0), width: 41, height: 41 }
+  face.shapes = [face.shapes[3]]
+  always_on = AlwaysOn(face, 60, drift: 16, resting: each(false, true))
+  expect listed(always_on) == "minute hand: thinned" and always_on.drift == 3
+
+  // Each direction meets each of its drifts in three hours.
+  for minute in 0..3 * 60 {
+    frame = always_on.frame(at(minute / 60, minute % 60))
+    angle = F64(6 * minute).to_radians()
+    x = 20.0 + 17.0 * angle.sin() + F64(3 * burn_in.steps_right[minute % 9])
+    y = 20.0 - 17.0 * angle.cos() + F64(3 * burn_in.steps_down[minute % 9])
+    expect any position in 0..frame.pixels.size {
+      (frame.pixels[position] & 0xff) >= 0x30
+        and (F64(position % 41) - x).hypot(F64(position / 41) - y) <= 1.5
+    }
   }
 }

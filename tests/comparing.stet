@@ -9,12 +9,22 @@ pub fn draws_the_same(face: Face, times: [Time]) -> Bool {
   times.all(time => tuned.frame(time) == untuned.frame(time))
 }
 
-pub fn derives_the_same(face: Face, budget: Int, brightness: Int = 50) -> Bool {
-  outcome(face, budget, brightness) == search.outcome(face, budget, brightness)
+pub fn derives_the_same(
+  face: Face,
+  budget: Int,
+  brightness: Int = 50,
+  drift: Int = 0,
+  resting: Bool = false,
+) -> Bool {
+  outcome(face, budget, brightness, drift, resting)
+    == search.outcome(face, budget, brightness, drift, resting)
 }
 
-fn outcome(face: Face, budget: Int, brightness: Int) -> Outcome {
-  found = AlwaysOn(face, budget, brightness) catch refusal { return :needs(refusal.needed) }
+fn outcome(face: Face, budget: Int, brightness: Int, drift: Int, resting: Bool) -> Outcome {
+  found = AlwaysOn(face, budget, brightness, drift, resting) catch refusal {
+    return :needs(refusal.needed)
+  }
+
   simplified = Simplified { face: found.face, list: found.simplified }
-  :fits(Fit { simplified, peak_lit_pixels: found.peak_lit_pixels })
+  :fits(Fit { simplified, peak_lit_pixels: found.peak_lit_pixels, drift: found.drift })
 }

@@ -15,6 +15,19 @@ pub fn face(edit rng: Rng, max_side: Int, max_shapes: Int) -> Face {
   Face { width, height, shapes }
 }
 
+// A face whose hands are short enough to leave some room for drift, unless they're off center.
+pub fn roomy_watch(edit rng: Rng, max_side: Int, max_shapes: Int) -> Face {
+  var watch = face(edit rng, max_side, max_shapes)
+  watch.shapes.retain(each => not each.tells_time())
+  radius = F64(min(watch.width, watch.height)) / 3.0
+  for unit in [Unit.hour, :minute] {
+    made = shape(edit rng, unit.name, hand(edit rng, unit, radius), radius)
+    watch.shapes.insert(rng.below(watch.shapes.size + 1), made)
+  }
+
+  watch
+}
+
 pub fn time(edit rng: Rng) -> Time {
   if rng.chance(0.3) {
     return Time { hour: 3 * rng.below(8), minute: 15 * rng.below(4) }

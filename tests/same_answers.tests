@@ -30,3 +30,11 @@ test "any budget has the same outcome as in the plain search" (seed: u64) {
   budget = rng.below(1 + rng.below(1 + face.width * face.height))
   expect derives_the_same(face, budget, 1 + rng.below(100))
 }
+
+test "and so it has with drift or resting" (seed: u64, drift: dials.Drift, resting: Bool) {
+  set_time_limit(120s)
+  var rng = random.new(seed)
+  face = random_faces.roomy_watch(edit rng, 16, 4)
+  budget = rng.below(1 + rng.below(1 + face.width * face.height))
+  expect derives_the_same(face, budget, 1 + rng.below(100), drift, resting)
+}
