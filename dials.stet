@@ -51,3 +51,4 @@ pub type Drift = protection.Drift
 pub type Simplification = simplify.Simplification
 pub type Change = simplify.Change
 pub type ImpossibleBudget = always_on.ImpossibleBudget
+pub type Wear = always_on.Wear

@@ -1,4 +1,6 @@
 // Finds the richest version of a face that stays within a budget of lit pixels all day.
+part wear
+
 import ./contrast
 import ./counting { Minute, Peak, minutes_per_turn }
 import ./design { Face, Time }

@@ -1,6 +1,7 @@
 // The plain way to protect a frame, written from README.md's words: a pixel at a time, by the
 // minute of the day.
-import /src/design { Face }
+import /src/always_on { AlwaysOn, Wear }
+import /src/design { Face, Time }
 import /src/frames { Frame }
 
 pub const steps_right = [0, 1, 1, 0, -1, -1, -1, 0, 1]
@@ -40,4 +41,25 @@ pub fn protected(picture: Frame, minute: Int, drift: Int, resting: Bool) -> Fram
   }
 
   shown
+}
+
+// Watches each pixel through two whole days.
+pub fn wear(always_on: AlwaysOn) -> Wear {
+  day = List.filled_by(1440, minute => always_on.frame(Time {
+    hour: minute / 60,
+    minute: minute % 60,
+  }))
+
+  var longest_run = 0, never_dark = 0
+  for at in 0..day[0].pixels.size {
+    var run = 0
+    for minute in 0..2 * 1440 {
+      run = if day[minute % 1440].pixels[at] == 0 { 0 } else { run + 1 }
+      longest_run = max(longest_run, min(run, 1440))
+    }
+
+    if run == 2 * 1440 { never_dark += 1 }
+  }
+
+  Wear { longest_run, never_dark }
 }
