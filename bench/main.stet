@@ -12,6 +12,8 @@ fn main() {
   for (name, face) in faces.all() {
     dial = Dial(face)
     always_on = AlwaysOn(face, 12_000)
+    protected = AlwaysOn(face, 12_000, drift: 4, resting: true)
+    versions = timing.inputs([always_on, protected])
     report = timing.run((edit bench) => {
       bench.time("{name}: prepare and draw", times, time => Dial(face).frame(time).pixels[0])
       bench.time("{name}: frame", times, time => dial.frame(time).pixels[0])
@@ -21,6 +23,13 @@ fn main() {
         budgets,
         budget => AlwaysOn(face, budget).peak_lit_pixels,
       )
+      bench.time("{name}: protected frame", times, time => protected.frame(time).pixels[0])
+      bench.time(
+        "{name}: derive protected",
+        budgets,
+        budget => AlwaysOn(face, budget, drift: 4, resting: true).peak_lit_pixels,
+      )
+      bench.time("{name}: wear", versions, version => version.wear().longest_run)
     })
 
     Console.print(report.text())

@@ -36,6 +36,15 @@ fn report(name: Str, face: Face, repeats: Int) {
   budget = face.width * face.height / 10
   deriving = mean_time(1 + repeats / 500, _ => AlwaysOn(face, budget).peak_lit_pixels catch _ { 0 })
   Console.print("{name}: first frame {making}, frame {drawing}, always-on {deriving}")
+
+  protecting = mean_time(1 + repeats / 500, _ => {
+    AlwaysOn(face, budget, drift: 16, resting: true).peak_lit_pixels catch _ { 0 }
+  })
+
+  protected = AlwaysOn(face, Int.max_value(), drift: 16, resting: true)
+  showing = mean_time(repeats, at => Int(protected.frame(time(at)).pixels[0]))
+  wear = mean_time(1, _ => protected.wear().longest_run)
+  Console.print("  protected: always-on {protecting}, frame {showing}, wear {wear}")
 }
 
 // The answers are added up and printed, so that the work can't be left out.
