@@ -117,7 +117,7 @@ fn slide(edit pixels: [u32], offset: Int) {
 }
 
 // Clears the strips that the picture has left, and the pixels that are resting.
-simd fn View.black_out(self, width: Int, height: Int, edit pixels: [u32]) {
+fn View.black_out(self, width: Int, height: Int, edit pixels: [u32]) {
   for y in 0..height {
     edit row = pixels[y * width..(y + 1) * width]
     if not (0 <= y - @down < height) {
@@ -128,9 +128,7 @@ simd fn View.black_out(self, width: Int, height: Int, edit pixels: [u32]) {
     for x in 0..min(@right, width) { row[x] = 0 }
     for x in max(width + @right, 0)..width { row[x] = 0 }
     if @resting is some(resting) and y % 2 == resting.row {
-      for x in 0..width {
-        row[x] = if x % 2 == resting.column { 0 } else { row[x] }
-      }
+      for x in resting.column..width by 2 { row[x] = 0 }
     }
   }
 }
