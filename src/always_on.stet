@@ -6,6 +6,8 @@ import ./counting { Minute, Peak, minutes_per_turn }
 import ./design { Face, Time }
 import ./dial { Dial }
 import ./frames { Frame }
+import ./picture
+import ./poses { Pose }
 import ./promises
 import ./protection { Drift, Protection }
 import ./scene { Series, too_many_grounds }
@@ -189,6 +191,14 @@ pub fn AlwaysOn.frame(self, time: Time) -> Frame {
 }
 
 fn frame_at(dial: Dial, protection: Protection, minute: Minute) -> Frame {
+  spec pose = Pose.at(dial.scene, counting.time_of(minute))
+
+  claim never panics
+  claim terminates
+  claim result.lit_pixels() == counting.lit_in_minute(dial.scene, protection, minute) by {
+    picture.frame_is_counted(result, dial.scene, pose, protection.view(minute))
+  }
+
   var frame = dial.frame(counting.time_of(minute))
   protection.view(minute).apply(edit frame)
   frame

@@ -18,6 +18,8 @@ pub fn time_of(minute: Minute) -> Time { Time { hour: minute / 60, minute: minut
 
 // How many pixels a minute's frame lights, once it has drifted and rested.
 pub spec fn lit_in_minute(scene: Scene, protection: Protection, minute: Minute) -> Int {
+  opaque
+
   picture.lit(scene, Pose.at(scene, time_of(minute)), protection.view(minute))
 }
 
@@ -200,6 +202,7 @@ simd fn Tally.look_through(edit self, view: View, scene: Scene, _pose: ProofOnly
 }
 
 inline fn count_shown(masks: Grid<u64>, view: View, screen: Screen, block: Block) -> Int {
+  proved require screen.has_block(block)
   claim never panics
   claim result == range_list(0, grid_size)
     .sum(cell => picture.count_shown(masks[cell], view, screen, block, cell))

@@ -71,6 +71,7 @@ pub spec fn View.shows(self, screen: Screen, x: Int, y: Int) -> Bool {
 
 // Which of a tile's pixels are shown.
 pub inline fn View.shown_in(self, screen: Screen, block: Block, cell: Cell) -> u64 {
+  proved require screen.has_block(block)
   claim never panics
   claim every at in 0..grid_size {
     has_bit(result, at)
@@ -80,55 +81,126 @@ pub inline fn View.shown_in(self, screen: Screen, block: Block, cell: Cell) -> u
   (left, top) = (block.left_of(cell), block.top_of(cell))
   (from_x, to_x) = (max(-@right, 0) - left, screen.width - max(@right, 0) - left)
   (from_y, to_y) = (max(-@down, 0) - top, screen.height - max(@down, 0) - top)
-  if from_x <= 0 and from_y <= 0 and to_x >= grid_side and to_y >= grid_side { return @awake() }
+  @awake() & rectangle(from_x, to_x, from_y, to_y)
+}
+
+// The cells of a grid that are in a range of columns and a range of rows.
+inline fn rectangle(from_x: Int, to_x: Int, from_y: Int, to_y: Int) -> u64 {
+  claim never panics
+  claim every at in 0..grid_size {
+    has_bit(result, at) == (from_x <= at % grid_side < to_x and from_y <= at / grid_side < to_y)
+  }
+
+  if from_x <= 0 and from_y <= 0 and to_x >= grid_side and to_y >= grid_side {
+    return u64.max_value()
+  }
+
   if to_x <= 0 or to_y <= 0 { return 0 }
 
-  var shown = @awake() & corner(to_x, to_y)
-  if from_x > 0 { shown &= ~corner(from_x, grid_side) }
-  if from_y > 0 { shown &= ~corner(grid_side, from_y) }
-  shown
+  var cells = corner(to_x, to_y)
+  if from_x > 0 { cells &= ~corner(from_x, grid_side) }
+  if from_y > 0 { cells &= ~corner(grid_side, from_y) }
+  cells
 }
 
 // The pixels of a tile that won't be resting once they've moved. It's the same for every tile.
 inline fn View.awake(self) -> u64 {
   resting = @resting else return u64.max_value()
-  (column, row) = ((resting.column - @right).floor_mod(2), (resting.row - @down).floor_mod(2))
-  top_left_corners: u64 = 0x0055_0055_0055_0055
-  ~(top_left_corners <<% (row * grid_side + column))
+  ~every_other((resting.column - @right).floor_mod(2), (resting.row - @down).floor_mod(2))
+}
+
+// The cells of a grid that are in every other column and every other row, from these on.
+inline fn every_other(column: Parity, row: Parity) -> u64 {
+  claim every at in 0..grid_size {
+    has_bit(result, at) == (at % grid_side % 2 == column and at / grid_side % 2 == row)
+  }
+
+  u64(0x0055_0055_0055_0055) <<% (row * grid_side + column)
 }
 
 // Turns a picture into the frame that's shown. It's done in place, since two frames don't fit in a
 // core's cache together.
 pub fn View.apply(self, edit frame: Frame) {
+  spec screen = Screen { width: old frame.width, height: old frame.height }
+
   claim never panics
+  claim frame.width == screen.width and frame.height == screen.height
+  claim if self == (View {}) { identical(frame, old frame) }
+  claim every y in 0..screen.height {
+    every x in 0..screen.width {
+      frame.pixels.get(y * screen.width + x)
+        == if @shows(screen, x - @right, y - @down) {
+          (old frame).pixels.get((y - @down) * screen.width + x - @right)
+        } else {
+          0
+        }
+    }
+  }
 
   if self == (View {}) { return }
 
-  (width, height) = (frame.width, frame.height)
-  slide(edit frame.pixels, @down * width + @right)
-  @black_out(width, height, edit frame.pixels)
+  slide(edit frame.pixels, @down * frame.width + @right)
+  @black_out(Screen { width: frame.width, height: frame.height }, edit frame.pixels)
 }
 
 // Moves every pixel along by an offset. Some run on into another row, and some are left behind.
 fn slide(edit pixels: [u32], offset: Int) {
+  proved require offset.abs() <= 1 << 20
+  claim never panics
+  claim every at in 0..pixels.size {
+    if 0 <= at - offset < pixels.size { pixels[at] == (old pixels)[at - offset] }
+  }
+
   if offset != 0 and offset.abs() < pixels.size {
     pixels.copy_items(max(-offset, 0), max(offset, 0), pixels.size - offset.abs())
   }
 }
 
 // Clears the strips that the picture has left, and the pixels that are resting.
-fn View.black_out(self, width: Int, height: Int, edit pixels: [u32]) {
-  for y in 0..height {
-    edit row = pixels[y * width..(y + 1) * width]
-    if not (0 <= y - @down < height) {
-      row.fill(0)
-      continue
-    }
+fn View.black_out(self, screen: Screen, edit pixels: [u32]) {
+  proved require pixels.size == screen.width * screen.height
+  claim never panics
+  claim @is_blacked_out(pixels, old pixels, screen, screen.height)
 
-    for x in 0..min(@right, width) { row[x] = 0 }
-    for x in max(width + @right, 0)..width { row[x] = 0 }
-    if @resting is some(resting) and y % 2 == resting.row {
-      for x in resting.column..width by 2 { row[x] = 0 }
+  for y in 0..screen.height {
+    invariant @is_blacked_out(pixels, old pixels, screen, y)
+
+    @black_out_row(screen, y, edit pixels[y * screen.width..(y + 1) * screen.width])
+  }
+}
+
+// Says that the first rows have only the pixels that are shown, and the others are as they were.
+spec fn View.is_blacked_out(self, pixels: [u32], before: [u32], screen: Screen, rows: Int) -> Bool {
+  pixels.size == before.size and every y in 0..screen.height {
+    every x in 0..screen.width {
+      is_kept = y >= rows or @shows(screen, x - @right, y - @down)
+      pixels.get(y * screen.width + x) == if is_kept { before.get(y * screen.width + x) } else { 0 }
+    }
+  }
+}
+
+inline fn View.black_out_row(self, screen: Screen, y: Int, edit row: [u32]) {
+  proved require 0 <= y < screen.height and row.size == screen.width
+  claim never panics
+  claim every x in 0..row.size {
+    row[x] == if @shows(screen, x - @right, y - @down) { (old row)[x] } else { 0 }
+  }
+
+  if not (0 <= y - @down < screen.height) {
+    row.fill(0)
+    return
+  }
+
+  for x in 0..min(@right, row.size) { row[x] = 0 }
+  for x in max(row.size + @right, 0)..row.size { row[x] = 0 }
+  if @resting is some(resting) and y % 2 == resting.row {
+    spec before = row
+    for pair in 0..(row.size + 1 - resting.column) / 2 {
+      invariant every x in 0..row.size {
+        row[x] == if x < 2 * pair and x % 2 == resting.column { 0 } else { before[x] }
+      }
+
+      row[2 * pair + resting.column] = 0
     }
   }
 }

@@ -142,12 +142,21 @@ proof fn block_is_recounted(
 
   require scene.is_valid(), scene.has_plan(plan), identical(progress.block, plan.block)
   require identical(progress.tiles, picture.tiles_of(scene, plan, pose))
+  require progress.done & ~plan.block.on_screen == 0
   require picture.differ_only_in(progress.done, scene, plan, pose, fewer)
   require progress.before.has_recounted(scene, fewer, pose, number), tally.shows(progress)
 
   claim tally.has_recounted(scene, fewer, pose, number + 1)
     and tally.is_trial == progress.before.is_trial
     and tally.view == progress.before.view
+
+  prove every cell in 0..grid_size {
+    progress.before.mask(number, cell) == picture.mask_at(scene, fewer, number, cell)
+  }
+
+  prove every cell in 0..grid_size {
+    mask_so_far(progress, cell) == picture.mask_at(scene, pose, number, cell)
+  }
 
   prove every cell in 0..grid_size {
     gain(progress, cell)
