@@ -24,6 +24,7 @@ pub type AlwaysOn {
   dial: Dial,
 }
   claim identical(@dial, Dial(@face))
+  claim @dial.scene.screen.width == @face.width and @dial.scene.screen.height == @face.height
   claim every minute in 0..minutes_per_turn {
     if lit_at(@dial, Protection { drift: @drift, resting: @resting }, minute) returns lit {
       lit <= @peak_lit_pixels
@@ -68,6 +69,9 @@ pub fn AlwaysOn.new(
   }
 
   claim if succeeds { promises.keeps_hands(face, result.face) }
+
+  // The drift is all that was asked for, or as much as leaves each hand's tip on the screen.
+  claim if succeeds { promises.is_drift_used(face, drift, result.drift) }
   claim if succeeds { result.drift == used.drift and result.resting == resting }
 
   // Lesser shapes give way first. The face and the list are both those of one pressure.
@@ -165,6 +169,8 @@ inline fn finished(
   peak_lit_pixels: Int,
 ) -> AlwaysOn {
   proved require identical(dial, Dial(plainer))
+  proved require dial.scene.screen.width == plainer.width
+    and dial.scene.screen.height == plainer.height
   proved require every minute in 0..minutes_per_turn {
     if lit_at(dial, protection, minute) returns lit { lit <= peak_lit_pixels }
   }
@@ -176,18 +182,52 @@ inline fn finished(
 
 // Returns the frame for a time of day. It changes once a minute.
 pub fn AlwaysOn.frame(self, time: Time) -> Frame {
+  spec unprotected = Dial(@face).frame(Time { hour: time.hour % 12, minute: time.minute })
+
   claim never panics
   claim terminates
+  claim result.width == @face.width and result.height == @face.height
   claim result.lit_pixels() <= @peak_lit_pixels
-  claim if @drift == 0 and not @resting {
-    identical(result, Dial(@face).frame(Time { hour: time.hour % 12, minute: time.minute }))
-  }
+  claim promises.is_protected(result, unprotected, 60 * time.hour + time.minute, @drift, @resting)
+  claim if @drift == 0 and not @resting { identical(result, unprotected) }
 
   frame_at(
     @dial,
     Protection { drift: @drift, resting: @resting },
     time.hour % 12 * 60 + time.minute,
   )
+}
+
+// With resting, no pixel is lit for four minutes in a row, wherever in the day they start.
+pub proof fn every_pixel_rests(always_on: AlwaysOn, start: Size, x: Size, y: Size) {
+  spec at = y * always_on.face.width + x
+
+  require always_on.resting, x < always_on.face.width, y < always_on.face.height
+
+  claim always_on.frame(time_after(start)).pixels.get(at) == 0
+    or always_on.frame(time_after(start + 1)).pixels.get(at) == 0
+    or always_on.frame(time_after(start + 2)).pixels.get(at) == 0
+    or always_on.frame(time_after(start + 3)).pixels.get(at) == 0
+
+  resting_pixel_is_black(always_on, start, x, y)
+  resting_pixel_is_black(always_on, start + 1, x, y)
+  resting_pixel_is_black(always_on, start + 2, x, y)
+  resting_pixel_is_black(always_on, start + 3, x, y)
+}
+
+proof fn resting_pixel_is_black(always_on: AlwaysOn, minute: Int, x: Size, y: Size) {
+  require always_on.resting, minute >= 0, x < always_on.face.width, y < always_on.face.height
+  claim if promises.rests(x, y, minute) {
+    always_on.frame(time_after(minute)).pixels.get(y * always_on.face.width + x) == 0
+  }
+
+  time = time_after(minute)
+  prove (60 * time.hour + time.minute) % 4 == minute % 4
+}
+
+// The time of day when some minutes have passed since a midnight.
+spec fn time_after(minutes: Int) -> Time {
+  Time { hour: minutes.floor_mod(24 * 60) / 60, minute: minutes.floor_mod(60) }
 }
 
 fn frame_at(dial: Dial, protection: Protection, minute: Minute) -> Frame {
@@ -198,6 +238,14 @@ fn frame_at(dial: Dial, protection: Protection, minute: Minute) -> Frame {
   claim result.lit_pixels() == counting.lit_in_minute(dial.scene, protection, minute) by {
     picture.frame_is_counted(result, dial.scene, pose, protection.view(minute))
   }
+
+  claim promises.is_protected(
+    result,
+    dial.frame(counting.time_of(minute)),
+    minute,
+    protection.drift,
+    protection.resting,
+  )
 
   var frame = dial.frame(counting.time_of(minute))
   protection.view(minute).apply(edit frame)

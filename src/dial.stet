@@ -21,6 +21,7 @@ pub type Dial { internal readonly scene: Scene, still: Backdrop }
 pub fn Dial.new(face: Face) -> Dial {
   claim never panics except [too_many_grounds]
   claim terminates
+  claim result.scene.screen.width == face.width and result.scene.screen.height == face.height
 
   scene = painting.baked(Scene(face))
   Dial { still: paint_still(scene), scene }

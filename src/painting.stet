@@ -374,7 +374,7 @@ const max_baked_tiles = 4096
 pub fn baked(take unbaked: Scene) -> Scene {
   proved require unbaked.is_valid()
   claim never panics except [too_many_grounds]
-  claim result.is_valid()
+  claim result.is_valid() and result.screen == unbaked.screen
 
   var scene = unbaked
   var narrow = 0, precise = 0, end = 0

@@ -1,6 +1,7 @@
-// What's promised of a simplified face, for the claims to use. The numbers here are README.md's,
-// and none of it calls the simplifier, so that one slip can't change both.
+// What's promised of an always-on face, for the claims to use. The numbers here are README.md's,
+// and none of it calls the code that it judges, so that one slip can't change both.
 import ./design { Color, Face, Form, Shape, Ticks }
+import ./frames { Frame }
 
 // The shape that a designer would have written, who left out the paint that's switched off.
 pub spec fn as_seen(shape: Shape) -> Shape {
@@ -165,4 +166,68 @@ spec fn is_disc(form: Form) -> Bool { form is :ring(ring) and ring.radius <= rin
 pub spec fn stands_out(dim: Color, brightness: Int) -> Bool {
   (red, green, blue) = (Int(dim.red), Int(dim.green), Int(dim.blue))
   100 * 100 * (3 * red * red + 6 * green * green + blue * blue) >= 92_160 * brightness * brightness
+}
+
+// Says that a drift is the least of what was asked for and each hand's room, or else 0.
+pub spec fn is_drift_used(face: Face, asked: Int, used: Int) -> Bool {
+  0 <= used <= asked
+    and (used == 0 or face.shapes.all(shape => has_room(face, shape, used)))
+    and (used == asked or face.shapes.any(shape => not has_room(face, shape, used + 1)))
+}
+
+// Says that a shape is no hour or minute hand, or has a tip that stays this far inside each edge.
+pub spec fn has_room(face: Face, shape: Shape, drift: Int) -> Bool {
+  :hand(hand) = shape.form else return true
+  across = F64(face.width) / 2.0 - shape.center.x.abs()
+  down = F64(face.height) / 2.0 - shape.center.y.abs()
+  hand.unit is :second or min(across, down) - hand.length >= F64(drift)
+}
+
+// Says that a frame is a picture that has drifted and then rested, for a minute of the day.
+pub spec fn is_protected(
+  shown: Frame,
+  picture: Frame,
+  minute: Int,
+  drift: Int,
+  resting: Bool,
+) -> Bool {
+  Frame { width, height, .. } = picture
+  (right, down) = (drift * steps_right(minute), drift * steps_down(minute))
+  shown.width == width and shown.height == height and every y in 0..height {
+    every x in 0..width {
+      is_left_behind = not (0 <= x - right < width and 0 <= y - down < height)
+      shown.pixels.get(y * width + x)
+        == if is_left_behind or (resting and rests(x, y, minute)) {
+          0
+        } else {
+          picture.pixels.get((y - down) * width + x - right)
+        }
+    }
+  }
+}
+
+pub spec fn steps_right(minute: Int) -> Int {
+  match minute % 9 {
+    1 | 2 | 8 => 1
+    4 | 5 | 6 => -1
+    else => 0
+  }
+}
+
+pub spec fn steps_down(minute: Int) -> Int {
+  match minute % 9 {
+    2 | 3 | 4 => 1
+    6 | 7 | 8 => -1
+    else => 0
+  }
+}
+
+pub spec fn rests(x: Int, y: Int, minute: Int) -> Bool {
+  (is_left, is_top) = (x % 2 == 0, y % 2 == 0)
+  match minute % 4 {
+    0 => is_top and is_left
+    1 => is_top and not is_left
+    2 => not is_top and not is_left
+    else => not is_top and is_left
+  }
 }

@@ -2,6 +2,7 @@
 import ./design { Face }
 import ./frames { Frame }
 import ./grids { Block, Cell, Screen, corner, grid_side, grid_size }
+import ./promises
 
 pub type Drift = Int where 0 <= it <= 16
 pub type Shift = Int where -16 <= it <= 16
@@ -11,9 +12,15 @@ pub data Protection { drift: Drift = 0, resting: Bool = false }
 // The drift is cut down until it can't push the tip of an hour or a minute hand off the screen.
 pub fn Protection.of(face: Face, drift: Drift, resting: Bool) -> Protection {
   claim never panics
+  claim promises.is_drift_used(face, drift, result.drift) and result.resting == resting
 
   var least = drift
-  for shape in face.shapes {
+  for at, shape in face.shapes {
+    invariant 0 <= least <= drift
+    invariant least == 0 or face.shapes[..at].all(done => promises.has_room(face, done, least))
+    invariant least == drift
+      or face.shapes.any(other => not promises.has_room(face, other, least + 1))
+
     if shape.tells_time() and shape.form is :hand(hand) {
       across = F64(face.width) / 2.0 - shape.center.x.abs()
       down = F64(face.height) / 2.0 - shape.center.y.abs()
@@ -32,6 +39,9 @@ pub data Corner { column: Parity, row: Parity }
 
 // Both patterns come round within twelve hours, so the afternoon's frames are the morning's.
 pub fn Protection.view(self, minute: Size) -> View {
+  claim result.right == @drift * promises.steps_right(minute)
+  claim result.down == @drift * promises.steps_down(minute)
+
   (right, down) = direction(minute % 9)
   View {
     right: right * @drift,

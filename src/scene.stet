@@ -101,7 +101,7 @@ pub data Cover { piece: Size, tiles: u64 }
 
 pub fn Scene.new(face: Face) -> Scene {
   claim never panics except [too_many_grounds]
-  claim result.is_valid()
+  claim result.is_valid() and result.screen == screen_of(face)
 
   Scene.of(face, face.shapes.map(shape => Layer(shape, screen_of(face))))
 }
@@ -140,7 +140,7 @@ fn Scene.of(face: Face, take layers: List<Layer>) -> Scene {
   proved require layers.size == face.shapes.size
   proved require every layer in layers { layer.is_valid(screen_of(face)) }
   claim never panics except [too_many_grounds]
-  claim result.is_valid()
+  claim result.is_valid() and result.screen == screen_of(face)
 
   screen = screen_of(face)
   var plans = screen.blocks().map(block => Plan { block }), hands = List<Int>()
