@@ -1,5 +1,5 @@
 // Finds the richest version of a face that stays within a budget of lit pixels all day.
-part wear
+part wear, proofs/always_on
 
 import ./contrast
 import ./counting { Minute, Peak, minutes_per_turn }
@@ -190,6 +190,9 @@ pub fn AlwaysOn.frame(self, time: Time) -> Frame {
   claim result.lit_pixels() <= @peak_lit_pixels
   claim promises.is_protected(result, unprotected, 60 * time.hour + time.minute, @drift, @resting)
   claim if @drift == 0 and not @resting { identical(result, unprotected) }
+  claim every at, pixel in result.pixels {
+    (pixel != 0) == @is_lit(at, 60 * time.hour + time.minute)
+  }
 
   frame_at(
     @dial,
@@ -213,16 +216,6 @@ pub proof fn every_pixel_rests(always_on: AlwaysOn, start: Size, x: Size, y: Siz
   resting_pixel_is_black(always_on, start + 1, x, y)
   resting_pixel_is_black(always_on, start + 2, x, y)
   resting_pixel_is_black(always_on, start + 3, x, y)
-}
-
-proof fn resting_pixel_is_black(always_on: AlwaysOn, minute: Int, x: Size, y: Size) {
-  require always_on.resting, minute >= 0, x < always_on.face.width, y < always_on.face.height
-  claim if promises.rests(x, y, minute) {
-    always_on.frame(time_after(minute)).pixels.get(y * always_on.face.width + x) == 0
-  }
-
-  time = time_after(minute)
-  prove (60 * time.hour + time.minute) % 4 == minute % 4
 }
 
 // The time of day when some minutes have passed since a midnight.

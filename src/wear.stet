@@ -9,30 +9,67 @@ pub data Wear { longest_run: Int, never_dark: Int }
 
 // This draws twelve hours of frames or more each time that it's called.
 pub fn AlwaysOn.wear(self) -> Wear {
+  spec size = @face.width * @face.height
+
   claim never panics
   claim terminates
-
-  var runs = List.filled(@face.width * @face.height, u16(0)), longest = 0
-  for minute in 0..minutes_per_turn {
-    longest = max(longest, extend_runs(edit runs, @frame(counting.time_of(minute)).pixels))
+  claim result.never_dark == range_list(0, size).count(pixel => @stays_lit(pixel, 0, 1440))
+  claim if result.never_dark > 0 {
+    result.longest_run == 1440
+  } else {
+    0 <= result.longest_run < 1440
   }
 
+  // Some pixel is lit for that long, and unless it's all day, none is lit for a minute more.
+  claim @has_run(result.longest_run)
+  claim result.never_dark > 0 or not @has_run(result.longest_run + 1)
+
+  var runs = List.filled(@face.width * @face.height, u16(0))
+  in_one_turn = @watch(0, minutes_per_turn, edit runs)
   never_dark = runs.count(run => run == minutes_per_turn)
+  proof never_dark_is_counted(self, runs)
   if never_dark > 0 { return Wear { longest_run: minutes_per_day, never_dark } }
 
-  // A run that's still going carries on into the one that began its pixel's turn, and that one was
-  // no longer than the longest so far.
-  overlap = longest
-  for minute in 0..overlap {
-    longest = max(longest, extend_runs(edit runs, @frame(counting.time_of(minute)).pixels))
+  // A run that's still going carries on into the one that its pixel began the turn with, and that
+  // was no longer than the longest so far.
+  across_turns = @watch(minutes_per_turn, minutes_per_turn + in_one_turn, edit runs)
+  proof no_run_is_missed(self, in_one_turn, max(in_one_turn, across_turns))
+  Wear { longest_run: max(in_one_turn, across_turns), never_dark }
+}
+
+// Follows each pixel's run through some minutes of the day, and returns the longest that it sees.
+fn AlwaysOn.watch(self, from: Int, to: Int, edit runs: [u16]) -> Int {
+  proved require 0 <= from <= to <= minutes_per_day and @has_runs(runs, from)
+  claim never panics
+  claim terminates
+  claim @has_runs(runs, to) and @is_longest(result, from, to)
+
+  var longest = 0
+  for minute in from..to {
+    invariant @has_runs(runs, minute) and @is_longest(longest, from, minute)
+
+    frame = @frame(Time { hour: minute / 60, minute: minute % 60 })
+    prove every pixel in 0..runs.size { (frame.pixels[pixel] != 0) == @is_lit(pixel, minute) }
+    latest = extend_runs(edit runs, frame.pixels)
+    prove @has_runs(runs, minute + 1)
+    proof one_more_is_watched(self, runs, longest, latest, from, minute)
+    longest = max(longest, latest)
   }
 
-  Wear { longest_run: longest, never_dark }
+  longest
 }
 
 // Adds a minute to the run of each pixel that's lit, and ends the others. Returns the longest.
 simd fn extend_runs(edit runs: [u16], pixels: [u32]) -> Int {
   require runs.size == pixels.size
+  proved require every run in runs { run <= minutes_per_day }
+  claim never panics
+  claim every at in 0..runs.size {
+    runs[at] == if pixels[at] != 0 { (old runs)[at] + 1 } else { 0 }
+  }
+
+  claim every run in runs { run <= result }
+  claim result == 0 or any run in runs { run == result }
 
   var longest: u16 = 0
   for at in 0..runs.size {
@@ -41,4 +78,26 @@ simd fn extend_runs(edit runs: [u16], pixels: [u32]) -> Int {
   }
 
   longest
+}
+
+// Says that a pixel is lit in the frame that's shown some minutes after a midnight. A claim of
+// `AlwaysOn.frame` holds it to that, at every time of day.
+spec fn AlwaysOn.is_lit(self, pixel: Int, minute: Int) -> Bool {
+  opaque
+
+  protection = Protection { drift: @drift, resting: @resting }
+  if frame_at(@dial, protection, minute.floor_mod(minutes_per_turn)) returns frame {
+    (frame.pixels.get(pixel) else 0) != 0
+  }
+}
+
+spec fn AlwaysOn.stays_lit(self, pixel: Int, from: Int, to: Int) -> Bool {
+  every minute in from..to { @is_lit(pixel, minute) }
+}
+
+// Says that some pixel is lit for this many minutes in a row, starting at any minute of the day.
+spec fn AlwaysOn.has_run(self, minutes: Int) -> Bool {
+  any pixel in 0..@face.width * @face.height {
+    any start in 0..1440 { @stays_lit(pixel, start, start + minutes) }
+  }
 }

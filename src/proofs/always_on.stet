@@ -1,0 +1,145 @@
+part of always_on
+
+proof fn resting_pixel_is_black(always_on: AlwaysOn, minute: Int, x: Size, y: Size) {
+  require always_on.resting, minute >= 0, x < always_on.face.width, y < always_on.face.height
+  claim if promises.rests(x, y, minute) {
+    always_on.frame(time_after(minute)).pixels.get(y * always_on.face.width + x) == 0
+  }
+
+  time = time_after(minute)
+  prove (60 * time.hour + time.minute) % 4 == minute % 4
+}
+
+// For how many minutes in a row a pixel has been lit, once this many have been shown.
+spec fn AlwaysOn.run(self, pixel: Int, minutes: Int) -> Int {
+  decreases max(minutes, 0)
+  claim 0 <= result <= max(minutes, 0)
+
+  if minutes > 0 and @is_lit(pixel, minutes - 1) { @run(pixel, minutes - 1) + 1 } else { 0 }
+}
+
+spec fn AlwaysOn.has_runs(self, runs: [u16], minutes: Int) -> Bool {
+  runs.size == @face.width * @face.height
+    and every pixel in 0..runs.size { runs[pixel] == @run(pixel, minutes) }
+}
+
+// Says that there's a run this long, and that none reaches a greater length between two times.
+spec fn AlwaysOn.is_longest(self, longest: Int, from: Int, to: Int) -> Bool {
+  0 <= longest <= to and @has_run(longest) and every pixel in 0..@face.width * @face.height {
+    every minutes in from + 1..to + 1 { @run(pixel, minutes) <= longest }
+  }
+}
+
+proof fn run_stays_lit(always_on: AlwaysOn, pixel: Int, from: Int, to: Int) {
+  require 0 <= from <= to
+  decreases to - from
+  claim always_on.stays_lit(pixel, from, to) == (always_on.run(pixel, to) >= to - from)
+
+  if from < to { run_stays_lit(always_on, pixel, from, to - 1) }
+}
+
+proof fn run_is_had(always_on: AlwaysOn, pixel: Int, start: Int, minutes: Int) {
+  require 0 <= pixel < always_on.face.width * always_on.face.height, 0 <= start < 1440
+  require always_on.stays_lit(pixel, start, start + minutes)
+  claim always_on.has_run(minutes)
+}
+
+proof fn turns_are_alike(always_on: AlwaysOn, pixel: Int, minute: Int) {
+  claim always_on.is_lit(pixel, minute + minutes_per_turn) == always_on.is_lit(pixel, minute)
+
+  prove (minute + minutes_per_turn).floor_mod(minutes_per_turn)
+    == minute.floor_mod(minutes_per_turn)
+}
+
+proof fn runs_come_round(always_on: AlwaysOn, pixel: Int, from: Int, to: Int) {
+  decreases max(to - from, 0)
+  claim always_on.stays_lit(pixel, from + minutes_per_turn, to + minutes_per_turn)
+    == always_on.stays_lit(pixel, from, to)
+
+  if from < to {
+    runs_come_round(always_on, pixel, from, to - 1)
+    turns_are_alike(always_on, pixel, to - 1)
+  }
+}
+
+proof fn one_more_is_watched(
+  always_on: AlwaysOn,
+  runs: [u16],
+  longest: Int,
+  latest: Int,
+  from: Int,
+  minute: Int,
+) {
+  require 0 <= from <= minute < minutes_per_day
+  require always_on.is_longest(longest, from, minute), always_on.has_runs(runs, minute + 1)
+  require every run in runs { run <= latest }
+  require latest == 0 or any run in runs { run == latest }
+  claim always_on.is_longest(max(longest, latest), from, minute + 1)
+
+  if latest > longest and runs.find_where(run => run == latest) is some(pixel) {
+    run_stays_lit(always_on, pixel, minute + 1 - latest, minute + 1)
+    run_is_had(always_on, pixel, minute + 1 - latest, latest)
+  }
+}
+
+// A pixel that's lit all through one turn is lit all day.
+proof fn never_dark_is_counted(always_on: AlwaysOn, runs: [u16]) {
+  spec count = runs.count(run => run == minutes_per_turn)
+
+  require always_on.has_runs(runs, minutes_per_turn)
+
+  claim count == range_list(0, runs.size).count(pixel => always_on.stays_lit(pixel, 0, 1440))
+  claim if count > 0 { always_on.has_run(1440) }
+  claim if count == 0 {
+    every pixel in 0..runs.size { always_on.run(pixel, minutes_per_turn) < minutes_per_turn }
+  }
+
+  prove every pixel in 0..runs.size {
+    (runs[pixel] == minutes_per_turn) == always_on.stays_lit(pixel, 0, 1440)
+  } by {
+    run_stays_lit(always_on, pixel, 0, minutes_per_turn)
+    runs_come_round(always_on, pixel, 0, minutes_per_turn)
+  }
+
+  prove count == range_list(0, runs.size).count(pixel => runs[pixel] == minutes_per_turn)
+  count_same(
+    range_list(0, runs.size),
+    pixel => runs[pixel] == minutes_per_turn,
+    pixel => always_on.stays_lit(pixel, 0, 1440),
+  )
+  if runs.find_where(run => run == minutes_per_turn) is some(lit) {
+    run_is_had(always_on, lit, 0, 1440)
+  }
+}
+
+// A run that was still going after the overlap would have begun the turn with a longer one.
+proof fn no_run_is_missed(always_on: AlwaysOn, overlap: Int, longest: Int) {
+  spec size = always_on.face.width * always_on.face.height
+
+  require 0 <= overlap <= longest, overlap <= minutes_per_turn
+  require every pixel in 0..size {
+    always_on.run(pixel, minutes_per_turn) < minutes_per_turn
+      and always_on.run(pixel, min(overlap + 1, minutes_per_turn)) <= overlap
+  }
+
+  require every pixel in 0..size {
+    every minutes in 1..minutes_per_turn + overlap + 1 { always_on.run(pixel, minutes) <= longest }
+  }
+
+  claim not always_on.has_run(longest + 1)
+  claim not always_on.has_run(1440)
+
+  prove every pixel in 0..size {
+    every start in 0..1440 {
+      not always_on.stays_lit(pixel, start, start + longest + 1)
+        and not always_on.stays_lit(pixel, start, start + 1440)
+    }
+  } by {
+    first = start % minutes_per_turn
+    runs_come_round(always_on, pixel, first, first + longest + 1)
+    runs_come_round(always_on, pixel, first, first + 1440)
+    run_stays_lit(always_on, pixel, first, first + longest + 1)
+    run_stays_lit(always_on, pixel, 0, min(overlap + 1, minutes_per_turn))
+    runs_come_round(always_on, pixel, 0, min(overlap + 1, minutes_per_turn))
+  }
+}
