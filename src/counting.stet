@@ -135,7 +135,6 @@ Tally is Canvas {
 
     proof gain_is_added(_progress, cell)
     proof gain_is_limited(_progress)
-    prove @total.abs() <= 1 << 41
     (lit, shown) = (tile.lit(), @view.shown_in(@screen, block, cell))
     edit was_lit = @tiles[block.number][cell]
     proof picture.mask_is_counted(lit & shown, lit, @view, @screen, block, cell)
@@ -162,7 +161,6 @@ simd fn Tally.count_block(edit self, scene: Scene, plan: Plan, pose: Pose, edit 
   spec var done = plan.block.on_screen & ~bare
   for cell in Cells(bare) {
     invariant _rest.has_seen(done, plan.block.on_screen) and _rest.left & ~bare == 0
-    invariant @shows(start.with_tiles(done))
 
     proof picture.bare_tile_is_ground(scene, plan, pose, cell)
     if plan.grounds[cell] != black_ground {
@@ -243,7 +241,6 @@ simd fn Tally.add_hands(edit self, scene: Scene, fewer: Pose, pose: Pose, edit b
   claim @is_trial == old @is_trial and @has_recounted(scene, fewer, pose, scene.plans.size)
 
   for number, plan in scene.plans {
-    invariant @view == old @view
     invariant @is_trial == old @is_trial and @has_recounted(scene, fewer, pose, number)
 
     spec start = painting.start_of(self, scene, plan, pose)

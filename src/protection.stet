@@ -18,8 +18,6 @@ pub fn Protection.of(face: Face, drift: Drift, resting: Bool) -> Protection {
   for at, shape in face.shapes {
     invariant 0 <= least <= drift
     invariant least == 0 or face.shapes[..at].all(done => promises.has_room(face, done, least))
-    invariant least == drift
-      or face.shapes.any(other => not promises.has_room(face, other, least + 1))
 
     if shape.tells_time() and shape.form is :hand(hand) {
       across = F64(face.width) / 2.0 - shape.center.x.abs()
@@ -173,8 +171,6 @@ fn View.black_out(self, screen: Screen, edit pixels: [u32]) {
   claim @is_blacked_out(pixels, old pixels, screen, screen.height)
 
   for y in 0..screen.height {
-    invariant @is_blacked_out(pixels, old pixels, screen, y)
-
     @black_out_row(screen, y, edit pixels[y * screen.width..(y + 1) * screen.width])
   }
 }
@@ -204,13 +200,6 @@ inline fn View.black_out_row(self, screen: Screen, y: Int, edit row: [u32]) {
   for x in 0..min(@right, row.size) { row[x] = 0 }
   for x in max(row.size + @right, 0)..row.size { row[x] = 0 }
   if @resting is some(resting) and y % 2 == resting.row {
-    spec before = row
-    for pair in 0..(row.size + 1 - resting.column) / 2 {
-      invariant every x in 0..row.size {
-        row[x] == if x < 2 * pair and x % 2 == resting.column { 0 } else { before[x] }
-      }
-
-      row[2 * pair + resting.column] = 0
-    }
+    for pair in 0..(row.size + 1 - resting.column) / 2 { row[2 * pair + resting.column] = 0 }
   }
 }

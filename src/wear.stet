@@ -49,9 +49,7 @@ fn AlwaysOn.watch(self, from: Int, to: Int, edit runs: [u16]) -> Int {
     invariant @has_runs(runs, minute) and @is_longest(longest, from, minute)
 
     frame = @frame(Time { hour: minute / 60, minute: minute % 60 })
-    prove every pixel in 0..runs.size { (frame.pixels[pixel] != 0) == @is_lit(pixel, minute) }
     latest = extend_runs(edit runs, frame.pixels)
-    prove @has_runs(runs, minute + 1)
     proof one_more_is_watched(self, runs, longest, latest, from, minute)
     longest = max(longest, latest)
   }

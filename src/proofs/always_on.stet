@@ -38,28 +38,12 @@ proof fn run_stays_lit(always_on: AlwaysOn, pixel: Int, from: Int, to: Int) {
   if from < to { run_stays_lit(always_on, pixel, from, to - 1) }
 }
 
-proof fn run_is_had(always_on: AlwaysOn, pixel: Int, start: Int, minutes: Int) {
-  require 0 <= pixel < always_on.face.width * always_on.face.height, 0 <= start < 1440
-  require always_on.stays_lit(pixel, start, start + minutes)
-  claim always_on.has_run(minutes)
-}
-
-proof fn turns_are_alike(always_on: AlwaysOn, pixel: Int, minute: Int) {
-  claim always_on.is_lit(pixel, minute + minutes_per_turn) == always_on.is_lit(pixel, minute)
-
-  prove (minute + minutes_per_turn).floor_mod(minutes_per_turn)
-    == minute.floor_mod(minutes_per_turn)
-}
-
 proof fn runs_come_round(always_on: AlwaysOn, pixel: Int, from: Int, to: Int) {
   decreases max(to - from, 0)
   claim always_on.stays_lit(pixel, from + minutes_per_turn, to + minutes_per_turn)
     == always_on.stays_lit(pixel, from, to)
 
-  if from < to {
-    runs_come_round(always_on, pixel, from, to - 1)
-    turns_are_alike(always_on, pixel, to - 1)
-  }
+  if from < to { runs_come_round(always_on, pixel, from, to - 1) }
 }
 
 proof fn one_more_is_watched(
@@ -78,7 +62,6 @@ proof fn one_more_is_watched(
 
   if latest > longest and runs.find_where(run => run == latest) is some(pixel) {
     run_stays_lit(always_on, pixel, minute + 1 - latest, minute + 1)
-    run_is_had(always_on, pixel, minute + 1 - latest, latest)
   }
 }
 
@@ -101,15 +84,11 @@ proof fn never_dark_is_counted(always_on: AlwaysOn, runs: [u16]) {
     runs_come_round(always_on, pixel, 0, minutes_per_turn)
   }
 
-  prove count == range_list(0, runs.size).count(pixel => runs[pixel] == minutes_per_turn)
   count_same(
     range_list(0, runs.size),
     pixel => runs[pixel] == minutes_per_turn,
     pixel => always_on.stays_lit(pixel, 0, 1440),
   )
-  if runs.find_where(run => run == minutes_per_turn) is some(lit) {
-    run_is_had(always_on, lit, 0, 1440)
-  }
 }
 
 // A run that was still going after the overlap would have begun the turn with a longer one.
@@ -135,11 +114,11 @@ proof fn no_run_is_missed(always_on: AlwaysOn, overlap: Int, longest: Int) {
         and not always_on.stays_lit(pixel, start, start + 1440)
     }
   } by {
+    // An afternoon's run is also a morning's.
     first = start % minutes_per_turn
     runs_come_round(always_on, pixel, first, first + longest + 1)
     runs_come_round(always_on, pixel, first, first + 1440)
     run_stays_lit(always_on, pixel, first, first + longest + 1)
     run_stays_lit(always_on, pixel, 0, min(overlap + 1, minutes_per_turn))
-    runs_come_round(always_on, pixel, 0, min(overlap + 1, minutes_per_turn))
   }
 }

@@ -290,7 +290,6 @@ proof fn tiles_add_up(scene: Scene, pose: Pose, view: View, column: Int, row: In
   claim lit_in_block(scene, pose, view, number) == square(scene, pose, view, left, top, block_side)
 
   plan = scene.plans[number]
-  grids.block_is_placed(scene.screen, plan.block, column, row)
   prove every down in 0..grid_side {
     every across in 0..grid_side {
       lit_at(scene, pose, view, number, down * grid_side + across)
@@ -370,6 +369,7 @@ proof fn margins_are_unlit(
   claim area(scene, pose, view, left, right, top, bottom)
     == area(scene, pose, view, -16, 8192, -16, 8192)
 
+  // A rectangle that's larger than any screen is this one and four margins, none of which is lit.
   area_splits_down(scene, pose, view, -16, 8192, -16, top, 8192)
   area_splits_down(scene, pose, view, -16, 8192, top, bottom, 8192)
   area_splits_across(scene, pose, view, -16, left, 8192, top, bottom)
@@ -398,14 +398,5 @@ proof fn area_is_unlit(
 
   if top < bottom {
     area_is_unlit(scene, pose, view, left, right, top, bottom - 1)
-    line_is_unlit(scene, pose, view, left, right, bottom - 1)
   }
-}
-
-proof fn line_is_unlit(scene: Scene, pose: Pose, view: View, left: Int, right: Int, y: Int) {
-  require every x in left..right { not view.shows(scene.screen, x, y) }
-  decreases max(right - left, 0)
-  claim line(scene, pose, view, left, right, y) == 0
-
-  if left < right { line_is_unlit(scene, pose, view, left, right - 1, y) }
 }

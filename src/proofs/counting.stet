@@ -70,8 +70,6 @@ proof fn nothing_is_gained(progress: Progress<Tally>) {
 
 proof fn gain_is_limited(progress: Progress<Tally>) {
   claim total_gain(progress).abs() <= 256 * grid_size
-
-  prove every cell in 0..grid_size { gain(progress, cell).abs() <= 256 }
 }
 
 proof fn gain_is_added(progress: Progress<Tally>, cell: Cell) {
@@ -149,10 +147,6 @@ proof fn block_is_recounted(
   claim tally.has_recounted(scene, fewer, pose, number + 1)
     and tally.is_trial == progress.before.is_trial
     and tally.view == progress.before.view
-
-  prove every cell in 0..grid_size {
-    progress.before.mask(number, cell) == picture.mask_at(scene, fewer, number, cell)
-  }
 
   prove every cell in 0..grid_size {
     mask_so_far(progress, cell) == picture.mask_at(scene, pose, number, cell)
