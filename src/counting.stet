@@ -39,10 +39,11 @@ pub fn peak(scene: Scene, protection: Protection, limit: Int) -> Peak {
   no_hands = Pose(scene)
   for plan in scene.plans { still.count_block(scene, plan, no_hands, edit brush) }
 
-  var most = Peak { minute: 0, lit: -1 }
+  var most = Peak { minute: 0, lit: -1 }, tally = copy still
   for past_hour in 0..60 {
+    invariant tally.has_counted(scene, no_hands, scene.plans.size) and not tally.is_trial
+
     fast_hands = Pose.of_fast_hands(scene, time_of(past_hour))
-    var tally = copy still
     tally.add_hands(scene, no_hands, fast_hands, edit brush)
     for step in 0..12 {
       invariant (past_hour == 0 and step == 0 and most.lit < 0)
@@ -63,6 +64,8 @@ pub fn peak(scene: Scene, protection: Protection, limit: Int) -> Peak {
       if lit > limit { return Peak { minute, lit } }
       if lit > most.lit { most = Peak { minute, lit } }
     }
+
+    tally.go_back_to(still, scene, no_hands, fast_hands)
   }
 
   most
@@ -178,6 +181,36 @@ simd fn Tally.count_block(edit self, scene: Scene, plan: Plan, pose: Pose, edit 
   }
 
   proof block_is_counted(self, start.with_tiles(done), scene, plan, pose)
+}
+
+// Takes out the hands that `pose` has, and `fewer` doesn't. Only the blocks that they reach are
+// copied, since a large screen's tally is megabytes.
+fn Tally.go_back_to(edit self, earlier: Tally, scene: Scene, fewer: Pose, pose: Pose) {
+  proved require scene.is_valid() and pose.has_more_than(fewer, scene)
+  proved require @has_counted(scene, pose, scene.plans.size)
+  proved require earlier.has_counted(scene, fewer, scene.plans.size)
+  claim never panics
+  claim @has_counted(scene, fewer, scene.plans.size) and @is_trial == old @is_trial
+
+  for number, plan in scene.plans {
+    invariant @is_for(scene) and every other in 0..@tiles.size {
+      every cell in 0..grid_size {
+        @mask(other, cell)
+          == picture.mask_at(scene, if other < number { fewer } else { pose }, other, cell)
+      }
+    }
+
+    if pose.reached_beyond(fewer, plan.block) != 0 {
+      @tiles[number] = earlier.tiles[number]
+    } else {
+      proof picture.other_tiles_are_the_same(scene, plan, pose, fewer, 0)
+      prove every cell in 0..grid_size {
+        picture.mask_at(scene, pose, number, cell) == picture.mask_at(scene, fewer, number, cell)
+      }
+    }
+  }
+
+  (@view, @total) = (earlier.view, earlier.total)
 }
 
 // Changes the view, and adds up the total again. Nothing has to be painted for that.
