@@ -13,7 +13,7 @@ fn main() {
     dial = Dial(face)
     always_on = AlwaysOn(face, 12_000)
     protected = AlwaysOn(face, 12_000, drift: 4, resting: true)
-    versions = timing.inputs([always_on, protected])
+    (unprotected_face, protected_face) = (timing.inputs([always_on]), timing.inputs([protected]))
     report = timing.run((edit bench) => {
       bench.time("{name}: prepare and draw", times, time => Dial(face).frame(time).pixels[0])
       bench.time("{name}: frame", times, time => dial.frame(time).pixels[0])
@@ -29,7 +29,8 @@ fn main() {
         budgets,
         budget => AlwaysOn(face, budget, drift: 4, resting: true).peak_lit_pixels,
       )
-      bench.time("{name}: wear", versions, version => version.wear().longest_run)
+      bench.time("{name}: wear", unprotected_face, shown => shown.wear().longest_run)
+      bench.time("{name}: protected wear", protected_face, shown => shown.wear().longest_run)
     })
 
     Console.print(report.text())
