@@ -38,7 +38,7 @@ marks: hollowed out
 
 A frame's `pixels` are `0x00RRGGBB` numbers, row by row, and `rgb_bytes()` gives them as bytes. [src/design.stet](src/design.stet) describes hands, rings, arcs, ticks, outlines and glows, and the range of each number. A number out of range panics, so check one that comes from outside with `Length.of(x)` or the like.
 
-To see three faces beside their always-on versions, as PNG files in tmp/pictures:
+To see three faces beside their always-on versions, and four minutes of each with protection from burn-in, as PNG files in tmp/pictures:
 
     stet build demo/main.stet -o tmp/demo && tmp/demo tmp/pictures
 
@@ -64,6 +64,40 @@ A hand's new color can be the very color of a dial that's still there, as when a
 
 A color is *dark* if 3·red² + 6·green² + blue² is less than 92,160, in your own levels before dimming. So gray 5f5f5f and pure blue are dark, and gray 606060 and pure red aren't. One formula can't suit every screen, and this one is fixed. A color that's just above the limit may still be hard to see on yours, especially at a low `brightness`, so look at the face on the real display.
 
+## Protection from burn-in
+Pixels that never go dark burn the dial into the screen. So you can ask for drift, for resting, or for both, and for a report of the wear. With the face above:
+
+```stet
+  drifting = AlwaysOn(face, 5000, drift: 4)
+  protected = AlwaysOn(face, 5000, drift: 4, resting: true)
+  for each in [always_on, drifting, protected] {
+    wear = each.wear()
+    Console.print("drift {each.drift}: a run of {wear.longest_run}, {wear.never_dark} never dark")
+  }
+```
+```
+drift 0: a run of 1440, 1864 never dark
+drift 4: a run of 1440, 24 never dark
+drift 4: a run of 3, 0 never dark
+```
+
+Both are off unless you ask, and awake frames never change. Below, m is the minute of the day, from 0 to 1,439.
+
+**Drift** moves the whole picture each minute, by a whole number of pixels d from 0 to 16. Any other panics, so check one from outside with `Drift.of(d)`. What moves off the screen is cut off, and the strip that's left behind is black.
+
+| m % 9 | 0 | 1 | 2 | 3 | 4 | 5 | 6 | 7 | 8 |
+|-|-|-|-|-|-|-|-|-|-|
+| To the right | 0 | d | d | 0 | -d | -d | -d | 0 | d |
+| Down | 0 | 0 | d | d | d | 0 | -d | -d | -d |
+
+It never pushes a hand's tip off the screen. An hour or minute hand's *room* is the distance from its center to the nearest edge, less its length, rounded down. The result's `drift` is the one that's used: the least of what you asked for and each such hand's room, but never below 0.
+
+**Resting** divides the screen into blocks of 2 by 2 pixels, from its top left corner, and turns one pixel of each black. As m % 4 goes from 0 to 3, that's the top left, the top right, the bottom right and the bottom left. The picture drifts first, and then pixels rest.
+
+The budget, `peak_lit_pixels` and `needed` all count the frames that you're shown, so protection may leave room for a richer face. Whether a hand is hidden is judged before drifting and resting. Protection isn't listed in `simplified`, and the shapes of `face` aren't moved.
+
+**`wear()`** works on any always-on face. Its `longest_run` is the most minutes in a row for which any one pixel is lit, even through midnight. That's 1,440 if some pixel never goes dark, and 0 if nothing is ever lit. `never_dark` is how many pixels never go dark. It's worked out each time that you ask, and only then.
+
 ## Speed
 Vector loops measure and paint 8 by 8 pixels at a time, and skip the shapes that can't reach them. A `Dial` keeps its still picture packed, and keeps what lies under the hands ready to paint on. So a frame unpacks the picture and paints little more than the hands. Making an `AlwaysOn` counts each minute's lit pixels without drawing its frame. It all runs on one core.
 
@@ -77,26 +111,39 @@ These times are for the demo's faces, at 454 by 454 pixels, on an EPYC server wi
 | Make an `AlwaysOn` | 3.5 to 4.5 ms |
 | Draw a frame with the plain renderer, `plain_frame` | 150 to 550 ms |
 
-[bench/load.stet](bench/load.stet) previews a catalog of 24 faces for a minute each, derives four always-on versions of each and plays one through a day. That takes about 1.8 s and 2.5 MB, and nearly twice as long with only AVX2. [bench/unusual.stet](bench/unusual.stet) times tiny, huge and crowded faces, and [bench/large_hands.stet](bench/large_hands.stet) a face 908 pixels a side with broad, shadowed hands. On the largest screen, 4096 by 4096, making an `AlwaysOn` for its simple face takes about 0.2 s.
+Protection was timed on a slower Xeon server, so this table has that machine's times without it too. The wear report draws twelve hours of frames, and more if it has to follow runs through midnight.
+
+| To | Unprotected | With drift and resting |
+|-|-|-|
+| Draw an always-on frame | 21 to 23 µs | 43 to 46 µs |
+| Make an `AlwaysOn` | 6 to 7 ms | 6.5 to 8 ms |
+| Report the wear | 48 ms | 65 ms |
+
+[bench/load.stet](bench/load.stet) previews a catalog of 24 faces for a minute each, derives four always-on versions of each and plays one through a day. That takes about 1.8 s and 2.5 MB, and nearly twice as long with only AVX2. [bench/unusual.stet](bench/unusual.stet) times tiny, huge and crowded faces, and [bench/large_hands.stet](bench/large_hands.stet) a face 908 pixels a side with broad, shadowed hands. On the largest screen, 4096 by 4096, making an `AlwaysOn` for its simple face takes about 0.2 s. On the Xeon it takes 0.3 s with protection or without, a protected frame takes 15 ms, and the wear report about 20 s.
 
 ## What's proved
-These hold for every face, budget and brightness.
+These hold for every face, budget and brightness, with any drift, and with resting or without.
 - No frame that `AlwaysOn.frame` returns, at any time of day, lights more pixels than the budget. `peak_lit_pixels` is exactly the most that one lights.
-- A budget is refused only if it's less than `needed`, and `needed` is exactly what the frames of the bare, thinned hour and minute hands light in their busiest minute.
+- A budget is refused only if it's less than `needed`, and `needed` is exactly what the frames of the bare, thinned hour and minute hands light in their busiest minute, with the same protection.
 - Each hour and minute hand is in the always-on face, with its pivot, length and tail unchanged. Each end is still a pixel wide, or as wide as you made it. The frames are drawn from that face, at the hour and minute that you ask for. That the hands can be seen in them, and point the right way, is only tested.
+- Each pixel of a protected frame is the unprotected frame's, moved or turned black just as described above. With no protection, the frame is the one that a `Dial` draws of `face`.
+- The drift that's used is the least of what you asked for and each hour and minute hand's room, or else 0. The room is worked out in 64-bit floats.
+- With resting, no pixel is lit for four minutes in a row, even through midnight.
+- Both numbers of the wear report are exactly those of the frames that `AlwaysOn.frame` returns through a day.
 - Under any pressure, each hand and tick has a fill or an outline that isn't dark, with the limit above scaled down to your `brightness`. That color makes up a pixel of its thickness, or half of it, at both ends of a hand. The shape is still a pixel thick, or as thick as you made it. This is about showing on black. Showing against a dial is only tested.
 - The face that's returned follows the table above, with one pressure for all of its shapes. Each has taken the steps that the pressure has reached, and keeps its glow, its fill and its form until their turn, apart from being widened. So no ring, arc or tick is dropped while one that's no more important is left. That the pressure is the lowest that fits and hides no hand is only tested. So are the dimming, and the exact colors, outlines and lines that are left.
 - A shape that loses its glow is left at least a pixel thick, with a fill or an outline. So is a glowing hand or tick under any pressure.
 - Under any pressure, what's left of a shape and what's listed for it are the same with switched-off paint as without. That the search then ends at the same pressure is only tested.
-- Drawing a frame, with a `Dial`, an `AlwaysOn` or `plain_frame`, never panics. Nor does making a `Dial` or an `AlwaysOn`, apart from one check at run time, that it keeps no more than 2³² tiles. Those would fill terabytes. Running out of memory isn't covered, and a number that's out of range still panics where you build the shape.
+- Drawing a frame, with a `Dial`, an `AlwaysOn` or `plain_frame`, never panics. Nor does `wear`, or making a `Dial` or an `AlwaysOn`, apart from one check at run time, that it keeps no more than 2³² tiles. Those would fill terabytes. Running out of memory isn't covered, and a number that's out of range still panics where you build the shape.
 
-The first two rest on [src/picture.stet](src/picture.stet), which says what each tile of a picture is. Drawing and counting are each proved to give that picture, so they agree. That doesn't prove that the picture looks right. The words that the claims about shapes use are in [src/promises.stet](src/promises.stet).
+The first two rest on [src/picture.stet](src/picture.stet), which says what each tile of a picture is. Drawing and counting are each proved to give that picture, and to leave out the same pixels for drift and resting, so they agree. That doesn't prove that the picture looks right. The words that the claims about shapes, drift and resting use are in [src/promises.stet](src/promises.stet).
 
 ## What's only tested
 - Each pixel's red, green and blue are within one level of the plain renderer's. The tests use random faces, degenerate shapes, deep piles of shapes, the largest screen, and the largest shapes that are still painted in 32-bit floats. The plain renderer is itself tested against areas and pixels that were worked out by hand.
 - Every pixel, always-on face, list and count is exactly that of the untuned code in [tests/reference](tests/reference), on the catalog and on random faces.
-- The pressure is the lowest that fits and hides no hand. The tests try every pressure with their own simplifier, which was written from the rules here and in NOTES.md, and count every minute's real frame. They use the package's own judgment of what's hidden.
+- The pressure is the lowest that fits and hides no hand. The tests try every pressure with their own simplifier, which was written from the rules here and in NOTES.md, and count every minute's real frame. They use the package's own judgment of what's hidden. With protection, they drift and rest those frames in their own plain way.
 - The list of what was simplified matches what changed, including the gray edge. It's only proved to be the list for the same pressure as the face.
 - Both hands show against the rest of a whole face, and point at the time, at each budget down to the least. A hand that stands out from its dial still does, even if they share a color, whatever lies beneath the dial, wherever its pivot is, and on a screen of any shape. So does all but a few pixels of one that has spokes painted over it. Those tests read real frames, and don't ask the package what's hidden.
+- A thinned minute hand still shows at its tip when it rests, and when it drifts to the very edge of the screen. That's tried on one hand, in every direction.
 - Whole faces have the same frames, lists, peaks and refusals with switched-off paint as without, at each budget down to the least.
 - Dark hands and ticks are brightened just when black ones are, and the others just when white ones are.
