@@ -89,7 +89,7 @@ pub inline fn View.shown_in(self, screen: Screen, block: Block, cell: Cell) -> u
   (left, top) = (block.left_of(cell), block.top_of(cell))
   (from_x, to_x) = (max(-@right, 0) - left, screen.width - max(@right, 0) - left)
   (from_y, to_y) = (max(-@down, 0) - top, screen.height - max(@down, 0) - top)
-  @awake() & rectangle(from_x, to_x, from_y, to_y)
+  @not_resting() & rectangle(from_x, to_x, from_y, to_y)
 }
 
 // The cells of a grid that are in a range of columns and a range of rows.
@@ -112,7 +112,7 @@ inline fn rectangle(from_x: Int, to_x: Int, from_y: Int, to_y: Int) -> u64 {
 }
 
 // The pixels of a tile that won't be resting once they've moved. It's the same for every tile.
-inline fn View.awake(self) -> u64 {
+inline fn View.not_resting(self) -> u64 {
   resting = @resting else return u64.max_value()
   ~every_other((resting.column - @right).floor_mod(2), (resting.row - @down).floor_mod(2))
 }
