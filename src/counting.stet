@@ -204,9 +204,6 @@ fn Tally.go_back_to(edit self, earlier: Tally, scene: Scene, fewer: Pose, pose: 
       @tiles[number] = earlier.tiles[number]
     } else {
       proof picture.other_tiles_are_the_same(scene, plan, pose, fewer, 0)
-      prove every cell in 0..grid_size {
-        picture.mask_at(scene, pose, number, cell) == picture.mask_at(scene, fewer, number, cell)
-      }
     }
   }
 

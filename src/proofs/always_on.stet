@@ -83,12 +83,6 @@ proof fn never_dark_is_counted(always_on: AlwaysOn, runs: [u16]) {
     run_stays_lit(always_on, pixel, 0, minutes_per_turn)
     runs_come_round(always_on, pixel, 0, minutes_per_turn)
   }
-
-  count_same(
-    range_list(0, runs.size),
-    pixel => runs[pixel] == minutes_per_turn,
-    pixel => always_on.stays_lit(pixel, 0, 1440),
-  )
 }
 
 // A run that was still going after the overlap would have begun the turn with a longer one.
