@@ -1,17 +1,16 @@
 # Notes
 
 ## Open questions
-- How much room for drift has a hand whose center is off the screen? It's taken to have none, so
-  the face doesn't drift, even if the hand is too short to reach the screen.
+None.
 
 ## Rules that must always hold
 1. My always-on face never lights more pixels than my budget, at any minute of the day. The
    budget, the peak and the budget that's needed count the frames that I'm shown, after drifting
    and resting, and the last two are exact.
-2. I can always read the time: the hour and minute hands are never dropped, and point the right way.
-   A hand that stands out in my design still does, at every budget that's met, wherever its pivot
-   is and whatever lies beneath it. That's judged before drifting and resting. Drift never pushes
-   a hand's tip off the screen.
+2. I can always read the time: the hour, 24-hour and minute hands are never dropped, and point at
+   the time. A hand that stands out in my design still does, at every budget that's met, wherever
+   its pivot is and whatever lies beneath it. That's judged before drifting and resting. Drift
+   never pushes a hand's tip off the screen.
 3. If my budget is impossible I'm told so, with a budget that would work. A budget that has room
    for the bare hands is never refused.
 4. No color of any pixel is more than one level from what the plain renderer draws. Drift only
@@ -20,20 +19,21 @@
    for.
 6. The list of what was simplified is true: it has every change to a shape but its dimming and the
    loss of paint that's switched off, and no others. Drift and resting change no shape.
-7. Once my face is under any pressure, no hour or minute hand is left in dark colors alone.
+7. Once my face is under any pressure, no hour, 24-hour or minute hand is left in dark colors alone.
    Hollowing or thinning never leaves a hand or a tick in a dark color.
 8. Paint that's switched off, which is an outline of width 0 or a glow of strength 0, never changes
    an always-on frame, the list, the peak or the budget that's needed.
 9. With resting on, no pixel is ever lit for more than three minutes in a row.
 10. The wear report is true of the frames that I'm shown.
+11. A face that has no 24-hour hand pays nothing for them, in its answers or in its speed.
 
 ## Other rules
 - Any pixel that isn't pure black is lit, however faint. So dimming saves little of the budget.
-- A face needn't have hour and minute hands. If it has several, all are kept.
+- A face needn't have hour, 24-hour or minute hands. If it has several, all are kept.
 - Shapes of equal importance give way together, even if that leaves much of a budget unused.
 - A screen's side is at most 4096 pixels, and a length at most 8192.
-- The dial has twelve hours, and hands sweep: the hour hand moves on with each minute, and awake,
-  every hand moves with each millisecond.
+- An hour hand goes round twice a day, and a 24-hour hand once, from straight up at midnight. Hands
+  sweep: both of those move on with each minute, and awake, every hand moves with each millisecond.
 - Colors are blended as their 0 to 255 levels, with no gamma correction.
 - A shape that's thinner than a pixel is drawn fainter, and one with no width shows only its glow.
 - Shapes keep their painting order when always on. A hand that the design hides under another
@@ -46,6 +46,8 @@
   judged on its better side, and a spot that's under a still shape a pixel or more thick is faint.
 - A hand's room for drift goes by its length alone, so drift may cut off some of its cap, its glow
   or a long tail. A hand that can't be seen limits the drift like any other.
+- A hand whose center is off the screen has no room, so its face doesn't drift, even if the hand is
+  too short to reach the screen.
 - Drift moves only what was on the screen. A shape that runs off the edge doesn't drift into view.
 - A negative budget is impossible.
 - A budget below `needed` can be met, if a black shape hides part of the hands, they're black, or
