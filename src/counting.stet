@@ -56,7 +56,7 @@ pub fn peak(scene: Scene, protection: Protection, limit: Int) -> Peak {
 
       minute = hour_of(step) * 60 + past_hour
       tally.look_through(protection.view(minute), scene, proof_only(fast_hands))
-      pose = (copy fast_hands).turned(scene, :hour, time_of(minute))
+      pose = (copy fast_hands).with_slow_hands(scene, time_of(minute))
 
       // These are the very hands that the minute's frame would have.
       prove identical(pose, Pose.at(scene, time_of(minute)))

@@ -49,7 +49,8 @@ pub fn Form.thickness(self) -> F64 {
 // cap beyond each end. It tapers from `width` at the tail to `tip_width`.
 pub data Hand { unit: Unit, length: Length, width: Length, tip_width: Length, tail: Length = 0.0 }
 
-pub type Unit = hour | minute | second
+// An `hour24` hand goes round once a day. It points up at midnight, and down at noon.
+pub type Unit = hour | minute | second | hour24
 
 // The radius is to the middle of the band. A radius of 0 makes a disc that's `width` across.
 pub data Ring { radius: Length, width: Length }

@@ -95,6 +95,7 @@ fn hand_angle(unit: Unit, time: Time) -> F64 {
     :hour => (F64(time.hour % 12) + minutes / 60.0) * 30.0
     :minute => minutes * 6.0
     :second => seconds * 6.0
+    :hour24 => (F64(time.hour) + minutes / 60.0) * 15.0
   }
 }
 

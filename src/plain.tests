@@ -48,6 +48,9 @@ test "each hand points at its own part of the time" {
     (Unit.minute, Time { hour: 1, minute: 7, second: 30 }, 11, -11),
     (Unit.second, Time { hour: 1, minute: 2, second: 45 }, -15, 0),
     (Unit.second, Time { hour: 1, minute: 2, second: 22, millisecond: 500 }, 11, 11),
+    (Unit.hour24, Time { hour: 3, minute: 0 }, 11, -11),
+    (Unit.hour24, Time { hour: 15, minute: 0 }, -11, 11),
+    (Unit.hour24, Time { hour: 23, minute: 59, second: 59 }, 0, -15),
   ] {
     picture = draw([solid(:hand(Hand { unit, length: 17.0, width: 1.2, tip_width: 1.2 }))], time)
     expect is_white_at(picture, right, down) and not is_white_at(picture, -right, -down)

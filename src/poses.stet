@@ -77,16 +77,25 @@ pub fn Pose.at(scene: Scene, time: Time) -> Pose {
   claim never panics
   claim result.fits(scene)
 
-  Pose.of_fast_hands(scene, Time { ..time, hour: 0 }).turned(scene, :hour, time)
+  Pose.of_fast_hands(scene, Time { ..time, hour: 0 }).with_slow_hands(scene, time)
 }
 
 // The minute and second hands, which come back to the same place each hour.
 pub fn Pose.of_fast_hands(scene: Scene, time: Time) -> Pose {
   proved require scene.is_valid()
   claim never panics
-  claim result.fits(scene) and result.hides(scene, :hour)
+  claim result.fits(scene) and result.hides(scene, :hour) and result.hides(scene, :hour24)
 
   Pose(scene).turned(scene, :minute, time).turned(scene, :second, time)
+}
+
+// Brings the hour and 24-hour hands into sight. Only the second kind can tell morning from evening.
+pub inline fn Pose.with_slow_hands(take self, scene: Scene, time: Time) -> Pose {
+  proved require scene.is_valid() and @fits(scene)
+  claim never panics
+  claim result.fits(scene)
+
+  @turned(scene, :hour, Time { ..time, hour: time.hour % 12 }).turned(scene, :hour24, time)
 }
 
 // Brings the hands of one unit into sight, pointing at the time.

@@ -43,6 +43,7 @@ pub fn hand_heading(unit: Unit, time: Time) -> Heading {
     :hour => 12h.ms()
     :minute => 1h.ms()
     :second => 1m.ms()
+    :hour24 => 24h.ms()
   }
 
   Heading(360.0 * F64(elapsed % period) / F64(period))
