@@ -2,7 +2,7 @@
 part wear, proofs/always_on
 
 import ./contrast
-import ./counting { Minute, Peak, minutes_per_turn }
+import ./counting { Minute, Peak, minutes_per_day, minutes_per_turn }
 import ./design { Face, Time }
 import ./dial { Dial }
 import ./frames { Frame }
@@ -25,13 +25,13 @@ pub type AlwaysOn {
 }
   claim identical(@dial, Dial(@face))
   claim @dial.scene.screen.width == @face.width and @dial.scene.screen.height == @face.height
-  claim every minute in 0..minutes_per_turn {
+  claim every minute in 0..minutes_per_day {
     if lit_at(@dial, Protection { drift: @drift, resting: @resting }, minute) returns lit {
       lit <= @peak_lit_pixels
     }
   }
 
-// `needed` is what the bare hour and minute hands light in their busiest minute.
+// `needed` is what the bare hour, 24-hour and minute hands light in their busiest minute.
 pub data ImpossibleBudget { budget: Int, needed: Int }
 
 ImpossibleBudget is Shown {
@@ -63,7 +63,7 @@ pub fn AlwaysOn.new(
   }
 
   claim if succeeds {
-    any minute in 0..minutes_per_turn {
+    any minute in 0..minutes_per_day {
       if lit_at(result.dial, used, minute) returns lit { lit == result.peak_lit_pixels }
     }
   }
@@ -93,13 +93,13 @@ pub fn AlwaysOn.new(
   // A budget is refused only if it's less than the bare hands need, and the failure says how much.
   claim if fails refusal { refusal.budget == budget and budget < refusal.needed }
   claim if fails refusal {
-    every minute in 0..minutes_per_turn {
+    every minute in 0..minutes_per_day {
       if lit_at(bare_dial, used, minute) returns lit { lit <= refusal.needed }
     }
   }
 
   claim if fails refusal {
-    any minute in 0..minutes_per_turn {
+    any minute in 0..minutes_per_day {
       if lit_at(bare_dial, used, minute) returns lit { lit == refusal.needed }
     }
   }
@@ -142,7 +142,7 @@ pub fn AlwaysOn.new(
 fn busiest(dial: Dial, protection: Protection, limit: Int) -> Peak {
   claim never panics
   claim if lit_at(dial, protection, result.minute) returns lit { lit == result.lit }
-  claim result.lit > limit or every minute in 0..minutes_per_turn {
+  claim result.lit > limit or every minute in 0..minutes_per_day {
     if lit_at(dial, protection, minute) returns lit { lit <= result.lit }
   }
 
@@ -150,7 +150,7 @@ fn busiest(dial: Dial, protection: Protection, limit: Int) -> Peak {
 
   // Each frame is the picture that was counted.
   proof if peak.lit <= limit {
-    prove every minute in 0..minutes_per_turn {
+    prove every minute in 0..minutes_per_day {
       if lit_at(dial, protection, minute) returns lit { lit <= peak.lit }
     } by {
       prove counting.lit_in_minute(dial.scene, protection, minute) <= peak.lit
@@ -171,7 +171,7 @@ inline fn finished(
   proved require identical(dial, Dial(plainer))
   proved require dial.scene.screen.width == plainer.width
     and dial.scene.screen.height == plainer.height
-  proved require every minute in 0..minutes_per_turn {
+  proved require every minute in 0..minutes_per_day {
     if lit_at(dial, protection, minute) returns lit { lit <= peak_lit_pixels }
   }
 
@@ -182,7 +182,7 @@ inline fn finished(
 
 // Returns the frame for a time of day. It changes once a minute.
 pub fn AlwaysOn.frame(self, time: Time) -> Frame {
-  spec unprotected = Dial(@face).frame(Time { hour: time.hour % 12, minute: time.minute })
+  spec unprotected = Dial(@face).frame(Time { hour: time.hour, minute: time.minute })
 
   claim never panics
   claim terminates
@@ -194,11 +194,7 @@ pub fn AlwaysOn.frame(self, time: Time) -> Frame {
     (pixel != 0) == @is_lit(at, 60 * time.hour + time.minute)
   }
 
-  frame_at(
-    @dial,
-    Protection { drift: @drift, resting: @resting },
-    time.hour % 12 * 60 + time.minute,
-  )
+  frame_at(@dial, Protection { drift: @drift, resting: @resting }, time.hour * 60 + time.minute)
 }
 
 // With resting, no pixel is lit for four minutes in a row, wherever in the day they start.

@@ -7,7 +7,7 @@ fn hand(unit: Unit, length: F64) -> Shape {
 
 fn most_lit(face: Face) -> Int? {
   dial = Dial(face)
-  List.filled_by(minutes_per_turn, minute => lit_at(dial, Protection {}, minute)).max()
+  List.filled_by(minutes_per_day, minute => lit_at(dial, Protection {}, minute)).max()
 }
 
 test "the peak and what's needed are the most that a real frame lights" {

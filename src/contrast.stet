@@ -17,7 +17,7 @@ const black = Color.hex(0x000000)
 const directions = 60
 const spots = 12
 
-// Says whether a pressure makes some hour or minute hand too faint to see against the rest of the
+// Says whether a pressure makes a hand that tells the time too faint to see against the rest of the
 // face. It doesn't count where the hand was designed that faint, or would be that faint on black.
 pub fn hides_a_hand(face: Face, pressure: Pressure, brightness: Brightness) -> Bool {
   claim never panics except [too_many_grounds]
@@ -59,7 +59,7 @@ data Look { shape: Shape, hand: Hand, above: List<Lid> }
 // The two may be the same, since a hand can be hidden by a change to what's around it.
 data Repainted { before: Look, after: Look }
 
-// Returns none unless the shape is an hour or a minute hand.
+// Returns none unless the shape is a hand that tells the time.
 fn look(shape: Shape, above: [Shape], pressure: Pressure, brightness: Brightness) -> Look? {
   kept = try simplify.simplified_shape(shape, pressure, brightness)
   :hand(hand) = kept.form else return none

@@ -10,9 +10,13 @@ import ./protection { Protection, View }
 import ./scene { Plan, Scene, black_ground }
 import ./tiles { Tile }
 
-// The hands come round twice a day, so there are this many different always-on frames.
-pub const minutes_per_turn = 12 * 60
-pub type Minute = Int where 0 <= it < minutes_per_turn
+pub const minutes_per_day = 24 * 60
+pub type Minute = Int where 0 <= it < minutes_per_day
+
+// How long the always-on frames take to come round. Without a 24-hour hand, it's just half a day.
+pub fn minutes_per_turn(scene: Scene) -> Int {
+  if scene.layers.any(layer => layer.unit == :hour24) { minutes_per_day } else { 12 * 60 }
+}
 
 pub fn time_of(minute: Minute) -> Time { Time { hour: minute / 60, minute: minute % 60 } }
 
@@ -31,30 +35,32 @@ pub fn peak(scene: Scene, protection: Protection, limit: Int) -> Peak {
   proved require scene.is_valid()
   claim never panics
   claim result.lit == lit_in_minute(scene, protection, result.minute)
-  claim result.lit > limit or every minute in 0..minutes_per_turn {
-    lit_in_minute(scene, protection, minute) <= result.lit
-  }
+  claim result.lit > limit
+    or every minute in 0..minutes_per_day { lit_in_minute(scene, protection, minute) <= result.lit }
 
   var still = Tally(scene, View {}), brush = Brush()
   no_hands = Pose(scene)
   for plan in scene.plans { still.count_block(scene, plan, no_hands, edit brush) }
 
+  turn = minutes_per_turn(scene)
   var most = Peak { minute: 0, lit: -1 }, tally = copy still
   for past_hour in 0..60 {
     invariant tally.has_counted(scene, no_hands, scene.plans.size) and not tally.is_trial
 
     fast_hands = Pose.of_fast_hands(scene, time_of(past_hour))
     tally.add_hands(scene, no_hands, fast_hands, edit brush)
-    for step in 0..12 {
+    for step in 0..24 {
       invariant (past_hour == 0 and step == 0 and most.lit < 0)
         or most.lit == lit_in_minute(scene, protection, most.minute)
-      invariant every minute in 0..minutes_per_turn {
+      invariant every minute in 0..turn {
         if minute % 60 < past_hour or (minute % 60 == past_hour and step_of(minute / 60) < step) {
           lit_in_minute(scene, protection, minute) <= most.lit
         }
       }
 
       minute = hour_of(step) * 60 + past_hour
+      if minute >= turn { continue }
+
       tally.look_through(protection.view(minute), scene, proof_only(fast_hands))
       pose = (copy fast_hands).with_slow_hands(scene, time_of(minute))
 
@@ -71,9 +77,9 @@ pub fn peak(scene: Scene, protection: Protection, limit: Int) -> Peak {
   most
 }
 
-// Views come round every three hours, so in this order each is counted once for four frames.
-fn hour_of(step: Int) -> Int { step % 4 * 3 + step / 4 }
-spec fn step_of(hour: Int) -> Int { hour % 3 * 4 + hour / 3 }
+// Views come round every three hours, so in this order each is counted once for several frames.
+fn hour_of(step: Int) -> Int { step % 8 * 3 + step / 8 }
+spec fn step_of(hour: Int) -> Int { hour % 3 * 8 + hour / 3 }
 
 // Says whether one minute's frame lights more than `limit` pixels, and stops as soon as it knows.
 pub fn exceeds(scene: Scene, protection: Protection, minute: Minute, limit: Int) -> Bool {

@@ -18,7 +18,7 @@ fn expect_real_counts(seed: u64, protection: Protection) {
   var rng = random.new(seed)
   face = random_faces.face(edit rng, 20, 8)
   dial = Dial(face)
-  lit = List.filled_by(minutes_per_turn, minute => {
+  lit = List.filled_by(minutes_per_day, minute => {
     burn_in.protected(dial.frame(time_of(minute)), minute, protection.drift, protection.resting)
       .lit_pixels()
   })
@@ -28,7 +28,7 @@ fn expect_real_counts(seed: u64, protection: Protection) {
   expect most.lit == lit.max() and most.lit == lit[most.minute]
   expect peak(baked, protection, most.lit) == most
 
-  minute = rng.below(minutes_per_turn)
+  minute = rng.below(minutes_per_day)
   expect exceeds(Scene(face), protection, minute, lit[minute] - 1)
   expect not exceeds(Scene(face), protection, minute, lit[minute])
 

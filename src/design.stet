@@ -27,8 +27,10 @@ pub data Shape {
   center: Point = Point { x: 0.0, y: 0.0 },
 }
 
-// Says whether the shape is an hour hand or a minute hand.
-pub fn Shape.tells_time(self) -> Bool { @form is :hand(hand) and hand.unit is :hour | :minute }
+// Says whether the shape is an hour, 24-hour or minute hand.
+pub fn Shape.tells_time(self) -> Bool {
+  @form is :hand(hand) and hand.unit is :hour | :hour24 | :minute
+}
 
 // How far something is to the right of the middle of the screen, and below it.
 pub data Point { x: Offset, y: Offset }

@@ -15,7 +15,7 @@ pub spec fn as_seen(shape: Shape) -> Shape {
 spec fn is_outlined(shape: Shape) -> Bool { (shape.outline?.width else 0.0) > 0.0 }
 spec fn glows(shape: Shape) -> Bool { (shape.glow?.strength else 0.0) > 0.0 }
 
-// Says that each hour and minute hand of a face is still there, on a screen of the same size.
+// Says that each of a face's hands but its second hands is still there, on the same screen.
 pub spec fn keeps_hands(face: Face, plainer: Face) -> Bool {
   plainer.width == face.width and plainer.height == face.height and every shape in face.shapes {
     if shape.form is :hand(hand) and hand.unit is not :second {
@@ -175,7 +175,8 @@ pub spec fn is_drift_used(face: Face, asked: Int, used: Int) -> Bool {
     and (used == asked or face.shapes.any(shape => not has_room(face, shape, used + 1)))
 }
 
-// Says that a shape is no hour or minute hand, or has a tip that stays this far inside each edge.
+// Says that a shape is no hand, is a second hand, or has a tip that stays this far inside each
+// edge.
 pub spec fn has_room(face: Face, shape: Shape, drift: Int) -> Bool {
   :hand(hand) = shape.form else return true
   across = F64(face.width) / 2.0 - shape.center.x.abs()

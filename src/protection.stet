@@ -9,7 +9,7 @@ pub type Shift = Int where -16 <= it <= 16
 
 pub data Protection { drift: Drift = 0, resting: Bool = false }
 
-// The drift is cut down until it can't push the tip of an hour or a minute hand off the screen.
+// The drift is cut down until it can't push the tip of a hand that tells the time off the screen.
 pub fn Protection.of(face: Face, drift: Drift, resting: Bool) -> Protection {
   claim never panics
   claim promises.is_drift_used(face, drift, result.drift) and result.resting == resting
@@ -35,7 +35,7 @@ pub data View { right: Shift = 0, down: Shift = 0, resting: Corner? = none }
 pub type Parity = Int where 0 <= it <= 1
 pub data Corner { column: Parity, row: Parity }
 
-// Both patterns come round within twelve hours, so the afternoon's frames are the morning's.
+// Both patterns come round within twelve hours, so the afternoon's views are the morning's.
 pub fn Protection.view(self, minute: Size) -> View {
   claim result.right == @drift * promises.steps_right(minute)
   claim result.down == @drift * promises.steps_down(minute)

@@ -29,7 +29,7 @@ test "any frame is protected as it is in the plain way, however narrow" (
   picture = numbered(1 + rng.below(1 + rng.below(50)), 1 + rng.below(1 + rng.below(50)))
   first = rng.below(1440 - 36)
   for minute in first..first + 36 {
-    expect shown(picture, protection, minute % 720)
+    expect shown(picture, protection, minute)
       == burn_in.protected(picture, minute, protection.drift, protection.resting)
   }
 }

@@ -34,8 +34,8 @@ test "a shape takes a step each time that the pressure grows by its importance" 
   expect changes(shape, 12) == [:dropped] and simplified(alone(shape), 12, 100).shapes == []
 }
 
-test "hour and minute hands stop at thin, and a second hand always goes" {
-  expect changes(hand(each(:hour, :minute)), max_pressure) == [:thinned]
+test "hour, 24-hour and minute hands stop at thin, and a second hand always goes" {
+  expect changes(hand(each(:hour, :hour24, :minute)), max_pressure) == [:thinned]
   expect changes(hand(:second), 0) == [:dropped]
   expect changes(Shape { ..ring(8.0), importance: 100 }, max_pressure) == [:dropped]
 }

@@ -1,13 +1,11 @@
 // Finds how long an always-on face keeps its pixels lit, from the very frames that it shows.
 part of always_on
 
-const minutes_per_day = 2 * minutes_per_turn
-
 // `longest_run` is the most minutes in a row for which any one pixel is lit, and may go on through
 // midnight. It's 1,440 if there are pixels that never go dark, and `never_dark` counts those.
 pub data Wear { longest_run: Int, never_dark: Int }
 
-// This draws twelve hours of frames or more each time that it's called.
+// Each call draws at least twelve hours of frames, or a day of them if there's a 24-hour hand.
 pub fn AlwaysOn.wear(self) -> Wear {
   spec size = @face.width * @face.height
 
@@ -24,22 +22,24 @@ pub fn AlwaysOn.wear(self) -> Wear {
   claim @has_run(result.longest_run)
   claim result.never_dark > 0 or not @has_run(result.longest_run + 1)
 
+  turn = minutes_per_turn(@dial.scene)
   var runs = List.filled(@face.width * @face.height, u16(0))
-  in_one_turn = @watch(0, minutes_per_turn, edit runs)
-  never_dark = runs.count(run => run == minutes_per_turn)
+  in_one_turn = @watch(0, turn, edit runs)
+  never_dark = runs.count(run => run == turn)
   proof never_dark_is_counted(self, runs)
   if never_dark > 0 { return Wear { longest_run: minutes_per_day, never_dark } }
 
   // A run that's still going carries on into the one that its pixel began the turn with, and that
   // was no longer than the longest so far.
-  across_turns = @watch(minutes_per_turn, minutes_per_turn + in_one_turn, edit runs)
+  across_turns = @watch(turn, turn + in_one_turn, edit runs)
   proof no_run_is_missed(self, in_one_turn, max(in_one_turn, across_turns))
   Wear { longest_run: max(in_one_turn, across_turns), never_dark }
 }
 
-// Follows each pixel's run through some minutes of the day, and returns the longest that it sees.
+// Follows each pixel's run through some minutes after a midnight, and returns the longest that it
+// sees.
 fn AlwaysOn.watch(self, from: Int, to: Int, edit runs: [u16]) -> Int {
-  proved require 0 <= from <= to <= minutes_per_day and @has_runs(runs, from)
+  proved require 0 <= from <= to <= 2 * minutes_per_day and @has_runs(runs, from)
   claim never panics
   claim terminates
   claim @has_runs(runs, to) and @is_longest(result, from, to)
@@ -48,7 +48,7 @@ fn AlwaysOn.watch(self, from: Int, to: Int, edit runs: [u16]) -> Int {
   for minute in from..to {
     invariant @has_runs(runs, minute) and @is_longest(longest, from, minute)
 
-    frame = @frame(Time { hour: minute / 60, minute: minute % 60 })
+    frame = @frame(Time { hour: minute / 60 % 24, minute: minute % 60 })
     latest = extend_runs(edit runs, frame.pixels)
     proof one_more_is_watched(self, runs, longest, latest, from, minute)
     longest = max(longest, latest)
@@ -60,7 +60,7 @@ fn AlwaysOn.watch(self, from: Int, to: Int, edit runs: [u16]) -> Int {
 // Adds a minute to the run of each pixel that's lit, and ends the others. Returns the longest.
 simd fn extend_runs(edit runs: [u16], pixels: [u32]) -> Int {
   require runs.size == pixels.size
-  proved require every run in runs { run <= minutes_per_day }
+  proved require every run in runs { run <= 2 * minutes_per_day }
   claim never panics
   claim every at in 0..runs.size {
     runs[at] == if pixels[at] != 0 { (old runs)[at] + 1 } else { 0 }
@@ -84,7 +84,7 @@ spec fn AlwaysOn.is_lit(self, pixel: Int, minute: Int) -> Bool {
   opaque
 
   protection = Protection { drift: @drift, resting: @resting }
-  if frame_at(@dial, protection, minute.floor_mod(minutes_per_turn)) returns frame {
+  if frame_at(@dial, protection, minute.floor_mod(minutes_per_day)) returns frame {
     (frame.pixels.get(pixel) else 0) != 0
   }
 }

@@ -39,9 +39,11 @@ proof fn run_stays_lit(always_on: AlwaysOn, pixel: Int, from: Int, to: Int) {
 }
 
 proof fn runs_come_round(always_on: AlwaysOn, pixel: Int, from: Int, to: Int) {
+  spec turn = minutes_per_turn(always_on.dial.scene)
+
   decreases max(to - from, 0)
-  claim always_on.stays_lit(pixel, from + minutes_per_turn, to + minutes_per_turn)
-    == always_on.stays_lit(pixel, from, to)
+
+  claim always_on.stays_lit(pixel, from + turn, to + turn) == always_on.stays_lit(pixel, from, to)
 
   if from < to { runs_come_round(always_on, pixel, from, to - 1) }
 }
@@ -54,7 +56,7 @@ proof fn one_more_is_watched(
   from: Int,
   minute: Int,
 ) {
-  require 0 <= from <= minute < minutes_per_day
+  require 0 <= from <= minute < 2 * minutes_per_day
   require always_on.is_longest(longest, from, minute), always_on.has_runs(runs, minute + 1)
   require every run in runs { run <= latest }
   require latest == 0 or any run in runs { run == latest }
@@ -67,36 +69,37 @@ proof fn one_more_is_watched(
 
 // A pixel that's lit all through one turn is lit all day.
 proof fn never_dark_is_counted(always_on: AlwaysOn, runs: [u16]) {
-  spec count = runs.count(run => run == minutes_per_turn)
+  spec turn = minutes_per_turn(always_on.dial.scene)
+  spec count = runs.count(run => run == turn)
 
-  require always_on.has_runs(runs, minutes_per_turn)
+  require always_on.has_runs(runs, turn)
 
   claim count == range_list(0, runs.size).count(pixel => always_on.stays_lit(pixel, 0, 1440))
   claim if count > 0 { always_on.has_run(1440) }
   claim if count == 0 {
-    every pixel in 0..runs.size { always_on.run(pixel, minutes_per_turn) < minutes_per_turn }
+    every pixel in 0..runs.size { always_on.run(pixel, turn) < turn }
   }
 
   prove every pixel in 0..runs.size {
-    (runs[pixel] == minutes_per_turn) == always_on.stays_lit(pixel, 0, 1440)
+    (runs[pixel] == turn) == always_on.stays_lit(pixel, 0, 1440)
   } by {
-    run_stays_lit(always_on, pixel, 0, minutes_per_turn)
-    runs_come_round(always_on, pixel, 0, minutes_per_turn)
+    run_stays_lit(always_on, pixel, 0, turn)
+    runs_come_round(always_on, pixel, 0, turn)
   }
 }
 
 // A run that was still going after the overlap would have begun the turn with a longer one.
 proof fn no_run_is_missed(always_on: AlwaysOn, overlap: Int, longest: Int) {
   spec size = always_on.face.width * always_on.face.height
+  spec turn = minutes_per_turn(always_on.dial.scene)
 
-  require 0 <= overlap <= longest, overlap <= minutes_per_turn
+  require 0 <= overlap <= longest, overlap <= turn
   require every pixel in 0..size {
-    always_on.run(pixel, minutes_per_turn) < minutes_per_turn
-      and always_on.run(pixel, min(overlap + 1, minutes_per_turn)) <= overlap
+    always_on.run(pixel, turn) < turn and always_on.run(pixel, min(overlap + 1, turn)) <= overlap
   }
 
   require every pixel in 0..size {
-    every minutes in 1..minutes_per_turn + overlap + 1 { always_on.run(pixel, minutes) <= longest }
+    every minutes in 1..turn + overlap + 1 { always_on.run(pixel, minutes) <= longest }
   }
 
   claim not always_on.has_run(longest + 1)
@@ -108,11 +111,11 @@ proof fn no_run_is_missed(always_on: AlwaysOn, overlap: Int, longest: Int) {
         and not always_on.stays_lit(pixel, start, start + 1440)
     }
   } by {
-    // An afternoon's run is also a morning's.
-    first = start % minutes_per_turn
+    // A run in the day's second turn, if it has one, is also in its first.
+    first = start % turn
     runs_come_round(always_on, pixel, first, first + longest + 1)
     runs_come_round(always_on, pixel, first, first + 1440)
     run_stays_lit(always_on, pixel, first, first + longest + 1)
-    run_stays_lit(always_on, pixel, 0, min(overlap + 1, minutes_per_turn))
+    run_stays_lit(always_on, pixel, 0, min(overlap + 1, turn))
   }
 }

@@ -33,7 +33,7 @@ pub fn outcome(face: Face, budget: Int, brightness: Int, asked: Int, resting: Bo
 fn peak_up_to(face: Face, drift: Int, resting: Bool, limit: Int) -> Int {
   dial = Dial(face)
   var peak = 0
-  for minute in 0..12 * 60 {
+  for minute in 0..24 * 60 {
     picture = dial.frame(Time { hour: minute / 60, minute: minute % 60 })
     peak = max(peak, burn_in.protected(picture, minute, drift, resting).lit_pixels())
     if peak > limit { break }
