@@ -46,9 +46,9 @@ fn most_lit(always_on: AlwaysOn) -> Int {
   most
 }
 
-fn random_watch(edit rng: Rng) -> Face {
+fn random_watch(edit rng: Rng, units: [Unit]) -> Face {
   var face = random_faces.face(edit rng, 16, 4)
-  for unit in [Unit.hour, :minute] {
+  for unit in units {
     shape = random_faces.shape(edit rng, unit.name, random_faces.hand(edit rng, unit, 12.0), 8.0)
     face.shapes.insert(rng.below(face.shapes.size + 1), shape)
   }
@@ -131,7 +131,8 @@ test "black hands on a white dial can still be read, however dim and tight" {
 test "any face meets any budget that has room for its hands, all day" (seed: u64) {
   set_time_limit(120s)
   var rng = random.new(seed)
-  face = random_watch(edit rng)
+  units = random_faces.watch_units(edit rng)
+  face = random_watch(edit rng, units)
   brightness = 1 + rng.below(100)
   budget = needed(face, brightness) + rng.below(1 + rng.below(face.width * face.height))
   always_on = AlwaysOn(face, budget, brightness)
@@ -140,6 +141,7 @@ test "any face meets any budget that has room for its hands, all day" (seed: u64
   time = random_faces.time(edit rng)
   plain = dials.plain_frame(always_on.face, Time { hour: time.hour, minute: time.minute })
   expect worst_difference(always_on.frame(time), plain) <= 1
-  expect always_on.face.shapes.any(shape => shape.name == "hour")
-  expect always_on.face.shapes.any(shape => shape.name == "minute")
+  for unit in units {
+    expect always_on.face.shapes.any(shape => shape.name == unit.name)
+  }
 }

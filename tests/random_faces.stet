@@ -20,12 +20,31 @@ pub fn roomy_watch(edit rng: Rng, max_side: Int, max_shapes: Int) -> Face {
   var watch = face(edit rng, max_side, max_shapes)
   watch.shapes.retain(each => not each.tells_time())
   radius = F64(min(watch.width, watch.height)) / 3.0
-  for unit in [Unit.hour, :minute] {
+  for unit in watch_units(edit rng) {
     made = shape(edit rng, unit.name, hand(edit rng, unit, radius), radius)
     watch.shapes.insert(rng.below(watch.shapes.size + 1), made)
   }
 
   watch
+}
+
+// Half of all watches have a 24-hour hand, with an hour hand or in its place.
+pub fn watch_units(edit rng: Rng) -> List<Unit> {
+  match rng.below(4) {
+    0 => [:hour24, :minute]
+    1 => [:hour, :hour24, :minute]
+    else => [:hour, :minute]
+  }
+}
+
+// Turns each hour hand into a 24-hour hand of the same name and looks.
+pub fn with_24_hour_hands(take watch: Face) -> Face {
+  var slower = watch
+  for edit each_shape in slower.shapes {
+    if edit each_shape.form is :hand(turning) and turning.unit is :hour { turning.unit = :hour24 }
+  }
+
+  slower
 }
 
 pub fn time(edit rng: Rng) -> Time {
@@ -80,7 +99,7 @@ pub fn hand(edit rng: Rng, unit: Unit, radius: F64) -> Form {
 fn form(edit rng: Rng, radius: F64) -> Form {
   (size, width) = (length(edit rng, radius), length(edit rng, radius / 2.0))
   match rng.below(4) {
-    0 => hand(edit rng, Unit.all[rng.below(3)], radius)
+    0 => hand(edit rng, Unit.all[rng.below(Unit.all.size)], radius)
     1 => :ring(Ring { radius: size, width })
     2 => :arc(Arc {
       radius: size,

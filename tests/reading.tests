@@ -4,6 +4,7 @@ import dials {
   AlwaysOn, Color, Dial, Face, Form, Glow, Hand, Outline, Point, Ring, Shape, Ticks, Time, Unit,
 }
 import random { Rng }
+import ./random_faces
 
 const side = 49
 
@@ -134,8 +135,16 @@ fn watch_of_like_colors(edit rng: Rng) -> Face {
 // Goes through each always-on version of a face, from the one with no pressure to the bare hands.
 fn expect_hands_to_stay_in_sight(edit rng: Rng, face: Face, gaps_allowed: Int = 0) {
   brightness = 20 + rng.below(81)
-  time = Time { hour: 9, minute: 5 + rng.below(21) }
-  hands = [("hour", 270.0 + 0.5 * F64(time.minute), 13), ("minute", 6.0 * F64(time.minute), 18)]
+
+  // The hand that gives the hour points to the left.
+  is_24_hour = face.shapes.any(shape => shape.form is :hand(hand) and hand.unit is :hour24)
+  (hour, degrees_a_minute) = if is_24_hour { (18, 0.25) } else { (9, 0.5) }
+  time = Time { hour, minute: 5 + rng.below(21) }
+  hands = [
+    ("hour", 270.0 + degrees_a_minute * F64(time.minute), 13),
+    ("minute", 6.0 * F64(time.minute), 18),
+  ]
+
   var always_on = AlwaysOn(face, face.width * face.height, brightness)
   plain_to_see = hands.filter(
     ((name, degrees, length)) => spans_outer_half(
@@ -190,6 +199,13 @@ test "it still does whatever lies beneath the dial" (seed: u64) {
   var rng = random.new(seed)
   face = layered_watch(edit rng)
   expect_hands_to_stay_in_sight(edit rng, face)
+}
+
+test "so does a 24-hour hand that takes the hour hand's place" (seed: u64) {
+  set_time_limit(120s)
+  var rng = random.new(seed)
+  face = if rng.chance(0.5) { watch_of_like_colors(edit rng) } else { layered_watch(edit rng) }
+  expect_hands_to_stay_in_sight(edit rng, random_faces.with_24_hour_hands(face))
 }
 
 // Puts a square face anywhere on a screen that's much wider than it's high, or the other way round.

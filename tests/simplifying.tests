@@ -214,6 +214,18 @@ test "no pressure is passed over for hands that are on black" (seed: u64) {
   }
 }
 
+test "a 24-hour hand is simplified, and judged to be hidden, just as an hour hand is" (seed: u64) {
+  var rng = random.new(seed)
+  face = random_faces.roomy_watch(edit rng, 40, 6)
+  slower = random_faces.with_24_hour_hands(face)
+  for pressure in [0, 1, rng.below(26), rng.below(26), last_pressure] {
+    expect simplify.simplified(slower, pressure, 50)
+      == random_faces.with_24_hour_hands(simplify.simplified(face, pressure, 50))
+    expect simplify.simplifications(slower, pressure) == simplify.simplifications(face, pressure)
+    expect contrast.hides_a_hand(slower, pressure, 50) == contrast.hides_a_hand(face, pressure, 50)
+  }
+}
+
 fn fits_all_day(face: Face, budget: Int) -> Bool {
   dial = Dial(face)
   for minute in 0..24 * 60 {
