@@ -153,7 +153,7 @@ fn busiest(dial: Dial, protection: Protection, limit: Int) -> Peak {
     prove every minute in 0..minutes_per_day {
       if lit_at(dial, protection, minute) returns lit { lit <= peak.lit }
     } by {
-      prove counting.lit_in_minute(dial.scene, protection, minute) <= peak.lit
+      prove counting.lit_in_minute(dial.scene, protection, in_turn(dial, minute)) <= peak.lit
     }
   }
 
@@ -182,20 +182,28 @@ inline fn finished(
 
 // Returns the frame for a time of day. It changes once a minute.
 pub fn AlwaysOn.frame(self, time: Time) -> Frame {
-  spec unprotected = Dial(@face).frame(Time { hour: time.hour, minute: time.minute })
+  spec whole_minute = Time { hour: time.hour, minute: time.minute }
 
   claim never panics
   claim terminates
   claim result.width == @face.width and result.height == @face.height
   claim result.lit_pixels() <= @peak_lit_pixels
-  claim promises.is_protected(result, unprotected, 60 * time.hour + time.minute, @drift, @resting)
-  claim if @drift == 0 and not @resting { identical(result, unprotected) }
+  claim if Dial(@face) returns dial and dial.frame(whole_minute) returns unprotected {
+    promises.is_protected(result, unprotected, 60 * time.hour + time.minute, @drift, @resting)
+      and if @drift == 0 and not @resting { identical(result, unprotected) }
+  }
+
   claim every at, pixel in result.pixels {
     (pixel != 0) == @is_lit(at, 60 * time.hour + time.minute)
   }
 
-  frame_at(@dial, Protection { drift: @drift, resting: @resting }, time.hour * 60 + time.minute)
+  minute = time.hour * 60 + time.minute
+  proof frames_come_round(@dial, minute)
+  frame_at(@dial, Protection { drift: @drift, resting: @resting }, in_turn(@dial, minute))
 }
+
+// Without a 24-hour hand, a minute of the afternoon shows the morning's frame.
+fn in_turn(dial: Dial, minute: Minute) -> Minute { minute % minutes_per_turn(dial.scene) }
 
 // With resting, no pixel is lit for four minutes in a row, wherever in the day they start.
 pub proof fn every_pixel_rests(always_on: AlwaysOn, start: Size, x: Size, y: Size) {
@@ -245,7 +253,7 @@ fn frame_at(dial: Dial, protection: Protection, minute: Minute) -> Frame {
 fn lit_at(dial: Dial, protection: Protection, minute: Minute) -> Int {
   claim never panics
   claim terminates
-  claim result == counting.lit_in_minute(dial.scene, protection, minute)
+  claim result == counting.lit_in_minute(dial.scene, protection, in_turn(dial, minute))
 
-  frame_at(dial, protection, minute).lit_pixels()
+  frame_at(dial, protection, in_turn(dial, minute)).lit_pixels()
 }

@@ -15,7 +15,7 @@ pub type Minute = Int where 0 <= it < minutes_per_day
 
 // How long the always-on frames take to come round. Without a 24-hour hand, it's just half a day.
 pub fn minutes_per_turn(scene: Scene) -> Int {
-  if scene.layers.any(layer => layer.unit == :hour24) { minutes_per_day } else { 12 * 60 }
+  if scene.has_hand(:hour24) { minutes_per_day } else { 12 * 60 }
 }
 
 pub fn time_of(minute: Minute) -> Time { Time { hour: minute / 60, minute: minute % 60 } }
@@ -34,9 +34,11 @@ pub data Peak { minute: Minute, lit: Int }
 pub fn peak(scene: Scene, protection: Protection, limit: Int) -> Peak {
   proved require scene.is_valid()
   claim never panics
+  claim result.minute < minutes_per_turn(scene)
   claim result.lit == lit_in_minute(scene, protection, result.minute)
-  claim result.lit > limit
-    or every minute in 0..minutes_per_day { lit_in_minute(scene, protection, minute) <= result.lit }
+  claim result.lit > limit or every minute in 0..minutes_per_turn(scene) {
+    lit_in_minute(scene, protection, minute) <= result.lit
+  }
 
   var still = Tally(scene, View {}), brush = Brush()
   no_hands = Pose(scene)

@@ -30,6 +30,7 @@ pub fn Dial.new(face: Face) -> Dial {
 pub simd fn Dial.frame(self, time: Time) -> Frame {
   claim never panics
   claim terminates
+  claim Pose.at(@scene, time) returns _
   claim picture.is_frame(result, @scene, Pose.at(@scene, time))
   claim result.lit_pixels() == picture.lit(@scene, Pose.at(@scene, time), View {}) by {
     picture.frame_is_counted(result, @scene, Pose.at(@scene, time), View {})

@@ -103,12 +103,14 @@ pub simd fn Pose.turned(take self, scene: Scene, unit: Unit, time: Time) -> Pose
   proved require scene.is_valid() and @fits(scene)
   claim never panics
   claim result.fits(scene) and result.only_turns(self, scene, unit)
+  claim if not scene.has_hand(unit) { identical(result, self) }
 
   spec before = self
   var pose = take self
   count = pose.places.size
   for hand, at in scene.hands {
     invariant pose.fits(scene) and pose.only_turns(before, scene, unit)
+    invariant if not scene.has_hand(unit) { identical(pose, before) }
 
     layer = scene.layers[at]
     if layer.unit != unit { continue }

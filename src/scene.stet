@@ -1,5 +1,5 @@
 // Works out what there is to paint in each block.
-import ./design { Color, Face, Shape }
+import ./design { Color, Face, Shape, Unit }
 import ./grids { Block, Cell, Cells, Grid, Screen, grid_side, grid_size }
 import ./layers { Layer, Reach }
 import ./tiles { Paint, Tile }
@@ -27,6 +27,8 @@ pub spec fn Scene.is_valid(self) -> Bool {
     and @precise_palette.is_valid(@layers)
     and every number, plan in @plans { plan.block.number == number and @can_paint(plan) }
 }
+
+pub fn Scene.has_hand(self, unit: Unit) -> Bool { @layers.any(layer => layer.unit == unit) }
 
 pub spec fn Scene.has_plan(self, plan: Plan) -> Bool {
   identical(@plans.get(plan.block.number), plan)

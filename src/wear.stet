@@ -39,7 +39,7 @@ pub fn AlwaysOn.wear(self) -> Wear {
 // Follows each pixel's run through some minutes after a midnight, and returns the longest that it
 // sees.
 fn AlwaysOn.watch(self, from: Int, to: Int, edit runs: [u16]) -> Int {
-  proved require 0 <= from <= to <= 2 * minutes_per_day and @has_runs(runs, from)
+  proved require 0 <= from <= to <= 2 * minutes_per_turn(@dial.scene) and @has_runs(runs, from)
   claim never panics
   claim terminates
   claim @has_runs(runs, to) and @is_longest(result, from, to)
@@ -84,7 +84,7 @@ spec fn AlwaysOn.is_lit(self, pixel: Int, minute: Int) -> Bool {
   opaque
 
   protection = Protection { drift: @drift, resting: @resting }
-  if frame_at(@dial, protection, minute.floor_mod(minutes_per_day)) returns frame {
+  if frame_at(@dial, protection, in_turn(@dial, minute.floor_mod(minutes_per_day))) returns frame {
     (frame.pixels.get(pixel) else 0) != 0
   }
 }

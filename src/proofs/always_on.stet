@@ -1,5 +1,20 @@
 part of always_on
 
+// Nothing is lost by keeping to the day's first turn, since the second has the same pictures.
+proof fn frames_come_round(dial: Dial, minute: Minute) {
+  spec time = counting.time_of(minute)
+  spec earlier = counting.time_of(in_turn(dial, minute))
+
+  claim identical(dial.frame(time), dial.frame(earlier))
+
+  counting.poses_come_round(dial.scene, minute)
+  if dial.frame(time) returns frame and dial.frame(earlier) returns first {
+    pose = Pose.at(dial.scene, time)
+    prove identical(pose, Pose.at(dial.scene, earlier))
+    picture.frame_is_unique(frame, first, dial.scene, pose)
+  }
+}
+
 proof fn resting_pixel_is_black(always_on: AlwaysOn, minute: Int, x: Size, y: Size) {
   require always_on.resting, minute >= 0, x < always_on.face.width, y < always_on.face.height
   claim if promises.rests(x, y, minute) {
@@ -45,7 +60,15 @@ proof fn runs_come_round(always_on: AlwaysOn, pixel: Int, from: Int, to: Int) {
 
   claim always_on.stays_lit(pixel, from + turn, to + turn) == always_on.stays_lit(pixel, from, to)
 
-  if from < to { runs_come_round(always_on, pixel, from, to - 1) }
+  if from < to {
+    runs_come_round(always_on, pixel, from, to - 1)
+    prove in_turn(always_on.dial, (to - 1 + turn).floor_mod(minutes_per_day))
+        == in_turn(always_on.dial, (to - 1).floor_mod(minutes_per_day)) by {
+      cases always_on.dial.scene.has_hand(:hour24)
+    }
+
+    prove always_on.is_lit(pixel, to - 1 + turn) == always_on.is_lit(pixel, to - 1)
+  }
 }
 
 proof fn one_more_is_watched(
@@ -56,14 +79,21 @@ proof fn one_more_is_watched(
   from: Int,
   minute: Int,
 ) {
-  require 0 <= from <= minute < 2 * minutes_per_day
+  require 0 <= from <= minute < 2 * minutes_per_turn(always_on.dial.scene)
   require always_on.is_longest(longest, from, minute), always_on.has_runs(runs, minute + 1)
   require every run in runs { run <= latest }
   require latest == 0 or any run in runs { run == latest }
   claim always_on.is_longest(max(longest, latest), from, minute + 1)
 
   if latest > longest and runs.find_where(run => run == latest) is some(pixel) {
-    run_stays_lit(always_on, pixel, minute + 1 - latest, minute + 1)
+    start = minute + 1 - latest
+    run_stays_lit(always_on, pixel, start, minute + 1)
+
+    // A run that starts in the second turn is also one of the first.
+    turn = minutes_per_turn(always_on.dial.scene)
+    runs_come_round(always_on, pixel, start - turn, minute + 1 - turn)
+    first = if start < minutes_per_day { start } else { start - turn }
+    prove 0 <= first < 1440 and always_on.stays_lit(pixel, first, first + latest)
   }
 }
 

@@ -1,5 +1,14 @@
 part of counting
 
+// After a turn, every hand is back where it was.
+pub proof fn poses_come_round(scene: Scene, minute: Minute) {
+  require scene.is_valid()
+  claim identical(
+    Pose.at(scene, time_of(minute)),
+    Pose.at(scene, time_of(minute % minutes_per_turn(scene))),
+  )
+}
+
 // Which pixels a tile lights if it's done, or else which it lit before.
 spec fn mask_so_far(progress: Progress<Tally>, cell: Cell) -> u64 {
   if has_bit(progress.done, cell) and progress.tiles.get(cell) is some(tile) {

@@ -120,3 +120,15 @@ pub proof fn black_ground_is_unlit(scene: Scene, plan: Plan, cell: Cell) {
   prove identical(scene.ground(plan, cell), Tile<F32>.black())
   prove every at in 0..grid_size { Tile<F32>.black().pixels()[at] == 0 }
 }
+
+pub proof fn frame_is_unique(a: Frame, b: Frame, scene: Scene, pose: Pose) {
+  require is_frame(a, scene, pose), is_frame(b, scene, pose)
+  claim identical(a, b)
+
+  prove every at in 0..a.pixels.size { a.pixels.get(at) == b.pixels.get(at) } by {
+    (x, y) = (at % a.width, at / a.width)
+    prove 0 <= x < a.width and 0 <= y < a.height and at == y * a.width + x
+    prove a.pixels.get(y * a.width + x) == color(scene, pose, x, y)
+    prove b.pixels.get(y * a.width + x) == color(scene, pose, x, y)
+  }
+}
