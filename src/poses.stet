@@ -110,7 +110,6 @@ pub simd fn Pose.turned(take self, scene: Scene, unit: Unit, time: Time) -> Pose
   count = pose.places.size
   for hand, at in scene.hands {
     invariant pose.fits(scene) and pose.only_turns(before, scene, unit)
-    invariant if not scene.has_hand(unit) { identical(pose, before) }
 
     layer = scene.layers[at]
     if layer.unit != unit { continue }

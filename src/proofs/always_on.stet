@@ -10,7 +10,6 @@ proof fn frames_come_round(dial: Dial, minute: Minute) {
   counting.poses_come_round(dial.scene, minute)
   if dial.frame(time) returns frame and dial.frame(earlier) returns first {
     pose = Pose.at(dial.scene, time)
-    prove identical(pose, Pose.at(dial.scene, earlier))
     picture.frame_is_unique(frame, first, dial.scene, pose)
   }
 }
@@ -62,11 +61,6 @@ proof fn runs_come_round(always_on: AlwaysOn, pixel: Int, from: Int, to: Int) {
 
   if from < to {
     runs_come_round(always_on, pixel, from, to - 1)
-    prove in_turn(always_on.dial, (to - 1 + turn).floor_mod(minutes_per_day))
-        == in_turn(always_on.dial, (to - 1).floor_mod(minutes_per_day)) by {
-      cases always_on.dial.scene.has_hand(:hour24)
-    }
-
     prove always_on.is_lit(pixel, to - 1 + turn) == always_on.is_lit(pixel, to - 1)
   }
 }
@@ -92,8 +86,6 @@ proof fn one_more_is_watched(
     // A run that starts in the second turn is also one of the first.
     turn = minutes_per_turn(always_on.dial.scene)
     runs_come_round(always_on, pixel, start - turn, minute + 1 - turn)
-    first = if start < minutes_per_day { start } else { start - turn }
-    prove 0 <= first < 1440 and always_on.stays_lit(pixel, first, first + latest)
   }
 }
 

@@ -127,8 +127,9 @@ pub proof fn frame_is_unique(a: Frame, b: Frame, scene: Scene, pose: Pose) {
 
   prove every at in 0..a.pixels.size { a.pixels.get(at) == b.pixels.get(at) } by {
     (x, y) = (at % a.width, at / a.width)
-    prove 0 <= x < a.width and 0 <= y < a.height and at == y * a.width + x
+
+    // Each frame has the picture's color there.
     prove a.pixels.get(y * a.width + x) == color(scene, pose, x, y)
-    prove b.pixels.get(y * a.width + x) == color(scene, pose, x, y)
+      and b.pixels.get(y * a.width + x) == color(scene, pose, x, y)
   }
 }
