@@ -37,22 +37,33 @@ pub fn diver() -> Face {
   Face { width: side, height: side, shapes }
 }
 
-// Glowing tubes, with the seconds on a small dial of their own.
+// Glowing tubes, with the seconds and a 24-hour hand on small dials of their own.
 pub fn neon() -> Face {
   (pink, cyan, gold) = (Color.hex(0xff3d9a), Color.hex(0x2ee6ff), Color.hex(0xffc83d))
-  below = Point { x: 0.0, y: 96.0 }
+  (above, below) = (Point { x: 0.0, y: -96.0 }, Point { x: 0.0, y: 96.0 })
+  green = Color.hex(0x5dff8a)
   steps = Arc { radius: 205.0, width: 12.0, start: 8.0, sweep: 150.0 }
   battery = Arc { radius: 205.0, width: 12.0, start: 225.0, sweep: 127.0 }
   marks = Ticks { count: 12, inner: 162.0, outer: 182.0, width: 6.0, roundness: 1.0 }
   hour = Hand { unit: :hour, length: 96.0, width: 20.0, tip_width: 20.0 }
   minute = Hand { unit: :minute, length: 150.0, width: 12.0, tip_width: 12.0 }
   second = Hand { unit: :second, length: 32.0, tail: 8.0, width: 3.0, tip_width: 3.0 }
+  day_marks = Ticks { count: 24, inner: 38.0, outer: 44.0, width: 2.0 }
+  hour24 = Hand { unit: :hour24, length: 32.0, width: 7.0, tip_width: 2.0 }
   shapes: List<Shape> = [
     tube("steps", 4, :arc(steps), pink),
     tube("battery", 4, :arc(battery), cyan),
     tube("hour marks", 6, :ticks(marks), Color.hex(0xa98bff)),
     Shape { ..tube("small dial", 1, ring(42.0, 2.5), gold), center: below },
     Shape { ..tube("second hand", 1, :hand(second), gold), center: below },
+    Shape {
+      name: "24-hour marks",
+      importance: 5,
+      form: :ticks(day_marks),
+      fill: green,
+      center: above,
+    },
+    Shape { ..tube("24-hour hand", 5, :hand(hour24), green), center: above },
     tube("hour hand", 9, :hand(hour), pink),
     tube("minute hand", 9, :hand(minute), cyan),
   ]
