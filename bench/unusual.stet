@@ -6,6 +6,12 @@ fn main() {
   report("48 pixels a side", watch(48), 5_000)
   report("4096 pixels a side", watch(4096), 4)
 
+  for side in [454, 4096] {
+    var pilot = watch(side)
+    pilot.shapes.push(hand(:hour24, 0.3 * F64(side), 0.01 * F64(side)))
+    report("{side} pixels a side, with a 24-hour hand", pilot, 4)
+  }
+
   var glowing = watch(454)
   glow = Glow { color: Color.hex(0x2ee6ff), radius: 300.0, strength: 0.8 }
   for edit shape in glowing.shapes { shape.glow = glow }

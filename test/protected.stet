@@ -30,12 +30,13 @@ fn main() {
     }
   }
 
-  check_largest_screen()
+  check_largest_screen(faces.station())
+  check_largest_screen(random_faces.with_24_hour_hands(faces.station()))
 }
 
 // The dial fills the screen, so the peak is three quarters of it, in a minute with no drift.
-fn check_largest_screen() {
-  var face = Face { ..faces.station(), width: 4096, height: 4096 }
+fn check_largest_screen(station: Face) {
+  var face = Face { ..station, width: 4096, height: 4096 }
   face.shapes[0].form = :ring(dials.Ring { radius: 0.0, width: 8192.0 })
   peak = 3 * 2048 * 2048
   always_on = AlwaysOn(face, peak, drift: 16, resting: true)
