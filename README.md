@@ -38,19 +38,21 @@ marks: hollowed out
 
 A frame's `pixels` are `0x00RRGGBB` numbers, row by row, and `rgb_bytes()` gives them as bytes. [src/design.stet](src/design.stet) describes hands, rings, arcs, ticks, outlines and glows, and the range of each number. A number out of range panics, so check one that comes from outside with `Length.of(x)` or the like.
 
+A hand's `unit` is `:hour`, `:minute`, `:second` or `:hour24`. The last is a *24-hour hand*, which goes round once a day: it points up at midnight, right at 6:00, down at noon and left at 18:00. A face may have several, with or without an hour hand. The demo's neon face has one.
+
 To see three faces beside their always-on versions, and four minutes of each with protection from burn-in, as PNG files in tmp/pictures:
 
     stet build demo/main.stet -o tmp/demo && tmp/demo tmp/pictures
 
 ## The always-on face
-Its colors are dimmed to 50%, or to the percentage that you pass as `brightness`. It changes once a minute, so it has no second hand. If it's still over budget, the package raises a *pressure* from 0, and stops at the first that fits all day. Each shape has an importance from 1 to 100:
+Its colors are dimmed to 50%, or to the percentage that you pass as `brightness`. It changes once a minute, so it has no second hand. A 24-hour hand is treated just as an hour hand is. If it's still over budget, the package raises a *pressure* from 0, and stops at the first that fits all day. Each shape has an importance from 1 to 100:
 
 | When the pressure reaches | The shape |
 |-|-|
 | its importance | loses its glow |
 | twice that | is hollowed out, to an outline 1.5 pixels wide |
 | three times | is thinned, to a line 1 pixel wide |
-| four times | is dropped, unless it's an hour or a minute hand |
+| four times | is dropped, unless it's an hour, 24-hour or minute hand |
 
 Under any pressure above 0, dark hands and ticks get a gray edge, since the pale dial behind them may be gone, and hollowing or thinning never leaves one in a dark color. A shape that glows and is thinner than a pixel is widened to one when it loses its glow, or under any pressure if it's a hand or a tick. `simplified` lists all these changes, apart from the dimming, and `face` is the result. If even the thinned hands don't fit, the failure's `needed` is a budget that would work.
 
@@ -90,7 +92,7 @@ Both are off unless you ask, and awake frames never change. Below, m is the minu
 | To the right | 0 | d | d | 0 | -d | -d | -d | 0 | d |
 | Down | 0 | 0 | d | d | d | 0 | -d | -d | -d |
 
-It never pushes a hand's tip off the screen. An hour or minute hand's *room* is the distance from its center to the nearest edge, less its length, rounded down. The result's `drift` is the one that's used: the least of what you asked for and each such hand's room, but never below 0.
+It never pushes a hand's tip off the screen. An hour, 24-hour or minute hand's *room* is the distance from its center to the nearest edge, less its length, rounded down. The result's `drift` is the one that's used: the least of what you asked for and each such hand's room, but never below 0.
 
 **Resting** divides the screen into blocks of 2 by 2 pixels, from its top left corner, and turns one pixel of each black. As m % 4 goes from 0 to 3, that's the top left, the top right, the bottom right and the bottom left. The picture drifts first, and then pixels rest.
 
@@ -101,7 +103,7 @@ The budget, `peak_lit_pixels` and `needed` all count the frames that you're show
 ## Speed
 Vector loops measure and paint 8 by 8 pixels at a time, and skip the shapes that can't reach them. A `Dial` keeps its still picture packed, and keeps what lies under the hands ready to paint on. So a frame unpacks the picture and paints little more than the hands. Making an `AlwaysOn` counts each minute's lit pixels without drawing its frame. It all runs on one core.
 
-These times are for the demo's faces, at 454 by 454 pixels, on an EPYC server with AVX-512. [bench/main.stet](bench/main.stet) measures them.
+These times are for the demo's faces without a 24-hour hand, at 454 by 454 pixels, on an EPYC server with AVX-512. [bench/main.stet](bench/main.stet) measures them.
 
 | To | Takes |
 |-|-|
@@ -119,15 +121,17 @@ Protection was timed on a slower Xeon server, so this table has that machine's t
 | Make an `AlwaysOn` | 6 to 7 ms | 6.5 to 8 ms |
 | Report the wear | 48 ms | 65 ms |
 
+A face with a 24-hour hand has a whole day of different frames, where others have twelve hours. So making its `AlwaysOn` and reporting its wear take two to three times as long: about 1 s and a minute on the largest screen. Faces that have none don't pay for that.
+
 [bench/load.stet](bench/load.stet) previews a catalog of 24 faces for a minute each, derives four always-on versions of each and plays one through a day. That takes about 1.8 s and 2.5 MB, and nearly twice as long with only AVX2. [bench/unusual.stet](bench/unusual.stet) times tiny, huge and crowded faces, and [bench/large_hands.stet](bench/large_hands.stet) a face 908 pixels a side with broad, shadowed hands. On the largest screen, 4096 by 4096, making an `AlwaysOn` for its simple face takes about 0.2 s. On the Xeon it takes 0.3 s with protection or without, a protected frame takes 15 ms, and the wear report about 20 s.
 
 ## What's proved
 These hold for every face, budget and brightness, with any drift, and with resting or without.
 - No frame that `AlwaysOn.frame` returns, at any time of day, lights more pixels than the budget. `peak_lit_pixels` is exactly the most that one lights.
-- A budget is refused only if it's less than `needed`, and `needed` is exactly what the frames of the bare, thinned hour and minute hands light in their busiest minute, with the same protection.
-- Each hour and minute hand is in the always-on face, with its pivot, length and tail unchanged. Each end is still a pixel wide, or as wide as you made it. The frames are drawn from that face, at the hour and minute that you ask for. That the hands can be seen in them, and point the right way, is only tested.
+- A budget is refused only if it's less than `needed`, and `needed` is exactly what the frames of the bare, thinned hour, 24-hour and minute hands light in their busiest minute, with the same protection.
+- Each hour, 24-hour and minute hand is in the always-on face, with its pivot, length and tail unchanged. Each end is still a pixel wide, or as wide as you made it. The frames are drawn from that face, at the hour and minute that you ask for, morning or afternoon. That the hands can be seen in them, and point the right way, is only tested.
 - Each pixel of a protected frame is the unprotected frame's, moved or turned black just as described above. With no protection, the frame is the one that a `Dial` draws of `face`.
-- The drift that's used is the least of what you asked for and each hour and minute hand's room, or else 0. The room is worked out in 64-bit floats.
+- The drift that's used is the least of what you asked for and each hour, 24-hour and minute hand's room, or else 0. The room is worked out in 64-bit floats.
 - With resting, no pixel is lit for four minutes in a row, even through midnight.
 - Both numbers of the wear report are exactly those of the frames that `AlwaysOn.frame` returns through a day.
 - Under any pressure, each hand and tick has a fill or an outline that isn't dark, with the limit above scaled down to your `brightness`. That color makes up a pixel of its thickness, or half of it, at both ends of a hand. The shape is still a pixel thick, or as thick as you made it. This is about showing on black. Showing against a dial is only tested.
@@ -144,6 +148,7 @@ The first two rest on [src/picture.stet](src/picture.stet), which says what each
 - The pressure is the lowest that fits and hides no hand. The tests try every pressure with their own simplifier, which was written from the rules here and in NOTES.md, and count every minute's real frame. They use the package's own judgment of what's hidden. With protection, they drift and rest those frames in their own plain way.
 - The list of what was simplified matches what changed, including the gray edge. It's only proved to be the list for the same pressure as the face.
 - Both hands show against the rest of a whole face, and point at the time, at each budget down to the least. A hand that stands out from its dial still does, even if they share a color, whatever lies beneath the dial, wherever its pivot is, and on a screen of any shape. So does all but a few pixels of one that has spokes painted over it. Those tests read real frames, and don't ask the package what's hidden.
+- A 24-hour hand points at the time, awake and always on. It's simplified and judged to be hidden just as an hour hand of the same looks is, and it stays in sight against a dial when it takes that hand's place.
 - A thinned minute hand still shows at its tip when it rests, and when it drifts to the very edge of the screen. That's tried on one hand, in every direction.
 - Whole faces have the same frames, lists, peaks and refusals with switched-off paint as without, at each budget down to the least.
 - Dark hands and ticks are brightened just when black ones are, and the others just when white ones are.
