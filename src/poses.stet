@@ -89,7 +89,7 @@ pub fn Pose.of_fast_hands(scene: Scene, time: Time) -> Pose {
   Pose(scene).turned(scene, :minute, time).turned(scene, :second, time)
 }
 
-// Brings the hour and 24-hour hands into sight. Only the second kind can tell morning from evening.
+// Brings the hour and 24-hour hands into sight. Only the latter can tell morning from evening.
 pub inline fn Pose.with_slow_hands(take self, scene: Scene, time: Time) -> Pose {
   proved require scene.is_valid() and @fits(scene)
   claim never panics
