@@ -127,20 +127,34 @@ A face with a 24-hour hand has a whole day of different frames, where others hav
 
 ## What's proved
 These hold for every face, budget and brightness, with any drift, and with resting or without.
+
+**The budget**
 - No frame that `AlwaysOn.frame` returns, at any time of day, lights more pixels than the budget. `peak_lit_pixels` is exactly the most that one lights.
-- A budget is refused only if it's less than `needed`, and `needed` is exactly what the frames of the bare, thinned hour, 24-hour and minute hands light in their busiest minute, with the same protection.
-- Each hour, 24-hour and minute hand is in the always-on face, with its pivot, length and tail unchanged. Each end is still a pixel wide, or as wide as you made it. The frames are drawn from that face, at the hour and minute that you ask for, morning or afternoon. That the hands can be seen in them, and point the right way, is only tested.
-- Each pixel of a protected frame is the unprotected frame's, moved or turned black just as described above. With no protection, the frame is the one that a `Dial` draws of `face`.
-- The drift that's used is the least of what you asked for and each hour, 24-hour and minute hand's room, or else 0. The room is worked out in 64-bit floats.
+- A budget is refused only if it's less than `needed`. That's exactly what the thinned hour, 24-hour and minute hands light by themselves, in their busiest minute, with the same protection.
+
+**The frames**
+- An always-on frame is the one that a `Dial` draws of the simplified `face`, at the hour and minute that you ask for, morning or afternoon. Drift and resting only move its pixels or turn them black, just as described above.
+- The drift that's used is the least of what you asked for and each hour, 24-hour and minute hand's room, but never below 0. The room is worked out in 64-bit floats.
 - With resting, no pixel is lit for four minutes in a row, even through midnight.
 - Both numbers of the wear report are exactly those of the frames that `AlwaysOn.frame` returns through a day.
-- Under any pressure, each hand and tick has a fill or an outline that isn't dark, with the limit above scaled down to your `brightness`. That color makes up a pixel of its thickness, or half of it, at both ends of a hand. The shape is still a pixel thick, or as thick as you made it. This is about showing on black. Showing against a dial is only tested.
-- The face that's returned follows the table above, with one pressure for all of its shapes. Each has taken the steps that the pressure has reached, and keeps its glow, its fill and its form until their turn, apart from being widened. So no ring, arc or tick is dropped while one that's no more important is left. That the pressure is the lowest that fits and hides no hand is only tested. So are the dimming, and the exact colors, outlines and lines that are left.
-- A shape that loses its glow is left at least a pixel thick, with a fill or an outline. So is a glowing hand or tick under any pressure.
-- Under any pressure, what's left of a shape and what's listed for it are the same with switched-off paint as without. That the search then ends at the same pressure is only tested.
+
+**The shapes**
+- Each hour, 24-hour and minute hand is in the always-on face, with its pivot, length and tail unchanged. Each end is at least a pixel wide, unless you made it thinner, and then it's no thinner than that.
+- All shapes follow the table above, at one pressure. Each keeps its glow, its fill and its form until their turn, apart from being widened. Then it takes the step, unless it's already too thin: a shape that's 4 pixels thick or less isn't hollowed out. So no ring, arc or tick is dropped while one that's no more important is left.
+- Under any pressure above 0, each hand and tick has a fill or an outline that isn't dark, even if you gave it no paint. The limit for dark colors is scaled down to your `brightness`. That color makes up a pixel of the shape's thickness, or half of it, at both ends of a hand. Ticks, like hands, are never made thinner than a pixel.
+- A shape that loses its glow is left at least a pixel thick, with a fill or an outline. So is a glowing hand or tick under any pressure above 0. On a ring or an arc, that paint may be black, or too fine to see.
+- At each pressure, what's left of a shape and what's listed for it are the same with switched-off paint as without.
+
+**Panics**
 - Drawing a frame, with a `Dial`, an `AlwaysOn` or `plain_frame`, never panics. Nor does `wear`, or making a `Dial` or an `AlwaysOn`, apart from one check at run time, that it keeps no more than 2³² tiles. Those would fill terabytes. Running out of memory isn't covered, and a number that's out of range still panics where you build the shape.
 
-The first two rest on [src/picture.stet](src/picture.stet), which says what each tile of a picture is. Drawing and counting are each proved to give that picture, and to leave out the same pixels for drift and resting, so they agree. That doesn't prove that the picture looks right. The words that the claims about shapes, drift and resting use are in [src/promises.stet](src/promises.stet).
+**Where the proofs stop.** These are only tested:
+- That the picture looks right, and that the hands point the right way.
+- That a hand can be seen against the rest of the face. It can't always: [REVIEWS.md](REVIEWS.md) has faces that lose their hands at some times of day.
+- Which pressure is chosen: that it's the lowest that fits and hides no hand, and that switched-off paint doesn't change it.
+- The dimming, and the exact colors, outlines and lines that are left.
+
+The budget's proofs rest on [src/picture.stet](src/picture.stet), which says what each tile of a picture is. Drawing and counting are each proved to give that picture, and to leave out the same pixels for drift and resting, so they agree. The words that the claims about shapes, drift and resting use are in [src/promises.stet](src/promises.stet).
 
 ## What's only tested
 - Each pixel's red, green and blue are within one level of the plain renderer's. The tests use random faces, degenerate shapes, deep piles of shapes, the largest screen, and the largest shapes that are still painted in 32-bit floats. The plain renderer is itself tested against areas and pixels that were worked out by hand.
