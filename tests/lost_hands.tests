@@ -1,0 +1,77 @@
+// README.md's example at its real size, with shapes that a simplified hand could be lost against.
+import dials { AlwaysOn, Color, Face, Form, Frame, Hand, Shape, Ticks, Time }
+import ./readme { example }
+
+const white = Color.hex(0xffffff)
+
+const bare = "bezel: dropped, marks: dropped"
+const thinned = "hour hand: thinned, minute hand: thinned"
+const hollowed = "hour hand: hollowed out, minute hand: hollowed out"
+
+fn listed(always_on: AlwaysOn) -> Text { always_on.simplified.map(each => "{each}").join(", ") }
+
+fn at(always_on: AlwaysOn, hour: Int) -> Frame { always_on.frame(Time { hour, minute: 0 }) }
+
+fn is_gray(color: Color, level: Int) -> Bool {
+  [color.red, color.green, color.blue].all(found => (Int(found) - level).abs() <= 1)
+}
+
+// The shapes go after the marks and before the hands.
+fn example_with(shapes: [Shape]) -> Face {
+  var face = example()
+  for shape in reverse shapes { face.shapes.insert(2, shape) }
+  face
+}
+
+fn with_crosshair(side: Int) -> Face {
+  form: Form = :ticks(Ticks { count: 4, inner: 0.0, outer: 165.0, width: 2.0 })
+  crosshair = Shape { name: "crosshair", importance: 10, form, fill: white }
+  Face { ..example_with([crosshair]), width: side, height: side }
+}
+
+test "a crosshair gives way once the hands are thinned onto it" {
+  always_on = AlwaysOn(with_crosshair(454), 2_000)
+  expect listed(always_on) == "{bare}, crosshair: thinned, {thinned}"
+
+  (three, nine) = (at(always_on, 3), at(always_on, 9))
+  var changed = 0
+  for index, pixel in three.pixels {
+    if (Int(pixel & 0xff) - Int(nine.pixels[index] & 0xff)).abs() >= 24 { changed += 1 }
+  }
+
+  expect changed >= 300
+}
+
+test "it's kept beneath hands that are only hollowed out" {
+  always_on = AlwaysOn(with_crosshair(454), 3_000)
+  expect listed(always_on) == "{bare}, {hollowed}" and always_on.peak_lit_pixels == 2_720
+}
+
+test "it's dropped where even a thinned one would fill the hands' pixels" {
+  always_on = AlwaysOn(with_crosshair(455), 2_000)
+  expect listed(always_on) == "{bare}, crosshair: dropped, {thinned}"
+  expect always_on.peak_lit_pixels == 541
+  expect is_gray(at(always_on, 3).color_at(280, 227), 0x80)
+  expect is_gray(at(always_on, 9).color_at(280, 227), 0)
+
+  protected = AlwaysOn(with_crosshair(455), 1_500, drift: 4, resting: true)
+  expect listed(protected) == listed(always_on) and protected.peak_lit_pixels == 419
+}
+
+test "it gives way to a 24-hour hand too" {
+  var face = with_crosshair(455)
+  form: Form = :hand(Hand { unit: :hour24, length: 140.0, width: 6.0, tip_width: 6.0 })
+  face.shapes[2].importance = 4
+  face.shapes[3] = Shape { name: "day", importance: 1, form, fill: white }
+  always_on = AlwaysOn(face, 6_000)
+  expect listed(always_on) == "{bare}, crosshair: dropped, day: thinned"
+  expect always_on.peak_lit_pixels == 1_969
+}
+
+test "fine marks that lie beneath just a thinned hand's tip are kept" {
+  form: Form = :ticks(Ticks { count: 60, inner: 148.0, outer: 164.0, width: 2.0 })
+  var face = example_with([Shape { name: "minutes", importance: 20, form, fill: white }])
+  face.shapes[4].importance = 1
+  expect listed(AlwaysOn(face, 10_000))
+    == "bezel: dropped, marks: hollowed out, minute hand: thinned"
+}
