@@ -133,13 +133,18 @@ fn watch_of_like_colors(edit rng: Rng) -> Face {
 }
 
 // Goes through each always-on version of a face, from the one with no pressure to the bare hands.
-fn expect_hands_to_stay_in_sight(edit rng: Rng, face: Face, gaps_allowed: Int = 0) {
+fn expect_hands_to_stay_in_sight(
+  edit rng: Rng,
+  face: Face,
+  gaps_allowed: Int = 0,
+  on_the_hour: Bool = false,
+) {
   brightness = 20 + rng.below(81)
 
   // The hand that gives the hour points to the left.
   is_24_hour = face.shapes.any(shape => shape.form is :hand(hand) and hand.unit is :hour24)
   (hour, degrees_a_minute) = if is_24_hour { (18, 0.25) } else { (9, 0.5) }
-  time = Time { hour, minute: 5 + rng.below(21) }
+  time = Time { hour, minute: if on_the_hour { 0 } else { 5 + rng.below(21) } }
   hands = [
     ("hour", 270.0 + degrees_a_minute * F64(time.minute), 13),
     ("minute", 6.0 * F64(time.minute), 18),
@@ -254,4 +259,34 @@ test "it still does when shapes are painted over it" (seed: u64) {
 
 test "even if it's just about as wide as they are" {
   expect_hands_to_show_past_spokes(each(u64.max_value(), 5787561437809562117, 3411252908061662350))
+}
+
+// Lines of any width lie between the dial and the hands, in a color that a hand may be left in.
+// They may be off center, so that a hand lies along the very edge of one.
+fn ruled_watch(edit rng: Rng) -> Face {
+  var face = watch(edit rng)
+  hour = face.shapes[2]
+  colors = [hour.fill, hour.outline?.color, Color.hex(0xa0a0a0)].filter_map(color => color)
+  (count, width) = (u16(4 + 8 * rng.below(2)), 0.25 + 4.0 * rng.float().powi(2))
+  offset = if rng.chance(0.3) { width * (rng.float() - 0.5) } else { 0.0 }
+  face.shapes.insert(2, Shape {
+    name: "lines",
+    importance: 1 + rng.below(20),
+    form: :ticks(Ticks { count, inner: 0.0, outer: 23.0, width }),
+    fill: colors[rng.below(colors.size)],
+    center: Point { x: offset, y: offset },
+  })
+
+  face
+}
+
+test "a hand that lies along a line still shows, however thin the line is" (seed: u64) {
+  set_time_limit(120s)
+  var rng = random.new(seed)
+  var face = ruled_watch(edit rng)
+  if rng.chance(0.3) { face = random_faces.with_24_hour_hands(face) }
+
+  // On a screen with an even side, a hairline falls between two pixels.
+  (face.width, face.height) = (side + rng.below(2), side + rng.below(2))
+  expect_hands_to_stay_in_sight(edit rng, face, gaps_allowed: 3, on_the_hour: true)
 }
