@@ -40,10 +40,12 @@ None.
   shape, puts off the screen, or gives neither width nor glow may not be seen.
 - A pressure hides a hand if it makes a third of it faint at some time of day, or its tip for most
   of the day. That's judged at twelve spots along the hand, in each of 60 directions, and without
-  the other hands. Faint is less contrast with the rest of the face than two grays 48 levels apart
+  the other hands. Faint is less contrast with the pixels beneath it than two grays 48 levels apart
   have before dimming, and less than the hand had as designed or would have on black. As designed
   means the hand against the rest of the face, both dimmed, with no pressure. Each spot on a hand is
   judged on its better side, and a spot that's under a still shape a pixel or more thick is faint.
+- A tip that lies along a fine mark of its own color isn't hidden by that alone, so minute marks
+  don't give way to it.
 - A hand's room for drift goes by its length alone, so drift may cut off some of its cap, its glow
   or a long tail. A hand that can't be seen limits the drift like any other.
 - A hand whose center is off the screen has no room, so its face doesn't drift, even if the hand is

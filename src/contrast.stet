@@ -1,6 +1,7 @@
 // Finds hands that have been simplified out of sight. A hand's new color is chosen to show on
 // black, so it may be the very color of a dial that's still there. A dial that gives way may
-// uncover a disc of the hand's color, and a thinned hand may fit under a shape that's above it.
+// uncover a disc of the hand's color, and a thinned hand may fit under a shape that's above it, or
+// on a line that's beneath it.
 import ./design { Color, Face, Hand, Point, Shape, Time }
 import ./dial { Dial }
 import ./formulas { Formula, Heading, Place }
@@ -25,32 +26,37 @@ pub fn hides_a_hand(face: Face, pressure: Pressure, brightness: Brightness) -> B
 
   if pressure == 0 { return false }
 
+  limit = min_contrast * F64(brightness * brightness) / (100.0 * 100.0)
   var hands = List<Repainted>()
   for at, shape in face.shapes {
     above = face.shapes[at + 1..]
-    before = look(shape, above, 0, brightness) else continue
-    after = look(shape, above, pressure, brightness) else continue
-    hands.push(Repainted { before, after })
+    if look(shape, above, 0, brightness) is some(before)
+        and look(shape, above, pressure, brightness) is some(after) {
+      hands.push(Repainted { before, after })
+    }
+
+    // Hands that follow one another lie on the same picture, so they're judged together.
+    if hands.is_empty() or (above.first() is some(next) and next.form is :hand(_)) { continue }
+
+    beneath = Face { ..face, shapes: face.shapes[..at].filter(other => not other.tells_time()) }
+    var rest = Rest { after: picture_of(beneath, pressure, brightness) }
+    hands.retain(hand => hand.is_hidden(rest, limit))
+    if hands.is_empty() { continue }
+
+    rest.before = picture_of(beneath, 0, brightness)
+    hands.retain(hand => hand.is_hidden(rest, limit))
+    if not hands.is_empty() { return true }
   }
 
-  if hands.is_empty() { return false }
-
-  limit = min_contrast * F64(brightness * brightness) / (100.0 * 100.0)
-  var rest = Rest { after: without_hands(face, pressure, brightness) }
-  hands.retain(hand => hand.is_hidden(rest, limit))
-  if hands.is_empty() { return false }
-
-  rest.before = without_hands(face, 0, brightness)
-  hands.any(hand => hand.is_hidden(rest, limit))
+  false
 }
 
-// The rest of the face, with no pressure and under one. Few hands are faint, so the first is drawn
-// only once one is found. Until then, each is taken to have stood out.
+// The still shapes beneath a hand, with no pressure and under one. Few hands are faint, so the
+// first is drawn only once one is found. Until then, each is taken to have stood out.
 data Rest { before: Frame? = none, after: Frame }
 
-fn without_hands(face: Face, pressure: Pressure, brightness: Brightness) -> Frame {
-  others = Face { ..face, shapes: face.shapes.filter(shape => not shape.tells_time()) }
-  Dial(simplify.simplified(others, pressure, brightness)).frame(Time { hour: 0, minute: 0 })
+fn picture_of(face: Face, pressure: Pressure, brightness: Brightness) -> Frame {
+  Dial(simplify.simplified(face, pressure, brightness)).frame(Time { hour: 0, minute: 0 })
 }
 
 // A hand, with no pressure or under one. It's dimmed either way.
@@ -94,6 +100,26 @@ fn gap(lids: [Lid], point: (F64, F64)) -> F64 {
   least
 }
 
+// A place on a hand's middle line. The paint is looked at along rays that run out from it.
+data Spot { pivot: Place, along: F64, kind: SpotKind = :shaft }
+
+// A tip that lies along a fine mark still points to it, so only what's beside a tip counts.
+type SpotKind = shaft | tip
+
+// A spot's rays are turned this far from the way that the hand points.
+const to_each_side = [Heading(90.0), Heading(-90.0)]
+
+fn Spot.ray(self, turn: Heading) -> Place {
+  (x, y) = @pivot.ahead(@along)
+  Heading { sine, cosine } = @pivot.heading
+  heading = Heading {
+    sine: sine * turn.cosine + cosine * turn.sine,
+    cosine: cosine * turn.cosine - sine * turn.sine,
+  }
+
+  Place { x, y, heading }
+}
+
 // Says that a third of the hand is lost at some time, or its tip is most of the time. A tip that
 // only passes over an hour mark can still be read.
 fn Repainted.is_hidden(self, rest: Rest, limit: F64) -> Bool {
@@ -102,12 +128,12 @@ fn Repainted.is_hidden(self, rest: Rest, limit: F64) -> Bool {
   for direction in 0..directions {
     pivot = Place { x, y, heading: Heading(360.0 * F64(direction) / F64(directions)) }
     var lost = 0
-    for spot in 0..spots {
-      along = @after.hand.length * (F64(spot) + 0.5) / F64(spots)
-      if not @is_lost(pivot, along, rest, limit) { continue }
+    for at in 0..spots {
+      spot = @after.spot(pivot, at)
+      if not @is_lost(spot, rest, limit) { continue }
 
       lost += 1
-      if spot == spots - 1 { lost_tips += 1 }
+      if at == spots - 1 and @is_lost(Spot { ..spot, kind: :tip }, rest, limit) { lost_tips += 1 }
     }
 
     if lost >= spots / 3 { return true }
@@ -116,44 +142,63 @@ fn Repainted.is_hidden(self, rest: Rest, limit: F64) -> Bool {
   lost_tips > directions / 2
 }
 
+fn Look.spot(self, pivot: Place, at: Int) -> Spot {
+  Spot { pivot, along: @hand.length * (F64(at) + 0.5) / F64(spots) }
+}
+
 // Says that a spot on the hand is faint, and that the pressure has made it so.
-fn Repainted.is_lost(self, pivot: Place, along: F64, rest: Rest, limit: F64) -> Bool {
-  left = @after.contrast_on(rest.after, pivot, along)
-  if left >= limit or left >= @after.contrast(along, black) { return false }
-
+fn Repainted.is_lost(self, spot: Spot, rest: Rest, limit: F64) -> Bool {
+  left = @after.faint_contrast(rest.after, spot, limit) else return false
   designed = rest.before else return true
-  left < @before.contrast_on(designed, pivot, along)
+  left < @before.contrast_on(designed, spot, limit)
 }
 
-// How far a spot on the hand stands out from what lies beside it, on its better side.
-fn Look.contrast_on(self, rest: Frame, pivot: Place, along: F64) -> F64 {
-  beside = @width_at(along) / 2.0 + 1.5
-  (right, left) = (point_at(pivot, along, beside), point_at(pivot, along, -beside))
-  boldest = max(
-    @contrast(along, color_near(rest, right.0, right.1)),
-    @contrast(along, color_near(rest, left.0, left.1)),
-  )
-
-  boldest * @uncovered_share(pivot, along).powi(2)
+// Returns a spot's contrast if that's under the limit, and less than it would have on black.
+fn Look.faint_contrast(self, beneath: Frame, spot: Spot, limit: F64) -> F64? {
+  left = @contrast_on(beneath, spot, limit)
+  is_faint = left < limit
+    and (@stripes(spot.along).any(stripe => left < stripe.contrast(black))
+      or left < @glow_contrast(black))
+  if is_faint { left } else { none }
 }
 
-// How much of a pixel shows of a spot on the hand, past the shapes that are painted over it.
-fn Look.uncovered_share(self, pivot: Place, along: F64) -> F64 {
-  edge = @width_at(along) / 2.0 + (@shape.glow?.radius else 0.0)
-  var sticks_out = -F64.infinity()
-  for aside in [0.0, edge, -edge] {
-    sticks_out = max(sticks_out, gap(@above, point_at(pivot, along, aside)))
-    if sticks_out >= 1.0 { return 1.0 }
+// How far a spot stands out on its best side. It stops looking once it has reached the limit.
+fn Look.contrast_on(self, beneath: Frame, spot: Spot, limit: F64) -> F64 {
+  var boldest = 0.0
+  for turn in to_each_side {
+    ray = spot.ray(turn)
+    glow = @glow_contrast(color_near(beneath, ray.ahead(@width_at(spot.along) / 2.0 + 1.5)))
+    body = @body_contrast_on(beneath, spot, ray)
+    boldest = max(boldest, max(body, glow) * @uncovered_share(ray, spot.along).powi(2))
+    if boldest >= limit { break }
   }
 
-  // A hand's soft edge shows until it's half a pixel under, but a hairline may fill just one pixel.
-  fringe = if edge > 0.5 { 0.5 } else { 0.0 }
-  (max(sticks_out + fringe, 0.0) / (1.0 + fringe)).powi(2)
+  boldest
 }
 
-fn point_at(pivot: Place, along: F64, aside: F64) -> (F64, F64) {
-  (x, y) = pivot.ahead(along)
-  (x + aside * pivot.heading.cosine, y + aside * pivot.heading.sine)
+// Each stripe is looked at in three places across it.
+fn Look.body_contrast_on(self, beneath: Frame, spot: Spot, ray: Place) -> F64 {
+  beside = color_near(beneath, ray.ahead(@width_at(spot.along) / 2.0 + 1.5))
+  var boldest = 0.0
+  for stripe in @stripes(spot.along) {
+    plain = stripe.contrast(beside)
+    for out in [stripe.to, (stripe.from + stripe.to) / 2.0, stripe.from] {
+      bare = if spot.kind is :tip { plain } else { stripe.contrast_on(beneath, ray, out, plain) }
+      boldest = max(boldest, bare)
+    }
+  }
+
+  boldest
+}
+
+// How much of a pixel shows of the hand along a ray, past the shapes that are painted over it.
+fn Look.uncovered_share(self, ray: Place, along: F64) -> F64 {
+  edge = @width_at(along) / 2.0 + (@shape.glow?.radius else 0.0)
+  sticks_out = max(gap(@above, ray.ahead(0.0)), gap(@above, ray.ahead(edge)))
+
+  // A soft edge shows until it's half a pixel under, but a hairline may fill just one pixel.
+  fringe = if edge > 0.5 { 0.5 } else { 0.0 }
+  ((sticks_out + fringe) / (1.0 + fringe)).clamp(0.0, 1.0).powi(2)
 }
 
 fn Look.width_at(self, along: F64) -> F64 {
@@ -162,22 +207,61 @@ fn Look.width_at(self, along: F64) -> F64 {
   width + (tip_width - width) * (tail + along) / (tail + length)
 }
 
-// How far the hand's boldest part stands out from a color. Less than a pixel of it counts for less.
-fn Look.contrast(self, along: F64, behind: Color) -> F64 {
-  Shape { form, fill, outline, glow, .. } = @shape
+// A hand's fill or its outline, which lies `from` and `to` so far out along a ray. It's drawn
+// `width` wide, and together with the `other` color it's `whole_width` wide.
+data Stripe { color: Color?, from: F64, to: F64, width: F64, other: Color?, whole_width: F64 }
+
+fn Look.stripes(self, along: F64) -> [Stripe; 2] {
+  (fill, outline, rim) = (@shape.fill, @shape.outline?.color, @shape.outline?.width else 0.0)
+  edge = @width_at(along) / 2.0
+  core = max(edge - rim, 0.0)
 
   // Even a taper's point is drawn half a pixel wide.
-  width = min(max(@width_at(along), 0.5 + @width_at(along) / 2.0), form.thickness())
-  rim = outline?.width else 0.0
-  filled = difference(fill, width - 2.0 * rim, behind)
-  outlined = difference(outline?.color, min(rim, width), behind)
-  together = min(difference(fill, width, behind), difference(outline?.color, width, behind))
-  body = max(together, max(filled, outlined))
+  whole_width = min(max(2.0 * edge, 0.5 + edge), @shape.form.thickness())
+  (filled, outlined) = (whole_width - 2.0 * rim, min(rim, whole_width))
+  [
+    Stripe { color: fill, from: 0.0, to: core, width: filled, other: outline, whole_width },
+    Stripe { color: outline, from: core, to: edge, width: outlined, other: fill, whole_width },
+  ]
+}
 
-  // A glow shows best half a pixel out, where the hand no longer covers it.
-  halo = glow else return body
-  fade = max(halo.radius - 0.5, 0.0) / (halo.radius + 0.5)
-  max(body, difference(halo.color, halo.strength * fade * fade, behind))
+// How far the stripe stands out from a color. Less than a pixel of it counts for less.
+fn Stripe.contrast(self, behind: Color) -> F64 {
+  together = min(difference(@color, @whole_width, behind), difference(@other, @whole_width, behind))
+  max(together, difference(@color, @width, behind))
+}
+
+// How far the stripe stands out from the pixels on either side of a point, given that its contrast
+// with what's beside the hand is `plain`.
+fn Stripe.contrast_on(self, beneath: Frame, ray: Place, out: F64, plain: F64) -> F64 {
+  (inner, outer) = (ray.ahead(max(out - 0.5, @from)), ray.ahead(out + 0.5))
+  inside = @contrast(color_near(beneath, inner))
+  if inside >= plain { return inside }
+
+  // A hairline may cover just half of two pixels. That isn't held against it on a plain dial, but
+  // it is on a line, the more so the more of its contrast that line takes.
+  share = @share_of_pixel(beneath, ray, inner)
+  max(
+    inside * (share + (1.0 - share) * inside / plain).powi(2),
+    @contrast(color_near(beneath, outer)) * @share_of_pixel(beneath, ray, outer).powi(2),
+  )
+}
+
+// How much of the pixel that's nearest to a point lies inside the stripe's outer edge.
+fn Stripe.share_of_pixel(self, frame: Frame, ray: Place, point: (F64, F64)) -> F64 {
+  (out, _) = ray.local(pixel_middle(point.0, frame.width), pixel_middle(point.1, frame.height))
+  (max(@to, 0.5) + 0.5 - out.abs()).clamp(0.0, 1.0)
+}
+
+fn pixel_middle(offset: F64, side: Int) -> F64 {
+  (offset + F64(side) / 2.0).floor() + 0.5 - F64(side) / 2.0
+}
+
+// A glow shows best half a pixel out, where the hand no longer covers it.
+fn Look.glow_contrast(self, behind: Color) -> F64 {
+  glow = @shape.glow else return 0.0
+  fade = max(glow.radius - 0.5, 0.0) / (glow.radius + 0.5)
+  difference(glow.color, glow.strength * fade * fade, behind)
 }
 
 // How different a color looks from what's behind it, when it covers a share of a pixel.
@@ -195,9 +279,9 @@ fn difference(color: Color?, share: F64, behind: Color) -> F64 {
 fn levels_apart(a: u8, b: u8) -> u8 { max(a, b) - min(a, b) }
 
 // The pixel that's nearest to a point, which is measured from the middle of the screen.
-fn color_near(frame: Frame, x: F64, y: F64) -> Color {
+fn color_near(frame: Frame, point: (F64, F64)) -> Color {
   frame.color_at(
-    (x + F64(frame.width) / 2.0).to_int_clamped(0, frame.width - 1),
-    (y + F64(frame.height) / 2.0).to_int_clamped(0, frame.height - 1),
+    (point.0 + F64(frame.width) / 2.0).to_int_clamped(0, frame.width - 1),
+    (point.1 + F64(frame.height) / 2.0).to_int_clamped(0, frame.height - 1),
   )
 }

@@ -76,9 +76,14 @@ test "a tip may be lost on a few marks, but not all the way round" {
   expect is_hidden([Shape { ..disc(0xffffff), form: band }, edged_hand()])
 }
 
-test "a fine line, or a disc that's been painted over, hides no hand" {
-  cross: Form = :ticks(Ticks { count: 4, inner: 0.0, outer: 50.0, width: 1.0 })
-  expect not is_hidden([Shape { ..disc(0xffffff), form: cross }, edged_hand()], each(0..5))
+test "a line hides a thinned hand that lies along it, unless the hand still brightens its pixels" {
+  (width, is_lost) = each((0.5, false), (0.75, false), (0.9, true), (1.0, true), (2.0, true))
+  cross: Form = :ticks(Ticks { count: 4, inner: 0.0, outer: 50.0, width })
+  shapes = [Shape { ..disc(0xffffff), form: cross }, edged_hand()]
+  expect is_hidden(shapes, each(3, 4)) == is_lost and not is_hidden(shapes, each(0..=hollowing))
+}
+
+test "a disc that's been painted over hides no hand" {
   expect not is_hidden([disc(0xffffff), disc(0x000000, 48.0), edged_hand()], each(0..5))
 }
 

@@ -163,7 +163,7 @@ pub inline fn Place.ahead(self, along: F64) -> (F64, F64) {
 }
 
 // Returns how far a point is along the piece's heading, and how far it is to the right of it.
-inline fn Place.local(self, x: F64, y: F64) -> (F64, F64) {
+pub inline fn Place.local(self, x: F64, y: F64) -> (F64, F64) {
   (right, down) = (x - @x, y - @y)
   (right * @heading.sine - down * @heading.cosine, right * @heading.cosine + down * @heading.sine)
 }
