@@ -1,8 +1,11 @@
 // README.md's example at its real size, with shapes that a simplified hand could be lost against.
-import dials { AlwaysOn, Color, Face, Form, Frame, Hand, Shape, Ticks, Time }
+import dials {
+  AlwaysOn, Color, Face, Form, Frame, Hand, ImpossibleBudget, Ring, Shape, Ticks, Time,
+}
 import ./readme { example }
 
 const white = Color.hex(0xffffff)
+const black = Color.hex(0x000000)
 
 const bare = "bezel: dropped, marks: dropped"
 const thinned = "hour hand: thinned, minute hand: thinned"
@@ -74,4 +77,40 @@ test "fine marks that lie beneath just a thinned hand's tip are kept" {
   face.shapes[4].importance = 1
   expect listed(AlwaysOn(face, 10_000))
     == "bezel: dropped, marks: hollowed out, minute hand: thinned"
+}
+
+fn disc(name: Str, importance: Int, width: F64, fill: Color) -> Shape {
+  Shape { name, importance, form: :ring(Ring { radius: 0.0, width }), fill }
+}
+
+// The hour hand is a marker at the rim of the cover, since only its round end sticks out.
+fn with_cover(hour_importance: Int, across: F64 = 204.0) -> Face {
+  var face = example()
+  face.shapes[2].form = :hand(Hand { unit: :hour, length: 100.0, width: 30.0, tip_width: 30.0 })
+  face.shapes[2].importance = hour_importance
+  face.shapes.insert(3, disc("cover", 20, across, black))
+  face
+}
+
+test "a cover gives way once the round end that stuck out from it is thinned" {
+  (importance, budget) = each((9, 800), (2, 7_017))
+  always_on = AlwaysOn(with_cover(importance), budget)
+  expect listed(always_on)
+    == "{bare}, hour hand: thinned, cover: hollowed out, minute hand: thinned"
+  expect always_on.peak_lit_pixels == 536
+  expect is_gray(at(always_on, 3).color_at(280, 226), 0x40)
+  expect is_gray(at(always_on, 9).color_at(280, 226), 0)
+}
+
+test "a budget with no room for both hands isn't met by hiding that one" {
+  expect AlwaysOn(with_cover(9), 400) fails ImpossibleBudget { budget: 400, needed: 536 }
+}
+
+test "the cover is kept while the round end is only hollowed out" {
+  always_on = AlwaysOn(with_cover(9), 1_000)
+  expect listed(always_on) == "{bare}, {hollowed}" and always_on.peak_lit_pixels == 967
+}
+
+test "so is one that the thinned hand still sticks out from, or that hid all of it by design" {
+  expect listed(AlwaysOn(with_cover(9, each(180.0, 232.0)), 700)) == "{bare}, {thinned}"
 }
