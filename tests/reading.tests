@@ -290,3 +290,41 @@ test "a hand that lies along a line still shows, however thin the line is" (seed
   (face.width, face.height) = (side + rng.below(2), side + rng.below(2))
   expect_hands_to_stay_in_sight(edit rng, face, gaps_allowed: 3, on_the_hour: true)
 }
+
+// The minute hand ends near the rim of a disc, which is over it, or is beneath it and has its
+// color. So all that shows may be its round end, or the glow around that.
+fn watch_with_marker(edit rng: Rng) -> Face {
+  (color, width) = (pick(edit rng, [0xffffff, 0xff0000, 0x2ee6ff]), 2.0 + 10.0 * rng.float())
+  tip_width = if rng.chance(0.5) { width } else { 12.0 * rng.float() }
+  form: Form = :hand(Hand { unit: :minute, length: 12.0, width, tip_width })
+  var marker = Shape { name: "marker", importance: 1 + rng.below(6), form, fill: color }
+  if rng.chance(0.3) { marker.glow = Glow { color, radius: 6.0 * rng.float() } }
+
+  is_over = rng.chance(0.7)
+  disc = Shape {
+    name: "disc",
+    importance: 1 + rng.below(20),
+    form: :ring(Ring { radius: 0.0, width: 20.0 + (tip_width + 8.0) * rng.float() }),
+    fill: if is_over and rng.chance(0.7) { pick(edit rng, hand_colors) } else { color },
+    center: Point { x: if rng.chance(0.3) { 4.0 * rng.float() } else { 0.0 }, y: 0.0 },
+  }
+
+  shapes: List<Shape> = if is_over { [marker, disc] } else { [disc, marker] }
+  Face { width: side + rng.below(2), height: side + rng.below(2), shapes }
+}
+
+test "a hand whose end is all that stands out still shows at each budget" (seed: u64) {
+  set_time_limit(120s)
+  var rng = random.new(seed)
+  face = watch_with_marker(edit rng)
+  (brightness, time) = (20 + rng.below(81), Time { hour: 0, minute: rng.below(60) })
+  degrees = 6.0 * F64(time.minute)
+  var always_on = AlwaysOn(face, face.width * face.height, brightness)
+  stood_out = shown_by("marker", always_on, time, degrees, 128 * brightness / 100).size >= 4
+  loop {
+    always_on = AlwaysOn(face, always_on.peak_lit_pixels - 1, brightness) catch _ { break }
+    expect if stood_out {
+      shown_by("marker", always_on, time, degrees, 24 * brightness / 100).size >= 2
+    }
+  }
+}
