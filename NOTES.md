@@ -9,8 +9,8 @@ None.
    and resting, and the last two are exact.
 2. I can always read the time: the hour, 24-hour and minute hands are never dropped, and point at
    the time. A hand that stands out in my design still does, at every budget that's met, wherever
-   its pivot is and whatever lies beneath it. That's judged before drifting and resting. Drift
-   never pushes a hand's tip off the screen.
+   its pivot is, whatever lies beneath it, and even if its round end is all that shows. That's
+   judged before drifting and resting. Drift never pushes a hand's tip off the screen.
 3. If my budget is impossible I'm told so, with a budget that would work. A budget that has room
    for the bare hands is never refused.
 4. No color of any pixel is more than one level from what the plain renderer draws. Drift only
@@ -44,6 +44,9 @@ None.
   have before dimming, and less than the hand had as designed or would have on black. As designed
   means the hand against the rest of the face, both dimmed, with no pressure. Each spot on a hand is
   judged on its better side, and a spot that's under a still shape a pixel or more thick is faint.
+- A pressure also hides a hand if its round end stood out in one of those directions, and all of it
+  is then faint. The glow around the end counts as part of it, and an end whose middle is off the
+  screen doesn't count. A thinned hand has to stick out by more than 3 pixels to be read by its end.
 - A tip that lies along a fine mark of its own color isn't hidden by that alone, so minute marks
   don't give way to it.
 - A hand's room for drift goes by its length alone, so drift may cut off some of its cap, its glow

@@ -18,6 +18,9 @@ const black = Color.hex(0x000000)
 const directions = 60
 const spots = 12
 
+// A hairline that's read by its end has to show for this many pixels.
+const min_stub = 3.0
+
 // Says whether a pressure makes a hand that tells the time too faint to see against the rest of the
 // face. It doesn't count where the hand was designed that faint, or would be that faint on black.
 pub fn hides_a_hand(face: Face, pressure: Pressure, brightness: Brightness) -> Bool {
@@ -104,10 +107,11 @@ fn gap(lids: [Lid], point: (F64, F64)) -> F64 {
 data Spot { pivot: Place, along: F64, kind: SpotKind = :shaft }
 
 // A tip that lies along a fine mark still points to it, so only what's beside a tip counts.
-type SpotKind = shaft | tip
+type SpotKind = shaft | tip | round_end
 
 // A spot's rays are turned this far from the way that the hand points.
 const to_each_side = [Heading(90.0), Heading(-90.0)]
+const all_round = [Heading(0.0), Heading(45.0), Heading(-45.0), Heading(90.0), Heading(-90.0)]
 
 fn Spot.ray(self, turn: Heading) -> Place {
   (x, y) = @pivot.ahead(@along)
@@ -120,8 +124,8 @@ fn Spot.ray(self, turn: Heading) -> Place {
   Place { x, y, heading }
 }
 
-// Says that a third of the hand is lost at some time, or its tip is most of the time. A tip that
-// only passes over an hour mark can still be read.
+// Says that a third of the hand is lost at some time, or its round end is when nothing else shows,
+// or its tip is most of the time. A tip that only passes over an hour mark can still be read.
 fn Repainted.is_hidden(self, rest: Rest, limit: F64) -> Bool {
   Point { x, y } = @after.shape.center
   var lost_tips = 0
@@ -136,7 +140,7 @@ fn Repainted.is_hidden(self, rest: Rest, limit: F64) -> Bool {
       if at == spots - 1 and @is_lost(Spot { ..spot, kind: :tip }, rest, limit) { lost_tips += 1 }
     }
 
-    if lost >= spots / 3 { return true }
+    if lost >= spots / 3 or @has_lost_round_end(pivot, rest, limit) { return true }
   }
 
   lost_tips > directions / 2
@@ -146,11 +150,37 @@ fn Look.spot(self, pivot: Place, at: Int) -> Spot {
   Spot { pivot, along: @hand.length * (F64(at) + 0.5) / F64(spots) }
 }
 
+// A hairline has no round end to speak of, so it's looked at a little way back.
+fn Look.end(self, pivot: Place) -> Spot {
+  if @hand.tip_width > 1.0 or @shape.glow is not none {
+    Spot { pivot, along: @hand.length, kind: :round_end }
+  } else {
+    Spot { pivot, along: max(@hand.length - min_stub, 0.0) }
+  }
+}
+
 // Says that a spot on the hand is faint, and that the pressure has made it so.
 fn Repainted.is_lost(self, spot: Spot, rest: Rest, limit: F64) -> Bool {
   left = @after.faint_contrast(rest.after, spot, limit) else return false
   designed = rest.before else return true
   left < @before.contrast_on(designed, spot, limit)
+}
+
+// Says that all of the hand is faint, though its round end stood out on the screen.
+fn Repainted.has_lost_round_end(self, pivot: Place, rest: Rest, limit: F64) -> Bool {
+  if @after.faint_contrast(rest.after, @after.end(pivot), limit) is none { return false }
+
+  for at in 0..spots {
+    if @after.faint_contrast(rest.after, @after.spot(pivot, at), limit) is none { return false }
+  }
+
+  (x, y) = pivot.ahead(@before.hand.length)
+  if 2.0 * x.abs() > F64(rest.after.width) or 2.0 * y.abs() > F64(rest.after.height) {
+    return false
+  }
+
+  designed = rest.before else return true
+  @before.contrast_on(designed, @before.end(pivot), limit) >= limit
 }
 
 // Returns a spot's contrast if that's under the limit, and less than it would have on black.
@@ -165,7 +195,7 @@ fn Look.faint_contrast(self, beneath: Frame, spot: Spot, limit: F64) -> F64? {
 // How far a spot stands out on its best side. It stops looking once it has reached the limit.
 fn Look.contrast_on(self, beneath: Frame, spot: Spot, limit: F64) -> F64 {
   var boldest = 0.0
-  for turn in to_each_side {
+  for turn in if spot.kind is :round_end { all_round[..] } else { to_each_side[..] } {
     ray = spot.ray(turn)
     glow = @glow_contrast(color_near(beneath, ray.ahead(@width_at(spot.along) / 2.0 + 1.5)))
     body = @body_contrast_on(beneath, spot, ray)

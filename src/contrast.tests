@@ -38,7 +38,12 @@ test "a hand is lost without the shadow or the fine outline that showed it" {
 }
 
 test "a hand that was designed in the dial's own color is left to the designer" {
-  expect not is_hidden([disc(0xffffff), hand(white)], each(0..5))
+  expect not is_hidden([disc(0xffffff, 53.0), hand(white)], each(0..5))
+}
+
+test "unless its round end stuck out past the dial" {
+  shapes = [disc(0xffffff, 50.0), hand(white)]
+  expect is_hidden(shapes, 3) and not is_hidden(shapes, each(0..=hollowing))
 }
 
 // This is hollowed out along with the hand.
@@ -98,6 +103,16 @@ test "a hand shows through a hollow shape that's painted over it" {
   form: Form = :ticks(Ticks { count: 4, inner: 25.0, outer: 50.0, width: 6.0 })
   outline = Outline { color: black, width: 1.0 }
   expect not is_hidden([hand(white), Shape { ..disc(0x000000), form, fill: none, outline }], 3)
+}
+
+test "a round end that's lost hides nothing while the rest of the hand shows" {
+  band: Form = :ring(Ring { radius: 47.5, width: 2.0 })
+  expect not is_hidden([hand(white), Shape { ..disc(0x000000), form: band }], each(0..5))
+}
+
+test "nor does one that was off the screen" {
+  form: Form = :hand(Hand { unit: :minute, length: 80.0, width: 8.0, tip_width: 8.0 })
+  expect not is_hidden([Shape { ..hand(white), form }, disc(0x000000, 81.0)], each(0..5))
 }
 
 test "a hand that was under a disc all along is left to the designer" {
