@@ -1,6 +1,7 @@
 // README.md's example at its real size, with shapes that a simplified hand could be lost against.
 import dials {
-  AlwaysOn, Color, Face, Form, Frame, Hand, ImpossibleBudget, Ring, Shape, Ticks, Time,
+  AlwaysOn, Color, Face, Form, Frame, Hand, ImpossibleBudget, Outline, Point, Ring, Shape, Ticks,
+  Time,
 }
 import ./readme { example }
 
@@ -113,4 +114,35 @@ test "the cover is kept while the round end is only hollowed out" {
 
 test "so is one that the thinned hand still sticks out from, or that hid all of it by design" {
   expect listed(AlwaysOn(with_cover(9, each(180.0, 232.0)), 700)) == "{bare}, {thinned}"
+}
+
+fn edged(name: Str, hand: Hand) -> Shape {
+  outline = Outline { color: black, width: 2.0 }
+  Shape { name, importance: 1, form: :hand(hand), fill: white, outline }
+}
+
+test "a small dial gives way to a 24-hour hand that's drawn as a tail" {
+  day = edged("day", Hand { unit: :hour24, length: 0.0, tail: 40.0, width: 8.0, tip_width: 8.0 })
+  shapes = [disc("dial", 20, 90.0, white), day, disc("hub", 20, 10.0, black)]
+  face = example_with(shapes.map(shape => Shape { ..shape, center: Point { x: 0.0, y: -100.0 } }))
+  always_on = AlwaysOn(face, each(20_000, 30_000))
+  expect listed(always_on)
+    == "{bare}, dial: hollowed out, day: thinned, hub: hollowed out, {thinned}"
+  expect always_on.peak_lit_pixels == 1_298
+  expect is_gray(at(always_on, 6).color_at(200, 126), 0x40)
+  expect is_gray(at(always_on, 18).color_at(200, 126), 0)
+}
+
+test "a disc that hides only a counterweight is kept, whichever end of the hand that is" {
+  hand = each(
+    Hand { unit: :minute, length: 160.0, tail: 30.0, width: 12.0, tip_width: 6.0 },
+    Hand { unit: :minute, length: 30.0, tail: 160.0, width: 6.0, tip_width: 12.0 },
+  )
+
+  var face = example()
+  face.shapes.truncate(2)
+  face.shapes.append([disc("disc", 20, 70.0, white), edged("hand", hand)])
+  always_on = AlwaysOn(face, 10_000)
+  expect listed(always_on) == "bezel: glow removed, bezel: thinned, hand: thinned"
+  expect always_on.peak_lit_pixels == 9_524
 }
