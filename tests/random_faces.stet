@@ -47,6 +47,19 @@ pub fn with_24_hour_hands(take watch: Face) -> Face {
   slower
 }
 
+// Turns each hand end for end, so that it has the same outline and points the other way.
+pub fn with_hands_reversed(take watch: Face) -> Face {
+  var reversed = watch
+  for edit each_shape in reversed.shapes {
+    if edit each_shape.form is :hand(turning) {
+      (turning.length, turning.tail) = (turning.tail, turning.length)
+      (turning.width, turning.tip_width) = (turning.tip_width, turning.width)
+    }
+  }
+
+  reversed
+}
+
 pub fn time(edit rng: Rng) -> Time {
   if rng.chance(0.3) {
     return Time { hour: 3 * rng.below(8), minute: 15 * rng.below(4) }

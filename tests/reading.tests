@@ -145,9 +145,13 @@ fn expect_hands_to_stay_in_sight(
   is_24_hour = face.shapes.any(shape => shape.form is :hand(hand) and hand.unit is :hour24)
   (hour, degrees_a_minute) = if is_24_hour { (18, 0.25) } else { (9, 0.5) }
   time = Time { hour, minute: if on_the_hour { 0 } else { 5 + rng.below(21) } }
+
+  // Hands that are drawn as tails are read on the other side of their pivots.
+  are_tails = face.shapes.any(shape => shape.form is :hand(hand) and hand.tail > hand.length)
+  turn = if are_tails { 180.0 } else { 0.0 }
   hands = [
-    ("hour", 270.0 + degrees_a_minute * F64(time.minute), 13),
-    ("minute", 6.0 * F64(time.minute), 18),
+    ("hour", turn + 270.0 + degrees_a_minute * F64(time.minute), 13),
+    ("minute", turn + 6.0 * F64(time.minute), 18),
   ]
 
   var always_on = AlwaysOn(face, face.width * face.height, brightness)
@@ -211,6 +215,18 @@ test "so does a 24-hour hand that takes the hour hand's place" (seed: u64) {
   var rng = random.new(seed)
   face = if rng.chance(0.5) { watch_of_like_colors(edit rng) } else { layered_watch(edit rng) }
   expect_hands_to_stay_in_sight(edit rng, random_faces.with_24_hour_hands(face))
+}
+
+test "so does a hand that's drawn as a tail, with a short front or none" (seed: u64) {
+  set_time_limit(120s)
+  var rng = random.new(seed)
+  var face = if rng.chance(0.5) { watch_of_like_colors(edit rng) } else { layered_watch(edit rng) }
+  for edit shape in face.shapes {
+    if edit shape.form is :hand(turning) { turning.tail = F64(rng.below(4)) }
+  }
+
+  if rng.chance(0.5) { face = random_faces.with_24_hour_hands(face) }
+  expect_hands_to_stay_in_sight(edit rng, random_faces.with_hands_reversed(face))
 }
 
 // Puts a square face anywhere on a screen that's much wider than it's high, or the other way round.
