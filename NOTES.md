@@ -9,8 +9,9 @@ None.
    and resting, and the last two are exact.
 2. I can always read the time: the hour, 24-hour and minute hands are never dropped, and point at
    the time. A hand that stands out in my design still does, at every budget that's met, wherever
-   its pivot is, whatever lies beneath it, and even if its round end is all that shows. That's
-   judged before drifting and resting. Drift never pushes a hand's tip off the screen.
+   its pivot is, whatever lies beneath it, whichever end I read, and even if its round end is all
+   that shows. That's judged before drifting and resting. Drift never pushes a hand's tip off the
+   screen.
 3. If my budget is impossible I'm told so, with a budget that would work. A budget that has room
    for the bare hands is never refused.
 4. No color of any pixel is more than one level from what the plain renderer draws. Drift only

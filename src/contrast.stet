@@ -72,7 +72,15 @@ data Repainted { before: Look, after: Look }
 fn look(shape: Shape, above: [Shape], pressure: Pressure, brightness: Brightness) -> Look? {
   kept = try simplify.simplified_shape(shape, pressure, brightness)
   :hand(hand) = kept.form else return none
-  Look { shape: kept, hand, above: above.filter_map(other => lid(other, pressure, brightness)) }
+  lids = above.filter_map(other => lid(other, pressure, brightness))
+  Look { shape: kept, hand: longer_end_first(hand), above: lids }
+}
+
+// A hand is read by its longer end. It's judged in every direction, so it can just be turned round.
+fn longer_end_first(hand: Hand) -> Hand {
+  Hand { unit, length, tail, width, tip_width } = hand
+  if tail <= length { return hand }
+  Hand { unit, length: tail, tail: length, width: tip_width, tip_width: width }
 }
 
 // A still shape that's painted over a hand. Its paint goes this far in from its edge.

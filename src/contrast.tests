@@ -105,6 +105,16 @@ test "a hand shows through a hollow shape that's painted over it" {
   expect not is_hidden([hand(white), Shape { ..disc(0x000000), form, fill: none, outline }], 3)
 }
 
+test "a hand is read by its tail only if that's the longer end" {
+  (tail, is_lost) = each((47.0, false), (48.0, false), (48.5, true))
+  form: Form = :hand(Hand { unit: :minute, length: 48.0, tail, width: 12.0, tip_width: 1.0 })
+
+  // As designed, the broad tail shows on both sides of these, and the front is under them.
+  bars: Form = :ticks(Ticks { count: 4, inner: 25.0, outer: 50.0, width: 7.0 })
+  shapes = [Shape { ..hand(white), form }, Shape { ..disc(0x000000), form: bars }]
+  expect is_hidden(shapes, 3) == is_lost
+}
+
 test "a round end that's lost hides nothing while the rest of the hand shows" {
   band: Form = :ring(Ring { radius: 47.5, width: 2.0 })
   expect not is_hidden([hand(white), Shape { ..disc(0x000000), form: band }], each(0..5))
