@@ -12,6 +12,10 @@ pub spec fn as_seen(shape: Shape) -> Shape {
   }
 }
 
+pub spec fn is_painted(shape: Shape) -> Bool {
+  shape.fill is not none or is_outlined(shape) or glows(shape)
+}
+
 spec fn is_outlined(shape: Shape) -> Bool { (shape.outline?.width else 0.0) > 0.0 }
 spec fn glows(shape: Shape) -> Bool { (shape.glow?.strength else 0.0) > 0.0 }
 
@@ -101,10 +105,10 @@ pub spec fn is_kept(shape: Shape, pressure: Int) -> Bool {
   if shape.form is :hand(hand) { hand.unit is not :second } else { pressure < 4 * shape.importance }
 }
 
-// Says that a shape has taken each step that the pressure has reached, and none that it hasn't.
+// Says that a shape has taken each step that the pressure has reached, and none that it hasn't. No
+// step takes all of a shape's paint, or gives any to a shape that had none.
 pub spec fn has_taken_its_steps(shape: Shape, kept: Shape, pressure: Int) -> Bool {
   importance = shape.importance
-  is_painted = shape.fill is not none or is_outlined(shape) or glows(shape)
   is_hollow = kept.fill is none and (kept.outline?.width else 0.0) <= 1.5
   is_unfilled = shape.fill is not none and kept.fill is none
   is_too_thin = must_do_without_glow(shape, pressure) and thickness(shape.form) < 1.0
@@ -112,6 +116,7 @@ pub spec fn has_taken_its_steps(shape: Shape, kept: Shape, pressure: Int) -> Boo
   keeps_glow = glows(shape) and pressure < importance
   kept.name == shape.name
     and kept.importance == importance
+    and is_painted(kept) == is_painted(shape)
     and identical(kept.glow?.radius, if keeps_glow { shape.glow?.radius } else { none })
     and (if must_do_without_glow(shape, pressure) { has_a_body(kept) })
     and if pressure < 2 * importance {
@@ -119,7 +124,7 @@ pub spec fn has_taken_its_steps(shape: Shape, kept: Shape, pressure: Int) -> Boo
     } else if pressure < 3 * importance {
       keeps_form and if thickness(shape.form) > 4.0 { is_hollow } else { not is_unfilled }
     } else {
-      not is_painted or is_hairline(kept.form)
+      if is_painted(shape) { is_hairline(kept.form) } else { keeps_form }
     }
 }
 

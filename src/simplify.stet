@@ -119,6 +119,7 @@ fn reduce(shape: Shape, pressure: Pressure) -> Reduced? {
   claim (result is not none) == promises.is_kept(shape, pressure)
   claim if result is some(kept) { promises.has_taken_its_steps(shape, kept.shape, pressure) }
   claim if result is some(kept) { promises.keeps_its_size(shape, kept.shape) }
+  claim if not promises.is_painted(shape) and result is some(kept) { kept.changes.is_empty() }
   claim if pressure > 0 and result is some(kept) and is_hand_or_ticks(kept.shape) {
     has_bright_part(kept.shape, is_bright(kept.shape.fill), is_bright(kept.shape.outline?.color))
   }

@@ -1,5 +1,9 @@
 // Shapes that have no fill, and whose outline and glow are missing or switched off.
-import dials { AlwaysOn, Color, Face, Form, Hand, ImpossibleBudget, Outline, Shape, Ticks, Time }
+import dials {
+  AlwaysOn, Color, Dial, Face, Form, Glow, Hand, ImpossibleBudget, Outline, Shape, Ticks, Time,
+}
+import random { Rng }
+import ./random_faces
 import ./readme { example }
 
 fn listed(always_on: AlwaysOn) -> Text { always_on.simplified.map(each => "{each}").join(", ") }
@@ -48,4 +52,51 @@ test "a hand with no paint is kept as it is, and needs none of the budget" {
 
 test "it still limits the drift" {
   expect AlwaysOn(example_with(unpainted_hand(222.5)), 5_000, drift: 8).drift == 4
+}
+
+// Puts shapes of any form among a face's own, with no paint. Some are far larger than the screen.
+fn haunted(edit rng: Rng, take face: Face) -> Face {
+  var crowded = face
+  for _ in 0..3 {
+    for shape in random_faces.face(edit rng, [30, 4096][rng.below(2)], 2).shapes {
+      color = random_faces.color(edit rng)
+      crowded.shapes.insert(rng.below(crowded.shapes.size + 1), Shape {
+        ..shape,
+        name: "ghost",
+        fill: none,
+        outline: if rng.chance(0.5) { Outline { color, width: 0.0 } } else { none },
+        glow: if rng.chance(0.5) { Glow { color, radius: 9.0, strength: 0.0 } } else { none },
+      })
+    }
+  }
+
+  crowded
+}
+
+test "shapes with no paint change no pixel of an awake face" (seed: u64) {
+  var rng = random.new(seed)
+  (face, time) = (random_faces.face(edit rng, 150, 8), random_faces.time(edit rng))
+  expect Dial(haunted(edit rng, face)).frame(time) == Dial(face).frame(time)
+}
+
+test "nor of an always-on face, at each budget down to the least" (seed: u64) {
+  set_time_limit(120s)
+  var rng = random.new(seed)
+  face = random_faces.roomy_watch(edit rng, 20, 3)
+  (ghostly, brightness) = (haunted(edit rng, face), 1 + rng.below(100))
+  var budget = face.width * face.height
+  loop {
+    expected = AlwaysOn(face, budget, brightness) catch refusal {
+      needed = refusal.needed
+      expect AlwaysOn(ghostly, budget, brightness) fails ImpossibleBudget { budget, needed }
+      break
+    }
+
+    (found, time) = (AlwaysOn(ghostly, budget, brightness), random_faces.time(edit rng))
+    expect found.frame(time) == expected.frame(time)
+    expect found.peak_lit_pixels == expected.peak_lit_pixels
+    expect found.simplified.map(each => "{each}").filter(line => line != "ghost: dropped")
+      == expected.simplified.map(each => "{each}")
+    budget = expected.peak_lit_pixels - 1
+  }
 }
