@@ -23,7 +23,8 @@ None.
 7. Once my face is under any pressure, no hour, 24-hour or minute hand is left in dark colors alone.
    Hollowing or thinning never leaves a hand or a tick in a dark color.
 8. Paint that's switched off, which is an outline of width 0 or a glow of strength 0, never changes
-   an always-on frame, the list, the peak or the budget that's needed.
+   an always-on frame, the list, the peak or the budget that's needed. A shape with no paint never
+   lights or changes a pixel, awake or always on.
 9. With resting on, no pixel is ever lit for more than three minutes in a row.
 10. The wear report is true of the frames that I'm shown.
 11. A face that has no 24-hour hand pays nothing for them, in its answers or in its speed.

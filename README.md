@@ -58,6 +58,8 @@ Under any pressure above 0, dark hands and ticks get a gray edge, since the pale
 
 An outline of width 0 and a glow of strength 0 count for nothing. They're left out of `face` without being listed, and the frames, the list, the peak and `needed` are those that you'd get without them.
 
+A shape has *no paint* if it has no fill, and any outline or glow is switched off in that way. It stays unseen at every pressure, and is never brightened, widened, hollowed out or thinned. It's still listed as dropped when its turn comes. An hour, 24-hour or minute hand with no paint is never dropped, and limits the drift like any other. Black is paint, so black hands and ticks get the gray edge.
+
 A hand's new color can be the very color of a dial that's still there, as when a white hand loses its black outline on a white dial. And a dial that gives way can uncover a disc of the hand's color, or a thinned hand can fit under a bar that's painted over it, or on a line of its own color that's beneath it. If a hand's round end is all that sticks out from a cover, thinning takes that away. So the package passes over a pressure that would hide a hand, whether it changed the hand, what's around it or both, and goes on until that shape gives way too.
 
 A hand whose `tail` is longer than its `length` is kept in sight as it would be if it were turned end for end. So for a dial with noon at the top, draw the 24-hour hand as a tail. Any other hand is read by its front, and losing its counterweight hides nothing.
@@ -144,9 +146,10 @@ These hold for every face, budget and brightness, with any drift, and with resti
 
 **The shapes**
 - Each hour, 24-hour and minute hand is in the always-on face, with its pivot, length and tail unchanged. Each end is at least a pixel wide, unless you made it thinner, and then it's no thinner than that.
-- All shapes follow the table above, at one pressure. Each keeps its glow, its fill and its form until their turn, apart from being widened. Then it takes the step, unless it's already too thin: a shape that's 4 pixels thick or less isn't hollowed out. So no ring, arc or tick is dropped while one that's no more important is left.
-- Under any pressure above 0, each hand and tick has a fill or an outline that isn't dark, even if you gave it no paint. The limit for dark colors is scaled down to your `brightness`. That color makes up a pixel of the shape's thickness, or half of it, at both ends of a hand. Ticks, like hands, are never made thinner than a pixel.
+- All shapes follow the table above, at one pressure. Each keeps its glow, its fill and its form until their turn, apart from being widened. Then it takes the step, unless it has no paint or is already too thin: a shape that's 4 pixels thick or less isn't hollowed out. So no ring, arc or tick is dropped while one that's no more important is left.
+- Under any pressure above 0, each hand and tick that has any paint has a fill or an outline that isn't dark. The limit for dark colors is scaled down to your `brightness`. That color makes up a pixel of the shape's thickness, or half of it, at both ends of a hand. Ticks, like hands, are never made thinner than a pixel.
 - A shape that loses its glow is left at least a pixel thick, with a fill or an outline. So is a glowing hand or tick under any pressure above 0. On a ring or an arc, that paint may be black, or too fine to see.
+- A shape with no paint is never given any, keeps its form, and has nothing listed for it until it's dropped. No other shape loses all of its paint.
 - At each pressure, what's left of a shape and what's listed for it are the same with switched-off paint as without.
 
 **Panics**
@@ -169,4 +172,5 @@ The budget's proofs rest on [src/picture.stet](src/picture.stet), which says wha
 - A 24-hour hand points at the time, awake and always on. It's simplified and judged to be hidden just as an hour hand of the same looks is, and it stays in sight against a dial when it takes that hand's place.
 - A thinned minute hand still shows at its tip when it rests, and when it drifts to the very edge of the screen. That's tried on one hand, in every direction.
 - Whole faces have the same frames, lists, peaks and refusals with switched-off paint as without, at each budget down to the least.
+- Shapes with no paint change no pixel, awake or always on, and no peak or refusal.
 - Dark hands and ticks are brightened just when black ones are, and the others just when white ones are.

@@ -32,6 +32,11 @@ pub fn Shape.tells_time(self) -> Bool {
   @form is :hand(hand) and hand.unit is :hour | :hour24 | :minute
 }
 
+// Says whether the shape has a fill, or an outline or a glow that isn't switched off.
+pub fn Shape.has_paint(self) -> Bool {
+  @fill is not none or (@outline?.width else 0.0) > 0.0 or (@glow?.strength else 0.0) > 0.0
+}
+
 // How far something is to the right of the middle of the screen, and below it.
 pub data Point { x: Offset, y: Offset }
 

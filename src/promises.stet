@@ -42,13 +42,13 @@ spec fn is_same_hand(shape: Shape, kept: Shape) -> Bool {
 }
 
 // Says that each hand and tick of a dimmed face is one of the designer's that hasn't lost its
-// width, and that more than a sliver of it isn't dark.
+// width, and that more than a sliver of it isn't dark, if it has any paint.
 pub spec fn is_legible(face: Face, dim: Face, brightness: Int) -> Bool {
   every kept in dim.shapes {
     if kept.form is :hand(_) | :ticks(_) {
       is_fill_bright = kept.fill is some(fill) and stands_out(fill, brightness)
       is_outline_bright = kept.outline is some(outline) and stands_out(outline.color, brightness)
-      has_bright_part(kept, is_fill_bright, is_outline_bright)
+      (not is_painted(kept) or has_bright_part(kept, is_fill_bright, is_outline_bright))
         and any shape in face.shapes { keeps_its_size(shape, kept) }
     }
   }

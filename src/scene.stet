@@ -150,7 +150,9 @@ fn Scene.of(face: Face, take layers: List<Layer>) -> Scene {
   for at, layer in layers {
     invariant precise_palette.grounds.size == palette.grounds.size
 
-    extent = layer.formula.extent() + layer.farthest + 2.0 * F64(grid_side)
+    // A shape with no paint adds no error, and a change of floats would move others' pixels.
+    size = layer.formula.extent() + layer.farthest + 2.0 * F64(grid_side)
+    extent = if face.shapes[at].has_paint() { size } else { 0.0 }
     if layer.unit is not none {
       for edit plan in plans { plan.total_extent += extent }
 

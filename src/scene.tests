@@ -52,6 +52,7 @@ fn distant_edge(edit rng: Rng, size: F64, time: Time) -> Shape {
     shape.outline = Outline { color: under, width: 1.5 * rng.float() }
   }
 
+  if not shape.has_paint() { shape.fill = over }
   shape
 }
 

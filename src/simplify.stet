@@ -1,7 +1,7 @@
 // Makes a face dimmer and plainer. One number, the pressure, says how far: a shape takes one more
 // step toward being dropped each time that the pressure grows by the shape's importance.
 import ./design { Arc, Color, Face, Form, Hand, Outline, Ring, Shape, Ticks }
-import ./promises { has_bright_part, is_legible, keeps_hands, stands_out }
+import ./promises { has_bright_part, is_legible, is_painted, keeps_hands, stands_out }
 
 // Every shape has taken all of its steps by then.
 pub const max_pressure = 400
@@ -119,9 +119,14 @@ fn reduce(shape: Shape, pressure: Pressure) -> Reduced? {
   claim (result is not none) == promises.is_kept(shape, pressure)
   claim if result is some(kept) { promises.has_taken_its_steps(shape, kept.shape, pressure) }
   claim if result is some(kept) { promises.keeps_its_size(shape, kept.shape) }
-  claim if not promises.is_painted(shape) and result is some(kept) { kept.changes.is_empty() }
+  claim if not is_painted(shape) and result is some(kept) { kept.changes.is_empty() }
   claim if pressure > 0 and result is some(kept) and is_hand_or_ticks(kept.shape) {
-    has_bright_part(kept.shape, is_bright(kept.shape.fill), is_bright(kept.shape.outline?.color))
+    not is_painted(shape)
+      or has_bright_part(
+        kept.shape,
+        is_bright(kept.shape.fill),
+        is_bright(kept.shape.outline?.color),
+      )
   }
 
   level = detail(shape, pressure)
@@ -129,7 +134,7 @@ fn reduce(shape: Shape, pressure: Pressure) -> Reduced? {
 
   var reduced = Reduced { shape: without_unseen_paint(shape) }
   glows = reduced.shape.glow is not none
-  must_show = pressure > 0 and is_hand_or_ticks(shape)
+  must_show = pressure > 0 and is_hand_or_ticks(shape) and shape.has_paint()
   if level is not :full { reduced.remove_glow() }
   if glows and (must_show or level is not :full) { reduced.widen() }
   if must_show { reduced.brighten(reduced.shape.form.thickness()) }

@@ -1,6 +1,6 @@
 // Holds the list of simplifications, and the choice of what to simplify, to plain models.
 import dials { AlwaysOn, Change, Color, Dial, Face, Shape, Time }
-import random
+import random { Rng }
 import ../src/contrast
 import ../src/simplify
 import ./random_faces
@@ -86,12 +86,18 @@ test "a shape is listed as brightened just when it was given a gray edge" (seed:
   }
 }
 
+// A shape at the middle of the screen. If it came with no paint, it's filled with black.
+fn painted_shape(edit rng: Rng, form: dials.Form) -> Shape {
+  shape = random_faces.shape(edit rng, "shape", form, 0.0)
+  if table.has_paint(shape) { shape } else { Shape { ..shape, fill: Color.hex(0x000000) } }
+}
+
 // Whatever a designer paints them with, hands that are a pixel wide stay in sight.
 test "a hand shows at its tip under any pressure, however dim" (seed: u64) {
   var rng = random.new(seed)
   width = 1.0 + 8.0 * rng.float().powi(3)
   form: dials.Form = :hand(dials.Hand { unit: :minute, length: 12.0, width, tip_width: width })
-  shape = random_faces.shape(edit rng, "hand", form, 0.0)
+  shape = painted_shape(edit rng, form)
   face = Face { width: 41, height: 41, shapes: [shape] }
   plainer = simplify.simplified(face, 1 + rng.below(40), 1 + rng.below(100))
   minute = rng.below(60)
@@ -139,7 +145,7 @@ test "under any pressure, a hand or a tick is drawn in a color that isn't dark" 
       :ticks(dials.Ticks { count: 1, inner: 0.0, outer: 18.0, width })
     }
 
-    shape = random_faces.shape(edit rng, "shape", form, 0.0)
+    shape = painted_shape(edit rng, form)
     pressure = 1 + rng.below(4 * shape.importance - 1)  // Any more would drop a tick.
     plainer = simplify.simplified(Face { width: 41, height: 41, shapes: [shape] }, pressure, 100)
     var stark = in_black_and_white(plainer)
@@ -158,7 +164,7 @@ test "a tapered hand is drawn in a color that isn't dark, all the way to its tip
   for _ in 0..20 {
     (width, tip_width) = (1.0 + 8.0 * rng.float(), 1.0 + 8.0 * rng.float().powi(2))
     form: dials.Form = :hand(dials.Hand { unit: :minute, length: 18.0, width, tip_width })
-    shape = random_faces.shape(edit rng, "hand", form, 0.0)
+    shape = painted_shape(edit rng, form)
     face = Face { width: 41, height: 41, shapes: [shape] }
     var stark =
       in_black_and_white(simplify.simplified(face, 1 + rng.below(4 * shape.importance), 100))

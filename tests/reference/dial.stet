@@ -9,6 +9,7 @@ import masks
 import /src/design { Face, Side, Time, Unit }
 import ./formulas { Heading, Piece, grid_side, grid_size }
 import /src/frames { Frame }
+import ./table
 import ./tiles { Paint, Tile }
 
 const block_side = grid_side * grid_side
@@ -85,6 +86,8 @@ pub fn Dial.frame(self, time: Time) -> Frame {
 fn face_marks(face: Face) -> List<Mark> {
   var marks = List<Mark>()
   for layer, shape in face.shapes {
+    if not table.has_paint(shape) { continue }
+
     pieces = formulas.pieces(shape)
     unit: Unit? = if shape.form is :hand(hand) { hand.unit } else { none }
     farthest = max(0.5, shape.glow?.radius else 0.0)

@@ -34,11 +34,18 @@ pub fn as_seen(designed: Shape) -> Shape {
   shape
 }
 
+pub fn has_paint(designed: Shape) -> Bool {
+  Shape { fill, outline, glow, .. } = as_seen(designed)
+  fill is not none or outline is not none or glow is not none
+}
+
 fn is_dropped(shape: Shape, pressure: Int) -> Bool {
   if shape.form is :hand(hand) { hand.unit is :second } else { pressure >= 4 * shape.importance }
 }
 
 fn take_steps(edit shape: Shape, pressure: Int) -> List<Change> {
+  if not has_paint(shape) { return [] }
+
   var changes = List<Change>()
   widens_at = if shape.form is :hand(_) | :ticks(_) { 1 } else { shape.importance }
   is_widened = pressure >= widens_at and shape.glow is not none and thickness(shape.form) < 1.0
