@@ -1,7 +1,7 @@
 // README.md's example at its real size, with shapes that a simplified hand could be lost against.
 import dials {
-  AlwaysOn, Color, Face, Form, Frame, Hand, ImpossibleBudget, Outline, Point, Ring, Shape, Ticks,
-  Time,
+  AlwaysOn, Color, Face, Form, Frame, Glow, Hand, ImpossibleBudget, Outline, Point, Ring, Shape,
+  Ticks, Time,
 }
 import ./readme { example }
 
@@ -145,4 +145,21 @@ test "a disc that hides only a counterweight is kept, whichever end of the hand 
   always_on = AlwaysOn(face, 10_000)
   expect listed(always_on) == "bezel: glow removed, bezel: thinned, hand: thinned"
   expect always_on.peak_lit_pixels == 9_524
+}
+
+fn with_hand_under_hub(glow: Glow?) -> Face {
+  form: Form = :hand(Hand { unit: :hour24, length: 32.0, width: 6.0, tip_width: 3.0 })
+  day = Shape { name: "day", importance: 5, form, fill: Color.hex(0xff0000), glow }
+  shapes = [day, disc("hub", 10, 20.0, Color.hex(0x808080))]
+  example_with(shapes.map(shape => Shape { ..shape, center: Point { x: 0.0, y: -96.0 } }))
+}
+
+test "nothing gives way for a black shadow on a black screen" {
+  shadow = Glow { color: black, radius: 8.0, strength: 0.5 }
+  always_on = AlwaysOn(with_hand_under_hub(shadow), 10_000)
+  expect listed(always_on) == "bezel: glow removed, bezel: thinned, day: glow removed"
+  expect always_on.peak_lit_pixels == 8_887
+
+  unshadowed = AlwaysOn(with_hand_under_hub(none), 10_000)
+  for hour in [0, 7, 13, 18] { expect at(always_on, hour) == at(unshadowed, hour) }
 }
