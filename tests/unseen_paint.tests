@@ -1,0 +1,81 @@
+// Losing paint that couldn't be seen hides nothing.
+import dials {
+  AlwaysOn, Color, Face, Form, Glow, Hand, ImpossibleBudget, Outline, Ring, Shape, Ticks,
+}
+import random { Rng }
+import ../src/contrast
+import ./random_faces
+
+const black = Color.hex(0x000000)
+
+fn disc(name: Str, importance: Int, radius: F64, fill: Color) -> Shape {
+  Shape { name, importance, form: :ring(Ring { radius: 0.0, width: 2.0 * radius }), fill }
+}
+
+// A hub or spokes, in any paint. They may glow over the hand.
+fn cover(edit rng: Rng) -> Shape {
+  form: Form = if rng.chance(0.5) {
+    :ring(Ring { radius: 0.0, width: 24.0 * rng.float() })
+  } else {
+    :ticks(Ticks { count: 4, inner: 0.0, outer: 14.0, width: 8.0 * rng.float() })
+  }
+
+  Shape { ..random_faces.shape(edit rng, "cover", form, 4.0), importance: 1 + rng.below(20) }
+}
+
+test "a black shadow on a black screen changes no frame, at each budget down to the least" (
+  seed: u64,
+) {
+  set_time_limit(120s)
+  var rng = random.new(seed)
+  (width, tip_width) = (1.0 + 5.0 * rng.float(), 1.0 + 5.0 * rng.float())
+  form: Form = :hand(Hand { unit: :minute, length: 12.0, width, tip_width })
+  fill = random_faces.color(edit rng)
+  hand = Shape { name: "hand", importance: 1 + rng.below(6), form, fill }
+  track = Shape { ..hand, name: "track", form: :ring(Ring { radius: 16.0, width: 5.0 }) }
+  plain = Face { width: 32, height: 32, shapes: [hand, cover(edit rng), track] }
+  var shadowed = copy plain
+  shadowed.shapes[0].glow = Glow { color: black, radius: 12.0 * rng.float(), strength: rng.float() }
+
+  brightness = 1 + rng.below(100)
+  var budget = plain.width * plain.height
+  loop {
+    expected = AlwaysOn(plain, budget, brightness) catch refusal {
+      needed = refusal.needed
+      expect AlwaysOn(shadowed, budget, brightness) fails ImpossibleBudget { budget, needed }
+      break
+    }
+
+    (found, time) = (AlwaysOn(shadowed, budget, brightness), random_faces.time(edit rng))
+    expect found.frame(time) == expected.frame(time)
+    expect found.peak_lit_pixels == expected.peak_lit_pixels
+    budget = expected.peak_lit_pixels - 1
+  }
+}
+
+// The hub covers up to half of a slim, red hand, and the rest is plain to see under any pressure.
+// All that sticks out beside the hub has the dial's own color, or is a shadow too faint to count.
+test "no pressure is passed over for paint that didn't show beside a hub" (seed: u64) {
+  var rng = random.new(seed)
+  dial = Color.hex([u32(0x000000), 0x08203a, 0xf4f1e8][rng.below(3)])
+  rim = if rng.chance(0.5) { 0.0 } else { 8.0 * rng.float() }
+  width = 1.0 + 3.0 * rng.float() + 2.0 * rim
+  form: Form = :hand(Hand { unit: :minute, length: 30.0, width, tip_width: width })
+  radius = 16.0 * rng.float()
+  hand = Shape {
+    name: "hand",
+    importance: 1,
+    form,
+    fill: Color.hex(0xff0000),
+    outline: Outline { color: dial, width: rim },
+    glow: if rng.chance(0.5) {
+      Glow { color: dial, radius, strength: rng.float() }
+    } else {
+      Glow { color: black, radius, strength: 0.15 * rng.float() }
+    },
+  }
+
+  hub = disc("hub", 50, 8.0 + 7.0 * rng.float(), random_faces.color(edit rng))
+  face = Face { width: 101, height: 101, shapes: [disc("dial", 50, 80.0, dial), hand, hub] }
+  expect not contrast.hides_a_hand(face, 1 + rng.below(3), 20 + rng.below(81))
+}
