@@ -17,7 +17,7 @@ None.
 4. No color of any pixel is more than one level from what the plain renderer draws. Drift only
    moves pixels, and resting only turns them black. Neither touches an awake frame.
 5. Lesser shapes give way first, and nothing is simplified further than the budget or rule 2 calls
-   for.
+   for. Losing paint that couldn't be seen hides nothing.
 6. The list of what was simplified is true: it has every change to a shape but its dimming and the
    loss of paint that's switched off, and no others. Drift and resting change no shape.
 7. Once my face is under any pressure, no hour, 24-hour or minute hand is left in dark colors alone.
@@ -45,7 +45,10 @@ None.
   the other hands. Faint is less contrast with the pixels beneath it than two grays 48 levels apart
   have before dimming, and less than the hand had as designed or would have on black. As designed
   means the hand against the rest of the face, both dimmed, with no pressure. Each spot on a hand is
-  judged on its better side, and a spot that's under a still shape a pixel or more thick is faint.
+  judged by the boldest of its fill, outline and glow, on its better side.
+- Paint that's under a still shape a pixel or more thick is faint. Where such a shape covers a
+  hand's middle, the glow beside it counts only if it isn't faint. A spot that had less than one
+  level of contrast can't be lost.
 - A pressure also hides a hand if its round end stood out in one of those directions, and all of it
   is then faint. The glow around the end counts as part of it, and an end whose middle is off the
   screen doesn't count. A thinned hand has to stick out by more than 3 pixels to be read by its end.

@@ -62,7 +62,7 @@ A shape has *no paint* if it has no fill, and any outline or glow is switched of
 
 A hand's new color can be the very color of a dial that's still there, as when a white hand loses its black outline on a white dial. And a dial that gives way can uncover a disc of the hand's color, or a thinned hand can fit under a bar that's painted over it, or on a line of its own color that's beneath it. If a hand's round end is all that sticks out from a cover, thinning takes that away. So the package passes over a pressure that would hide a hand, whether it changed the hand, what's around it or both, and goes on until that shape gives way too.
 
-A hand whose `tail` is longer than its `length` is kept in sight as it would be if it were turned end for end. So for a dial with noon at the top, draw the 24-hour hand as a tail. Any other hand is read by its front, and losing its counterweight hides nothing.
+A hand whose `tail` is longer than its `length` is kept in sight as it would be if it were turned end for end. So for a dial with noon at the top, draw the 24-hour hand as a tail. Any other hand is read by its front, and losing its counterweight hides nothing. Nor does losing paint that couldn't be seen, such as a black shadow on a black screen.
 
 Keeping hands in sight has its limits:
 - The dial gives way, and not the hand, however important the dial is. So much of the budget may go unused. To keep a dial, make it no more important than the hands, and don't put thin, dark hands on a mid-gray one.
@@ -169,6 +169,7 @@ The budget's proofs rest on [src/picture.stet](src/picture.stet), which says wha
 - The pressure is the lowest that fits and hides no hand. The tests try every pressure with their own simplifier, which was written from the rules here and in NOTES.md, and count every minute's real frame. They use the package's own judgment of what's hidden. With protection, they drift and rest those frames in their own plain way.
 - The list of what was simplified matches what changed, including the gray edge. It's only proved to be the list for the same pressure as the face.
 - Both hands show against the rest of a whole face, and point at the time, at each budget down to the least. A hand that stands out from its dial still does, even if they share a color, whatever lies beneath the dial, wherever its pivot is, on a screen of any shape, and when it's drawn as a tail. So does all but a few pixels of one that has spokes painted over it, or lies along a line of any width. One whose round end is all that stands out still shows somewhere. Those tests read real frames, and don't ask the package what's hidden.
+- A black shadow on a black screen changes no frame, whatever is painted over its hand. And nothing gives way for a glow or an outline of the dial's color, on a hand that's under a hub.
 - A 24-hour hand points at the time, awake and always on. It's simplified and judged to be hidden just as an hour hand of the same looks is, and it stays in sight against a dial when it takes that hand's place.
 - A thinned minute hand still shows at its tip when it rests, and when it drifts to the very edge of the screen. That's tried on one hand, in every direction.
 - Whole faces have the same frames, lists, peaks and refusals with switched-off paint as without, at each budget down to the least.

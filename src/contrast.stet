@@ -12,11 +12,17 @@ import ./simplify { Brightness, Pressure }
 // Two grays that are 48 levels apart, before dimming, can just be told apart.
 const min_contrast = 23_040.0
 
+// Two that are one level apart have this share of that contrast, and can't be told apart at all.
+const one_level = 1.0 / (48.0 * 48.0)
+
 const black = Color.hex(0x000000)
 
 // A hand is looked at in this many directions, and at this many spots along its length.
 const directions = 60
 const spots = 12
+
+// A glow is looked at in this many places, from the hand's edge outward.
+const glow_steps = 12
 
 // A hairline that's read by its end has to show for this many pixels.
 const min_stub = 3.0
@@ -158,25 +164,26 @@ fn Look.spot(self, pivot: Place, at: Int) -> Spot {
   Spot { pivot, along: @hand.length * (F64(at) + 0.5) / F64(spots) }
 }
 
-// A hairline has no round end to speak of, so it's looked at a little way back.
-fn Look.end(self, pivot: Place) -> Spot {
-  if @hand.tip_width > 1.0 or @shape.glow is not none {
-    Spot { pivot, along: @hand.length, kind: :round_end }
-  } else {
-    Spot { pivot, along: max(@hand.length - min_stub, 0.0) }
-  }
+// The round end, and a spot that's a little way back from it.
+fn Look.ends(self, pivot: Place) -> [Spot; 2] {
+  [
+    Spot { pivot, along: max(@hand.length - min_stub, 0.0) },
+    Spot { pivot, along: @hand.length, kind: :round_end },
+  ]
 }
 
 // Says that a spot on the hand is faint, and that the pressure has made it so.
 fn Repainted.is_lost(self, spot: Spot, rest: Rest, limit: F64) -> Bool {
   left = @after.faint_contrast(rest.after, spot, limit) else return false
   designed = rest.before else return true
-  left < @before.contrast_on(designed, spot, limit)
+  max(left, one_level * limit) < @before.contrast_on(designed, spot, limit)
 }
 
 // Says that all of the hand is faint, though its round end stood out on the screen.
 fn Repainted.has_lost_round_end(self, pivot: Place, rest: Rest, limit: F64) -> Bool {
-  if @after.faint_contrast(rest.after, @after.end(pivot), limit) is none { return false }
+  for end in @after.ends(pivot) {
+    if @after.faint_contrast(rest.after, end, limit) is none { return false }
+  }
 
   for at in 0..spots {
     if @after.faint_contrast(rest.after, @after.spot(pivot, at), limit) is none { return false }
@@ -188,7 +195,7 @@ fn Repainted.has_lost_round_end(self, pivot: Place, rest: Rest, limit: F64) -> B
   }
 
   designed = rest.before else return true
-  @before.contrast_on(designed, @before.end(pivot), limit) >= limit
+  @before.ends(pivot).any(end => @before.contrast_on(designed, end, limit) >= limit)
 }
 
 // Returns a spot's contrast if that's under the limit, and less than it would have on black.
@@ -196,7 +203,7 @@ fn Look.faint_contrast(self, beneath: Frame, spot: Spot, limit: F64) -> F64? {
   left = @contrast_on(beneath, spot, limit)
   is_faint = left < limit
     and (@stripes(spot.along).any(stripe => left < stripe.contrast(black))
-      or left < @glow_contrast(black))
+      or left < @glow_contrast(0.5, black))
   if is_faint { left } else { none }
 }
 
@@ -205,9 +212,11 @@ fn Look.contrast_on(self, beneath: Frame, spot: Spot, limit: F64) -> F64 {
   var boldest = 0.0
   for turn in if spot.kind is :round_end { all_round[..] } else { to_each_side[..] } {
     ray = spot.ray(turn)
-    glow = @glow_contrast(color_near(beneath, ray.ahead(@width_at(spot.along) / 2.0 + 1.5)))
-    body = @body_contrast_on(beneath, spot, ray)
-    boldest = max(boldest, max(body, glow) * @uncovered_share(ray, spot.along).powi(2))
+    boldest = max(boldest, @body_contrast_on(beneath, spot, ray, limit))
+    if boldest < limit {
+      boldest = max(boldest, @glow_contrast_on(beneath, spot, ray, limit))
+    }
+
     if boldest >= limit { break }
   }
 
@@ -215,28 +224,49 @@ fn Look.contrast_on(self, beneath: Frame, spot: Spot, limit: F64) -> F64 {
 }
 
 // Each stripe is looked at in three places across it.
-fn Look.body_contrast_on(self, beneath: Frame, spot: Spot, ray: Place) -> F64 {
+fn Look.body_contrast_on(self, beneath: Frame, spot: Spot, ray: Place, limit: F64) -> F64 {
+  // A hairline has no round end to speak of, apart from its glow.
+  if spot.kind is :round_end and @hand.tip_width <= 1.0 { return 0.0 }
+
   beside = color_near(beneath, ray.ahead(@width_at(spot.along) / 2.0 + 1.5))
   var boldest = 0.0
   for stripe in @stripes(spot.along) {
     plain = stripe.contrast(beside)
     for out in [stripe.to, (stripe.from + stripe.to) / 2.0, stripe.from] {
       bare = if spot.kind is :tip { plain } else { stripe.contrast_on(beneath, ray, out, plain) }
-      boldest = max(boldest, bare)
+      if bare <= boldest { continue }
+
+      boldest = max(boldest, bare * @uncovered_share(ray, out, stripe.to).powi(2))
+      if boldest >= limit { return boldest }
     }
   }
 
   boldest
 }
 
-// How much of a pixel shows of the hand along a ray, past the shapes that are painted over it.
-fn Look.uncovered_share(self, ray: Place, along: F64) -> F64 {
-  edge = @width_at(along) / 2.0 + (@shape.glow?.radius else 0.0)
-  sticks_out = max(gap(@above, ray.ahead(0.0)), gap(@above, ray.ahead(edge)))
+fn Look.glow_contrast_on(self, beneath: Frame, spot: Spot, ray: Place, limit: F64) -> F64 {
+  glow = @shape.glow else return 0.0
+  edge = @width_at(spot.along) / 2.0
+  var boldest = 0.0
+  for step in 0..glow_steps {
+    // A glow shows best half a pixel out, where the hand no longer covers it.
+    past = 0.5 + glow.radius * F64(step) / F64(glow_steps)
+    bare = @glow_contrast(past, color_near(beneath, ray.ahead(edge + past)))
+    if bare <= boldest { continue }
 
+    boldest = max(boldest, bare * @uncovered_share(ray, edge + past, edge + glow.radius).powi(2))
+  }
+
+  // The faint rim of a glow is no sign of a hand that's under a hub.
+  if boldest < limit and gap(@above, (ray.x, ray.y)) < 0.0 { 0.0 } else { boldest }
+}
+
+// How much of a pixel shows of the paint that's `out` along a ray, past the shapes that are painted
+// over it. That paint ends at `edge`.
+fn Look.uncovered_share(self, ray: Place, out: F64, edge: F64) -> F64 {
   // A soft edge shows until it's half a pixel under, but a hairline may fill just one pixel.
   fringe = if edge > 0.5 { 0.5 } else { 0.0 }
-  ((sticks_out + fringe) / (1.0 + fringe)).clamp(0.0, 1.0).powi(2)
+  ((gap(@above, ray.ahead(out)) + fringe) / (1.0 + fringe)).clamp(0.0, 1.0).powi(2)
 }
 
 fn Look.width_at(self, along: F64) -> F64 {
@@ -295,10 +325,10 @@ fn pixel_middle(offset: F64, side: Int) -> F64 {
   (offset + F64(side) / 2.0).floor() + 0.5 - F64(side) / 2.0
 }
 
-// A glow shows best half a pixel out, where the hand no longer covers it.
-fn Look.glow_contrast(self, behind: Color) -> F64 {
+// How far the glow stands out from a color, this far past the hand's edge.
+fn Look.glow_contrast(self, past: F64, behind: Color) -> F64 {
   glow = @shape.glow else return 0.0
-  fade = max(glow.radius - 0.5, 0.0) / (glow.radius + 0.5)
+  fade = max(glow.radius - past, 0.0) / (glow.radius + 0.5)
   difference(glow.color, glow.strength * fade * fade, behind)
 }
 

@@ -125,6 +125,23 @@ test "nor does one that was off the screen" {
   expect not is_hidden([Shape { ..hand(white), form }, disc(0x000000, 81.0)], each(0..5))
 }
 
+test "a glow that stood out around a hub is lost, and one that couldn't be seen isn't" {
+  (color, is_lost) = each((white, true), (black, false))
+  glowing = Shape { ..hand(white), glow: Glow { color, radius: 40.0 } }
+  expect is_hidden([glowing, disc(0x808080, 18.0)], 1) == is_lost
+}
+
+test "nor does a black shadow make a round end of a hairline's last pixels" {
+  form: Form = :hand(Hand { unit: :minute, length: 48.0, width: 1.0, tip_width: 1.0 })
+  shadowed = Shape { ..hand(white), form, glow: Glow { color: black, radius: 4.0 } }
+  expect not is_hidden([shadowed, disc(0x000000, 47.0)], 1)
+}
+
+test "a shadow that changes no pixel was nothing to lose" {
+  shadowed = Shape { ..hand(white), glow: Glow { color: black, radius: 4.0, strength: 0.002 } }
+  expect not is_hidden([disc(0xffffff, 60.0), shadowed], 1)
+}
+
 test "a hand that was under a disc all along is left to the designer" {
   expect not is_hidden([edged_hand(), disc(each(0x000000, 0xffffff), 60.0)], each(0..5))
 }
