@@ -104,6 +104,17 @@ fn lid(shape: Shape, pressure: Pressure, brightness: Brightness) -> Lid? {
   Lid { formula, places, depth }
 }
 
+// Keeps just the pieces of some lids that come within reach of a point.
+fn lids_near(lids: [Lid], point: (F64, F64), reach: F64) -> List<Lid> {
+  var near = List<Lid>()
+  for Lid { formula, places, depth } in lids {
+    kept = places.filter(place => formula.distance(place, point.0, point.1) < reach)
+    if not kept.is_empty() { near.push(Lid { formula, places: kept, depth }) }
+  }
+
+  near
+}
+
 // How far a point is from the nearest paint of any lid. It's negative under the paint.
 fn gap(lids: [Lid], point: (F64, F64)) -> F64 {
   var least = F64.infinity()
@@ -209,12 +220,15 @@ fn Look.faint_contrast(self, beneath: Frame, spot: Spot, limit: F64) -> F64? {
 
 // How far a spot stands out on its best side. It stops looking once it has reached the limit.
 fn Look.contrast_on(self, beneath: Frame, spot: Spot, limit: F64) -> F64 {
+  // A spot is looked at in many places, and there may be thousands of ticks above it.
+  reach = @width_at(spot.along) / 2.0 + (@shape.glow?.radius else 0.0) + 1.5
+  lids = lids_near(@above, spot.pivot.ahead(spot.along), reach)
   var boldest = 0.0
   for turn in if spot.kind is :round_end { all_round[..] } else { to_each_side[..] } {
     ray = spot.ray(turn)
-    boldest = max(boldest, @body_contrast_on(beneath, spot, ray, limit))
+    boldest = max(boldest, @body_contrast_on(beneath, lids, spot, ray, limit))
     if boldest < limit {
-      boldest = max(boldest, @glow_contrast_on(beneath, spot, ray, limit))
+      boldest = max(boldest, @glow_contrast_on(beneath, lids, spot, ray, limit))
     }
 
     if boldest >= limit { break }
@@ -224,7 +238,14 @@ fn Look.contrast_on(self, beneath: Frame, spot: Spot, limit: F64) -> F64 {
 }
 
 // Each stripe is looked at in three places across it.
-fn Look.body_contrast_on(self, beneath: Frame, spot: Spot, ray: Place, limit: F64) -> F64 {
+fn Look.body_contrast_on(
+  self,
+  beneath: Frame,
+  lids: [Lid],
+  spot: Spot,
+  ray: Place,
+  limit: F64,
+) -> F64 {
   // A hairline has no round end to speak of, apart from its glow.
   if spot.kind is :round_end and @hand.tip_width <= 1.0 { return 0.0 }
 
@@ -236,7 +257,7 @@ fn Look.body_contrast_on(self, beneath: Frame, spot: Spot, ray: Place, limit: F6
       bare = if spot.kind is :tip { plain } else { stripe.contrast_on(beneath, ray, out, plain) }
       if bare <= boldest { continue }
 
-      boldest = max(boldest, bare * @uncovered_share(ray, out, stripe.to).powi(2))
+      boldest = max(boldest, bare * uncovered_share(lids, ray.ahead(out), stripe.to).powi(2))
       if boldest >= limit { return boldest }
     }
   }
@@ -244,29 +265,37 @@ fn Look.body_contrast_on(self, beneath: Frame, spot: Spot, ray: Place, limit: F6
   boldest
 }
 
-fn Look.glow_contrast_on(self, beneath: Frame, spot: Spot, ray: Place, limit: F64) -> F64 {
+fn Look.glow_contrast_on(
+  self,
+  beneath: Frame,
+  lids: [Lid],
+  spot: Spot,
+  ray: Place,
+  limit: F64,
+) -> F64 {
   glow = @shape.glow else return 0.0
   edge = @width_at(spot.along) / 2.0
   var boldest = 0.0
   for step in 0..glow_steps {
     // A glow shows best half a pixel out, where the hand no longer covers it.
     past = 0.5 + glow.radius * F64(step) / F64(glow_steps)
-    bare = @glow_contrast(past, color_near(beneath, ray.ahead(edge + past)))
+    point = ray.ahead(edge + past)
+    bare = @glow_contrast(past, color_near(beneath, point))
     if bare <= boldest { continue }
 
-    boldest = max(boldest, bare * @uncovered_share(ray, edge + past, edge + glow.radius).powi(2))
+    boldest = max(boldest, bare * uncovered_share(lids, point, edge + glow.radius).powi(2))
   }
 
   // The faint rim of a glow is no sign of a hand that's under a hub.
-  if boldest < limit and gap(@above, (ray.x, ray.y)) < 0.0 { 0.0 } else { boldest }
+  if boldest < limit and gap(lids, (ray.x, ray.y)) < 0.0 { 0.0 } else { boldest }
 }
 
-// How much of a pixel shows of the paint that's `out` along a ray, past the shapes that are painted
-// over it. That paint ends at `edge`.
-fn Look.uncovered_share(self, ray: Place, out: F64, edge: F64) -> F64 {
+// How much of a pixel shows past the lids, at a point of some paint that ends `edge` from a hand's
+// middle line.
+fn uncovered_share(lids: [Lid], point: (F64, F64), edge: F64) -> F64 {
   // A soft edge shows until it's half a pixel under, but a hairline may fill just one pixel.
   fringe = if edge > 0.5 { 0.5 } else { 0.0 }
-  ((gap(@above, ray.ahead(out)) + fringe) / (1.0 + fringe)).clamp(0.0, 1.0).powi(2)
+  ((gap(lids, point) + fringe) / (1.0 + fringe)).clamp(0.0, 1.0).powi(2)
 }
 
 fn Look.width_at(self, along: F64) -> F64 {
