@@ -8,10 +8,10 @@ None.
    budget, the peak and the budget that's needed count the frames that I'm shown, after drifting
    and resting, and the last two are exact.
 2. I can always read the time: the hour, 24-hour and minute hands are never dropped, and point at
-   the time. A hand that stands out in my design still does, at every budget that's met, wherever
-   its pivot is, whatever lies beneath it, whichever end I read, and even if its round end is all
-   that shows. That's judged before drifting and resting. Drift never pushes a hand's tip off the
-   screen.
+   the time. Within README.md's limits, a hand that stands out in my design still does, at every
+   budget that's met: wherever its pivot is, however thin the shape beneath it, whichever end I
+   read, and even if its round end is all that shows. That's judged before drifting and resting.
+   Drift never pushes a hand's tip off the screen.
 3. If my budget is impossible I'm told so, with a budget that would work. A budget that has room
    for the bare hands is never refused.
 4. No color of any pixel is more than one level from what the plain renderer draws. Drift only
@@ -54,8 +54,7 @@ None.
   screen doesn't count. A thinned hand has to stick out by more than 3 pixels to be read by its end.
 - A tip that lies along a fine mark of its own color isn't hidden by that alone, so minute marks
   don't give way to it.
-- A hand's room for drift goes by its length alone, so drift may cut off some of its cap, its glow
-  or a long tail. A hand that can't be seen limits the drift like any other.
+- A hand that can't be seen limits the drift like any other.
 - A hand whose center is off the screen has no room, so its face doesn't drift, even if the hand is
   too short to reach the screen.
 - Drift moves only what was on the screen. A shape that runs off the edge doesn't drift into view.

@@ -36,7 +36,7 @@ bezel: dropped
 marks: hollowed out
 ```
 
-A frame's `pixels` are `0x00RRGGBB` numbers, row by row, and `rgb_bytes()` gives them as bytes. [src/design.stet](src/design.stet) describes hands, rings, arcs, ticks, outlines and glows, and the range of each number. A number out of range panics, so check one that comes from outside with `Length.of(x)` or the like.
+A frame's `pixels` are `0x00RRGGBB` numbers, row by row, and `rgb_bytes()` gives them as bytes. [src/design.stet](src/design.stet) describes hands, rings, arcs, ticks, outlines and glows, and the range of each number. A number out of range panics, so check one that comes from outside with `Length.of(x)` or the like. Ticks that meet end to end leave a faint seam, so draw a bar through the middle as one tick that's off center.
 
 A hand's `unit` is `:hour`, `:minute`, `:second` or `:hour24`. The last is a *24-hour hand*, which goes round once a day: it points up at midnight, right at 6:00, down at noon and left at 18:00. A face may have several, with or without an hour hand. The demo's neon face has one.
 
@@ -56,7 +56,7 @@ Its colors are dimmed to 50%, or to the percentage that you pass as `brightness`
 
 Under any pressure above 0, dark hands and ticks get a gray edge, since the pale dial behind them may be gone, and hollowing or thinning never leaves one in a dark color. A shape that glows and is thinner than a pixel is widened to one when it loses its glow, or under any pressure if it's a hand or a tick. `simplified` lists all these changes, apart from the dimming, and `face` is the result. If even the thinned hands don't fit, the failure's `needed` is a budget that would work.
 
-An outline of width 0 and a glow of strength 0 count for nothing. They're left out of `face` without being listed, and the frames, the list, the peak and `needed` are those that you'd get without them.
+An outline of width 0 and a glow of strength 0 count for nothing. They're left out of `face` without being listed, and the frames, the list, the peak and `needed` are those that you'd get without them. A glow of radius 0 isn't switched off, so a shape that has nothing else leaves a line when that glow is removed.
 
 A shape has *no paint* if it has no fill, and any outline or glow is switched off in that way. It stays unseen at every pressure, and is never brightened, widened, hollowed out or thinned. It's still listed as dropped when its turn comes. An hour, 24-hour or minute hand with no paint is never dropped, and limits the drift like any other. Black is paint, so black hands and ticks get the gray edge.
 
@@ -67,7 +67,13 @@ A hand whose `tail` is longer than its `length` is kept in sight as it would be 
 Keeping hands in sight has its limits:
 - The dial gives way, and not the hand, however important the dial is. So much of the budget may go unused. To keep a dial, make it no more important than the hands, and don't put thin, dark hands on a mid-gray one.
 - A hand is too faint if it has less contrast than two grays that are 48 levels apart before dimming, and less than it had in your design. That limit is fixed.
-- Hands that differ only in width may look alike once they're thinned, so give them different lengths or colors.
+- A hand is hidden if a third of its length is lost at some time, or its tip is for most of the day, or its round end is and nothing else of it shows. So one that your design mostly covers can lose all the rest, if its end is covered too.
+- A fine ring of a hand's color at just the radius of its tip counts as hiding that tip, and so can strip the face. A hand that's a few pixels longer or shorter avoids that.
+- Hands are judged in 60 directions. An hour or 24-hour hand can hide between them, as under a diagonal bar.
+- A line that's painted over a hand and is less than a pixel thick isn't taken to hide it, though it may. Nor is a glow.
+- Each hand is judged without the others, so one can hide under another.
+- Hands that differ only in width may look alike once they're thinned, even an hour and a 24-hour hand, so give them different lengths or colors.
+- Only hands are kept in sight. Ticks can vanish into a gray dial though they're listed as brightened, and a black ring can vanish though only its glow is listed as removed.
 - Hands that your own design hides are left to you, and a budget that they meet isn't refused. Under a black disc, they meet a budget of 0 with a black screen.
 
 A color is *dark* if 3·red² + 6·green² + blue² is less than 92,160, in your own levels before dimming. So gray 5f5f5f and pure blue are dark, and gray 606060 and pure red aren't. One formula can't suit every screen, and this one is fixed. A color that's just above the limit may still be hard to see on yours, especially at a low `brightness`, so look at the face on the real display.
@@ -98,7 +104,7 @@ Both are off unless you ask, and awake frames never change. Below, m is the minu
 | To the right | 0 | d | d | 0 | -d | -d | -d | 0 | d |
 | Down | 0 | 0 | d | d | d | 0 | -d | -d | -d |
 
-It never pushes a hand's tip off the screen. An hour, 24-hour or minute hand's *room* is the distance from its center to the nearest edge, less its length, rounded down. The result's `drift` is the one that's used: the least of what you asked for and each such hand's room, but never below 0.
+It never pushes a hand's tip off the screen. An hour, 24-hour or minute hand's *room* is the distance from its center to the nearest edge, less its length, rounded down. The result's `drift` is the one that's used: the least of what you asked for and each such hand's room, but never below 0. Room goes by the length alone, so drift can cut off some of a cap, a glow or a long tail, even on a hand that's read by its tail. And it's measured to the edges of the rectangle, so on a round screen a tip can still drift out of sight.
 
 **Resting** divides the screen into blocks of 2 by 2 pixels, from its top left corner, and turns one pixel of each black. As m % 4 goes from 0 to 3, that's the top left, the top right, the bottom right and the bottom left. The picture drifts first, and then pixels rest.
 
@@ -149,7 +155,7 @@ These hold for every face, budget and brightness, with any drift, and with resti
 - All shapes follow the table above, at one pressure. Each keeps its glow, its fill and its form until their turn, apart from being widened. Then it takes the step, unless it has no paint or is already too thin: a shape that's 4 pixels thick or less isn't hollowed out. So no ring, arc or tick is dropped while one that's no more important is left.
 - Under any pressure above 0, each hand and tick that has any paint has a fill or an outline that isn't dark. The limit for dark colors is scaled down to your `brightness`. That color makes up a pixel of the shape's thickness, or half of it, at both ends of a hand. Ticks, like hands, are never made thinner than a pixel.
 - A shape that loses its glow is left at least a pixel thick, with a fill or an outline. So is a glowing hand or tick under any pressure above 0. On a ring or an arc, that paint may be black, or too fine to see.
-- A shape with no paint is never given any, keeps its form, and has nothing listed for it until it's dropped. No other shape loses all of its paint.
+- A shape with no paint is never given any, keeps its form, and has nothing listed for it until it's dropped. Every other shape that's kept still has some paint.
 - At each pressure, what's left of a shape and what's listed for it are the same with switched-off paint as without.
 
 **Panics**
@@ -157,7 +163,7 @@ These hold for every face, budget and brightness, with any drift, and with resti
 
 **Where the proofs stop.** These are only tested:
 - That the picture looks right, and that the hands point the right way.
-- That a hand can be seen against the rest of the face. It can't always: [REVIEWS.md](REVIEWS.md) has faces that lose their hands at some times of day.
+- That a hand can be seen against the rest of the face. Within the limits above it's tested on real frames, and [REVIEWS.md](REVIEWS.md) has faces that run into them.
 - Which pressure is chosen: that it's the lowest that fits and hides no hand, and that switched-off paint doesn't change it.
 - The dimming, and the exact colors, outlines and lines that are left.
 

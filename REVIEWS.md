@@ -1,4 +1,6 @@
 # Reviews
+Bugs 1 to 5 below have since been fixed. The twelve questions stay as limits, which README.md gives,
+though the very face in question 7 now keeps its hand, since its round end stood out.
 
 ## 2027-01-09, at c41b6f3
 Two bugs were found. Below, "the example" is README.md's first face, and "the pointer" is the
