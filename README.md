@@ -1,5 +1,5 @@
 # dials
-A Stet package that draws smooth watch faces from distance formulas, and derives a dim, always-on version that stays within a budget of lit pixels at every minute of the day.
+A Stet package that draws smooth watch faces from distance formulas, and derives a dim, always-on version that stays within a budget of lit pixels at every minute of the day. Any pixel that isn't pure black is *lit*, however faint.
 
 Add it to a project with `stet add PATH/TO/THIS/FOLDER watch/dials`, and then:
 
@@ -56,7 +56,7 @@ Its colors are dimmed to 50%, or to the percentage that you pass as `brightness`
 
 Under any pressure above 0, dark hands and ticks get a gray edge, since the pale dial behind them may be gone, and hollowing or thinning never leaves one in a dark color. A shape that glows and is thinner than a pixel is widened to one when it loses its glow, or under any pressure if it's a hand or a tick. `simplified` lists all these changes, apart from the dimming, and `face` is the result. If even the thinned hands don't fit, the failure's `needed` is a budget that would work.
 
-An outline of width 0 and a glow of strength 0 count for nothing. They're left out of `face` without being listed, and the frames, the list, the peak and `needed` are those that you'd get without them. A glow of radius 0 isn't switched off, so a shape that has nothing else leaves a line when that glow is removed.
+An outline of width 0 and a glow of strength 0 count for nothing. They're left out of `face` without being listed, and the frames, the list, the peak and `needed` are those that you'd get without them. A glow of radius 0 isn't switched off, so like any shape that's only a glow, one that has nothing else leaves a hairline outline when that glow is removed.
 
 A shape has *no paint* if it has no fill, and any outline or glow is switched off in that way. It stays unseen at every pressure, and is never brightened, widened, hollowed out or thinned. It's still listed as dropped when its turn comes. An hour, 24-hour or minute hand with no paint is never dropped, and limits the drift like any other. Black is paint, so black hands and ticks get the gray edge.
 
@@ -74,7 +74,7 @@ Keeping hands in sight has its limits:
 - Each hand is judged without the others, so one can hide under another.
 - Hands that differ only in width may look alike once they're thinned, even an hour and a 24-hour hand, so give them different lengths or colors.
 - Only hands are kept in sight. Ticks can vanish into a gray dial though they're listed as brightened, and a black ring can vanish though only its glow is listed as removed.
-- Hands that your own design hides are left to you, and a budget that they meet isn't refused. Under a black disc, they meet a budget of 0 with a black screen.
+- A hand that your own design hides, puts off the screen, or gives neither width nor glow is left to you, and a budget that it meets isn't refused. Under a black disc, the hands meet a budget of 0 with a black screen.
 
 A color is *dark* if 3·red² + 6·green² + blue² is less than 92,160, in your own levels before dimming. So gray 5f5f5f and pure blue are dark, and gray 606060 and pure red aren't. One formula can't suit every screen, and this one is fixed. A color that's just above the limit may still be hard to see on yours, especially at a low `brightness`, so look at the face on the real display.
 
