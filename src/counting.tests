@@ -1,5 +1,5 @@
 import random
-import ../tests/random_faces
+import ../tests/helpers/random_faces
 import ../tests/reference/burn_in
 import ../tests/reference/dial { Dial }
 

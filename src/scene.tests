@@ -1,5 +1,6 @@
 import random { Rng }
-import ../tests/random_faces { worst_difference }
+import ../tests/helpers/checks { worst_difference }
+import ../tests/helpers/random_faces
 import ./design { Arc, Form, Glow, Hand, Outline, Point, Ring, Ticks, Time }
 import ./dial { Dial }
 import ./plain

@@ -2,8 +2,8 @@
 import dials { AlwaysOn, Dial, Face, Time }
 import random
 import ../demo/faces
-import ../tests/comparing { derives_the_same }
-import ../tests/random_faces
+import ../tests/helpers/comparing { derives_the_same }
+import ../tests/helpers/random_faces
 import ../tests/reference/burn_in
 
 data Differs { what: Text }

@@ -2,7 +2,8 @@
 import dials { AlwaysOn, Dial, Face, Frame, Time }
 import random
 import ../demo/faces
-import ../tests/random_faces { worst_difference }
+import ../tests/helpers/checks { worst_difference }
+import ../tests/helpers/random_faces
 
 data Broken { rule: Text }
 

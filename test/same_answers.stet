@@ -4,8 +4,8 @@ import random
 import ../bench/catalog
 import ../bench/large_hands
 import ../demo/faces
-import ../tests/comparing { derives_the_same, draws_the_same }
-import ../tests/random_faces
+import ../tests/helpers/comparing { derives_the_same, draws_the_same }
+import ../tests/helpers/random_faces
 
 data Differs { what: Text }
 

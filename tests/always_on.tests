@@ -2,7 +2,8 @@ import dials {
   AlwaysOn, Change, Color, Dial, Face, Form, Hand, ImpossibleBudget, Ring, Shape, Time, Unit,
 }
 import random { Rng }
-import ./random_faces { worst_difference }
+import ./helpers/checks { listed, worst_difference }
+import ./helpers/random_faces
 
 const white = Color.hex(0xffffff)
 const black = Color.hex(0x000000)
@@ -27,8 +28,6 @@ fn sample() -> Face {
     hand(:second, 11.0),
   ])
 }
-
-fn listed(always_on: AlwaysOn) -> List<Text> { always_on.simplified.map(each => "{each}") }
 
 fn needed(face: Face, brightness: Int = 50) -> Int {
   _ = AlwaysOn(face, -1, brightness) catch refusal { return refusal.needed }
@@ -58,7 +57,7 @@ fn random_watch(edit rng: Rng, units: [Unit]) -> Face {
 
 test "a generous budget only dims the face and drops the second hand" {
   always_on = AlwaysOn(sample(), Int.max_value())
-  expect listed(always_on) == ["second: dropped"]
+  expect listed(always_on) == "second: dropped"
   expect always_on.frame(noon).color_at(12, 9) == Color.hex(0x808080)
 }
 
@@ -74,7 +73,7 @@ test "each pixel less than a version needs brings on the next, down to the bare 
     "bezel: dropped, hour: thinned, minute: thinned, second: dropped",
   ] {
     always_on = AlwaysOn(sample(), budget)
-    expect listed(always_on).join(", ") == expected
+    expect listed(always_on) == expected
     expect listed(AlwaysOn(sample(), always_on.peak_lit_pixels)) == listed(always_on)
     budget = always_on.peak_lit_pixels - 1
   }
@@ -89,7 +88,7 @@ test "an impossible budget says what would work" {
 }
 
 test "a face with no hands can meet a budget of 0" {
-  expect listed(AlwaysOn(small_face([ring("bezel", 100, 9.0, 5.0)]), 0)) == ["bezel: dropped"]
+  expect listed(AlwaysOn(small_face([ring("bezel", 100, 9.0, 5.0)]), 0)) == "bezel: dropped"
   expect AlwaysOn(small_face([]), 0).frame(noon).lit_pixels() == 0
 }
 

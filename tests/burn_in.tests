@@ -5,8 +5,9 @@ import dials {
   Wear,
 }
 import random
-import ./random_faces
-import ./readme { example }
+import ./helpers/checks { listed }
+import ./helpers/random_faces
+import ./helpers/readme { example }
 import ./reference/burn_in
 
 const white = Color.hex(0xffffff)
@@ -19,8 +20,6 @@ fn all_white() -> Face {
 }
 
 fn at(hour: Int, minute: Int) -> Time { Time { hour, minute } }
-
-fn listed(always_on: AlwaysOn) -> Text { always_on.simplified.map(each => "{each}").join(", ") }
 
 // The first and last columns that are lit, and the first and last rows.
 fn span(frame: Frame) -> ((Int, Int), (Int, Int)) {

@@ -1,5 +1,6 @@
 // A dress watch at its real size, whose hands are painted in dark colors and in light ones.
 import dials { AlwaysOn, Color, Face, Form, Frame, Hand, Outline, Ring, Shape, Ticks, Time }
+import ./helpers/checks { has_color, listed }
 
 const blued: u32 = 0x14286e
 
@@ -22,27 +23,19 @@ fn dress_watch(fill: u32, outline: Outline? = none) -> Face {
   Face { width: 454, height: 454, shapes }
 }
 
-fn listed(always_on: AlwaysOn) -> Text { always_on.simplified.map(each => "{each}").join(", ") }
-
-// Says whether a pixel of the row is within one level of a color.
-fn shows(always_on: AlwaysOn, column: Int, rgb: u32) -> Bool {
-  (found, wanted) = (always_on.frame(three_o_clock).color_at(column, row), Color.hex(rgb))
-  [(found.red, wanted.red), (found.green, wanted.green), (found.blue, wanted.blue)].all(
-    ((a, b)) => (Int(a) - Int(b)).abs() <= 1
-  )
-}
-
 test "blued hands get a gray edge once the dial is hollowed out" {
   always_on = AlwaysOn(dress_watch(blued), 30_000)
   expect listed(always_on) == "dial: hollowed out, hour: brightened, minute: brightened"
-  expect shows(always_on, edge, 0x505050) and shows(always_on, middle, 0x0a1437)
+  frame = always_on.frame(three_o_clock)
+  expect has_color(frame, edge, row, 0x505050) and has_color(frame, middle, row, 0x0a1437)
 }
 
 test "dark hands are hollowed out to their gray edge" {
   always_on = AlwaysOn(dress_watch(each(blued, 0x000080, 0x404040, 0x5f5f5f)), 3_000)
   expect listed(always_on)
     == "dial: dropped, hour: brightened, hour: hollowed out, minute: brightened, minute: hollowed out"
-  expect shows(always_on, edge, 0x505050) and shows(always_on, middle, 0x000000)
+  frame = always_on.frame(three_o_clock)
+  expect has_color(frame, edge, row, 0x505050) and has_color(frame, middle, row, 0x000000)
 }
 
 test "pure blue hands are thinned to a gray line" {
@@ -50,7 +43,7 @@ test "pure blue hands are thinned to a gray line" {
   expect listed(always_on)
     == "dial: dropped, hour: brightened, hour: thinned, minute: brightened, minute: thinned"
   expect always_on.frame(three_o_clock).pixels.all(pixel => pixel == (pixel & 0xff) * 0x010101)
-  expect shows(always_on, middle, 0x282828)
+  expect has_color(always_on.frame(three_o_clock), middle, row, 0x282828)
 }
 
 test "hands with a color that isn't dark are hollowed out to it, and aren't brightened" {
@@ -63,12 +56,13 @@ test "hands with a color that isn't dark are hollowed out to it, and aren't brig
 
   always_on = AlwaysOn(face, 3_000)
   expect listed(always_on) == "dial: dropped, hour: hollowed out, minute: hollowed out"
-  expect shows(always_on, edge, color)
+  expect has_color(always_on.frame(three_o_clock), edge, row, color)
 }
 
 test "blued hands are only dimmed if the face fits with no pressure" {
   always_on = AlwaysOn(dress_watch(blued), 206_116)
-  expect always_on.simplified == [] and shows(always_on, edge, 0x0a1437)
+  expect always_on.simplified == []
+    and has_color(always_on.frame(three_o_clock), edge, row, 0x0a1437)
 }
 
 test "blued ticks are brightened, and a blued ring isn't" {

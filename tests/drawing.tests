@@ -1,6 +1,7 @@
 import dials { Arc, Color, Dial, Face, Form, Hand, Ring, Shape, Time }
 import random
-import ./random_faces { worst_difference }
+import ./helpers/checks { worst_difference }
+import ./helpers/random_faces
 
 const noon = Time { hour: 12, minute: 0 }
 

@@ -1,5 +1,6 @@
 // Hands at their real size that are easy to read awake, but show only by a glow or a dark edge.
 import dials { AlwaysOn, Color, Dial, Face, Form, Glow, Hand, Outline, Ring, Shape, Ticks, Time }
+import ./helpers/checks { listed }
 
 const white = Color.hex(0xffffff)
 const black = Color.hex(0x000000)
@@ -23,8 +24,6 @@ fn edged_in_black(hand: Shape) -> Shape {
 }
 
 fn watch(take shapes: List<Shape>) -> Face { Face { width: 454, height: 454, shapes } }
-
-fn listed(always_on: AlwaysOn) -> Text { always_on.simplified.map(each => "{each}").join(", ") }
 
 // How many of the rows from its pivot to its tip the minute hand can be seen in.
 fn seen_length(always_on: AlwaysOn) -> Int {

@@ -2,8 +2,8 @@
 import dials {
   AlwaysOn, Color, Dial, Face, Form, Frame, Hand, ImpossibleBudget, Point, Shape, Time, Unit, Wear,
 }
-import ./random_faces { worst_difference }
-import ./readme { example }
+import ./helpers/checks { has_color, listed, worst_difference }
+import ./helpers/readme { example }
 import ./reference/burn_in
 
 const red = Color.hex(0xff0000)
@@ -18,13 +18,6 @@ fn example_with(shape: Shape) -> Face { Face { ..example(), shapes: example().sh
 fn alone(shape: Shape) -> Face { Face { width: 454, height: 454, shapes: [shape] } }
 
 fn at(hour: Int, minute: Int = 0) -> Time { Time { hour, minute } }
-
-fn has_color(frame: Frame, column: Int, row: Int, rgb: u32) -> Bool {
-  (found, wanted) = (frame.color_at(column, row), Color.hex(rgb))
-  [(found.red, wanted.red), (found.green, wanted.green), (found.blue, wanted.blue)].all(
-    ((a, b)) => (Int(a) - Int(b)).abs() <= 1
-  )
-}
 
 test "it points up at midnight, right at 6:00, down at noon and left at 18:00" {
   face = example_with(pointer())
@@ -55,8 +48,6 @@ test "it sweeps at half of an hour hand's speed" {
   expect worst_difference(Dial(alone(pointer())).frame(time), expected) <= 1
   expect worst_difference(dials.plain_frame(alone(pointer()), time), expected) <= 1
 }
-
-fn listed(always_on: AlwaysOn) -> Text { always_on.simplified.map(each => "{each}").join(", ") }
 
 test "with room to spare it's only dimmed, and still tells morning from evening" {
   always_on = AlwaysOn(example_with(pointer()), 60_000)

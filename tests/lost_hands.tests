@@ -3,7 +3,8 @@ import dials {
   AlwaysOn, Color, Face, Form, Frame, Glow, Hand, ImpossibleBudget, Outline, Point, Ring, Shape,
   Ticks, Time,
 }
-import ./readme { example }
+import ./helpers/checks { has_color, listed }
+import ./helpers/readme { example }
 
 const white = Color.hex(0xffffff)
 const black = Color.hex(0x000000)
@@ -12,13 +13,7 @@ const bare = "bezel: dropped, marks: dropped"
 const thinned = "hour hand: thinned, minute hand: thinned"
 const hollowed = "hour hand: hollowed out, minute hand: hollowed out"
 
-fn listed(always_on: AlwaysOn) -> Text { always_on.simplified.map(each => "{each}").join(", ") }
-
 fn at(always_on: AlwaysOn, hour: Int) -> Frame { always_on.frame(Time { hour, minute: 0 }) }
-
-fn is_gray(color: Color, level: Int) -> Bool {
-  [color.red, color.green, color.blue].all(found => (Int(found) - level).abs() <= 1)
-}
 
 // The shapes go after the marks and before the hands.
 fn example_with(shapes: [Shape]) -> Face {
@@ -55,8 +50,8 @@ test "it's dropped where even a thinned one would fill the hands' pixels" {
   always_on = AlwaysOn(with_crosshair(455), 2_000)
   expect listed(always_on) == "{bare}, crosshair: dropped, {thinned}"
   expect always_on.peak_lit_pixels == 541
-  expect is_gray(at(always_on, 3).color_at(280, 227), 0x80)
-  expect is_gray(at(always_on, 9).color_at(280, 227), 0)
+  expect has_color(at(always_on, 3), 280, 227, 0x808080)
+  expect has_color(at(always_on, 9), 280, 227, 0x000000)
 
   protected = AlwaysOn(with_crosshair(455), 1_500, drift: 4, resting: true)
   expect listed(protected) == listed(always_on) and protected.peak_lit_pixels == 419
@@ -99,8 +94,8 @@ test "a cover gives way once the round end that stuck out from it is thinned" {
   expect listed(always_on)
     == "{bare}, hour hand: thinned, cover: hollowed out, minute hand: thinned"
   expect always_on.peak_lit_pixels == 536
-  expect is_gray(at(always_on, 3).color_at(280, 226), 0x40)
-  expect is_gray(at(always_on, 9).color_at(280, 226), 0)
+  expect has_color(at(always_on, 3), 280, 226, 0x404040)
+  expect has_color(at(always_on, 9), 280, 226, 0x000000)
 }
 
 test "a budget with no room for both hands isn't met by hiding that one" {
@@ -129,8 +124,8 @@ test "a small dial gives way to a 24-hour hand that's drawn as a tail" {
   expect listed(always_on)
     == "{bare}, dial: hollowed out, day: thinned, hub: hollowed out, {thinned}"
   expect always_on.peak_lit_pixels == 1_298
-  expect is_gray(at(always_on, 6).color_at(200, 126), 0x40)
-  expect is_gray(at(always_on, 18).color_at(200, 126), 0)
+  expect has_color(at(always_on, 6), 200, 126, 0x404040)
+  expect has_color(at(always_on, 18), 200, 126, 0x000000)
 }
 
 test "a disc that hides only a counterweight is kept, whichever end of the hand that is" {

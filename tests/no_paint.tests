@@ -3,10 +3,9 @@ import dials {
   AlwaysOn, Color, Dial, Face, Form, Glow, Hand, ImpossibleBudget, Outline, Shape, Ticks, Time,
 }
 import random { Rng }
-import ./random_faces
-import ./readme { example }
-
-fn listed(always_on: AlwaysOn) -> Text { always_on.simplified.map(each => "{each}").join(", ") }
+import ./helpers/checks { listed }
+import ./helpers/random_faces
+import ./helpers/readme { example }
 
 fn example_with(shape: Shape) -> Face { Face { ..example(), shapes: example().shapes + [shape] } }
 

@@ -4,7 +4,8 @@ import dials {
   AlwaysOn, Color, Dial, Face, Form, Glow, Hand, Outline, Point, Ring, Shape, Ticks, Time, Unit,
 }
 import random { Rng }
-import ./random_faces
+import ./helpers/checks { levels_apart }
+import ./helpers/random_faces
 
 const side = 49
 
@@ -42,11 +43,6 @@ fn watch(edit rng: Rng) -> Face {
   ]
 
   Face { width: side, height: side, shapes }
-}
-
-fn levels_apart(a: u32, b: u32) -> Int {
-  (ours, theirs) = (a.be_bytes(), b.be_bytes())
-  [1, 2, 3].map(at => (Int(ours[at]) - Int(theirs[at])).abs()).max() else panic("there are three")
 }
 
 // The pixels that a hand changes by `levels`, as how far each is along `degrees` and aside.

@@ -1,7 +1,7 @@
 import dials { Color, Face, Ring, Shape }
 import random
-import ./comparing { derives_the_same, draws_the_same }
-import ./random_faces
+import ./helpers/comparing { derives_the_same, draws_the_same }
+import ./helpers/random_faces
 
 test "any face has exactly the untuned renderer's pixels" (seed: u64) {
   var rng = random.new(seed)

@@ -3,7 +3,7 @@ import dials { AlwaysOn, Change, Color, Dial, Face, Shape, Time }
 import random { Rng }
 import ../src/contrast
 import ../src/simplify
-import ./random_faces
+import ./helpers/random_faces
 import ./reference/table { is_dark, last_pressure }
 
 fn is_second_hand(shape: Shape) -> Bool { shape.form is :hand(hand) and hand.unit is :second }

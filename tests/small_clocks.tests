@@ -1,5 +1,6 @@
 // Small clocks on a real screen, whose hands lie wholly on a dial.
 import dials { AlwaysOn, Color, Face, Form, Hand, Outline, Point, Ring, Shape, Time, Unit }
+import ./helpers/checks { listed }
 
 const white = Color.hex(0xffffff)
 const three_o_clock = Time { hour: 3, minute: 0 }
@@ -13,8 +14,6 @@ fn hand(unit: Unit, importance: Int, length: F64, width: F64, tip_width: F64) ->
   form: Form = :hand(Hand { unit, length, width, tip_width })
   Shape { name: unit.name, importance, form, fill: white }
 }
-
-fn listed(always_on: AlwaysOn) -> Text { always_on.simplified.map(each => "{each}").join(", ") }
 
 // The dial lies on a larger disc, which shows as a rim and is the more important.
 fn cased_clock(case: u32, dial: u32) -> Face {

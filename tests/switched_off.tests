@@ -1,7 +1,8 @@
 // An outline of width 0 and a glow of strength 0 count for nothing.
 import dials { AlwaysOn, Color, Face, Form, Glow, Hand, Outline, Ring, Shape, Time, Unit }
 import random { Rng }
-import ./random_faces
+import ./helpers/checks { listed }
+import ./helpers/random_faces
 
 const white = Color.hex(0xffffff)
 const red = Color.hex(0xff0000)
@@ -24,8 +25,6 @@ fn ring(name: Str, radius: F64, width: F64, glow: Glow) -> Shape {
 }
 
 fn watch(take shapes: List<Shape>) -> Face { Face { width: 454, height: 454, shapes } }
-
-fn listed(always_on: AlwaysOn) -> Text { always_on.simplified.map(each => "{each}").join(", ") }
 
 test "hollowed hands don't take the color of an outline that has no width" {
   always_on = AlwaysOn(watch(hands(Color.hex(0x40c0ff), Outline { color: red, width: 0.0 })), 2_000)

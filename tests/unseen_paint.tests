@@ -4,7 +4,7 @@ import dials {
 }
 import random { Rng }
 import ../src/contrast
-import ./random_faces
+import ./helpers/random_faces
 
 const black = Color.hex(0x000000)
 

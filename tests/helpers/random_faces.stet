@@ -148,17 +148,3 @@ pub fn color(edit rng: Rng) -> Color {
     else => Color.hex(u32(rng.below(0x1000000)))
   }
 }
-
-// The most that any pixel's red, green or blue differs between two frames.
-pub fn worst_difference(a: Frame, b: Frame) -> Int {
-  require a.width == b.width, a.height == b.height
-
-  var worst = 0
-  for at, pixel in a.pixels {
-    for shift in [0, 8, 16] {
-      worst = max(worst, (Int((pixel >> shift) & 0xff) - Int((b.pixels[at] >> shift) & 0xff)).abs())
-    }
-  }
-
-  worst
-}

@@ -1,8 +1,8 @@
 // Compares the package with the untuned code in reference/.
 import dials { AlwaysOn, Dial, Face, Time }
-import ./reference/dial as reference
-import ./reference/search { Fit, Outcome }
-import ./reference/table { Simplified }
+import ../reference/dial as reference
+import ../reference/search { Fit, Outcome }
+import ../reference/table { Simplified }
 
 pub fn draws_the_same(face: Face, times: [Time]) -> Bool {
   (tuned, untuned) = (Dial(face), reference.Dial(face))
