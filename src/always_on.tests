@@ -1,9 +1,4 @@
-import ./design { Color, Hand, Shape, Unit }
-
-fn hand(unit: Unit, length: F64) -> Shape {
-  form: design.Form = :hand(Hand { unit, length, width: 2.0, tip_width: 1.5 })
-  Shape { name: unit.name, importance: 1, form, fill: Color.hex(0xffffff) }
-}
+import ../tests/helpers/samples { hand }
 
 fn most_lit(face: Face) -> Int? {
   dial = Dial(face)
@@ -11,7 +6,12 @@ fn most_lit(face: Face) -> Int? {
 }
 
 test "the peak and what's needed are the most that a real frame lights" {
-  face = Face { width: 12, height: 12, shapes: [hand(:hour, 3.0), hand(:minute, 5.0)] }
+  face = Face {
+    width: 12,
+    height: 12,
+    shapes: [hand(:hour, 1, 3.0, 2.0, 1.5), hand(:minute, 1, 5.0, 2.0, 1.5)],
+  }
+
   always_on = AlwaysOn(face, 144)
   expect always_on.peak_lit_pixels > 20 and always_on.peak_lit_pixels == most_lit(always_on.face)
 

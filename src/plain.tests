@@ -1,11 +1,7 @@
 // Every other test trusts the plain renderer, so these hold it to answers worked out by hand.
 import math { pi }
+import ../tests/helpers/samples { noon, solid, white }
 import ./design { Glow, Outline, Point }
-
-const white = Color.hex(0xffffff)
-const noon = Time { hour: 12, minute: 0 }
-
-fn solid(form: Form) -> Shape { Shape { name: "shape", importance: 1, form, fill: white } }
 
 // The screen's sides are odd, so the pixel at (20, 20) is exactly in the middle.
 fn draw(shapes: [Shape], time: Time = noon) -> Frame {

@@ -1,6 +1,7 @@
 import random { Rng }
 import ../tests/helpers/checks { worst_difference }
 import ../tests/helpers/random_faces
+import ../tests/helpers/samples { white }
 import ./design { Arc, Form, Glow, Hand, Outline, Point, Ring, Ticks, Time }
 import ./dial { Dial }
 import ./plain
@@ -56,8 +57,6 @@ fn distant_edge(edit rng: Rng, size: F64, time: Time) -> Shape {
   if not shape.has_paint() { shape.fill = over }
   shape
 }
-
-const white = Color.hex(0xffffff)
 
 test "a block that's only just painted in 32-bit floats is within one level" (seed: u64) {
   var rng = random.new(seed)

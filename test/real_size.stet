@@ -22,7 +22,7 @@ fn main() {
 
   var largest = Face { width: 4096, height: 4096, shapes: [] }
   for unit in dials.Unit.all {
-    form = random_faces.hand(edit rng, unit, 2048.0)
+    form = random_faces.hand_form(edit rng, unit, 2048.0)
     largest.shapes.push(random_faces.shape(edit rng, unit.name, form, 2048.0))
   }
 

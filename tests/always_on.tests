@@ -1,31 +1,20 @@
-import dials {
-  AlwaysOn, Change, Color, Dial, Face, Form, Hand, ImpossibleBudget, Ring, Shape, Time, Unit,
-}
+import dials { AlwaysOn, Color, Dial, Face, ImpossibleBudget, Shape, Time, Unit }
 import random { Rng }
 import ./helpers/checks { listed, worst_difference }
 import ./helpers/random_faces
+import ./helpers/samples { black, disc, hand, noon, ring, white }
 
-const white = Color.hex(0xffffff)
-const black = Color.hex(0x000000)
-const noon = Time { hour: 12, minute: 0 }
-
-fn hand(unit: Unit, length: F64, fill: Color = white) -> Shape {
-  form: Form = :hand(Hand { unit, length, width: 7.0, tip_width: 5.0 })
-  Shape { name: unit.name, importance: 9, form, fill }
-}
-
-fn ring(name: Str, importance: Int, radius: F64, width: F64, fill: Color = white) -> Shape {
-  Shape { name, importance, form: :ring(Ring { radius, width }), fill }
-}
+fn hour_hand(fill: Color = white) -> Shape { hand(:hour, 9, 6.0, 7.0, 5.0, fill) }
+fn minute_hand(fill: Color = white) -> Shape { hand(:minute, 9, 10.0, 7.0, 5.0, fill) }
 
 fn small_face(shapes: [Shape]) -> Face { Face { width: 24, height: 24, shapes: copy shapes } }
 
 fn sample() -> Face {
   small_face([
     ring("bezel", 1, 9.0, 5.0),
-    hand(:hour, 6.0),
-    hand(:minute, 10.0),
-    hand(:second, 11.0),
+    hour_hand(),
+    minute_hand(),
+    hand(:second, 9, 11.0, 7.0, 5.0),
   ])
 }
 
@@ -48,7 +37,8 @@ fn most_lit(always_on: AlwaysOn) -> Int {
 fn random_watch(edit rng: Rng, units: [Unit]) -> Face {
   var face = random_faces.face(edit rng, 16, 4)
   for unit in units {
-    shape = random_faces.shape(edit rng, unit.name, random_faces.hand(edit rng, unit, 12.0), 8.0)
+    shape =
+      random_faces.shape(edit rng, unit.name, random_faces.hand_form(edit rng, unit, 12.0), 8.0)
     face.shapes.insert(rng.below(face.shapes.size + 1), shape)
   }
 
@@ -93,24 +83,20 @@ test "a face with no hands can meet a budget of 0" {
 }
 
 test "so can one whose design hides its hands under a black disc" {
-  lid = ring("lid", 100, 0.0, 40.0, black)
+  cover = disc("cover", 100, 40.0, black)
   bezel = ring("bezel", each(1, 49), 9.0, 5.0)
-  always_on = AlwaysOn(small_face([hand(:hour, 6.0), hand(:minute, 10.0), lid, bezel]), 0)
-  expect always_on.face.shapes.map(shape => shape.name) == ["hour", "minute", "lid"]
+  always_on = AlwaysOn(small_face([hour_hand(), minute_hand(), cover, bezel]), 0)
+  expect always_on.face.shapes.map(shape => shape.name) == ["hour", "minute", "cover"]
 }
 
 test "the least important hands still outlast the most important ring" {
-  hands = [
-    Shape { ..hand(:hour, 6.0), importance: 1 },
-    Shape { ..hand(:minute, 10.0), importance: 1 },
-  ]
+  hands = [Shape { ..hour_hand(), importance: 1 }, Shape { ..minute_hand(), importance: 1 }]
   face = small_face([ring("bezel", 100, 9.0, 5.0), hands[0], hands[1]])
   expect AlwaysOn(face, needed(face)).face.shapes.map(shape => shape.name) == ["hour", "minute"]
 }
 
 test "black hands on a white dial can still be read, however dim and tight" {
-  face =
-    small_face([ring("dial", 1, 0.0, 24.0), hand(:hour, 6.0, black), hand(:minute, 10.0, black)])
+  face = small_face([disc("dial", 1, 24.0), hour_hand(black), minute_hand(black)])
   brightness = each(1, 40)
   always_on = AlwaysOn(face, each(needed(face, brightness), 300), brightness)
   frame = always_on.frame(Time { hour: 21, minute: 0 })

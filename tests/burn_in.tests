@@ -1,25 +1,20 @@
 // Drift, resting and wear: on README.md's example, on a screen that's small enough to write out,
 // and on random faces.
 import dials {
-  AlwaysOn, Color, Face, Form, Frame, Glow, Hand, ImpossibleBudget, Point, Ring, Shape, Ticks, Time,
-  Wear,
+  AlwaysOn, Color, Face, Form, Frame, Hand, ImpossibleBudget, Point, Shape, Time, Wear,
 }
 import random
 import ./helpers/checks { listed }
 import ./helpers/random_faces
 import ./helpers/readme { example }
+import ./helpers/samples { at, black, disc, white }
 import ./reference/burn_in
 
-const white = Color.hex(0xffffff)
 const gray = Color.hex(0x808080)
-const black = Color.hex(0x000000)
 
 fn all_white() -> Face {
-  form: Form = :ring(Ring { radius: 0.0, width: 100.0 })
-  Face { width: 5, height: 4, shapes: [Shape { name: "disc", importance: 1, form, fill: white }] }
+  Face { width: 5, height: 4, shapes: [disc("disc", 1, 100.0)] }
 }
-
-fn at(hour: Int, minute: Int) -> Time { Time { hour, minute } }
 
 // The first and last columns that are lit, and the first and last rows.
 fn span(frame: Frame) -> ((Int, Int), (Int, Int)) {

@@ -1,26 +1,21 @@
 // A dress watch at its real size, whose hands are painted in dark colors and in light ones.
-import dials { AlwaysOn, Color, Face, Form, Frame, Hand, Outline, Ring, Shape, Ticks, Time }
+import dials { AlwaysOn, Color, Face, Form, Outline, Ring, Shape, Ticks }
 import ./helpers/checks { has_color, listed }
+import ./helpers/samples { disc, hand, three_o_clock, watch }
 
 const blued: u32 = 0x14286e
 
-// The minute hand points straight up, and these two columns of this row cross it.
-const three_o_clock = Time { hour: 3, minute: 0 }
+// At 3:00 the minute hand points straight up, and these two columns of this row cross it.
 const row = 137
 const edge = 223
 const middle = 226
 
 fn dress_watch(fill: u32, outline: Outline? = none) -> Face {
-  disc: Form = :ring(Ring { radius: 0.0, width: 450.0 })
-  hour: Form = :hand(Hand { unit: :hour, length: 115.0, width: 14.0, tip_width: 8.0 })
-  minute: Form = :hand(Hand { unit: :minute, length: 180.0, width: 10.0, tip_width: 6.0 })
-  shapes: List<Shape> = [
-    Shape { name: "dial", importance: 1, form: disc, fill: Color.hex(0xf2efe6) },
-    Shape { name: "hour", importance: 9, form: hour, fill: Color.hex(fill), outline },
-    Shape { name: "minute", importance: 9, form: minute, fill: Color.hex(fill), outline },
-  ]
-
-  Face { width: 454, height: 454, shapes }
+  watch([
+    disc("dial", 1, 450.0, Color.hex(0xf2efe6)),
+    Shape { ..hand(:hour, 9, 115.0, 14.0, 8.0, Color.hex(fill)), outline },
+    Shape { ..hand(:minute, 9, 180.0, 10.0, 6.0, Color.hex(fill)), outline },
+  ])
 }
 
 test "blued hands get a gray edge once the dial is hollowed out" {

@@ -2,15 +2,10 @@ import dials { Arc, Color, Dial, Face, Form, Hand, Ring, Shape, Time }
 import random
 import ./helpers/checks { worst_difference }
 import ./helpers/random_faces
-
-const noon = Time { hour: 12, minute: 0 }
+import ./helpers/samples { noon, solid }
 
 fn difference_from_plain(face: Face, time: Time) -> Int {
   worst_difference(Dial(face).frame(time), dials.plain_frame(face, time))
-}
-
-fn solid(form: Form) -> Shape {
-  Shape { name: "shape", importance: 1, form, fill: Color.hex(0xffffff) }
 }
 
 test "any face is within one level of the plain renderer's" (seed: u64) {

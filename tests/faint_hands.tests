@@ -1,16 +1,11 @@
 // Hands at their real size that are easy to read awake, but show only by a glow or a dark edge.
-import dials { AlwaysOn, Color, Dial, Face, Form, Glow, Hand, Outline, Ring, Shape, Ticks, Time }
+import dials { AlwaysOn, Color, Dial, Form, Glow, Hand, Outline, Shape, Ticks }
 import ./helpers/checks { listed }
+import ./helpers/samples { black, disc, three_o_clock, watch, white }
 
-const white = Color.hex(0xffffff)
-const black = Color.hex(0x000000)
-const three_o_clock = Time { hour: 3, minute: 0 }
 const minute_length = 180
 
-fn dial(rgb: u32, importance: Int) -> Shape {
-  form: Form = :ring(Ring { radius: 0.0, width: 420.0 })
-  Shape { name: "dial", importance, form, fill: Color.hex(rgb) }
-}
+fn pale_dial() -> Shape { disc("dial", 1, 420.0, Color.hex(0xf2efe6)) }
 
 // The hands have no paint yet.
 fn hands(width: F64, tip_width: F64, tail: F64 = 0.0) -> List<Shape> {
@@ -22,8 +17,6 @@ fn hands(width: F64, tip_width: F64, tail: F64 = 0.0) -> List<Shape> {
 fn edged_in_black(hand: Shape) -> Shape {
   Shape { ..hand, fill: white, outline: Outline { color: black, width: 2.0 } }
 }
-
-fn watch(take shapes: List<Shape>) -> Face { Face { width: 454, height: 454, shapes } }
 
 // How many of the rows from its pivot to its tip the minute hand can be seen in.
 fn seen_length(always_on: AlwaysOn) -> Int {
@@ -45,18 +38,18 @@ fn seen_length(always_on: AlwaysOn) -> Int {
 
 test "a hand whose dark outline closes over its tip gets the gray edge" {
   tapered = each(hands(5.0, 1.0, tail: 45.0), hands(6.0, 2.0, tail: 20.0))
-  always_on = AlwaysOn(watch([dial(0xf2efe6, 1)] + tapered.map(edged_in_black)), 2_500)
+  always_on = AlwaysOn(watch([pale_dial()] + tapered.map(edged_in_black)), 2_500)
   expect seen_length(always_on) == minute_length
   expect listed(always_on) == "dial: dropped, hour: brightened, minute: brightened"
 }
 
 test "so does one whose dark outline closes over its tail end" {
-  always_on = AlwaysOn(watch([dial(0xf2efe6, 1)] + hands(1.0, 5.0).map(edged_in_black)), 2_500)
+  always_on = AlwaysOn(watch([pale_dial()] + hands(1.0, 5.0).map(edged_in_black)), 2_500)
   expect seen_length(always_on) == minute_length
 }
 
 test "a hand whose pale fill reaches its tip keeps its dark outline" {
-  always_on = AlwaysOn(watch([dial(0xf2efe6, 1)] + hands(8.0, 5.0).map(edged_in_black)), 2_500)
+  always_on = AlwaysOn(watch([pale_dial()] + hands(8.0, 5.0).map(edged_in_black)), 2_500)
   expect seen_length(always_on) == minute_length
   expect listed(always_on) == "dial: dropped"
 }
@@ -77,12 +70,12 @@ test "a budget with no room for such hands is refused" {
 }
 
 test "a hand that's a dark glow along a line can be seen once the dial is gone" {
-  face = watch([dial(0xf2efe6, 1)] + hands(0.0, 0.0).map(hand => glowing(hand, 0x000080)))
+  face = watch([pale_dial()] + hands(0.0, 0.0).map(hand => glowing(hand, 0x000080)))
   expect seen_length(AlwaysOn(face, 12_000)) == minute_length
 }
 
 // Losing its glow is enough to bring this dial within the budget.
-fn lasting_dial(rgb: u32) -> Shape { glowing(dial(rgb, 20), 0x2ee6ff) }
+fn lasting_dial(rgb: u32) -> Shape { glowing(disc("dial", 20, 420.0, Color.hex(rgb)), 0x2ee6ff) }
 
 test "white hands aren't stripped of their black edge while they're on a white dial" {
   face = watch([lasting_dial(0xffffff)] + hands(12.0, 8.0).map(edged_in_black))

@@ -1,9 +1,10 @@
 // The hand that goes round once a day.
 import dials {
-  AlwaysOn, Color, Dial, Face, Form, Frame, Hand, ImpossibleBudget, Point, Shape, Time, Unit, Wear,
+  AlwaysOn, Color, Dial, Face, Form, Hand, ImpossibleBudget, Point, Shape, Time, Unit, Wear,
 }
 import ./helpers/checks { has_color, listed, worst_difference }
-import ./helpers/readme { example }
+import ./helpers/readme { example_with }
+import ./helpers/samples { at, watch }
 import ./reference/burn_in
 
 const red = Color.hex(0xff0000)
@@ -13,14 +14,8 @@ fn pointer(unit: Unit = :hour24, length: F64 = 140.0) -> Shape {
   Shape { name: "pointer", importance: 1, form, fill: red }
 }
 
-fn example_with(shape: Shape) -> Face { Face { ..example(), shapes: example().shapes + [shape] } }
-
-fn alone(shape: Shape) -> Face { Face { width: 454, height: 454, shapes: [shape] } }
-
-fn at(hour: Int, minute: Int = 0) -> Time { Time { hour, minute } }
-
 test "it points up at midnight, right at 6:00, down at noon and left at 18:00" {
-  face = example_with(pointer())
+  face = example_with(on_top: [pointer()])
   (hour, pixels) = each<(Int, List<(Int, Int, u32)>)>(
     (0, [(226, 100, 0xff0000)]),
     (6, [(226, 100, 0xffffff), (353, 226, 0xff0000)]),
@@ -44,13 +39,13 @@ test "it sweeps at half of an hour hand's speed" {
     (at(21, 45), Time { hour: 10, minute: 52, second: 30 }),
   )
 
-  expected = Dial(alone(pointer(:hour))).frame(half)
-  expect worst_difference(Dial(alone(pointer())).frame(time), expected) <= 1
-  expect worst_difference(dials.plain_frame(alone(pointer()), time), expected) <= 1
+  expected = Dial(watch([pointer(:hour)])).frame(half)
+  expect worst_difference(Dial(watch([pointer()])).frame(time), expected) <= 1
+  expect worst_difference(dials.plain_frame(watch([pointer()]), time), expected) <= 1
 }
 
 test "with room to spare it's only dimmed, and still tells morning from evening" {
-  always_on = AlwaysOn(example_with(pointer()), 60_000)
+  always_on = AlwaysOn(example_with(on_top: [pointer()]), 60_000)
   expect listed(always_on) == ""
   (morning, evening) = (always_on.frame(at(6)), always_on.frame(at(18)))
   expect has_color(morning, 353, 226, 0x800000) and has_color(morning, 100, 226, 0)
@@ -58,25 +53,25 @@ test "with room to spare it's only dimmed, and still tells morning from evening"
 }
 
 test "it's thinned, but outlasts shapes that are more important" {
-  always_on = AlwaysOn(example_with(pointer()), 5500)
+  always_on = AlwaysOn(example_with(on_top: [pointer()]), 5500)
   expect listed(always_on) == "bezel: dropped, marks: hollowed out, pointer: thinned"
   expect has_color(always_on.frame(at(6)), 353, 226, 0x400000)
-  expect listed(AlwaysOn(example_with(pointer()), 900))
+  expect listed(AlwaysOn(example_with(on_top: [pointer()]), 900))
     == "bezel: dropped, marks: dropped, hour hand: thinned, minute hand: thinned, pointer: thinned"
 }
 
 test "a dark one is brightened" {
   dark = Shape { ..pointer(), fill: Color.hex(0x0000ff), importance: 9 }
-  always_on = AlwaysOn(example_with(dark), 6000)
+  always_on = AlwaysOn(example_with(on_top: [dark]), 6000)
   expect listed(always_on) == "bezel: dropped, marks: hollowed out, pointer: brightened"
   expect has_color(always_on.frame(at(6)), 353, 226, 0x000080)
 }
 
 test "its room limits the drift" {
-  expect AlwaysOn(example_with(pointer(length: 222.5)), 60_000, drift: 8).drift == 4
+  expect AlwaysOn(example_with(on_top: [pointer(length: 222.5)]), 60_000, drift: 8).drift == 4
 
   off_screen = Shape { ..pointer(length: 5.0), center: Point { x: 300.0, y: 0.0 } }
-  expect AlwaysOn(example_with(off_screen), 60_000, drift: 8).drift == 0
+  expect AlwaysOn(example_with(on_top: [off_screen]), 60_000, drift: 8).drift == 0
 }
 
 // The screen is one pixel, which is 10 from the hand's pivot.

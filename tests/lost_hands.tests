@@ -1,38 +1,26 @@
 // README.md's example at its real size, with shapes that a simplified hand could be lost against.
 import dials {
-  AlwaysOn, Color, Face, Form, Frame, Glow, Hand, ImpossibleBudget, Outline, Point, Ring, Shape,
-  Ticks, Time,
+  AlwaysOn, Color, Face, Form, Glow, Hand, ImpossibleBudget, Outline, Point, Shape, Ticks,
 }
 import ./helpers/checks { has_color, listed }
-import ./helpers/readme { example }
-
-const white = Color.hex(0xffffff)
-const black = Color.hex(0x000000)
+import ./helpers/readme { example, example_with }
+import ./helpers/samples { at, black, disc, white }
 
 const bare = "bezel: dropped, marks: dropped"
 const thinned = "hour hand: thinned, minute hand: thinned"
 const hollowed = "hour hand: hollowed out, minute hand: hollowed out"
 
-fn at(always_on: AlwaysOn, hour: Int) -> Frame { always_on.frame(Time { hour, minute: 0 }) }
-
-// The shapes go after the marks and before the hands.
-fn example_with(shapes: [Shape]) -> Face {
-  var face = example()
-  for shape in reverse shapes { face.shapes.insert(2, shape) }
-  face
-}
-
 fn with_crosshair(side: Int) -> Face {
   form: Form = :ticks(Ticks { count: 4, inner: 0.0, outer: 165.0, width: 2.0 })
   crosshair = Shape { name: "crosshair", importance: 10, form, fill: white }
-  Face { ..example_with([crosshair]), width: side, height: side }
+  Face { ..example_with(beneath_hands: [crosshair]), width: side, height: side }
 }
 
 test "a crosshair gives way once the hands are thinned onto it" {
   always_on = AlwaysOn(with_crosshair(454), 2_000)
   expect listed(always_on) == "{bare}, crosshair: thinned, {thinned}"
 
-  (three, nine) = (at(always_on, 3), at(always_on, 9))
+  (three, nine) = (always_on.frame(at(3)), always_on.frame(at(9)))
   var changed = 0
   for index, pixel in three.pixels {
     if (Int(pixel & 0xff) - Int(nine.pixels[index] & 0xff)).abs() >= 24 { changed += 1 }
@@ -50,8 +38,8 @@ test "it's dropped where even a thinned one would fill the hands' pixels" {
   always_on = AlwaysOn(with_crosshair(455), 2_000)
   expect listed(always_on) == "{bare}, crosshair: dropped, {thinned}"
   expect always_on.peak_lit_pixels == 541
-  expect has_color(at(always_on, 3), 280, 227, 0x808080)
-  expect has_color(at(always_on, 9), 280, 227, 0x000000)
+  expect has_color(always_on.frame(at(3)), 280, 227, 0x808080)
+  expect has_color(always_on.frame(at(9)), 280, 227, 0x000000)
 
   protected = AlwaysOn(with_crosshair(455), 1_500, drift: 4, resting: true)
   expect listed(protected) == listed(always_on) and protected.peak_lit_pixels == 419
@@ -69,14 +57,11 @@ test "it gives way to a 24-hour hand too" {
 
 test "fine marks that lie beneath just a thinned hand's tip are kept" {
   form: Form = :ticks(Ticks { count: 60, inner: 148.0, outer: 164.0, width: 2.0 })
-  var face = example_with([Shape { name: "minutes", importance: 20, form, fill: white }])
+  var face =
+    example_with(beneath_hands: [Shape { name: "minutes", importance: 20, form, fill: white }])
   face.shapes[4].importance = 1
   expect listed(AlwaysOn(face, 10_000))
     == "bezel: dropped, marks: hollowed out, minute hand: thinned"
-}
-
-fn disc(name: Str, importance: Int, width: F64, fill: Color) -> Shape {
-  Shape { name, importance, form: :ring(Ring { radius: 0.0, width }), fill }
 }
 
 // The hour hand is a marker at the rim of the cover, since only its round end sticks out.
@@ -94,8 +79,8 @@ test "a cover gives way once the round end that stuck out from it is thinned" {
   expect listed(always_on)
     == "{bare}, hour hand: thinned, cover: hollowed out, minute hand: thinned"
   expect always_on.peak_lit_pixels == 536
-  expect has_color(at(always_on, 3), 280, 226, 0x404040)
-  expect has_color(at(always_on, 9), 280, 226, 0x000000)
+  expect has_color(always_on.frame(at(3)), 280, 226, 0x404040)
+  expect has_color(always_on.frame(at(9)), 280, 226, 0x000000)
 }
 
 test "a budget with no room for both hands isn't met by hiding that one" {
@@ -119,13 +104,17 @@ fn edged(name: Str, hand: Hand) -> Shape {
 test "a small dial gives way to a 24-hour hand that's drawn as a tail" {
   day = edged("day", Hand { unit: :hour24, length: 0.0, tail: 40.0, width: 8.0, tip_width: 8.0 })
   shapes = [disc("dial", 20, 90.0, white), day, disc("hub", 20, 10.0, black)]
-  face = example_with(shapes.map(shape => Shape { ..shape, center: Point { x: 0.0, y: -100.0 } }))
+  face = example_with(beneath_hands: shapes.map(shape => Shape {
+    ..shape,
+    center: Point { x: 0.0, y: -100.0 },
+  }))
+
   always_on = AlwaysOn(face, each(20_000, 30_000))
   expect listed(always_on)
     == "{bare}, dial: hollowed out, day: thinned, hub: hollowed out, {thinned}"
   expect always_on.peak_lit_pixels == 1_298
-  expect has_color(at(always_on, 6), 200, 126, 0x404040)
-  expect has_color(at(always_on, 18), 200, 126, 0x000000)
+  expect has_color(always_on.frame(at(6)), 200, 126, 0x404040)
+  expect has_color(always_on.frame(at(18)), 200, 126, 0x000000)
 }
 
 test "a disc that hides only a counterweight is kept, whichever end of the hand that is" {
@@ -146,7 +135,10 @@ fn with_hand_under_hub(glow: Glow?) -> Face {
   form: Form = :hand(Hand { unit: :hour24, length: 32.0, width: 6.0, tip_width: 3.0 })
   day = Shape { name: "day", importance: 5, form, fill: Color.hex(0xff0000), glow }
   shapes = [day, disc("hub", 10, 20.0, Color.hex(0x808080))]
-  example_with(shapes.map(shape => Shape { ..shape, center: Point { x: 0.0, y: -96.0 } }))
+  example_with(beneath_hands: shapes.map(shape => Shape {
+    ..shape,
+    center: Point { x: 0.0, y: -96.0 },
+  }))
 }
 
 test "nothing gives way for a black shadow on a black screen" {
@@ -156,5 +148,7 @@ test "nothing gives way for a black shadow on a black screen" {
   expect always_on.peak_lit_pixels == 8_887
 
   unshadowed = AlwaysOn(with_hand_under_hub(none), 10_000)
-  for hour in [0, 7, 13, 18] { expect at(always_on, hour) == at(unshadowed, hour) }
+  for hour in [0, 7, 13, 18] {
+    expect always_on.frame(at(hour)) == unshadowed.frame(at(hour))
+  }
 }

@@ -5,9 +5,7 @@ import dials {
 import random { Rng }
 import ./helpers/checks { listed }
 import ./helpers/random_faces
-import ./helpers/readme { example }
-
-fn example_with(shape: Shape) -> Face { Face { ..example(), shapes: example().shapes + [shape] } }
+import ./helpers/readme { example, example_with }
 
 fn ghost(importance: Int) -> Shape {
   form: Form = :ticks(Ticks { count: 60, inner: 140.0, outer: 160.0, width: 4.0 })
@@ -22,7 +20,8 @@ fn unpainted_hand(length: F64) -> Shape {
 
 test "ticks that are switched off don't appear, or push out the real ones" {
   (budget, peak) = each((30_000, 20_266), (10_000, 8_434), (5_000, 4_750))
-  (found, expected) = (AlwaysOn(example_with(ghost(8)), budget), AlwaysOn(example(), budget))
+  (found, expected) =
+    (AlwaysOn(example_with(on_top: [ghost(8)]), budget), AlwaysOn(example(), budget))
   expect found.simplified == expected.simplified and found.peak_lit_pixels == peak
   for time in [Time { hour: 3, minute: 0 }, Time { hour: 22, minute: 9 }] {
     expect found.frame(time) == expected.frame(time)
@@ -30,18 +29,19 @@ test "ticks that are switched off don't appear, or push out the real ones" {
 }
 
 test "they're still listed as dropped when their turn comes" {
-  expect listed(AlwaysOn(example_with(ghost(2)), 5_000))
+  expect listed(AlwaysOn(example_with(on_top: [ghost(2)]), 5_000))
     == "bezel: dropped, marks: hollowed out, ghost: dropped"
 }
 
 test "black is paint, so black ticks are brightened" {
-  always_on = AlwaysOn(example_with(Shape { ..ghost(8), fill: Color.hex(0x000000) }), 30_000)
+  always_on =
+    AlwaysOn(example_with(on_top: [Shape { ..ghost(8), fill: Color.hex(0x000000) }]), 30_000)
   expect listed(always_on) == "bezel: glow removed, ghost: brightened"
   expect always_on.peak_lit_pixels == 26_286
 }
 
 test "a hand with no paint is kept as it is, and needs none of the budget" {
-  face = example_with(unpainted_hand(140.0))
+  face = example_with(on_top: [unpainted_hand(140.0)])
   always_on = AlwaysOn(face, 536)
   expect listed(always_on)
     == "bezel: dropped, marks: dropped, hour hand: thinned, minute hand: thinned"
@@ -50,7 +50,7 @@ test "a hand with no paint is kept as it is, and needs none of the budget" {
 }
 
 test "it still limits the drift" {
-  expect AlwaysOn(example_with(unpainted_hand(222.5)), 5_000, drift: 8).drift == 4
+  expect AlwaysOn(example_with(on_top: [unpainted_hand(222.5)]), 5_000, drift: 8).drift == 4
 }
 
 // Puts shapes of any form among a face's own, with no paint. Some are far larger than the screen.

@@ -15,7 +15,7 @@ const dial_colors: List<u32> = [0xc8c878, 0x006400]
 
 fn pick(edit rng: Rng, colors: [u32]) -> Color { Color.hex(colors[rng.below(colors.size)]) }
 
-fn hand(edit rng: Rng, unit: Unit, length: F64) -> Shape {
+fn random_hand(edit rng: Rng, unit: Unit, length: F64) -> Shape {
   (width, tip_width) = (1.0 + 6.0 * rng.float(), 1.0 + 5.0 * rng.float().powi(2))
   form: Form = :hand(Hand { unit, length, width, tip_width })
   var shape = Shape { name: unit.name, importance: 1 + rng.below(6), form }
@@ -27,7 +27,7 @@ fn hand(edit rng: Rng, unit: Unit, length: F64) -> Shape {
   shape
 }
 
-fn watch(edit rng: Rng) -> Face {
+fn small_watch(edit rng: Rng) -> Face {
   disc: Form = :ring(Ring { radius: 0.0, width: 48.0 })
   marks: Form = :ticks(Ticks { count: 12, inner: 20.0, outer: 23.0, width: 2.0 })
   shapes: List<Shape> = [
@@ -38,8 +38,8 @@ fn watch(edit rng: Rng) -> Face {
       fill: pick(edit rng, dial_colors),
     },
     Shape { name: "marks", importance: 1 + rng.below(6), form: marks, fill: Color.hex(0x00ffc8) },
-    hand(edit rng, :hour, 13.0),
-    hand(edit rng, :minute, 18.0),
+    random_hand(edit rng, :hour, 13.0),
+    random_hand(edit rng, :minute, 18.0),
   ]
 
   Face { width: side, height: side, shapes }
@@ -88,7 +88,7 @@ fn spans_outer_half(shown: [(F64, F64)], length: Int, gaps_allowed: Int = 0) -> 
 test "both hands show against the rest of the face, at each budget down to the least" (seed: u64) {
   set_time_limit(120s)
   var rng = random.new(seed)
-  face = watch(edit rng)
+  face = small_watch(edit rng)
   brightness = 10 + rng.below(91)
 
   // The hands are at least a quarter of a turn apart, so that neither hides the other.
@@ -108,7 +108,7 @@ test "both hands show against the rest of the face, at each budget down to the l
 
 // The hands may have the dial's own color, and the dial may well outlast their looks.
 fn watch_of_like_colors(edit rng: Rng) -> Face {
-  var face = watch(edit rng)
+  var face = small_watch(edit rng)
   dial_color = pick(edit rng, [0xffffff, 0xa0a0a0, 0xa4a8a0, 0x606060, 0xff0000])
   face.shapes[0] = Shape {
     name: "dial",
@@ -179,7 +179,7 @@ test "a hand that stands out from its dial still does at each budget, in any col
 // The dial lies on one or two larger discs, which may have the color of a hand or of its gray edge.
 // The track around them lets a face light fewer pixels while they're all still whole.
 fn layered_watch(edit rng: Rng) -> Face {
-  hands = [hand(edit rng, :hour, 13.0), hand(edit rng, :minute, 18.0)]
+  hands = [random_hand(edit rng, :hour, 13.0), random_hand(edit rng, :minute, 18.0)]
   var colors: List<Color> = [Color.hex(0xa0a0a0), pick(edit rng, dial_colors)]
   for shape in hands {
     colors.append([shape.fill, shape.outline?.color].filter_map(color => color))
@@ -245,7 +245,7 @@ test "it still does wherever its pivot is, on a screen of any shape" (seed: u64)
 
 // Spokes are painted over the hands, which may well show on both sides of them.
 fn barred_watch(edit rng: Rng) -> Face {
-  var face = watch(edit rng)
+  var face = small_watch(edit rng)
   spokes = Ticks { count: 12, inner: 0.0, outer: 23.0, width: 1.0 + 2.0 * rng.float() }
   face.shapes.push(Shape {
     name: "spokes",
@@ -276,7 +276,7 @@ test "even if it's just about as wide as they are" {
 // Lines of any width lie between the dial and the hands, in a color that a hand may be left in.
 // They may be off center, so that a hand lies along the very edge of one.
 fn ruled_watch(edit rng: Rng) -> Face {
-  var face = watch(edit rng)
+  var face = small_watch(edit rng)
   hour = face.shapes[2]
   colors = [hour.fill, hour.outline?.color, Color.hex(0xa0a0a0)].filter_map(color => color)
   (count, width) = (u16(4 + 8 * rng.below(2)), 0.25 + 4.0 * rng.float().powi(2))

@@ -1,4 +1,4 @@
-import dials { Color, Face, Ring, Shape }
+import dials { Color, Ring, Shape }
 import random
 import ./helpers/comparing { derives_the_same, draws_the_same }
 import ./helpers/random_faces

@@ -1,5 +1,5 @@
 // Holds the list of simplifications, and the choice of what to simplify, to plain models.
-import dials { AlwaysOn, Change, Color, Dial, Face, Shape, Time }
+import dials { AlwaysOn, Color, Dial, Face, Shape, Time }
 import random { Rng }
 import ../src/contrast
 import ../src/simplify
@@ -213,7 +213,7 @@ test "a white shape that loses its glow can still be seen, however thin it was" 
 test "no pressure is passed over for hands that are on black" (seed: u64) {
   var rng = random.new(seed)
   for _ in 0..20 {
-    form = random_faces.hand(edit rng, :minute, [3.0, 20.0][rng.below(2)])
+    form = random_faces.hand_form(edit rng, :minute, [3.0, 20.0][rng.below(2)])
     shape = random_faces.shape(edit rng, "hand", form, 20.0)
     face = Face { width: 41, height: 41, shapes: [shape] }
     expect not contrast.hides_a_hand(face, rng.below(4 * shape.importance), 1 + rng.below(100))

@@ -1,26 +1,16 @@
 // Small clocks on a real screen, whose hands lie wholly on a dial.
-import dials { AlwaysOn, Color, Face, Form, Hand, Outline, Point, Ring, Shape, Time, Unit }
+import dials { AlwaysOn, Color, Face, Outline, Point, Shape, Time }
 import ./helpers/checks { listed }
+import ./helpers/samples { black, disc, hand, ring, three_o_clock }
 
-const white = Color.hex(0xffffff)
-const three_o_clock = Time { hour: 3, minute: 0 }
 const budget = 25_000
-
-fn ring(name: Str, importance: Int, radius: F64, width: F64, rgb: u32) -> Shape {
-  Shape { name, importance, form: :ring(Ring { radius, width }), fill: Color.hex(rgb) }
-}
-
-fn hand(unit: Unit, importance: Int, length: F64, width: F64, tip_width: F64) -> Shape {
-  form: Form = :hand(Hand { unit, length, width, tip_width })
-  Shape { name: unit.name, importance, form, fill: white }
-}
 
 // The dial lies on a larger disc, which shows as a rim and is the more important.
 fn cased_clock(case: u32, dial: u32) -> Face {
   shapes: List<Shape> = [
-    ring("track", 1, 210.0, 16.0, 0x3070c0),
-    ring("case", 8, 0.0, 170.0, case),
-    ring("dial", 2, 0.0, 156.0, dial),
+    ring("track", 1, 210.0, 16.0, Color.hex(0x3070c0)),
+    disc("case", 8, 170.0, Color.hex(case)),
+    disc("dial", 2, 156.0, Color.hex(dial)),
     hand(:hour, 10, 42.0, 8.0, 5.0),
     hand(:minute, 10, 66.0, 6.0, 4.0),
   ]
@@ -34,7 +24,7 @@ test "white hands aren't left on the pale disc beneath their dial" {
 
   frame = always_on.frame(three_o_clock)
   expect frame.color_at(226, 190) == Color.hex(0x808080)
-  expect frame.color_at(222, 190) == Color.hex(0x000000)
+  expect frame.color_at(222, 190) == black
   expect frame != always_on.frame(Time { hour: 7, minute: 40 })
 }
 
@@ -58,10 +48,10 @@ test "and one beneath a dial that was painted over the hands" {
 
 // Only their black edges show the hands, and the dial outlasts those.
 fn white_clock() -> List<Shape> {
-  outline = Outline { color: Color.hex(0x000000), width: 2.0 }
+  outline = Outline { color: black, width: 2.0 }
   [
-    ring("dial", 10, 0.0, 170.0, 0xffffff),
-    ring("rim", 5, 90.0, 6.0, 0x808080),
+    disc("dial", 10, 170.0, Color.hex(0xffffff)),
+    ring("rim", 5, 90.0, 6.0, Color.hex(0x808080)),
     Shape { ..hand(:hour, 2, 42.0, 8.0, 8.0), outline },
     Shape { ..hand(:minute, 2, 66.0, 8.0, 8.0), outline },
   ]
@@ -72,7 +62,7 @@ fn white_clock() -> List<Shape> {
 fn expect_dial_to_give_way(face: Face, x: Int, y: Int) {
   always_on = AlwaysOn(face, budget)
   frame = always_on.frame(three_o_clock)
-  (half_lit, black) = (Color.hex(0x404040), Color.hex(0x000000))
+  half_lit = Color.hex(0x404040)
   expect frame.color_at(x, y - 60) == half_lit and frame.color_at(x + 3, y - 60) == black
   expect frame.color_at(x + 36, y) == half_lit and frame.color_at(x + 36, y + 3) == black
   expect listed(always_on) == "dial: hollowed out, rim: dropped, hour: thinned, minute: thinned"

@@ -1,44 +1,34 @@
 // An outline of width 0 and a glow of strength 0 count for nothing.
-import dials { AlwaysOn, Color, Face, Form, Glow, Hand, Outline, Ring, Shape, Time, Unit }
+import dials { AlwaysOn, Color, Face, Glow, Outline, Shape, Unit }
 import random { Rng }
 import ./helpers/checks { listed }
 import ./helpers/random_faces
+import ./helpers/samples { hand, ring, three_o_clock, watch, white }
 
-const white = Color.hex(0xffffff)
 const red = Color.hex(0xff0000)
-const three_o_clock = Time { hour: 3, minute: 0 }
 
-fn hands(fill: Color, outline: Outline? = none) -> List<Shape> {
-  hour = Hand { unit: :hour, length: 115.0, width: 14.0, tip_width: 8.0 }
-  minute = Hand { unit: :minute, length: 180.0, width: 10.0, tip_width: 6.0 }
-  [hour, minute].map(hand => Shape {
-    name: hand.unit.name,
-    importance: 9,
-    form: :hand(hand),
-    fill,
-    outline,
-  })
+fn dress_hands(fill: Color, outline: Outline? = none) -> List<Shape> {
+  [
+    Shape { ..hand(:hour, 9, 115.0, 14.0, 8.0, fill), outline },
+    Shape { ..hand(:minute, 9, 180.0, 10.0, 6.0, fill), outline },
+  ]
 }
-
-fn ring(name: Str, radius: F64, width: F64, glow: Glow) -> Shape {
-  Shape { name, importance: 2, form: :ring(Ring { radius, width }), glow }
-}
-
-fn watch(take shapes: List<Shape>) -> Face { Face { width: 454, height: 454, shapes } }
 
 test "hollowed hands don't take the color of an outline that has no width" {
-  always_on = AlwaysOn(watch(hands(Color.hex(0x40c0ff), Outline { color: red, width: 0.0 })), 2_000)
+  always_on =
+    AlwaysOn(watch(dress_hands(Color.hex(0x40c0ff), Outline { color: red, width: 0.0 })), 2_000)
   expect listed(always_on) == "hour: hollowed out, minute: hollowed out"
   expect always_on.frame(three_o_clock).color_at(223, 137) == Color.hex(0x206080)
 }
 
 test "a ring that's only a glow of no strength leaves no line, and uses none of the budget" {
-  halo = ring("halo", 150.0, 10.0, Glow { color: red, radius: 10.0, strength: 0.0 })
-  bezel = Shape { ..ring("bezel", 210.0, 4.0, Glow { color: white, radius: 12.0 }), fill: white }
-  always_on = AlwaysOn(watch([halo, bezel] + hands(white)), 12_000)
+  glow = Glow { color: red, radius: 10.0, strength: 0.0 }
+  halo = Shape { ..ring("halo", 2, 150.0, 10.0, fill: none), glow }
+  bezel = Shape { ..ring("bezel", 2, 210.0, 4.0), glow: Glow { color: white, radius: 12.0 } }
+  always_on = AlwaysOn(watch([halo, bezel] + dress_hands(white)), 12_000)
   expect listed(always_on) == "bezel: glow removed"
 
-  without_halo = AlwaysOn(watch([bezel] + hands(white)), 12_000)
+  without_halo = AlwaysOn(watch([bezel] + dress_hands(white)), 12_000)
   expect always_on.frame(three_o_clock) == without_halo.frame(three_o_clock)
 }
 
@@ -46,7 +36,7 @@ test "a ring that's only a glow of no strength leaves no line, and uses none of 
 fn twins(edit rng: Rng) -> (Face, Face) {
   var plain = random_faces.face(edit rng, 24, 4)
   for unit in [Unit.hour, :minute] {
-    form = random_faces.hand(edit rng, unit, 12.0)
+    form = random_faces.hand_form(edit rng, unit, 12.0)
     plain.shapes.push(random_faces.shape(edit rng, unit.name, form, 8.0))
   }
 

@@ -5,12 +5,7 @@ import dials {
 import random { Rng }
 import ../src/contrast
 import ./helpers/random_faces
-
-const black = Color.hex(0x000000)
-
-fn disc(name: Str, importance: Int, radius: F64, fill: Color) -> Shape {
-  Shape { name, importance, form: :ring(Ring { radius: 0.0, width: 2.0 * radius }), fill }
-}
+import ./helpers/samples { black, disc }
 
 // A hub or spokes, in any paint. They may glow over the hand.
 fn cover(edit rng: Rng) -> Shape {
@@ -75,7 +70,7 @@ test "no pressure is passed over for paint that didn't show beside a hub" (seed:
     },
   }
 
-  hub = disc("hub", 50, 8.0 + 7.0 * rng.float(), random_faces.color(edit rng))
-  face = Face { width: 101, height: 101, shapes: [disc("dial", 50, 80.0, dial), hand, hub] }
+  hub = disc("hub", 50, 16.0 + 14.0 * rng.float(), random_faces.color(edit rng))
+  face = Face { width: 101, height: 101, shapes: [disc("dial", 50, 160.0, dial), hand, hub] }
   expect not contrast.hides_a_hand(face, 1 + rng.below(3), 20 + rng.below(81))
 }

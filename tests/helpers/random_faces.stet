@@ -1,7 +1,5 @@
 // Faces for tests. Their numbers lean toward ties, zeros, and edges that run through pixels.
-import dials {
-  Arc, Color, Face, Form, Frame, Glow, Hand, Outline, Point, Ring, Shape, Ticks, Time, Unit,
-}
+import dials { Arc, Color, Face, Form, Glow, Hand, Outline, Point, Ring, Shape, Ticks, Time, Unit }
 import random { Rng }
 
 pub fn face(edit rng: Rng, max_side: Int, max_shapes: Int) -> Face {
@@ -21,7 +19,7 @@ pub fn roomy_watch(edit rng: Rng, max_side: Int, max_shapes: Int) -> Face {
   watch.shapes.retain(each => not each.tells_time())
   radius = F64(min(watch.width, watch.height)) / 3.0
   for unit in watch_units(edit rng) {
-    made = shape(edit rng, unit.name, hand(edit rng, unit, radius), radius)
+    made = shape(edit rng, unit.name, hand_form(edit rng, unit, radius), radius)
     watch.shapes.insert(rng.below(watch.shapes.size + 1), made)
   }
 
@@ -98,7 +96,7 @@ pub fn shape(edit rng: Rng, name: Str, form: Form, radius: F64) -> Shape {
   made
 }
 
-pub fn hand(edit rng: Rng, unit: Unit, radius: F64) -> Form {
+pub fn hand_form(edit rng: Rng, unit: Unit, radius: F64) -> Form {
   (width, tip_width) = (length(edit rng, radius / 2.0), length(edit rng, radius / 3.0))
   :hand(Hand {
     unit,
@@ -112,7 +110,7 @@ pub fn hand(edit rng: Rng, unit: Unit, radius: F64) -> Form {
 fn form(edit rng: Rng, radius: F64) -> Form {
   (size, width) = (length(edit rng, radius), length(edit rng, radius / 2.0))
   match rng.below(4) {
-    0 => hand(edit rng, Unit.all[rng.below(Unit.all.size)], radius)
+    0 => hand_form(edit rng, Unit.all[rng.below(Unit.all.size)], radius)
     1 => :ring(Ring { radius: size, width })
     2 => :arc(Arc {
       radius: size,

@@ -17,3 +17,9 @@ pub fn example(minute_length: F64 = 160.0) -> Face {
 
   Face { width: 454, height: 454, shapes }
 }
+
+// The example with more shapes, between its marks and its hands, or over everything.
+pub fn example_with(beneath_hands: [Shape] = [], on_top: [Shape] = []) -> Face {
+  face = example()
+  Face { ..face, shapes: face.shapes[..2] + beneath_hands + face.shapes[2..] + on_top }
+}
