@@ -6,6 +6,7 @@ import random { Rng }
 import ./helpers/checks { listed }
 import ./helpers/random_faces
 import ./helpers/readme { example, example_with }
+import ./helpers/twins { expect_same_at_each_budget }
 
 fn ghost(importance: Int) -> Shape {
   form: Form = :ticks(Ticks { count: 60, inner: 140.0, outer: 160.0, width: 4.0 })
@@ -82,20 +83,9 @@ test "nor of an always-on face, at each budget down to the least" (seed: u64) {
   set_time_limit(120s)
   var rng = random.new(seed)
   face = random_faces.roomy_watch(edit rng, 20, 3)
-  (ghostly, brightness) = (haunted(edit rng, face), 1 + rng.below(100))
-  var budget = face.width * face.height
-  loop {
-    expected = AlwaysOn(face, budget, brightness) catch refusal {
-      needed = refusal.needed
-      expect AlwaysOn(ghostly, budget, brightness) fails ImpossibleBudget { budget, needed }
-      break
-    }
-
-    (found, time) = (AlwaysOn(ghostly, budget, brightness), random_faces.time(edit rng))
-    expect found.frame(time) == expected.frame(time)
-    expect found.peak_lit_pixels == expected.peak_lit_pixels
+  ghostly = haunted(edit rng, face)
+  for (expected, found) in expect_same_at_each_budget(edit rng, face, ghostly) {
     expect found.simplified.map(each => "{each}").filter(line => line != "ghost: dropped")
       == expected.simplified.map(each => "{each}")
-    budget = expected.peak_lit_pixels - 1
   }
 }

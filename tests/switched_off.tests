@@ -4,6 +4,7 @@ import random { Rng }
 import ./helpers/checks { listed }
 import ./helpers/random_faces
 import ./helpers/samples { hand, ring, three_o_clock, watch, white }
+import ./helpers/twins { expect_same_at_each_budget }
 
 const red = Color.hex(0xff0000)
 
@@ -62,20 +63,7 @@ test "paint that's switched off changes nothing, at each budget down to the leas
   set_time_limit(120s)
   var rng = random.new(seed)
   (plain, painted) = twins(edit rng)
-  brightness = 1 + rng.below(100)
-  var budget = plain.width * plain.height
-  loop {
-    expected = AlwaysOn(plain, budget, brightness) catch refusal {
-      needed = refusal.needed
-      expect AlwaysOn(painted, budget, brightness) fails dials.ImpossibleBudget { budget, needed }
-      break
-    }
-
-    found = AlwaysOn(painted, budget, brightness)
-    time = random_faces.time(edit rng)
-    expect found.frame(time) == expected.frame(time)
+  for (expected, found) in expect_same_at_each_budget(edit rng, plain, painted) {
     expect found.simplified == expected.simplified
-    expect found.peak_lit_pixels == expected.peak_lit_pixels
-    budget = expected.peak_lit_pixels - 1
   }
 }

@@ -1,11 +1,10 @@
 // Losing paint that couldn't be seen hides nothing.
-import dials {
-  AlwaysOn, Color, Face, Form, Glow, Hand, ImpossibleBudget, Outline, Ring, Shape, Ticks,
-}
+import dials { Color, Face, Form, Glow, Hand, Outline, Ring, Shape, Ticks }
 import random { Rng }
 import ../src/contrast
 import ./helpers/random_faces
 import ./helpers/samples { black, disc }
+import ./helpers/twins { expect_same_at_each_budget }
 
 // A hub or spokes, in any paint. They may glow over the hand.
 fn cover(edit rng: Rng) -> Shape {
@@ -31,21 +30,7 @@ test "a black shadow on a black screen changes no frame, at each budget down to 
   plain = Face { width: 32, height: 32, shapes: [hand, cover(edit rng), track] }
   var shadowed = copy plain
   shadowed.shapes[0].glow = Glow { color: black, radius: 12.0 * rng.float(), strength: rng.float() }
-
-  brightness = 1 + rng.below(100)
-  var budget = plain.width * plain.height
-  loop {
-    expected = AlwaysOn(plain, budget, brightness) catch refusal {
-      needed = refusal.needed
-      expect AlwaysOn(shadowed, budget, brightness) fails ImpossibleBudget { budget, needed }
-      break
-    }
-
-    (found, time) = (AlwaysOn(shadowed, budget, brightness), random_faces.time(edit rng))
-    expect found.frame(time) == expected.frame(time)
-    expect found.peak_lit_pixels == expected.peak_lit_pixels
-    budget = expected.peak_lit_pixels - 1
-  }
+  _ = expect_same_at_each_budget(edit rng, plain, shadowed)
 }
 
 // The hub covers up to half of a slim, red hand, and the rest is plain to see under any pressure.
