@@ -37,7 +37,7 @@ test "a hand that was designed in the dial's own color is left to the designer" 
   expect not is_hidden([plate(0xffffff, 106.0), slim_hand(white)], each(0..5))
 }
 
-test "unless its round end stuck out past the dial" {
+test "a hand in the dial's own color is lost with the round end that stuck out past the dial" {
   shapes = [plate(0xffffff, 100.0), slim_hand(white)]
   expect is_hidden(shapes, 3) and not is_hidden(shapes, each(0..=hollowing))
 }
@@ -119,7 +119,7 @@ test "a round end that's lost hides nothing while the rest of the hand shows" {
   expect not is_hidden([slim_hand(white), Shape { ..plate(0x000000), form: band }], each(0..5))
 }
 
-test "nor does one that was off the screen" {
+test "a round end that was off the screen was nothing to lose" {
   form: Form = :hand(Hand { unit: :minute, length: 80.0, width: 8.0, tip_width: 8.0 })
   expect not is_hidden([Shape { ..slim_hand(white), form }, plate(0x000000, 162.0)], each(0..5))
 }
@@ -130,7 +130,7 @@ test "a glow that stood out around a hub is lost, and one that couldn't be seen 
   expect is_hidden([glowing, plate(0x808080, 36.0)], 1) == is_lost
 }
 
-test "nor does a black shadow make a round end of a hairline's last pixels" {
+test "a black shadow doesn't make a round end of a hairline's last pixels" {
   form: Form = :hand(Hand { unit: :minute, length: 48.0, width: 1.0, tip_width: 1.0 })
   shadowed = Shape { ..slim_hand(white), form, glow: Glow { color: black, radius: 4.0 } }
   expect not is_hidden([shadowed, plate(0x000000, 94.0)], 1)

@@ -9,7 +9,10 @@ test "the counts are those of the untuned renderer's frames" (seed: u64) {
   expect_real_counts(seed, Protection {})
 }
 
-test "and so they are when the frames drift and rest" (seed: u64, protection: Protection) {
+test "the counts are those of the untuned renderer's frames when those drift and rest" (
+  seed: u64,
+  protection: Protection,
+) {
   set_time_limit(120s)
   expect_real_counts(seed, protection)
 }

@@ -82,7 +82,7 @@ test "a face with no hands can meet a budget of 0" {
   expect AlwaysOn(small_face([]), 0).frame(noon).lit_pixels() == 0
 }
 
-test "so can one whose design hides its hands under a black disc" {
+test "a face whose design hides its hands under a black disc can meet a budget of 0" {
   cover = disc("cover", 100, 40.0, black)
   bezel = ring("bezel", each(1, 49), 9.0, 5.0)
   always_on = AlwaysOn(small_face([hour_hand(), minute_hand(), cover, bezel]), 0)

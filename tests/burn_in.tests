@@ -107,7 +107,7 @@ test "the drift is no more than the hands have room for" {
   expect drift_used(Face { ..example(), height: 300 }) == 0
 }
 
-test "that goes for each edge, and for a room that's whole, a fraction or less than none" {
+test "each edge limits the drift, whether the room is whole, a fraction or less than none" {
   expect drift_used(with_hands_at(0.0, 64.0)) == 3
   expect drift_used(with_hands_at(each(-60.25, 60.25), 0.0)) == 6
   expect drift_used(with_hands_at(66.5, 0.0)) == 0

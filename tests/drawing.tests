@@ -13,7 +13,7 @@ test "any face is within one level of the plain renderer's" (seed: u64) {
   expect difference_from_plain(random_faces.face(edit rng, 80, 6), random_faces.time(edit rng)) <= 1
 }
 
-test "a face of many blocks is within one level too" (seed: u64) {
+test "a face of many blocks is within one level of the plain renderer's" (seed: u64) {
   var rng = random.new(seed)
   face = Face { ..random_faces.face(edit rng, 200, 3), height: 140 }
   expect difference_from_plain(face, random_faces.time(edit rng)) <= 1
@@ -26,14 +26,14 @@ test "overlapping hollow ticks hide each other's edges, even deep inside" {
   expect difference_from_plain(Face { width: 90, height: 90, shapes }, noon) <= 1
 }
 
-test "arcs that are nearly empty or nearly whole match, on pixels along their axis" {
+test "arcs that are nearly empty or nearly whole match the plain renderer's, along their axis" {
   sweep = each(0.0, 1.0e-300, 1.0e-6, 180.0, 359.999999, 360.0)
   start = each(0.0, 90.0, -180.0, 1.0e300)
   shapes: List<Shape> = [solid(:arc(Arc { radius: 7.0, width: 3.0, start, sweep }))]
   expect difference_from_plain(Face { width: 21, height: 21, shapes }, noon) <= 1
 }
 
-test "stubby hands match, on both sides of where one cap swallows the other" {
+test "stubby hands match the plain renderer's, whether or not one cap swallows the other" {
   length = each(0.0, 1.0e-300, 3.999, 4.0, 4.000000000000001, 4.001)
   (width, tip_width) = each((10.0, 2.0), (2.0, 10.0), (3.0, 3.0), (1.0e-300, 0.0))
   shapes: List<Shape> = [solid(:hand(Hand { unit: :hour, length, width, tip_width }))]
@@ -47,7 +47,7 @@ test "a ring whose hole has just closed has no dark spot in the middle" {
 }
 
 // Each copy gets the same rounding error along the same edge, so the errors add up.
-test "a deep pile of huge shapes is still within one level" {
+test "a deep pile of huge shapes is within one level of the plain renderer's" {
   center = dials.Point { x: 5000.3, y: 6000.7 }
   form = each(
     Form.ring(Ring { radius: 7810.1, width: 3.3 }),

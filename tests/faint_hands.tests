@@ -43,7 +43,7 @@ test "a hand whose dark outline closes over its tip gets the gray edge" {
   expect listed(always_on) == "dial: dropped, hour: brightened, minute: brightened"
 }
 
-test "so does one whose dark outline closes over its tail end" {
+test "a hand whose dark outline closes over its tail end gets the gray edge" {
   always_on = AlwaysOn(watch([pale_dial()] + hands(1.0, 5.0).map(edged_in_black)), 2_500)
   expect seen_length(always_on) == minute_length
 }
@@ -64,7 +64,7 @@ test "a hand that's a glow along a line can still be seen without the glow" {
   expect seen_length(AlwaysOn(face, 3_000)) == minute_length
 }
 
-test "a budget with no room for such hands is refused" {
+test "a budget with no room for hands that are a glow along a line is refused" {
   face = watch(hands(0.0, 0.0).map(hand => glowing(hand, 0x2ee6ff)))
   expect AlwaysOn(face, 0) fails dials.ImpossibleBudget { .. }
 }

@@ -14,7 +14,7 @@ fn pointer(unit: Unit = :hour24, length: F64 = 140.0) -> Shape {
   Shape { name: "pointer", importance: 1, form, fill: red }
 }
 
-test "it points up at midnight, right at 6:00, down at noon and left at 18:00" {
+test "a 24-hour hand points up at midnight, right at 6:00, down at noon and left at 18:00" {
   face = example_with(on_top: [pointer()])
   (hour, pixels) = each<(Int, List<(Int, Int, u32)>)>(
     (0, [(226, 100, 0xff0000)]),
@@ -30,7 +30,7 @@ test "it points up at midnight, right at 6:00, down at noon and left at 18:00" {
   }
 }
 
-test "it sweeps at half of an hour hand's speed" {
+test "a 24-hour hand sweeps at half of an hour hand's speed" {
   (time, half) = each(
     (
       Time { hour: 7, minute: 1, millisecond: 500 },
@@ -44,7 +44,7 @@ test "it sweeps at half of an hour hand's speed" {
   expect worst_difference(dials.plain_frame(watch([pointer()]), time), expected) <= 1
 }
 
-test "with room to spare it's only dimmed, and still tells morning from evening" {
+test "with room to spare, a 24-hour hand is only dimmed, and still tells morning from evening" {
   always_on = AlwaysOn(example_with(on_top: [pointer()]), 60_000)
   expect listed(always_on) == ""
   (morning, evening) = (always_on.frame(at(6)), always_on.frame(at(18)))
@@ -52,7 +52,7 @@ test "with room to spare it's only dimmed, and still tells morning from evening"
   expect has_color(evening, 353, 226, 0) and has_color(evening, 100, 226, 0x800000)
 }
 
-test "it's thinned, but outlasts shapes that are more important" {
+test "a 24-hour hand is thinned, but outlasts shapes that are more important" {
   always_on = AlwaysOn(example_with(on_top: [pointer()]), 5500)
   expect listed(always_on) == "bezel: dropped, marks: hollowed out, pointer: thinned"
   expect has_color(always_on.frame(at(6)), 353, 226, 0x400000)
@@ -60,14 +60,14 @@ test "it's thinned, but outlasts shapes that are more important" {
     == "bezel: dropped, marks: dropped, hour hand: thinned, minute hand: thinned, pointer: thinned"
 }
 
-test "a dark one is brightened" {
+test "a dark 24-hour hand is brightened" {
   dark = Shape { ..pointer(), fill: Color.hex(0x0000ff), importance: 9 }
   always_on = AlwaysOn(example_with(on_top: [dark]), 6000)
   expect listed(always_on) == "bezel: dropped, marks: hollowed out, pointer: brightened"
   expect has_color(always_on.frame(at(6)), 353, 226, 0x000080)
 }
 
-test "its room limits the drift" {
+test "a 24-hour hand's room limits the drift" {
   expect AlwaysOn(example_with(on_top: [pointer(length: 222.5)]), 60_000, drift: 8).drift == 4
 
   off_screen = Shape { ..pointer(length: 5.0), center: Point { x: 300.0, y: 0.0 } }
@@ -84,7 +84,7 @@ fn lit_at(always_on: AlwaysOn, times: [Time]) -> List<Int> {
   times.map(time => always_on.frame(time).lit_pixels())
 }
 
-test "the budget and the wear report count what it lights only in the evening" {
+test "the budget and the wear report count what a 24-hour hand lights only in the evening" {
   face = peephole(10.0, 0.0)
   expect AlwaysOn(face, 0) fails ImpossibleBudget { budget: 0, needed: 1 }
 
@@ -95,7 +95,7 @@ test "the budget and the wear report count what it lights only in the evening" {
   expect always_on.wear() == Wear { longest_run: 93, never_dark: 0 }
 }
 
-test "its runs go on through midnight, and through noon" {
+test "a 24-hour hand's runs go on through midnight, and through noon" {
   (y, before, after) = each((10.0, 23, 0), (-10.0, 11, 12))
   always_on = AlwaysOn(peephole(0.0, y), 1)
   expect lit_at(always_on, [at(before, 13), at(before, 14), at(after, 46), at(after, 47)])

@@ -29,12 +29,12 @@ test "a crosshair gives way once the hands are thinned onto it" {
   expect changed >= 300
 }
 
-test "it's kept beneath hands that are only hollowed out" {
+test "a crosshair is kept beneath hands that are only hollowed out" {
   always_on = AlwaysOn(with_crosshair(454), 3_000)
   expect listed(always_on) == "{bare}, {hollowed}" and always_on.peak_lit_pixels == 2_720
 }
 
-test "it's dropped where even a thinned one would fill the hands' pixels" {
+test "a crosshair is dropped where even a thinned one would fill the hands' pixels" {
   always_on = AlwaysOn(with_crosshair(455), 2_000)
   expect listed(always_on) == "{bare}, crosshair: dropped, {thinned}"
   expect always_on.peak_lit_pixels == 541
@@ -45,7 +45,7 @@ test "it's dropped where even a thinned one would fill the hands' pixels" {
   expect listed(protected) == listed(always_on) and protected.peak_lit_pixels == 419
 }
 
-test "it gives way to a 24-hour hand too" {
+test "a crosshair gives way to a thinned 24-hour hand" {
   var face = with_crosshair(455)
   form: Form = :hand(Hand { unit: :hour24, length: 140.0, width: 6.0, tip_width: 6.0 })
   face.shapes[2].importance = 4
@@ -83,16 +83,16 @@ test "a cover gives way once the round end that stuck out from it is thinned" {
   expect has_color(always_on.frame(at(9)), 280, 226, 0x000000)
 }
 
-test "a budget with no room for both hands isn't met by hiding that one" {
+test "a budget with no room for both hands isn't met by hiding one under a cover" {
   expect AlwaysOn(with_cover(9), 400) fails ImpossibleBudget { budget: 400, needed: 536 }
 }
 
-test "the cover is kept while the round end is only hollowed out" {
+test "a cover is kept while the round end that sticks out from it is only hollowed out" {
   always_on = AlwaysOn(with_cover(9), 1_000)
   expect listed(always_on) == "{bare}, {hollowed}" and always_on.peak_lit_pixels == 967
 }
 
-test "so is one that the thinned hand still sticks out from, or that hid all of it by design" {
+test "a cover is kept if the thinned hand still sticks out, or if it hid all of it by design" {
   expect listed(AlwaysOn(with_cover(9, each(180.0, 232.0)), 700)) == "{bare}, {thinned}"
 }
 

@@ -29,7 +29,7 @@ test "ticks that are switched off don't appear, or push out the real ones" {
   }
 }
 
-test "they're still listed as dropped when their turn comes" {
+test "ticks with no paint are still listed as dropped when their turn comes" {
   expect listed(AlwaysOn(example_with(on_top: [ghost(2)]), 5_000))
     == "bezel: dropped, marks: hollowed out, ghost: dropped"
 }
@@ -50,7 +50,7 @@ test "a hand with no paint is kept as it is, and needs none of the budget" {
   expect AlwaysOn(face, 535) fails ImpossibleBudget { budget: 535, needed: 536 }
 }
 
-test "it still limits the drift" {
+test "a hand with no paint still limits the drift" {
   expect AlwaysOn(example_with(on_top: [unpainted_hand(222.5)]), 5_000, drift: 8).drift == 4
 }
 
@@ -79,7 +79,9 @@ test "shapes with no paint change no pixel of an awake face" (seed: u64) {
   expect Dial(haunted(edit rng, face)).frame(time) == Dial(face).frame(time)
 }
 
-test "nor of an always-on face, at each budget down to the least" (seed: u64) {
+test "shapes with no paint change no always-on pixel, at each budget down to the least" (
+  seed: u64,
+) {
   set_time_limit(120s)
   var rng = random.new(seed)
   face = random_faces.roomy_watch(edit rng, 20, 3)

@@ -199,21 +199,21 @@ fn layered_watch(edit rng: Rng) -> Face {
   Face { width: 60, height: 60, shapes: shapes + hands }
 }
 
-test "it still does whatever lies beneath the dial" (seed: u64) {
+test "a hand that stands out stays in sight, whatever lies beneath its dial" (seed: u64) {
   set_time_limit(120s)
   var rng = random.new(seed)
   face = layered_watch(edit rng)
   expect_hands_to_stay_in_sight(edit rng, face)
 }
 
-test "so does a 24-hour hand that takes the hour hand's place" (seed: u64) {
+test "a 24-hour hand that takes the hour hand's place stays in sight on its dial" (seed: u64) {
   set_time_limit(120s)
   var rng = random.new(seed)
   face = if rng.chance(0.5) { watch_of_like_colors(edit rng) } else { layered_watch(edit rng) }
   expect_hands_to_stay_in_sight(edit rng, random_faces.with_24_hour_hands(face))
 }
 
-test "so does a hand that's drawn as a tail, with a short front or none" (seed: u64) {
+test "a hand that's drawn as a tail stays in sight, with a short front or none" (seed: u64) {
   set_time_limit(120s)
   var rng = random.new(seed)
   var face = if rng.chance(0.5) { watch_of_like_colors(edit rng) } else { layered_watch(edit rng) }
@@ -234,7 +234,7 @@ fn moved(edit rng: Rng, face: Face) -> Face {
   Face { width: face.width + across, height: face.height + down, shapes }
 }
 
-test "it still does wherever its pivot is, on a screen of any shape" (seed: u64) {
+test "a hand stays in sight wherever its pivot is, on a screen of any shape" (seed: u64) {
   set_time_limit(120s)
   var rng = random.new(seed)
   for face in [watch_of_like_colors(edit rng), layered_watch(edit rng)] {
@@ -264,12 +264,12 @@ fn expect_hands_to_show_past_spokes(seed: u64) {
   expect_hands_to_stay_in_sight(edit rng, face, gaps_allowed: 3)
 }
 
-test "it still does when shapes are painted over it" (seed: u64) {
+test "a hand stays in sight when spokes are painted over it" (seed: u64) {
   set_time_limit(120s)
   expect_hands_to_show_past_spokes(seed)
 }
 
-test "even if it's just about as wide as they are" {
+test "a hand stays in sight under spokes that are just about as wide as it is" {
   expect_hands_to_show_past_spokes(each(u64.max_value(), 5787561437809562117, 3411252908061662350))
 }
 

@@ -9,7 +9,9 @@ test "any face has exactly the untuned renderer's pixels" (seed: u64) {
   expect draws_the_same(face, List.filled_by(2, _ => random_faces.time(edit rng)))
 }
 
-test "so does a face that's painted in 64-bit floats" (seed: u64) {
+test "a face that's painted in 64-bit floats has exactly the untuned renderer's pixels" (
+  seed: u64,
+) {
   var rng = random.new(seed)
   var face = random_faces.face(edit rng, 80, 6)
   vast = Ring { radius: 0.0, width: 8000.0 }
@@ -31,7 +33,11 @@ test "any budget has the same outcome as in the plain search" (seed: u64) {
   expect derives_the_same(face, budget, 1 + rng.below(100))
 }
 
-test "and so it has with drift or resting" (seed: u64, drift: dials.Drift, resting: Bool) {
+test "any budget has the same outcome as in the plain search, with drift or resting" (
+  seed: u64,
+  drift: dials.Drift,
+  resting: Bool,
+) {
   set_time_limit(120s)
   var rng = random.new(seed)
   face = random_faces.roomy_watch(edit rng, 16, 4)

@@ -34,12 +34,12 @@ test "a disc that the hands still show on is kept" {
   expect always_on.frame(three_o_clock).color_at(222, 190) == Color.hex(0x202020)
 }
 
-test "so is one beneath a dial that hid the hands already" {
+test "a pale disc is kept beneath a dial that hid the hands already" {
   always_on = AlwaysOn(cased_clock(0xf0f0f0, 0xffffff), budget)
   expect listed(always_on) == "track: dropped, dial: hollowed out"
 }
 
-test "and one beneath a dial that was painted over the hands" {
+test "a pale disc is kept beneath a dial that was painted over the hands" {
   var face = cased_clock(0xf0f0f0, 0x102040)
   dial = face.shapes.remove(2)
   face.shapes.push(dial)
@@ -73,7 +73,7 @@ test "hands aren't lost on a dial that's away from the middle of the screen" {
   expect_dial_to_give_way(Face { width: 454, height: 454, shapes }, 347, 347)
 }
 
-test "nor on a screen that isn't square" {
+test "hands aren't lost on a dial when the screen isn't square" {
   (width, height) = each((192, 490), (490, 192))
   expect_dial_to_give_way(Face { width, height, shapes: white_clock() }, width / 2, height / 2)
 }
