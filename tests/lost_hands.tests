@@ -3,12 +3,8 @@ import dials {
   AlwaysOn, Color, Face, Form, Glow, Hand, ImpossibleBudget, Outline, Point, Shape, Ticks,
 }
 import ./helpers/checks { has_color, listed }
-import ./helpers/readme { example, example_with }
+import ./helpers/readme { example, example_with, hands_hollowed, hands_thinned, stripped }
 import ./helpers/samples { at, black, disc, white }
-
-const bare = "bezel: dropped, marks: dropped"
-const thinned = "hour hand: thinned, minute hand: thinned"
-const hollowed = "hour hand: hollowed out, minute hand: hollowed out"
 
 fn with_crosshair(side: Int) -> Face {
   form: Form = :ticks(Ticks { count: 4, inner: 0.0, outer: 165.0, width: 2.0 })
@@ -18,7 +14,7 @@ fn with_crosshair(side: Int) -> Face {
 
 test "a crosshair gives way once the hands are thinned onto it" {
   always_on = AlwaysOn(with_crosshair(454), 2_000)
-  expect listed(always_on) == "{bare}, crosshair: thinned, {thinned}"
+  expect listed(always_on) == "{stripped}, crosshair: thinned, {hands_thinned}"
 
   (three, nine) = (always_on.frame(at(3)), always_on.frame(at(9)))
   var changed = 0
@@ -31,12 +27,12 @@ test "a crosshair gives way once the hands are thinned onto it" {
 
 test "a crosshair is kept beneath hands that are only hollowed out" {
   always_on = AlwaysOn(with_crosshair(454), 3_000)
-  expect listed(always_on) == "{bare}, {hollowed}" and always_on.peak_lit_pixels == 2_720
+  expect listed(always_on) == "{stripped}, {hands_hollowed}" and always_on.peak_lit_pixels == 2_720
 }
 
 test "a crosshair is dropped where even a thinned one would fill the hands' pixels" {
   always_on = AlwaysOn(with_crosshair(455), 2_000)
-  expect listed(always_on) == "{bare}, crosshair: dropped, {thinned}"
+  expect listed(always_on) == "{stripped}, crosshair: dropped, {hands_thinned}"
   expect always_on.peak_lit_pixels == 541
   expect has_color(always_on.frame(at(3)), 280, 227, 0x808080)
   expect has_color(always_on.frame(at(9)), 280, 227, 0x000000)
@@ -51,7 +47,7 @@ test "a crosshair gives way to a thinned 24-hour hand" {
   face.shapes[2].importance = 4
   face.shapes[3] = Shape { name: "day", importance: 1, form, fill: white }
   always_on = AlwaysOn(face, 6_000)
-  expect listed(always_on) == "{bare}, crosshair: dropped, day: thinned"
+  expect listed(always_on) == "{stripped}, crosshair: dropped, day: thinned"
   expect always_on.peak_lit_pixels == 1_969
 }
 
@@ -77,7 +73,7 @@ test "a cover gives way once the round end that stuck out from it is thinned" {
   (importance, budget) = each((9, 800), (2, 7_017))
   always_on = AlwaysOn(with_cover(importance), budget)
   expect listed(always_on)
-    == "{bare}, hour hand: thinned, cover: hollowed out, minute hand: thinned"
+    == "{stripped}, hour hand: thinned, cover: hollowed out, minute hand: thinned"
   expect always_on.peak_lit_pixels == 536
   expect has_color(always_on.frame(at(3)), 280, 226, 0x404040)
   expect has_color(always_on.frame(at(9)), 280, 226, 0x000000)
@@ -89,11 +85,11 @@ test "a budget with no room for both hands isn't met by hiding one under a cover
 
 test "a cover is kept while the round end that sticks out from it is only hollowed out" {
   always_on = AlwaysOn(with_cover(9), 1_000)
-  expect listed(always_on) == "{bare}, {hollowed}" and always_on.peak_lit_pixels == 967
+  expect listed(always_on) == "{stripped}, {hands_hollowed}" and always_on.peak_lit_pixels == 967
 }
 
 test "a cover is kept if the thinned hand still sticks out, or if it hid all of it by design" {
-  expect listed(AlwaysOn(with_cover(9, each(180.0, 232.0)), 700)) == "{bare}, {thinned}"
+  expect listed(AlwaysOn(with_cover(9, each(180.0, 232.0)), 700)) == "{stripped}, {hands_thinned}"
 }
 
 fn edged(name: Str, hand: Hand) -> Shape {
@@ -111,7 +107,7 @@ test "a small dial gives way to a 24-hour hand that's drawn as a tail" {
 
   always_on = AlwaysOn(face, each(20_000, 30_000))
   expect listed(always_on)
-    == "{bare}, dial: hollowed out, day: thinned, hub: hollowed out, {thinned}"
+    == "{stripped}, dial: hollowed out, day: thinned, hub: hollowed out, {hands_thinned}"
   expect always_on.peak_lit_pixels == 1_298
   expect has_color(always_on.frame(at(6)), 200, 126, 0x404040)
   expect has_color(always_on.frame(at(18)), 200, 126, 0x000000)

@@ -1,88 +1,16 @@
-// Reads the time from whole always-on faces. What a hand shows is the difference between a frame
-// and the same frame without that hand, so the dial's own pixels can't stand in for it.
-import dials {
-  AlwaysOn, Color, Dial, Face, Form, Glow, Hand, Outline, Point, Ring, Shape, Ticks, Time, Unit,
-}
+// Reads the time from whole always-on faces.
+import dials { AlwaysOn, Color, Face, Form, Glow, Hand, Point, Ring, Shape, Ticks, Time }
 import random { Rng }
-import ./helpers/checks { levels_apart }
 import ./helpers/random_faces
-
-const side = 49
-
-// None of these is the color of the dial or the marks, even when they're dimmed.
-const hand_colors: List<u32> = [0x000000, 0x14286e, 0x0000ff, 0x606060, 0xff0000, 0xffffff]
-const dial_colors: List<u32> = [0xc8c878, 0x006400]
-
-fn pick(edit rng: Rng, colors: [u32]) -> Color { Color.hex(colors[rng.below(colors.size)]) }
-
-fn random_hand(edit rng: Rng, unit: Unit, length: F64) -> Shape {
-  (width, tip_width) = (1.0 + 6.0 * rng.float(), 1.0 + 5.0 * rng.float().powi(2))
-  form: Form = :hand(Hand { unit, length, width, tip_width })
-  var shape = Shape { name: unit.name, importance: 1 + rng.below(6), form }
-  if rng.chance(0.6) {
-    shape.outline = Outline { color: pick(edit rng, hand_colors), width: 0.5 + 3.0 * rng.float() }
-  }
-
-  if shape.outline is none or rng.chance(0.7) { shape.fill = pick(edit rng, hand_colors) }
-  shape
-}
-
-fn small_watch(edit rng: Rng) -> Face {
-  disc: Form = :ring(Ring { radius: 0.0, width: 48.0 })
-  marks: Form = :ticks(Ticks { count: 12, inner: 20.0, outer: 23.0, width: 2.0 })
-  shapes: List<Shape> = [
-    Shape {
-      name: "dial",
-      importance: 1 + rng.below(6),
-      form: disc,
-      fill: pick(edit rng, dial_colors),
-    },
-    Shape { name: "marks", importance: 1 + rng.below(6), form: marks, fill: Color.hex(0x00ffc8) },
-    random_hand(edit rng, :hour, 13.0),
-    random_hand(edit rng, :minute, 18.0),
-  ]
-
-  Face { width: side, height: side, shapes }
-}
-
-// The pixels that a hand changes by `levels`, as how far each is along `degrees` and aside.
-fn shown_by(
-  name: Str,
-  always_on: AlwaysOn,
-  time: Time,
-  degrees: F64,
-  levels: Int = 1,
-) -> List<(F64, F64)> {
-  shapes = always_on.face.shapes.filter(shape => shape.name != name)
-  (frame, without) = (always_on.frame(time), Dial(Face { ..always_on.face, shapes }).frame(time))
-  pivot =
-    always_on.face.shapes.first_where(shape => shape.name == name)?.center else panic("it's kept")
-  (sine, cosine) = (degrees.to_radians().sin(), degrees.to_radians().cos())
-  var shown = List<(F64, F64)>()
-  for at, pixel in frame.pixels {
-    if levels_apart(pixel, without.pixels[at]) < levels { continue }
-
-    x = F64(at % frame.width) - F64(frame.width - 1) / 2.0 - pivot.x
-    y = F64(at / frame.width) - F64(frame.height - 1) / 2.0 - pivot.y
-    shown.push((x * sine - y * cosine, (x * cosine + y * sine).abs()))
-  }
-
-  shown
+import ./helpers/sight { expect_hands_to_stay_in_sight, shown_by, spans_outer_half }
+import ./helpers/small_watches {
+  hand_colors, layered_watch, pick, small_side, small_watch, watch_of_like_colors,
 }
 
 // Says that a hand shows all along its outer half, and nowhere that it doesn't point.
 fn points(shown: [(F64, F64)], length: Int) -> Bool {
   shown.all(((along, aside)) => -4.5 < along < F64(length) + 4.0 and aside < 4.5)
     and spans_outer_half(shown, length)
-}
-
-fn spans_outer_half(shown: [(F64, F64)], length: Int, gaps_allowed: Int = 0) -> Bool {
-  var gaps = 0
-  for step in length / 2..=length {
-    if not shown.any(((along, _)) => (along - F64(step)).abs() <= 1.0) { gaps += 1 }
-  }
-
-  gaps <= gaps_allowed
 }
 
 test "both hands show against the rest of the face, at each budget down to the least" (seed: u64) {
@@ -94,7 +22,7 @@ test "both hands show against the rest of the face, at each budget down to the l
   // The hands are at least a quarter of a turn apart, so that neither hides the other.
   hour = rng.below(24)
   time = Time { hour, minute: (5 * hour + 20 + rng.below(26)) % 60 }
-  var budget = side * side
+  var budget = small_side * small_side
   loop {
     always_on = AlwaysOn(face, budget, brightness) catch _ { break }
     hour_angle = 30.0 * F64(hour) + 0.5 * F64(time.minute)
@@ -106,97 +34,11 @@ test "both hands show against the rest of the face, at each budget down to the l
   expect budget < 100
 }
 
-// The hands may have the dial's own color, and the dial may well outlast their looks.
-fn watch_of_like_colors(edit rng: Rng) -> Face {
-  var face = small_watch(edit rng)
-  dial_color = pick(edit rng, [0xffffff, 0xa0a0a0, 0xa4a8a0, 0x606060, 0xff0000])
-  face.shapes[0] = Shape {
-    name: "dial",
-    importance: 1 + rng.below(20),
-    form: :ring(Ring { radius: 0.0, width: 42.0 }),
-    fill: dial_color,
-    glow: Glow { color: dial_color, radius: 4.0 },
-  }
-
-  for edit shape in face.shapes[2..] {
-    if rng.chance(0.3) { shape.fill = dial_color }
-    if rng.chance(0.2) {
-      shape.glow = Glow { color: pick(edit rng, hand_colors), radius: 2.0 }
-    }
-  }
-
-  face
-}
-
-// Goes through each always-on version of a face, from the one with no pressure to the bare hands.
-fn expect_hands_to_stay_in_sight(
-  edit rng: Rng,
-  face: Face,
-  gaps_allowed: Int = 0,
-  on_the_hour: Bool = false,
-) {
-  brightness = 20 + rng.below(81)
-
-  // The hand that gives the hour points to the left.
-  is_24_hour = face.shapes.any(shape => shape.form is :hand(hand) and hand.unit is :hour24)
-  (hour, degrees_a_minute) = if is_24_hour { (18, 0.25) } else { (9, 0.5) }
-  time = Time { hour, minute: if on_the_hour { 0 } else { 5 + rng.below(21) } }
-
-  // Hands that are drawn as tails are read on the other side of their pivots.
-  are_tails = face.shapes.any(shape => shape.form is :hand(hand) and hand.tail > hand.length)
-  turn = if are_tails { 180.0 } else { 0.0 }
-  hands = [
-    ("hour", turn + 270.0 + degrees_a_minute * F64(time.minute), 13),
-    ("minute", turn + 6.0 * F64(time.minute), 18),
-  ]
-
-  var always_on = AlwaysOn(face, face.width * face.height, brightness)
-  plain_to_see = hands.filter(
-    ((name, degrees, length)) => spans_outer_half(
-      shown_by(name, always_on, time, degrees, 24 * brightness / 100),
-      length,
-    )
-  )
-
-  loop {
-    always_on = AlwaysOn(face, always_on.peak_lit_pixels - 1, brightness) catch _ { break }
-    for (name, degrees, length) in plain_to_see {
-      shown = shown_by(name, always_on, time, degrees, 12 * brightness / 100)
-      expect spans_outer_half(shown, length, gaps_allowed)
-    }
-  }
-
-  expect always_on.peak_lit_pixels < 100
-}
-
 test "a hand that stands out from its dial still does at each budget, in any colors" (seed: u64) {
   set_time_limit(120s)
   var rng = random.new(seed)
   face = watch_of_like_colors(edit rng)
   expect_hands_to_stay_in_sight(edit rng, face)
-}
-
-// The dial lies on one or two larger discs, which may have the color of a hand or of its gray edge.
-// The track around them lets a face light fewer pixels while they're all still whole.
-fn layered_watch(edit rng: Rng) -> Face {
-  hands = [random_hand(edit rng, :hour, 13.0), random_hand(edit rng, :minute, 18.0)]
-  var colors: List<Color> = [Color.hex(0xa0a0a0), pick(edit rng, dial_colors)]
-  for shape in hands {
-    colors.append([shape.fill, shape.outline?.color].filter_map(color => color))
-  }
-
-  track: Form = :ring(Ring { radius: 27.0, width: 5.0 })
-  var shapes: List<Shape> = [
-    Shape { name: "track", importance: 1 + rng.below(8), form: track, fill: Color.hex(0x3070c0) },
-  ]
-
-  for layer in rng.below(2)..3 {
-    form: Form = :ring(Ring { radius: 0.0, width: 48.0 - 2.0 * F64(layer) })
-    fill = colors[rng.below(colors.size)]
-    shapes.push(Shape { name: "disc {layer}", importance: 1 + rng.below(12), form, fill })
-  }
-
-  Face { width: 60, height: 60, shapes: shapes + hands }
 }
 
 test "a hand that stands out stays in sight, whatever lies beneath its dial" (seed: u64) {
@@ -299,7 +141,7 @@ test "a hand that lies along a line still shows, however thin the line is" (seed
   if rng.chance(0.3) { face = random_faces.with_24_hour_hands(face) }
 
   // On a screen with an even side, a hairline falls between two pixels.
-  (face.width, face.height) = (side + rng.below(2), side + rng.below(2))
+  (face.width, face.height) = (small_side + rng.below(2), small_side + rng.below(2))
   expect_hands_to_stay_in_sight(edit rng, face, gaps_allowed: 3, on_the_hour: true)
 }
 
@@ -322,7 +164,7 @@ fn watch_with_marker(edit rng: Rng) -> Face {
   }
 
   shapes: List<Shape> = if is_over { [marker, disc] } else { [disc, marker] }
-  Face { width: side + rng.below(2), height: side + rng.below(2), shapes }
+  Face { width: small_side + rng.below(2), height: small_side + rng.below(2), shapes }
 }
 
 test "a hand whose end is all that stands out still shows at each budget" (seed: u64) {

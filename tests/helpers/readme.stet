@@ -1,6 +1,11 @@
 // The face in README.md's first example.
 import dials { Color, Face, Glow, Hand, Ring, Shape, Ticks }
 
+// Parts of the lists that tight budgets give it.
+pub const stripped = "bezel: dropped, marks: dropped"
+pub const hands_thinned = "hour hand: thinned, minute hand: thinned"
+pub const hands_hollowed = "hour hand: hollowed out, minute hand: hollowed out"
+
 pub fn example(minute_length: F64 = 160.0) -> Face {
   (white, blue) = (Color.hex(0xffffff), Color.hex(0x2ee6ff))
   glow = Glow { color: blue, radius: 12.0 }
