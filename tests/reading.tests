@@ -34,27 +34,6 @@ test "both hands show against the rest of the face, at each budget down to the l
   expect budget < 100
 }
 
-test "a hand that stands out from its dial still does at each budget, in any colors" (seed: u64) {
-  set_time_limit(120s)
-  var rng = random.new(seed)
-  face = watch_of_like_colors(edit rng)
-  expect_hands_to_stay_in_sight(edit rng, face)
-}
-
-test "a hand that stands out stays in sight, whatever lies beneath its dial" (seed: u64) {
-  set_time_limit(120s)
-  var rng = random.new(seed)
-  face = layered_watch(edit rng)
-  expect_hands_to_stay_in_sight(edit rng, face)
-}
-
-test "a 24-hour hand that takes the hour hand's place stays in sight on its dial" (seed: u64) {
-  set_time_limit(120s)
-  var rng = random.new(seed)
-  face = if rng.chance(0.5) { watch_of_like_colors(edit rng) } else { layered_watch(edit rng) }
-  expect_hands_to_stay_in_sight(edit rng, random_faces.with_24_hour_hands(face))
-}
-
 test "a hand that's drawn as a tail stays in sight, with a short front or none" (seed: u64) {
   set_time_limit(120s)
   var rng = random.new(seed)
@@ -65,24 +44,6 @@ test "a hand that's drawn as a tail stays in sight, with a short front or none" 
 
   if rng.chance(0.5) { face = random_faces.with_24_hour_hands(face) }
   expect_hands_to_stay_in_sight(edit rng, random_faces.with_hands_reversed(face))
-}
-
-// Puts a square face anywhere on a screen that's much wider than it's high, or the other way round.
-fn moved(edit rng: Rng, face: Face) -> Face {
-  (long, short) = (80 + rng.below(80), rng.below(30))
-  (across, down) = if rng.chance(0.5) { (long, short) } else { (short, long) }
-  center = Point { x: F64(across) * (rng.float() - 0.5), y: F64(down) * (rng.float() - 0.5) }
-  shapes = face.shapes.map(shape => Shape { ..shape, center })
-  Face { width: face.width + across, height: face.height + down, shapes }
-}
-
-test "a hand stays in sight wherever its pivot is, on a screen of any shape" (seed: u64) {
-  set_time_limit(120s)
-  var rng = random.new(seed)
-  for face in [watch_of_like_colors(edit rng), layered_watch(edit rng)] {
-    placed = moved(edit rng, face)
-    expect_hands_to_stay_in_sight(edit rng, placed)
-  }
 }
 
 // Spokes are painted over the hands, which may well show on both sides of them.

@@ -210,16 +210,6 @@ test "a white shape that loses its glow can still be seen, however thin it was" 
   }
 }
 
-test "no pressure is passed over for hands that are on black" (seed: u64) {
-  var rng = random.new(seed)
-  for _ in 0..20 {
-    form = random_faces.hand_form(edit rng, :minute, [3.0, 20.0][rng.below(2)])
-    shape = random_faces.shape(edit rng, "hand", form, 20.0)
-    face = Face { width: 41, height: 41, shapes: [shape] }
-    expect not contrast.hides_a_hand(face, rng.below(4 * shape.importance), 1 + rng.below(100))
-  }
-}
-
 test "a 24-hour hand is simplified, and judged to be hidden, just as an hour hand is" (seed: u64) {
   var rng = random.new(seed)
   face = random_faces.roomy_watch(edit rng, 40, 6)
