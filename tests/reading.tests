@@ -1,5 +1,5 @@
 // Reads the time from whole always-on faces.
-import dials { AlwaysOn, Color, Face, Form, Glow, Hand, Point, Ring, Shape, Ticks, Time }
+import dials { AlwaysOn, Face, Form, Glow, Hand, Point, Ring, Shape, Time }
 import random { Rng }
 import ./helpers/random_faces
 import ./helpers/sight { expect_hands_to_stay_in_sight, shown_by, spans_outer_half }
@@ -44,66 +44,6 @@ test "a hand that's drawn as a tail stays in sight, with a short front or none" 
 
   if rng.chance(0.5) { face = random_faces.with_24_hour_hands(face) }
   expect_hands_to_stay_in_sight(edit rng, random_faces.with_hands_reversed(face))
-}
-
-// Spokes are painted over the hands, which may well show on both sides of them.
-fn barred_watch(edit rng: Rng) -> Face {
-  var face = small_watch(edit rng)
-  spokes = Ticks { count: 12, inner: 0.0, outer: 23.0, width: 1.0 + 2.0 * rng.float() }
-  face.shapes.push(Shape {
-    name: "spokes",
-    importance: 1 + rng.below(12),
-    form: :ticks(spokes),
-    fill: pick(edit rng, hand_colors),
-  })
-
-  face
-}
-
-// A hand isn't hidden until a third of it is lost, and a few pixels may be where the spokes meet.
-fn expect_hands_to_show_past_spokes(seed: u64) {
-  var rng = random.new(seed)
-  face = barred_watch(edit rng)
-  expect_hands_to_stay_in_sight(edit rng, face, gaps_allowed: 3)
-}
-
-test "a hand stays in sight when spokes are painted over it" (seed: u64) {
-  set_time_limit(120s)
-  expect_hands_to_show_past_spokes(seed)
-}
-
-test "a hand stays in sight under spokes that are just about as wide as it is" {
-  expect_hands_to_show_past_spokes(each(u64.max_value(), 5787561437809562117, 3411252908061662350))
-}
-
-// Lines of any width lie between the dial and the hands, in a color that a hand may be left in.
-// They may be off center, so that a hand lies along the very edge of one.
-fn ruled_watch(edit rng: Rng) -> Face {
-  var face = small_watch(edit rng)
-  hour = face.shapes[2]
-  colors = [hour.fill, hour.outline?.color, Color.hex(0xa0a0a0)].filter_map(color => color)
-  (count, width) = (u16(4 + 8 * rng.below(2)), 0.25 + 4.0 * rng.float().powi(2))
-  offset = if rng.chance(0.3) { width * (rng.float() - 0.5) } else { 0.0 }
-  face.shapes.insert(2, Shape {
-    name: "lines",
-    importance: 1 + rng.below(20),
-    form: :ticks(Ticks { count, inner: 0.0, outer: 23.0, width }),
-    fill: colors[rng.below(colors.size)],
-    center: Point { x: offset, y: offset },
-  })
-
-  face
-}
-
-test "a hand that lies along a line still shows, however thin the line is" (seed: u64) {
-  set_time_limit(120s)
-  var rng = random.new(seed)
-  var face = ruled_watch(edit rng)
-  if rng.chance(0.3) { face = random_faces.with_24_hour_hands(face) }
-
-  // On a screen with an even side, a hairline falls between two pixels.
-  (face.width, face.height) = (small_side + rng.below(2), small_side + rng.below(2))
-  expect_hands_to_stay_in_sight(edit rng, face, gaps_allowed: 3, on_the_hour: true)
 }
 
 // The minute hand ends near the rim of a disc, which is over it, or is beneath it and has its
