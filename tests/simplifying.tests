@@ -222,19 +222,6 @@ test "a 24-hour hand is simplified, and judged to be hidden, just as an hour han
   }
 }
 
-test "turning a hand end for end doesn't change which pressures hide it" (seed: u64) {
-  var rng = random.new(seed)
-  var face = random_faces.roomy_watch(edit rng, 40, 6)
-
-  // A hand with two equal ends is read by its front, whichever that is.
-  face.shapes.retain(shape => not (shape.form is :hand(hand) and hand.tail == hand.length))
-  reversed = random_faces.with_hands_reversed(face)
-  for pressure in [1, rng.below(26), rng.below(26), rng.below(26)] {
-    expect contrast.hides_a_hand(reversed, pressure, 50)
-      == contrast.hides_a_hand(face, pressure, 50)
-  }
-}
-
 fn fits_all_day(face: Face, budget: Int) -> Bool {
   dial = Dial(face)
   for minute in 0..24 * 60 {

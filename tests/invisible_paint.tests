@@ -1,9 +1,11 @@
-// Losing paint that couldn't be seen hides nothing.
-import dials { Color, Face, Form, Glow, Hand, Outline, Ring, Shape, Ticks }
+// Losing paint that couldn't be seen, such as a black shadow on black, hides nothing.
+import dials { AlwaysOn, Color, Face, Form, Glow, Hand, Outline, Point, Ring, Shape, Ticks }
 import random { Rng }
 import ../src/contrast
+import ./helpers/checks { listed }
 import ./helpers/random_faces
-import ./helpers/samples { black, disc }
+import ./helpers/readme { example_with }
+import ./helpers/samples { at, black, disc }
 import ./helpers/twins { expect_same_at_each_budget }
 
 // A hub or spokes, in any paint. They may glow over the hand.
@@ -58,4 +60,26 @@ test "no pressure is passed over for paint that didn't show beside a hub" (seed:
   hub = disc("hub", 50, 16.0 + 14.0 * rng.float(), random_faces.color(edit rng))
   face = Face { width: 101, height: 101, shapes: [disc("dial", 50, 160.0, dial), hand, hub] }
   expect not contrast.hides_a_hand(face, 1 + rng.below(3), 20 + rng.below(81))
+}
+
+fn with_hand_under_hub(glow: Glow?) -> Face {
+  form: Form = :hand(Hand { unit: :hour24, length: 32.0, width: 6.0, tip_width: 3.0 })
+  day = Shape { name: "day", importance: 5, form, fill: Color.hex(0xff0000), glow }
+  shapes = [day, disc("hub", 10, 20.0, Color.hex(0x808080))]
+  example_with(beneath_hands: shapes.map(shape => Shape {
+    ..shape,
+    center: Point { x: 0.0, y: -96.0 },
+  }))
+}
+
+test "nothing gives way for a black shadow on a black screen" {
+  shadow = Glow { color: black, radius: 8.0, strength: 0.5 }
+  always_on = AlwaysOn(with_hand_under_hub(shadow), 10_000)
+  expect listed(always_on) == "bezel: glow removed, bezel: thinned, day: glow removed"
+  expect always_on.peak_lit_pixels == 8_887
+
+  unshadowed = AlwaysOn(with_hand_under_hub(none), 10_000)
+  for hour in [0, 7, 13, 18] {
+    expect always_on.frame(at(hour)) == unshadowed.frame(at(hour))
+  }
 }
