@@ -1,7 +1,8 @@
 // A dress watch at its real size, whose hands are painted in dark colors and in light ones.
 import dials { AlwaysOn, Color, Face, Form, Outline, Ring, Shape, Ticks }
 import ./helpers/checks { has_color, listed }
-import ./helpers/samples { disc, hand, three_o_clock, watch }
+import ./helpers/readme { example_with }
+import ./helpers/samples { at, disc, hand, pointer, three_o_clock, watch }
 
 const blued: u32 = 0x14286e
 
@@ -68,4 +69,11 @@ test "blued ticks are brightened, and a blued ring isn't" {
   face.shapes.insert(2, Shape { name: "marks", importance: 6, form: marks, fill: Color.hex(blued) })
   expect listed(AlwaysOn(face, 30_000))
     == "dial: hollowed out, marks: brightened, hour: brightened, minute: brightened"
+}
+
+test "a dark 24-hour hand is brightened" {
+  dark = Shape { ..pointer(), fill: Color.hex(0x0000ff), importance: 9 }
+  always_on = AlwaysOn(example_with(on_top: [dark]), 6000)
+  expect listed(always_on) == "bezel: dropped, marks: hollowed out, pointer: brightened"
+  expect has_color(always_on.frame(at(6)), 353, 226, 0x000080)
 }

@@ -35,3 +35,13 @@ pub fn ring(name: Str, importance: Int, radius: F64, width: F64, fill: Color? = 
 pub fn disc(name: Str, importance: Int, diameter: F64, fill: Color = white) -> Shape {
   ring(name, importance, 0.0, diameter, fill)
 }
+
+// A red 24-hour hand, of the least importance.
+pub fn pointer(unit: Unit = :hour24, length: F64 = 140.0) -> Shape {
+  Shape { ..hand(unit, 1, length, 6.0, 6.0, Color.hex(0xff0000)), name: "pointer" }
+}
+
+// A screen that's small enough to write out.
+pub fn all_white() -> Face {
+  Face { width: 5, height: 4, shapes: [disc("disc", 1, 100.0)] }
+}

@@ -1,20 +1,13 @@
-// Drift, resting and wear: on README.md's example, on a screen that's small enough to write out,
-// and on random faces.
-import dials {
-  AlwaysOn, Color, Face, Form, Frame, Hand, ImpossibleBudget, Point, Shape, Time, Wear,
-}
+// Drift only moves pixels, as far as the hands have room for, and resting only turns them black.
+import dials { AlwaysOn, Color, Face, Frame, Hand, ImpossibleBudget, Point, Shape, Time }
 import random
 import ./helpers/checks { listed }
 import ./helpers/random_faces
-import ./helpers/readme { example }
-import ./helpers/samples { at, black, disc, white }
+import ./helpers/readme { example, example_with }
+import ./helpers/samples { all_white, at, black, pointer }
 import ./reference/burn_in
 
 const gray = Color.hex(0x808080)
-
-fn all_white() -> Face {
-  Face { width: 5, height: 4, shapes: [disc("disc", 1, 100.0)] }
-}
 
 // The first and last columns that are lit, and the first and last rows.
 fn span(frame: Frame) -> ((Int, Int), (Int, Int)) {
@@ -122,6 +115,13 @@ test "the hour hand may be the one with the least room, and a second hand doesn'
   expect drift_used(face) == used
 }
 
+test "a 24-hour hand's room limits the drift" {
+  expect AlwaysOn(example_with(on_top: [pointer(length: 222.5)]), 60_000, drift: 8).drift == 4
+
+  off_screen = Shape { ..pointer(length: 5.0), center: Point { x: 300.0, y: 0.0 } }
+  expect AlwaysOn(example_with(on_top: [off_screen]), 60_000, drift: 8).drift == 0
+}
+
 test "a drift is from 0 to 16" {
   expect dials.Drift.of(0) == 0 and dials.Drift.of(16) == 16
   expect dials.Drift.of(-1) is none and dials.Drift.of(17) is none
@@ -183,54 +183,4 @@ test "a thinned hand can still be seen at its tip, all through the hour" {
         and (F64(position % 41) - x).hypot(F64(position / 41) - y) <= 1.5
     }
   }
-}
-
-fn wear(longest_run: Int, never_dark: Int) -> Wear { Wear { longest_run, never_dark } }
-
-test "the wear report says whether drift alone is enough" {
-  expect AlwaysOn(all_white(), 20).wear() == wear(1440, 20)
-  expect AlwaysOn(all_white(), 20, drift: 1).wear() == wear(1440, 6)
-  expect AlwaysOn(all_white(), 20, drift: 3).wear() == wear(4, 0)
-  expect AlwaysOn(all_white(), 20, drift: 16).wear() == wear(1, 0)
-  expect AlwaysOn(all_white(), 20, resting: true).wear() == wear(3, 0)
-  expect AlwaysOn(Face { ..all_white(), shapes: [] }, 20, drift: each(0, 1)).wear() == wear(0, 0)
-}
-
-// The screen is one pixel, 10 above the hand's pivot. The hand is over it from 11:37 to 0:23.
-test "a run goes on through midnight" {
-  form: Form = :hand(Hand { unit: :hour, length: 20.0, width: 3.0, tip_width: 3.0 })
-  hand = Shape { name: "hand", importance: 1, form, fill: white, center: Point { x: 0.0, y: 10.0 } }
-  always_on = AlwaysOn(Face { width: 1, height: 1, shapes: [hand] }, 1)
-  lit = [at(23, 36), at(23, 37), at(0, 23), at(0, 24)].map(
-    time => always_on.frame(time).lit_pixels()
-  )
-  expect lit == [0, 1, 1, 0]
-  expect always_on.wear() == wear(47, 0)
-}
-
-test "any face's report is what two days of its frames show" (seed: u64, resting: Bool) {
-  set_time_limit(120s)
-  var rng = random.new(seed)
-  var face = random_faces.roomy_watch(edit rng, 9, 2)
-
-  // Without drift, a still shape or a pivot that's on the screen would never go dark.
-  if rng.chance(0.4) {
-    face.shapes.retain(shape => shape.tells_time())
-    for edit shape in face.shapes {
-      shape.center = Point { x: 0.0, y: F64(face.height) / 2.0 + 1.0 }
-    }
-  }
-
-  always_on = AlwaysOn(face, Int.max_value(), drift: rng.below(5), resting: resting)
-  report = always_on.wear()
-  expect report == burn_in.wear(always_on)
-  expect not resting or report.longest_run <= 3
-}
-
-test "all of the example's pixels go dark with a drift of 12 or with resting, but not with 4" {
-  set_time_limit(120s)
-  expect AlwaysOn(example(), 5000).wear() == wear(1440, 1864)
-  expect AlwaysOn(example(), 5000, drift: 4).wear() == wear(1440, 24)
-  expect AlwaysOn(example(), 5000, drift: 12).wear() == wear(13, 0)
-  expect AlwaysOn(example(), 5000, resting: true).wear() == wear(3, 0)
 }

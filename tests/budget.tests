@@ -1,8 +1,10 @@
+// Each budget is met all day, with the hands kept, or else refused with one that would work.
 import dials { AlwaysOn, Color, Dial, Face, ImpossibleBudget, Shape, Time, Unit }
 import random { Rng }
-import ./helpers/checks { listed, worst_difference }
+import ./helpers/checks { has_color, listed, worst_difference }
 import ./helpers/random_faces
-import ./helpers/samples { black, disc, hand, noon, ring, white }
+import ./helpers/readme { example_with }
+import ./helpers/samples { at, black, disc, hand, noon, pointer, ring, white }
 
 fn hour_hand(fill: Color = white) -> Shape { hand(:hour, 9, 6.0, 7.0, 5.0, fill) }
 fn minute_hand(fill: Color = white) -> Shape { hand(:minute, 9, 10.0, 7.0, 5.0, fill) }
@@ -129,4 +131,12 @@ test "any face meets any budget that has room for its hands, all day" (seed: u64
   for unit in units {
     expect always_on.face.shapes.any(shape => shape.name == unit.name)
   }
+}
+
+test "a 24-hour hand is thinned, but outlasts shapes that are more important" {
+  always_on = AlwaysOn(example_with(on_top: [pointer()]), 5500)
+  expect listed(always_on) == "bezel: dropped, marks: hollowed out, pointer: thinned"
+  expect has_color(always_on.frame(at(6)), 353, 226, 0x400000)
+  expect listed(AlwaysOn(example_with(on_top: [pointer()]), 900))
+    == "bezel: dropped, marks: dropped, hour hand: thinned, minute hand: thinned, pointer: thinned"
 }
