@@ -1,8 +1,12 @@
-// A dress watch at its real size, whose hands are painted in dark colors and in light ones.
-import dials { AlwaysOn, Color, Face, Form, Outline, Ring, Shape, Ticks }
+// Under any pressure, no hand or tick is left in dark colors alone.
+import dials { AlwaysOn, Color, Dial, Face, Form, Outline, Ring, Shape, Ticks, Time }
+import random { Rng }
+import ../src/simplify
 import ./helpers/checks { has_color, listed }
+import ./helpers/random_faces
 import ./helpers/readme { example_with }
 import ./helpers/samples { at, disc, hand, pointer, three_o_clock, watch }
+import ./reference/table { is_dark }
 
 const blued: u32 = 0x14286e
 
@@ -76,4 +80,100 @@ test "a dark 24-hour hand is brightened" {
   always_on = AlwaysOn(example_with(on_top: [dark]), 6000)
   expect listed(always_on) == "bezel: dropped, marks: hollowed out, pointer: brightened"
   expect has_color(always_on.frame(at(6)), 353, 226, 0x000080)
+}
+
+// A shape at the middle of the screen. If it came with no paint, it's filled with black.
+fn painted_shape(edit rng: Rng, form: dials.Form) -> Shape {
+  shape = random_faces.shape(edit rng, "shape", form, 0.0)
+  if table.has_paint(shape) { shape } else { Shape { ..shape, fill: Color.hex(0x000000) } }
+}
+
+// Whatever a designer paints them with, hands that are a pixel wide stay in sight.
+test "a hand shows at its tip under any pressure, however dim" (seed: u64) {
+  var rng = random.new(seed)
+  width = 1.0 + 8.0 * rng.float().powi(3)
+  form: dials.Form = :hand(dials.Hand { unit: :minute, length: 12.0, width, tip_width: width })
+  shape = painted_shape(edit rng, form)
+  face = Face { width: 41, height: 41, shapes: [shape] }
+  plainer = simplify.simplified(face, 1 + rng.below(40), 1 + rng.below(100))
+  minute = rng.below(60)
+  frame = Dial(plainer).frame(Time { hour: 0, minute })
+  angle = F64(6 * minute).to_radians()
+  expect any at in 0..frame.pixels.size {
+    frame.pixels[at] != 0
+      and (F64(at % 41 - 20) - 12.0 * angle.sin()).hypot(F64(at / 41 - 20) + 12.0 * angle.cos())
+        < width + 2.0
+  }
+}
+
+fn black_or_white(color: Color) -> Color {
+  Color.hex(if is_dark(color) { 0 } else { 0xffffff })
+}
+
+// The same face, with its dark colors made black and the others white.
+fn in_black_and_white(take face: Face) -> Face {
+  var stark = face
+  for edit shape in stark.shapes {
+    if edit shape.fill is some(fill) { fill = black_or_white(fill) }
+    if edit shape.outline is some(outline) { outline.color = black_or_white(outline.color) }
+    if edit shape.glow is some(glow) { glow.color = black_or_white(glow.color) }
+  }
+
+  stark
+}
+
+test "dark colors are listed just as black is, and the others just as white is" (seed: u64) {
+  var rng = random.new(seed)
+  face = random_faces.face(edit rng, 60, 40)
+  pressure = rng.below(26)
+  expect simplify.simplifications(face, pressure)
+    == simplify.simplifications(in_black_and_white(face), pressure)
+}
+
+// A sliver won't do. It has to be a pixel's width, or half the width of a thinner shape.
+test "under any pressure, a hand or a tick is drawn in a color that isn't dark" (seed: u64) {
+  var rng = random.new(seed)
+  for _ in 0..20 {
+    width = 1.0 + 8.0 * rng.float().powi(2)
+    form: dials.Form = if rng.chance(0.5) {
+      :hand(dials.Hand { unit: :minute, length: 18.0, width, tip_width: width })
+    } else {
+      :ticks(dials.Ticks { count: 1, inner: 0.0, outer: 18.0, width })
+    }
+
+    shape = painted_shape(edit rng, form)
+    pressure = 1 + rng.below(4 * shape.importance - 1)  // Any more would drop a tick.
+    plainer = simplify.simplified(Face { width: 41, height: 41, shapes: [shape] }, pressure, 100)
+    var stark = in_black_and_white(plainer)
+    stark.shapes[0].glow = none
+
+    // Row 11 crosses the shape halfway along. Up to four of its pixels are rounded.
+    frame = Dial(stark).frame(Time { hour: 0, minute: 0 })
+    var light = 0.0
+    for column in 0..41 { light += F64(frame.color_at(column, 11).green) }
+    expect light >= 255.0 * min(1.0, width / 2.0) - 2.0
+  }
+}
+
+test "a tapered hand is drawn in a color that isn't dark, all the way to its tip" (seed: u64) {
+  var rng = random.new(seed)
+  for _ in 0..20 {
+    (width, tip_width) = (1.0 + 8.0 * rng.float(), 1.0 + 8.0 * rng.float().powi(2))
+    form: dials.Form = :hand(dials.Hand { unit: :minute, length: 18.0, width, tip_width })
+    shape = painted_shape(edit rng, form)
+    face = Face { width: 41, height: 41, shapes: [shape] }
+    var stark =
+      in_black_and_white(simplify.simplified(face, 1 + rng.below(4 * shape.importance), 100))
+    stark.shapes[0].glow = none
+
+    // Row 2 crosses the tip.
+    frame = Dial(stark).frame(Time { hour: 0, minute: 0 })
+    var light = 0.0
+    for column in 0..41 { light += F64(frame.color_at(column, 2).green) }
+
+    // A hole that tapers to less than a pixel is drawn wider than it is, at a fine outline's cost.
+    is_fine = stark.shapes[0].outline is some(outline) and outline.width < 0.5
+    taken = if is_fine { 1.0 / 6.0 } else { 0.0 }
+    expect light >= 255.0 * (min(1.0, tip_width / 2.0) - taken) - 2.0
+  }
 }

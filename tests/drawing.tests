@@ -1,3 +1,4 @@
+// Each pixel is within one level of the plain renderer's.
 import dials { Arc, Color, Dial, Face, Form, Hand, Ring, Shape, Time }
 import random
 import ./helpers/checks { worst_difference }

@@ -1,3 +1,4 @@
+// The tuned code gives exactly the answers of the untuned code in reference/.
 import dials { Color, Ring, Shape }
 import random
 import ./helpers/comparing { derives_the_same, draws_the_same }

@@ -1,4 +1,4 @@
-// Compares the package with the untuned code in reference/.
+// Compares the package with the untuned code in tests/reference.
 import dials { AlwaysOn, Dial, Face, Time }
 import ../reference/dial as reference
 import ../reference/search { Fit, Outcome }
