@@ -1,10 +1,10 @@
 // Each budget is met all day, with the hands kept, or else refused with one that would work.
-import dials { AlwaysOn, Color, Dial, Face, ImpossibleBudget, Shape, Time, Unit }
+import dials { AlwaysOn, Color, Dial, Face, ImpossibleBudget, Point, Shape, Time, Unit }
 import random { Rng }
 import ./helpers/checks { has_color, listed, worst_difference }
 import ./helpers/random_faces
-import ./helpers/readme { example_with }
-import ./helpers/samples { at, black, disc, hand, noon, pointer, ring, white }
+import ./helpers/readme { example, example_with }
+import ./helpers/samples { at, black, disc, hand, noon, pointer, ring, watch, white }
 
 fn hour_hand(fill: Color = white) -> Shape { hand(:hour, 9, 6.0, 7.0, 5.0, fill) }
 fn minute_hand(fill: Color = white) -> Shape { hand(:minute, 9, 10.0, 7.0, 5.0, fill) }
@@ -139,4 +139,33 @@ test "a 24-hour hand is thinned, but outlasts shapes that are more important" {
   expect has_color(always_on.frame(at(6)), 353, 226, 0x400000)
   expect listed(AlwaysOn(example_with(on_top: [pointer()]), 900))
     == "bezel: dropped, marks: dropped, hour hand: thinned, minute hand: thinned, pointer: thinned"
+}
+
+fn namesake(importance: Int, x: F64, rgb: u32) -> Shape {
+  shape = hand(:hour24, importance, 60.0, 6.0, 6.0, Color.hex(rgb))
+  Shape { ..shape, name: "hand", center: Point { x, y: 0.0 } }
+}
+
+test "two 24-hour hands of one name are both kept, and the lesser is thinned first" {
+  face = watch([namesake(1, -100.0, 0xff0000), namesake(9, 100.0, 0x00ff00)])
+  roomy = AlwaysOn(face, 800)
+  expect roomy.simplified == [dials.Simplification { index: 0, name: "hand", change: :thinned }]
+  expect roomy.peak_lit_pixels == 587
+
+  frame = roomy.frame(at(18))
+  expect has_color(frame, 90, 226, 0x400000) and has_color(frame, 290, 226, 0x008000)
+
+  tight = AlwaysOn(face, 400)
+  expect listed(tight) == "hand: thinned, hand: thinned" and tight.peak_lit_pixels == 262
+  expect AlwaysOn(face, 261) fails ImpossibleBudget { budget: 261, needed: 262 }
+}
+
+test "an always-on face meets its own peak unchanged, and gives way at one pixel less" {
+  first = AlwaysOn(example(), 5_000)
+  again = AlwaysOn(first.face, 4_750, brightness: 100)
+  expect listed(again) == "" and again.peak_lit_pixels == 4_750
+  expect again.frame(at(10, 9)) == first.frame(at(10, 9))
+
+  tighter = AlwaysOn(first.face, 4_749, brightness: 100)
+  expect listed(tighter) == "marks: thinned" and tighter.peak_lit_pixels == 3_710
 }

@@ -1,7 +1,7 @@
 // Each pixel is within one level of the plain renderer's.
 import dials { Arc, Color, Dial, Face, Form, Hand, Ring, Shape, Time }
 import random
-import ./helpers/checks { worst_difference }
+import ./helpers/checks { has_color, worst_difference }
 import ./helpers/random_faces
 import ./helpers/samples { noon, solid }
 
@@ -61,4 +61,15 @@ test "a deep pile of huge shapes is within one level of the plain renderer's" {
   face = Face { width: 48, height: 48, shapes }
   expect Dial(face).frame(time).lit_pixels() > 100
   expect difference_from_plain(face, time) <= 1
+}
+
+test "ticks that meet end to end leave a seam, and one that's off center doesn't" {
+  (count, outer, y, middle) =
+    each<(u16, F64, F64, u32)>((2, 100.0, 0.0, 0x808080), (1, 200.0, 100.0, 0xffffff))
+
+  form: Form = :ticks(dials.Ticks { count, inner: 0.0, outer, width: 20.0 })
+  bar = Shape { ..solid(form), center: dials.Point { x: 0.0, y } }
+  frame = Dial(Face { width: 455, height: 455, shapes: [bar] }).frame(noon)
+  expect has_color(frame, 227, 226, 0xffffff) and has_color(frame, 227, 228, 0xffffff)
+  expect has_color(frame, 227, 227, middle)
 }

@@ -1,10 +1,10 @@
 // Drift only moves pixels, as far as the hands have room for, and resting only turns them black.
 import dials { AlwaysOn, Color, Face, Frame, Hand, ImpossibleBudget, Point, Shape, Time }
 import random
-import ./helpers/checks { listed }
+import ./helpers/checks { has_color, listed }
 import ./helpers/random_faces
 import ./helpers/readme { example, example_with }
-import ./helpers/samples { all_white, at, black, pointer }
+import ./helpers/samples { all_white, at, black, hand, pointer, watch }
 import ./reference/burn_in
 
 const gray = Color.hex(0x808080)
@@ -120,6 +120,13 @@ test "a 24-hour hand's room limits the drift" {
 
   off_screen = Shape { ..pointer(length: 5.0), center: Point { x: 300.0, y: 0.0 } }
   expect AlwaysOn(example_with(on_top: [off_screen]), 60_000, drift: 8).drift == 0
+}
+
+test "a tail doesn't limit the drift, and may run off the screen" {
+  face = watch([hand(:hour24, 9, 0.0, 6.0, 6.0, tail: 222.0), example().shapes[3]])
+  always_on = AlwaysOn(face, 50_000, drift: 16)
+  expect always_on.drift == 16 and listed(always_on) == "" and always_on.peak_lit_pixels == 3_217
+  expect has_color(always_on.frame(at(6, 5)), 0, 222, 0x808080)
 }
 
 test "a drift is from 0 to 16" {

@@ -3,6 +3,7 @@ import dials { AlwaysOn, Color, Face, Glow, Outline, Shape, Unit }
 import random { Rng }
 import ./helpers/checks { listed }
 import ./helpers/random_faces
+import ./helpers/readme { example_with, hands_hollowed, stripped }
 import ./helpers/samples { hand, ring, three_o_clock, watch, white }
 import ./helpers/twins { expect_same_at_each_budget }
 
@@ -66,4 +67,16 @@ test "paint that's switched off changes nothing, at each budget down to the leas
   for (expected, found) in expect_same_at_each_budget(edit rng, plain, painted) {
     expect found.simplified == expected.simplified
   }
+}
+
+test "a glow of radius 0 is switched off only if its strength is 0" {
+  (strength, list, peak) = each<(F64, Text, Int)>(
+    (1.0, "{stripped}, {hands_hollowed}, halo: glow removed", 4_978),
+    (0.0, "bezel: dropped, marks: hollowed out", 4_750),
+  )
+
+  glow = Glow { color: white, radius: 0.0, strength }
+  halo = Shape { ..ring("halo", 8, 140.0, 4.0, fill: none), glow }
+  always_on = AlwaysOn(example_with(on_top: [halo]), 5_000)
+  expect listed(always_on) == list and always_on.peak_lit_pixels == peak
 }

@@ -3,9 +3,9 @@ import dials { AlwaysOn, Color, Face, Form, Hand, Point, Shape, Ticks }
 import random { Rng }
 import ../helpers/checks { has_color, listed }
 import ../helpers/random_faces
-import ../helpers/readme { example_with, hands_hollowed, hands_thinned, stripped }
-import ../helpers/samples { at, white }
-import ../helpers/sight { expect_hands_to_stay_in_sight }
+import ../helpers/readme { example, example_with, hands_hollowed, hands_thinned, stripped }
+import ../helpers/samples { at, ring, white }
+import ../helpers/sight { edged_in_black, expect_hands_to_stay_in_sight }
 import ../helpers/small_watches { small_side, small_watch }
 
 fn with_crosshair(side: Int) -> Face {
@@ -90,4 +90,18 @@ test "a hand that lies along a line still shows, however thin the line is" (seed
   // On a screen with an even side, a hairline falls between two pixels.
   (face.width, face.height) = (small_side + rng.below(2), small_side + rng.below(2))
   expect_hands_to_stay_in_sight(edit rng, face, gaps_allowed: 3, on_the_hour: true)
+}
+
+test "a fine ring gives way only if it's at just the radius of a thinned hand's tip" {
+  (length, list, peak) = each<(F64, Text, Int)>(
+    (160.0, "{stripped}, line: thinned, {hands_thinned}", 2_448),
+    (156.0, "bezel: dropped, marks: hollowed out, minute hand: thinned", 7_357),
+    (164.0, "bezel: dropped, marks: hollowed out, minute hand: thinned", 7_373),
+  )
+
+  var face = example(length)
+  face.shapes[3] = edged_in_black(Shape { ..face.shapes[3], importance: 1 })
+  face.shapes.insert(2, ring("line", 20, 153.3, 3.0))
+  always_on = AlwaysOn(face, 10_000)
+  expect listed(always_on) == list and always_on.peak_lit_pixels == peak
 }

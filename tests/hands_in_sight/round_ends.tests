@@ -1,10 +1,10 @@
 // A hand whose round end is all that stands out still shows somewhere.
-import dials { AlwaysOn, Face, Form, Glow, Hand, ImpossibleBudget, Point, Ring, Shape, Time }
+import dials { AlwaysOn, Arc, Face, Form, Glow, Hand, ImpossibleBudget, Point, Ring, Shape, Time }
 import random { Rng }
 import ../helpers/checks { has_color, listed }
 import ../helpers/readme { example, hands_hollowed, hands_thinned, stripped }
-import ../helpers/samples { at, black, disc }
-import ../helpers/sight { shown_by }
+import ../helpers/samples { at, black, disc, hand, white }
+import ../helpers/sight { edged_in_black, shown_by }
 import ../helpers/small_watches { hand_colors, pick, small_side }
 
 // The hour hand is a marker at the rim of the cover, since only its round end sticks out.
@@ -75,4 +75,29 @@ test "a hand whose end is all that stands out still shows at each budget" (seed:
       shown_by("marker", always_on, time, degrees, 24 * brightness / 100).size >= 2
     }
   }
+}
+
+test "a thinned hand has to stick out from a cover by more than 3 pixels" {
+  (across, list, peak) = each<(F64, Text, Int)>(
+    (190.0, "{stripped}, {hands_thinned}", 338),
+    (198.0, "{stripped}, hour hand: thinned, cover: hollowed out, minute hand: thinned", 535),
+  )
+
+  always_on = AlwaysOn(with_cover(9, across), 700)
+  expect listed(always_on) == list and always_on.peak_lit_pixels == peak
+}
+
+test "an arc gives way to the end of a hand that's mostly under a cover" {
+  form: Form = :arc(Arc { radius: 140.0, width: 40.0, start: 280.0, sweep: 160.0 })
+  var face = example()
+  face.shapes.truncate(2)
+  face.shapes.append([
+    Shape { name: "arc", importance: 20, form, fill: white },
+    edged_in_black(hand(:minute, 2, 155.0, 12.0, 12.0)),
+    disc("cover", 20, 240.0, black),
+  ])
+
+  always_on = AlwaysOn(face, 18_000)
+  expect listed(always_on) == "{stripped}, arc: hollowed out, minute: thinned, cover: hollowed out"
+  expect always_on.peak_lit_pixels == 2_533
 }
