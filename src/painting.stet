@@ -8,7 +8,7 @@ import ./grids { Block, Cell, Cells, Grid, grid_size, has, rank }
 import ./layers { Layer }
 import ./picture { is_dry }
 import ./poses { Pose }
-import ./scene { Coat, Cover, Palette, Plan, Scene, black_ground, too_many_grounds }
+import ./scene { Coat, Palette, Patch, Plan, Scene, black_ground, too_many_grounds }
 import ./tiles { Paint, Tile }
 
 // Takes the tiles as they're finished.
@@ -261,7 +261,7 @@ inline fn measure<T: Float + Ordered, C: Canvas>(
   edit canvas: C,
   progress: ProofOnly<Progress<C>>,
 ) {
-  proved require coat.is_valid(layers, pose.places.size, plan.covers)
+  proved require coat.is_valid(layers, pose.places.size, plan.patches)
   proved require wet.count_ones() <= distances.size and canvas.shows(progress)
   claim never panics
   claim canvas.shows(progress)
@@ -288,26 +288,27 @@ inline fn measure<T: Float + Ordered, C: Canvas>(
         spec seen |= u64(1) << cell
       }
     }
-    :still(from, to) => measure_still(layer, plan.covers[from..to], plan.block, wet, edit distances)
+    :still(from, to) =>
+      measure_still(layer, plan.patches[from..to], plan.block, wet, edit distances)
   }
 }
 
 // A shape's pieces are measured together, so that it's painted once where they overlap.
 simd fn measure_still<T: Float + Ordered>(
   layer: Layer,
-  covers: [Cover],
+  patches: [Patch],
   block: Block,
   wet: u64,
   edit distances: [Grid<T>],
 ) {
   proved require wet.count_ones() <= distances.size
-  proved require every cover in covers { cover.piece < layer.places.size }
+  proved require every patch in patches { patch.piece < layer.places.size }
   claim never panics
   claim every cell in 0..grid_size {
     if has_bit(wet, cell) {
       identical(
         distances.get(count_ones(wet, cell)),
-        picture.nearest<T>(layer, covers, block, cell, covers.size),
+        picture.nearest<T>(layer, patches, block, cell, patches.size),
       )
     }
   }
@@ -319,17 +320,17 @@ simd fn measure_still<T: Float + Ordered>(
     for at in 0..grid_size { distances[slot][at] = T.infinity() }
   }
 
-  for done, cover in covers {
+  for done, patch in patches {
     invariant every cell in 0..grid_size {
       if has_bit(wet, cell) {
         identical(
           distances.get(count_ones(wet, cell)),
-          picture.nearest<T>(layer, covers, block, cell, done),
+          picture.nearest<T>(layer, patches, block, cell, done),
         )
       }
     }
 
-    (place, tiles) = (layer.places[cover.piece], cover.tiles & wet)
+    (place, tiles) = (layer.places[patch.piece], patch.tiles & wet)
     if tiles != 0 {
       measure_piece(layer.formula, place, block, tiles, wet, edit distances)
     }
@@ -431,7 +432,7 @@ simd fn Scratch.bake(
     :still(from, to) = coat.pieces else continue
     @distances.grow_to(wet.count_ones(), [T(0.0); grid_size])
     layer = layers[coat.layer]
-    measure_still(layer, plan.covers[from..to], plan.block, wet, edit @distances)
+    measure_still(layer, plan.patches[from..to], plan.block, wet, edit @distances)
     for cell in Cells(wet) {
       invariant _rest.left & ~wet == 0
       invariant is_baking(layers, hands, palette, plan, baked)

@@ -8,7 +8,7 @@ import ./grids { Block, Cell, Grid, Screen, block_side, grid_side, grid_size }
 import ./layers { Layer }
 import ./poses { Pose }
 import ./protection { View }
-import ./scene { Coat, Cover, Palette, Plan, Scene, black_ground }
+import ./scene { Coat, Palette, Patch, Plan, Scene, black_ground }
 import ./tiles { Tile }
 
 // Says that a frame is the picture.
@@ -102,26 +102,26 @@ pub spec fn distances<T: Float + Ordered>(
   match coat.pieces {
     :hand(hand) if pose.places.get(hand) is some(place) =>
       layer.formula.on_tile<T>(place, plan.block, cell)
-    :still(from, to) if from <= to <= plan.covers.size =>
-      nearest<T>(layer, plan.covers[from..to], plan.block, cell, to - from)
+    :still(from, to) if from <= to <= plan.patches.size =>
+      nearest<T>(layer, plan.patches[from..to], plan.block, cell, to - from)
     else => far<T>()
   }
 }
 
-// The distances from the nearest of the first `count` covers.
+// The distances from the nearest of the first `count` patches.
 pub spec fn nearest<T: Float + Ordered>(
   layer: Layer,
-  covers: [Cover],
+  patches: [Patch],
   block: Block,
   cell: Cell,
   count: Int,
 ) -> Grid<T> {
   decreases max(count, 0)
 
-  cover = covers.get(count - 1) else return far<T>()
-  least = nearest<T>(layer, covers, block, cell, count - 1)
-  place = layer.places.get(cover.piece) else return least
-  if not has_bit(cover.tiles, cell) { return least }
+  patch = patches.get(count - 1) else return far<T>()
+  least = nearest<T>(layer, patches, block, cell, count - 1)
+  place = layer.places.get(patch.piece) else return least
+  if not has_bit(patch.tiles, cell) { return least }
 
   formulas.nearer(least, layer.formula.on_tile<T>(place, block, cell))
 }

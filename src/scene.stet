@@ -71,14 +71,14 @@ pub data Plan {
   block: Block,
   grounds: Grid<u32> = [black_ground; grid_size],
   coats: List<Coat> = [],
-  covers: List<Cover> = [],
-  covered: u64 = 0,  // The tiles that some coat reaches.
+  patches: List<Patch> = [],
+  coated: u64 = 0,  // The tiles that some coat reaches.
   total_extent: F64 = 0.0,
 }
 
 pub spec fn Plan.is_valid(self, layers: [Layer], hands: Int, grounds: Int) -> Bool {
   (every cell in 0..grid_size { @grounds[cell] < grounds })
-    and every coat in @coats { coat.is_valid(layers, hands, @covers) }
+    and every coat in @coats { coat.is_valid(layers, hands, @patches) }
 }
 
 pub fn Plan.is_precise(self) -> Bool { @total_extent > max_total_extent }
@@ -86,20 +86,20 @@ pub fn Plan.is_precise(self) -> Bool { @total_extent > max_total_extent }
 // A layer's part in a block.
 pub data Coat { layer: Size, pieces: Pieces, tiles: u64 = 0 }
 
-pub spec fn Coat.is_valid(self, layers: [Layer], hands: Int, covers: [Cover]) -> Bool {
+pub spec fn Coat.is_valid(self, layers: [Layer], hands: Int, patches: [Patch]) -> Bool {
   layer = layers.get(@layer) else return false
   match @pieces {
     :hand(hand) => hand < hands and layer.is_one_taper()
-    :still(from, to) => from <= to <= covers.size
-      and every at in from..to { covers[at].piece < layer.places.size }
+    :still(from, to) => from <= to <= patches.size
+      and every at in from..to { patches[at].piece < layer.places.size }
   }
 }
 
-// A hand's position in `Scene.hands`, or a range of `Plan.covers`.
+// A hand's position in `Scene.hands`, or a range of `Plan.patches`.
 pub type Pieces = hand(Size) | still(Size, Size)
 
 // The tiles of a block that a piece is painted on.
-pub data Cover { piece: Size, tiles: u64 }
+pub data Patch { piece: Size, tiles: u64 }
 
 pub fn Scene.new(face: Face) -> Scene {
   claim never panics except [too_many_grounds]
@@ -200,10 +200,10 @@ spec fn are_drafts(
   }
 }
 
-// The last coat can take another piece, since its covers are the last ones.
+// The last coat can take another piece, since its patches are the last ones.
 spec fn Plan.is_draft(self, layers: [Layer], hands: Int, grounds: Int) -> Bool {
   @is_valid(layers, hands, grounds)
-    and if @coats.last() is some(coat) and coat.pieces is :still(_, to) { to == @covers.size }
+    and if @coats.last() is some(coat) and coat.pieces is :still(_, to) { to == @patches.size }
 }
 
 pub inline fn Scene.ground(self, plan: Plan, cell: Cell) -> Tile<F32> {
@@ -213,23 +213,23 @@ pub inline fn Scene.ground(self, plan: Plan, cell: Cell) -> Tile<F32> {
 
 fn Plan.add_hand(edit self, layer: Size, hand: Size, tiles: u64) {
   @coats.push(Coat { layer, pieces: :hand(hand), tiles })
-  @covered |= tiles
+  @coated |= tiles
 }
 
 // Where a solid piece has nothing but ground under it, it becomes the ground.
 fn Plan.add_piece(edit self, layer: Size, reach: Reach, ground: u32) {
-  replaced = reach.solid & ~@covered
+  replaced = reach.solid & ~@coated
   for cell in Cells(replaced) { @grounds[cell] = ground }
   tiles = reach.tiles & ~replaced
   if tiles == 0 { return }
 
-  @covered |= tiles
-  @covers.push(Cover { piece: reach.piece, tiles })
+  @coated |= tiles
+  @patches.push(Patch { piece: reach.piece, tiles })
   if edit @coats.last() is some(coat) and coat.layer == layer and coat.pieces is :still(from, _) {
-    coat.pieces = :still(from, @covers.size)
+    coat.pieces = :still(from, @patches.size)
     coat.tiles |= tiles
   } else {
-    @coats.push(Coat { layer, pieces: :still(@covers.size - 1, @covers.size), tiles })
+    @coats.push(Coat { layer, pieces: :still(@patches.size - 1, @patches.size), tiles })
   }
 }
 
