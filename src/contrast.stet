@@ -2,9 +2,10 @@
 // black, so it may be the very color of a dial that's still there. A dial that gives way may
 // uncover a disc of the hand's color, and a thinned hand may fit under a shape that's above it, or
 // on a line that's beneath it.
+import ./covers { Covers, clearance }
 import ./design { Color, Face, Hand, Point, Shape, Time }
 import ./dial { Dial }
-import ./formulas { Formula, Heading, Place }
+import ./formulas { Heading, Place }
 import ./frames { Frame }
 import ./scene { too_many_grounds }
 import ./simplify { Brightness, Pressure }
@@ -23,6 +24,12 @@ const spots = 12
 
 // A glow is looked at in this many places, from the hand's edge outward.
 const glow_steps = 12
+
+// A glow shows best this far past the hand's edge, where the hand is no longer painted over it.
+const glow_start = 0.5
+
+// What's beside a hand is read this far past its edge, from a pixel that the hand doesn't touch.
+const beside_hand = 1.5
 
 // A hairline that's read by its end has to show for this many pixels.
 const min_stub = 3.0
@@ -69,7 +76,7 @@ fn picture_of(face: Face, pressure: Pressure, brightness: Brightness) -> Frame {
 }
 
 // A hand, with no pressure or under one. It's dimmed either way.
-data Look { shape: Shape, hand: Hand, above: List<Lid> }
+data Look { shape: Shape, hand: Hand, covers: Covers }
 
 // The two may be the same, since a hand can be hidden by a change to what's around it.
 data Repainted { before: Look, after: Look }
@@ -78,8 +85,7 @@ data Repainted { before: Look, after: Look }
 fn look(shape: Shape, above: [Shape], pressure: Pressure, brightness: Brightness) -> Look? {
   kept = try simplify.simplified_shape(shape, pressure, brightness)
   :hand(hand) = kept.form else return none
-  lids = above.filter_map(other => lid(other, pressure, brightness))
-  Look { shape: kept, hand: longer_end_first(hand), above: lids }
+  Look { shape: kept, hand: longer_end_first(hand), covers: Covers(above, pressure, brightness) }
 }
 
 // A hand is read by its longer end. It's judged in every direction, so it can just be turned round.
@@ -87,45 +93,6 @@ fn longer_end_first(hand: Hand) -> Hand {
   Hand { unit, length, tail, width, tip_width } = hand
   if tail <= length { return hand }
   Hand { unit, length: tail, tail: length, width: tip_width, tip_width: width }
-}
-
-// A still shape that's painted over a hand. Its paint goes this far in from its edge.
-data Lid { formula: Formula, places: List<Place>, depth: F64 }
-
-// Returns none for a shape that turns, is dropped, or is too thin to fill a pixel.
-fn lid(shape: Shape, pressure: Pressure, brightness: Brightness) -> Lid? {
-  if shape.form is :hand(_) { return none }
-
-  kept = try simplify.simplified_shape(shape, pressure, brightness)
-  depth = if kept.fill is none { kept.outline?.width else 0.0 } else { F64.infinity() }
-  if min(kept.form.thickness(), 2.0 * depth) < 1.0 { return none }
-
-  (formula, places) = formulas.pieces(kept)
-  Lid { formula, places, depth }
-}
-
-// Keeps just the pieces of some lids that come within reach of a point.
-fn lids_near(lids: [Lid], point: (F64, F64), reach: F64) -> List<Lid> {
-  var near = List<Lid>()
-  for Lid { formula, places, depth } in lids {
-    kept = places.filter(place => formula.distance(place, point.0, point.1) < reach)
-    if not kept.is_empty() { near.push(Lid { formula, places: kept, depth }) }
-  }
-
-  near
-}
-
-// How far a point is from the nearest paint of any lid. It's negative under the paint.
-fn gap(lids: [Lid], point: (F64, F64)) -> F64 {
-  var least = F64.infinity()
-  for lid in lids {
-    for place in lid.places {
-      distance = lid.formula.distance(place, point.0, point.1)
-      least = min(least, max(distance, -lid.depth - distance))
-    }
-  }
-
-  least
 }
 
 // A place on a hand's middle line. The paint is looked at along rays that run out from it.
@@ -214,21 +181,21 @@ fn Look.faint_contrast(self, beneath: Frame, spot: Spot, limit: F64) -> F64? {
   left = @contrast_on(beneath, spot, limit)
   is_faint = left < limit
     and (@stripes(spot.along).any(stripe => left < stripe.contrast(black))
-      or left < @glow_contrast(0.5, black))
+      or left < @glow_contrast(glow_start, black))
   if is_faint { left } else { none }
 }
 
 // How far a spot stands out on its best side. It stops looking once it has reached the limit.
 fn Look.contrast_on(self, beneath: Frame, spot: Spot, limit: F64) -> F64 {
   // A spot is looked at in many places, and there may be thousands of ticks above it.
-  reach = @width_at(spot.along) / 2.0 + (@shape.glow?.radius else 0.0) + 1.5
-  lids = lids_near(@above, spot.pivot.ahead(spot.along), reach)
+  reach = @width_at(spot.along) / 2.0 + (@shape.glow?.radius else 0.0) + (glow_start + clearance)
+  near = @covers.near(spot.pivot.ahead(spot.along), reach)
   var boldest = 0.0
   for turn in if spot.kind is :round_end { all_round[..] } else { to_each_side[..] } {
     ray = spot.ray(turn)
-    boldest = max(boldest, @body_contrast_on(beneath, lids, spot, ray, limit))
+    boldest = max(boldest, @body_contrast_on(beneath, near, spot, ray, limit))
     if boldest < limit {
-      boldest = max(boldest, @glow_contrast_on(beneath, lids, spot, ray, limit))
+      boldest = max(boldest, @glow_contrast_on(beneath, near, spot, ray, limit))
     }
 
     if boldest >= limit { break }
@@ -241,7 +208,7 @@ fn Look.contrast_on(self, beneath: Frame, spot: Spot, limit: F64) -> F64 {
 fn Look.body_contrast_on(
   self,
   beneath: Frame,
-  lids: [Lid],
+  near: Covers,
   spot: Spot,
   ray: Place,
   limit: F64,
@@ -249,7 +216,7 @@ fn Look.body_contrast_on(
   // A hairline has no round end to speak of, apart from its glow.
   if spot.kind is :round_end and @hand.tip_width <= 1.0 { return 0.0 }
 
-  beside = color_near(beneath, ray.ahead(@width_at(spot.along) / 2.0 + 1.5))
+  beside = color_near(beneath, ray.ahead(@width_at(spot.along) / 2.0 + beside_hand))
   var boldest = 0.0
   for stripe in @stripes(spot.along) {
     plain = stripe.contrast(beside)
@@ -257,7 +224,7 @@ fn Look.body_contrast_on(
       bare = if spot.kind is :tip { plain } else { stripe.contrast_on(beneath, ray, out, plain) }
       if bare <= boldest { continue }
 
-      boldest = max(boldest, bare * uncovered_share(lids, ray.ahead(out), stripe.to).powi(2))
+      boldest = max(boldest, bare * near.uncovered_share(ray.ahead(out), stripe.to).powi(2))
       if boldest >= limit { return boldest }
     }
   }
@@ -268,7 +235,7 @@ fn Look.body_contrast_on(
 fn Look.glow_contrast_on(
   self,
   beneath: Frame,
-  lids: [Lid],
+  near: Covers,
   spot: Spot,
   ray: Place,
   limit: F64,
@@ -277,25 +244,16 @@ fn Look.glow_contrast_on(
   edge = @width_at(spot.along) / 2.0
   var boldest = 0.0
   for step in 0..glow_steps {
-    // A glow shows best half a pixel out, where the hand no longer covers it.
-    past = 0.5 + glow.radius * F64(step) / F64(glow_steps)
+    past = glow_start + glow.radius * F64(step) / F64(glow_steps)
     point = ray.ahead(edge + past)
     bare = @glow_contrast(past, color_near(beneath, point))
     if bare <= boldest { continue }
 
-    boldest = max(boldest, bare * uncovered_share(lids, point, edge + glow.radius).powi(2))
+    boldest = max(boldest, bare * near.uncovered_share(point, edge + glow.radius).powi(2))
   }
 
   // The faint rim of a glow is no sign of a hand that's under a hub.
-  if boldest < limit and gap(lids, (ray.x, ray.y)) < 0.0 { 0.0 } else { boldest }
-}
-
-// How much of a pixel shows past the lids, at a point of some paint that ends `edge` from a hand's
-// middle line.
-fn uncovered_share(lids: [Lid], point: (F64, F64), edge: F64) -> F64 {
-  // A soft edge shows until it's half a pixel under, but a hairline may fill just one pixel.
-  fringe = if edge > 0.5 { 0.5 } else { 0.0 }
-  ((gap(lids, point) + fringe) / (1.0 + fringe)).clamp(0.0, 1.0).powi(2)
+  if boldest < limit and near.lie_over((ray.x, ray.y)) { 0.0 } else { boldest }
 }
 
 fn Look.width_at(self, along: F64) -> F64 {
