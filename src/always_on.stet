@@ -1,11 +1,11 @@
 // Finds the richest version of a face that stays within a budget of lit pixels all day.
 part wear, proofs/always_on
 
-import ./contrast
 import ./counting { Minute, Peak, minutes_per_day, minutes_per_turn }
 import ./design { Face, Time }
 import ./dial { Dial }
 import ./frames { Frame }
+import ./hiding
 import ./picture
 import ./poses { Pose }
 import ./promises
@@ -120,7 +120,7 @@ pub fn AlwaysOn.new(
     if counting.exceeds(series.next(plainer), protection, suspect, budget) { continue }
 
     // Being read matters more than keeping a dial. At the last pressure, the hands are on black.
-    if contrast.hides_a_hand(face, pressure, brightness) { continue }
+    if hiding.hides_a_hand(face, pressure, brightness) { continue }
 
     dial = Dial(plainer)
     peak = busiest(dial, protection, budget)

@@ -1,7 +1,7 @@
 // Losing paint that couldn't be seen, such as a black shadow on black, hides nothing.
 import dials { AlwaysOn, Color, Face, Form, Glow, Hand, Outline, Point, Ring, Shape, Ticks }
 import random { Rng }
-import ../src/contrast
+import ../src/hiding
 import ./helpers/checks { listed }
 import ./helpers/random_faces
 import ./helpers/readme { example_with }
@@ -59,7 +59,7 @@ test "no pressure is passed over for paint that didn't show beside a hub" (seed:
 
   hub = disc("hub", 50, 16.0 + 14.0 * rng.float(), random_faces.color(edit rng))
   face = Face { width: 101, height: 101, shapes: [disc("dial", 50, 160.0, dial), hand, hub] }
-  expect not contrast.hides_a_hand(face, 1 + rng.below(3), 20 + rng.below(81))
+  expect not hiding.hides_a_hand(face, 1 + rng.below(3), 20 + rng.below(81))
 }
 
 fn with_hand_under_hub(glow: Glow?) -> Face {

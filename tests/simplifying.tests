@@ -1,7 +1,7 @@
 // Holds the list of simplifications, and the choice of what to simplify, to plain models.
 import dials { AlwaysOn, Color, Dial, Face, Shape, Time }
 import random
-import ../src/contrast
+import ../src/hiding
 import ../src/simplify
 import ./helpers/random_faces
 import ./reference/table { is_dark, last_pressure }
@@ -122,7 +122,7 @@ test "a 24-hour hand is simplified, and judged to be hidden, just as an hour han
     expect simplify.simplified(slower, pressure, 50)
       == random_faces.with_24_hour_hands(simplify.simplified(face, pressure, 50))
     expect simplify.simplifications(slower, pressure) == simplify.simplifications(face, pressure)
-    expect contrast.hides_a_hand(slower, pressure, 50) == contrast.hides_a_hand(face, pressure, 50)
+    expect hiding.hides_a_hand(slower, pressure, 50) == hiding.hides_a_hand(face, pressure, 50)
   }
 }
 
@@ -149,7 +149,7 @@ test "the face is the first that fits and hides no hand, of those under every pr
     table.Simplified { face: plainer, list } = table.simplified(face, pressure, 50)
     if previous != plainer
         and fits_all_day(plainer, budget)
-        and not contrast.hides_a_hand(face, pressure, 50) {
+        and not hiding.hides_a_hand(face, pressure, 50) {
       always_on = AlwaysOn(face, budget)
       expect always_on.face == plainer
       expect always_on.simplified == list

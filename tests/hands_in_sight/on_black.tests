@@ -1,7 +1,7 @@
 // A hand that shows only by a glow or a dark edge can still be seen once its dial is gone.
 import dials { AlwaysOn, Color, Face, Shape }
 import random
-import ../../src/contrast
+import ../../src/hiding
 import ../helpers/checks { listed }
 import ../helpers/random_faces
 import ../helpers/samples { disc, watch, white }
@@ -49,6 +49,6 @@ test "no pressure is passed over for hands that are on black" (seed: u64) {
     form = random_faces.hand_form(edit rng, :minute, [3.0, 20.0][rng.below(2)])
     shape = random_faces.shape(edit rng, "hand", form, 20.0)
     face = Face { width: 41, height: 41, shapes: [shape] }
-    expect not contrast.hides_a_hand(face, rng.below(4 * shape.importance), 1 + rng.below(100))
+    expect not hiding.hides_a_hand(face, rng.below(4 * shape.importance), 1 + rng.below(100))
   }
 }

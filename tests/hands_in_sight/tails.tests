@@ -1,7 +1,7 @@
 // A hand is read by its longer end, even if that's its tail.
 import dials { AlwaysOn, Hand, Outline, Point, Shape }
 import random
-import ../../src/contrast
+import ../../src/hiding
 import ../helpers/checks { has_color, listed }
 import ../helpers/random_faces
 import ../helpers/readme { example, example_with, hands_thinned, stripped }
@@ -64,7 +64,6 @@ test "turning a hand end for end doesn't change which pressures hide it" (seed: 
   face.shapes.retain(shape => not (shape.form is :hand(hand) and hand.tail == hand.length))
   reversed = random_faces.with_hands_reversed(face)
   for pressure in [1, rng.below(26), rng.below(26), rng.below(26)] {
-    expect contrast.hides_a_hand(reversed, pressure, 50)
-      == contrast.hides_a_hand(face, pressure, 50)
+    expect hiding.hides_a_hand(reversed, pressure, 50) == hiding.hides_a_hand(face, pressure, 50)
   }
 }

@@ -1,6 +1,6 @@
 // The plain way to find an always-on face: try each pressure, and count every minute's real frame.
 // It shares the judgment of whether a hand is hidden, which has tests of its own.
-import /src/contrast
+import /src/hiding
 import /src/design { Face, Time }
 import ./burn_in
 import ./dial { Dial }
@@ -18,7 +18,7 @@ pub fn outcome(face: Face, budget: Int, brightness: Int, asked: Int, resting: Bo
     if previous == plainer { continue }
 
     peak_lit_pixels = peak_up_to(plainer, drift, resting, budget)
-    if peak_lit_pixels <= budget and not contrast.hides_a_hand(face, pressure, brightness) {
+    if peak_lit_pixels <= budget and not hiding.hides_a_hand(face, pressure, brightness) {
       return :fits(Fit { simplified, peak_lit_pixels, drift })
     }
 
