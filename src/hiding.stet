@@ -2,6 +2,7 @@
 // black, so it may be the very color of a dial that's still there. A dial that gives way may
 // uncover a disc of the hand's color, and a thinned hand may fit under a shape that's above it, or
 // on a line that's beneath it.
+import ./contrast { Stripe, color_near, one_level, weakened }
 import ./covers { Covers, clearance }
 import ./design { Color, Face, Hand, Point, Shape, Time }
 import ./dial { Dial }
@@ -9,12 +10,6 @@ import ./formulas { Heading, Place }
 import ./frames { Frame }
 import ./scene { too_many_grounds }
 import ./simplify { Brightness, Pressure }
-
-// Two grays that are 48 levels apart, before dimming, can just be told apart.
-const min_contrast = 23_040.0
-
-// Two that are one level apart have this share of that contrast, and can't be told apart at all.
-const one_level = 1.0 / (48.0 * 48.0)
 
 const black = Color.hex(0x000000)
 
@@ -42,7 +37,7 @@ pub fn hides_a_hand(face: Face, pressure: Pressure, brightness: Brightness) -> B
 
   if pressure == 0 { return false }
 
-  limit = min_contrast * F64(brightness * brightness) / (100.0 * 100.0)
+  limit = contrast.limit_at(brightness)
   var hands = List<Repainted>()
   for at, shape in face.shapes {
     above = face.shapes[at + 1..]
@@ -180,8 +175,8 @@ fn Repainted.has_lost_round_end(self, pivot: Place, rest: Rest, limit: F64) -> B
 fn Look.faint_contrast(self, beneath: Frame, spot: Spot, limit: F64) -> F64? {
   left = @contrast_on(beneath, spot, limit)
   is_faint = left < limit
-    and (@stripes(spot.along).any(stripe => left < stripe.contrast(black))
-      or left < @glow_contrast(glow_start, black))
+    and (@stripes(spot.along).any(stripe => left < stripe.against(black))
+      or (@shape.glow is some(glow) and left < contrast.of_glow(glow, glow_start, black)))
   if is_faint { left } else { none }
 }
 
@@ -219,12 +214,16 @@ fn Look.body_contrast_on(
   beside = color_near(beneath, ray.ahead(@width_at(spot.along) / 2.0 + beside_hand))
   var boldest = 0.0
   for stripe in @stripes(spot.along) {
-    plain = stripe.contrast(beside)
     for out in [stripe.to, (stripe.from + stripe.to) / 2.0, stripe.from] {
-      bare = if spot.kind is :tip { plain } else { stripe.contrast_on(beneath, ray, out, plain) }
+      bare = if spot.kind is :tip {
+        stripe.against(beside)
+      } else {
+        stripe.on_pixels(beneath, ray, out, beside)
+      }
+
       if bare <= boldest { continue }
 
-      boldest = max(boldest, bare * near.uncovered_share(ray.ahead(out), stripe.to).powi(2))
+      boldest = max(boldest, weakened(bare, near.uncovered_share(ray.ahead(out), stripe.to)))
       if boldest >= limit { return boldest }
     }
   }
@@ -246,10 +245,10 @@ fn Look.glow_contrast_on(
   for step in 0..glow_steps {
     past = glow_start + glow.radius * F64(step) / F64(glow_steps)
     point = ray.ahead(edge + past)
-    bare = @glow_contrast(past, color_near(beneath, point))
+    bare = contrast.of_glow(glow, past, color_near(beneath, point))
     if bare <= boldest { continue }
 
-    boldest = max(boldest, bare * near.uncovered_share(point, edge + glow.radius).powi(2))
+    boldest = max(boldest, weakened(bare, near.uncovered_share(point, edge + glow.radius)))
   }
 
   // The faint rim of a glow is no sign of a hand that's under a hub.
@@ -262,81 +261,6 @@ fn Look.width_at(self, along: F64) -> F64 {
   width + (tip_width - width) * (tail + along) / (tail + length)
 }
 
-// A hand's fill or its outline, which lies `from` and `to` so far out along a ray. It's drawn
-// `width` wide, and together with the `other` color it's `whole_width` wide.
-data Stripe { color: Color?, from: F64, to: F64, width: F64, other: Color?, whole_width: F64 }
-
 fn Look.stripes(self, along: F64) -> [Stripe; 2] {
-  (fill, outline, rim) = (@shape.fill, @shape.outline?.color, @shape.outline?.width else 0.0)
-  edge = @width_at(along) / 2.0
-  core = max(edge - rim, 0.0)
-
-  // Even a taper's point is drawn half a pixel wide.
-  whole_width = min(max(2.0 * edge, 0.5 + edge), @shape.form.thickness())
-  (filled, outlined) = (whole_width - 2.0 * rim, min(rim, whole_width))
-  [
-    Stripe { color: fill, from: 0.0, to: core, width: filled, other: outline, whole_width },
-    Stripe { color: outline, from: core, to: edge, width: outlined, other: fill, whole_width },
-  ]
-}
-
-// How far the stripe stands out from a color. Less than a pixel of it counts for less.
-fn Stripe.contrast(self, behind: Color) -> F64 {
-  together = min(difference(@color, @whole_width, behind), difference(@other, @whole_width, behind))
-  max(together, difference(@color, @width, behind))
-}
-
-// How far the stripe stands out from the pixels on either side of a point, given that its contrast
-// with what's beside the hand is `plain`.
-fn Stripe.contrast_on(self, beneath: Frame, ray: Place, out: F64, plain: F64) -> F64 {
-  (inner, outer) = (ray.ahead(max(out - 0.5, @from)), ray.ahead(out + 0.5))
-  inside = @contrast(color_near(beneath, inner))
-  if inside >= plain { return inside }
-
-  // A hairline may cover just half of two pixels. That isn't held against it on a plain dial, but
-  // it is on a line, the more so the more of its contrast that line takes.
-  share = @share_of_pixel(beneath, ray, inner)
-  max(
-    inside * (share + (1.0 - share) * inside / plain).powi(2),
-    @contrast(color_near(beneath, outer)) * @share_of_pixel(beneath, ray, outer).powi(2),
-  )
-}
-
-// How much of the pixel that's nearest to a point lies inside the stripe's outer edge.
-fn Stripe.share_of_pixel(self, frame: Frame, ray: Place, point: (F64, F64)) -> F64 {
-  (out, _) = ray.local(pixel_middle(point.0, frame.width), pixel_middle(point.1, frame.height))
-  (max(@to, 0.5) + 0.5 - out.abs()).clamp(0.0, 1.0)
-}
-
-fn pixel_middle(offset: F64, side: Int) -> F64 {
-  (offset + F64(side) / 2.0).floor() + 0.5 - F64(side) / 2.0
-}
-
-// How far the glow stands out from a color, this far past the hand's edge.
-fn Look.glow_contrast(self, past: F64, behind: Color) -> F64 {
-  glow = @shape.glow else return 0.0
-  fade = max(glow.radius - past, 0.0) / (glow.radius + 0.5)
-  difference(glow.color, glow.strength * fade * fade, behind)
-}
-
-// How different a color looks from what's behind it, when it covers a share of a pixel.
-fn difference(color: Color?, share: F64, behind: Color) -> F64 {
-  Color { red, green, blue } = color else return 0.0
-  apart = Color {
-    red: levels_apart(red, behind.red),
-    green: levels_apart(green, behind.green),
-    blue: levels_apart(blue, behind.blue),
-  }
-
-  F64(simplify.luminance(apart)) * share.clamp(0.0, 1.0).powi(2)
-}
-
-fn levels_apart(a: u8, b: u8) -> u8 { max(a, b) - min(a, b) }
-
-// The pixel that's nearest to a point, which is measured from the middle of the screen.
-fn color_near(frame: Frame, point: (F64, F64)) -> Color {
-  frame.color_at(
-    (point.0 + F64(frame.width) / 2.0).to_int_clamped(0, frame.width - 1),
-    (point.1 + F64(frame.height) / 2.0).to_int_clamped(0, frame.height - 1),
-  )
+  contrast.stripes(@shape, @width_at(along) / 2.0)
 }
