@@ -1,5 +1,5 @@
-import ../tests/helpers/samples { disc, hand, white }
-import ./design { Form, Glow, Outline, Ring, Ticks }
+import ../tests/helpers/samples { black, disc, hand, white }
+import ./design { Color, Form, Glow, Hand, Outline, Ring, Shape, Ticks }
 
 // The hand is hollowed out by then, and nothing else has changed.
 const hollowing = 2
