@@ -33,9 +33,18 @@ pub fn Shape.tells_time(self) -> Bool {
 }
 
 // Says whether the shape has a fill, or an outline or a glow that isn't switched off.
-pub fn Shape.has_paint(self) -> Bool {
-  @fill is not none or (@outline?.width else 0.0) > 0.0 or (@glow?.strength else 0.0) > 0.0
+pub fn Shape.has_paint(self) -> Bool { @fill is not none or @has_outline() or @has_glow() }
+
+internal fn Shape.without_switched_off_paint(take self) -> Shape {
+  var shape = take self
+  if not shape.has_outline() { shape.outline = none }
+  if not shape.has_glow() { shape.glow = none }
+  shape
 }
+
+// An outline of width 0 and a glow of strength 0 are switched off.
+fn Shape.has_outline(self) -> Bool { (@outline?.width else 0.0) > 0.0 }
+fn Shape.has_glow(self) -> Bool { (@glow?.strength else 0.0) > 0.0 }
 
 // How far something is to the right of the middle of the screen, and below it.
 pub data Point { x: Offset, y: Offset }

@@ -132,7 +132,8 @@ fn reduce(shape: Shape, pressure: Pressure) -> Reduced? {
   level = detail(shape, pressure)
   if level is :gone { return none }
 
-  var reduced = Reduced { shape: without_unseen_paint(shape) }
+  // No step may take its color from paint that's switched off, or be listed for removing it.
+  var reduced = Reduced { shape: shape.without_switched_off_paint() }
   glows = reduced.shape.glow is not none
   must_show = pressure > 0 and is_hand_or_ticks(shape) and shape.has_paint()
   if level is not :full { reduced.remove_glow() }
@@ -152,14 +153,6 @@ fn reduce(shape: Shape, pressure: Pressure) -> Reduced? {
 // Paint that's switched off changes neither what's left of a shape, nor what's listed for it.
 pub proof fn switched_off_paint_counts_for_nothing(shape: Shape, pressure: Pressure) {
   claim identical(reduce(shape, pressure), reduce(promises.as_seen(shape), pressure))
-}
-
-// No step may take its color from paint that's switched off, or be listed for removing it.
-fn without_unseen_paint(take shape: Shape) -> Shape {
-  var seen = shape
-  if seen.outline?.width == 0.0 { seen.outline = none }
-  if seen.glow?.strength == 0.0 { seen.glow = none }
-  seen
 }
 
 fn Reduced.remove_glow(edit self) {
