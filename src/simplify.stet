@@ -134,19 +134,12 @@ fn reduce(shape: Shape, pressure: Pressure) -> Reduced? {
 
   // No step may take its color from paint that's switched off, or be listed for removing it.
   var reduced = Reduced { shape: shape.without_switched_off_paint() }
-  glows = reduced.shape.glow is not none
-  must_show = pressure > 0 and is_hand_or_ticks(shape) and shape.has_paint()
+  if pressure == 0 or not shape.has_paint() { return reduced }
+
   if level is not :full { reduced.remove_glow() }
-  if glows and (must_show or level is not :full) { reduced.widen() }
-  if must_show { reduced.brighten(reduced.shape.form.thickness()) }
+  if is_hand_or_ticks(shape) { reduced.make_legible(level) }
   if level is :hollow { reduced.hollow_out() }
   if level is :thin { reduced.thin() }
-
-  // A dark outline that's still there can close over a hand's narrow end, and leave a stump.
-  if must_show and reduced.shape.form is :hand(hand) {
-    reduced.brighten(min(hand.width, hand.tip_width))
-  }
-
   reduced
 }
 
@@ -164,6 +157,7 @@ fn Reduced.remove_glow(edit self) {
   }
 
   @changes.push(:glow_removed)
+  @widen()
 }
 
 // A glow may be all that shows of a shape that's thinner than a pixel, and no outline can help
@@ -197,38 +191,54 @@ fn lengthened(ticks: Ticks) -> Ticks {
   Ticks { ..ticks, inner: F64(inner), outer: F64(inner + 1) }
 }
 
-// Dark hands and ticks show only against a pale dial, which may be gone, so they get a gray edge.
-// The shape is judged where it has this thickness.
-fn Reduced.brighten(edit self, thickness: F64) {
-  proved require thickness >= 0.0
-
-  if shows_on_black(@shape, thickness) { return }
+// Hands and ticks may show only against a pale dial, and under any pressure that may be gone. So
+// they don't rely on a glow, which may be dark, and dark ones get a gray edge.
+fn Reduced.make_legible(edit self, level: Detail) {
+  if @shape.glow is not none { @widen() }
+  if not needs_gray_edge(@shape, level) { return }
 
   @shape.outline = Outline { color: gray, width: hollow_width }
   @changes.push(:brightened)
 }
 
+// A dark outline can close over a hand's narrow end, and leave a stump. That doesn't matter if the
+// hand is about to be hollowed out or thinned, which leaves it just its bright color.
+fn needs_gray_edge(shape: Shape, level: Detail) -> Bool {
+  if not shows_on_black(shape, shape.form.thickness()) { return true }
+
+  :hand(hand) = shape.form else return false
+  is_left_one_color = (level is :hollow and has_room_for_hole(shape.form))
+    or (level is :thin and can_be_thinned(shape.form))
+  not is_left_one_color and not shows_on_black(shape, min(hand.width, hand.tip_width))
+}
+
 fn Reduced.hollow_out(edit self) {
   color = main_color(@shape) else return
-  has_room = @shape.form.thickness() > 2.0 * hollow_width + 1.0  // The hole needs a whole pixel.
   is_hollow = @shape.fill is none and (@shape.outline?.width else 0.0) <= hollow_width
-  if is_hollow or not has_room { return }
+  if is_hollow or not has_room_for_hole(@shape.form) { return }
 
   @shape.fill = none
   @shape.outline = Outline { color, width: hollow_width }
   @changes.push(:hollowed)
 }
 
+// The hole needs a whole pixel.
+fn has_room_for_hole(form: Form) -> Bool { form.thickness() > 2.0 * hollow_width + 1.0 }
+
 fn Reduced.thin(edit self) {
   color = main_color(@shape) else return
-  is_disc = @shape.form is :ring(ring) and ring.is_disc()
-  thinnest = if is_disc { 2.0 * hairline } else { hairline }  // A disc keeps a line on each side.
-  if @shape.form.thickness() <= thinnest { return }
+  if not can_be_thinned(@shape.form) { return }
 
   @shape.form = hairline_form(@shape.form)
   @shape.fill = color
   @shape.outline = none
   @changes.push(:thinned)
+}
+
+// A disc keeps a line on each side.
+fn can_be_thinned(form: Form) -> Bool {
+  is_disc = form is :ring(ring) and ring.is_disc()
+  form.thickness() > if is_disc { 2.0 * hairline } else { hairline }
 }
 
 // A line along the middle of the form. A disc would shrink to a speck, so it keeps its edge.
