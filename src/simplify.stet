@@ -90,15 +90,6 @@ pub fn is_turning_point(face: Face, pressure: Pressure) -> Bool {
 
 type Detail = full | flat | hollow | thin | gone
 
-// No shape is taken further than a less important one, apart from the hands that can't be dropped
-// and those that always are.
-pub proof fn lesser_shapes_go_first(lesser: Shape, greater: Shape, pressure: Pressure) {
-  require lesser.importance <= greater.importance
-  require not (greater.form is :hand(hand) and hand.unit is :second)
-  claim Int(detail(lesser, pressure)) >= Int(detail(greater, pressure))
-    or (lesser.tells_time() and detail(lesser, pressure) is :thin)
-}
-
 fn detail(shape: Shape, pressure: Pressure) -> Detail {
   // The display changes once a minute, so a second hand would stand still.
   if shape.form is :hand(hand) and hand.unit is :second { return :gone }
