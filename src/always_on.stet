@@ -1,7 +1,8 @@
 // Finds the richest version of a face that stays within a budget of lit pixels all day.
 part wear, proofs/always_on
 
-import ./counting { Minute, Peak, minutes_per_day, minutes_per_turn }
+import ./counting { Peak }
+import ./day { Minute, cycle_length, in_first_cycle, minute_of, minutes_per_day, time_of }
 import ./design { Face, Time }
 import ./dial { Dial }
 import ./frames { Frame }
@@ -153,7 +154,8 @@ fn busiest(dial: Dial, protection: Protection, limit: Int) -> Peak {
     prove every minute in 0..minutes_per_day {
       if lit_at(dial, protection, minute) returns lit { lit <= peak.lit }
     } by {
-      prove counting.lit_in_minute(dial.scene, protection, in_turn(dial, minute)) <= peak.lit
+      prove counting.lit_in_minute(dial.scene, protection, in_first_cycle(dial.scene, minute))
+        <= peak.lit
     }
   }
 
@@ -183,27 +185,27 @@ inline fn finished(
 // Returns the frame for a time of day. It changes once a minute.
 pub fn AlwaysOn.frame(self, time: Time) -> Frame {
   spec whole_minute = Time { hour: time.hour, minute: time.minute }
+  spec minute_of_day = 60 * time.hour + time.minute  // A slip in `minute_of` can't change this.
 
   claim never panics
   claim terminates
   claim result.width == @face.width and result.height == @face.height
   claim result.lit_pixels() <= @peak_lit_pixels
   claim if Dial(@face) returns dial and dial.frame(whole_minute) returns unprotected {
-    promises.is_protected(result, unprotected, 60 * time.hour + time.minute, @drift, @resting)
+    promises.is_protected(result, unprotected, minute_of_day, @drift, @resting)
       and if @drift == 0 and not @resting { identical(result, unprotected) }
   }
 
-  claim every at, pixel in result.pixels {
-    (pixel != 0) == @is_lit(at, 60 * time.hour + time.minute)
-  }
+  claim every at, pixel in result.pixels { (pixel != 0) == @is_lit(at, minute_of_day) }
 
-  minute = time.hour * 60 + time.minute
+  minute = minute_of(time)
   proof frames_come_round(@dial, minute)
-  frame_at(@dial, Protection { drift: @drift, resting: @resting }, in_turn(@dial, minute))
+  frame_at(
+    @dial,
+    Protection { drift: @drift, resting: @resting },
+    in_first_cycle(@dial.scene, minute),
+  )
 }
-
-// Without a 24-hour hand, a minute of the afternoon shows the morning's frame.
-fn in_turn(dial: Dial, minute: Minute) -> Minute { minute % minutes_per_turn(dial.scene) }
 
 // With resting, no pixel is lit for four minutes in a row, wherever in the day they start.
 pub proof fn every_pixel_rests(always_on: AlwaysOn, start: Size, x: Size, y: Size) {
@@ -228,7 +230,7 @@ spec fn time_after(minutes: Int) -> Time {
 }
 
 fn frame_at(dial: Dial, protection: Protection, minute: Minute) -> Frame {
-  spec pose = Pose.at(dial.scene, counting.time_of(minute))
+  spec pose = Pose.at(dial.scene, time_of(minute))
 
   claim never panics
   claim terminates
@@ -238,13 +240,13 @@ fn frame_at(dial: Dial, protection: Protection, minute: Minute) -> Frame {
 
   claim promises.is_protected(
     result,
-    dial.frame(counting.time_of(minute)),
+    dial.frame(time_of(minute)),
     minute,
     protection.drift,
     protection.resting,
   )
 
-  var frame = dial.frame(counting.time_of(minute))
+  var frame = dial.frame(time_of(minute))
   protection.view(minute).apply(edit frame)
   frame
 }
@@ -253,7 +255,7 @@ fn frame_at(dial: Dial, protection: Protection, minute: Minute) -> Frame {
 fn lit_at(dial: Dial, protection: Protection, minute: Minute) -> Int {
   claim never panics
   claim terminates
-  claim result == counting.lit_in_minute(dial.scene, protection, in_turn(dial, minute))
+  claim result == counting.lit_in_minute(dial.scene, protection, in_first_cycle(dial.scene, minute))
 
-  frame_at(dial, protection, in_turn(dial, minute)).lit_pixels()
+  frame_at(dial, protection, in_first_cycle(dial.scene, minute)).lit_pixels()
 }

@@ -1,7 +1,7 @@
 // Counts the pixels that a scene's frames would light, without drawing the frames.
 part proofs/counting
 
-import ./design { Time }
+import ./day { Minute, cycle_length, in_first_cycle, time_of }
 import ./grids { Block, Cell, Cells, Grid, Screen, grid_size }
 import ./painting { Brush, Canvas, Progress }
 import ./picture
@@ -9,16 +9,6 @@ import ./poses { Pose }
 import ./protection { Protection, View }
 import ./scene { Plan, Scene, black_ground }
 import ./tiles { Tile }
-
-pub const minutes_per_day = 24 * 60
-pub type Minute = Int where 0 <= it < minutes_per_day
-
-// How long the always-on frames take to come round. Without a 24-hour hand, it's just half a day.
-pub fn minutes_per_turn(scene: Scene) -> Int {
-  if scene.has_hand(:hour24) { minutes_per_day } else { 12 * 60 }
-}
-
-pub fn time_of(minute: Minute) -> Time { Time { hour: minute / 60, minute: minute % 60 } }
 
 // How many pixels a minute's frame lights, once it has drifted and rested.
 pub spec fn lit_in_minute(scene: Scene, protection: Protection, minute: Minute) -> Int {
@@ -34,9 +24,9 @@ pub data Peak { minute: Minute, lit: Int }
 pub fn peak(scene: Scene, protection: Protection, limit: Int) -> Peak {
   proved require scene.is_valid()
   claim never panics
-  claim result.minute < minutes_per_turn(scene)
+  claim result.minute < cycle_length(scene)
   claim result.lit == lit_in_minute(scene, protection, result.minute)
-  claim result.lit > limit or every minute in 0..minutes_per_turn(scene) {
+  claim result.lit > limit or every minute in 0..cycle_length(scene) {
     lit_in_minute(scene, protection, minute) <= result.lit
   }
 
@@ -44,7 +34,7 @@ pub fn peak(scene: Scene, protection: Protection, limit: Int) -> Peak {
   no_hands = Pose(scene)
   for plan in scene.plans { still.count_block(scene, plan, no_hands, edit brush) }
 
-  turn = minutes_per_turn(scene)
+  cycle = cycle_length(scene)
   var most = Peak { minute: 0, lit: -1 }, tally = copy still
   for past_hour in 0..60 {
     invariant tally.has_counted(scene, no_hands, scene.plans.size) and not tally.is_trial
@@ -54,14 +44,14 @@ pub fn peak(scene: Scene, protection: Protection, limit: Int) -> Peak {
     for step in 0..24 {
       invariant (past_hour == 0 and step == 0 and most.lit < 0)
         or most.lit == lit_in_minute(scene, protection, most.minute)
-      invariant every minute in 0..turn {
+      invariant every minute in 0..cycle {
         if minute % 60 < past_hour or (minute % 60 == past_hour and step_of(minute / 60) < step) {
           lit_in_minute(scene, protection, minute) <= most.lit
         }
       }
 
       minute = hour_of(step) * 60 + past_hour
-      if minute >= turn { continue }
+      if minute >= cycle { continue }
 
       tally.look_through(protection.view(minute), scene, proof_only(fast_hands))
       pose = (copy fast_hands).with_slow_hands(scene, time_of(minute))

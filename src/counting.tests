@@ -2,6 +2,7 @@ import random
 import ../tests/helpers/random_faces
 import ../tests/reference/burn_in
 import ../tests/reference/dial { Dial }
+import ./day { minutes_per_day }
 
 // These faces keep their second hands and their full colors, which an always-on face wouldn't.
 test "the counts are those of the untuned renderer's frames" (seed: u64) {

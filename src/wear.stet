@@ -22,24 +22,24 @@ pub fn AlwaysOn.wear(self) -> Wear {
   claim @has_run(result.longest_run)
   claim result.never_dark > 0 or not @has_run(result.longest_run + 1)
 
-  turn = minutes_per_turn(@dial.scene)
+  cycle = cycle_length(@dial.scene)
   var runs = List.filled(@face.width * @face.height, u16(0))
-  in_one_turn = @watch(0, turn, edit runs)
-  never_dark = runs.count(run => run == turn)
+  in_one_cycle = @watch(0, cycle, edit runs)
+  never_dark = runs.count(run => run == cycle)
   proof never_dark_is_counted(self, runs)
   if never_dark > 0 { return Wear { longest_run: minutes_per_day, never_dark } }
 
-  // A run that's still going carries on into the one that its pixel began the turn with, and that
+  // A run that's still going carries on into the one that its pixel began the cycle with, and that
   // was no longer than the longest so far.
-  across_turns = @watch(turn, turn + in_one_turn, edit runs)
-  proof no_run_is_missed(self, in_one_turn, max(in_one_turn, across_turns))
-  Wear { longest_run: max(in_one_turn, across_turns), never_dark }
+  across_cycles = @watch(cycle, cycle + in_one_cycle, edit runs)
+  proof no_run_is_missed(self, in_one_cycle, max(in_one_cycle, across_cycles))
+  Wear { longest_run: max(in_one_cycle, across_cycles), never_dark }
 }
 
 // Follows each pixel's run through some minutes after a midnight, and returns the longest that it
 // sees.
 fn AlwaysOn.watch(self, from: Int, to: Int, edit runs: [u16]) -> Int {
-  proved require 0 <= from <= to <= 2 * minutes_per_turn(@dial.scene) and @has_runs(runs, from)
+  proved require 0 <= from <= to <= 2 * cycle_length(@dial.scene) and @has_runs(runs, from)
   claim never panics
   claim terminates
   claim @has_runs(runs, to) and @is_longest(result, from, to)
@@ -48,7 +48,7 @@ fn AlwaysOn.watch(self, from: Int, to: Int, edit runs: [u16]) -> Int {
   for minute in from..to {
     invariant @has_runs(runs, minute) and @is_longest(longest, from, minute)
 
-    frame = @frame(Time { hour: minute / 60 % 24, minute: minute % 60 })
+    frame = @frame(time_of(minute % minutes_per_day))
     latest = extend_runs(edit runs, frame.pixels)
     proof one_more_is_watched(self, runs, longest, latest, from, minute)
     longest = max(longest, latest)
@@ -84,7 +84,11 @@ spec fn AlwaysOn.is_lit(self, pixel: Int, minute: Int) -> Bool {
   opaque
 
   protection = Protection { drift: @drift, resting: @resting }
-  if frame_at(@dial, protection, in_turn(@dial, minute.floor_mod(minutes_per_day))) returns frame {
+  if frame_at(
+    @dial,
+    protection,
+    in_first_cycle(@dial.scene, minute.floor_mod(minutes_per_day)),
+  ) returns frame {
     (frame.pixels.get(pixel) else 0) != 0
   }
 }

@@ -1,9 +1,9 @@
 part of always_on
 
-// Nothing is lost by keeping to the day's first turn, since the second has the same pictures.
+// Nothing is lost by keeping to the day's first cycle, since the second has the same pictures.
 proof fn frames_come_round(dial: Dial, minute: Minute) {
-  spec time = counting.time_of(minute)
-  spec earlier = counting.time_of(in_turn(dial, minute))
+  spec time = time_of(minute)
+  spec earlier = time_of(in_first_cycle(dial.scene, minute))
 
   claim identical(dial.frame(time), dial.frame(earlier))
 
@@ -53,15 +53,15 @@ proof fn run_stays_lit(always_on: AlwaysOn, pixel: Int, from: Int, to: Int) {
 }
 
 proof fn runs_come_round(always_on: AlwaysOn, pixel: Int, from: Int, to: Int) {
-  spec turn = minutes_per_turn(always_on.dial.scene)
+  spec cycle = cycle_length(always_on.dial.scene)
 
   decreases max(to - from, 0)
 
-  claim always_on.stays_lit(pixel, from + turn, to + turn) == always_on.stays_lit(pixel, from, to)
+  claim always_on.stays_lit(pixel, from + cycle, to + cycle) == always_on.stays_lit(pixel, from, to)
 
   if from < to {
     runs_come_round(always_on, pixel, from, to - 1)
-    prove always_on.is_lit(pixel, to - 1 + turn) == always_on.is_lit(pixel, to - 1)
+    prove always_on.is_lit(pixel, to - 1 + cycle) == always_on.is_lit(pixel, to - 1)
   }
 }
 
@@ -73,7 +73,7 @@ proof fn one_more_is_watched(
   from: Int,
   minute: Int,
 ) {
-  require 0 <= from <= minute < 2 * minutes_per_turn(always_on.dial.scene)
+  require 0 <= from <= minute < 2 * cycle_length(always_on.dial.scene)
   require always_on.is_longest(longest, from, minute), always_on.has_runs(runs, minute + 1)
   require every run in runs { run <= latest }
   require latest == 0 or any run in runs { run == latest }
@@ -83,45 +83,45 @@ proof fn one_more_is_watched(
     start = minute + 1 - latest
     run_stays_lit(always_on, pixel, start, minute + 1)
 
-    // A run that starts in the second turn is also one of the first.
-    turn = minutes_per_turn(always_on.dial.scene)
-    runs_come_round(always_on, pixel, start - turn, minute + 1 - turn)
+    // A run that starts in the second cycle is also one of the first.
+    cycle = cycle_length(always_on.dial.scene)
+    runs_come_round(always_on, pixel, start - cycle, minute + 1 - cycle)
   }
 }
 
-// A pixel that's lit all through one turn is lit all day.
+// A pixel that's lit all through one cycle is lit all day.
 proof fn never_dark_is_counted(always_on: AlwaysOn, runs: [u16]) {
-  spec turn = minutes_per_turn(always_on.dial.scene)
-  spec count = runs.count(run => run == turn)
+  spec cycle = cycle_length(always_on.dial.scene)
+  spec count = runs.count(run => run == cycle)
 
-  require always_on.has_runs(runs, turn)
+  require always_on.has_runs(runs, cycle)
 
   claim count == range_list(0, runs.size).count(pixel => always_on.stays_lit(pixel, 0, 1440))
   claim if count > 0 { always_on.has_run(1440) }
   claim if count == 0 {
-    every pixel in 0..runs.size { always_on.run(pixel, turn) < turn }
+    every pixel in 0..runs.size { always_on.run(pixel, cycle) < cycle }
   }
 
   prove every pixel in 0..runs.size {
-    (runs[pixel] == turn) == always_on.stays_lit(pixel, 0, 1440)
+    (runs[pixel] == cycle) == always_on.stays_lit(pixel, 0, 1440)
   } by {
-    run_stays_lit(always_on, pixel, 0, turn)
-    runs_come_round(always_on, pixel, 0, turn)
+    run_stays_lit(always_on, pixel, 0, cycle)
+    runs_come_round(always_on, pixel, 0, cycle)
   }
 }
 
-// A run that was still going after the overlap would have begun the turn with a longer one.
+// A run that was still going after the overlap would have begun the cycle with a longer one.
 proof fn no_run_is_missed(always_on: AlwaysOn, overlap: Int, longest: Int) {
   spec size = always_on.face.width * always_on.face.height
-  spec turn = minutes_per_turn(always_on.dial.scene)
+  spec cycle = cycle_length(always_on.dial.scene)
 
-  require 0 <= overlap <= longest, overlap <= turn
+  require 0 <= overlap <= longest, overlap <= cycle
   require every pixel in 0..size {
-    always_on.run(pixel, turn) < turn and always_on.run(pixel, min(overlap + 1, turn)) <= overlap
+    always_on.run(pixel, cycle) < cycle and always_on.run(pixel, min(overlap + 1, cycle)) <= overlap
   }
 
   require every pixel in 0..size {
-    every minutes in 1..turn + overlap + 1 { always_on.run(pixel, minutes) <= longest }
+    every minutes in 1..cycle + overlap + 1 { always_on.run(pixel, minutes) <= longest }
   }
 
   claim not always_on.has_run(longest + 1)
@@ -133,11 +133,11 @@ proof fn no_run_is_missed(always_on: AlwaysOn, overlap: Int, longest: Int) {
         and not always_on.stays_lit(pixel, start, start + 1440)
     }
   } by {
-    // A run in the day's second turn, if it has one, is also in its first.
-    first = start % turn
+    // A run in the day's second cycle, if it has one, is also in its first.
+    first = start % cycle
     runs_come_round(always_on, pixel, first, first + longest + 1)
     runs_come_round(always_on, pixel, first, first + 1440)
     run_stays_lit(always_on, pixel, first, first + longest + 1)
-    run_stays_lit(always_on, pixel, 0, min(overlap + 1, turn))
+    run_stays_lit(always_on, pixel, 0, min(overlap + 1, cycle))
   }
 }

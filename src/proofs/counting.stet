@@ -1,11 +1,11 @@
 part of counting
 
-// After a turn, every hand is back where it was.
+// After a cycle, every hand is back where it was.
 pub proof fn poses_come_round(scene: Scene, minute: Minute) {
   require scene.is_valid()
   claim identical(
     Pose.at(scene, time_of(minute)),
-    Pose.at(scene, time_of(minute % minutes_per_turn(scene))),
+    Pose.at(scene, time_of(in_first_cycle(scene, minute))),
   )
 }
 
