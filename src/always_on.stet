@@ -27,10 +27,10 @@ pub type AlwaysOn {
   claim identical(@dial, Dial(@face))
   claim @dial.scene.screen.width == @face.width and @dial.scene.screen.height == @face.height
   claim every minute in 0..minutes_per_day {
-    if lit_at(@dial, Protection { drift: @drift, resting: @resting }, minute) returns lit {
-      lit <= @peak_lit_pixels
-    }
+    if lit_in_frame(@dial, @protection(), minute) returns lit { lit <= @peak_lit_pixels }
   }
+
+fn AlwaysOn.protection(self) -> Protection { Protection { drift: @drift, resting: @resting } }
 
 // `needed` is what the bare hour, 24-hour and minute hands light in their busiest minute.
 pub data ImpossibleBudget { budget: Int, needed: Int }
@@ -65,7 +65,7 @@ pub fn AlwaysOn.new(
 
   claim if succeeds {
     any minute in 0..minutes_per_day {
-      if lit_at(result.dial, used, minute) returns lit { lit == result.peak_lit_pixels }
+      if lit_in_frame(result.dial, used, minute) returns lit { lit == result.peak_lit_pixels }
     }
   }
 
@@ -95,13 +95,13 @@ pub fn AlwaysOn.new(
   claim if fails refusal { refusal.budget == budget and budget < refusal.needed }
   claim if fails refusal {
     every minute in 0..minutes_per_day {
-      if lit_at(bare_dial, used, minute) returns lit { lit <= refusal.needed }
+      if lit_in_frame(bare_dial, used, minute) returns lit { lit <= refusal.needed }
     }
   }
 
   claim if fails refusal {
     any minute in 0..minutes_per_day {
-      if lit_at(bare_dial, used, minute) returns lit { lit == refusal.needed }
+      if lit_in_frame(bare_dial, used, minute) returns lit { lit == refusal.needed }
     }
   }
 
@@ -142,9 +142,9 @@ pub fn AlwaysOn.new(
 // Finds the minute whose frame lights the most pixels, or else one that lights more than `limit`.
 fn busiest(dial: Dial, protection: Protection, limit: Int) -> Peak {
   claim never panics
-  claim if lit_at(dial, protection, result.minute) returns lit { lit == result.lit }
+  claim if lit_in_frame(dial, protection, result.minute) returns lit { lit == result.lit }
   claim result.lit > limit or every minute in 0..minutes_per_day {
-    if lit_at(dial, protection, minute) returns lit { lit <= result.lit }
+    if lit_in_frame(dial, protection, minute) returns lit { lit <= result.lit }
   }
 
   peak = counting.peak(dial.scene, protection, limit)
@@ -152,7 +152,7 @@ fn busiest(dial: Dial, protection: Protection, limit: Int) -> Peak {
   // Each frame is the picture that was counted.
   proof if peak.lit <= limit {
     prove every minute in 0..minutes_per_day {
-      if lit_at(dial, protection, minute) returns lit { lit <= peak.lit }
+      if lit_in_frame(dial, protection, minute) returns lit { lit <= peak.lit }
     } by {
       prove counting.lit_in_minute(dial.scene, protection, in_first_cycle(dial.scene, minute))
         <= peak.lit
@@ -174,7 +174,7 @@ inline fn finished(
   proved require dial.scene.screen.width == plainer.width
     and dial.scene.screen.height == plainer.height
   proved require every minute in 0..minutes_per_day {
-    if lit_at(dial, protection, minute) returns lit { lit <= peak_lit_pixels }
+    if lit_in_frame(dial, protection, minute) returns lit { lit <= peak_lit_pixels }
   }
 
   simplified = simplify.simplifications(face, pressure)
@@ -200,11 +200,7 @@ pub fn AlwaysOn.frame(self, time: Time) -> Frame {
 
   minute = minute_of(time)
   proof frames_come_round(@dial, minute)
-  frame_at(
-    @dial,
-    Protection { drift: @drift, resting: @resting },
-    in_first_cycle(@dial.scene, minute),
-  )
+  frame_at(@dial, @protection(), in_first_cycle(@dial.scene, minute))
 }
 
 // With resting, no pixel is lit for four minutes in a row, wherever in the day they start.
@@ -252,7 +248,7 @@ fn frame_at(dial: Dial, protection: Protection, minute: Minute) -> Frame {
 }
 
 // This counts the very frame that would be shown. Only the claims use it.
-fn lit_at(dial: Dial, protection: Protection, minute: Minute) -> Int {
+fn lit_in_frame(dial: Dial, protection: Protection, minute: Minute) -> Int {
   claim never panics
   claim terminates
   claim result == counting.lit_in_minute(dial.scene, protection, in_first_cycle(dial.scene, minute))

@@ -2,7 +2,7 @@ import ../tests/helpers/samples { hand }
 
 fn most_lit(face: Face) -> Int? {
   dial = Dial(face)
-  List.filled_by(minutes_per_day, minute => lit_at(dial, Protection {}, minute)).max()
+  List.filled_by(minutes_per_day, minute => lit_in_frame(dial, Protection {}, minute)).max()
 }
 
 test "the peak and what's needed are the most that a real frame lights" {

@@ -154,10 +154,10 @@ pub spec fn lit_in_blocks(scene: Scene, pose: Pose, view: View, count: Int) -> I
 pub spec fn lit_in_block(scene: Scene, pose: Pose, view: View, number: Int) -> Int {
   claim 0 <= result <= grid_size * grid_size
 
-  range_list(0, grid_size).sum(cell => lit_at(scene, pose, view, number, cell))
+  range_list(0, grid_size).sum(cell => lit_in_tile(scene, pose, view, number, cell))
 }
 
-pub spec fn lit_at(scene: Scene, pose: Pose, view: View, number: Int, cell: Int) -> Int {
+pub spec fn lit_in_tile(scene: Scene, pose: Pose, view: View, number: Int, cell: Int) -> Int {
   claim 0 <= result <= grid_size
 
   plan = scene.plans.get(number) else return 0

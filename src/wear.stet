@@ -83,10 +83,9 @@ simd fn extend_runs(edit runs: [u16], pixels: [u32]) -> Int {
 spec fn AlwaysOn.is_lit(self, pixel: Int, minute: Int) -> Bool {
   opaque
 
-  protection = Protection { drift: @drift, resting: @resting }
   if frame_at(
     @dial,
-    protection,
+    @protection(),
     in_first_cycle(@dial.scene, minute.floor_mod(minutes_per_day)),
   ) returns frame {
     (frame.pixels.get(pixel) else 0) != 0

@@ -233,7 +233,7 @@ proof fn pixels_add_up(scene: Scene, pose: Pose, view: View, plan: Plan, cell: C
 
   require scene.is_valid(), scene.has_plan(plan)
 
-  claim lit_at(scene, pose, view, plan.block.number, cell)
+  claim lit_in_tile(scene, pose, view, plan.block.number, cell)
     == square(scene, pose, view, left, top, grid_side)
 
   (screen, block, mask) = (scene.screen, plan.block, mask_at(scene, pose, plan.block.number, cell))
@@ -292,7 +292,7 @@ proof fn tiles_add_up(scene: Scene, pose: Pose, view: View, column: Int, row: In
   plan = scene.plans[number]
   prove every down in 0..grid_side {
     every across in 0..grid_side {
-      lit_at(scene, pose, view, number, down * grid_side + across)
+      lit_in_tile(scene, pose, view, number, down * grid_side + across)
         == square(scene, pose, view, left + across * grid_side, top + down * grid_side, grid_side)
     }
   } by {
@@ -308,7 +308,7 @@ proof fn tiles_add_up(scene: Scene, pose: Pose, view: View, column: Int, row: In
     grid_side,
     grid_side,
     grid_side,
-    range_list(0, grid_size).map(cell => lit_at(scene, pose, view, number, cell)),
+    range_list(0, grid_size).map(cell => lit_in_tile(scene, pose, view, number, cell)),
   )
 }
 

@@ -131,7 +131,7 @@ proof fn block_is_counted(
   claim tally.view == progress.before.view
 
   prove every cell in 0..grid_size {
-    gain(progress, cell) == picture.lit_at(scene, pose, tally.view, number, cell)
+    gain(progress, cell) == picture.lit_in_tile(scene, pose, tally.view, number, cell)
   }
 
   prove total_gain(progress) == picture.lit_in_block(scene, pose, tally.view, number)
@@ -163,8 +163,8 @@ proof fn block_is_recounted(
 
   prove every cell in 0..grid_size {
     gain(progress, cell)
-      == picture.lit_at(scene, pose, tally.view, number, cell)
-        - picture.lit_at(scene, fewer, tally.view, number, cell)
+      == picture.lit_in_tile(scene, pose, tally.view, number, cell)
+        - picture.lit_in_tile(scene, fewer, tally.view, number, cell)
   }
 
   prove total_gain(progress)
