@@ -185,6 +185,8 @@ fn lengthened(ticks: Ticks) -> Ticks {
 // Hands and ticks may show only against a pale dial, and under any pressure that may be gone. So
 // they don't rely on a glow, which may be dark, and dark ones get a gray edge.
 fn Reduced.make_legible(edit self, level: Detail) {
+  claim not needs_gray_edge(@shape, level)
+
   if @shape.glow is not none { @widen() }
   if not needs_gray_edge(@shape, level) { return }
 

@@ -83,13 +83,8 @@ simd fn extend_runs(edit runs: [u16], pixels: [u32]) -> Int {
 spec fn AlwaysOn.is_lit(self, pixel: Int, minute: Int) -> Bool {
   opaque
 
-  if frame_at(
-    @dial,
-    @protection(),
-    in_first_cycle(@dial.scene, minute.floor_mod(minutes_per_day)),
-  ) returns frame {
-    (frame.pixels.get(pixel) else 0) != 0
-  }
+  shown = in_first_cycle(@dial.scene, minute.floor_mod(minutes_per_day))
+  if frame_at(@dial, @protection(), shown) returns frame { (frame.pixels.get(pixel) else 0) != 0 }
 }
 
 spec fn AlwaysOn.stays_lit(self, pixel: Int, from: Int, to: Int) -> Bool {
