@@ -1,6 +1,6 @@
 import ../tests/helpers/samples { hand }
 
-fn most_lit(face: Face) -> Int? {
+fn real_peak(face: Face) -> Int? {
   dial = Dial(face)
   List.filled_by(minutes_per_day, minute => lit_in_frame(dial, Protection {}, minute)).max()
 }
@@ -13,8 +13,8 @@ test "the peak and what's needed are the most that a real frame lights" {
   }
 
   always_on = AlwaysOn(face, 144)
-  expect always_on.peak_lit_pixels > 20 and always_on.peak_lit_pixels == most_lit(always_on.face)
+  expect always_on.peak_lit_pixels > 20 and always_on.peak_lit_pixels == real_peak(always_on.face)
 
-  needed = most_lit(simplify.simplified(face, max_pressure, default_brightness)) else 0
+  needed = real_peak(simplify.simplified(face, max_pressure, default_brightness)) else 0
   expect AlwaysOn(face, 3) fails ImpossibleBudget { budget: 3, needed }
 }

@@ -1,21 +1,16 @@
 // A hand is read by its longer end, even if that's its tail.
-import dials { AlwaysOn, Hand, Outline, Point, Shape }
+import dials { AlwaysOn, Point, Shape }
 import random
 import ../../src/hiding
 import ../helpers/checks { has_color, listed }
 import ../helpers/random_faces
 import ../helpers/readme { example, example_with, hands_thinned, stripped }
-import ../helpers/samples { at, black, disc, white }
-import ../helpers/sight { expect_hands_to_stay_in_sight }
+import ../helpers/samples { at, black, disc, hand, white }
+import ../helpers/sight { edged_in_black, expect_hands_to_stay_in_sight }
 import ../helpers/small_watches { layered_watch, watch_of_like_colors }
 
-fn edged(name: Str, hand: Hand) -> Shape {
-  outline = Outline { color: black, width: 2.0 }
-  Shape { name, importance: 1, form: :hand(hand), fill: white, outline }
-}
-
 test "a small dial gives way to a 24-hour hand that's drawn as a tail" {
-  day = edged("day", Hand { unit: :hour24, length: 0.0, tail: 40.0, width: 8.0, tip_width: 8.0 })
+  day = Shape { ..edged_in_black(hand(:hour24, 1, 0.0, 8.0, 8.0, tail: 40.0)), name: "day" }
   shapes = [disc("dial", 20, 90.0, white), day, disc("hub", 20, 10.0, black)]
   face = example_with(beneath_hands: shapes.map(shape => Shape {
     ..shape,
@@ -31,16 +26,16 @@ test "a small dial gives way to a 24-hour hand that's drawn as a tail" {
 }
 
 test "a disc that hides only a counterweight is kept, whichever end of the hand that is" {
-  hand = each(
-    Hand { unit: :minute, length: 160.0, tail: 30.0, width: 12.0, tip_width: 6.0 },
-    Hand { unit: :minute, length: 30.0, tail: 160.0, width: 6.0, tip_width: 12.0 },
+  weighted = each(
+    hand(:minute, 1, 160.0, 12.0, 6.0, tail: 30.0),
+    hand(:minute, 1, 30.0, 6.0, 12.0, tail: 160.0),
   )
 
   var face = example()
   face.shapes.truncate(2)
-  face.shapes.append([disc("disc", 20, 70.0, white), edged("hand", hand)])
+  face.shapes.append([disc("disc", 20, 70.0, white), edged_in_black(weighted)])
   always_on = AlwaysOn(face, 10_000)
-  expect listed(always_on) == "bezel: glow removed, bezel: thinned, hand: thinned"
+  expect listed(always_on) == "bezel: glow removed, bezel: thinned, minute: thinned"
   expect always_on.peak_lit_pixels == 9_524
 }
 
